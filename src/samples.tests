@@ -1,5 +1,8 @@
 // Office files for the tests, and ways to damage them.
 import random
+import sha256
+import system { FileTime }
+import ./contents { Contents }
 import ./look { Look, Meter }
 
 pub fn look_of(bytes: [u8]) -> Look {
@@ -34,4 +37,13 @@ pub fn document(size: Size, seed: u64 = 1) -> List<u8> {
 
 pub fn overwritten(bytes: [u8], at: Size, patch: [u8]) -> List<u8> {
   bytes[..at] + patch + bytes[at + patch.size..]
+}
+
+pub fn contents_of(bytes: [u8], modified: Int) -> Contents {
+  Contents {
+    digest: sha256.sha256(bytes),
+    look: look_of(bytes),
+    modified: FileTime.from_seconds(modified),
+    mode: 0o644,
+  }
 }

@@ -1,0 +1,10 @@
+// What's noted about a file's bytes when they're read.
+import system { FileTime }
+import ./look { Look }
+
+// The SHA-256 of a file's bytes, which also names them in the store.
+pub type Digest = [u8; 32]
+
+pub type Mode = Int where 0 <= it <= 0o777
+
+pub data Contents { digest: Digest, look: Look, modified: FileTime, mode: Mode }

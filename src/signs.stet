@@ -105,9 +105,16 @@ fn is_cut_short(before: Look, after: Look) -> Bool {
   after.format is not none or (after.size < before.size and after.size % cluster_size == 0)
 }
 
+// Whether a smaller file was plainly saved that way. One that the drive has cut keeps its
+// beginning and loses its end mark.
+fn is_rewritten(before: Look, after: Look) -> Bool {
+  has_end_mark = after.format is some(format) and not format.end_mark.is_empty()
+  after.has_ending and (has_end_mark or not before.head.starts_with(after.head))
+}
+
 fn weak_signs(before: Look, after: Look) -> List<Sign> {
   var signs = List<Sign>()
-  if after.size * 2 < before.size { signs.push(:shrank) }
+  if after.size * 2 < before.size and not is_rewritten(before, after) { signs.push(:shrank) }
   if before.is_text() {
     if after.size < before.size and before.has_ending and not after.has_ending {
       signs.push(:ends_mid_line)

@@ -37,6 +37,8 @@ test "ordinary work leaves no sign" {
   expect signs_of(letter("rent"), letter("rent", 900)) == []
   expect signs_of(letter("rent"), letter("café", 40)) == []
   expect signs_of(document(9000), document(8500, 2)) == []
+  expect signs_of(letter("rent"), letter("tax", 5)) == []
+  expect signs_of(document(9000), document(2000, 2)) == []
   expect signs_of(noise(3000), noise(3100, 2)) == []
   expect signs_of("", document(9000)) == []
 }

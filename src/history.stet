@@ -1,0 +1,160 @@
+// One file's recent versions, and the verdict on each.
+import bytes { Bytes }
+import ./contents { Contents, Digest }
+import ./signs { Sign }
+
+// What a backup found where the file should be.
+pub type State = stored(Contents) | unreadable | missing
+
+pub type Verdict =
+  | sound
+  | watched  // it has a weak sign, and a burst would get it flagged
+  | flagged
+  | accepted  // it was under suspicion, and the user vouched for it
+
+pub data Version {
+  backup: Int,  // the first backup that found the file this way
+  state: State,
+  signs: List<Sign> = [],
+  verdict: Verdict = :sound,
+}
+
+pub fn Version.contents(self) -> Contents? {
+  if @state is :stored(contents) { contents } else { none }
+}
+
+pub fn Version.digest(self) -> Digest? {
+  if @state is :stored(contents) { contents.digest } else { none }
+}
+
+pub fn Version.is_flagged(self) -> Bool { @verdict is :flagged }
+
+pub fn Version.is_in_doubt(self) -> Bool { @verdict is :flagged | :watched }
+
+// Whether a file can be rolled back to this version.
+pub fn Version.is_good(self) -> Bool { @state is :stored(_) and @verdict is not :flagged }
+
+fn Version.is_trusted(self) -> Bool { @state is :stored(_) and not @is_in_doubt() }
+
+// A sign that has proved harmless in a file this many times is normal for that file.
+const habit_count = 2
+
+// `versions` goes back only as far as the newest one that's beyond doubt. `harmless` lists a sign
+// once for each time that it came to nothing.
+pub type History { pub readonly versions: List<Version>, harmless: List<Sign> = [] }
+  // There's always a good version to go back to.
+  claim @versions.size > 0 and @versions[0].is_good()
+
+pub History is Bytes
+
+// A first version has nothing to be compared with, so it's taken as sound.
+pub fn History.new(backup: Int, contents: Contents) -> History {
+  History { versions: [Version { backup, state: :stored(contents) }] }
+}
+
+pub fn History.latest(self) -> read Version { @versions[@versions.size - 1] }
+
+pub spec fn is_last_good(versions: [Version], at: Int) -> Bool {
+  0 <= at < versions.size
+    and versions[at].is_good()
+    and every later in at + 1..versions.size { not versions[later].is_good() }
+}
+
+pub fn History.last_good(self) -> read Version {
+  claim result.is_good()
+  claim every at, version in @versions {
+    if is_last_good(@versions, at) { identical(result, version) }
+  }
+
+  at = @versions.find_last_where(version => version.is_good()) else panic("the first is good")
+  @versions[at]
+}
+
+// The file's bytes when they were last read, damaged or not.
+pub fn History.last_read(self) -> Contents {
+  @versions.last_where(version => version.state is :stored(_))?.contents()
+    else panic("the first version is stored")
+}
+
+// Notes what a backup found. That's a new version unless only the time or the mode differs.
+pub fn History.record(edit self, backup: Int, state: State) {
+  // More damage never costs a file the version that it would be rolled back to.
+  claim if @latest().is_flagged() {
+    every at, version in old @versions {
+      if version.is_good() { at < @versions.size and identical(@versions[at], version) }
+    }
+  }
+
+  if is_unchanged(@latest().state, state) {
+    @versions[@versions.size - 1].state = state
+    return
+  }
+
+  version = @judge(backup, state)
+  @versions.push(version)
+  if version.is_trusted() { @settle(backup) }
+}
+
+fn is_unchanged(before: State, after: State) -> Bool {
+  if before is :stored(was) and after is :stored(now) { return was.digest == now.digest }
+  before == after
+}
+
+fn History.judge(self, backup: Int, state: State) -> Version {
+  // Bytes that come back get the verdict that they had.
+  if state is :stored(contents)
+      and @versions.last_where(version => version.digest() == contents.digest) is some(earlier) {
+    return Version { ..earlier, backup, state }
+  }
+
+  found = @signs_in(state)
+  Version { backup, state, signs: found, verdict: @verdict_on(found) }
+}
+
+// Compares with the last good version, so that damage never becomes the measure of what's normal.
+pub fn History.signs_in(self, state: State) -> List<Sign> {
+  match state {
+    :unreadable => [:unreadable]
+    :missing => [:missing]
+    :stored(contents) => {
+      good = @last_good().contents() else panic("a good version is stored")
+      var found = signs.between(good.look, contents.look)
+      if signs.is_silent_change(@last_read(), contents) { found.push(:silent_change) }
+      found
+    }
+  }
+}
+
+fn History.verdict_on(self, found: [Sign]) -> Verdict {
+  if found.is_empty() { return :sound }
+  if @latest().is_flagged() or found.has(:unreadable) { return :flagged }
+  if found.any(sign => sign.is_strong and not @harmless.has(sign)) { return :flagged }
+  if found.all(sign => is_habit(@harmless, sign)) { :sound } else { :watched }
+}
+
+fn is_habit(harmless: [Sign], sign: Sign) -> Bool {
+  harmless.count(other => other == sign) >= habit_count
+}
+
+fn note_harmless(edit harmless: List<Sign>, found: [Sign]) {
+  for sign in found {
+    if not is_habit(harmless, sign) { harmless.push(sign) }
+  }
+}
+
+// Trusts the watched versions from backups up to `through`, and forgets what came before them.
+pub fn History.settle(edit self, through: Int) {
+  // Time never ends suspicion.
+  claim @latest().is_flagged() == (old self).latest().is_flagged()
+
+  for edit version in @versions {
+    if version.verdict is :watched and version.backup <= through {
+      version.verdict = :sound
+      note_harmless(edit @harmless, version.signs)
+    }
+  }
+
+  if @versions.find_last_where(version => version.is_trusted()) is some(at) {
+    @versions.remove_range(0, at)
+  }
+}

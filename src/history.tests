@@ -1,0 +1,65 @@
+import ./samples { contents_of, letter, noise }
+
+// Each version is saved at a new time, and found by the next backup.
+fn History.save(edit self, bytes: [u8]) -> Verdict {
+  backup = @latest().backup + 1
+  @record(backup, :stored(contents_of(bytes, backup)))
+  @latest().verdict
+}
+
+fn rent() -> History { History(1, contents_of(letter("rent"), 1)) }
+
+test "damage upon damage still goes back to the last good version" {
+  var history = rent()
+  expect history.save(letter("rent", 70)) == :sound
+  expect history.save(noise(3000)) == :flagged
+  expect history.save(noise(3100, 2)) == :flagged
+  history.record(5, :unreadable)
+  history.record(6, :missing)
+  history.settle(1_000_000)
+  expect history.latest().is_flagged()
+  expect history.last_good().backup == 2
+}
+
+test "healthy work after damage ends the suspicion" {
+  var history = rent()
+  expect history.save("") == :flagged
+  expect history.save(letter("typed again", 3)) == :sound
+  expect history.versions.map(version => version.backup) == [3]
+}
+
+test "a new time alone is no new version" {
+  var history = rent()
+  expect history.save(letter("rent")) == :sound
+  expect history.latest().backup == 1 and history.last_read().modified.seconds == 2
+}
+
+test "silent damage stays flagged after a touch, or a night when it can't be read" {
+  var history = History(1, contents_of("pay 100\n", 1))
+  history.record(2, :stored(contents_of("pay 900\n", 1)))
+  expect history.latest().signs == [:silent_change]
+  expect history.save("pay 900\n") == :flagged
+  history.record(4, :unreadable)
+  expect history.save("pay 900\n") == :flagged
+  expect history.save("pay 100\n") == :sound
+}
+
+test "a watched version counts as good, and the one before is held until it settles" {
+  var history = rent()
+  expect history.save(letter("rent", 10)) == :watched
+  history.settle(1)
+  expect history.last_good().backup == 2 and history.versions.size == 2
+  history.settle(2)
+  expect history.versions.map(version => version.verdict) == [:sound]
+}
+
+test "a file that often shrinks is no longer watched for it" {
+  var history = rent(), verdicts = List<Verdict>()
+  for round in 0..3 {
+    verdicts.push(history.save(letter("rent", 10 + round)))
+    expect history.save(letter("rent", 70 + round)) == :sound
+  }
+
+  expect verdicts == [:watched, :watched, :sound]
+  expect history.save("") == :flagged
+}

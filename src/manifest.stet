@@ -1,0 +1,56 @@
+// What one backup holds. A manifest has every file's history back to a good version, so a restore
+// needs no other manifest.
+import bytes { Bytes }
+import sha256
+import ./contents { Digest, Mode }
+import ./history { History }
+
+// Where a file was in the backup before.
+pub type Origin = same_path | added | moved(from: Text) | copied(from: Text)
+
+pub data Entry { origin: Origin, inode: Int, history: History }
+
+// Something that a backup didn't save.
+pub data Skipped { path: Text, reason: SkipReason }
+
+pub type SkipReason = unreadable(why: Text) | special
+
+// Paths are relative to the folder that was backed up, which is itself "".
+pub data Manifest {
+  number: Int = 0,
+  taken: Moment = Moment.epoch(),
+  files: Map<Text, Entry> = Map(),
+  folders: Map<Text, Mode> = Map(),
+  skipped: List<Skipped> = [],
+}
+
+pub Manifest is Bytes { is_saved = true }
+
+// Returns the contents that the store has to hold for as long as it has this backup.
+pub fn Manifest.needs(self) -> Set<Digest> {
+  var needed = Set<Digest>()
+  for _, entry in @files {
+    for at, version in entry.history.versions {
+      is_latest = at == entry.history.versions.size - 1
+      if (is_latest or version.is_good()) and version.digest() is some(digest) {
+        _ = needed.add(digest)
+      }
+    }
+  }
+
+  needed
+}
+
+const seal_size = 32
+
+// Returns the manifest's bytes, after their SHA-256.
+pub fn Manifest.sealed(self) -> List<u8> {
+  body = bytes.encode(self)
+  sha256.sha256(body)[..] + body
+}
+
+// Returns none if the seal is broken.
+pub fn unseal(sealed: [u8]) -> Manifest? {
+  body = try sealed.slice(seal_size, sealed.size)
+  if sealed.starts_with(sha256.sha256(body)) { bytes.try_decode<Manifest>(body) } else { none }
+}

@@ -1,0 +1,108 @@
+// The files of a backup store:
+//
+//     format          marks the folder as a store
+//     manifests/N     the sealed manifest of backup N
+//     contents/HASH   a file's bytes, held once however many files and backups have them
+//     incoming/HASH   bytes of a backup that isn't finished
+//
+// A backup exists once its manifest does, and that's saved after its contents are durable.
+import codec
+import error
+import file_trees
+import io
+import ./contents { Digest }
+import ./manifest { Manifest }
+
+const format_line = "lastgood store 1\n"
+
+// An open store holds a lock, so commands that change it take turns.
+pub type Store { root: Path, lock: io.Lock }
+
+pub type Access = reading | changing
+
+pub data DamagedManifest { number: Int }
+
+pub DamagedManifest is Shown {
+  fn text(self) -> LogLine { "the manifest of backup {@number} is damaged" }
+}
+
+pub fn create(root: Path) {
+  io.make_private_folders(root)
+  _lock = io.lock("{root}/")
+  if not io.list_names(root).all(name => file_trees.is_unfinished(name)) {
+    fail io.error(root, :not_empty)
+  }
+
+  io.save("{root}/format", format_line)
+}
+
+pub fn open(root: Path, access: Access) -> Store {
+  format = io.read("{root}/format") catch io.Error { reason: :missing, .. } { [] }
+  if format != format_line.bytes {
+    fail error.other("{root} isn't a backup store; init makes one")
+  }
+
+  Store { root, lock: io.lock("{root}/", shared: access is :reading) }
+}
+
+// Returns the numbers of the backups, oldest first.
+pub fn Store.numbers(self) -> List<Int> {
+  names_in("{@root}/manifests").filter_map(name => name.parse_digits(10)).sorted()
+}
+
+// A store's folders are made by its first backup.
+fn names_in(folder: Path) -> List<Text> {
+  io.list_names(folder) catch io.Error { reason: :missing, .. } { [] }
+}
+
+fn Store.manifest_path(self, number: Int) -> Path { "{@root}/manifests/{number.zero_pad(6)}" }
+
+fn Store.contents_path(self, digest: Digest) -> Path { "{@root}/contents/{codec.hex(digest)}" }
+
+pub fn Store.load(self, number: Int) -> Manifest {
+  sealed = io.read(@manifest_path(number)) catch io.Error { reason: :missing, .. } {
+    fail error.other("there's no backup {number}")
+  }
+
+  loaded = manifest.unseal(sealed) else fail DamagedManifest { number }
+  if loaded.number != number { fail DamagedManifest { number } }
+  loaded
+}
+
+pub fn Store.newest(self) -> Manifest? { @load(try @numbers().last()) }
+
+// A quick look, which doesn't read the bytes.
+pub fn Store.has_contents(self, digest: Digest, size: Size) -> Bool {
+  io.stat(@contents_path(digest))?.size == size
+}
+
+// Starts a backup, and drops what an unfinished one left behind.
+pub fn Store.begin(self) {
+  io.remove_tree("{@root}/incoming")
+  for name in ["incoming", "contents", "manifests"] { io.make_folders("{@root}/{name}") }
+}
+
+// Adds the bytes that `fill` gives to the backup that was begun. Adds nothing if `fill` fails.
+pub fn Store.add_contents<E>(
+  self,
+  digest: Digest,
+  fill: fn(fn([u8]) fails io.Error) fails E | io.Error,
+) {
+  io.save_with("{@root}/incoming/{codec.hex(digest)}", durable: false, fill)
+}
+
+// Finishes the backup. Contents are synced before they get their names, so that a power cut can't
+// leave part of a file under a name that a backup trusts.
+pub fn Store.commit(self, backup: Manifest) {
+  io.sync_tree("{@root}/incoming")
+  for name in io.list_names("{@root}/incoming") {
+    io.rename("{@root}/incoming/{name}", "{@root}/contents/{name}", durable: false)
+  }
+
+  io.sync("{@root}/contents")
+  @save(backup)
+}
+
+pub fn Store.save(self, backup: Manifest) {
+  io.save(@manifest_path(backup.number), backup.sealed())
+}

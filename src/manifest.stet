@@ -26,6 +26,11 @@ pub data Manifest {
 
 pub Manifest is Bytes { is_saved = true }
 
+pub fn Manifest.has_trouble(self) -> Bool {
+  @files.any((_, entry) => entry.history.latest().is_flagged())
+    or @skipped.any(each => each.reason is :unreadable(_))
+}
+
 // Returns the contents that the store has to hold for as long as it has this backup.
 pub fn Manifest.needs(self) -> Set<Digest> {
   var needed = Set<Digest>()

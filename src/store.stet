@@ -57,8 +57,6 @@ fn names_in(folder: Path) -> List<Text> {
 
 fn Store.manifest_path(self, number: Int) -> Path { "{@root}/manifests/{number.zero_pad(6)}" }
 
-fn Store.contents_path(self, digest: Digest) -> Path { "{@root}/contents/{codec.hex(digest)}" }
-
 pub fn Store.load(self, number: Int) -> Manifest {
   sealed = io.read(@manifest_path(number)) catch io.Error { reason: :missing, .. } {
     fail error.other("there's no backup {number}")
@@ -71,9 +69,17 @@ pub fn Store.load(self, number: Int) -> Manifest {
 
 pub fn Store.newest(self) -> Manifest? { @load(try @numbers().last()) }
 
-// A quick look, which doesn't read the bytes.
-pub fn Store.has_contents(self, digest: Digest, size: Size) -> Bool {
-  io.stat(@contents_path(digest))?.size == size
+// Lists the contents by their names, without reading them.
+pub fn Store.digests(self) -> Set<Digest> {
+  Set.of(names_in("{@root}/contents").filter_map(name => parse_digest(name)))
+}
+
+fn parse_digest(name: Str) -> Digest? {
+  bytes = try codec.from_hex(name)
+  var digest: Digest = [0; 32]
+  if bytes.size != digest.size { return none }
+  for at, byte in bytes { digest[at] = byte }
+  digest
 }
 
 // Starts a backup, and drops what an unfinished one left behind.

@@ -23,7 +23,8 @@ fn store_with_a_backup() -> Store {
 test "a committed backup reads back" {
   store = store_with_a_backup()
   expect store.newest() is some(found) and found.sealed() == one_file_backup().sealed()
-  expect store.has_contents(contents_of("hello", 1).digest, 5)
+  expect store.digests() == one_file_backup().needs()
+  expect io.read("store/contents/{codec.hex(contents_of("hello", 1).digest)}") == "hello".bytes
 }
 
 test "any change to a manifest breaks its seal" (position: u16, flip: u8) {

@@ -1,0 +1,100 @@
+// These tests run the real main on a simulated machine.
+import server/scenarios { CommandResult, main_host, run_command }
+import ./samples { document, letter, noise }
+
+// The machine has an empty store, and an office with a letter and a report in it.
+fn with_office(scene: fn()) {
+  scenarios.run(main, autostart: false, () => {
+    save("rent.txt", letter("rent", 20))
+    save("work/report.docx", document(1500))
+    expect run_command("init store") == CommandResult {}
+    scene()
+  })
+}
+
+// Saves a file in the office, at a later time than any before it.
+fn save(path: Str, bytes: [u8]) {
+  scenarios.wait(1m)
+  scenarios.write_file("office/{path}", bytes)
+}
+
+fn back_up() -> CommandResult { run_command("backup store office") }
+
+fn files_in(folder: Str) -> Map<Text, List<u8>> {
+  var files = Map<Text, List<u8>>()
+  for path, bytes in main_host().edit_disk(disk => copy disk.files) {
+    if path.strip_prefix("{folder}/") is some(name) { files[name] = bytes }
+  }
+
+  files
+}
+
+fn refusal(message: Str) -> CommandResult {
+  CommandResult { exit_code: 2, stderr: "lastgood: {message}\n" }
+}
+
+test "a backup stores only new contents" with scenarios {
+  with_office(() => {
+    expect back_up() == CommandResult { stdout: "backup 1: 2 files, 2 added\n" }
+    expect back_up() == CommandResult { stdout: "backup 2: 2 files\n" }
+    save("rent.txt", letter("rent", 21))
+    expect back_up() == CommandResult { stdout: "backup 3: 2 files, 1 changed\n" }
+    expect files_in("store/contents").size == 3
+    expect run_command("list store").stdout.lines().map(line => line.cut_text(": ").1 else "")
+      == ["2 files, 2 added", "2 files", "2 files, 1 changed"]
+  })
+}
+
+test "a backup flags damage, and says so until it's dealt with" with scenarios {
+  with_office(() => {
+    _ = back_up()
+    save("rent.txt", "")
+    save("work/report.docx", noise(1500))
+    expect back_up() == CommandResult {
+      exit_code: 1,
+      stdout: """
+        backup 2: 2 files, 2 changed, 2 flagged
+        flagged rent.txt: it was emptied
+        flagged work/report.docx: it lost its format's header
+
+        """,
+    }
+
+    expect back_up().exit_code == 1
+  })
+}
+
+test "what can't be read is flagged, and the rest is saved" with scenarios {
+  with_office(() => {
+    _ = back_up()
+    blocked = each("work", "work/report.docx")
+    main_host().edit_disk(disk => disk.denied = ["office/{blocked}"])
+    save("rent.txt", letter("rent", 21))
+    expect back_up().stdout == """
+      backup 2: 1 file, 1 changed, 1 unreadable, 1 flagged
+      flagged work/report.docx: it couldn't be read
+      couldn't read {blocked}: access is denied
+
+      """
+    main_host().edit_disk(disk => disk.denied = [])
+    expect back_up().exit_code == 0
+  })
+}
+
+test "a full store fails the backup, and isn't blamed on the office" with scenarios {
+  with_office(() => {
+    main_host().edit_disk(disk => disk.free_bytes = 1200)
+    expect back_up().exit_code == 2
+    expect run_command("list store") == CommandResult {}
+  })
+}
+
+test "a backup needs a store, and a folder apart from it" with scenarios {
+  with_office(() => {
+    expect run_command("backup stor office")
+      == refusal(`"stor" isn't a backup store; init makes one`)
+    expect run_command("backup store ofice") == refusal(`"ofice": no such file or folder`)
+    expect run_command("backup store .")
+      == refusal("the store and the folder can't be inside one another")
+  })
+}

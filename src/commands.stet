@@ -3,9 +3,10 @@ import error
 import io
 import ./compare
 import ./manifest { Manifest }
+import ./plan
 import ./report
 import ./scan
-import ./store
+import ./store { Store }
 
 // A command's output is printed once it has let go of the store.
 pub data Outcome { output: Text = "", needs_attention: Bool = false }
@@ -43,4 +44,16 @@ pub fn list(root: Path) -> Outcome {
   }
 
   outcome
+}
+
+// Loads the backup that the user named, or else the newest.
+fn load(opened: Store, number: Int?) -> Manifest {
+  if number is some(named) { return opened.load(named) }
+  opened.newest() else fail error.other("there are no backups yet")
+}
+
+pub fn propose(root: Path, as_of: Int?) -> Outcome {
+  opened = store.open(root, :reading)
+  base = load(opened, as_of)
+  Outcome { output: report.proposal(base, plan.propose(base, Map())) }
 }

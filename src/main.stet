@@ -7,17 +7,24 @@ import ./commands { Outcome }
 
 // Backs up a folder, notices damaged files, and restores the last good version of each.
 type Command =
-  | init(store: cli.File)                      // make an empty store
+  | init(store: cli.File)  // make an empty store
   | backup(store: cli.File, folder: cli.File)  // back up a folder, and flag suspicious changes
-  | list(store: cli.File)                      // list the backups
+  | list(store: cli.File)  // list the backups
+  | plan(store: cli.File, Selection)  // propose a restore, with a reason for each older version
+
+data Selection {
+  as_of: Int?,  // leave out all that came after this backup
+}
 
 Command is cli.Cli
+Selection is cli.Cli { as_of as "--as-of BACKUP" }
 
 fn run(command: Command) -> Outcome {
   match command {
     :init(store) => commands.init(store.path())
     :backup(store, folder) => commands.backup(store.path(), folder.path())
     :list(store) => commands.list(store.path())
+    :plan(store, selection) => commands.propose(store.path(), selection.as_of)
   }
 }
 

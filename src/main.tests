@@ -98,3 +98,23 @@ test "a backup needs a store, and a folder apart from it" with scenarios {
       == refusal("the store and the folder can't be inside one another")
   })
 }
+
+test "a plan gives a reason for each older version" with scenarios {
+  with_office(() => {
+    expect run_command("plan store") == refusal("there are no backups yet")
+    _ = back_up()
+    save("rent.txt", "")
+    _ = back_up()
+    expect run_command("plan store") == CommandResult {
+      stdout: """
+        restore as of backup 2: 1 up to date, 1 rolled back
+        rent.txt comes from backup 1: backup 2 found that it was emptied
+
+        """,
+    }
+
+    expect run_command("plan store --as-of 1").stdout
+      == "restore as of backup 1: 2 up to date, 0 rolled back\n"
+    expect run_command("plan store --as-of 3") == refusal("there's no backup 3")
+  })
+}

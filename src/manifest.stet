@@ -26,6 +26,11 @@ pub data Manifest {
 
 pub Manifest is Bytes { is_saved = true }
 
+// Whether this backup read a file at `path`.
+pub fn Manifest.is_present(self, path: Str) -> Bool {
+  @files.get(path) is some(entry) and entry.history.latest().state is :stored(_)
+}
+
 pub fn Manifest.has_trouble(self) -> Bool {
   @files.any((_, entry) => entry.history.latest().is_flagged())
     or @skipped.any(each => each.reason is :unreadable(_))

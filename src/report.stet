@@ -1,6 +1,7 @@
 // The text that the commands print.
 import printf
 import ./manifest { Entry, Manifest, Skipped }
+import ./plan { Plan, PlannedFile }
 import ./signs
 
 // A name may have a line break or a terminal's escape code in it.
@@ -26,7 +27,7 @@ fn change_in(backup: Manifest, entry: Entry) -> Change? {
 }
 
 fn totals(backup: Manifest) -> Text {
-  present = backup.files.count((_, entry) => entry.history.latest().state is :stored(_))
+  present = backup.files.count((path, _) => backup.is_present(path))
   var parts: List<Text> = [present.with_noun("file", "files")]
   for change in Change.all {
     count = backup.files.count((_, entry) => change_in(backup, entry) == change)
@@ -63,3 +64,26 @@ pub fn list_line(backup: Manifest) -> Text {
 
 // In UTC, to the minute.
 fn time_text(moment: Moment) -> Text { "{moment}".first_bytes(16).replace("T", " ") }
+
+// Gives a reason for each file that isn't simply at its latest version.
+pub fn proposal(backup: Manifest, plan: Plan) -> Text {
+  latest = plan.files.count(file => file.choice.reason is :latest)
+  rolled_back = plan.files.count(file => file.choice.reason is :rolled_back(_))
+  asked = plan.files.count(file => file.choice.reason is :asked)
+  var heading = "restore as of backup {backup.number}: {latest.with_commas()} up to date"
+  heading += ", {rolled_back.with_commas()} rolled back"
+  if asked > 0 { heading += ", {asked.with_commas()} picked" }
+
+  printable([heading] + plan.files.filter_map(reason_line) + backup.skipped.map(skipped_line))
+}
+
+fn reason_line(file: PlannedFile) -> Text? {
+  why = match file.choice.reason {
+    :latest => return none
+    :rolled_back(flagged) => "backup {flagged.backup} found that it {signs.describe(flagged.signs)}"
+    :asked => "you asked for it"
+  }
+
+  renamed = if file.target == file.path { "" } else { " (as {file.target})" }
+  "{file.path}{renamed} comes from backup {file.choice.backup}: {why}"
+}

@@ -1,9 +1,14 @@
 // Office files for the tests, and ways to damage them.
+import crc
 import random
 import sha256
 import system { FileTime }
+import ./compare
 import ./contents { Contents }
 import ./look { Look, Meter }
+import ./manifest { Manifest }
+import ./paths { folders_above }
+import ./scan { Found, Scan }
 
 pub fn look_of(bytes: [u8]) -> Look {
   var meter = Meter.new()
@@ -46,4 +51,27 @@ pub fn contents_of(bytes: [u8], modified: Int) -> Contents {
     modified: FileTime.from_seconds(modified),
     mode: 0o644,
   }
+}
+
+// A file as a scan finds it. It has the inode of a file that was created as `created_as`.
+pub fn saved(path: Str, bytes: [u8], modified: Int, created_as: Str? = none) -> (Text, Found) {
+  inode = crc.crc32(0, created_as else path)
+  (path, Found { inode, contents: contents_of(bytes, modified) })
+}
+
+pub fn next_backup(previous: Manifest, files: [(Text, Found)]) -> Manifest {
+  var scan = Scan {}
+  for (path, found) in files {
+    scan.files[path] = found
+    for folder in folders_above(path) { scan.folders[folder] = 0o755 }
+  }
+
+  compare.next_manifest(previous, scan, Moment.epoch())
+}
+
+// Backs up each night's files, and returns the last manifest.
+pub fn backups(nights: [List<(Text, Found)>]) -> Manifest {
+  var backup = Manifest {}
+  for files in nights { backup = next_backup(backup, files) }
+  backup
 }

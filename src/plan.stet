@@ -1,0 +1,103 @@
+// Chooses a version of each file for a restore.
+import ./contents { Contents, Mode }
+import ./history { History, Version }
+import ./manifest { Manifest }
+import ./paths { folders_above }
+
+pub type Reason = latest | rolled_back(flagged: Version) | asked
+
+pub data Choice { backup: Int, contents: Contents, reason: Reason }
+
+// Returns none for a file that was deleted.
+fn choose(history: History) -> Choice? {
+  latest = history.latest()
+  if not latest.is_flagged() {
+    return Choice { backup: latest.backup, contents: try latest.contents(), reason: :latest }
+  }
+
+  good = history.last_good()
+  contents = good.contents() else panic("a good version is stored")
+  Choice { backup: good.backup, contents, reason: :rolled_back(latest) }
+}
+
+spec fn is_right_choice(history: History, choice: Choice?) -> Bool {
+  latest = history.versions[history.versions.size - 1]
+  if latest.verdict is :flagged {
+    return choice is some(chosen)
+      and history.last_good().state == :stored(chosen.contents)
+      and chosen.reason == :rolled_back(latest)
+  }
+
+  if choice is some(chosen) {
+    latest.state == :stored(chosen.contents)
+  } else {
+    latest.state is not :stored(_)
+  }
+}
+
+// `picks` are the versions that the user asked for.
+fn choose_all(backup: Manifest, picks: Map<Text, Choice>) -> Map<Text, Choice> {
+  // A file goes back only if its latest version is flagged, and then to its last good one.
+  claim every path, entry in backup.files {
+    picks.has(path) or is_right_choice(entry.history, result.get(path))
+  }
+
+  // The user gets what they ask for, and no file comes from nowhere.
+  claim every path, pick in picks { result.get(path) == pick }
+  claim every path, _ in result { picks.has(path) or backup.files.has(path) }
+
+  // No file that's still in the office is left out.
+  claim every path, entry in backup.files {
+    if entry.history.latest().state is :stored(_) { result.has(path) }
+  }
+
+  var choices = copy picks
+  for path, entry in backup.files {
+    if not picks.has(path) and choose(entry.history) is some(choice) { choices[path] = choice }
+  }
+
+  choices
+}
+
+// `target` is where the file goes. That's its `path`, unless something else has that place now.
+pub data PlannedFile { path: Text, target: Text, choice: Choice }
+
+// A folder comes after the one that holds it. One that no longer existed has no mode.
+pub data Plan { folders: Map<Text, Mode?>, files: List<PlannedFile> }
+
+pub fn propose(backup: Manifest, picks: Map<Text, Choice>) -> Plan {
+  var layout = Layout {}, files = List<PlannedFile>()
+  for path, mode in backup.folders { layout.folders[path] = mode }
+  for path, _ in backup.files {
+    if backup.is_present(path) { _ = layout.files.add(path) }
+  }
+
+  for path, choice in choose_all(backup, picks) {
+    target = if backup.is_present(path) { copy path } else { layout.make_room(path) }
+    files.push(PlannedFile { path, target, choice })
+  }
+
+  files.sort_by(file => file.path[..])
+  Plan { folders: layout.folders, files }
+}
+
+// The names that are taken in the restored folder.
+type Layout { folders: Map<Text, Mode?> = Map(), files: Set<Text> = Set() }
+
+// Finds a place for a file that was lost. A folder may have its name by now, or a file may have
+// the name of one of its folders.
+fn Layout.make_room(edit self, path: Str) -> Text {
+  var target = ""
+  for name in path.split('/') {
+    target += if target.is_empty() { copy name } else { "/{name}" }
+    while @files.has(target) { target += ".recovered" }
+  }
+
+  while @files.has(target) or @folders.has(target) { target += ".recovered" }
+  for folder in folders_above(target) {
+    if not @folders.has(folder) { @folders[folder] = none }
+  }
+
+  _ = @files.add(target)
+  target
+}

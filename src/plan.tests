@@ -1,0 +1,30 @@
+import ./samples { backups, letter, saved }
+
+fn proposal(backup: Manifest) -> List<(Text, Int)> {
+  propose(backup, Map()).files.map(file => (file.target, file.choice.backup))
+}
+
+test "a plan mixes old versions with healthy later work" {
+  backup = backups([
+    [saved("a", letter("a"), 1), saved("b", letter("b"), 1), saved("deleted", letter("c"), 1)],
+    [saved("a", letter("a", 61), 2), saved("b", letter("b"), 1)],
+    [saved("a", "", 3), saved("b", letter("b", 61), 3), saved("new", "hello", 3)],
+  ])
+  expect proposal(backup) == [("a", 2), ("b", 3), ("new", 3)]
+}
+
+test "a lost file gives way to what has its name now" {
+  backup = backups([
+    [saved("a", letter("a"), 1), saved("b/c", letter("c"), 1)],
+    [saved("a", "", 2), saved("b/c", "", 2)],
+    [saved("a/x", "x", 3), saved("a.recovered", "y", 3), saved("b", "z", 3)],
+  ])
+  expect proposal(backup) == [
+    ("a.recovered.recovered", 1),
+    ("a.recovered", 3),
+    ("a/x", 3),
+    ("b", 3),
+    ("b.recovered/c", 1),
+  ]
+  expect propose(backup, Map()).folders.keys() == ["a", "b.recovered"]
+}

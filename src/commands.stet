@@ -5,6 +5,7 @@ import ./compare
 import ./manifest { Manifest }
 import ./plan
 import ./report
+import ./restore
 import ./scan
 import ./store { Store }
 
@@ -56,4 +57,21 @@ pub fn propose(root: Path, as_of: Int?) -> Outcome {
   opened = store.open(root, :reading)
   base = load(opened, as_of)
   Outcome { output: report.proposal(base, plan.propose(base, Map())) }
+}
+
+pub fn restore_to(root: Path, to: Path, as_of: Int?) -> Outcome {
+  opened = store.open(root, :reading)
+  if io.exists(to) {
+    fail error.other("{to} already exists; a restore needs a new folder")
+  }
+
+  if io.is_within(to, root) { fail error.other("a restore can't go inside the store") }
+
+  base = load(opened, as_of)
+  proposed = plan.propose(base, Map())
+  left_out = restore.write(opened, proposed, to)
+  Outcome {
+    output: report.proposal(base, proposed) + report.restored(proposed, left_out, to),
+    needs_attention: not left_out.is_empty(),
+  }
 }

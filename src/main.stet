@@ -11,12 +11,18 @@ type Command =
   | backup(store: cli.File, folder: cli.File)  // back up a folder, and flag suspicious changes
   | list(store: cli.File)  // list the backups
   | plan(store: cli.File, Selection)  // propose a restore, with a reason for each older version
+  | restore(store: cli.File, Destination, Selection)  // write that restore to a new folder
+
+data Destination {
+  to: cli.File,  // the folder to make
+}
 
 data Selection {
   as_of: Int?,  // leave out all that came after this backup
 }
 
 Command is cli.Cli
+Destination is cli.Cli { to as "--to FOLDER" }
 Selection is cli.Cli { as_of as "--as-of BACKUP" }
 
 fn run(command: Command) -> Outcome {
@@ -25,6 +31,8 @@ fn run(command: Command) -> Outcome {
     :backup(store, folder) => commands.backup(store.path(), folder.path())
     :list(store) => commands.list(store.path())
     :plan(store, selection) => commands.propose(store.path(), selection.as_of)
+    :restore(store, destination, selection) =>
+      commands.restore_to(store.path(), destination.to.path(), selection.as_of)
   }
 }
 

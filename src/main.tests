@@ -1,4 +1,6 @@
 // These tests run the real main on a simulated machine.
+import codec
+import sha256
 import server/scenarios { CommandResult, main_host, run_command }
 import ./samples { document, letter, noise }
 
@@ -116,5 +118,57 @@ test "a plan gives a reason for each older version" with scenarios {
     expect run_command("plan store --as-of 1").stdout
       == "restore as of backup 1: 2 up to date, 0 rolled back\n"
     expect run_command("plan store --as-of 3") == refusal("there's no backup 3")
+  })
+}
+
+fn stored_path(bytes: [u8]) -> Text { "store/contents/{codec.hex(sha256.sha256(bytes))}" }
+
+test "any bytes are restored exactly" (bytes: List<u8>) with scenarios {
+  with_office(() => {
+    save("any", bytes)
+    _ = back_up()
+    expect run_command("restore store --to new").exit_code == 0
+    expect files_in("new") == files_in("office")
+  })
+}
+
+test "a restore has each file's last good version, and later work" with scenarios {
+  with_office(() => {
+    _ = back_up()
+    save("work/report.docx", document(300_000, 2))
+    save("work/new.txt", "")
+    healthy = files_in("office")
+    save("rent.txt", noise(900))
+    _ = back_up()
+    expect run_command("restore store --to new")
+      == CommandResult { stdout: run_command("plan store").stdout + "wrote 3 files to new\n" }
+    expect files_in("new") == healthy
+  })
+}
+
+test "a restore only makes a new folder" with scenarios {
+  with_office(() => {
+    _ = back_up()
+    expect run_command("restore store --to office")
+      == refusal(`"office" already exists; a restore needs a new folder`)
+    expect run_command("restore store --to store/new")
+      == refusal("a restore can't go inside the store")
+  })
+}
+
+test "a damaged copy is left out and reported, and the rest is restored" with scenarios {
+  with_office(() => {
+    _ = back_up()
+    path = stored_path(letter("rent", 20))
+    if each(true, false) {
+      scenarios.remove_file(path)
+    } else {
+      scenarios.write_file(path, letter("tent", 20))
+    }
+
+    restored = run_command("restore store --to new")
+    expect restored.exit_code == 1
+    expect restored.stdout.contains("left out rent.txt: the store's copy is damaged\n")
+    expect files_in("new").keys() == ["work/report.docx"]
   })
 }

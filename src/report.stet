@@ -87,3 +87,10 @@ fn reason_line(file: PlannedFile) -> Text? {
   renamed = if file.target == file.path { "" } else { " (as {file.target})" }
   "{file.path}{renamed} comes from backup {file.choice.backup}: {why}"
 }
+
+pub fn restored(plan: Plan, left_out: [Text], to: Path) -> Text {
+  written = plan.files.size - left_out.size
+  var lines = left_out.map(path => "left out {path}: the store's copy is damaged")
+  lines.push("wrote {written.with_noun("file", "files")} to {to.display()}")
+  printable(lines)
+}

@@ -10,6 +10,7 @@ import codec
 import error
 import file_trees
 import io
+import sha256 { Sha256 }
 import ./contents { Digest }
 import ./manifest { Manifest }
 
@@ -80,6 +81,39 @@ fn parse_digest(name: Str) -> Digest? {
   if bytes.size != digest.size { return none }
   for at, byte in bytes { digest[at] = byte }
   digest
+}
+
+fn Store.contents_path(self, digest: Digest) -> Path { "{@root}/contents/{codec.hex(digest)}" }
+
+// Reads stored contents, and checks them against their digest.
+pub type ContentsReader { path: Path, expected: Digest, reader: io.Reader, hash: Sha256 }
+
+pub fn Store.read_contents(self, digest: Digest) -> ContentsReader {
+  path = @contents_path(digest)
+  ContentsReader { reader: io.reader(path), path, expected: digest, hash: Sha256.new() }
+}
+
+// Returns the next piece, or none at the end.
+pub fn ContentsReader.next(edit self) -> List<u8>? {
+  if @reader.next() is some(piece) {
+    @hash.add(piece)
+    return piece
+  }
+
+  if @hash.digest() != @expected { fail io.error(@path, :changed) }
+  none
+}
+
+// Reads the contents in full. A failing disk gives `other`.
+pub fn Store.is_intact(self, digest: Digest) -> Bool {
+  {
+    var reader = @read_contents(digest)
+    while reader.next() is not none {}
+  } catch io.Error { reason: :missing | :changed | :other, .. } {
+    return false
+  }
+
+  true
 }
 
 // Starts a backup, and drops what an unfinished one left behind.

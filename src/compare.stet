@@ -1,7 +1,7 @@
 // Works out a backup's manifest from the one before and a scan.
 import ./history { History, State }
-import ./manifest { Entry, Manifest }
-import ./paths { folders_above }
+import ./manifest { Entry, Manifest, Origin }
+import ./moves
 import ./scan { Scan }
 
 // How many backups a weak sign is watched for, counting the one that found it.
@@ -10,19 +10,21 @@ const watch_length = 5
 pub fn next_manifest(previous: Manifest, scan: Scan, now: Moment) -> Manifest {
   number = previous.number + 1
   var next = Manifest { number, taken: now, folders: scan.folders, skipped: scan.skipped }
+  sources = moves.follow(previous, scan)
   for path, found in scan.files {
-    next.files[path] = if previous.files.get(path) is some(known) {
-      history = continued(known.history, number, :stored(found.contents))
-      Entry { origin: :same_path, inode: found.inode, history }
+    next.files[path] = if sources.get(path) is some(source) {
+      history = continued(previous.files[source].history, number, :stored(found.contents))
+      has_stayed = sources.get(source) == source or scan.is_unread(source)
+      Entry { origin: origin(path, source, has_stayed), inode: found.inode, history }
     } else {
       Entry { origin: :added, inode: found.inode, history: History(number, found.contents) }
     }
   }
 
-  unread = Set.of(scan.skipped.filter(each => each.reason is :unreadable(_)).map(each => each.path))
+  followed = Set.of(sources.values())
   for path, known in previous.files {
-    if scan.files.has(path) { continue }
-    is_unread = unread.has(path) or folders_above(path).any(folder => unread.has(folder))
+    is_unread = scan.is_unread(path)
+    if followed.has(path) and not is_unread { continue }
     history = continued(known.history, number, if is_unread { :unreadable } else { :missing })
 
     // A file is forgotten once its deletion is beyond doubt.
@@ -32,6 +34,16 @@ pub fn next_manifest(previous: Manifest, scan: Scan, now: Moment) -> Manifest {
   }
 
   next
+}
+
+fn origin(path: Str, source: Str, has_source_stayed: Bool) -> Origin {
+  if source == path {
+    :same_path
+  } else if has_source_stayed {
+    :copied(source)
+  } else {
+    :moved(source)
+  }
 }
 
 fn continued(take history: History, number: Int, state: State) -> History {

@@ -9,7 +9,7 @@ const noisy_distinct_bytes = 200
 // How far from the end of a file its format's end mark is looked for.
 const tail_size = 1024
 
-const head_size = 16
+const head_size = 32
 
 // The formats that are known by how they begin. An empty `end_mark` is always found.
 pub table Format | title: Str    | signature: List<u8>      | end_mark: List<u8> {
@@ -42,6 +42,11 @@ pub fn Look.is_text(self) -> Bool {
 }
 
 pub fn Look.is_compressed(self) -> Bool { @entropy >= 750 }
+
+pub fn Look.begins_like(self, other: Look) -> Bool {
+  shared = min(@head.size, other.head.size)
+  shared > 0 and @head[..shared] == other.head[..shared]
+}
 
 // Returns what percentage of the file a number of bytes is.
 pub fn Look.percent(self, bytes: Size) -> Int {

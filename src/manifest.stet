@@ -10,9 +10,7 @@ pub type Origin = same_path | added | moved(from: Text) | copied(from: Text)
 
 pub data Entry { origin: Origin, inode: Int, history: History }
 
-// Something that a backup didn't save.
-pub data Skipped { path: Text, reason: SkipReason }
-
+// Why a backup didn't save something.
 pub type SkipReason = unreadable(why: Text) | special
 
 // Paths are relative to the folder that was backed up, which is itself "".
@@ -21,7 +19,7 @@ pub data Manifest {
   taken: Moment = Moment.epoch(),
   files: Map<Text, Entry> = Map(),
   folders: Map<Text, Mode> = Map(),
-  skipped: List<Skipped> = [],
+  skipped: Map<Text, SkipReason> = Map(),
 }
 
 pub Manifest is Bytes { is_saved = true }
@@ -33,7 +31,7 @@ pub fn Manifest.is_present(self, path: Str) -> Bool {
 
 pub fn Manifest.has_trouble(self) -> Bool {
   @files.any((_, entry) => entry.history.latest().is_flagged())
-    or @skipped.any(each => each.reason is :unreadable(_))
+    or @skipped.any((_, reason) => reason is :unreadable(_))
 }
 
 // Returns the contents that the store has to hold for as long as it has this backup.

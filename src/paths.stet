@@ -2,6 +2,12 @@
 
 pub fn name_of(path: Str) -> Str { path.cut_last('/').1 else path }
 
+pub fn extension_of(path: Str) -> Str? { name_of(path).cut_last('.').1 }
+
+pub fn last_names(path: Str, count: Int) -> Text {
+  path.split('/').list().last_items(count).join("/")
+}
+
 // Returns the folders that a path goes through, outermost first.
 pub fn folders_above(path: Str) -> List<Text> {
   var folders = List<Text>()
@@ -14,3 +20,5 @@ pub fn folders_above(path: Str) -> List<Text> {
 
 expect name_of("a/b/c.txt") == "c.txt" and name_of("c.txt") == "c.txt"
 expect folders_above("a/b/c.txt") == ["a", "a/b"] and folders_above("c.txt").is_empty()
+expect extension_of("a/b.tar.gz") == "gz" and extension_of("a.d/b") is none
+expect last_names("a/b/c", 2) == "b/c" and last_names("c", 2) == "c"

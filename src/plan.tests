@@ -1,4 +1,4 @@
-import ./samples { backups, letter, saved }
+import ./samples { backups, letter, noise, saved }
 
 fn proposal(backup: Manifest) -> List<(Text, Int)> {
   propose(backup, Map()).files.map(file => (file.target, file.choice.backup))
@@ -27,4 +27,14 @@ test "a lost file gives way to what has its name now" {
     ("b.recovered/c", 1),
   ]
   expect propose(backup, Map()).folders.keys() == ["a", "b.recovered"]
+}
+
+test "a damaged file that's moved or copied goes back under its new name" {
+  backup = backups([
+    [saved("a", letter("a"), 1)],
+    [saved("a", noise(900), 2)],
+    [saved("b", noise(900), 2, "a"), saved("c", noise(900), 3)],
+  ])
+  expect backup.files.map((_, entry) => entry.origin) == [:moved("a"), :moved("a")]
+  expect proposal(backup) == [("b", 1), ("c", 1)]
 }

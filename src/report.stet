@@ -1,6 +1,6 @@
 // The text that the commands print.
 import printf
-import ./manifest { Entry, Manifest, Skipped }
+import ./manifest { Entry, Manifest, SkipReason }
 import ./plan { Plan, PlannedFile }
 import ./signs
 
@@ -39,10 +39,10 @@ fn totals(backup: Manifest) -> Text {
   parts.join(", ")
 }
 
-fn skipped_line(skipped: Skipped) -> Text {
-  match skipped.reason {
-    :unreadable(why) => "couldn't read {skipped.path}: {why}"
-    :special => "skipped {skipped.path}: it isn't an ordinary file or folder"
+fn skipped_line(path: Text, reason: SkipReason) -> Text {
+  match reason {
+    :unreadable(why) => "couldn't read {path}: {why}"
+    :special => "skipped {path}: it isn't an ordinary file or folder"
   }
 }
 

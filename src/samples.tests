@@ -59,14 +59,18 @@ pub fn saved(path: Str, bytes: [u8], modified: Int, created_as: Str? = none) -> 
   (path, Found { inode, contents: contents_of(bytes, modified) })
 }
 
-pub fn next_backup(previous: Manifest, files: [(Text, Found)]) -> Manifest {
+pub fn scan_of(files: [(Text, Found)]) -> Scan {
   var scan = Scan {}
   for (path, found) in files {
     scan.files[path] = found
     for folder in folders_above(path) { scan.folders[folder] = 0o755 }
   }
 
-  compare.next_manifest(previous, scan, Moment.epoch())
+  scan
+}
+
+pub fn next_backup(previous: Manifest, files: [(Text, Found)]) -> Manifest {
+  compare.next_manifest(previous, scan_of(files), Moment.epoch())
 }
 
 // Backs up each night's files, and returns the last manifest.

@@ -6,8 +6,8 @@ import io
 import sha256 { Sha256 }
 import ./contents { Contents, Digest, Mode }
 import ./look { Meter }
-import ./manifest { Skipped }
-import ./paths { name_of }
+import ./manifest { SkipReason }
+import ./paths { folders_above, name_of }
 import ./store { Store }
 
 pub data Found { inode: Int, contents: Contents }
@@ -15,7 +15,13 @@ pub data Found { inode: Int, contents: Contents }
 pub data Scan {
   files: Map<Text, Found> = Map(),
   folders: Map<Text, Mode> = Map(),
-  skipped: List<Skipped> = [],
+  skipped: Map<Text, SkipReason> = Map(),
+}
+
+// Whether a file may still be at `path`, though the scan couldn't get at it.
+pub fn Scan.is_unread(self, path: Str) -> Bool {
+  @skipped.get(path) is some(:unreadable(_))
+    or folders_above(path).any(folder => @skipped.get(folder) is some(:unreadable(_)))
 }
 
 // The source's failures have their own type, so that a failing store isn't taken for one.
@@ -34,7 +40,7 @@ pub fn read_into(store: Store, source: io.Folder, take held: Set<Digest>) -> Sca
   scan.folders[""] = file_details.metadata_of(source).mode & 0o777
   while pending.pop() is some(path) {
     inside = scan.visit(store, source, path, edit held) catch Unreadable(failure) {
-      scan.skipped.push(Skipped { path, reason: :unreadable(failure.why) })
+      scan.skipped[path] = :unreadable(failure.why)
       continue
     }
 
@@ -55,7 +61,7 @@ fn Scan.visit(
   looked_up = file_details.metadata_in(source, path) catch e { fail unreadable(e) }
   details = looked_up else fail Unreadable { why: "it's listed but isn't there" }
   if details.kind is not :file | :folder or file_trees.is_unfinished(name_of(path)) {
-    @skipped.push(Skipped { path, reason: :special })
+    @skipped[path] = :special
     return []
   }
 

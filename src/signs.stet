@@ -109,7 +109,7 @@ fn is_cut_short(before: Look, after: Look) -> Bool {
 // beginning and loses its end mark.
 fn is_rewritten(before: Look, after: Look) -> Bool {
   has_end_mark = after.format is some(format) and not format.end_mark.is_empty()
-  after.has_ending and (has_end_mark or not before.head.starts_with(after.head))
+  after.has_ending and (has_end_mark or not before.begins_like(after))
 }
 
 fn weak_signs(before: Look, after: Look) -> List<Sign> {

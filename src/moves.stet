@@ -1,0 +1,154 @@
+// Works out which known file each scanned file is, from the best evidence to the weakest.
+import codec
+import ./contents { Contents, Digest }
+import ./manifest { Entry, Manifest }
+import ./paths { extension_of, last_names }
+import ./scan { Found, Scan }
+
+// Maps a file's path now to its path in `previous`. New files are left out. A file and its copies
+// all map to the same path.
+pub fn follow(previous: Manifest, scan: Scan) -> Map<Text, Text> {
+  var sources = follow_in_place(previous.files, scan.files)
+  claimed = Set.of(sources.values())
+  var search = Search {
+    sources,
+    departed: previous.files.keys()
+      .filter(path => not claimed.has(path) and not scan.is_unread(path)),
+    arrived: scan.files.keys().filter(path => not sources.has(path)),
+  }
+
+  depth = search.departed.map(path => path.count("/") + 1).max() else 0
+  for names in 1..=depth { search.pair_by(:bytes_and_path(names), previous, scan) }
+  search.pair_by(:bytes, previous, scan)
+  search.pair_by(:inode_and_name, previous, scan)
+  for names in 1..=depth { search.pair_by(:path(names), previous, scan) }
+  search.pair_by(:inode, previous, scan)
+  search.find_copies(previous, scan)
+  search.sources
+}
+
+// A rename keeps all of this, even if the drive garbles the bytes.
+fn identity(inode: Int, contents: Contents) -> (Int, Int, Int, Int) {
+  (inode, contents.look.size, contents.modified.seconds, contents.modified.subsecond_nanos)
+}
+
+// Finds the files that have stayed where they were, or were certainly renamed.
+fn follow_in_place(known: Map<Text, Entry>, found: Map<Text, Found>) -> Map<Text, Text> {
+  by_identity = Map.of_pairs(known.map((path, entry) => {
+    (identity(entry.inode, entry.history.last_read()), copy path)
+  }))
+
+  var sources = Map<Text, Text>()
+  for path, file in found {
+    if known.get(path)?.history.last_read().digest == file.contents.digest {
+      sources[path] = path
+    } else if by_identity.get(identity(file.inode, file.contents)) is some(source) {
+      sources[path] = source
+    }
+  }
+
+  // A known file that went nowhere else is whatever has its path now, even if that was renamed
+  // over it. That may in turn leave the renamed file unclaimed.
+  var claims = Map<Text, Int>(), pending = known.keys()
+  for _, source in sources { claims.increment(source) }
+  while pending.pop() is some(path) {
+    if not found.has(path) or claims.get_or_insert(path, 0) > 0 { continue }
+    if sources.get(path) is some(displaced) {
+      claims.get_or_insert(displaced, 0) -= 1
+      pending.push(displaced)
+    }
+
+    sources[path] = path
+    claims.increment(path)
+  }
+
+  sources
+}
+
+// What a file that has left one path may share with one that has come to another. A path is
+// compared by its last few names.
+type Clue = bytes_and_path(names: Int) | bytes | inode_and_name | path(names: Int) | inode
+
+fn Clue.key(self, path: Str, inode: Int, digest: Digest) -> Text {
+  match self {
+    :bytes_and_path(names) => "{codec.hex(digest)}/{last_names(path, names)}"
+    :bytes => codec.hex(digest)
+    :inode_and_name => "{inode}/{last_names(path, 1)}"
+    :path(names) => last_names(path, names)
+    :inode => "{inode}"
+  }
+}
+
+// Unrelated files share names, and a new file often gets a deleted one's inode. So those clues
+// count only if the file is plainly damaged, or plainly an edit. Otherwise the two are kept apart,
+// and a restore can have both.
+fn Clue.convinces(self, from: Str, known: Entry, to: Str, found: Contents) -> Bool {
+  was = known.history.last_read().look
+  signs = known.history.signs_in(:stored(found)).filter(sign => sign is not :silent_change)
+  is_damaged = signs.any(sign => sign.is_strong)
+  is_edited =
+    signs.is_empty() and not known.history.latest().is_flagged() and was.begins_like(found.look)
+
+  match self {
+    :bytes_and_path(_) | :inode_and_name => true
+    :bytes => is_distinctive(found)
+    :path(_) => is_damaged or is_edited
+    :inode => {
+      if known.history.latest().state is :missing { return false }
+      is_same_kind = extension_of(from) is some(extension) and extension_of(to) == extension
+      (is_damaged and (is_same_kind or was.size == found.look.size))
+        or (is_edited and was.is_text())
+    }
+  }
+}
+
+// Emptied and zeroed files have the same bytes without being related.
+fn is_distinctive(contents: Contents) -> Bool { contents.look.entropy > 0 }
+
+// `departed` and `arrived` are the old and new paths that aren't paired yet.
+type Search { sources: Map<Text, Text>, departed: List<Text>, arrived: List<Text> }
+
+// Pairs the files that are alone on both sides in sharing a clue. Among files with the same
+// bytes, any pairing will do.
+fn Search.pair_by(edit self, clue: Clue, previous: Manifest, scan: Scan) {
+  var groups = Map<Text, (List<Text>, List<Text>)>(), paired = Set<Text>()
+  for path in @departed {
+    known = previous.files[path]
+    key = clue.key(path, known.inode, known.history.last_read().digest)
+    groups.get_or_insert(key, ([], [])).0.push(path)
+  }
+
+  for path in @arrived {
+    found = scan.files[path]
+    key = clue.key(path, found.inode, found.contents.digest)
+    if edit groups.get(key) is some(group) { group.1.push(path) }
+  }
+
+  for _, (old_paths, new_paths) in groups {
+    if clue is not :bytes and (old_paths.size > 1 or new_paths.size > 1) { continue }
+    for at, to in new_paths.first_items(old_paths.size) {
+      from = old_paths[at]
+      if clue.convinces(from, previous.files[from], to, scan.files[to].contents) {
+        @sources[to] = from
+        _ = paired.add(from)
+      }
+    }
+  }
+
+  @departed.retain(path => not paired.has(path))
+  @arrived.retain(path => not @sources.has(path))
+}
+
+// A copy takes the original's history, so that copying a damaged file doesn't clear it.
+fn Search.find_copies(edit self, previous: Manifest, scan: Scan) {
+  originals = Map.of_pairs(previous.files.map((path, entry) => {
+    (entry.history.last_read().digest, copy path)
+  }))
+
+  for path in @arrived {
+    contents = scan.files[path].contents
+    if is_distinctive(contents) and originals.get(contents.digest) is some(original) {
+      @sources[path] = original
+    }
+  }
+}

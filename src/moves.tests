@@ -1,0 +1,50 @@
+import ./samples { backups, document, letter, noise, saved, scan_of, zeros }
+
+// Lists each file that was followed, as "old>new".
+fn followed(before: List<(Text, Found)>, after: List<(Text, Found)>) -> Text {
+  follow(backups([before]), scan_of(after)).map((to, from) => "{from}>{to}").sorted().join(" ")
+}
+
+const rent = letter("rent")
+const tax = letter("tax", 50)
+
+test "a move is followed by its bytes, even to another drive" {
+  expect followed([saved("a", rent, 1)], [saved("x/b", rent, 2)]) == "a>x/b"
+  expect followed([saved("a", rent, 1)], [saved("a", "", 2), saved("b", rent, 2)]) == "a>a a>b"
+}
+
+test "files that swap names keep their own histories" {
+  before = [saved("a", rent, 1), saved("b", tax, 1)]
+  expect followed(before, [saved("a", tax, 1, "b"), saved("b", rent, 1, "a")]) == "a>b b>a"
+}
+
+test "a new file that takes a moved file's name is new" {
+  after = [saved("log", "", 2, "fresh"), saved("log.1", rent, 1, "log")]
+  expect followed([saved("log", rent, 1)], after) == "log>log.1"
+}
+
+test "a file that's renamed over another is a change to that one" {
+  before = [saved("draft", rent, 1), saved("final", tax, 1)]
+  expect followed(before, [saved("final", rent, 1, "draft")]) == "final>final"
+}
+
+test "a file that's moved and damaged or edited on the same day is followed" {
+  bytes = each(zeros(0), noise(900), letter("rent", 70))
+  expect followed([saved("a.txt", rent, 1)], [saved("b.txt", bytes, 2, "a.txt")]) == "a.txt>b.txt"
+  expect followed([saved("x/a", rent, 1)], [saved("y/a", bytes, 2)]) == "x/a>y/a"
+}
+
+test "damaged files of one name are told apart by their folders" {
+  before = [saved("ann/notes", rent, 1), saved("bob/notes", tax, 1)]
+  expect followed(before, [saved("old/bob/notes", "", 2), saved("old/ann/notes", "", 2)])
+    == "ann/notes>old/ann/notes bob/notes>old/bob/notes"
+  expect followed(before, [saved("notes", "", 2)]) == ""
+}
+
+test "a reused inode, a common name or blank bytes don't make a new file an old one" {
+  expect followed([saved("a.txt", rent, 1)], [saved("b.txt", tax, 2, "a.txt")]) == ""
+  expect followed([saved("a.txt", rent, 1)], [saved("b.key", noise(99), 2, "a.txt")]) == ""
+  expect followed([saved("a", document(900), 1)], [saved("b", document(950, 2), 2, "a")]) == ""
+  expect followed([saved("x/notes", rent, 1)], [saved("y/notes", tax, 1)]) == ""
+  expect followed([saved("a", zeros(600), 1)], [saved("b", zeros(600), 2)]) == ""
+}

@@ -1,11 +1,9 @@
 // Works out a backup's manifest from the one before and a scan.
+import ./burst
 import ./history { History, State }
 import ./manifest { Entry, Manifest, Origin }
 import ./moves
 import ./scan { Scan }
-
-// How many backups a weak sign is watched for, counting the one that found it.
-const watch_length = 5
 
 pub fn next_manifest(previous: Manifest, scan: Scan, now: Moment) -> Manifest {
   number = previous.number + 1
@@ -33,6 +31,11 @@ pub fn next_manifest(previous: Manifest, scan: Scan, now: Moment) -> Manifest {
     }
   }
 
+  next.burst = burst.recognize(next)
+  if next.burst?.since is some(since) {
+    for _, edit entry in next.files { entry.history.flag_watched(since) }
+  }
+
   next
 }
 
@@ -48,6 +51,6 @@ fn origin(path: Str, source: Str, has_source_stayed: Bool) -> Origin {
 
 fn continued(take history: History, number: Int, state: State) -> History {
   history.record(number, state)
-  history.settle(number - watch_length)
+  history.settle(number - burst.window)
   history
 }

@@ -41,15 +41,19 @@ const habit_count = 2
 
 // `versions` goes back only as far as the newest one that's beyond doubt. `harmless` lists a sign
 // once for each time that it came to nothing.
-pub type History { pub readonly versions: List<Version>, harmless: List<Sign> = [] }
+pub type History {
+  pub readonly first_backup: Int,
+  pub readonly versions: List<Version>,
+  harmless: List<Sign> = [],
+}
   // There's always a good version to go back to.
-  claim @versions.size > 0 and @versions[0].is_good()
+  claim @versions.size > 0 and @versions[0].is_trusted()
 
 pub History is Bytes
 
 // A first version has nothing to be compared with, so it's taken as sound.
 pub fn History.new(backup: Int, contents: Contents) -> History {
-  History { versions: [Version { backup, state: :stored(contents) }] }
+  History { first_backup: backup, versions: [Version { backup, state: :stored(contents) }] }
 }
 
 pub fn History.latest(self) -> read Version { @versions[@versions.size - 1] }
@@ -156,5 +160,15 @@ pub fn History.settle(edit self, through: Int) {
 
   if @versions.find_last_where(version => version.is_trusted()) is some(at) {
     @versions.remove_range(0, at)
+  }
+}
+
+// Flags the watched versions from the backup `since` on, which a burst has made suspicious.
+pub fn History.flag_watched(edit self, since: Int) {
+  // A burst never drags in a version that showed no sign.
+  claim if not (old self).latest().is_in_doubt() { not @latest().is_flagged() }
+
+  for edit version in @versions {
+    if version.verdict is :watched and version.backup >= since { version.verdict = :flagged }
   }
 }

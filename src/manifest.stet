@@ -13,6 +13,9 @@ pub data Entry { origin: Origin, inode: Int, history: History }
 // Why a backup didn't save something.
 pub type SkipReason = unreadable(why: Text) | special
 
+// `files` have shown signs of damage, beginning with the backup `since`.
+pub data Burst { since: Int, files: Int }
+
 // Paths are relative to the folder that was backed up, which is itself "".
 pub data Manifest {
   number: Int = 0,
@@ -20,6 +23,7 @@ pub data Manifest {
   files: Map<Text, Entry> = Map(),
   folders: Map<Text, Mode> = Map(),
   skipped: Map<Text, SkipReason> = Map(),
+  burst: Burst? = none,
 }
 
 pub Manifest is Bytes { is_saved = true }

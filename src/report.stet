@@ -48,6 +48,12 @@ fn skipped_line(path: Text, reason: SkipReason) -> Text {
 
 pub fn summary(backup: Manifest) -> Text {
   var lines: List<Text> = ["backup {backup.number}: {totals(backup)}"]
+  if backup.burst is some(burst) {
+    lines.push(
+      "burst of damage: {burst.files.with_noun("file", "files")} since backup {burst.since}"
+    )
+  }
+
   for path, entry in backup.files {
     latest = entry.history.latest()
     if latest.is_flagged() {
@@ -59,7 +65,8 @@ pub fn summary(backup: Manifest) -> Text {
 }
 
 pub fn list_line(backup: Manifest) -> Text {
-  "backup {backup.number} at {time_text(backup.taken)}: {totals(backup)}\n"
+  burst = if backup.burst is none { "" } else { " (burst of damage)" }
+  "backup {backup.number} at {time_text(backup.taken)}: {totals(backup)}{burst}\n"
 }
 
 // In UTC, to the minute.

@@ -1,0 +1,68 @@
+import ./samples { backups, letter, saved }
+import ./scan { Found }
+
+// Each letter is a file: it's healthy (h), edited (e), shortened (s), emptied (0) or gone (-).
+fn office(files: Str) -> List<(Text, Found)> {
+  var found = List<(Text, Found)>()
+  for at, state in files.bytes {
+    lines = match state {
+      'h' => 20
+      'e' => 21
+      's' => 5
+      '0' => 0
+      else => continue
+    }
+
+    found.push(saved("{at}", letter("topic {at}", lines), state))
+  }
+
+  found
+}
+
+fn after_nights(nights: Str) -> Manifest { backups(nights.words().map(files => office(files))) }
+
+// Returns the numbers of the flagged files.
+fn flagged_after(nights: Str) -> Text {
+  files = after_nights(nights).files
+  files.keys().filter(path => files[path].history.latest().is_flagged()).sorted().join("")
+}
+
+test "weak signs and deletions aren't flagged outside a burst" {
+  expect flagged_after("hhhhhh 00s-eh") == "01"
+  expect after_nights("hhhhhh 00s-eh").burst is none
+}
+
+test "in a burst they are, but healthy work isn't" {
+  expect flagged_after("hhhhhh 000s-e") == "01234"
+  expect after_nights("hhhhhh 000s-e").burst == Burst { since: 2, files: 4 }
+}
+
+test "a burst that builds up over days reaches back to its start, and no further" {
+  nights = "hhhhhh hhhhh- shhhh- s0hh-- s00h-- s000--"
+  expect after_nights(nights).burst == Burst { since: 3, files: 4 }
+  expect flagged_after(nights) == "01234"
+  expect after_nights(nights).files["0"].history.last_good().backup == 1
+}
+
+test "a weak sign is watched for five backups" {
+  expect flagged_after("hhhh shhh shhh shhh shhh s000") == "0123"
+  expect flagged_after("hhhh shhh shhh shhh shhh shhh s000") == "123"
+}
+
+test "weak signs alone are a burst, unless they're few among the changes" {
+  expect flagged_after("hhhhhh sssshh") == ""
+  expect flagged_after("hhhhhh sssssh") == "01234"
+  expect flagged_after("{"h".repeat(21)} sssss{"e".repeat(16)}") == ""
+}
+
+test "losing most of the office is a burst" {
+  expect flagged_after("hhhhhh ---hhh") == ""
+  expect flagged_after("hhhhhh ----hh") == "0123"
+  expect flagged_after("h -") == "0"
+}
+
+test "a burst ends, but its flags stay" {
+  nights = "hhhhh" + " 000s-".repeat(6)
+  expect after_nights(nights).burst is none
+  expect flagged_after(nights) == "01234"
+}

@@ -3,11 +3,12 @@ import error
 import io
 import ./compare
 import ./manifest { Manifest }
-import ./plan
+import ./plan { Plan }
 import ./report
 import ./restore
 import ./scan
 import ./store { Store }
+import ./timeline
 
 // A command's output is printed once it has let go of the store.
 pub data Outcome { output: Text = "", needs_attention: Bool = false }
@@ -53,13 +54,33 @@ fn load(opened: Store, number: Int?) -> Manifest {
   opened.newest() else fail error.other("there are no backups yet")
 }
 
-pub fn propose(root: Path, as_of: Int?) -> Outcome {
-  opened = store.open(root, :reading)
-  base = load(opened, as_of)
-  Outcome { output: report.proposal(base, plan.propose(base, Map())) }
+pub fn show(root: Path, number: Int?) -> Outcome {
+  Outcome { output: report.changes(load(store.open(root, :reading), number)) }
 }
 
-pub fn restore_to(root: Path, to: Path, as_of: Int?) -> Outcome {
+pub fn history(root: Path, path: Str) -> Outcome {
+  opened = store.open(root, :reading)
+  events = timeline.events(opened, load(opened, none), path)
+  if events.is_empty() { fail error.other("no backup has a file at {path}") }
+  Outcome { output: report.event_table(events) }
+}
+
+// A file's path, and the backup that the user wants it from.
+pub type Pick = (Text, Int)
+
+fn make_plan(opened: Store, base: Manifest, picks: [Pick]) -> Plan {
+  var choices = Map<Text, plan.Choice>()
+  for (path, number) in picks { choices[path] = timeline.pick(opened, base, path, number) }
+  plan.propose(base, choices)
+}
+
+pub fn propose(root: Path, as_of: Int?, picks: [Pick]) -> Outcome {
+  opened = store.open(root, :reading)
+  base = load(opened, as_of)
+  Outcome { output: report.proposal(base, make_plan(opened, base, picks)) }
+}
+
+pub fn restore_to(root: Path, to: Path, as_of: Int?, picks: [Pick]) -> Outcome {
   opened = store.open(root, :reading)
   if io.exists(to) {
     fail error.other("{to} already exists; a restore needs a new folder")
@@ -68,7 +89,7 @@ pub fn restore_to(root: Path, to: Path, as_of: Int?) -> Outcome {
   if io.is_within(to, root) { fail error.other("a restore can't go inside the store") }
 
   base = load(opened, as_of)
-  proposed = plan.propose(base, Map())
+  proposed = make_plan(opened, base, picks)
   left_out = restore.write(opened, proposed, to)
   Outcome {
     output: report.proposal(base, proposed) + report.restored(proposed, left_out, to),

@@ -80,6 +80,11 @@ pub fn History.last_read(self) -> Contents {
     else panic("the first version is stored")
 }
 
+// The versions whose contents have to be kept: the latest, and any that it may be rolled back to.
+pub fn History.held(self) -> List<Version> {
+  @versions[..@versions.size - 1].filter(version => version.is_good()) + [copy @latest()]
+}
+
 // Notes what a backup found. That's a new version unless only the time or the mode differs.
 pub fn History.record(edit self, backup: Int, state: State) {
   // More damage never costs a file the version that it would be rolled back to.

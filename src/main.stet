@@ -7,10 +7,12 @@ import ./commands { Outcome }
 
 // Backs up a folder, notices damaged files, and restores the last good version of each.
 type Command =
-  | init(store: cli.File)  // make an empty store
-  | backup(store: cli.File, folder: cli.File)  // back up a folder, and flag suspicious changes
-  | list(store: cli.File)  // list the backups
-  | plan(store: cli.File, Selection)  // propose a restore, with a reason for each older version
+  | init(store: cli.File)                             // make an empty store
+  | backup(store: cli.File, folder: cli.File)         // back up a folder, and flag damage
+  | list(store: cli.File)                             // list the backups
+  | show(store: cli.File, backup: Int?)               // list a backup's changes
+  | history(store: cli.File, file: Text)              // list a file's versions and moves
+  | plan(store: cli.File, Selection)                  // propose a restore, with reasons
   | restore(store: cli.File, Destination, Selection)  // write that restore to a new folder
 
 data Destination {
@@ -18,21 +20,24 @@ data Destination {
 }
 
 data Selection {
-  as_of: Int?,  // leave out all that came after this backup
+  as_of: Int?,                // leave out all that came after this backup
+  pick: List<commands.Pick>,  // take this file from that backup, flagged or not
 }
 
 Command is cli.Cli
 Destination is cli.Cli { to as "--to FOLDER" }
-Selection is cli.Cli { as_of as "--as-of BACKUP" }
+Selection is cli.Cli { as_of as "--as-of BACKUP", pick as "--pick FILE BACKUP" }
 
 fn run(command: Command) -> Outcome {
   match command {
     :init(store) => commands.init(store.path())
     :backup(store, folder) => commands.backup(store.path(), folder.path())
     :list(store) => commands.list(store.path())
-    :plan(store, selection) => commands.propose(store.path(), selection.as_of)
-    :restore(store, destination, selection) =>
-      commands.restore_to(store.path(), destination.to.path(), selection.as_of)
+    :show(store, backup) => commands.show(store.path(), backup)
+    :history(store, file) => commands.history(store.path(), file)
+    :plan(store, Selection { as_of, pick }) => commands.propose(store.path(), as_of, pick)
+    :restore(store, destination, Selection { as_of, pick }) =>
+      commands.restore_to(store.path(), destination.to.path(), as_of, pick)
   }
 }
 

@@ -172,3 +172,61 @@ test "a damaged copy is left out and reported, and the rest is restored" with sc
     expect files_in("new").keys() == ["work/report.docx"]
   })
 }
+
+// The letter is edited for backup 2, moved for backup 3 and emptied for backup 4.
+fn edit_move_and_empty() {
+  _ = back_up()
+  save("rent.txt", letter("rent", 21))
+  _ = back_up()
+  scenarios.remove_file("office/rent.txt")
+  save("lease.txt", letter("rent", 21))
+  _ = back_up()
+  save("lease.txt", "")
+  _ = back_up()
+}
+
+test "history and show list renames, sizes and measures" with scenarios {
+  with_office(() => {
+    edit_move_and_empty()
+    expect run_command("history store lease.txt").stdout == """
+      BACKUP  FILE                             BYTES  ENTROPY  BLANK  KIND   VERDICT
+           1  rent.txt                           910     3.79     0%  text   sound
+           2  rent.txt                           956     3.79     0%  text   sound
+           3  lease.txt (moved from rent.txt)    956     3.79     0%  text   sound
+           4  lease.txt                            0     0.00     0%  empty  flagged: was emptied
+
+      """
+    expect run_command("show store 3").stdout.lines()[2..]
+      == ["     3  lease.txt (moved from rent.txt)    956     3.79     0%  text  sound"]
+    expect run_command("history store nope") == refusal("no backup has a file at nope")
+  })
+}
+
+test "the user may pick any version of a file, across its moves" with scenarios {
+  with_office(() => {
+    edit_move_and_empty()
+    for at, lines in [20, 21, 21, 0] {
+      restored = run_command("restore store --to new{at} --pick lease.txt {at + 1}")
+      expect restored.stdout.contains("lease.txt comes from backup {at + 1}: you asked for it\n")
+      expect files_in("new{at}")["lease.txt"] == letter("rent", lines)
+    }
+
+    for number in [0, 5] {
+      expect run_command("plan store --pick lease.txt {number}")
+        == refusal("there's no version of lease.txt from backup {number}")
+    }
+  })
+}
+
+test "a deleted file comes back only if it's picked" with scenarios {
+  with_office(() => {
+    _ = back_up()
+    scenarios.remove_file("office/rent.txt")
+    for _ in 0..each(1, 7) { expect back_up().exit_code == 0 }
+    _ = run_command("restore store --to without")
+    expect not files_in("without").has("rent.txt")
+    _ = run_command("restore store --to new --pick rent.txt 1")
+    expect files_in("new")["rent.txt"] == letter("rent", 20)
+    expect run_command("plan store --pick rent.txt 2").exit_code == 2
+  })
+}

@@ -42,11 +42,8 @@ pub fn Manifest.has_trouble(self) -> Bool {
 pub fn Manifest.needs(self) -> Set<Digest> {
   var needed = Set<Digest>()
   for _, entry in @files {
-    for at, version in entry.history.versions {
-      is_latest = at == entry.history.versions.size - 1
-      if (is_latest or version.is_good()) and version.digest() is some(digest) {
-        _ = needed.add(digest)
-      }
+    for version in entry.history.held() {
+      if version.digest() is some(digest) { _ = needed.add(digest) }
     }
   }
 

@@ -1,8 +1,12 @@
 // The text that the commands print.
 import printf
+import unicode
+import ./history { Version }
+import ./look { Look }
 import ./manifest { Entry, Manifest, SkipReason }
 import ./plan { Plan, PlannedFile }
 import ./signs
+import ./timeline { Event }
 
 // A name may have a line break or a terminal's escape code in it.
 fn printable(lines: [Text]) -> Text {
@@ -100,4 +104,59 @@ pub fn restored(plan: Plan, left_out: [Text], to: Path) -> Text {
   var lines = left_out.map(path => "left out {path}: the store's copy is damaged")
   lines.push("wrote {written.with_noun("file", "files")} to {to.display()}")
   printable(lines)
+}
+
+// Lists what a backup's manifest notes about each file that changed.
+pub fn changes(backup: Manifest) -> Text {
+  var events = List<Event>()
+  for path, entry in backup.files {
+    if change_in(backup, entry) is none { continue }
+    version = entry.history.latest()
+    events.push(Event { backup: backup.number, path, origin: entry.origin, version })
+  }
+
+  list_line(backup) + event_table(events) + printable(backup.skipped.map(skipped_line))
+}
+
+pub fn event_table(events: [Event]) -> Text {
+  if events.is_empty() { return "" }
+
+  heading: List<Text> = ["BACKUP", "FILE", "BYTES", "ENTROPY", "BLANK", "KIND", "VERDICT"]
+  unicode.format_table([heading] + events.map(event_row), [:right, :left, :right, :right, :right])
+}
+
+fn event_row(event: Event) -> List<Text> {
+  file = match event.origin {
+    :same_path | :added => copy event.path
+    :moved(from) => "{event.path} (moved from {from})"
+    :copied(from) => "{event.path} (copied from {from})"
+  }
+
+  var row: List<Text> = ["{event.backup}", file]
+  row += if event.version.state is :stored(contents) {
+    measures(contents.look)
+  } else {
+    ["", "", "", ""]
+  }
+
+  row + [verdict_text(event.version)]
+}
+
+fn measures(look: Look) -> List<Text> {
+  [
+    look.size.with_commas(),
+    (F64(look.entropy) / 100.0).to_fixed(2),
+    "{look.percent(look.blank_bytes)}%",
+    kind(look),
+  ]
+}
+
+fn kind(look: Look) -> Text {
+  if look.format is some(format) { return format.title }
+  if look.size == 0 { "empty" } else if look.is_text() { "text" } else { "binary" }
+}
+
+fn verdict_text(version: Version) -> Text {
+  if version.signs.is_empty() { return version.verdict.name }
+  "{version.verdict.name}: {signs.describe(version.signs)}"
 }

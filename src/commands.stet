@@ -3,6 +3,7 @@ import error
 import io
 import ./compare
 import ./manifest { Manifest }
+import ./paths { is_under }
 import ./plan { Plan }
 import ./report
 import ./restore
@@ -95,4 +96,22 @@ pub fn restore_to(root: Path, to: Path, as_of: Int?, picks: [Pick]) -> Outcome {
     output: report.proposal(base, proposed) + report.restored(proposed, left_out, to),
     needs_attention: not left_out.is_empty(),
   }
+}
+
+// Each of `places` is a file, or a folder whose files are all meant.
+pub fn accept(root: Path, places: [Text]) -> Outcome {
+  opened = store.open(root, :changing)
+  var newest = load(opened, none), accepted = List<Text>()
+  for place in places {
+    if not newest.files.any((path, _) => is_under(path, place)) {
+      fail error.other("backup {newest.number} has no file at {place}")
+    }
+
+    for path, edit entry in newest.files {
+      if is_under(path, place) and entry.history.accept() { accepted.push(path) }
+    }
+  }
+
+  opened.save(newest)
+  Outcome { output: report.accepted(accepted) }
 }

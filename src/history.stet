@@ -145,9 +145,10 @@ fn is_habit(harmless: [Sign], sign: Sign) -> Bool {
   harmless.count(other => other == sign) >= habit_count
 }
 
+// Going missing never becomes normal, or a file would be forgotten before a burst could flag it.
 fn note_harmless(edit harmless: List<Sign>, found: [Sign]) {
   for sign in found {
-    if not is_habit(harmless, sign) { harmless.push(sign) }
+    if sign is not :missing and not is_habit(harmless, sign) { harmless.push(sign) }
   }
 }
 
@@ -176,4 +177,19 @@ pub fn History.flag_watched(edit self, since: Int) {
   for edit version in @versions {
     if version.verdict is :watched and version.backup >= since { version.verdict = :flagged }
   }
+}
+
+// Takes the user's word that the latest version is as they meant it. Returns false if there's
+// nothing to vouch for: it wasn't in doubt, or it was never read.
+pub fn History.accept(edit self) -> Bool {
+  claim @latest().state == (old self).latest().state
+  claim if result { not @latest().is_in_doubt() }
+
+  edit latest = @versions[@versions.size - 1]
+  if not latest.is_in_doubt() or latest.state is :unreadable { return false }
+
+  latest.verdict = :accepted
+  note_harmless(edit @harmless, latest.signs)
+  @settle(@latest().backup)
+  true
 }

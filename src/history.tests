@@ -63,3 +63,31 @@ test "a file that often shrinks is no longer watched for it" {
   expect verdicts == [:watched, :watched, :sound]
   expect history.save("") == :flagged
 }
+
+test "a log that's often emptied is flagged, then watched, and then left alone" {
+  var history = rent(), verdicts = List<Verdict>()
+  for round in 0..3 {
+    verdicts.push(history.save(""))
+    _ = history.accept()
+    expect history.save(letter("rent", 70 + round)) == :sound
+  }
+
+  expect verdicts == [:flagged, :watched, :sound]
+  expect history.save(noise(3000)) == :flagged
+}
+
+test "a file that often goes missing is watched each time" {
+  var history = rent()
+  for _ in 0..4 {
+    history.record(history.latest().backup + 1, :missing)
+    expect history.latest().verdict == :watched
+    expect history.save(letter("rent")) == :sound
+  }
+}
+
+test "a version that was never read can't be accepted" {
+  var history = rent()
+  history.record(2, :unreadable)
+  expect not history.accept()
+  expect history.latest().is_flagged()
+}

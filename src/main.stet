@@ -14,6 +14,9 @@ type Command =
   | history(store: cli.File, file: Text)              // list a file's versions and moves
   | plan(store: cli.File, Selection)                  // propose a restore, with reasons
   | restore(store: cli.File, Destination, Selection)  // write that restore to a new folder
+  | accept(store: cli.File, files: Places)            // vouch for flagged files, or folders of them
+
+type Places = List<Text> where it.size > 0
 
 data Destination {
   to: cli.File,  // the folder to make
@@ -38,6 +41,7 @@ fn run(command: Command) -> Outcome {
     :plan(store, Selection { as_of, pick }) => commands.propose(store.path(), as_of, pick)
     :restore(store, destination, Selection { as_of, pick }) =>
       commands.restore_to(store.path(), destination.to.path(), as_of, pick)
+    :accept(store, files) => commands.accept(store.path(), files)
   }
 }
 

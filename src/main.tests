@@ -230,3 +230,15 @@ test "a deleted file comes back only if it's picked" with scenarios {
     expect run_command("plan store --pick rent.txt 2").exit_code == 2
   })
 }
+
+test "an accepted change isn't rolled back, or flagged again" with scenarios {
+  with_office(() => {
+    edit_move_and_empty()
+    expect run_command("accept store lease.txt typo") == refusal("backup 4 has no file at typo")
+    expect run_command("accept store work") == CommandResult { stdout: "nothing to accept\n" }
+    expect run_command("accept store lease.txt") == CommandResult { stdout: "accepted lease.txt\n" }
+    expect back_up() == CommandResult { stdout: "backup 5: 2 files\n" }
+    _ = run_command("restore store --to new")
+    expect files_in("new") == files_in("office")
+  })
+}

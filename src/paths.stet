@@ -8,6 +8,12 @@ pub fn last_names(path: Str, count: Int) -> Text {
   path.split('/').list().last_items(count).join("/")
 }
 
+// Whether `path` is what the user named, or is inside it. "." names the whole folder.
+pub fn is_under(path: Str, named: Str) -> Bool {
+  place = named.trim_suffix("/")
+  place == "." or path == place or path.starts_with("{place}/")
+}
+
 // Returns the folders that a path goes through, outermost first.
 pub fn folders_above(path: Str) -> List<Text> {
   var folders = List<Text>()
@@ -22,3 +28,4 @@ expect name_of("a/b/c.txt") == "c.txt" and name_of("c.txt") == "c.txt"
 expect folders_above("a/b/c.txt") == ["a", "a/b"] and folders_above("c.txt").is_empty()
 expect extension_of("a/b.tar.gz") == "gz" and extension_of("a.d/b") is none
 expect last_names("a/b/c", 2) == "b/c" and last_names("c", 2) == "c"
+expect is_under("a/b", "a/") and is_under("a/b", ".") and not is_under("ab", "a")

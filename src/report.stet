@@ -160,3 +160,8 @@ fn verdict_text(version: Version) -> Text {
   if version.signs.is_empty() { return version.verdict.name }
   "{version.verdict.name}: {signs.describe(version.signs)}"
 }
+
+pub fn accepted(paths: [Text]) -> Text {
+  if paths.is_empty() { return "nothing to accept\n" }
+  printable(paths.map(path => "accepted {path}"))
+}

@@ -7,6 +7,7 @@ import ./paths { is_under }
 import ./plan { Plan }
 import ./report
 import ./restore
+import ./retention
 import ./scan
 import ./store { Store }
 import ./timeline
@@ -114,4 +115,8 @@ pub fn accept(root: Path, places: [Text]) -> Outcome {
 
   opened.save(newest)
   Outcome { output: report.accepted(accepted) }
+}
+
+pub fn prune(root: Path, keep: retention.KeepCount) -> Outcome {
+  Outcome { output: report.pruned(retention.prune(store.open(root, :changing), keep)) }
 }

@@ -82,6 +82,8 @@ pub fn History.last_read(self) -> Contents {
 
 // The versions whose contents have to be kept: the latest, and any that it may be rolled back to.
 pub fn History.held(self) -> List<Version> {
+  claim result.has(@latest()) and result.has(@last_good())
+
   @versions[..@versions.size - 1].filter(version => version.is_good()) + [copy @latest()]
 }
 

@@ -4,17 +4,19 @@ import cli
 import io
 import system
 import ./commands { Outcome }
+import ./retention { KeepCount }
 
 // Backs up a folder, notices damaged files, and restores the last good version of each.
 type Command =
-  | init(store: cli.File)                             // make an empty store
-  | backup(store: cli.File, folder: cli.File)         // back up a folder, and flag damage
-  | list(store: cli.File)                             // list the backups
-  | show(store: cli.File, backup: Int?)               // list a backup's changes
-  | history(store: cli.File, file: Text)              // list a file's versions and moves
-  | plan(store: cli.File, Selection)                  // propose a restore, with reasons
+  | init(store: cli.File)  // make an empty store
+  | backup(store: cli.File, folder: cli.File)  // back up a folder, and flag damage
+  | list(store: cli.File)  // list the backups
+  | show(store: cli.File, backup: Int?)  // list a backup's changes
+  | history(store: cli.File, file: Text)  // list a file's versions and moves
+  | plan(store: cli.File, Selection)  // propose a restore, with reasons
   | restore(store: cli.File, Destination, Selection)  // write that restore to a new folder
-  | accept(store: cli.File, files: Places)            // vouch for flagged files, or folders of them
+  | accept(store: cli.File, files: Places)  // vouch for flagged files, or folders of them
+  | prune(store: cli.File, Retention)  // remove old backups, but no last good version
 
 type Places = List<Text> where it.size > 0
 
@@ -27,7 +29,12 @@ data Selection {
   pick: List<commands.Pick>,  // take this file from that backup, flagged or not
 }
 
+data Retention {
+  keep: KeepCount,  // how many of the newest backups to keep
+}
+
 Command is cli.Cli
+Retention is cli.Cli { keep as "--keep COUNT" }
 Destination is cli.Cli { to as "--to FOLDER" }
 Selection is cli.Cli { as_of as "--as-of BACKUP", pick as "--pick FILE BACKUP" }
 
@@ -42,6 +49,7 @@ fn run(command: Command) -> Outcome {
     :restore(store, destination, Selection { as_of, pick }) =>
       commands.restore_to(store.path(), destination.to.path(), as_of, pick)
     :accept(store, files) => commands.accept(store.path(), files)
+    :prune(store, retention) => commands.prune(store.path(), retention.keep)
   }
 }
 

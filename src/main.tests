@@ -242,3 +242,37 @@ test "an accepted change isn't rolled back, or flagged again" with scenarios {
     expect files_in("new") == files_in("office")
   })
 }
+
+test "a last good version outlives its backup, until the suspicion ends" with scenarios {
+  with_office(() => {
+    edit_move_and_empty()
+    expect run_command("prune store --keep 1")
+      == CommandResult { stdout: "removed 3 backups and 1 stored copy\n" }
+    for night in 0..8 {
+      save("lease.txt", noise(900 + night))
+      _ = back_up()
+      expect run_command("prune store --keep 1").stdout == "removed 1 backup and 1 stored copy\n"
+    }
+
+    expect run_command("restore store --to new").exit_code == 0
+    expect files_in("new")["lease.txt"] == letter("rent", 21)
+    expect run_command("plan store --pick lease.txt 2").exit_code == 0
+    expect run_command("plan store --pick lease.txt 5").exit_code == 2
+
+    _ = run_command("accept store lease.txt")
+    expect run_command("prune store --keep 1").stdout == "removed 0 backups and 1 stored copy\n"
+  })
+}
+
+test "nothing is pruned if a kept manifest is damaged, or if no backup would be left"
+    with scenarios {
+  with_office(() => {
+    edit_move_and_empty()
+    scenarios.write_file("store/manifests/000004", "junk")
+    before = files_in("store")
+    expect run_command("prune store --keep 2") == refusal("the manifest of backup 4 is damaged")
+    expect run_command("prune store --keep 0").exit_code == 2
+    expect files_in("store") == before
+    expect run_command("restore store --to new --as-of 3").exit_code == 0
+  })
+}

@@ -38,8 +38,19 @@ pub fn Manifest.has_trouble(self) -> Bool {
     or @skipped.any((_, reason) => reason is :unreadable(_))
 }
 
+// Whether `digest` is the latest or the last good version of one of a backup's files.
+pub spec fn is_restorable_from(backup: Manifest, digest: Digest) -> Bool {
+  any _, entry in backup.files {
+    entry.history.latest().digest() == digest or entry.history.last_good().digest() == digest
+  }
+}
+
 // Returns the contents that the store has to hold for as long as it has this backup.
 pub fn Manifest.needs(self) -> Set<Digest> {
+  claim every digest: Digest {
+    if is_restorable_from(self, digest) { result.has(digest) }
+  }
+
   var needed = Set<Digest>()
   for _, entry in @files {
     for version in entry.history.held() {

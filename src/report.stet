@@ -5,6 +5,7 @@ import ./history { Version }
 import ./look { Look }
 import ./manifest { Entry, Manifest, SkipReason }
 import ./plan { Plan, PlannedFile }
+import ./retention { Removed }
 import ./signs
 import ./timeline { Event }
 
@@ -164,4 +165,12 @@ fn verdict_text(version: Version) -> Text {
 pub fn accepted(paths: [Text]) -> Text {
   if paths.is_empty() { return "nothing to accept\n" }
   printable(paths.map(path => "accepted {path}"))
+}
+
+pub fn pruned(removed: Removed) -> Text {
+  "removed {store_totals(removed.backups, removed.contents)}\n"
+}
+
+fn store_totals(backups: Size, contents: Size) -> Text {
+  "{backups.with_noun("backup", "backups")} and {contents.with_noun("stored copy", "stored copies")}"
 }

@@ -146,3 +146,14 @@ pub fn Store.commit(self, backup: Manifest) {
 pub fn Store.save(self, backup: Manifest) {
   io.save(@manifest_path(backup.number), backup.sealed())
 }
+
+pub fn Store.remove_backups(self, numbers: [Int]) {
+  // An earlier run may have been killed before its change to the manifests was durable.
+  io.sync("{@root}/manifests")
+  for number in numbers { io.remove(@manifest_path(number)) }
+}
+
+pub fn Store.remove_contents(self, digests: [Digest]) {
+  for digest in digests { io.remove(@contents_path(digest), durable: false) }
+  io.sync("{@root}/contents")
+}

@@ -11,6 +11,7 @@ import ./retention
 import ./scan
 import ./store { Store }
 import ./timeline
+import ./verify
 
 // A command's output is printed once it has let go of the store.
 pub data Outcome { output: Text = "", needs_attention: Bool = false }
@@ -20,7 +21,7 @@ pub fn init(root: Path) -> Outcome {
   Outcome {}
 }
 
-pub fn backup(root: Path, folder: Path) -> Outcome {
+pub fn backup(root: Path, folder: Path, repairs: Bool) -> Outcome {
   opened = store.open(root, :changing)
   if io.is_within(root, folder) or io.is_within(folder, root) {
     fail error.other("the store and the folder can't be inside one another")
@@ -28,8 +29,15 @@ pub fn backup(root: Path, folder: Path) -> Outcome {
 
   source = io.Folder.open_to_read(folder)
   previous = opened.newest() else Manifest {}
+  var held = previous.needs().intersection(opened.digests())
+  if repairs {
+    for digest in held.keys() {
+      if not opened.is_intact(digest) { _ = held.swap_remove(digest) }
+    }
+  }
+
   opened.begin()
-  found = scan.read_into(opened, source, previous.needs().intersection(opened.digests()))
+  found = scan.read_into(opened, source, held)
   next = compare.next_manifest(previous, found, Clock.now())
   opened.commit(next)
   Outcome { output: report.summary(next), needs_attention: next.has_trouble() }
@@ -119,4 +127,9 @@ pub fn accept(root: Path, places: [Text]) -> Outcome {
 
 pub fn prune(root: Path, keep: retention.KeepCount) -> Outcome {
   Outcome { output: report.pruned(retention.prune(store.open(root, :changing), keep)) }
+}
+
+pub fn verify_store(root: Path) -> Outcome {
+  findings = verify.examine(store.open(root, :reading))
+  Outcome { output: report.verified(findings), needs_attention: findings.has_damage() }
 }

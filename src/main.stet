@@ -9,7 +9,7 @@ import ./retention { KeepCount }
 // Backs up a folder, notices damaged files, and restores the last good version of each.
 type Command =
   | init(store: cli.File)  // make an empty store
-  | backup(store: cli.File, folder: cli.File)  // back up a folder, and flag damage
+  | backup(store: cli.File, folder: cli.File, BackupOptions)  // back up a folder, and flag damage
   | list(store: cli.File)  // list the backups
   | show(store: cli.File, backup: Int?)  // list a backup's changes
   | history(store: cli.File, file: Text)  // list a file's versions and moves
@@ -17,8 +17,13 @@ type Command =
   | restore(store: cli.File, Destination, Selection)  // write that restore to a new folder
   | accept(store: cli.File, files: Places)  // vouch for flagged files, or folders of them
   | prune(store: cli.File, Retention)  // remove old backups, but no last good version
+  | verify(store: cli.File)  // check every byte in the store
 
 type Places = List<Text> where it.size > 0
+
+data BackupOptions {
+  repair: Bool,  // also replace damaged copies in the store, from the folder
+}
 
 data Destination {
   to: cli.File,  // the folder to make
@@ -41,7 +46,7 @@ Selection is cli.Cli { as_of as "--as-of BACKUP", pick as "--pick FILE BACKUP" }
 fn run(command: Command) -> Outcome {
   match command {
     :init(store) => commands.init(store.path())
-    :backup(store, folder) => commands.backup(store.path(), folder.path())
+    :backup(store, folder, options) => commands.backup(store.path(), folder.path(), options.repair)
     :list(store) => commands.list(store.path())
     :show(store, backup) => commands.show(store.path(), backup)
     :history(store, file) => commands.history(store.path(), file)
@@ -50,6 +55,7 @@ fn run(command: Command) -> Outcome {
       commands.restore_to(store.path(), destination.to.path(), as_of, pick)
     :accept(store, files) => commands.accept(store.path(), files)
     :prune(store, retention) => commands.prune(store.path(), retention.keep)
+    :verify(store) => commands.verify_store(store.path())
   }
 }
 

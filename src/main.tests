@@ -276,3 +276,27 @@ test "nothing is pruned if a kept manifest is damaged, or if no backup would be 
     expect run_command("restore store --to new --as-of 3").exit_code == 0
   })
 }
+
+test "verify finds damage in the store, and a backup can repair a copy" with scenarios {
+  with_office(() => {
+    for _ in 0..2 { _ = back_up() }
+    scenarios.write_file(stored_path(letter("rent", 20)), letter("tent", 20))
+    scenarios.write_file("store/manifests/000001", "")
+    expect run_command("verify store") == CommandResult {
+      exit_code: 1,
+      stdout: """
+        the manifest of backup 1 is damaged
+        the store's copy of rent.txt from backup 1 is damaged
+        checked 2 backups and 2 stored copies: the store is damaged
+
+        """,
+    }
+
+    expect run_command("list store").exit_code == 1
+
+    expect run_command("backup store office --repair").exit_code == 0
+    _ = run_command("prune store --keep 2")
+    expect run_command("verify store")
+      == CommandResult { stdout: "checked 2 backups and 2 stored copies: all intact\n" }
+  })
+}

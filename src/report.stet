@@ -8,6 +8,7 @@ import ./plan { Plan, PlannedFile }
 import ./retention { Removed }
 import ./signs
 import ./timeline { Event }
+import ./verify { Findings }
 
 // A name may have a line break or a terminal's escape code in it.
 fn printable(lines: [Text]) -> Text {
@@ -173,4 +174,15 @@ pub fn pruned(removed: Removed) -> Text {
 
 fn store_totals(backups: Size, contents: Size) -> Text {
   "{backups.with_noun("backup", "backups")} and {contents.with_noun("stored copy", "stored copies")}"
+}
+
+pub fn verified(findings: Findings) -> Text {
+  var lines = findings.damaged_manifests.map(damage => "{damage}")
+  for (path, backup) in findings.lost_versions {
+    lines.push("the store's copy of {path} from backup {backup} is damaged")
+  }
+
+  verdict = if findings.has_damage() { "the store is damaged" } else { "all intact" }
+  lines.push("checked {store_totals(findings.backups, findings.is_intact.size)}: {verdict}")
+  printable(lines)
 }

@@ -104,16 +104,28 @@ pub fn ContentsReader.next(edit self) -> List<u8>? {
   none
 }
 
-// Reads the contents in full. A failing disk gives `other`.
+const read_attempts = 3
+
+// Reads the contents in full. A disk that reports an error may do better on another try.
 pub fn Store.is_intact(self, digest: Digest) -> Bool {
-  {
-    var reader = @read_contents(digest)
-    while reader.next() is not none {}
-  } catch io.Error { reason: :missing | :changed | :other, .. } {
-    return false
+  for _ in 0..read_attempts {
+    @read_to_end(digest) catch failure {
+      match failure.reason {
+        :other => continue
+        :missing | :changed => return false
+        else => fail failure
+      }
+    }
+
+    return true
   }
 
-  true
+  false
+}
+
+fn Store.read_to_end(self, digest: Digest) {
+  var reader = @read_contents(digest)
+  while reader.next() is not none {}
 }
 
 // Starts a backup, and drops what an unfinished one left behind.

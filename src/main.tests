@@ -4,7 +4,7 @@ import sha256
 import server/scenarios {
   CommandResult, check_all_or_nothing, check_concurrent, main_host, run_command,
 }
-import ./samples { document, letter, noise }
+import ./samples { document, letter, noise, overwritten, zeros }
 
 // The machine has an empty store, and an office with a letter and a report in it.
 fn with_office(scene: fn()) {
@@ -387,5 +387,94 @@ test "one read error in the store doesn't cost a restore a file" with scenarios 
     fault = "error(Disk.read_at_yielding, 1, failed(other))"
     expect simulate(replay: fault, () => run_command("restore store --to new")).exit_code == 0
     expect files_in("new").size == 2
+  })
+}
+
+type Fate = untouched | edited | emptied | zeroed | garbled
+
+// A rename keeps a file's inode, and a copy has another.
+type Move = stays | renamed | copied_and_deleted
+
+data FileDay { fate: Fate, move: Move }
+data Day { files: [FileDay; 3], is_pruned: Bool }
+type Days = List<Day> where it.size <= 8
+
+// What the office knows, and the program has to work out.
+data ModelFile { path: Text, healthy: List<u8>, on_disk: List<u8> }
+
+fn ModelFile.is_damaged(self) -> Bool { @on_disk != @healthy }
+
+fn healthy_bytes(index: Int, day: Int) -> List<u8> {
+  if index == 0 { document(1500 + day, u64(day)) } else { letter("topic {index}", 20 + day) }
+}
+
+fn ModelFile.live(edit self, index: Int, day: Int, events: FileDay) {
+  if events.fate is :edited { @healthy = healthy_bytes(index, day) }
+  match events.fate {
+    :untouched => {}
+    :edited => @on_disk = @healthy
+    :emptied => @on_disk = []
+    :zeroed => @on_disk = zeros(@healthy.size)
+    :garbled => @on_disk = overwritten(@healthy, 0, noise(512, u64(day * 3 + index)))
+  }
+
+  old_path = copy @path
+  if events.move is not :stays { @path = "day{day}/file{index}" }
+  if events.move is :renamed { rename(old_path, @path) }
+  if events.move is :copied_and_deleted or events.fate is not :untouched { save(@path, @on_disk) }
+  if events.move is :copied_and_deleted { scenarios.remove_file("office/{old_path}") }
+}
+
+fn rename(from: Str, to: Str) {
+  main_host().run_function(() => {
+    {
+      office = io.Folder.open_to_edit("office")
+      office.make_folders(to.cut_last('/').0)
+      office.rename(from, to)
+    } catch e {
+      panic("couldn't rename: {e}")
+    }
+  })
+}
+
+test "after any days of work, damage, moves and pruning, a restore is the healthy office" (
+  days: Days,
+) with scenarios {
+  set_time_limit(300s)
+  with_office(() => {
+    var expected = files_in("office"), abandoned = List<ModelFile>()
+    var files = List.filled_by(3, index => {
+      ModelFile {
+        path: "file{index}",
+        healthy: healthy_bytes(index, 0),
+        on_disk: healthy_bytes(index, 0),
+      }
+    })
+
+    for file in files { save(file.path, file.on_disk) }
+    _ = back_up()
+    for at, day in days {
+      for index, edit file in files {
+        // If a damaged file is deleted and typed again elsewhere, nothing ties the two together.
+        events = day.files[index]
+        if events.move is :copied_and_deleted and events.fate is :edited and file.is_damaged() {
+          abandoned.push(file)
+        }
+
+        file.live(index, at + 1, events)
+      }
+
+      has_damage = (files + abandoned).any(file => file.is_damaged())
+      expect back_up().exit_code == if has_damage { 1 } else { 0 }
+      if day.is_pruned { expect run_command("prune store --keep 1").exit_code == 0 }
+    }
+
+    restored = run_command("restore store --to new")
+    for file in files + abandoned {
+      expected[file.path] = file.healthy
+      expect restored.stdout.contains("\n{file.path} comes from") == file.is_damaged()
+    }
+
+    expect files_in("new") == expected
   })
 }

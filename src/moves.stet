@@ -1,6 +1,7 @@
 // Works out which known file each scanned file is, from the best evidence to the weakest.
 import codec
 import ./contents { Contents, Digest }
+import ./history { History }
 import ./manifest { Entry, Manifest }
 import ./paths { extension_of, last_names }
 import ./scan { Found, Scan }
@@ -20,6 +21,9 @@ pub fn follow(previous: Manifest, scan: Scan) -> Map<Text, Text> {
   depth = search.departed.map(path => path.count("/") + 1).max() else 0
   for names in 1..=depth { search.pair_by(:bytes_and_path(names), previous, scan) }
   search.pair_by(:bytes, previous, scan)
+
+  // Only its bytes can identify a file that was already missing.
+  search.departed.retain(path => previous.files[path].history.latest().state is not :missing)
   search.pair_by(:inode_and_name, previous, scan)
   for names in 1..=depth { search.pair_by(:path(names), previous, scan) }
   search.pair_by(:inode, previous, scan)
@@ -82,22 +86,23 @@ fn Clue.key(self, path: Str, inode: Int, digest: Digest) -> Text {
 // Unrelated files share names, and a new file often gets a deleted one's inode. So those clues
 // count only if the file is plainly damaged, or plainly an edit. Otherwise the two are kept apart,
 // and a restore can have both.
-fn Clue.convinces(self, from: Str, known: Entry, to: Str, found: Contents) -> Bool {
-  was = known.history.last_read().look
-  signs = known.history.signs_in(:stored(found)).filter(sign => sign is not :silent_change)
+fn Clue.convinces(self, from: Str, known: History, to: Str, found: Contents) -> Bool {
+  was = known.last_read()
+  signs = known.signs_in(:stored(found)).filter(sign => sign is not :silent_change)
   is_damaged = signs.any(sign => sign.is_strong)
+
+  // A guess mustn't clear a flagged file, since a wrong one would lose its last good version.
   is_edited =
-    signs.is_empty() and not known.history.latest().is_flagged() and was.begins_like(found.look)
+    signs.is_empty() and was.look.begins_like(found.look) and not known.latest().is_flagged()
 
   match self {
-    :bytes_and_path(_) | :inode_and_name => true
-    :bytes => is_distinctive(found)
-    :path(_) => is_damaged or is_edited
+    :bytes_and_path(_) | :bytes => is_distinctive(found)
+    :inode_and_name => true
+    :path(_) => was.digest == found.digest or is_damaged or is_edited
     :inode => {
-      if known.history.latest().state is :missing { return false }
       is_same_kind = extension_of(from) is some(extension) and extension_of(to) == extension
-      (is_damaged and (is_same_kind or was.size == found.look.size))
-        or (is_edited and was.is_text())
+      (is_damaged and (is_same_kind or was.look.size == found.look.size))
+        or (is_edited and was.look.is_text())
     }
   }
 }
@@ -128,7 +133,7 @@ fn Search.pair_by(edit self, clue: Clue, previous: Manifest, scan: Scan) {
     if clue is not :bytes and (old_paths.size > 1 or new_paths.size > 1) { continue }
     for at, to in new_paths.first_items(old_paths.size) {
       from = old_paths[at]
-      if clue.convinces(from, previous.files[from], to, scan.files[to].contents) {
+      if clue.convinces(from, previous.files[from].history, to, scan.files[to].contents) {
         @sources[to] = from
         _ = paired.add(from)
       }

@@ -48,3 +48,19 @@ test "a reused inode, a common name or blank bytes don't make a new file an old 
   expect followed([saved("x/notes", rent, 1)], [saved("y/notes", tax, 1)]) == ""
   expect followed([saved("a", zeros(600), 1)], [saved("b", zeros(600), 2)]) == ""
 }
+
+test "a file that went missing earlier doesn't confuse a later move" {
+  previous = backups([
+    [saved("a/notes", rent, 1), saved("b/notes", tax, 1)],
+    [saved("a/notes", "", 2), saved("b/notes", tax, 1)],
+    [saved("b/notes", tax, 1)],
+  ])
+  expect follow(previous, scan_of([saved("c/notes", "", 4)])).values() == ["b/notes"]
+}
+
+test "a healthy file that only resembles a flagged one isn't taken for it" {
+  previous = backups([[saved("a/notes", rent, 1)], [saved("a/notes", rent + noise(512), 2)]])
+  edited = letter("rent", 70)
+  expect follow(previous, scan_of([saved("b/notes", edited, 3)])).is_empty()
+  expect follow(previous, scan_of([saved("b/notes", edited, 3, "a/notes")])).values() == ["a/notes"]
+}

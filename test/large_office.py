@@ -1,0 +1,49 @@
+#!/usr/bin/env python3
+"""Runs every command on an office of many files and one big one, after a move and a burst."""
+import os
+import subprocess
+import sys
+import time
+
+FILES = int(sys.argv[1]) if len(sys.argv) > 1 else 20_000
+BIG_FILE_MB = FILES // 200
+
+
+def run(expected_code, *arguments):
+    started = time.monotonic()
+    done = subprocess.run([os.environ["PROGRAM"], *arguments], capture_output=True, text=True)
+    assert done.returncode == expected_code, (arguments, done.returncode, done.stderr)
+    print(f"{arguments[0]}: {time.monotonic() - started:.1f} s")
+    return done.stdout
+
+
+def name_of(number):
+    return f"client{number // 50}/letter{number % 50}.txt"
+
+
+for number in range(FILES):
+    path = f"office/current/{name_of(number)}"
+    os.makedirs(os.path.dirname(path), exist_ok=True)
+    with open(path, "w") as letter:
+        letter.write(f"Invoice {number} is now due.\n" * 40)
+with open("office/video.bin", "wb") as video:
+    for _ in range(BIG_FILE_MB):
+        video.write(os.urandom(1 << 20))
+
+run(0, "init", "store")
+run(0, "backup", "store", "office")
+os.rename("office/current", "office/archive")
+subprocess.run(["cp", "-a", "office", "healthy"], check=True)
+for number in range(0, FILES, 10):
+    os.truncate(f"office/archive/{name_of(number)}", 0)
+
+assert f"{FILES:,} moved, {FILES // 10:,} flagged" in run(1, "backup", "store", "office")
+run(0, "list", "store")
+run(0, "show", "store")
+run(0, "history", "store", f"archive/{name_of(0)}")
+run(0, "prune", "store", "--keep", "1")
+run(0, "verify", "store")
+assert run(0, "plan", "store").count("was emptied") == FILES // 10
+run(0, "restore", "store", "--to", "restored")
+subprocess.run(["diff", "-rq", "healthy", "restored"], check=True)
+assert run(0, "accept", "store", ".").count("accepted") == FILES // 10

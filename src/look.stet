@@ -28,7 +28,7 @@ pub data Look {
   size: Size = 0,
   entropy: Entropy = 0,
   control_bytes: Size = 0,    // bytes that text doesn't have
-  malformed_bytes: Size = 0,  // bytes that aren't part of a UTF-8 sequence
+  malformed_bytes: Size = 0,  // bytes at which a UTF-8 reader would report an error
   blank_bytes: Size = 0,      // bytes in sectors that are all 0x00 or all 0xff
   noisy_bytes: Size = 0,      // bytes in sectors that look random
   format: Format? = none,
@@ -59,8 +59,7 @@ pub type Meter {
   counts: [Int; 256] = [0; 256],
   sector: List<u8> = [],  // the bytes since the last whole sector
   tail: List<u8> = [],
-  sequence_seen: Int = 0,  // how much of an unfinished UTF-8 sequence has arrived
-  sequence_size: Int = 0,
+  bytes_owed: Owed = 0,  // how many more bytes the current UTF-8 sequence needs
 }
 
 pub fn Meter.new() -> Meter { Meter {} }
@@ -81,22 +80,37 @@ pub fn Meter.add(edit self, piece: [u8]) {
   }
 }
 
+// This uses a table, since branches are slow on the random bytes of a compressed file.
 fn Meter.count_malformed(edit self, piece: [u8]) {
+  var owed = @bytes_owed, faults = 0
   for byte in piece {
-    if @sequence_seen > 0 and byte is 0x80..=0xbf {
-      @sequence_seen += 1
-    } else {
-      @look.malformed_bytes += @sequence_seen
-      (@sequence_seen, @sequence_size) = (1, sequence_size(byte))
-    }
-
-    if @sequence_size == 0 { @look.malformed_bytes += 1 }
-    if @sequence_seen >= @sequence_size { @sequence_seen = 0 }
+    step = utf8_steps[byte][owed]
+    owed = step.owed
+    faults += step.faults
   }
+
+  @bytes_owed = owed
+  @look.malformed_bytes += faults
+}
+
+type Owed = u8 where it <= 3
+data Utf8Step { owed: Owed, faults: u8 }
+
+const utf8_steps: List<[Utf8Step; 4]> = List.filled_by(256, byte => {
+  [utf8_step(u8(byte), 0), utf8_step(u8(byte), 1), utf8_step(u8(byte), 2), utf8_step(u8(byte), 3)]
+})
+
+fn utf8_step(byte: u8, owed: Owed) -> Utf8Step {
+  if owed > 0 and byte is 0x80..=0xbf { return Utf8Step { owed: owed - 1, faults: 0 } }
+
+  unfinished: u8 = if owed > 0 { 1 } else { 0 }
+  size = sequence_size(byte)
+  if size == 0 { return Utf8Step { owed: 0, faults: unfinished + 1 } }
+  Utf8Step { owed: size - 1, faults: unfinished }
 }
 
 // The size of the UTF-8 sequence that begins with a byte, or 0 if none does.
-table sequence_size(first: u8) -> Int {
+table sequence_size(first: u8) -> u8 {
   0x00..=0x7f => 1
   0xc2..=0xdf => 2
   0xe0..=0xef => 3
@@ -129,7 +143,7 @@ pub fn Meter.finish(self) -> Look {
     ..@look,
     entropy: entropy(@counts, @look.size),
     control_bytes: control_bytes(@counts),
-    malformed_bytes: @look.malformed_bytes + @sequence_seen,
+    malformed_bytes: @look.malformed_bytes + if @bytes_owed > 0 { 1 } else { 0 },
     blank_bytes: if is_short_and_blank { @look.size } else { @look.blank_bytes },
     format,
     has_ending: has_ending(format, @tail),

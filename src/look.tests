@@ -38,4 +38,8 @@ test "the measures don't depend on how a file is cut into pieces" (start: List<u
   expect meter.finish() == look_of(bytes)
 }
 
+test "a sequence that's cut short is one fault" {
+  expect look_of([0xf0, 0x9f, 0x8e, 'a', 0xe2, 0x98, 0xff]).malformed_bytes == 3
+}
+
 test "valid UTF-8 has no malformed bytes" (text: Text) { expect look_of(text).malformed_bytes == 0 }

@@ -478,3 +478,22 @@ test "after any days of work, damage, moves and pruning, a restore is the health
     expect files_in("new") == expected
   })
 }
+
+test "a plan points out a weak sign, and rolls it back once there's a burst" with scenarios {
+  with_office(() => {
+    for name in ["a", "b", "c"] { save(name, letter(name, 5)) }
+    _ = back_up()
+    save("rent.txt", letter("rent", 5))
+    expect back_up().exit_code == 0
+    expect run_command("plan store").stdout == """
+      restore as of backup 2: 5 up to date, 0 rolled back
+      rent.txt stays as it is, though backup 2 found that it lost over half of its size
+
+      """
+
+    for name in ["a", "b", "c"] { save(name, "") }
+    expect back_up().stdout.lines()[1] == "burst of damage: 4 files since backup 2"
+    expect run_command("plan store").stdout.lines()[4]
+      == "rent.txt comes from backup 1: backup 2 found that it lost over half of its size"
+  })
+}

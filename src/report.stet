@@ -87,13 +87,28 @@ pub fn proposal(backup: Manifest, plan: Plan) -> Text {
   heading += ", {rolled_back.with_commas()} rolled back"
   if asked > 0 { heading += ", {asked.with_commas()} picked" }
 
-  printable([heading] + plan.files.filter_map(reason_line) + backup.skipped.map(skipped_line))
+  reasons = plan.files.filter_map(reason_line)
+  doubts = plan.files.filter_map(file => doubt_line(backup, file))
+  printable([heading] + reasons + doubts + backup.skipped.map(skipped_line))
+}
+
+// A weak sign doesn't roll a file back, but the user may know better.
+fn doubt_line(backup: Manifest, file: PlannedFile) -> Text? {
+  if file.choice.reason is not :latest { return none }
+
+  latest = backup.files[file.path].history.latest()
+  if latest.verdict is not :watched { return none }
+  "{file.path} stays as it is, though {finding(latest)}"
+}
+
+fn finding(version: Version) -> Text {
+  "backup {version.backup} found that it {signs.describe(version.signs)}"
 }
 
 fn reason_line(file: PlannedFile) -> Text? {
   why = match file.choice.reason {
     :latest => return none
-    :rolled_back(flagged) => "backup {flagged.backup} found that it {signs.describe(flagged.signs)}"
+    :rolled_back(flagged) => finding(flagged)
     :asked => "you asked for it"
   }
 

@@ -89,6 +89,8 @@ pub fn History.held(self) -> List<Version> {
 
 // Notes what a backup found. That's a new version unless only the time or the mode differs.
 pub fn History.record(edit self, backup: Int, state: State) {
+  claim @latest().state == state
+
   // More damage never costs a file the version that it would be rolled back to.
   claim if @latest().is_flagged() {
     every at, version in old @versions {
@@ -158,6 +160,9 @@ fn note_harmless(edit harmless: List<Sign>, found: [Sign]) {
 pub fn History.settle(edit self, through: Int) {
   // Time never ends suspicion.
   claim @latest().is_flagged() == (old self).latest().is_flagged()
+
+  // What's forgotten is never the last good version.
+  claim @last_good().state == (old self).last_good().state
 
   for edit version in @versions {
     if version.verdict is :watched and version.backup <= through {

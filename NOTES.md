@@ -12,3 +12,19 @@
 4. Retention never removes a file's last unflagged version while its later versions are under suspicion.
 5. A restore only makes a new folder. Nothing changes the folder that I back up.
 6. A crash, a full disk or a second command never costs me a finished backup, or leaves half of one.
+
+## Other rules
+- Links, pipes, devices and the hidden leftovers of an unfinished save or restore are skipped, and each is named. Owners aren't saved. Hard links come back as separate files.
+- A restore keeps empty folders, permissions, and files' modification times to the second. The owner can always use a restored folder, and the top one is private unless the original was open to all.
+- A file that can't be read, or keeps changing, is tried three times. Then it's flagged, and can't be accepted.
+- While a file is flagged, a new version with any sign at all is flagged too.
+- A strong sign that was accepted once in a file is only watched the next time. A sign that has twice come to nothing is normal for that file, except for going missing.
+- A copy of a file takes its history, so a copy of a damaged file is flagged too.
+- A file that's moved and changed between two backups is followed by its name or its inode. With just one of those, it has to be plainly damaged, or plainly an edit of an unflagged file. Otherwise it counts as a new file and a missing one.
+- A file that's renamed over another counts as a change to that one.
+- If something else has taken a lost file's place, `.recovered` is added to its name, or to its folder's.
+- Before a file first appears, `history` and `--pick` go on with whatever had its path.
+- `accept` changes the newest backup's verdicts. `--as-of` uses the verdicts that the older backup had.
+- `prune` removes nothing if a manifest that it would keep is damaged. If it's interrupted, it may have removed only some of the old backups.
+- The store and the folder can't be inside one another, and a restore can't go inside the store.
+- A command waits while another is changing the store.

@@ -91,9 +91,12 @@ fn Clue.convinces(self, from: Str, known: History, to: Str, found: Contents) -> 
   signs = known.signs_in(:stored(found)).filter(sign => sign is not :silent_change)
   is_damaged = signs.any(sign => sign.is_strong)
 
+  // Saving a compressed document can change all of its bytes, so there the format has to do.
+  is_same_format = was.look.format is not none and was.look.format == found.look.format
+  is_alike = is_same_format or was.look.begins_like(found.look)
+
   // A guess mustn't clear a flagged file, since a wrong one would lose its last good version.
-  is_edited =
-    signs.is_empty() and was.look.begins_like(found.look) and not known.latest().is_flagged()
+  is_edited = signs.is_empty() and is_alike and not known.latest().is_flagged()
 
   match self {
     :bytes_and_path(_) | :bytes => is_distinctive(found)

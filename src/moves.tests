@@ -34,6 +34,11 @@ test "a file that's moved and damaged or edited on the same day is followed" {
   expect followed([saved("x/a", rent, 1)], [saved("y/a", bytes, 2)]) == "x/a>y/a"
 }
 
+test "a document that's moved and saved again is followed by its name" {
+  expect followed([saved("x/a", document(900), 1)], [saved("y/a", document(950, 2), 2)])
+    == "x/a>y/a"
+}
+
 test "damaged files of one name are told apart by their folders" {
   before = [saved("ann/notes", rent, 1), saved("bob/notes", tax, 1)]
   expect followed(before, [saved("old/bob/notes", "", 2), saved("old/ann/notes", "", 2)])

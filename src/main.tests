@@ -4,7 +4,7 @@ import sha256
 import server/scenarios {
   CommandResult, check_all_or_nothing, check_concurrent, main_host, run_command,
 }
-import ./samples { document, letter, noise, overwritten, zeros }
+import ./samples { document, letter, noise, overwritten, rows, zeros }
 
 // The machine has an empty store, and an office with a letter and a report in it.
 fn with_office(scene: fn()) {
@@ -495,5 +495,37 @@ test "a plan points out a weak sign, and rolls it back once there's a burst" wit
     expect back_up().stdout.lines()[1] == "burst of damage: 4 files since backup 2"
     expect run_command("plan store").stdout.lines()[4]
       == "rent.txt comes from backup 1: backup 2 found that it lost over half of its size"
+  })
+}
+
+fn flags_of_next_backup() -> List<Text> {
+  done = back_up()
+  flags =
+    done.stdout.lines().filter_map(line => line.strip_prefix("flagged ").map(flag => "{flag}"))
+  expect done.exit_code == if flags.is_empty() { 0 } else { 1 }
+  flags
+}
+
+fn restored_after_prune() -> Map<Text, List<u8>> {
+  expect run_command("prune store --keep 1").exit_code == 0
+  expect run_command("restore store --to new").exit_code == 0
+  files_in("new")
+}
+
+test "a small save over an emptied file doesn't clear its flag" with scenarios {
+  with_office(() => {
+    save("ledger.csv", rows(1, 2000))
+    save("work/report.docx", document(41_766))
+    healthy = files_in("office")
+    _ = back_up()
+    for path in ["ledger.csv", "work/report.docx"] { save(path, "") }
+    _ = back_up()
+    save("ledger.csv", rows(2001, 2001))
+    save("work/report.docx", document(11_000, 2))
+    expect flags_of_next_backup() == [
+      "ledger.csv: it lost over half of its size",
+      "work/report.docx: it lost over half of its size",
+    ]
+    expect restored_after_prune() == healthy
   })
 }

@@ -25,6 +25,13 @@ pub fn letter(topic: Str, lines: Int = 60) -> List<u8> {
   text.into_bytes()
 }
 
+// Each row has 13 bytes.
+pub fn rows(first: Int, last: Int) -> List<u8> {
+  var text = ""
+  for part in first..=last { text.add("part{part.zero_pad(4)},{100 + part % 900}\n") }
+  text.into_bytes()
+}
+
 pub fn noise(size: Size, seed: u64 = 1) -> List<u8> {
   var rng = random.new(seed)
   List.filled_by(size, _ => u8(rng.below(256)))

@@ -87,6 +87,10 @@ pub fn History.held(self) -> List<Version> {
   @versions[..@versions.size - 1].filter(version => version.is_good()) + [copy @latest()]
 }
 
+spec fn size_of(state: State) -> Int {
+  if state is :stored(contents) { contents.look.size } else { 0 }
+}
+
 // Notes what a backup found. That's a new version unless only the time or the mode differs.
 pub fn History.record(edit self, backup: Int, state: State) {
   claim @latest().state == state
@@ -96,6 +100,12 @@ pub fn History.record(edit self, backup: Int, state: State) {
     every at, version in old @versions {
       if version.is_good() { at < @versions.size and identical(@versions[at], version) }
     }
+  }
+
+  // A flagged file goes back to the same version for as long as most of it is gone.
+  spec good = (old self).last_good().state
+  claim if (old self).latest().is_flagged() and size_of(state) * 2 < size_of(good) {
+    @latest().is_flagged() and @last_good().state == good
   }
 
   if is_unchanged(@latest().state, state) {
@@ -180,6 +190,9 @@ pub fn History.settle(edit self, through: Int) {
 pub fn History.flag_watched(edit self, since: Int) {
   // A burst never drags in a version that showed no sign.
   claim if not (old self).latest().is_in_doubt() { not @latest().is_flagged() }
+
+  // Nor does it clear a flag.
+  claim if (old self).latest().is_flagged() { @latest().is_flagged() }
 
   for edit version in @versions {
     if version.verdict is :watched and version.backup >= since { version.verdict = :flagged }

@@ -12,6 +12,7 @@
 4. Retention never removes a file's last unflagged version while its later versions are under suspicion.
 5. A restore only makes a new folder. Nothing changes the folder that I back up.
 6. A crash, a full disk or a second command never costs me a finished backup, or leaves half of one.
+7. A flagged file that's still under half its good size comes back whole after any number of backups and prunes, until I accept it.
 
 ## Other rules
 - Links, pipes, devices and the hidden leftovers of an unfinished save or restore are skipped, and each is named. Owners aren't saved. Hard links come back as separate files.

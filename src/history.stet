@@ -74,6 +74,10 @@ pub fn History.last_good(self) -> read Version {
   @versions[at]
 }
 
+fn History.good_contents(self) -> Contents {
+  @last_good().contents() else panic("a good version is stored")
+}
+
 // The file's bytes when they were last read, damaged or not.
 pub fn History.last_read(self) -> Contents {
   @versions.last_where(version => version.state is :stored(_))?.contents()
@@ -124,6 +128,26 @@ fn is_unchanged(before: State, after: State) -> Bool {
 }
 
 fn History.judge(self, backup: Int, state: State) -> Version {
+  version = @judge_by_looks(backup, state)
+
+  // Bytes that come back may have a sign that was let off, and mustn't clear a flag by that.
+  clears_flag = @latest().is_flagged() and not version.is_flagged()
+  if (version.signs.is_empty() or clears_flag)
+      and state is :stored(contents)
+      and @sign_of_wreck(contents) is some(sign) {
+    return Version { backup, state, signs: [sign], verdict: @verdict_on([sign]) }
+  }
+
+  version
+}
+
+// People go on writing to a damaged file, and what they save can look healthy.
+fn History.sign_of_wreck(self, contents: Contents) -> Sign? {
+  is_under_half = contents.look.size * 2 < @good_contents().look.size
+  if @latest().is_flagged() and is_under_half { :shrank } else { none }
+}
+
+fn History.judge_by_looks(self, backup: Int, state: State) -> Version {
   // Bytes that come back get the verdict that they had.
   if state is :stored(contents)
       and @versions.last_where(version => version.digest() == contents.digest) is some(earlier) {
@@ -140,8 +164,7 @@ pub fn History.signs_in(self, state: State) -> List<Sign> {
     :unreadable => [:unreadable]
     :missing => [:missing]
     :stored(contents) => {
-      good = @last_good().contents() else panic("a good version is stored")
-      var found = signs.between(good.look, contents.look)
+      var found = signs.between(@good_contents().look, contents.look)
       if signs.is_silent_change(@last_read(), contents) { found.push(:silent_change) }
       found
     }

@@ -1,4 +1,4 @@
-import ./samples { contents_of, letter, noise }
+import ./samples { contents_of, letter, noise, rows }
 
 // Each version is saved at a new time, and found by the next backup.
 fn History.save(edit self, bytes: [u8]) -> Verdict {
@@ -24,8 +24,28 @@ test "damage upon damage still goes back to the last good version" {
 test "healthy work after damage ends the suspicion" {
   var history = rent()
   expect history.save("") == :flagged
-  expect history.save(letter("typed again", 3)) == :sound
-  expect history.versions.map(version => version.backup) == [3]
+  expect history.save(letter("typed again", 3)) == :flagged
+  expect history.save(letter("typed anew", 40)) == :sound
+  expect history.versions.map(version => version.backup) == [4]
+}
+
+fn ledger() -> History { History(1, contents_of(rows(1, 100), 1)) }
+
+test "a flagged file needs half of its good size to be cleared" {
+  var history = ledger()
+  expect history.save("") == :flagged
+  expect history.save(rows(201, 250)[1..]) == :flagged
+  expect history.latest().signs == [:shrank]
+  expect history.save(rows(301, 350)) == :sound
+}
+
+test "small bytes that were once healthy, or only watched, don't clear a flag" {
+  var history = ledger()
+  expect history.save(rows(1, 40)) == :watched
+  expect history.save(rows(1, 300) + [0xe9]) == :watched
+  expect history.save("") == :flagged
+  expect history.save(rows(1, each(40, 100))) == :flagged
+  expect history.last_good().backup == 3
 }
 
 test "a new time alone is no new version" {

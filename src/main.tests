@@ -529,3 +529,28 @@ test "a small save over an emptied file doesn't clear its flag" with scenarios {
     expect restored_after_prune() == healthy
   })
 }
+
+// Changes a file as the drive would, leaving its time as it was.
+fn alter_silently(path: Str, bytes: [u8]) {
+  main_host().edit_disk(disk => disk.files["office/{path}"] = bytes)
+}
+
+test "a row that's added to a cut or altered ledger doesn't clear its flag" with scenarios {
+  with_office(() => {
+    whole = rows(1, 3800)
+    save("ledger.csv", whole)
+    _ = back_up()
+    if each(true, false) {
+      save("ledger.csv", whole[..32_768])
+      expect flags_of_next_backup() == ["ledger.csv: it was cut off before its end"]
+    } else {
+      alter_silently("ledger.csv", overwritten(whole, 1309, "999"))
+      expect flags_of_next_backup()
+        == ["ledger.csv: it changed though its modification time didn't"]
+    }
+
+    save("ledger.csv", files_in("office")["ledger.csv"] + rows(3801, 3801))
+    expect flags_of_next_backup() == ["ledger.csv: it only adds to a damaged version"]
+    expect restored_after_prune()["ledger.csv"] == whole
+  })
+}

@@ -554,3 +554,91 @@ test "a row that's added to a cut or altered ledger doesn't clear its flag" with
     expect restored_after_prune()["ledger.csv"] == whole
   })
 }
+
+type Damage = emptied | cut | altered
+type Work = idle | one_row | many_rows | fills_in | retypes_little | retypes_all | repairs
+
+// What befalls the ledger before a day's work. If it's out of reach, a backup finds it so.
+type Mishap = nothing | moved | unreadable | missing
+
+data LedgerDay { mishap: Mishap, work: Work, is_pruned: Bool }
+type LedgerDays = List<LedgerDay> where it.size <= 6
+
+const good_ledger = rows(1, 400)
+
+// None of this leaves a sign by its looks, since the rows are all alike.
+fn Work.done_on(self, bytes: [u8], day: Int) -> List<u8> {
+  first = 1000 * (day + 1)
+  match self {
+    :idle => bytes
+    :one_row => bytes + rows(first, first)
+    :many_rows => bytes + rows(first, first + 150)
+    :fills_in => bytes + good_ledger[min(bytes.size, good_ledger.size)..]
+    :retypes_little => rows(first, first + 20)
+    :retypes_all => rows(first, first + 300)
+    :repairs => good_ledger + rows(first, first)
+  }
+}
+
+fn stays_flagged(last_read: [u8], now: [u8]) -> Bool {
+  if now.size * 2 < good_ledger.size { return true }
+  not last_read.is_empty() and now.starts_with(last_read) and not now.starts_with(good_ledger)
+}
+
+// Returns the ledger's path afterwards.
+fn Mishap.befall(self, path: Str, day: Int) -> Text {
+  match self {
+    :nothing => {}
+    :moved => {
+      rename(path, "day{day}/ledger.csv")
+      return "day{day}/ledger.csv"
+    }
+    :unreadable => {
+      main_host().edit_disk(disk => disk.denied = ["office/{path}"])
+      expect flags_of_next_backup() == ["{path}: it couldn't be read"]
+      main_host().edit_disk(disk => disk.denied = [])
+    }
+    :missing => {
+      scenarios.remove_file("office/{path}")
+      expect flags_of_next_backup() == ["{path}: it went missing"]
+    }
+  }
+
+  path
+}
+
+test "whatever is done to a damaged ledger, it comes back whole until it's repaired or retyped" (
+  damage: Damage,
+  days: LedgerDays,
+) with scenarios {
+  set_time_limit(300s)
+  with_office(() => {
+    var path = "ledger.csv"
+    save(path, good_ledger)
+    _ = back_up()
+    var on_disk: List<u8> = match damage {
+      :emptied => []
+      :cut => good_ledger[..4096]
+      :altered => overwritten(good_ledger, 1309, "999")
+    }
+
+    alter_silently(path, on_disk)
+    expect back_up().exit_code == 1
+    for at, day in days {
+      path = day.mishap.befall(path, at)
+      if day.is_pruned { expect run_command("prune store --keep 1").exit_code == 0 }
+
+      last_read = replace(edit on_disk, day.work.done_on(on_disk, at))
+      save(path, on_disk)
+      if not stays_flagged(last_read, on_disk) {
+        expect back_up().exit_code == 0
+        expect restored_after_prune()[path] == on_disk
+        return
+      }
+
+      expect back_up().exit_code == 1
+    }
+
+    expect restored_after_prune()[path] == good_ledger
+  })
+}

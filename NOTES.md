@@ -13,6 +13,7 @@
 5. A restore only makes a new folder. Nothing changes the folder that I back up.
 6. A crash, a full disk or a second command never costs me a finished backup, or leaves half of one.
 7. A flagged file that's still under half its good size comes back whole after any number of backups and prunes, until I accept it.
+8. Only adding to the end of a damaged file that isn't empty never clears its flag, unless that makes its last good version whole again.
 
 ## Other rules
 - Links, pipes, devices and the hidden leftovers of an unfinished save or restore are skipped, and each is named. Owners aren't saved. Hard links come back as separate files.

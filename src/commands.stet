@@ -38,7 +38,12 @@ pub fn backup(root: Path, folder: Path, repairs: Bool) -> Outcome {
 
   opened.begin()
   found = scan.read_into(opened, source, held)
-  next = compare.next_manifest(previous, found, Clock.now())
+  next = compare.next_manifest(
+    previous,
+    found,
+    Clock.now(),
+    (whole, start) => opened.begins_with(whole, start),
+  )
   opened.commit(next)
   Outcome { output: report.summary(next), needs_attention: next.has_trouble() }
 }

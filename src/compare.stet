@@ -1,17 +1,26 @@
 // Works out a backup's manifest from the one before and a scan.
 import ./burst
+import ./contents { Contents }
 import ./history { History, State }
 import ./manifest { Entry, Manifest, Origin }
 import ./moves
 import ./scan { Scan }
 
-pub fn next_manifest(previous: Manifest, scan: Scan, now: Moment) -> Manifest {
+// `begins_with` says whether scanned contents begin with all the bytes of earlier ones, if it can.
+pub fn next_manifest<E>(
+  previous: Manifest,
+  scan: Scan,
+  now: Moment,
+  begins_with: fn(Contents, Contents) -> Bool? fails E,
+) -> Manifest {
   number = previous.number + 1
   var next = Manifest { number, taken: now, folders: scan.folders, skipped: scan.skipped }
   sources = moves.follow(previous, scan)
   for path, found in scan.files {
     next.files[path] = if sources.get(path) is some(source) {
-      history = continued(previous.files[source].history, number, :stored(found.contents))
+      known = previous.files[source].history
+      extends_damage = known.is_damage_extended_by(found.contents, begins_with)
+      history = continued(known, number, :stored(found.contents), extends_damage)
       has_stayed = sources.get(source) == source or scan.is_unread(source)
       Entry { origin: origin(path, source, has_stayed), inode: found.inode, history }
     } else {
@@ -49,8 +58,13 @@ fn origin(path: Str, source: Str, has_source_stayed: Bool) -> Origin {
   }
 }
 
-fn continued(take history: History, number: Int, state: State) -> History {
-  history.record(number, state)
+fn continued(
+  take history: History,
+  number: Int,
+  state: State,
+  extends_damage: Bool = false,
+) -> History {
+  history.record(number, state, extends_damage)
   history.settle(number - burst.window)
   history
 }

@@ -91,12 +91,25 @@ pub fn History.held(self) -> List<Version> {
   @versions[..@versions.size - 1].filter(version => version.is_good()) + [copy @latest()]
 }
 
+// Whether `contents` only add to the end of a flagged file, without repairing it. `begins_with`
+// returns none if it can't tell, and that mustn't clear a flag.
+pub fn History.is_damage_extended_by<E>(
+  self,
+  contents: Contents,
+  begins_with: fn(Contents, Contents) -> Bool? fails E,
+) -> Bool {
+  @latest().is_flagged()
+    and 0 < @last_read().look.size < contents.look.size
+    and begins_with(contents, @good_contents()) != true
+    and begins_with(contents, @last_read()) != false
+}
+
 spec fn size_of(state: State) -> Int {
   if state is :stored(contents) { contents.look.size } else { 0 }
 }
 
 // Notes what a backup found. That's a new version unless only the time or the mode differs.
-pub fn History.record(edit self, backup: Int, state: State) {
+pub fn History.record(edit self, backup: Int, state: State, extends_damage: Bool = false) {
   claim @latest().state == state
 
   // More damage never costs a file the version that it would be rolled back to.
@@ -106,9 +119,11 @@ pub fn History.record(edit self, backup: Int, state: State) {
     }
   }
 
-  // A flagged file goes back to the same version for as long as most of it is gone.
+  // A flagged file goes back to the same version for as long as most of it is gone, or it's only
+  // added to.
   spec good = (old self).last_good().state
-  claim if (old self).latest().is_flagged() and size_of(state) * 2 < size_of(good) {
+  claim if (old self).latest().is_flagged()
+      and (size_of(state) * 2 < size_of(good) or extends_damage) {
     @latest().is_flagged() and @last_good().state == good
   }
 
@@ -117,7 +132,7 @@ pub fn History.record(edit self, backup: Int, state: State) {
     return
   }
 
-  version = @judge(backup, state)
+  version = @judge(backup, state, extends_damage)
   @versions.push(version)
   if version.is_trusted() { @settle(backup) }
 }
@@ -127,14 +142,14 @@ fn is_unchanged(before: State, after: State) -> Bool {
   before == after
 }
 
-fn History.judge(self, backup: Int, state: State) -> Version {
+fn History.judge(self, backup: Int, state: State, extends_damage: Bool) -> Version {
   version = @judge_by_looks(backup, state)
 
   // Bytes that come back may have a sign that was let off, and mustn't clear a flag by that.
   clears_flag = @latest().is_flagged() and not version.is_flagged()
   if (version.signs.is_empty() or clears_flag)
       and state is :stored(contents)
-      and @sign_of_wreck(contents) is some(sign) {
+      and @sign_of_wreck(contents, extends_damage) is some(sign) {
     return Version { backup, state, signs: [sign], verdict: @verdict_on([sign]) }
   }
 
@@ -142,9 +157,10 @@ fn History.judge(self, backup: Int, state: State) -> Version {
 }
 
 // People go on writing to a damaged file, and what they save can look healthy.
-fn History.sign_of_wreck(self, contents: Contents) -> Sign? {
-  is_under_half = contents.look.size * 2 < @good_contents().look.size
-  if @latest().is_flagged() and is_under_half { :shrank } else { none }
+fn History.sign_of_wreck(self, contents: Contents, extends_damage: Bool) -> Sign? {
+  if not @latest().is_flagged() { return none }
+  if contents.look.size * 2 < @good_contents().look.size { return :shrank }
+  if extends_damage { :adds_to_damage } else { none }
 }
 
 fn History.judge_by_looks(self, backup: Int, state: State) -> Version {

@@ -48,6 +48,14 @@ test "small bytes that were once healthy, or only watched, don't clear a flag" {
   expect history.last_good().backup == 3
 }
 
+test "adding to damage doesn't clear a flag by making an older version than the last good one" {
+  var history = ledger()
+  expect history.save(rows(1, 120) + [0xe9]) == :watched
+  history.record(3, :stored(contents_of(rows(1, 90), 2)))
+  history.record(4, :stored(contents_of(rows(1, 100), 4)), extends_damage: true)
+  expect history.latest().signs == [:adds_to_damage] and history.last_good().backup == 2
+}
+
 test "a new time alone is no new version" {
   var history = rent()
   expect history.save(letter("rent")) == :sound

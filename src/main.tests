@@ -642,3 +642,87 @@ test "whatever is done to a damaged ledger, it comes back whole until it's repai
     expect restored_after_prune()[path] == good_ledger
   })
 }
+
+// Backup 2 has flagged the ledger, which was cut off.
+fn with_cut_ledger(scene: fn()) {
+  with_office(() => {
+    for size in [good_ledger.size, 4096] {
+      save("ledger.csv", good_ledger[..size])
+      _ = back_up()
+    }
+
+    scene()
+  })
+}
+
+fn add_to(path: Str, bytes: [u8]) { save(path, files_in("office")[path] + bytes) }
+
+test "rows on top of damage stay flagged at any size, and can be picked or accepted"
+    with scenarios {
+  with_cut_ledger(() => {
+    for count in [1, 30_000, 1, 1, 1, 1, 1] {
+      add_to("ledger.csv", rows(1, count))
+      expect flags_of_next_backup() == ["ledger.csv: it only adds to a damaged version"]
+    }
+
+    expect restored_after_prune()["ledger.csv"] == good_ledger
+    _ = run_command("restore store --to picked --pick ledger.csv 9")
+    expect files_in("picked") == files_in("office")
+
+    _ = run_command("accept store ledger.csv")
+    add_to("ledger.csv", rows(1, 1))
+    expect back_up() == CommandResult { stdout: "backup 10: 3 files, 1 changed\n" }
+  })
+}
+
+test "adding to damage counts as a weak sign in a burst" with scenarios {
+  with_office(() => {
+    count = each(4, 5)
+    for size in [5200, 4096] {
+      for at in 0..count { save("ledger{at}", rows(at, at + 399)[..size]) }
+      _ = back_up()
+    }
+
+    for at in 0..count { add_to("ledger{at}", rows(1, 1)) }
+    expect back_up().stdout.contains("burst of damage") == (count == 5)
+  })
+}
+
+test "a damaged copy in the store neither stops a backup nor clears a flag" with scenarios {
+  with_cut_ledger(() => {
+    longer = good_ledger[..4096] + rows(1, 1)
+    save("spare.csv", longer)
+    _ = back_up()
+    for bytes in [longer, good_ledger] { scenarios.write_file(stored_path(bytes), "junk") }
+    save("ledger.csv", longer)
+    expect flags_of_next_backup() == ["ledger.csv: it only adds to a damaged version"]
+    save("ledger.csv", good_ledger)
+    expect flags_of_next_backup() == []
+  })
+}
+
+test "a damaged file that's renamed and added to at once comes back under its old name"
+    with scenarios {
+  with_cut_ledger(() => {
+    rename("ledger.csv", "work/books.csv")
+    add_to("work/books.csv", rows(1, 1))
+    expect flags_of_next_backup() == ["ledger.csv: it went missing"]
+    expect restored_after_prune()["ledger.csv"] == good_ledger
+  })
+}
+
+// Backup 2 of a ledger that was cut off at 4,096 bytes, as the first release wrote it.
+const first_layout: [u8] = embed "golden/first_layout.manifest"
+
+test "a store from the first release opens, and its flags outlast an added row" with scenarios {
+  with_office(() => {
+    scenarios.write_file("store/manifests/000002", first_layout)
+    for bytes in [good_ledger[..], good_ledger[..4096]] {
+      scenarios.write_file(stored_path(bytes), bytes)
+    }
+
+    save("ledger.csv", good_ledger[..4096] + rows(1, 1))
+    expect flags_of_next_backup() == ["ledger.csv: it only adds to a damaged version"]
+    expect restored_after_prune()["ledger.csv"] == good_ledger
+  })
+}

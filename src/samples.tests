@@ -76,8 +76,9 @@ pub fn scan_of(files: [(Text, Found)]) -> Scan {
   scan
 }
 
+// There's no store here to compare bytes in, so adding to a flagged file is tested in main.tests.
 pub fn next_backup(previous: Manifest, files: [(Text, Found)]) -> Manifest {
-  compare.next_manifest(previous, scan_of(files), Moment.epoch())
+  compare.next_manifest(previous, scan_of(files), Moment.epoch(), (_, _) => false)
 }
 
 // Backs up each night's files, and returns the last manifest.

@@ -21,6 +21,7 @@ pub table Sign   | is_strong: Bool | description: Str {
   entropy_shift  | false           | "has a very different mix of bytes"
   noise_in_place | false           | "kept its size but has new random-looking bytes"
   changed_format | false           | "changed its format"
+  adds_to_damage | false           | "only adds to a damaged version"
 }
 
 pub fn describe(signs: [Sign]) -> Text { signs.map(sign => sign.description).join(" and ") }

@@ -11,7 +11,7 @@ import error
 import file_trees
 import io
 import sha256 { Sha256 }
-import ./contents { Digest }
+import ./contents { Contents, Digest }
 import ./manifest { Manifest }
 
 const format_line = "lastgood store 1\n"
@@ -88,9 +88,12 @@ fn Store.contents_path(self, digest: Digest) -> Path { "{@root}/contents/{codec.
 // Reads stored contents, and checks them against their digest.
 pub type ContentsReader { path: Path, expected: Digest, reader: io.Reader, hash: Sha256 }
 
+fn ContentsReader.new(path: Path, expected: Digest) -> ContentsReader {
+  ContentsReader { reader: io.reader(path), path, expected, hash: Sha256.new() }
+}
+
 pub fn Store.read_contents(self, digest: Digest) -> ContentsReader {
-  path = @contents_path(digest)
-  ContentsReader { reader: io.reader(path), path, expected: digest, hash: Sha256.new() }
+  ContentsReader(@contents_path(digest), digest)
 }
 
 // Returns the next piece, or none at the end.
@@ -134,13 +137,30 @@ pub fn Store.begin(self) {
   for name in ["incoming", "contents", "manifests"] { io.make_folders("{@root}/{name}") }
 }
 
+fn Store.incoming_path(self, digest: Digest) -> Path { "{@root}/incoming/{codec.hex(digest)}" }
+
 // Adds the bytes that `fill` gives to the backup that was begun. Adds nothing if `fill` fails.
 pub fn Store.add_contents<E>(
   self,
   digest: Digest,
   fill: fn(fn([u8]) fails io.Error) fails E | io.Error,
 ) {
-  io.save_with("{@root}/incoming/{codec.hex(digest)}", durable: false, fill)
+  io.save_with(@incoming_path(digest), durable: false, fill)
+}
+
+// Whether `whole`, a file of the backup that was begun, begins with all the bytes of `start`. Those
+// may have been pruned, so it goes by their digest. Returns none if the copy of `whole` is damaged.
+pub fn Store.begins_with(self, whole: Contents, start: Contents) -> Bool? {
+  if start.look.size >= whole.look.size { return start.digest == whole.digest }
+
+  incoming = @incoming_path(whole.digest)
+  path = if io.exists(incoming) { incoming } else { @contents_path(whole.digest) }
+  var reader = ContentsReader(path, whole.digest), hash = Sha256.new()
+  loop {
+    next = reader.next() catch io.Error { reason: :changed, .. } { return none }
+    piece = next else return hash.digest() == start.digest
+    hash.add(piece.first_items(start.look.size - hash.size()))
+  }
 }
 
 // Finishes the backup. Contents are synced before they get their names, so that a power cut can't

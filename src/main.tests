@@ -726,3 +726,17 @@ test "a store from the first release opens, and its flags outlast an added row" 
     expect restored_after_prune()["ledger.csv"] == good_ledger
   })
 }
+
+test "a ledger that's emptied and given two rows in one day is flagged with a burst"
+    with scenarios {
+  with_office(() => {
+    for name in ["a", "b", "c", "d"] { save(name, letter(name, 5)) }
+    save("ledger.csv", rows(1, 2000))
+    healthy = files_in("office")
+    _ = back_up()
+    for name in ["a", "b", "c", "d"] { save(name, "") }
+    save("ledger.csv", rows(2001, 2002))
+    expect flags_of_next_backup()[4..] == ["ledger.csv: it lost over half of its size"]
+    expect restored_after_prune() == healthy
+  })
+}

@@ -1,4 +1,5 @@
-import ./samples { backups, letter, saved }
+import ./look { Format }
+import ./samples { backups, letter, rows, saved }
 import ./scan { Found }
 
 // Each letter is a file: it's healthy (h), edited (e), shortened (s), emptied (0) or gone (-).
@@ -65,4 +66,27 @@ test "a burst ends, but its flags stay" {
   nights = "hhhhh" + " 000s-".repeat(6)
   expect after_nights(nights).burst is none
   expect flagged_after(nights) == "01234"
+}
+
+data Shape { begins_anew: Bool, has_ending: Bool }
+
+fn Shape.bytes(self, format: Format?, count: Int) -> List<u8> {
+  first = if @begins_anew { 1001 } else { 1 }
+  body = rows(first, first + count)
+  known = format else return if @has_ending { body } else { body[..body.size - 1] }
+  known.signature + body + if @has_ending { known.end_mark } else { [] }
+}
+
+test "a file of any kind that loses nine tenths is in doubt, and a burst rolls it back" (
+  format: Format?,
+  before: Shape,
+  after: Shape,
+  left: u8,
+) {
+  first = office("hhh") + [saved("file", before.bytes(format, 330), 1)]
+  remnant = saved("file", after.bytes(format, left % 32), 2)
+  expect backups([first, office("hhh") + [remnant]]).files["file"].history.latest().is_in_doubt()
+
+  in_burst = backups([first, office("000") + [remnant]]).files["file"].history
+  expect in_burst.latest().is_flagged() and in_burst.last_good().backup == 1
 }

@@ -158,8 +158,8 @@ fn History.judge(self, backup: Int, state: State, extends_damage: Bool) -> Versi
 
 // People go on writing to a damaged file, and what they save can look healthy.
 fn History.sign_of_wreck(self, contents: Contents, extends_damage: Bool) -> Sign? {
-  if not @latest().is_flagged() { return none }
-  if contents.look.size * 2 < @good_contents().look.size { return :shrank }
+  shrink_limit = if @latest().is_flagged() { 2 } else { 10 }
+  if contents.look.size * shrink_limit < @good_contents().look.size { return :shrank }
   if extends_damage { :adds_to_damage } else { none }
 }
 

@@ -92,6 +92,20 @@ test "a file that often shrinks is no longer watched for it" {
   expect history.save("") == :flagged
 }
 
+test "a rewrite under a tenth of the size is watched, until that's normal for the file" {
+  var history = ledger(), verdicts = List<Verdict>()
+  for size in [130, 129, 129, 129] {
+    verdicts.push(history.save(rows(201, 210).last_items(size)))
+    expect history.save(rows(1, 100)) == :sound
+  }
+
+  expect verdicts == [:sound, :watched, :watched, :sound]
+
+  // What's normal for a healthy file doesn't clear a flag.
+  expect history.save("") == :flagged
+  expect history.save(rows(201, 201)) == :flagged
+}
+
 test "a log that's often emptied is flagged, then watched, and then left alone" {
   var history = rent(), verdicts = List<Verdict>()
   for round in 0..3 {

@@ -35,7 +35,7 @@ test "a file that's moved and damaged or edited on the same day is followed" {
 }
 
 test "a document that's moved and saved again is followed by its name" {
-  expect followed([saved("x/a", document(900), 1)], [saved("y/a", document(950, 2), 2)])
+  expect followed([saved("x/a", document(each(900, 9900)), 1)], [saved("y/a", document(950, 2), 2)])
     == "x/a>y/a"
 }
 

@@ -56,6 +56,17 @@ test "adding to damage doesn't clear a flag by making an older version than the 
   expect history.latest().signs == [:adds_to_damage] and history.last_good().backup == 2
 }
 
+test "the last good bytes clear a flag, even if they were once flagged as too small" {
+  var history = ledger()
+  expect history.save(rows(1, 300) + [0xe9]) == :watched
+  expect history.save("") == :flagged
+  expect history.save(rows(1, 100)) == :flagged
+  history.flag_watched(2)
+  expect history.save("") == :flagged
+  expect history.last_good().backup == 1
+  expect history.save(rows(1, 100)) == :sound
+}
+
 test "a new time alone is no new version" {
   var history = rent()
   expect history.save(letter("rent")) == :sound

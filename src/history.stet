@@ -127,6 +127,12 @@ pub fn History.record(edit self, backup: Int, state: State, extends_damage: Bool
     @latest().is_flagged() and @last_good().state == good
   }
 
+  // Putting back the good bytes clears a flag.
+  spec is_put_back = is_unchanged(good, state)
+    and size_of(state) == size_of(good)
+    and not is_unchanged((old self).latest().state, state)
+  claim if is_put_back and not extends_damage { not @latest().is_flagged() }
+
   if is_unchanged(@latest().state, state) {
     @versions[@versions.size - 1].state = state
     return

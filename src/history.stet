@@ -170,7 +170,8 @@ fn History.sign_of_wreck(self, contents: Contents, extends_damage: Bool) -> Sign
 }
 
 fn History.judge_by_looks(self, backup: Int, state: State) -> Version {
-  // Bytes that come back get the verdict that they had.
+  // Bytes that come back get the verdict that they had, as the last good version if they're that.
+  if is_unchanged(@last_good().state, state) { return Version { ..@last_good(), backup, state } }
   if state is :stored(contents)
       and @versions.last_where(version => version.digest() == contents.digest) is some(earlier) {
     return Version { ..earlier, backup, state }

@@ -740,3 +740,79 @@ test "a ledger that's emptied and given two rows in one day is flagged with a bu
     expect restored_after_prune() == healthy
   })
 }
+
+fn numbered_lines(first: Int, last: Int, line: fn(Int) -> Text) -> List<u8> {
+  List.filled_by(last - first + 1, at => "{line(first + at)}\n").join("").into_bytes()
+}
+
+test "four nights of damage, added rows and a repair are reported exactly" with scenarios {
+  scenarios.run(main, autostart: false, () => {
+    ledger =
+      "date,amount\n".bytes + numbered_lines(1, 10, day => "2027-01-{day.zero_pad(2)},{100 + day}")
+    stock = "item,count\n".bytes + rows(1, 400)
+    save("ledger.csv", ledger)
+    save("stock.csv", stock)
+    save(
+      "hours.csv",
+      "name,hours\n".bytes + numbered_lines(1, 20, desk => "desk{desk.zero_pad(2)},{30 + desk}"),
+    )
+    save("todo.txt", "order paper\n")
+    expect run_command("init store") == CommandResult {}
+    expect back_up() == CommandResult { stdout: "backup 1: 4 files, 4 added\n" }
+
+    save("ledger.csv", "")
+    save("stock.csv", stock[..4096])
+    expect back_up() == CommandResult {
+      exit_code: 1,
+      stdout: """
+        backup 2: 4 files, 2 changed, 2 flagged
+        flagged ledger.csv: it was emptied
+        flagged stock.csv: it was cut off before its end
+
+        """,
+    }
+
+    add_to("ledger.csv", "2027-02-01,7\n")
+    add_to("stock.csv", rows(401, 401))
+    save("hours.csv", "desk21,8\n")
+    add_to("todo.txt", "buy a drive\n")
+    expect back_up() == CommandResult {
+      exit_code: 1,
+      stdout: """
+        backup 3: 4 files, 4 changed, 2 flagged
+        flagged ledger.csv: it lost over half of its size
+        flagged stock.csv: it only adds to a damaged version
+
+        """,
+    }
+
+    expect run_command("prune store --keep 1")
+      == CommandResult { stdout: "removed 2 backups and 3 stored copies\n" }
+    expect run_command("restore store --to out") == CommandResult {
+      stdout: """
+        restore as of backup 3: 2 up to date, 2 rolled back
+        ledger.csv comes from backup 1: backup 3 found that it lost over half of its size
+        stock.csv comes from backup 1: backup 3 found that it only adds to a damaged version
+        hours.csv stays as it is, though backup 3 found that it lost over half of its size
+        wrote 4 files to out
+
+        """,
+    }
+
+    var expected = files_in("office")
+    expected["ledger.csv"] = ledger
+    expected["stock.csv"] = stock
+    expect files_in("out") == expected
+
+    add_to("ledger.csv", numbered_lines(2, 15, day => "2027-02-{day.zero_pad(2)},{200 + day}"))
+    save("stock.csv", stock + rows(401, 401))
+    expect back_up() == CommandResult {
+      exit_code: 1,
+      stdout: """
+        backup 4: 4 files, 2 changed, 1 flagged
+        flagged ledger.csv: it only adds to a damaged version
+
+        """,
+    }
+  })
+}

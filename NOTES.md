@@ -1,9 +1,7 @@
 # Notes
 
 ## Open questions about the spec
-- **Is a missing file damage, or a deletion?** It's taken as a deletion, and stays out of a restore, unless it went during a burst, was already flagged, or went with most of the other files. So a file that was deleted on purpose in a burst comes back, and a lone folder that the drive loses doesn't.
-- **What ends suspicion?** Only a later healthy version, or the user's `accept`. Time never does.
-- **Does "seals" mean encryption?** It's taken to mean checksums. The store is private to its user, and isn't encrypted.
+- **Should adding to a watched file end the watch?** It does, for any weak sign, since a watched version counts as good. So if a ledger is emptied and given two rows in one day, and gains a third before there's a burst, it's never flagged, and `prune` can remove the full copy.
 
 ## Rules that must always hold
 1. A file is rolled back only when its latest version is flagged or I ask. Healthy later work is kept.
@@ -16,10 +14,13 @@
 8. Only adding to the end of a damaged file that isn't empty never clears its flag, unless that makes its last good version whole again.
 
 ## Other rules
+- A missing file is a deletion, and stays out of a restore, unless it went during a burst, was already flagged, or went with most of the other files.
+- Sealing means checksums. The store is private to its user, and isn't encrypted.
 - Links, pipes, devices and the hidden leftovers of an unfinished save or restore are skipped, and each is named. Owners aren't saved. Hard links come back as separate files.
 - A restore keeps empty folders, permissions, and files' modification times to the second. The owner can always use a restored folder, and the top one is private unless the original was open to all.
 - A file that can't be read, or keeps changing, is tried three times. Then it's flagged, and can't be accepted.
-- While a file is flagged, a new version with any sign at all is flagged too.
+- Bytes that a file had recently get their old verdict when they come back. But unless they're the last good version, README.md's rules on size and on adding to damage come first.
+- If a flagged file grows into bytes whose copy in the store is damaged, they can't be compared, so it's taken as only added to. Its last good bytes still clear it.
 - A strong sign that was accepted once in a file is only watched the next time. A sign that has twice come to nothing is normal for that file, except for going missing.
 - A copy of a file takes its history, so a copy of a damaged file is flagged too.
 - A file that's moved and changed between two backups is followed by its name or its inode. With just one of those, it has to be plainly damaged, or plainly an edit of an unflagged file. Otherwise it counts as a new file and a missing one.

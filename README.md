@@ -50,13 +50,39 @@ files, or if `list`, `verify` or `restore` went on past damage in the store. Oth
 
 - **A strong sign flags a file at once.** It was emptied, zeroed, garbled or cut off, lost its
   format's header, couldn't be read, or changed while its modification time stood still.
-- **A weak sign is watched** for five backups, and flagged only in a burst. The file shrank, went
-  missing or gained odd bytes, for example. src/signs.stet lists them all.
+- **A weak sign is watched** for five backups, or until the next healthy save, and flagged only in a
+  burst. The file shrank, went missing or gained odd bytes, for example. src/signs.stet lists them
+  all. A version with no other sign that's under a tenth of the size of the last good one has the
+  weak sign "lost over half of its size", whatever its format and however it begins or ends.
 - **A burst** is three plainly damaged files within five backups, or five with any sign but going
   missing, if they're a quarter of the files that changed. So is most of the folder going missing.
 
 These are guesses from simple measures. They can't see damage that a file had when it was first
 backed up, or damage that looks like an edit, so read the plan before you trust a restore.
+
+## What clears a flag
+
+People and programs go on writing to a damaged file. So while a file is flagged, a new version with
+any sign at all is flagged too, and so is one with no sign that:
+
+- **lost over half of its size:** it's under half the size of the last good version.
+- **only adds to a damaged version:** it begins with all the bytes last read. This goes on night
+  after night, however large the file grows, and counts as a weak sign in recognizing a burst. It
+  doesn't apply if the file was empty when last read, or now begins with the whole last good version.
+
+Time never clears a flag. Putting back the good bytes does, and so does `accept`, after which added
+rows are healthy work. So does any save that shows no sign, has at least half the good size, and:
+
+- begins with the whole of the last good version, which is a repair, or
+- changes or drops any of the bytes last read, or
+- follows a version that was empty.
+
+**The last two may still be wrecks,** and `prune` can then remove the good copy. Correcting one old
+row in a cut ledger is enough, and so is saving a Word document again, which rewrites its bytes. So
+deal with a flag before you go on working in that file.
+
+A restore rolls a flagged file back without the rows that were added after the damage. To get those,
+restore to another folder with `--pick FILE BACKUP`, naming the newest backup, and copy them over.
 
 ## The store
 
@@ -72,6 +98,9 @@ Proved:
   flagged. A flagged file gets its last unflagged one, with a reason. A picked file gets the pick.
 - Recording a flagged version loses no good one, and trimming a file's history keeps the last good
   one. Time never clears a flag, and a burst flags no file that wasn't already watched.
+- Recording a version of a flagged file leaves it flagged, with the same last good version, if it's
+  under half that one's size, or was found to only add to the damage. Recording that the good bytes
+  were put back clears the flag.
 - Pruning never chooses the newest backup for removal, nor the contents of any file's latest or last
   good version in a backup that it keeps.
 
@@ -81,7 +110,8 @@ Checked at run time:
 - The program can write only in the store and in the `--to` folder (package.stet).
 
 Only tested:
-- Which changes are flagged, what makes a burst, following moves, and carrying each file's history
-  from one backup to the next. Generated weeks of work and damage are compared with a model.
+- Finding that a version only adds to damage, which other changes are flagged or watched, what makes
+  a burst, following moves, and carrying each file's history from one backup to the next. Generated
+  weeks of work and damage, and of work on top of damage, are compared with models.
 - Finding the version that you pick, and writing the chosen versions to the right places.
 - Crashes, power cuts, disk errors and two commands at once, on a simulated disk.

@@ -25,11 +25,12 @@ spec fn is_right_choice(history: History, choice: Choice?) -> Bool {
   if latest.verdict is :flagged {
     return choice is some(chosen)
       and history.last_good().state == :stored(chosen.contents)
+      and chosen.backup == history.last_good().backup
       and chosen.reason == :rolled_back(latest)
   }
 
   if choice is some(chosen) {
-    latest.state == :stored(chosen.contents)
+    latest.state == :stored(chosen.contents) and chosen.reason is :latest
   } else {
     latest.state is not :stored(_)
   }
@@ -65,14 +66,53 @@ pub data PlannedFile { path: Text, target: Text, choice: Choice }
 // A folder comes after the one that holds it. One that no longer existed has no mode.
 pub data Plan { folders: Map<Text, Mode?>, files: List<PlannedFile> }
 
+spec fn are_apart(files: [PlannedFile]) -> Bool {
+  every at, file in files {
+    every other_at, other in files {
+      at == other_at or (file.path != other.path and file.target != other.target)
+    }
+  }
+}
+
 pub fn propose(backup: Manifest, picks: Map<Text, Choice>) -> Plan {
-  var layout = Layout {}, files = List<PlannedFile>()
-  for path, mode in backup.folders { layout.folders[path] = mode }
-  for path, _ in backup.files {
-    if backup.is_present(path) { _ = layout.files.add(path) }
+  // Every pick is planned, and so is every file that's in the office or is flagged.
+  claim every path, _ in picks { result.files.any(file => file.path == path) }
+  claim every path, entry in backup.files {
+    if entry.history.latest().state is :stored(_) or entry.history.latest().is_flagged() {
+      result.files.any(file => file.path == path)
+    }
   }
 
-  for path, choice in choose_all(backup, picks) {
+  // Each has the right version, and nothing else is planned.
+  claim every file in result.files {
+    if picks.get(file.path) is some(pick) {
+      file.choice == pick
+    } else {
+      backup.files.get(file.path) is some(entry) and is_right_choice(entry.history, file.choice)
+    }
+  }
+
+  // No file is planned twice, and no two get the same place.
+  claim are_apart(result.files)
+
+  // A file that's still in the office keeps its place.
+  claim every file in result.files {
+    if backup.is_present(file.path) { file.target == file.path }
+  }
+
+  var layout = Layout.of(backup), files = List<PlannedFile>()
+  choices = choose_all(backup, picks)
+  for path, choice in choices {
+    invariant are_apart(files)
+    invariant every file in files { layout.files.has(file.target) and not _rest.has(file.path) }
+    invariant every file in files {
+      file.target == file.path or not backup.is_present(file.target)
+    }
+
+    invariant every kept, _ in backup.files {
+      layout.files.has(kept) or not backup.is_present(kept)
+    }
+
     target = if backup.is_present(path) { copy path } else { layout.make_room(path) }
     files.push(PlannedFile { path, target, choice })
   }
@@ -84,9 +124,28 @@ pub fn propose(backup: Manifest, picks: Map<Text, Choice>) -> Plan {
 // The names that are taken in the restored folder.
 type Layout { folders: Map<Text, Mode?> = Map(), files: Set<Text> = Set() }
 
+fn Layout.of(backup: Manifest) -> Layout {
+  claim every path: Text { result.files.has(path) == backup.is_present(path) }
+
+  var layout = Layout {}
+  for path, mode in backup.folders { layout.folders[path] = mode }
+  for path, _ in backup.files {
+    invariant every done: Text {
+      layout.files.has(done) == (backup.is_present(done) and not _rest.has(done))
+    }
+
+    if backup.is_present(path) { _ = layout.files.add(path) }
+  }
+
+  layout
+}
+
 // Finds a place for a file that was lost. A folder may have its name by now, or a file may have
 // the name of one of its folders.
 fn Layout.make_room(edit self, path: Str) -> Text {
+  claim not (old @files).has(result) and @files.has(result)
+  claim every taken in old @files { @files.has(taken) }
+
   var target = ""
   for name in path.split('/') {
     target += if target.is_empty() { copy name } else { "/{name}" }

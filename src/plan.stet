@@ -2,7 +2,7 @@
 import ./contents { Contents, Mode }
 import ./history { History, Version }
 import ./manifest { Manifest }
-import ./paths { folders_above }
+import ./paths { folders_above, name_of }
 
 pub type Reason = latest | rolled_back(flagged: Version) | asked
 
@@ -95,9 +95,13 @@ pub fn propose(backup: Manifest, picks: Map<Text, Choice>) -> Plan {
   // No file is planned twice, and no two get the same place.
   claim are_apart(result.files)
 
-  // A file that's still in the office keeps its place.
+  // A file that's still in the office keeps its place, and a lost one never gets a folder's.
   claim every file in result.files {
-    if backup.is_present(file.path) { file.target == file.path }
+    if backup.is_present(file.path) {
+      file.target == file.path
+    } else {
+      not result.folders.has(file.target)
+    }
   }
 
   var layout = Layout.of(backup), files = List<PlannedFile>()
@@ -143,20 +147,25 @@ fn Layout.of(backup: Manifest) -> Layout {
 // Finds a place for a file that was lost. A folder may have its name by now, or a file may have
 // the name of one of its folders.
 fn Layout.make_room(edit self, path: Str) -> Text {
-  claim not (old @files).has(result) and @files.has(result)
-  claim every taken in old @files { @files.has(taken) }
-
-  var target = ""
-  for name in path.split('/') {
-    target += if target.is_empty() { copy name } else { "/{name}" }
-    while @files.has(target) { target += ".recovered" }
+  claim not (old @files).has(result) and not @folders.has(result) and @files.has(result)
+  claim every taken in old @files {
+    @files.has(taken) and @folders.has(taken) == (old @folders).has(taken)
   }
 
-  while @files.has(target) or @folders.has(target) { target += ".recovered" }
-  for folder in folders_above(target) {
+  var prefix = ""
+  for above in folders_above(path) {
+    folder = free_place(prefix, name_of(above), place => @files.has(place))
     if not @folders.has(folder) { @folders[folder] = none }
+    prefix = "{folder}/"
   }
 
+  target = free_place(prefix, name_of(path), place => @files.has(place) or @folders.has(place))
   _ = @files.add(target)
   target
+}
+
+fn free_place(prefix: Str, name: Str, is_taken: fn(Str) -> Bool) -> Text {
+  var place = prefix + name
+  while is_taken(place) { place += ".recovered" }
+  place
 }

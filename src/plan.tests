@@ -1,4 +1,4 @@
-import ./samples { backups, letter, noise, saved }
+import ./samples { backups, contents_of, letter, noise, saved }
 
 fn proposal(backup: Manifest) -> List<(Text, Int)> {
   propose(backup, Map()).files.map(file => (file.target, file.choice.backup))
@@ -37,4 +37,41 @@ test "a damaged file that's moved or copied goes back under its new name" {
   ])
   expect backup.files.map((_, entry) => entry.origin) == [:moved("a"), :moved("a")]
   expect proposal(backup) == [("b", 1), ("c", 1)]
+}
+
+table Name  | text: Str {
+  plain     | "a"
+  recovered | "a.recovered"
+  other     | "b"
+}
+
+type Names = List<Name> where 1 <= it.size <= 3
+
+fn path_of(names: Names) -> Text { names.map(name => name.text).join("/") }
+
+fn overlap(a: Str, b: Str) -> Bool { "{a}/".starts_with("{b}/") or "{b}/".starts_with("{a}/") }
+
+test "whatever names clash, a plan is a tree that a disk can hold" (
+  present: List<Names>,
+  lost: List<Names>,
+) {
+  var office = List<Text>()
+  for path in present.map(path_of) {
+    if not office.any(other => overlap(path, other)) { office.push(path) }
+  }
+
+  pick = Choice { backup: 1, contents: contents_of("lost", 1), reason: :asked }
+  picks = Map.of(lost, names => (path_of(names), copy pick))
+  plan = propose(backups([office.map(path => saved(path, path, 1))]), picks)
+  targets = plan.files.map(file => file.target)
+  for target in targets {
+    expect targets.count(other => overlap(target, other)) == 1
+    expect not plan.folders.has(target)
+  }
+
+  // The restore makes them in this order.
+  places = plan.folders.keys() + targets
+  for at, place in places {
+    if place.cut_last('/') is (folder, some(_)) { expect places[..at].has(folder) }
+  }
 }

@@ -25,7 +25,7 @@
 - A copy of a file takes its history, so a copy of a damaged file is flagged too.
 - A file that's moved and changed between two backups is followed by its name or its inode. With just one of those, it has to be plainly damaged, or plainly an edit of an unflagged file. Otherwise it counts as a new file and a missing one.
 - A file that's renamed over another counts as a change to that one.
-- If something else has taken a lost file's place, `.recovered` is added to its name, or to its folder's.
+- If something else has taken a lost file's place, `.recovered` is added to its name, or to its folder's. A name is cut short if it would then be over 255 bytes.
 - Before a file first appears, `history` and `--pick` go on with whatever had its path.
 - `accept` changes the newest backup's verdicts. `--as-of` uses the verdicts that the older backup had.
 - `prune` removes nothing if a manifest that it would keep is damaged. If it's interrupted, it may have removed only some of the old backups.

@@ -233,6 +233,31 @@ test "a deleted file comes back only if it's picked" with scenarios {
   })
 }
 
+test "a lost file whose name a folder has taken is restored beside it, however long the name"
+    with scenarios {
+  with_office(() => {
+    (name, kept) = each(
+      ("n".repeat(245), "n".repeat(245)),
+      ("n".repeat(255), "n".repeat(245)),
+      ("é".repeat(125), "é".repeat(122)),
+    )
+    for lines in [20, 0] {
+      save(name, letter("tax", lines))
+      _ = back_up()
+    }
+
+    scenarios.remove_file("office/{name}")
+    save("{name}/new.txt", "new")
+    _ = back_up()
+    expect run_command("restore store --to new").stdout
+      .contains("\n{name} (as {kept}.recovered) comes from backup 1: ")
+
+    var expected = files_in("office")
+    expected["{kept}.recovered"] = letter("tax", 20)
+    expect files_in("new") == expected
+  })
+}
+
 test "an accepted change isn't rolled back, or flagged again" with scenarios {
   with_office(() => {
     edit_move_and_empty()

@@ -164,8 +164,15 @@ fn Layout.make_room(edit self, path: Str) -> Text {
   target
 }
 
+// File systems refuse a longer name, and that would fail the whole restore.
+const max_name_bytes = 255
+
 fn free_place(prefix: Str, name: Str, is_taken: fn(Str) -> Bool) -> Text {
-  var place = prefix + name
-  while is_taken(place) { place += ".recovered" }
+  var place = prefix + name, suffix = ""
+  while is_taken(place) {
+    suffix += ".recovered"
+    place = prefix + name.first_bytes(max(max_name_bytes - suffix.size, 0)) + suffix
+  }
+
   place
 }

@@ -75,3 +75,12 @@ test "whatever names clash, a plan is a tree that a disk can hold" (
     if place.cut_last('/') is (folder, some(_)) { expect places[..at].has(folder) }
   }
 }
+
+test "long names that are cut to the same beginning still get places that fit" {
+  names = List.filled_by(3, at => "{"n".repeat(254)}{at}")
+  pick = Choice { backup: 1, contents: contents_of("lost", 1), reason: :asked }
+  backup = backups([names.map(name => saved("{name}/new", name, 1))])
+  plan = propose(backup, Map.of(names, name => (copy name, copy pick)))
+  expect plan.files.filter(file => file.choice == pick).map(file => file.target)
+    == List.filled_by(3, at => "n".repeat(245 - at * 10) + ".recovered".repeat(at + 1))
+}

@@ -3,6 +3,7 @@ import error
 import io
 import ./compare
 import ./manifest { Manifest }
+import ./moves
 import ./paths { is_under }
 import ./plan { Plan }
 import ./report
@@ -38,12 +39,9 @@ pub fn backup(root: Path, folder: Path, repairs: Bool) -> Outcome {
 
   opened.begin()
   found = scan.read_into(opened, source, held)
-  next = compare.next_manifest(
-    previous,
-    found,
-    Clock.now(),
-    (whole, start) => opened.begins_with(whole, start),
-  )
+  sources = moves.follow(previous, found)
+  prefixes = compare.find_prefixes(opened, previous, found, sources)
+  next = compare.next_manifest(previous, found, sources, prefixes, Clock.now())
   opened.commit(next)
   Outcome { output: report.summary(next), needs_attention: next.has_trouble() }
 }

@@ -8,3 +8,7 @@ pub type Digest = [u8; 32]
 pub type Mode = Int where 0 <= it <= 0o777
 
 pub data Contents { digest: Digest, look: Look, modified: FileTime, mode: Mode }
+
+// Whether the contents with the first digest begin with all the bytes of those with the second. A
+// pair that wasn't compared, or couldn't be, is left out.
+pub type Prefixes = Map<(Digest, Digest), Bool>

@@ -1,6 +1,6 @@
 // One file's recent versions, and the verdict on each.
 import bytes { Bytes }
-import ./contents { Contents, Digest }
+import ./contents { Contents, Digest, Prefixes }
 import ./signs { Sign }
 
 // What a backup found where the file should be.
@@ -80,6 +80,13 @@ fn History.good_contents(self) -> Contents {
 
 // The file's bytes when they were last read, damaged or not.
 pub fn History.last_read(self) -> Contents {
+  claim every at, version in @versions {
+    if version.state is :stored(contents)
+        and every later in at + 1..@versions.size { @versions[later].state is not :stored(_) } {
+      result == contents
+    }
+  }
+
   @versions.last_where(version => version.state is :stored(_))?.contents()
     else panic("the first version is stored")
 }
@@ -91,25 +98,46 @@ pub fn History.held(self) -> List<Version> {
   @versions[..@versions.size - 1].filter(version => version.is_good()) + [copy @latest()]
 }
 
-// Whether `contents` only add to the end of a flagged file, without repairing it. `begins_with`
-// returns none if it can't tell, and that mustn't clear a flag.
-pub fn History.is_damage_extended_by<E>(
-  self,
-  contents: Contents,
-  begins_with: fn(Contents, Contents) -> Bool? fails E,
-) -> Bool {
+// What `contents` have to be compared with before they're recorded. Once they're found to begin
+// with one of these, the rest don't matter.
+pub fn History.possible_prefixes(self, contents: Contents) -> List<Contents> {
+  if @has_damage_grown(contents) { [@good_contents(), @last_read()] } else { [] }
+}
+
+fn History.has_damage_grown(self, contents: Contents) -> Bool {
   @latest().is_flagged()
     and 0 < @last_read().look.size < contents.look.size
-    and begins_with(contents, @good_contents()) != true
-    and begins_with(contents, @last_read()) != false
+    and contents.digest != @good_contents().digest
+}
+
+// Whether `contents` only add to the end of a flagged file, without repairing it. A comparison
+// that's missing mustn't clear a flag.
+fn History.is_damage_extended_by(self, contents: Contents, prefixes: Prefixes) -> Bool {
+  @has_damage_grown(contents)
+    and prefixes.get((contents.digest, @good_contents().digest)) != true
+    and prefixes.get((contents.digest, @last_read().digest)) != false
 }
 
 spec fn size_of(state: State) -> Int {
   if state is :stored(contents) { contents.look.size } else { 0 }
 }
 
+// Whether a file is flagged and `state` is no repair: the file is out of reach, is as it was, is
+// under half its good size, or has grown with nothing to show that it was more than added to.
+pub spec fn is_still_damaged(history: History, state: State, prefixes: Prefixes) -> Bool {
+  if history.latest().verdict is not :flagged { return false }
+  :stored(now) = state else return true
+  :stored(good) = history.last_good().state else return true
+  was = history.last_read()
+  only_adds = 0 < was.look.size < now.look.size
+    and now.digest != good.digest
+    and prefixes.get((now.digest, was.digest)) is none | some(true)
+    and prefixes.get((now.digest, good.digest)) is none | some(false)
+  history.latest().digest() == now.digest or now.look.size * 2 < good.look.size or only_adds
+}
+
 // Notes what a backup found. That's a new version unless only the time or the mode differs.
-pub fn History.record(edit self, backup: Int, state: State, extends_damage: Bool = false) {
+pub fn History.record(edit self, backup: Int, state: State, prefixes: Prefixes) {
   claim @latest().state == state
 
   // More damage never costs a file the version that it would be rolled back to.
@@ -119,26 +147,23 @@ pub fn History.record(edit self, backup: Int, state: State, extends_damage: Bool
     }
   }
 
-  // A flagged file goes back to the same version for as long as most of it is gone, or it's only
-  // added to.
+  // A flagged file goes back to the same version for as long as it's still damaged.
   spec good = (old self).last_good().state
-  claim if (old self).latest().is_flagged()
-      and (size_of(state) * 2 < size_of(good) or extends_damage) {
-    @latest().is_flagged() and @last_good().state == good
-  }
+  spec is_damaged = is_still_damaged(old self, state, prefixes)
+  claim if is_damaged { @latest().is_flagged() and @last_good().state == good }
 
   // Putting back the good bytes clears a flag.
   spec is_put_back = is_unchanged(good, state)
     and size_of(state) == size_of(good)
     and not is_unchanged((old self).latest().state, state)
-  claim if is_put_back and not extends_damage { not @latest().is_flagged() }
+  claim if is_put_back { not @latest().is_flagged() }
 
   if is_unchanged(@latest().state, state) {
     @versions[@versions.size - 1].state = state
     return
   }
 
-  version = @judge(backup, state, extends_damage)
+  version = @judge(backup, state, prefixes)
   @versions.push(version)
   if version.is_trusted() { @settle(backup) }
 }
@@ -148,14 +173,14 @@ fn is_unchanged(before: State, after: State) -> Bool {
   before == after
 }
 
-fn History.judge(self, backup: Int, state: State, extends_damage: Bool) -> Version {
+fn History.judge(self, backup: Int, state: State, prefixes: Prefixes) -> Version {
   version = @judge_by_looks(backup, state)
 
   // Bytes that come back may have a sign that was let off, and mustn't clear a flag by that.
   clears_flag = @latest().is_flagged() and not version.is_flagged()
   if (version.signs.is_empty() or clears_flag)
       and state is :stored(contents)
-      and @sign_of_wreck(contents, extends_damage) is some(sign) {
+      and @sign_of_wreck(contents, prefixes) is some(sign) {
     return Version { backup, state, signs: [sign], verdict: @verdict_on([sign]) }
   }
 
@@ -163,10 +188,10 @@ fn History.judge(self, backup: Int, state: State, extends_damage: Bool) -> Versi
 }
 
 // People go on writing to a damaged file, and what they save can look healthy.
-fn History.sign_of_wreck(self, contents: Contents, extends_damage: Bool) -> Sign? {
+fn History.sign_of_wreck(self, contents: Contents, prefixes: Prefixes) -> Sign? {
   shrink_limit = if @latest().is_flagged() { 2 } else { 10 }
   if contents.look.size * shrink_limit < @good_contents().look.size { return :shrank }
-  if extends_damage { :adds_to_damage } else { none }
+  if @is_damage_extended_by(contents, prefixes) { :adds_to_damage } else { none }
 }
 
 fn History.judge_by_looks(self, backup: Int, state: State) -> Version {

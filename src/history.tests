@@ -1,9 +1,19 @@
 import ./samples { contents_of, letter, noise, rows }
 
+// Records a state that begins with none of the file's earlier versions.
+fn History.note(edit self, backup: Int, state: State) {
+  var prefixes: Prefixes = Map()
+  if state is :stored(whole) {
+    for start in @possible_prefixes(whole) { prefixes[(whole.digest, start.digest)] = false }
+  }
+
+  @record(backup, state, prefixes)
+}
+
 // Each version is saved at a new time, and found by the next backup.
 fn History.save(edit self, bytes: [u8]) -> Verdict {
   backup = @latest().backup + 1
-  @record(backup, :stored(contents_of(bytes, backup)))
+  @note(backup, :stored(contents_of(bytes, backup)))
   @latest().verdict
 }
 
@@ -14,8 +24,8 @@ test "damage upon damage still goes back to the last good version" {
   expect history.save(letter("rent", 70)) == :sound
   expect history.save(noise(3000)) == :flagged
   expect history.save(noise(3100, 2)) == :flagged
-  history.record(5, :unreadable)
-  history.record(6, :missing)
+  history.note(5, :unreadable)
+  history.note(6, :missing)
   history.settle(1_000_000)
   expect history.latest().is_flagged()
   expect history.last_good().backup == 2
@@ -51,9 +61,22 @@ test "small bytes that were once healthy, or only watched, don't clear a flag" {
 test "adding to damage doesn't clear a flag by making an older version than the last good one" {
   var history = ledger()
   expect history.save(rows(1, 120) + [0xe9]) == :watched
-  history.record(3, :stored(contents_of(rows(1, 90), 2)))
-  history.record(4, :stored(contents_of(rows(1, 100), 4)), extends_damage: true)
+  history.note(3, :stored(contents_of(rows(1, 90), 2)))
+  added = contents_of(rows(1, 100), 4)
+  history.record(
+    4,
+    :stored(added),
+    Map.of_pairs([((added.digest, history.last_read().digest), true)]),
+  )
   expect history.latest().signs == [:adds_to_damage] and history.last_good().backup == 2
+}
+
+test "if no bytes were compared, only the good ones clear a damaged file that has grown" {
+  var history = ledger()
+  history.note(2, :stored(contents_of(rows(1, 90), 1)))
+  count = each(91, 100, 101)
+  history.record(3, :stored(contents_of(rows(1, count), 3)), Map())
+  expect history.latest().is_flagged() == (count != 100)
 }
 
 test "the last good bytes clear a flag, even if they were once flagged as too small" {
@@ -75,10 +98,10 @@ test "a new time alone is no new version" {
 
 test "silent damage stays flagged after a touch, or a night when it can't be read" {
   var history = History(1, contents_of("pay 100\n", 1))
-  history.record(2, :stored(contents_of("pay 900\n", 1)))
+  history.note(2, :stored(contents_of("pay 900\n", 1)))
   expect history.latest().signs == [:silent_change]
   expect history.save("pay 900\n") == :flagged
-  history.record(4, :unreadable)
+  history.note(4, :unreadable)
   expect history.save("pay 900\n") == :flagged
   expect history.save("pay 100\n") == :sound
 }
@@ -132,7 +155,7 @@ test "a log that's often emptied is flagged, then watched, and then left alone" 
 test "a file that often goes missing is watched each time" {
   var history = rent()
   for _ in 0..4 {
-    history.record(history.latest().backup + 1, :missing)
+    history.note(history.latest().backup + 1, :missing)
     expect history.latest().verdict == :watched
     expect history.save(letter("rent")) == :sound
   }
@@ -140,7 +163,7 @@ test "a file that often goes missing is watched each time" {
 
 test "a version that was never read can't be accepted" {
   var history = rent()
-  history.record(2, :unreadable)
+  history.note(2, :unreadable)
   expect not history.accept()
   expect history.latest().is_flagged()
 }

@@ -6,9 +6,11 @@ import ./manifest { Entry, Manifest }
 import ./paths { extension_of, last_names }
 import ./scan { Found, Scan }
 
-// Maps a file's path now to its path in `previous`. New files are left out. A file and its copies
-// all map to the same path.
-pub fn follow(previous: Manifest, scan: Scan) -> Map<Text, Text> {
+// Maps a file's path now to its path in the backup before. New files are left out. A file and its
+// copies all map to the same path.
+pub type Sources = Map<Text, Text>
+
+pub fn follow(previous: Manifest, scan: Scan) -> Sources {
   var sources = follow_in_place(previous.files, scan.files)
   claimed = Set.of(sources.values())
   var search = Search {
@@ -37,7 +39,7 @@ fn identity(inode: Int, contents: Contents) -> (Int, Int, Int, Int) {
 }
 
 // Finds the files that have stayed where they were, or were certainly renamed.
-fn follow_in_place(known: Map<Text, Entry>, found: Map<Text, Found>) -> Map<Text, Text> {
+fn follow_in_place(known: Map<Text, Entry>, found: Map<Text, Found>) -> Sources {
   by_identity = Map.of_pairs(known.map((path, entry) => {
     (identity(entry.inode, entry.history.last_read()), copy path)
   }))
@@ -114,7 +116,7 @@ fn Clue.convinces(self, from: Str, known: History, to: Str, found: Contents) -> 
 fn is_distinctive(contents: Contents) -> Bool { contents.look.entropy > 0 }
 
 // `departed` and `arrived` are the old and new paths that aren't paired yet.
-type Search { sources: Map<Text, Text>, departed: List<Text>, arrived: List<Text> }
+type Search { sources: Sources, departed: List<Text>, arrived: List<Text> }
 
 // Pairs the files that are alone on both sides in sharing a clue. Among files with the same
 // bytes, any pairing will do.

@@ -7,6 +7,7 @@ import ./compare
 import ./contents { Contents }
 import ./look { Look, Meter }
 import ./manifest { Manifest }
+import ./moves
 import ./paths { folders_above }
 import ./scan { Found, Scan }
 
@@ -78,7 +79,8 @@ pub fn scan_of(files: [(Text, Found)]) -> Scan {
 
 // There's no store here to compare bytes in, so adding to a flagged file is tested in main.tests.
 pub fn next_backup(previous: Manifest, files: [(Text, Found)]) -> Manifest {
-  compare.next_manifest(previous, scan_of(files), Moment.epoch(), (_, _) => false)
+  scan = scan_of(files)
+  compare.next_manifest(previous, scan, moves.follow(previous, scan), Map(), Moment.epoch())
 }
 
 // Backs up each night's files, and returns the last manifest.

@@ -49,6 +49,15 @@ pub type History {
   // There's always a good version to go back to.
   claim @versions.size > 0 and @versions[0].is_trusted()
 
+  // Nothing puts a version in doubt without a sign to give as the reason.
+  claim every method {
+    if has_reasons(old self) { has_reasons(self) }
+  }
+
+spec fn has_reasons(history: History) -> Bool {
+  every version in history.versions { not version.is_in_doubt() or not version.signs.is_empty() }
+}
+
 pub History is Bytes
 
 // A first version has nothing to be compared with, so it's taken as sound.
@@ -136,6 +145,21 @@ pub spec fn is_still_damaged(history: History, state: State, prefixes: Prefixes)
   history.latest().digest() == now.digest or now.look.size * 2 < good.look.size or only_adds
 }
 
+// Whether `state` has no sign against the last good version, and is at least a tenth of its size.
+pub spec fn shows_no_sign(history: History, state: State) -> Bool {
+  state is :stored(now)
+    and history.last_good().state is :stored(good)
+    and signs.between(good.look, now.look).is_empty()
+    and not signs.is_silent_change(history.last_read(), now)
+    and now.look.size * 10 >= good.look.size
+}
+
+pub spec fn had_verdict(history: History, state: State, verdict: Verdict) -> Bool {
+  state is :stored(now) and any version in history.versions {
+    version.digest() == now.digest and version.verdict == verdict
+  }
+}
+
 // Notes what a backup found. That's a new version unless only the time or the mode differs.
 pub fn History.record(edit self, backup: Int, state: State, prefixes: Prefixes) {
   claim @latest().state == state
@@ -151,6 +175,16 @@ pub fn History.record(edit self, backup: Int, state: State, prefixes: Prefixes) 
   spec good = (old self).last_good().state
   spec is_damaged = is_still_damaged(old self, state, prefixes)
   claim if is_damaged { @latest().is_flagged() and @last_good().state == good }
+
+  // Any other version with no sign is beyond doubt, unless its bytes have had that verdict before.
+  claim if not is_damaged and shows_no_sign(old self, state) {
+    not @latest().is_in_doubt() or had_verdict(old self, state, @latest().verdict)
+  }
+
+  // A file that hasn't changed keeps its verdict.
+  claim if is_unchanged((old self).latest().state, state) {
+    @latest().verdict == (old self).latest().verdict
+  }
 
   // Putting back the good bytes clears a flag.
   spec is_put_back = is_unchanged(good, state)

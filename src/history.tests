@@ -1,4 +1,4 @@
-import ./samples { contents_of, letter, noise, rows }
+import ./samples { contents_of, letter, noise, overwritten, rows }
 
 // Records a state that begins with none of the file's earlier versions.
 fn History.note(edit self, backup: Int, state: State) {
@@ -88,6 +88,17 @@ test "the last good bytes clear a flag, even if they were once flagged as too sm
   expect history.save("") == :flagged
   expect history.last_good().backup == 1
   expect history.save(rows(1, 100)) == :sound
+}
+
+test "damaged bytes that come back are flagged again, while the file is only watched" {
+  var history = ledger()
+  watched = rows(1, 40)
+  altered = overwritten(watched, 9, "999")
+  expect history.save(watched) == :watched
+  history.note(3, :stored(contents_of(altered, 2)))
+  expect history.save(watched) == :watched
+  expect history.save(altered) == :flagged
+  expect history.latest().signs == [:silent_change]
 }
 
 test "a new time alone is no new version" {

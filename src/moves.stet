@@ -10,27 +10,50 @@ import ./scan { Found, Scan }
 // copies all map to the same path.
 pub type Sources = Map<Text, Text>
 
+pub spec fn is_followed(sources: Sources, known: Str) -> Bool {
+  any _, source in sources { source == known }
+}
+
+// Whether `sources` pairs only found files with known ones, and takes no known file for missing
+// while something is at its path. That holds however badly the clues mislead.
+pub spec fn fits(sources: Sources, known: Map<Text, Entry>, found: Map<Text, Found>) -> Bool {
+  every path, source in sources { found.has(path) and known.has(source) }
+    and every path, _ in known { not found.has(path) or is_followed(sources, path) }
+}
+
 pub fn follow(previous: Manifest, scan: Scan) -> Sources {
+  claim fits(result, previous.files, scan.files)
+
   var sources = follow_in_place(previous.files, scan.files)
   claimed = Set.of(sources.values())
   var search = Search {
-    sources,
     departed: previous.files.keys()
       .filter(path => not claimed.has(path) and not scan.is_unread(path)),
     arrived: scan.files.keys().filter(path => not sources.has(path)),
   }
 
   depth = search.departed.map(path => path.count("/") + 1).max() else 0
-  for names in 1..=depth { search.pair_by(:bytes_and_path(names), previous, scan) }
+  for names in 1..=depth {
+    invariant search.has_only_paths_of(previous, scan)
+
+    search.pair_by(:bytes_and_path(names), previous, scan)
+  }
+
   search.pair_by(:bytes, previous, scan)
 
   // Only its bytes can identify a file that was already missing.
   search.departed.retain(path => previous.files[path].history.latest().state is not :missing)
   search.pair_by(:inode_and_name, previous, scan)
-  for names in 1..=depth { search.pair_by(:path(names), previous, scan) }
+  for names in 1..=depth {
+    invariant search.has_only_paths_of(previous, scan)
+
+    search.pair_by(:path(names), previous, scan)
+  }
+
   search.pair_by(:inode, previous, scan)
   search.find_copies(previous, scan)
-  search.sources
+  for to, from in search.sources { _ = sources.get_or_insert(to, from) }
+  sources
 }
 
 // A rename keeps all of this, even if the drive garbles the bytes.
@@ -40,6 +63,8 @@ fn identity(inode: Int, contents: Contents) -> (Int, Int, Int, Int) {
 
 // Finds the files that have stayed where they were, or were certainly renamed.
 fn follow_in_place(known: Map<Text, Entry>, found: Map<Text, Found>) -> Sources {
+  claim fits(result, known, found)
+
   by_identity = Map.of_pairs(known.map((path, entry) => {
     (identity(entry.inode, entry.history.last_read()), copy path)
   }))
@@ -56,8 +81,21 @@ fn follow_in_place(known: Map<Text, Entry>, found: Map<Text, Found>) -> Sources 
   // A known file that went nowhere else is whatever has its path now, even if that was renamed
   // over it. That may in turn leave the renamed file unclaimed.
   var claims = Map<Text, Int>(), pending = known.keys()
-  for _, source in sources { claims.increment(source) }
+  claimed = sources.values()
+  for at, source in claimed {
+    invariant every from: Text { (claims.get(from) else 0) == claimed[..at].count_of(from) }
+
+    claims.increment(source)
+  }
+
   while pending.pop() is some(path) {
+    invariant every to, from in sources { found.has(to) and known.has(from) }
+    invariant every from in pending { known.has(from) }
+    invariant every from: Text { (claims.get(from) else 0) == sources.values().count_of(from) }
+    invariant every from, _ in known {
+      not found.has(from) or pending.has(from) or (claims.get(from) else 0) > 0
+    }
+
     if not found.has(path) or claims.get_or_insert(path, 0) > 0 { continue }
     if sources.get(path) is some(displaced) {
       claims.get_or_insert(displaced, 0) -= 1
@@ -116,12 +154,26 @@ fn Clue.convinces(self, from: Str, known: History, to: Str, found: Contents) -> 
 fn is_distinctive(contents: Contents) -> Bool { contents.look.entropy > 0 }
 
 // `departed` and `arrived` are the old and new paths that aren't paired yet.
-type Search { sources: Sources, departed: List<Text>, arrived: List<Text> }
+type Search { sources: Sources = Map(), departed: List<Text>, arrived: List<Text> }
 
-// Pairs the files that are alone on both sides in sharing a clue. Among files with the same
-// bytes, any pairing will do.
-fn Search.pair_by(edit self, clue: Clue, previous: Manifest, scan: Scan) {
-  var groups = Map<Text, (List<Text>, List<Text>)>(), paired = Set<Text>()
+spec fn Search.has_only_paths_of(self, previous: Manifest, scan: Scan) -> Bool {
+  every to, from in @sources { scan.files.has(to) and previous.files.has(from) }
+    and every to in @arrived { scan.files.has(to) }
+    and every from in @departed { previous.files.has(from) }
+}
+
+// Groups the departed paths by a clue, each group with the arrived paths that share it.
+fn Search.groups_by(
+  self,
+  clue: Clue,
+  previous: Manifest,
+  scan: Scan,
+) -> Map<Text, (List<Text>, List<Text>)> {
+  claim every _, (old_paths, new_paths) in result {
+    every from in old_paths { @departed.has(from) } and every to in new_paths { @arrived.has(to) }
+  }
+
+  var groups = Map<Text, (List<Text>, List<Text>)>()
   for path in @departed {
     known = previous.files[path]
     key = clue.key(path, known.inode, known.history.last_read().digest)
@@ -134,9 +186,24 @@ fn Search.pair_by(edit self, clue: Clue, previous: Manifest, scan: Scan) {
     if edit groups.get(key) is some(group) { group.1.push(path) }
   }
 
+  groups
+}
+
+// Pairs the files that are alone on both sides in sharing a clue. Among files with the same
+// bytes, any pairing will do.
+fn Search.pair_by(edit self, clue: Clue, previous: Manifest, scan: Scan) {
+  proved require @has_only_paths_of(previous, scan)
+  claim @has_only_paths_of(previous, scan)
+
+  groups = @groups_by(clue, previous, scan)
+  var paired = Set<Text>()
   for _, (old_paths, new_paths) in groups {
+    invariant @has_only_paths_of(previous, scan)
+
     if clue is not :bytes and (old_paths.size > 1 or new_paths.size > 1) { continue }
     for at, to in new_paths.first_items(old_paths.size) {
+      invariant @has_only_paths_of(previous, scan)
+
       from = old_paths[at]
       if clue.convinces(from, previous.files[from].history, to, scan.files[to].contents) {
         @sources[to] = from
@@ -151,6 +218,9 @@ fn Search.pair_by(edit self, clue: Clue, previous: Manifest, scan: Scan) {
 
 // A copy takes the original's history, so that copying a damaged file doesn't clear it.
 fn Search.find_copies(edit self, previous: Manifest, scan: Scan) {
+  proved require @has_only_paths_of(previous, scan)
+  claim @has_only_paths_of(previous, scan)
+
   originals = Map.of_pairs(previous.files.map((path, entry) => {
     (entry.history.last_read().digest, copy path)
   }))

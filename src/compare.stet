@@ -1,7 +1,7 @@
 // Works out a backup's manifest from the one before and a scan.
 import ./burst
 import ./contents { Prefixes }
-import ./history { History, State }
+import ./history { History, State, is_still_damaged }
 import ./manifest { Entry, Manifest, Origin }
 import ./moves { Sources }
 import ./scan { Scan }
@@ -31,6 +31,31 @@ pub fn find_prefixes(store: Store, previous: Manifest, scan: Scan, sources: Sour
   prefixes
 }
 
+// Whether the file at `path` was at `source` in the backup before.
+spec fn comes_from(path: Str, origin: Origin, source: Str) -> Bool {
+  match origin {
+    :added => false
+    :same_path => path == source
+    :moved(from) | :copied(from) => from == source
+  }
+}
+
+// Every file that was read is there, and its latest version is what was read.
+spec fn has_all_that_was_read(files: Map<Text, Entry>, scan: Scan) -> Bool {
+  every path, found in scan.files {
+    files.get(path) is some(entry) and entry.history.latest().state == :stored(found.contents)
+  }
+}
+
+// No flagged file is forgotten, whether it has stayed, moved or gone.
+spec fn has_all_that_was_flagged(files: Map<Text, Entry>, previous: Manifest) -> Bool {
+  every source, known in previous.files {
+    if known.history.latest().is_flagged() {
+      any path, entry in files { comes_from(path, entry.origin, source) }
+    }
+  }
+}
+
 pub fn next_manifest(
   previous: Manifest,
   scan: Scan,
@@ -38,10 +63,48 @@ pub fn next_manifest(
   prefixes: Prefixes,
   now: Moment,
 ) -> Manifest {
+  proved require moves.fits(sources, previous.files, scan.files)
+
+  claim result.number == previous.number + 1
+  claim has_all_that_was_read(result.files, scan)
+  claim has_all_that_was_flagged(result.files, previous)
+
+  var next = Manifest {
+    number: previous.number + 1,
+    taken: now,
+    files: next_files(previous, scan, sources, prefixes),
+    folders: scan.folders,
+    skipped: scan.skipped,
+  }
+
+  next.burst = burst.recognize(next)
+  if next.burst?.since is some(since) {
+    for _, edit entry in next.files { entry.history.flag_watched(since) }
+  }
+
+  next
+}
+
+// Judges each file by itself, as if there were no burst.
+fn next_files(
+  previous: Manifest,
+  scan: Scan,
+  sources: Sources,
+  prefixes: Prefixes,
+) -> Map<Text, Entry> {
+  proved require moves.fits(sources, previous.files, scan.files)
+
+  claim has_all_that_was_read(result, scan)
+  claim has_all_that_was_flagged(result, previous)
+
   number = previous.number + 1
-  var next = Manifest { number, taken: now, folders: scan.folders, skipped: scan.skipped }
+  var files = Map<Text, Entry>()
   for path, found in scan.files {
-    next.files[path] = if sources.get(path) is some(source) {
+    invariant every to, from in sources {
+      _rest.has(to) or (files.get(to) is some(entry) and comes_from(to, entry.origin, from))
+    }
+
+    files[path] = if sources.get(path) is some(source) {
       history = continued(previous.files[source].history, number, :stored(found.contents), prefixes)
       has_stayed = sources.get(source) == source or scan.is_unread(source)
       Entry { origin: origin(path, source, has_stayed), inode: found.inode, history }
@@ -52,6 +115,17 @@ pub fn next_manifest(
 
   followed = Set.of(sources.values())
   for path, known in previous.files {
+    invariant has_all_that_was_read(files, scan)
+    invariant every to, from in sources {
+      files.get(to) is some(entry) and comes_from(to, entry.origin, from)
+    }
+
+    invariant every done, was in previous.files {
+      if was.history.latest().is_flagged() and not _rest.has(done) and not followed.has(done) {
+        files.get(done) is some(entry) and entry.origin is :same_path
+      }
+    }
+
     is_unread = scan.is_unread(path)
     if followed.has(path) and not is_unread { continue }
     state: State = if is_unread { :unreadable } else { :missing }
@@ -59,16 +133,11 @@ pub fn next_manifest(
 
     // A file is forgotten once its deletion is beyond doubt.
     if history.latest().is_in_doubt() {
-      next.files[path] = Entry { origin: :same_path, inode: known.inode, history }
+      files[path] = Entry { origin: :same_path, inode: known.inode, history }
     }
   }
 
-  next.burst = burst.recognize(next)
-  if next.burst?.since is some(since) {
-    for _, edit entry in next.files { entry.history.flag_watched(since) }
-  }
-
-  next
+  files
 }
 
 fn origin(path: Str, source: Str, has_source_stayed: Bool) -> Origin {
@@ -82,6 +151,9 @@ fn origin(path: Str, source: Str, has_source_stayed: Bool) -> Origin {
 }
 
 fn continued(take history: History, number: Int, state: State, prefixes: Prefixes) -> History {
+  claim result.latest().state == state
+  claim if is_still_damaged(old history, state, prefixes) { result.latest().is_flagged() }
+
   history.record(number, state, prefixes)
   history.settle(number - burst.window)
   history

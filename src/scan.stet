@@ -20,6 +20,9 @@ pub data Scan {
 
 // Whether a file may still be at `path`, though the scan couldn't get at it.
 pub fn Scan.is_unread(self, path: Str) -> Bool {
+  claim not (result and @files.has(path))
+
+  if @files.has(path) { return false }
   @skipped.get(path) is some(:unreadable(_))
     or folders_above(path).any(folder => @skipped.get(folder) is some(:unreadable(_)))
 }

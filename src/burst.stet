@@ -12,6 +12,9 @@ const least_damaged = 3
 const least_troubled = 5
 
 pub fn recognize(backup: Manifest) -> Burst? {
+  // Versions from before the window have been settled, and what came before them may be pruned.
+  claim if result is some(burst) { burst.since > backup.number - window }
+
   changes = recent_changes(backup)
 
   // People delete whole folders, so missing files are a burst only if they're most of the office.

@@ -1,8 +1,8 @@
 // Works out a backup's manifest from the one before and a scan.
 import ./burst
 import ./contents { Prefixes }
-import ./history { History, State, is_still_damaged }
-import ./manifest { Entry, Manifest, Origin }
+import ./history { History, State, is_still_damaged, last_survivor, survives }
+import ./manifest { Burst, Entry, Manifest, Origin }
 import ./moves { Sources }
 import ./scan { Scan }
 import ./store { Store }
@@ -31,13 +31,17 @@ pub fn find_prefixes(store: Store, previous: Manifest, scan: Scan, sources: Sour
   prefixes
 }
 
-// Whether the file at `path` was at `source` in the backup before.
-spec fn comes_from(path: Str, origin: Origin, source: Str) -> Bool {
+// Where the file at `path` was in the backup before.
+spec fn source_of(path: Text, origin: Origin) -> Text? {
   match origin {
-    :added => false
-    :same_path => path == source
-    :moved(from) | :copied(from) => from == source
+    :added => none
+    :same_path => path
+    :moved(from) | :copied(from) => from
   }
+}
+
+spec fn history_before(path: Text, origin: Origin, previous: Manifest) -> History? {
+  previous.files.get(try source_of(path, origin))?.history
 }
 
 // Every file that was read is there, and its latest version is what was read.
@@ -51,7 +55,38 @@ spec fn has_all_that_was_read(files: Map<Text, Entry>, scan: Scan) -> Bool {
 spec fn has_all_that_was_flagged(files: Map<Text, Entry>, previous: Manifest) -> Bool {
   every source, known in previous.files {
     if known.history.latest().is_flagged() {
-      any path, entry in files { comes_from(path, entry.origin, source) }
+      any path, entry in files { source_of(path, entry.origin) == source }
+    }
+  }
+}
+
+// A file stays flagged while it's damaged, and a flagged file has the last good version that it had
+// before. If the burst has flagged that one, it has the last that the burst leaves.
+spec fn carries_on(before: History, after: History, prefixes: Prefixes, found: Burst?) -> Bool {
+  if not after.latest().is_flagged() {
+    return not is_still_damaged(before, after.latest().state, prefixes)
+  }
+
+  if found?.since is some(since) {
+    return after.last_good().state == last_survivor(before, since)
+  }
+
+  after.last_good().state == before.last_good().state
+}
+
+// The same will hold whatever burst the backup `number` goes on to recognize.
+spec fn will_carry_on(before: History, after: History, prefixes: Prefixes, number: Int) -> Bool {
+  carries_on(before, after, prefixes, none) and every since: Int {
+    if since > number - burst.window and not survives(after.latest(), since) {
+      last_survivor(after, since) == last_survivor(before, since)
+    }
+  }
+}
+
+spec fn all_will_carry_on(files: Map<Text, Entry>, previous: Manifest, prefixes: Prefixes) -> Bool {
+  every path, entry in files {
+    if history_before(path, entry.origin, previous) is some(before) {
+      will_carry_on(before, entry.history, prefixes, previous.number + 1)
     }
   }
 }
@@ -68,6 +103,11 @@ pub fn next_manifest(
   claim result.number == previous.number + 1
   claim has_all_that_was_read(result.files, scan)
   claim has_all_that_was_flagged(result.files, previous)
+  claim every path, entry in result.files {
+    if history_before(path, entry.origin, previous) is some(before) {
+      carries_on(before, entry.history, prefixes, result.burst)
+    }
+  }
 
   var next = Manifest {
     number: previous.number + 1,
@@ -79,7 +119,12 @@ pub fn next_manifest(
 
   next.burst = burst.recognize(next)
   if next.burst?.since is some(since) {
-    for _, edit entry in next.files { entry.history.flag_watched(since) }
+    for path, edit entry in next.files {
+      entry.history.flag_watched(since)
+      prove if history_before(path, entry.origin, previous) is some(before) {
+        carries_on(before, entry.history, prefixes, next.burst)
+      }
+    }
   }
 
   next
@@ -96,12 +141,14 @@ fn next_files(
 
   claim has_all_that_was_read(result, scan)
   claim has_all_that_was_flagged(result, previous)
+  claim all_will_carry_on(result, previous, prefixes)
 
   number = previous.number + 1
   var files = Map<Text, Entry>()
   for path, found in scan.files {
+    invariant all_will_carry_on(files, previous, prefixes)
     invariant every to, from in sources {
-      _rest.has(to) or (files.get(to) is some(entry) and comes_from(to, entry.origin, from))
+      _rest.has(to) or (files.get(to) is some(entry) and source_of(to, entry.origin) == from)
     }
 
     files[path] = if sources.get(path) is some(source) {
@@ -115,9 +162,10 @@ fn next_files(
 
   followed = Set.of(sources.values())
   for path, known in previous.files {
+    invariant all_will_carry_on(files, previous, prefixes)
     invariant has_all_that_was_read(files, scan)
     invariant every to, from in sources {
-      files.get(to) is some(entry) and comes_from(to, entry.origin, from)
+      files.get(to) is some(entry) and source_of(to, entry.origin) == from
     }
 
     invariant every done, was in previous.files {
@@ -152,7 +200,7 @@ fn origin(path: Str, source: Str, has_source_stayed: Bool) -> Origin {
 
 fn continued(take history: History, number: Int, state: State, prefixes: Prefixes) -> History {
   claim result.latest().state == state
-  claim if is_still_damaged(old history, state, prefixes) { result.latest().is_flagged() }
+  claim will_carry_on(old history, result, prefixes, number)
 
   history.record(number, state, prefixes)
   history.settle(number - burst.window)

@@ -83,6 +83,16 @@ pub fn History.last_good(self) -> read Version {
   @versions[at]
 }
 
+// Whether a version is still good after a burst that began with the backup `since`.
+pub spec fn survives(version: Version, since: Int) -> Bool {
+  version.is_good() and (version.verdict is not :watched or version.backup < since)
+}
+
+pub spec fn last_survivor(history: History, since: Int) -> State? {
+  at = try history.versions.find_last_where(version => survives(version, since))
+  history.versions[at].state
+}
+
 fn History.good_contents(self) -> Contents {
   @last_good().contents() else panic("a good version is stored")
 }
@@ -171,10 +181,16 @@ pub fn History.record(edit self, backup: Int, state: State, prefixes: Prefixes) 
     }
   }
 
-  // A flagged file goes back to the same version for as long as it's still damaged.
+  // Nor does it change which version that is, now or in a burst.
   spec good = (old self).last_good().state
+  claim if @latest().is_flagged() { @last_good().state == good }
+  claim every since: Int {
+    survives(@latest(), since) or last_survivor(self, since) == last_survivor(old self, since)
+  }
+
+  // A flagged file stays flagged for as long as it's still damaged.
   spec is_damaged = is_still_damaged(old self, state, prefixes)
-  claim if is_damaged { @latest().is_flagged() and @last_good().state == good }
+  claim if is_damaged { @latest().is_flagged() }
 
   // Any other version with no sign is beyond doubt, unless its bytes have had that verdict before.
   claim if not is_damaged and shows_no_sign(old self, state) {
@@ -276,8 +292,14 @@ pub fn History.settle(edit self, through: Int) {
   // Time never ends suspicion.
   claim @latest().is_flagged() == (old self).latest().is_flagged()
 
-  // What's forgotten is never the last good version.
+  // What's forgotten is never the last good version, or the one that a later burst would leave.
   claim @last_good().state == (old self).last_good().state
+  claim every since: Int {
+    if since > through {
+      last_survivor(self, since) == last_survivor(old self, since)
+        and survives(@latest(), since) == survives((old self).latest(), since)
+    }
+  }
 
   for edit version in @versions {
     if version.verdict is :watched and version.backup <= through {
@@ -298,6 +320,11 @@ pub fn History.flag_watched(edit self, since: Int) {
 
   // Nor does it clear a flag.
   claim if (old self).latest().is_flagged() { @latest().is_flagged() }
+
+  // The file goes back only if it must, and no further.
+  claim @latest().state == (old self).latest().state
+  claim if survives((old self).latest(), since) { not @latest().is_flagged() }
+  claim @last_good().state == last_survivor(old self, since)
 
   for edit version in @versions {
     if version.verdict is :watched and version.backup >= since { version.verdict = :flagged }

@@ -1,7 +1,7 @@
 // Works out a backup's manifest from the one before and a scan.
 import ./burst
 import ./contents { Prefixes }
-import ./history { History, State, is_still_damaged, last_survivor, survives }
+import ./history { History, State, is_healthy, is_still_damaged, last_survivor, survives }
 import ./manifest { Burst, Entry, Manifest, Origin }
 import ./moves { Sources }
 import ./scan { Scan }
@@ -44,11 +44,19 @@ spec fn history_before(path: Text, origin: Origin, previous: Manifest) -> Histor
   previous.files.get(try source_of(path, origin))?.history
 }
 
-// Every file that was read is there, and its latest version is what was read.
-spec fn has_all_that_was_read(files: Map<Text, Entry>, scan: Scan) -> Bool {
-  every path, found in scan.files {
-    files.get(path) is some(entry) and entry.history.latest().state == :stored(found.contents)
-  }
+// Whether an entry has what was read at `path` as its latest version, and comes from the file that
+// it was followed from. A new file is beyond doubt.
+spec fn is_as_read(path: Text, entry: Entry, scan: Scan, sources: Sources) -> Bool {
+  latest = entry.history.latest()
+  found = scan.files.get(path) else return latest.state is not :stored(_)
+  latest.state == :stored(found.contents)
+    and source_of(path, entry.origin) == sources.get(path)
+    and (sources.has(path) or not latest.is_in_doubt())
+}
+
+spec fn has_what_was_read(files: Map<Text, Entry>, scan: Scan, sources: Sources) -> Bool {
+  every path, _ in scan.files { files.has(path) }
+    and every path, entry in files { is_as_read(path, entry, scan, sources) }
 }
 
 // No flagged file is forgotten, whether it has stayed, moved or gone.
@@ -60,13 +68,13 @@ spec fn has_all_that_was_flagged(files: Map<Text, Entry>, previous: Manifest) ->
   }
 }
 
-// A file stays flagged while it's damaged, and a flagged file has the last good version that it had
-// before. If the burst has flagged that one, it has the last that the burst leaves.
+// A file stays flagged while it's damaged, and isn't flagged if it's healthy. A flagged file has
+// the last good version that it had before or, if the burst has flagged that, the last that it
+// leaves.
 spec fn carries_on(before: History, after: History, prefixes: Prefixes, found: Burst?) -> Bool {
-  if not after.latest().is_flagged() {
-    return not is_still_damaged(before, after.latest().state, prefixes)
-  }
-
+  state = after.latest().state
+  if not after.latest().is_flagged() { return not is_still_damaged(before, state, prefixes) }
+  if is_healthy(before, state, prefixes) { return false }
   if found?.since is some(since) {
     return after.last_good().state == last_survivor(before, since)
   }
@@ -76,11 +84,13 @@ spec fn carries_on(before: History, after: History, prefixes: Prefixes, found: B
 
 // The same will hold whatever burst the backup `number` goes on to recognize.
 spec fn will_carry_on(before: History, after: History, prefixes: Prefixes, number: Int) -> Bool {
-  carries_on(before, after, prefixes, none) and every since: Int {
-    if since > number - burst.window and not survives(after.latest(), since) {
-      last_survivor(after, since) == last_survivor(before, since)
+  carries_on(before, after, prefixes, none)
+    and not (is_healthy(before, after.latest().state, prefixes) and after.latest().is_in_doubt())
+    and every since: Int {
+      if since > number - burst.window and not survives(after.latest(), since) {
+        last_survivor(after, since) == last_survivor(before, since)
+      }
     }
-  }
 }
 
 spec fn all_will_carry_on(files: Map<Text, Entry>, previous: Manifest, prefixes: Prefixes) -> Bool {
@@ -101,7 +111,7 @@ pub fn next_manifest(
   proved require moves.fits(sources, previous.files, scan.files)
 
   claim result.number == previous.number + 1
-  claim has_all_that_was_read(result.files, scan)
+  claim has_what_was_read(result.files, scan, sources)
   claim has_all_that_was_flagged(result.files, previous)
   claim every path, entry in result.files {
     if history_before(path, entry.origin, previous) is some(before) {
@@ -139,13 +149,14 @@ fn next_files(
 ) -> Map<Text, Entry> {
   proved require moves.fits(sources, previous.files, scan.files)
 
-  claim has_all_that_was_read(result, scan)
+  claim has_what_was_read(result, scan, sources)
   claim has_all_that_was_flagged(result, previous)
   claim all_will_carry_on(result, previous, prefixes)
 
   number = previous.number + 1
   var files = Map<Text, Entry>()
   for path, found in scan.files {
+    invariant every done, entry in files { is_as_read(done, entry, scan, sources) }
     invariant all_will_carry_on(files, previous, prefixes)
     invariant every to, from in sources {
       _rest.has(to) or (files.get(to) is some(entry) and source_of(to, entry.origin) == from)
@@ -163,7 +174,7 @@ fn next_files(
   followed = Set.of(sources.values())
   for path, known in previous.files {
     invariant all_will_carry_on(files, previous, prefixes)
-    invariant has_all_that_was_read(files, scan)
+    invariant has_what_was_read(files, scan, sources)
     invariant every to, from in sources {
       files.get(to) is some(entry) and source_of(to, entry.origin) == from
     }
@@ -176,6 +187,7 @@ fn next_files(
 
     is_unread = scan.is_unread(path)
     if followed.has(path) and not is_unread { continue }
+    prove not scan.files.has(path)
     state: State = if is_unread { :unreadable } else { :missing }
     history = continued(known.history, number, state, prefixes)
 

@@ -156,7 +156,7 @@ pub spec fn is_still_damaged(history: History, state: State, prefixes: Prefixes)
 }
 
 // Whether `state` has no sign against the last good version, and is at least a tenth of its size.
-pub spec fn shows_no_sign(history: History, state: State) -> Bool {
+spec fn shows_no_sign(history: History, state: State) -> Bool {
   state is :stored(now)
     and history.last_good().state is :stored(good)
     and signs.between(good.look, now.look).is_empty()
@@ -164,10 +164,20 @@ pub spec fn shows_no_sign(history: History, state: State) -> Bool {
     and now.look.size * 10 >= good.look.size
 }
 
-pub spec fn had_verdict(history: History, state: State, verdict: Verdict) -> Bool {
+spec fn had_verdict(history: History, state: State, verdict: Verdict) -> Bool {
   state is :stored(now) and any version in history.versions {
     version.digest() == now.digest and version.verdict == verdict
   }
+}
+
+// Whether nothing counts against `state`: it's a file beyond doubt that hasn't changed, or a
+// version with no sign whose bytes have never been in doubt.
+pub spec fn is_healthy(history: History, state: State, prefixes: Prefixes) -> Bool {
+  if is_unchanged(history.latest().state, state) { return not history.latest().is_in_doubt() }
+  shows_no_sign(history, state)
+    and not is_still_damaged(history, state, prefixes)
+    and not had_verdict(history, state, :watched)
+    and not had_verdict(history, state, :flagged)
 }
 
 // Notes what a backup found. That's a new version unless only the time or the mode differs.
@@ -289,8 +299,9 @@ fn note_harmless(edit harmless: List<Sign>, found: [Sign]) {
 
 // Trusts the watched versions from backups up to `through`, and forgets what came before them.
 pub fn History.settle(edit self, through: Int) {
-  // Time never ends suspicion.
+  // Time never ends suspicion, or raises a doubt.
   claim @latest().is_flagged() == (old self).latest().is_flagged()
+  claim (old self).latest().is_in_doubt() or not @latest().is_in_doubt()
 
   // What's forgotten is never the last good version, or the one that a later burst would leave.
   claim @last_good().state == (old self).last_good().state
@@ -316,7 +327,7 @@ pub fn History.settle(edit self, through: Int) {
 // Flags the watched versions from the backup `since` on, which a burst has made suspicious.
 pub fn History.flag_watched(edit self, since: Int) {
   // A burst never drags in a version that showed no sign.
-  claim if not (old self).latest().is_in_doubt() { not @latest().is_flagged() }
+  claim if not (old self).latest().is_in_doubt() { not @latest().is_in_doubt() }
 
   // Nor does it clear a flag.
   claim if (old self).latest().is_flagged() { @latest().is_flagged() }

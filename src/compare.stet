@@ -1,7 +1,9 @@
 // Works out a backup's manifest from the one before and a scan.
 import ./burst
 import ./contents { Prefixes }
-import ./history { History, State, is_healthy, is_still_damaged, last_survivor, survives }
+import ./history {
+  History, State, is_healthy, is_still_damaged, last_survivor, needs_no_more, survives,
+}
 import ./manifest { Burst, Entry, Manifest, Origin }
 import ./moves { Sources }
 import ./scan { Scan }
@@ -85,6 +87,7 @@ spec fn carries_on(before: History, after: History, prefixes: Prefixes, found: B
 // The same will hold whatever burst the backup `number` goes on to recognize.
 spec fn will_carry_on(before: History, after: History, prefixes: Prefixes, number: Int) -> Bool {
   carries_on(before, after, prefixes, none)
+    and needs_no_more(before, after)
     and not (is_healthy(before, after.latest().state, prefixes) and after.latest().is_in_doubt())
     and every since: Int {
       if since > number - burst.window and not survives(after.latest(), since) {
@@ -116,6 +119,7 @@ pub fn next_manifest(
   claim every path, entry in result.files {
     if history_before(path, entry.origin, previous) is some(before) {
       carries_on(before, entry.history, prefixes, result.burst)
+        and needs_no_more(before, entry.history)
     }
   }
 
@@ -133,6 +137,7 @@ pub fn next_manifest(
       entry.history.flag_watched(since)
       prove if history_before(path, entry.origin, previous) is some(before) {
         carries_on(before, entry.history, prefixes, next.burst)
+          and needs_no_more(before, entry.history)
       }
     }
   }

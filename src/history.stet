@@ -49,6 +49,9 @@ pub type History {
   // There's always a good version to go back to.
   claim @versions.size > 0 and @versions[0].is_trusted()
 
+  // Nothing makes a file go back to bytes that it had let go of.
+  claim every method { needs_no_more(old self, self) }
+
   // Nothing puts a version in doubt without a sign to give as the reason.
   claim every method {
     if has_reasons(old self) { has_reasons(self) }
@@ -74,7 +77,7 @@ pub spec fn is_last_good(versions: [Version], at: Int) -> Bool {
 }
 
 pub fn History.last_good(self) -> read Version {
-  claim result.is_good()
+  claim result.is_good() and @versions.has(result)
   claim every at, version in @versions {
     if is_last_good(@versions, at) { identical(result, version) }
   }
@@ -110,9 +113,25 @@ pub fn History.last_read(self) -> Contents {
     else panic("the first version is stored")
 }
 
+// Whether a restore could take these bytes, now or after a burst.
+pub spec fn can_restore(history: History, digest: Digest) -> Bool {
+  history.latest().digest() == digest
+    or any version in history.versions { version.is_good() and version.digest() == digest }
+}
+
+// Whether `after` relies on no older bytes than `before` did. Any others may have been pruned.
+pub spec fn needs_no_more(before: History, after: History) -> Bool {
+  every version in after.versions {
+    if version.is_good() and version.digest() is some(digest) {
+      after.latest().digest() == digest or can_restore(before, digest)
+    }
+  }
+}
+
 // The versions whose contents have to be kept: the latest, and any that it may be rolled back to.
 pub fn History.held(self) -> List<Version> {
   claim result.has(@latest()) and result.has(@last_good())
+  claim every version in @versions { result.has(version) or not version.is_good() }
 
   @versions[..@versions.size - 1].filter(version => version.is_good()) + [copy @latest()]
 }

@@ -537,6 +537,25 @@ fn restored_after_prune() -> Map<Text, List<u8>> {
   files_in("new")
 }
 
+test "pruning keeps what a later burst would go back to, and no longer than that" with scenarios {
+  with_office(() => {
+    for name in ["a", "b", "c"] { save(name, letter(name, 5)) }
+    _ = back_up()
+    save("rent.txt", letter("rent", 5))
+    nights = each(1, 4, 6)
+    for _ in 0..nights {
+      expect flags_of_next_backup() == []
+      expect run_command("prune store --keep 1").exit_code == 0
+    }
+
+    is_watched = nights < 6
+    expect (scenarios.read_file_bytes(stored_path(letter("rent", 20))) is not none) == is_watched
+    for name in ["a", "b", "c"] { save(name, "") }
+    _ = back_up()
+    expect restored_after_prune()["rent.txt"] == letter("rent", if is_watched { 20 } else { 5 })
+  })
+}
+
 test "a small save over an emptied file doesn't clear its flag" with scenarios {
   with_office(() => {
     save("ledger.csv", rows(1, 2000))

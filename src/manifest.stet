@@ -3,7 +3,7 @@
 import bytes { Bytes }
 import sha256
 import ./contents { Digest, Mode }
-import ./history { History }
+import ./history { History, can_restore }
 
 // Where a file was in the backup before.
 pub type Origin = same_path | added | moved(from: Text) | copied(from: Text)
@@ -38,11 +38,9 @@ pub fn Manifest.has_trouble(self) -> Bool {
     or @skipped.any((_, reason) => reason is :unreadable(_))
 }
 
-// Whether `digest` is the latest or the last good version of one of a backup's files.
+// Whether `digest` is the latest version of one of a backup's files, or one that it may go back to.
 pub spec fn is_restorable_from(backup: Manifest, digest: Digest) -> Bool {
-  any _, entry in backup.files {
-    entry.history.latest().digest() == digest or entry.history.last_good().digest() == digest
-  }
+  any _, entry in backup.files { can_restore(entry.history, digest) }
 }
 
 // Returns the contents that the store has to hold for as long as it has this backup.

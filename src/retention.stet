@@ -16,7 +16,7 @@ pub fn prune(store: Store, keep: KeepCount) -> Removed {
       and expired == numbers[..expired.size]
   }
 
-  // Nor is the latest or the last good version of any file in a backup that's kept.
+  // Nor is a version that a file in a kept backup has now, or may go back to.
   claim before Store.remove_contents(_, unneeded) {
     every Store.load(_, _) returned kept {
       every digest in unneeded { not is_restorable_from(kept, digest) }

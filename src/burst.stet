@@ -24,7 +24,25 @@ pub fn recognize(backup: Manifest) -> Burst? {
   is_widespread = troubled.size >= least_troubled and troubled.size * 4 >= changes.size
   if damaged < least_damaged and not is_widespread { return mass_loss(backup, changes) }
 
-  Burst { since: try troubled.map(change => change.backup).min(), files: troubled.size }
+  since = try (troubled + watched_versions(backup)).map(version => version.backup).min()
+  Burst { since, files: troubled.size }
+}
+
+// These include the ones that more damage has followed, or a file would go back to one of those.
+fn watched_versions(backup: Manifest) -> List<Version> {
+  claim every version in result { version.backup > backup.number - window }
+
+  var watched = List<Version>()
+  for _, entry in backup.files {
+    for version in entry.history.versions {
+      is_recent = version.backup > backup.number - window
+      if is_recent and version.verdict is :watched and version.state is not :missing {
+        watched.push(version)
+      }
+    }
+  }
+
+  watched
 }
 
 // Returns the latest version of each file that has changed within the window.

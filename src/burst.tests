@@ -50,6 +50,18 @@ test "a weak sign is watched for five backups" {
   expect flagged_after("hhhh shhh shhh shhh shhh shhh s000") == "123"
 }
 
+test "more damage to a file doesn't hide its earlier weak sign from a burst" {
+  backup = after_nights("hhhh shhh {each("s", "0", "-")}000")
+  expect backup.burst?.since == 2
+  expect backup.files["0"].history.last_good().backup == 1
+}
+
+test "a burst doesn't reach back to a weak sign that a healthy save has followed" {
+  backup = after_nights("hhhh shhh ehhh 0000")
+  expect backup.burst?.since == 4
+  expect backup.files["0"].history.last_good().backup == 3
+}
+
 test "weak signs alone are a burst, unless they're few among the changes" {
   expect flagged_after("hhhhhh sssshh") == ""
   expect flagged_after("hhhhhh sssssh") == "01234"

@@ -551,6 +551,7 @@ test "pruning keeps what a later burst would go back to, and no longer than that
     is_watched = nights < 6
     expect (scenarios.read_file_bytes(stored_path(letter("rent", 20))) is not none) == is_watched
     for name in ["a", "b", "c"] { save(name, "") }
+    if each(false, true) { save("rent.txt", "") }
     _ = back_up()
     expect restored_after_prune()["rent.txt"] == letter("rent", if is_watched { 20 } else { 5 })
   })

@@ -23,6 +23,23 @@ pub fn init(root: Path) -> Outcome {
 }
 
 pub fn backup(root: Path, folder: Path, repairs: Bool) -> Outcome {
+  // A backup goes on from the newest one, with what was read and compared in this run.
+  claim before compare.next_manifest(from, scanned, _, compared, _) {
+    last Store.newest returned newest
+      and (newest is none or identical(newest, some(from)))
+      and last scan.read_into returned what_was_read
+      and identical(scanned, what_was_read)
+      and last compare.find_prefixes returned answers
+      and identical(compared, answers)
+  }
+
+  // It saves the manifest that it worked out, and doesn't succeed unless it has.
+  claim before Store.save(_, saved) {
+    last compare.next_manifest returned made and identical(saved, made)
+  }
+
+  claim if succeeds { Store.save returned _ }
+
   opened = store.open(root, :changing)
   if io.is_within(root, folder) or io.is_within(folder, root) {
     fail error.other("the store and the folder can't be inside one another")
@@ -82,6 +99,13 @@ pub fn history(root: Path, path: Str) -> Outcome {
 pub type Pick = (Text, Int)
 
 fn make_plan(opened: Store, base: Manifest, picks: [Pick]) -> Plan {
+  // The files that are picked are those that the user named.
+  claim before plan.propose(from, chosen) {
+    identical(from, base) and every path: Text {
+      chosen.has(path) == any pick in picks { pick.0 == path }
+    }
+  }
+
   var choices = Map<Text, plan.Choice>()
   for (path, number) in picks { choices[path] = timeline.pick(opened, base, path, number) }
   plan.propose(base, choices)
@@ -94,6 +118,11 @@ pub fn propose(root: Path, as_of: Int?, picks: [Pick]) -> Outcome {
 }
 
 pub fn restore_to(root: Path, to: Path, as_of: Int?, picks: [Pick]) -> Outcome {
+  // What's written is what was proposed.
+  claim before restore.write(_, written, _) {
+    last plan.propose returned planned and identical(written, planned)
+  }
+
   opened = store.open(root, :reading)
   if io.exists(to) {
     fail error.other("{to} already exists; a restore needs a new folder")

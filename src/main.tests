@@ -1,6 +1,7 @@
 // These tests run the real main on a simulated machine.
 import codec
 import sha256
+import sim
 import server/scenarios {
   CommandResult, check_all_or_nothing, check_concurrent, main_host, run_command,
 }
@@ -145,6 +146,26 @@ test "a restore has each file's last good version, and later work" with scenario
     expect run_command("restore store --to new")
       == CommandResult { stdout: run_command("plan store").stdout + "wrote 3 files to new\n" }
     expect files_in("new") == healthy
+  })
+}
+
+test "a file that's saved during a backup is restored as one of its versions, and no mix"
+    with scenarios {
+  set_time_limit(120s)
+  with_office(() => {
+    versions = [letter("rent", 20), letter("tax", 30)]
+    operation = each(1..=120)
+    (done, resaved) = sim.pause_at_file_operation(
+      operation,
+      1m,
+      () => back_up(),
+      _ => scenarios.write_file("office/rent.txt", versions[1]),
+    )
+    if operation == 120 { expect resaved is none }  // So no operation was left out.
+
+    expect done == CommandResult { stdout: "backup 1: 2 files, 2 added\n" }
+    expect run_command("restore store --to new").exit_code == 0
+    expect versions.has(files_in("new")["rent.txt"])
   })
 }
 
@@ -504,6 +525,47 @@ test "after any days of work, damage, moves and pruning, a restore is the health
   })
 }
 
+type PickDays = List<(FileDay, Bool)> where it.size <= 5
+
+test "a pick gives the bytes that its backup found, unless that backup was pruned" (days: PickDays)
+    with scenarios {
+  set_time_limit(300s)
+  with_office(() => {
+    var file = ModelFile {
+      path: "file1",
+      healthy: healthy_bytes(1, 0),
+      on_disk: healthy_bytes(1, 0),
+    }
+
+    var found: List<List<u8>> = [file.on_disk], pruned = 0
+    save(file.path, file.on_disk)
+    _ = back_up()
+    for at, (events, is_pruned) in days {
+      // A damaged file that's deleted and typed again elsewhere is another file.
+      if events.move is :copied_and_deleted and events.fate is :edited and file.is_damaged() {
+        break
+      }
+
+      file.live(1, at + 1, events)
+      _ = back_up()
+      found.push(file.on_disk)
+      if is_pruned {
+        expect run_command("prune store --keep 2").exit_code == 0
+        pruned = found.size - 2
+      }
+    }
+
+    for at, bytes in found {
+      restored = run_command("restore store --to new{at} --pick {file.path} {at + 1}")
+      if restored == refusal("there's no version of {file.path} from backup {at + 1}") {
+        expect at < pruned
+      } else {
+        expect restored.exit_code == 0 and files_in("new{at}")[file.path] == bytes
+      }
+    }
+  })
+}
+
 test "a plan points out a weak sign, and rolls it back once there's a burst" with scenarios {
   with_office(() => {
     for name in ["a", "b", "c"] { save(name, letter(name, 5)) }
@@ -743,6 +805,21 @@ test "a damaged copy in the store neither stops a backup nor clears a flag" with
     expect flags_of_next_backup() == ["ledger.csv: it only adds to a damaged version"]
     save("ledger.csv", good_ledger)
     expect flags_of_next_backup() == []
+  })
+}
+
+test "a copy of a damaged file is flagged, and stays so after the original is repaired"
+    with scenarios {
+  with_cut_ledger(() => {
+    save("spare.csv", good_ledger[..4096])
+    expect back_up().stdout.lines()[0] == "backup 3: 4 files, 1 copied, 2 flagged"
+    save("ledger.csv", good_ledger + rows(1, 1))
+    add_to("spare.csv", rows(1, 1))
+    expect flags_of_next_backup() == ["spare.csv: it only adds to a damaged version"]
+
+    var expected = files_in("office")
+    expected["spare.csv"] = good_ledger
+    expect restored_after_prune() == expected
   })
 }
 

@@ -1,7 +1,7 @@
 import system { FakeDisk }
 import ./history { History }
 import ./manifest { Entry }
-import ./samples { contents_of }
+import ./samples { contents_of, noise }
 
 with Fs, Disk, FileInfo, FileControl = FakeDisk.new()
 
@@ -46,4 +46,22 @@ test "a folder with other things in it is never taken for a store" {
   Fs.files["papers/a.txt"] = []
   expect create("papers") fails io.Error { reason: :not_empty, .. }
   expect open("papers", :changing) fails error.Error { .. }
+}
+
+test "comparing with stored contents agrees with comparing the bytes" {
+  store = store_with_a_backup()
+  whole = noise(300_000)
+  stored = contents_of(whole, 1)
+  store.add_contents(stored.digest, add => add(whole))
+  if each(false, true) { store.commit(one_file_backup()) }
+
+  // Some of these end where a piece that's read may end.
+  for size in [1, 4096, 65_535, 65_536, 65_537, 262_144, 299_999, 300_000] {
+    var start = copy whole[..size]
+    expect store.begins_with(stored, contents_of(start, 1)) == true
+    start[size - 1] ^= 1
+    expect store.begins_with(stored, contents_of(start, 1)) == false
+  }
+
+  expect store.begins_with(stored, contents_of(whole + [0], 1)) == false
 }

@@ -74,6 +74,11 @@ test "losing most of the office is a burst" {
   expect flagged_after("h -") == "0"
 }
 
+test "new files hide neither kind of burst" {
+  expect flagged_after("hhhhh sssss{"h".repeat(16)}") == "01234"
+  expect flagged_after("hhhh ---hhhhh") == "012"
+}
+
 test "a burst ends, but its flags stay" {
   nights = "hhhhh" + " 000s-".repeat(6)
   expect after_nights(nights).burst is none

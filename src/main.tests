@@ -86,6 +86,17 @@ test "what can't be read is flagged, and the rest is saved" with scenarios {
   })
 }
 
+test "a new file that can't be read needs attention, though it has no version to flag"
+    with scenarios {
+  with_office(() => {
+    main_host().edit_disk(disk => disk.denied = ["office/rent.txt"])
+    expect back_up() == CommandResult {
+      exit_code: 1,
+      stdout: "backup 1: 1 file, 1 added\ncouldn't read rent.txt: access is denied\n",
+    }
+  })
+}
+
 test "a full store fails the backup, and isn't blamed on the office" with scenarios {
   with_office(() => {
     main_host().edit_disk(disk => disk.free_bytes = 1200)
@@ -193,6 +204,15 @@ test "a damaged copy is left out and reported, and the rest is restored" with sc
     expect restored.exit_code == 1
     expect restored.stdout.contains("left out rent.txt: the store's copy is damaged\n")
     expect files_in("new").keys() == ["work/report.docx"]
+  })
+}
+
+test "a copy that's gone from the store is saved again by the next backup" with scenarios {
+  with_office(() => {
+    _ = back_up()
+    scenarios.remove_file(stored_path(letter("rent", 20)))
+    _ = back_up()
+    expect restored_after_prune() == files_in("office")
   })
 }
 
@@ -582,6 +602,8 @@ test "a plan points out a weak sign, and rolls it back once there's a burst" wit
     expect back_up().stdout.lines()[1] == "burst of damage: 4 files since backup 2"
     expect run_command("plan store").stdout.lines()[4]
       == "rent.txt comes from backup 1: backup 2 found that it lost over half of its size"
+    expect run_command("history store rent.txt").stdout
+      .ends_with("flagged: lost over half of its size\n")
   })
 }
 

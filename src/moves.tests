@@ -69,3 +69,9 @@ test "a healthy file that only resembles a flagged one isn't taken for it" {
   expect follow(previous, scan_of([saved("b/notes", edited, 3)])).is_empty()
   expect follow(previous, scan_of([saved("b/notes", edited, 3, "a/notes")])).values() == ["a/notes"]
 }
+
+test "a file that can't be read isn't taken to have moved" {
+  var scan = scan_of([saved("y/notes", "", 2)])
+  scan.skipped["x"] = :unreadable("it's busy")
+  expect follow(backups([[saved("x/notes", rent, 1)]]), scan).is_empty()
+}

@@ -60,3 +60,12 @@ test "a change is silent if the time stood still" {
   expect not is_silent_change(before, contents_of("pay 100 today", 1))
   expect not is_silent_change(before, before)
 }
+
+test "a binary file that grows is watched for its first blank sector, or a tenth more of them" {
+  solid = List.filled_by(20_480, at => u8(at % 4 + 1))
+  expect signs_of(solid, solid + zeros(512)) == [:blank_patches]
+
+  patchy = solid + zeros(512)
+  expect signs_of(patchy, patchy + zeros(512)) == []
+  expect signs_of(patchy, patchy + zeros(3072)) == [:blank_patches]
+}

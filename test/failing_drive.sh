@@ -68,3 +68,9 @@ expect_exit 2 restore store --to restored
 # The restored folder takes the office's place.
 expect_exit 0 backup store restored
 expect_line 'backup 4: 7 files, 4 changed'
+
+# A private folder's restore is private too.
+chmod 700 restored
+expect_exit 0 backup store restored
+expect_exit 0 restore store --to private
+[ "$(stat -c %a private)" = 700 ]

@@ -1,0 +1,20 @@
+import ./samples { backups, letter, next_backup, saved, scan_of }
+
+test "a file that can't be read keeps its place, though a copy of it turns up" {
+  previous = backups([[saved("a", letter("rent"), 1)]])
+  var scan = scan_of([saved("b", letter("rent"), 2)])
+  scan.skipped["a"] = :unreadable("it's busy")
+  next = next_manifest(previous, scan, moves.follow(previous, scan), Map(), Moment.epoch())
+  expect next.files["a"].history.latest().is_flagged()
+  expect next.files["b"].origin == :copied("a")
+}
+
+test "a deleted file's bytes are held for five backups, and then let go" {
+  others = [saved("b", "b", 1), saved("c", "c", 1)]
+  var backup = backups([[saved("a", letter("rent"), 1)] + others])
+  for night in 1..=6 {
+    backup = next_backup(backup, others)
+    expect backup.files.has("a") == (night <= 5)
+    expect backup.needs().size == backup.files.size
+  }
+}

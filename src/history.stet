@@ -136,6 +136,12 @@ pub fn History.held(self) -> List<Version> {
   @versions[..@versions.size - 1].filter(version => version.is_good()) + [copy @latest()]
 }
 
+pub fn History.needs(self) -> List<Digest> {
+  claim every digest: Digest { result.has(digest) == can_restore(self, digest) }
+
+  @held().filter_map(version => version.digest())
+}
+
 // What `contents` have to be compared with before they're recorded. Once they're found to begin
 // with one of these, the rest don't matter.
 pub fn History.possible_prefixes(self, contents: Contents) -> List<Contents> {

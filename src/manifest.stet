@@ -51,9 +51,13 @@ pub fn Manifest.needs(self) -> Set<Digest> {
 
   var needed = Set<Digest>()
   for _, entry in @files {
-    for version in entry.history.held() {
-      if version.digest() is some(digest) { _ = needed.add(digest) }
+    invariant every path, done in @files {
+      every digest: Digest {
+        if not _rest.has(path) and can_restore(done.history, digest) { needed.has(digest) }
+      }
     }
+
+    needed.extend(entry.history.needs())
   }
 
   needed

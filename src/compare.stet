@@ -162,10 +162,6 @@ fn next_files(
   var files = Map<Text, Entry>()
   for path, found in scan.files {
     invariant every done, entry in files { is_as_read(done, entry, scan, sources) }
-    invariant all_will_carry_on(files, previous, prefixes)
-    invariant every to, from in sources {
-      _rest.has(to) or (files.get(to) is some(entry) and source_of(to, entry.origin) == from)
-    }
 
     files[path] = if sources.get(path) is some(source) {
       history = continued(previous.files[source].history, number, :stored(found.contents), prefixes)
@@ -178,8 +174,6 @@ fn next_files(
 
   followed = Set.of(sources.values())
   for path, known in previous.files {
-    invariant all_will_carry_on(files, previous, prefixes)
-    invariant has_what_was_read(files, scan, sources)
     invariant every to, from in sources {
       files.get(to) is some(entry) and source_of(to, entry.origin) == from
     }

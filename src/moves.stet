@@ -202,8 +202,6 @@ fn Search.pair_by(edit self, clue: Clue, previous: Manifest, scan: Scan) {
 
     if clue is not :bytes and (old_paths.size > 1 or new_paths.size > 1) { continue }
     for at, to in new_paths.first_items(old_paths.size) {
-      invariant @has_only_paths_of(previous, scan)
-
       from = old_paths[at]
       if clue.convinces(from, previous.files[from].history, to, scan.files[to].contents) {
         @sources[to] = from

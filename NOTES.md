@@ -2,6 +2,7 @@
 
 ## Open questions about the spec
 - **Should adding to a watched file end the watch?** It does, for any weak sign, since a watched version counts as good. So if a ledger is emptied and given two rows in one day, and gains a third before there's a burst, it's never flagged, and `prune` can remove the full copy.
+- **Which file keeps the flag when an editor saves by renaming?** The renamed one does. If a flagged ledger.csv becomes ledger.csv~, and a new ledger.csv has the damage and one more row, the new one counts as a healthy new file, as a fresh log would. The good copy comes back as ledger.csv~. Rule 8 could be read as wanting both flagged.
 
 ## Rules that must always hold
 1. A file is rolled back only when its latest version is flagged or I ask. Healthy later work is kept.

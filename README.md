@@ -93,16 +93,30 @@ let backups go on.
 
 ## What's proved and what's tested
 
-Proved:
-- In choosing versions for a restore, a file that you didn't pick gets its latest one unless that's
-  flagged. A flagged file gets its last unflagged one, with a reason. A picked file gets the pick.
-- Recording a flagged version loses no good one, and trimming a file's history keeps the last good
-  one. Time never clears a flag, and a burst flags no file that wasn't already watched.
-- Recording a version of a flagged file leaves it flagged, with the same last good version, if it's
-  under half that one's size, or was found to only add to the damage. Recording that the good bytes
-  were put back clears the flag.
-- Pruning never chooses the newest backup for removal, nor the contents of any file's latest or last
-  good version in a backup that it keeps.
+Proved of each backup, given what it read from the folder and from the store:
+- It goes on from the newest manifest. The one that it saves has every file that was read, with what
+  was read as its latest version, and forgets no flagged file, whether that stayed, moved or went.
+- A flagged file stays flagged if it's unchanged, missing, unreadable or under half its good size.
+  So does one that wasn't empty and has grown, unless it has the good bytes again, or the store found
+  that it begins with those or doesn't begin with the damaged ones.
+- A file that ends up flagged has the last good version that it had before. If a burst flags that
+  one too, it has the newest that the burst leaves.
+- Even in a burst, it doesn't flag a new file, an unchanged one that wasn't in doubt, or any other
+  new version with no sign, unless those same bytes were recently watched or flagged. No version is
+  put in doubt without a sign.
+- Recording that the good bytes were put back clears a flag.
+- No file comes to rely on older bytes that its history in the backup before had let go of.
+
+Proved of each plan:
+- It has every file that's present, flagged or picked, exactly once, and no others.
+- A file that you didn't pick gets its latest version unless that's flagged. A flagged file gets its
+  last unflagged one, with the flagged one as the reason. A picked file gets the pick.
+- No two files get the same place. A file that's still present keeps its own, and a lost one never
+  gets a folder's. `restore` hands that same plan to the code that writes it.
+
+Proved of pruning:
+- It never chooses the newest backup for removal. In a backup that it keeps, it never chooses a
+  file's latest version, its last good one, or one that a later burst could send it back to.
 
 Checked at run time:
 - Every restored file is compared with its SHA-256. One whose stored copy is damaged is left out and
@@ -110,8 +124,13 @@ Checked at run time:
 - The program can write only in the store and in the `--to` folder (package.stet).
 
 Only tested:
-- Finding that a version only adds to damage, which other changes are flagged or watched, what makes
-  a burst, following moves, and carrying each file's history from one backup to the next. Generated
-  weeks of work and damage, and of work on top of damage, are compared with models.
-- Finding the version that you pick, and writing the chosen versions to the right places.
+- Reading the folder, even while a file is being saved, and putting its bytes in the store.
+- Comparing the bytes of a grown file, which changes show a sign, which signs flag a file or only
+  have it watched, and what makes a burst.
+- Which file a moved or copied one is taken for. The proofs hold for a wrong guess too, but then
+  the flag and the last good version go with the wrong name.
+- Finding the version that you pick, printing the reasons, and writing a plan's files and folders,
+  including that no file's place is inside another file's.
 - Crashes, power cuts, disk errors and two commands at once, on a simulated disk.
+- Many backups and prunes in a row, since each proof is about one command. Generated weeks of work
+  and damage, and of work on top of damage, are compared with models.

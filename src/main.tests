@@ -684,6 +684,19 @@ test "a row that's added to a cut or altered ledger doesn't clear its flag" with
   })
 }
 
+test "a ledger that reads as empty one night, and with a wrong number the next, stays flagged"
+    with scenarios {
+  with_office(() => {
+    save("ledger.csv", good_ledger)
+    _ = back_up()
+    alter_silently("ledger.csv", "")
+    _ = back_up()
+    alter_silently("ledger.csv", overwritten(good_ledger, 1309, "999"))
+    expect flags_of_next_backup() == ["ledger.csv: it changed though its modification time didn't"]
+    expect restored_after_prune()["ledger.csv"] == good_ledger
+  })
+}
+
 type Damage = emptied | cut | altered
 type Work = idle | one_row | many_rows | fills_in | retypes_little | retypes_all | repairs
 

@@ -167,7 +167,8 @@ spec fn size_of(state: State) -> Int {
 }
 
 // Whether a file is flagged and `state` is no repair: the file is out of reach, is as it was, is
-// under half its good size, or has grown with nothing to show that it was more than added to.
+// under half its good size, has grown with nothing to show that it was more than added to, or has
+// other bytes than the good ones though it's no larger and hasn't been saved since.
 pub spec fn is_still_damaged(history: History, state: State, prefixes: Prefixes) -> Bool {
   if history.latest().verdict is not :flagged { return false }
   :stored(now) = state else return true
@@ -177,7 +178,12 @@ pub spec fn is_still_damaged(history: History, state: State, prefixes: Prefixes)
     and now.digest != good.digest
     and prefixes.get((now.digest, was.digest)) is none | some(true)
     and prefixes.get((now.digest, good.digest)) is none | some(false)
-  history.latest().digest() == now.digest or now.look.size * 2 < good.look.size or only_adds
+  is_unsaved =
+    now.modified == good.modified and now.digest != good.digest and now.look.size <= good.look.size
+  history.latest().digest() == now.digest
+    or now.look.size * 2 < good.look.size
+    or only_adds
+    or is_unsaved
 }
 
 // Whether `state` has no sign against the last good version, and is at least a tenth of its size.

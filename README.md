@@ -69,6 +69,8 @@ any sign at all is flagged too, and so is one with no sign that:
 - **only adds to a damaged version:** it begins with all the bytes last read. This goes on night
   after night, however large the file grows, and counts as a weak sign in recognizing a burst. It
   doesn't apply if the file was empty when last read, or now begins with the whole last good version.
+- **changed though its modification time didn't:** it has the last good version's time, and is no
+  larger, but has other bytes.
 
 Time never clears a flag. Putting back the good bytes does, and so does `accept`, after which added
 rows are healthy work. So does any save that shows no sign, has at least half the good size, and:
@@ -98,7 +100,8 @@ Proved of each backup, given what it read from the folder and from the store:
   was read as its latest version, and forgets no flagged file, whether that stayed, moved or went.
 - A flagged file stays flagged if it's unchanged, missing, unreadable or under half its good size.
   So does one that wasn't empty and has grown, unless it has the good bytes again, or the store found
-  that it begins with those or doesn't begin with the damaged ones.
+  that it begins with those or doesn't begin with the damaged ones. So does one that has other
+  bytes than the good version, with its time and at most its size.
 - A file that ends up flagged has the last good version that it had before. If a burst flags that
   one too, it has the newest that the burst leaves.
 - Even in a burst, it doesn't flag a new file, an unchanged one that wasn't in doubt, or any other

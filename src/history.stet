@@ -278,11 +278,14 @@ fn History.judge(self, backup: Int, state: State, prefixes: Prefixes) -> Version
   version
 }
 
-// People go on writing to a damaged file, and what they save can look healthy.
+// People go on writing to a damaged file, and a drive may give other bytes each time that it's
+// read. Either can look healthy.
 fn History.sign_of_wreck(self, contents: Contents, prefixes: Prefixes) -> Sign? {
   shrink_limit = if @latest().is_flagged() { 2 } else { 10 }
   if contents.look.size * shrink_limit < @good_contents().look.size { return :shrank }
-  if @is_damage_extended_by(contents, prefixes) { :adds_to_damage } else { none }
+  if @is_damage_extended_by(contents, prefixes) { return :adds_to_damage }
+  is_unsaved = @latest().is_flagged() and signs.is_silent_change(@good_contents(), contents)
+  if is_unsaved { :silent_change } else { none }
 }
 
 fn History.judge_by_looks(self, backup: Int, state: State) -> Version {

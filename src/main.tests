@@ -503,6 +503,17 @@ fn rename(from: Str, to: Str) {
   })
 }
 
+test "a file that can't be read after its folder is renamed isn't taken for deleted"
+    with scenarios {
+  with_office(() => {
+    _ = back_up()
+    rename("work", "old/work")
+    main_host().edit_disk(disk => disk.denied = ["office/old/work/report.docx"])
+    for _ in 0..7 { expect back_up().exit_code == 1 }
+    expect restored_after_prune().get("work/report.docx") == document(1500)
+  })
+}
+
 test "after any days of work, damage, moves and pruning, a restore is the healthy office" (
   days: Days,
 ) with scenarios {

@@ -1,5 +1,6 @@
 // These tests run the real main on a simulated machine.
 import codec
+import file_details
 import sha256
 import sim
 import server/scenarios {
@@ -511,6 +512,46 @@ test "a file that can't be read after its folder is renamed isn't taken for dele
     main_host().edit_disk(disk => disk.denied = ["office/old/work/report.docx"])
     for _ in 0..7 { expect back_up().exit_code == 1 }
     expect restored_after_prune().get("work/report.docx") == document(1500)
+  })
+}
+
+// Where the report goes, and what then stands in the way of reading it.
+table Route      | from: Str          | to: Str           | path: Str {
+  renamed        | "work/report.docx" | "work/final.docx" | "work/final.docx"
+  moved          | "work/report.docx" | "old/report.docx" | "old/report.docx"
+  folder_renamed | "work"             | "old/jobs"        | "old/jobs/report.docx"
+}
+
+type Obstacle = file_wont_open | folder_wont_open
+
+fn set_mode(path: Str, mode: Int) {
+  main_host().run_function(() => {
+    file_details.set_metadata(io.Folder.open_to_edit("office"), path, mode: mode) catch e {
+      panic("couldn't set a mode: {e}")
+    }
+  })
+}
+
+test "wherever a file has moved, it comes back while it can't be read, and is known once it can"
+    with scenarios {
+  set_time_limit(120s)
+  with_office(() => {
+    route = each(Route.all)
+    blocked = match each(Obstacle.all) {
+      :file_wont_open => route.path
+      :folder_wont_open => route.path.cut_last('/').0
+    }
+
+    _ = back_up()
+    rename(route.from, route.to)
+    set_mode(blocked, 0)
+    for _ in 0..each(1, 7) { expect back_up().exit_code == 1 }
+    expect restored_after_prune().get("work/report.docx") == document(1500)
+
+    set_mode(blocked, 0o700)
+    expect flags_of_next_backup() == []
+    _ = run_command("restore store --to later")
+    expect files_in("later") == files_in("office")
   })
 }
 

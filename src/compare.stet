@@ -5,7 +5,7 @@ import ./history {
   History, State, is_healthy, is_still_damaged, last_survivor, needs_no_more, survives,
 }
 import ./manifest { Burst, Entry, Manifest, Origin }
-import ./moves { Sources }
+import ./moves { BlindSpots, Sources }
 import ./scan { Scan }
 import ./store { Store }
 
@@ -173,6 +173,7 @@ fn next_files(
   }
 
   followed = Set.of(sources.values())
+  blind_spots = BlindSpots.of(previous, scan)
   for path, known in previous.files {
     invariant every to, from in sources {
       files.get(to) is some(entry) and source_of(to, entry.origin) == from
@@ -187,7 +188,8 @@ fn next_files(
     is_unread = scan.is_unread(path)
     if followed.has(path) and not is_unread { continue }
     prove not scan.files.has(path)
-    state: State = if is_unread { :unreadable } else { :missing }
+    may_be_there = is_unread or blind_spots.may_hide(path, known)
+    state: State = if may_be_there { :unreadable } else { :missing }
     history = continued(known.history, number, state, prefixes)
 
     // A file is forgotten once its deletion is beyond doubt.

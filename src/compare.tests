@@ -1,3 +1,4 @@
+import ./paths
 import ./samples { backups, letter, next_backup, saved, scan_of }
 
 test "a file that can't be read keeps its place, though a copy of it turns up" {
@@ -17,4 +18,19 @@ test "a deleted file's bytes are held for five backups, and then let go" {
     expect backup.files.has("a") == (night <= 5)
     expect backup.needs().size == backup.files.size
   }
+}
+
+test "a deletion isn't blamed on what can't be read elsewhere" {
+  others = [saved("b", "b", 1), saved("work/c", "c", 1), saved("work/a", "d", 1)]
+  var previous = backups([[saved("a", letter("rent"), 1)] + others])
+  previous.skipped["shut"] = :unreadable("access is denied")
+
+  // It's a new file, a known file of the same name, a known folder or one that was shut before.
+  blocked = each("new", "work/a", "work", "shut")
+  var scan = scan_of(others)
+  scan.folders["shut"] = 0o700
+  scan.files.retain((path, _) => not paths.is_under(path, blocked))
+  scan.skipped[blocked] = :unreadable("access is denied")
+  next = next_manifest(previous, scan, moves.follow(previous, scan), Map(), Moment.epoch())
+  expect next.files["a"].history.latest().verdict == :watched
 }

@@ -3,7 +3,7 @@ import codec
 import ./contents { Contents, Digest }
 import ./history { History }
 import ./manifest { Entry, Manifest }
-import ./paths { extension_of, last_names }
+import ./paths { extension_of, last_names, name_of }
 import ./scan { Found, Scan }
 
 // Maps a file's path now to its path in the backup before. New files are left out. A file and its
@@ -229,4 +229,28 @@ fn Search.find_copies(edit self, previous: Manifest, scan: Scan) {
       @sources[path] = original
     }
   }
+}
+
+// What's known of the places that a scan couldn't read, and that a file may have moved to.
+pub type BlindSpots { inodes: Set<Int>, names: Set<Text> = Set(), has_folder: Bool = false }
+
+// Only a new path counts, or a folder that's always shut would make every deletion suspicious.
+pub fn BlindSpots.of(previous: Manifest, scan: Scan) -> BlindSpots {
+  var spots = BlindSpots { inodes: scan.unread_inodes }
+  for path, reason in scan.skipped {
+    is_new =
+      not (previous.is_present(path) or previous.folders.has(path) or previous.skipped.has(path))
+    if is_new and reason is :unreadable(_) {
+      _ = spots.names.add(name_of(path))
+      if scan.folders.has(path) { spots.has_folder = true }
+    }
+  }
+
+  spots
+}
+
+// Whether a known file that has just left `path` may be in one of them.
+pub fn BlindSpots.may_hide(self, path: Str, known: Entry) -> Bool {
+  if known.history.latest().state is :missing { return false }
+  @has_folder or @inodes.has(known.inode) or path.split('/').any(name => @names.has(name))
 }

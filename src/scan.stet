@@ -16,6 +16,7 @@ pub data Scan {
   files: Map<Text, Found> = Map(),
   folders: Map<Text, Mode> = Map(),
   skipped: Map<Text, SkipReason> = Map(),
+  unread_inodes: Set<Int> = Set(),  // of the files that were looked up, but couldn't be read
 }
 
 // Whether a file may still be at `path`, though the scan couldn't get at it.
@@ -69,7 +70,11 @@ fn Scan.visit(
   }
 
   if details.kind is :file {
-    @files[path] = save_file(store, source, path, edit held)
+    @files[path] = save_file(store, source, path, edit held) catch Unreadable(failure) {
+      _ = @unread_inodes.add(details.inode)
+      fail failure
+    }
+
     return []
   }
 

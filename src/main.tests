@@ -275,6 +275,19 @@ test "a deleted file comes back only if it's picked" with scenarios {
   })
 }
 
+test "a deleted file stays deleted, though its folder can't be read one night" with scenarios {
+  with_office(() => {
+    _ = back_up()
+    scenarios.remove_file("office/work/report.docx")
+    _ = back_up()
+    main_host().edit_disk(disk => disk.denied = ["office/work"])
+    _ = back_up()
+    main_host().edit_disk(disk => disk.denied = [])
+    expect flags_of_next_backup() == []
+    expect restored_after_prune() == files_in("office")
+  })
+}
+
 test "a lost file whose name a folder has taken is restored beside it, however long the name"
     with scenarios {
   with_office(() => {

@@ -70,6 +70,18 @@ spec fn has_all_that_was_flagged(files: Map<Text, Entry>, previous: Manifest) ->
   }
 }
 
+// A file that was missing still is, unless the scan came upon something at its very path.
+spec fn brings_nothing_back(files: Map<Text, Entry>, previous: Manifest, scan: Scan) -> Bool {
+  every path, entry in files {
+    if not scan.files.has(path)
+        and not scan.skipped.has(path)
+        and previous.files.get(path) is some(known)
+        and known.history.latest().state is :missing {
+      entry.history.latest().state is :missing
+    }
+  }
+}
+
 // A file stays flagged while it's damaged, and isn't flagged if it's healthy. A flagged file has
 // the last good version that it had before or, if the burst has flagged that, the last that it
 // leaves.
@@ -116,6 +128,7 @@ pub fn next_manifest(
   claim result.number == previous.number + 1
   claim has_what_was_read(result.files, scan, sources)
   claim has_all_that_was_flagged(result.files, previous)
+  claim brings_nothing_back(result.files, previous, scan)
   claim every path, entry in result.files {
     if history_before(path, entry.origin, previous) is some(before) {
       carries_on(before, entry.history, prefixes, result.burst)
@@ -156,6 +169,7 @@ fn next_files(
 
   claim has_what_was_read(result, scan, sources)
   claim has_all_that_was_flagged(result, previous)
+  claim brings_nothing_back(result, previous, scan)
   claim all_will_carry_on(result, previous, prefixes)
 
   number = previous.number + 1

@@ -107,6 +107,7 @@ Proved of each backup, given what it read from the folder and from the store:
 - Even in a burst, it doesn't flag a new file, an unchanged one that wasn't in doubt, or any other
   new version with no sign, unless those same bytes were recently watched or flagged. No version is
   put in doubt without a sign.
+- A file that was missing stays missing, unless something is found at its own path.
 - Recording that the good bytes were put back clears a flag.
 - No file comes to rely on older bytes that its history in the backup before had let go of.
 

@@ -199,11 +199,9 @@ fn next_files(
       }
     }
 
-    is_unread = scan.is_unread(path)
-    if followed.has(path) and not is_unread { continue }
+    if followed.has(path) and not scan.is_unread(path) { continue }
     prove not scan.files.has(path)
-    may_be_there = is_unread or blind_spots.may_hide(path, known)
-    state: State = if may_be_there { :unreadable } else { :missing }
+    state = state_of_absent(path, known, scan, blind_spots)
     history = continued(known.history, number, state, prefixes)
 
     // A file is forgotten once its deletion is beyond doubt.
@@ -213,6 +211,18 @@ fn next_files(
   }
 
   files
+}
+
+// What to record of a known file that the scan didn't read. One that had already gone isn't brought
+// back by trouble with its folder.
+fn state_of_absent(path: Str, known: Entry, scan: Scan, blind_spots: BlindSpots) -> State {
+  may_be_there = if known.history.latest().state is :missing {
+    scan.skipped.get(path) is some(:unreadable(_))
+  } else {
+    scan.is_unread(path) or blind_spots.may_hide(path, known.inode)
+  }
+
+  if may_be_there { :unreadable } else { :missing }
 }
 
 fn origin(path: Str, source: Str, has_source_stayed: Bool) -> Origin {

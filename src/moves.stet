@@ -249,8 +249,7 @@ pub fn BlindSpots.of(previous: Manifest, scan: Scan) -> BlindSpots {
   spots
 }
 
-// Whether a known file that has just left `path` may be in one of them.
-pub fn BlindSpots.may_hide(self, path: Str, known: Entry) -> Bool {
-  if known.history.latest().state is :missing { return false }
-  @has_folder or @inodes.has(known.inode) or path.split('/').any(name => @names.has(name))
+// Whether the file that has just left `path` may be in one of them.
+pub fn BlindSpots.may_hide(self, path: Str, inode: Int) -> Bool {
+  @has_folder or @inodes.has(inode) or path.split('/').any(name => @names.has(name))
 }

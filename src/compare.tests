@@ -1,5 +1,5 @@
 import ./paths
-import ./samples { backups, letter, next_backup, saved, scan_of }
+import ./samples { backups, contents_of, letter, next_backup, saved, scan_of }
 
 test "a file that can't be read keeps its place, though a copy of it turns up" {
   previous = backups([[saved("a", letter("rent"), 1)]])
@@ -33,4 +33,13 @@ test "a deletion isn't blamed on what can't be read elsewhere" {
   scan.skipped[blocked] = :unreadable("access is denied")
   next = next_manifest(previous, scan, moves.follow(previous, scan), Map(), Moment.epoch())
   expect next.files["a"].history.latest().verdict == :watched
+}
+
+test "a new file with a deleted one's name and inode doesn't cost that its good copy" {
+  backup = backups([
+    [saved("ann/notes", letter("rent"), 1)],
+    [saved("ann/notes", "", 2)],
+    [saved("bob/notes", letter("tax"), 3, "ann/notes")],
+  ])
+  expect backup.needs().has(contents_of(letter("rent"), 1).digest)
 }

@@ -1,5 +1,6 @@
 import ./paths
-import ./samples { backups, contents_of, letter, next_backup, saved, scan_of }
+import ./plan
+import ./samples { backups, contents_of, letter, next_backup, noise, saved, scan_of }
 
 test "a file that can't be read keeps its place, though a copy of it turns up" {
   previous = backups([[saved("a", letter("rent"), 1)]])
@@ -42,4 +43,40 @@ test "a new file with a deleted one's name and inode doesn't cost that its good 
     [saved("bob/notes", letter("tax"), 3, "ann/notes")],
   ])
   expect backup.needs().has(contents_of(letter("rent"), 1).digest)
+}
+
+table Bytes | bytes: List<u8> {
+  empty     | []
+  garbage   | noise(900)
+  cut       | letter("rent", 200)[..4096]
+  good      | letter("rent", 200)
+  edited    | letter("rent", 210)
+  small     | letter("rent", 3)
+  unrelated | letter("tax", 200)
+}
+
+table Place     | path: Str {
+  same_name     | "bob/notes.txt"
+  same_folder   | "ann/other.txt"
+  nothing_alike | "other"
+}
+
+data Newcomer { place: Place, bytes: Bytes, has_its_inode: Bool }
+
+test "whatever turns up elsewhere when a flagged file goes, a restore has its good bytes" (
+  newcomers: List<Newcomer>,
+) {
+  good = contents_of(Bytes.good.bytes, 1)
+  previous = backups([
+    [saved("ann/notes.txt", Bytes.good.bytes, 1)],
+    [saved("ann/notes.txt", each(Bytes.empty, Bytes.garbage, Bytes.cut).bytes, 2)],
+  ])
+
+  files = newcomers.map(file => {
+    created_as = if file.has_its_inode { "ann/notes.txt" } else { file.place.path }
+    saved(file.place.path, file.bytes.bytes, 3, created_as)
+  })
+
+  planned = plan.propose(next_backup(previous, files), Map()).files
+  expect planned.any(file => file.choice.contents.digest == good.digest)
 }

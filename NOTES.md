@@ -25,7 +25,7 @@
 - If a flagged file grows into bytes whose copy in the store is damaged, they can't be compared, so it's taken as only added to. Its last good bytes still clear it.
 - A strong sign that was accepted once in a file is only watched the next time. A sign that has twice come to nothing is normal for that file, except for going missing.
 - A copy of a file takes its history, so a copy of a damaged file is flagged too.
-- A file that's moved and changed between two backups is followed by its name or its inode. With just one of those, it has to be plainly damaged, or plainly an edit of an unflagged file. Otherwise it counts as a new file and a missing one.
+- A file that's moved and changed between two backups is followed by its name or its inode. With just one of those, it has to be plainly damaged, or plainly an edit of an unflagged file. Otherwise it counts as a new file and a missing one. So does a flagged file whose change would clear its flag, unless it has its last good bytes again.
 - A file that goes missing is flagged as unreadable if it may have moved to something that can't be read: a file with its inode, a new path with its name or a folder's above it, or any new folder. It comes back under its old path.
 - A file that's renamed over another counts as a change to that one.
 - If something else has taken a lost file's place, `.recovered` is added to its name, or to its folder's. A name is cut short if it would then be over 255 bytes.

@@ -73,7 +73,8 @@ any sign at all is flagged too, and so is one with no sign that:
   larger, but has other bytes.
 
 Time never clears a flag. Putting back the good bytes does, and so does `accept`, after which added
-rows are healthy work. So does any save that shows no sign, has at least half the good size, and:
+rows are healthy work. So does any save at the same path that shows no sign, has at least half the
+good size, and:
 
 - begins with the whole of the last good version, which is a repair, or
 - changes or drops any of the bytes last read, or

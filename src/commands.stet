@@ -56,8 +56,9 @@ pub fn backup(root: Path, folder: Path, repairs: Bool) -> Outcome {
 
   opened.begin()
   found = scan.read_into(opened, source, held)
-  sources = moves.follow(previous, found)
-  prefixes = compare.find_prefixes(opened, previous, found, sources)
+  guesses = moves.follow(previous, found)
+  prefixes = compare.find_prefixes(opened, previous, found, guesses)
+  sources = moves.confirm(guesses, previous, found, prefixes)
   next = compare.next_manifest(previous, found, sources, prefixes, Clock.now())
   opened.commit(next)
   Outcome { output: report.summary(next), needs_attention: next.has_trouble() }

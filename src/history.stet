@@ -259,6 +259,13 @@ pub fn History.record(edit self, backup: Int, state: State, prefixes: Prefixes) 
   if version.is_trusted() { @settle(backup) }
 }
 
+// Whether recording `contents` would clear a flag, though they aren't the last good bytes.
+pub fn History.is_cleared_by_other_bytes(self, contents: Contents, prefixes: Prefixes) -> Bool {
+  @latest().is_flagged()
+    and contents.digest != @good_contents().digest
+    and not @judge(@latest().backup + 1, :stored(contents), prefixes).is_flagged()
+}
+
 fn is_unchanged(before: State, after: State) -> Bool {
   if before is :stored(was) and after is :stored(now) { return was.digest == now.digest }
   before == after

@@ -484,6 +484,11 @@ data ModelFile { path: Text, healthy: List<u8>, on_disk: List<u8> }
 
 fn ModelFile.is_damaged(self) -> Bool { @on_disk != @healthy }
 
+// Nothing then shows that the two are one file, since a new file may get a deleted one's inode.
+fn ModelFile.is_retyped_elsewhere(self, events: FileDay) -> Bool {
+  @is_damaged() and events.fate is :edited and events.move is not :stays
+}
+
 fn healthy_bytes(index: Int, day: Int) -> List<u8> {
   if index == 0 { document(1500 + day, u64(day)) } else { letter("topic {index}", 20 + day) }
 }
@@ -586,12 +591,8 @@ test "after any days of work, damage, moves and pruning, a restore is the health
     _ = back_up()
     for at, day in days {
       for index, edit file in files {
-        // If a damaged file is deleted and typed again elsewhere, nothing ties the two together.
         events = day.files[index]
-        if events.move is :copied_and_deleted and events.fate is :edited and file.is_damaged() {
-          abandoned.push(file)
-        }
-
+        if file.is_retyped_elsewhere(events) { abandoned.push(file) }
         file.live(index, at + 1, events)
       }
 
@@ -626,11 +627,7 @@ test "a pick gives the bytes that its backup found, unless that backup was prune
     save(file.path, file.on_disk)
     _ = back_up()
     for at, (events, is_pruned) in days {
-      // A damaged file that's deleted and typed again elsewhere is another file.
-      if events.move is :copied_and_deleted and events.fate is :edited and file.is_damaged() {
-        break
-      }
-
+      if file.is_retyped_elsewhere(events) { break }
       file.live(1, at + 1, events)
       _ = back_up()
       found.push(file.on_disk)
@@ -832,14 +829,21 @@ test "whatever is done to a damaged ledger, it comes back whole until it's repai
     alter_silently(path, on_disk)
     expect back_up().exit_code == 1
     for at, day in days {
-      path = day.mishap.befall(path, at)
+      old_path = replace(edit path, day.mishap.befall(path, at))
       if day.is_pruned { expect run_command("prune store --keep 1").exit_code == 0 }
 
       last_read = replace(edit on_disk, day.work.done_on(on_disk, at))
       save(path, on_disk)
       if not stays_flagged(last_read, on_disk) {
-        expect back_up().exit_code == 0
-        expect restored_after_prune()[path] == on_disk
+        // Other bytes at another path may be another file, so the old one is kept as well.
+        var expected = files_in("office"), flags = List<Text>()
+        if path != old_path and on_disk != good_ledger {
+          expected[old_path] = good_ledger
+          flags.push("{old_path}: it went missing")
+        }
+
+        expect flags_of_next_backup() == flags
+        expect restored_after_prune() == expected
         return
       }
 

@@ -80,7 +80,8 @@ pub fn scan_of(files: [(Text, Found)]) -> Scan {
 // There's no store here to compare bytes in, so adding to a flagged file is tested in main.tests.
 pub fn next_backup(previous: Manifest, files: [(Text, Found)]) -> Manifest {
   scan = scan_of(files)
-  compare.next_manifest(previous, scan, moves.follow(previous, scan), Map(), Moment.epoch())
+  sources = moves.confirm(moves.follow(previous, scan), previous, scan, Map())
+  compare.next_manifest(previous, scan, sources, Map(), Moment.epoch())
 }
 
 // Backs up each night's files, and returns the last manifest.

@@ -56,6 +56,12 @@ test "more damage to a file doesn't hide its earlier weak sign from a burst" {
   expect backup.files["0"].history.last_good().backup == 1
 }
 
+test "more happening to a damaged file neither hides a burst nor shortens it" {
+  // The first file is emptied, and then written to or lost.
+  expect flagged_after("hhhh 0hhs {each("s", "-")}0hs s00s") == "0123"
+  expect flagged_after("hhhhh 0hhhh 0hhh- s000-") == "01234"
+}
+
 test "a burst doesn't reach back to a weak sign that a healthy save has followed" {
   backup = after_nights("hhhh shhh ehhh 0000")
   expect backup.burst?.since == 4

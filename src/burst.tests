@@ -91,6 +91,34 @@ test "a burst ends, but its flags stay" {
   expect flagged_after(nights) == "01234"
 }
 
+// What a file that has been emptied is like on a later night. None of these repairs it.
+table Aftermath | letter: Str {
+  empty         | "0"
+  written_to    | "s"
+  lost          | "-"
+}
+
+type Night = Int where 2 <= it <= 8
+
+data Casualty { emptied_on: Night, later: [Aftermath; 6] }
+
+fn Casualty.on(self, night: Night) -> Str {
+  if night < @emptied_on { return "h" }
+  if night == @emptied_on { "0" } else { @later[night - @emptied_on - 1].letter }
+}
+
+test "three files emptied within five backups are a burst from the first, whatever follows" (
+  files: [Casualty; 3],
+) {
+  var nights = "hhhhhhh"
+  for night in 2..=8 {
+    nights += " {files.map(file => "{file.on(night)}").join("")}hhhh"
+    if files.all(file => night - 5 < file.emptied_on <= night) {
+      expect after_nights(nights).burst?.since == files.map(file => file.emptied_on).min()
+    }
+  }
+}
+
 data Shape { begins_anew: Bool, has_ending: Bool }
 
 fn Shape.bytes(self, format: Format?, count: Int) -> List<u8> {

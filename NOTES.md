@@ -16,7 +16,7 @@
 
 ## Other rules
 - A missing file is a deletion, and stays out of a restore, unless it went during a burst, was already flagged, or went with most of the other files.
-- A burst reaches back to the earliest weak sign that's still watched, other than going missing, even if that file has been damaged again or lost since. A burst of missing files alone doesn't reach back.
+- A sign counts toward a burst for five backups, unless a healthy save or `accept` ends the doubt first. It still counts if the file is written to, damaged again or lost. A burst reaches back to the earliest such sign, other than going missing. A burst of missing files alone doesn't reach back.
 - Sealing means checksums. The store is private to its user, and isn't encrypted.
 - Links, pipes, devices and the hidden leftovers of an unfinished save or restore are skipped, and each is named. Owners aren't saved. Hard links come back as separate files.
 - A restore keeps empty folders, permissions, and files' modification times to the second. The owner can always use a restored folder, and the top one is private unless the original was open to all.

@@ -1,5 +1,5 @@
 // Recognizes a burst: too many suspicious changes, close together, to be ordinary work.
-import ./history { Version }
+import ./history { History, Version }
 import ./manifest { Burst, Manifest }
 
 // A burst is looked for in this many of the latest backups.
@@ -15,34 +15,30 @@ pub fn recognize(backup: Manifest) -> Burst? {
   // Versions from before the window have been settled, and what came before them may be pruned.
   claim if result is some(burst) { burst.since > backup.number - window }
 
-  changes = recent_changes(backup)
-
-  // People delete whole folders, so missing files are a burst only if they're most of the office.
-  troubled = changes.filter(change => change.is_in_doubt() and change.state is not :missing)
-  damaged =
-    troubled.count(change => change.is_flagged() and change.signs.any(sign => sign.is_strong))
-  is_widespread = troubled.size >= least_troubled and troubled.size * 4 >= changes.size
-  if damaged < least_damaged and not is_widespread { return mass_loss(backup, changes) }
-
-  since = try (troubled + watched_versions(backup)).map(version => version.backup).min()
-  Burst { since, files: troubled.size }
-}
-
-// These include the ones that more damage has followed, or a file would go back to one of those.
-fn watched_versions(backup: Manifest) -> List<Version> {
-  claim every version in result { version.backup > backup.number - window }
-
-  var watched = List<Version>()
+  var troubled = 0, damaged = 0, since = backup.number
   for _, entry in backup.files {
-    for version in entry.history.versions {
-      is_recent = version.backup > backup.number - window
-      if is_recent and version.verdict is :watched and version.state is not :missing {
-        watched.push(version)
-      }
-    }
+    troubles = recent_troubles(entry.history, backup.number)
+    if not troubles.is_empty() { troubled += 1 }
+    if troubles.any(is_plainly_damaged) { damaged += 1 }
+    for version in troubles { since = min(since, version.backup) }
   }
 
-  watched
+  changes = recent_changes(backup)
+  is_widespread = troubled >= least_troubled and troubled * 4 >= changes.size
+  if damaged < least_damaged and not is_widespread { return mass_loss(backup, changes) }
+  Burst { since, files: troubled }
+}
+
+// These include the versions that others have followed, or writing to a damaged file would hide it.
+// People delete whole folders, so missing files are a burst only if they're most of the office.
+fn recent_troubles(history: History, number: Int) -> List<Version> {
+  history.versions.filter(version => {
+    version.backup > number - window and version.is_in_doubt() and version.state is not :missing
+  })
+}
+
+fn is_plainly_damaged(version: Version) -> Bool {
+  version.is_flagged() and version.signs.any(sign => sign.is_strong)
 }
 
 // Returns the latest version of each file that has changed within the window.

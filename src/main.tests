@@ -894,6 +894,8 @@ test "adding to damage counts as a weak sign in a burst" with scenarios {
       _ = back_up()
     }
 
+    // The cuts are a burst of their own, until five backups have passed.
+    for _ in 0..4 { expect back_up().stdout.contains("burst of damage") }
     for at in 0..count { add_to("ledger{at}", rows(1, 1)) }
     expect back_up().stdout.contains("burst of damage") == (count == 5)
   })

@@ -313,6 +313,19 @@ test "a lost file whose name a folder has taken is restored beside it, however l
   })
 }
 
+test "a private folder that was lost comes back private" with scenarios {
+  with_office(() => {
+    set_mode("work", 0o700)
+    _ = back_up()
+    save("work/report.docx", "")
+    _ = back_up()
+    remove_folder("work")
+    _ = back_up()
+    _ = restored_after_prune()
+    expect mode_of("new/work") == 0o700
+  })
+}
+
 test "an accepted change isn't rolled back, or flagged again" with scenarios {
   with_office(() => {
     edit_move_and_empty()
@@ -547,6 +560,22 @@ fn set_mode(path: Str, mode: Int) {
     file_details.set_metadata(io.Folder.open_to_edit("office"), path, mode: mode) catch e {
       panic("couldn't set a mode: {e}")
     }
+  })
+}
+
+fn mode_of(path: Str) -> Int? {
+  main_host().run_function(() => {
+    details = file_details.metadata_in(io.Folder.open_to_read("."), path) catch e {
+      panic("couldn't look up a mode: {e}")
+    }
+
+    details?.mode
+  })
+}
+
+fn remove_folder(path: Str) {
+  main_host().run_function(() => {
+    io.Folder.open_to_edit("office").remove_tree(path) catch e { panic("couldn't remove: {e}") }
   })
 }
 

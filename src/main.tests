@@ -326,6 +326,50 @@ test "a private folder that was lost comes back private" with scenarios {
   })
 }
 
+type FolderFate = stays | lost | shut | replaced_by_file
+
+test "whatever becomes of a file's folders, they come back with the modes that they had" (
+  outer_bits: u8,
+  inner_bits: u8,
+  fate: FolderFate,
+  is_later: Bool,
+) with scenarios {
+  set_time_limit(120s)
+  with_office(() => {
+    (outer, inner) = (0o700 | Int(outer_bits % 64), 0o700 | Int(inner_bits % 64))
+    for lines in [20, 0] {
+      save("staff/pay/ann.txt", letter("pay", lines))
+      set_mode("staff", outer)
+      set_mode("staff/pay", inner)
+      _ = back_up()
+    }
+
+    if fate is :lost | :replaced_by_file { remove_folder("staff") }
+    if fate is :replaced_by_file { save("staff", "a list") }
+    if fate is :shut {
+      main_host().edit_disk(disk => disk.denied = ["office/staff"])
+    }
+
+    _ = back_up()
+    if is_later { _ = back_up() }
+    _ = restored_after_prune()
+    place = if fate is :replaced_by_file { "new/staff.recovered" } else { "new/staff" }
+    expect mode_of(place) == outer and mode_of("{place}/pay") == inner
+  })
+}
+
+test "a deleted folder that's made again for a picked file is never more open than it was"
+    with scenarios {
+  with_office(() => {
+    set_mode("work", 0o700)
+    _ = back_up()
+    remove_folder("work")
+    for _ in 0..each(1, 7) { _ = back_up() }
+    expect run_command("restore store --to new --pick work/report.docx 1").exit_code == 0
+    expect mode_of("new/work") == 0o700
+  })
+}
+
 test "an accepted change isn't rolled back, or flagged again" with scenarios {
   with_office(() => {
     edit_move_and_empty()

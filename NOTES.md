@@ -19,7 +19,7 @@
 - A sign counts toward a burst for five backups, unless a healthy save or `accept` ends the doubt first. It still counts if the file is written to, damaged again or lost. A burst reaches back to the earliest such sign, other than going missing. A burst of missing files alone doesn't reach back.
 - Sealing means checksums. The store is private to its user, and isn't encrypted.
 - Links, pipes, devices and the hidden leftovers of an unfinished save or restore are skipped, and each is named. Owners aren't saved. Hard links come back as separate files.
-- A restore keeps empty folders, permissions, and files' modification times to the second. The owner can always use a restored folder, and the top one is private unless the original was open to all.
+- A restore keeps empty folders, permissions, and files' modification times to the second. That includes the permissions of a lost file's folders, which are made private if the backup no longer knows them. The owner can always use a restored folder, and the top one is private unless the original was open to all.
 - A file that can't be read, or keeps changing, is tried three times. Then it's flagged, and can't be accepted.
 - Bytes that a file had recently get their old verdict when they come back. But unless they're the last good version, README.md's rules on size and on adding to damage come first.
 - If a flagged file grows into bytes whose copy in the store is damaged, they can't be compared, so it's taken as only added to. Its last good bytes still clear it.

@@ -1,11 +1,12 @@
 // Works out a backup's manifest from the one before and a scan.
 import ./burst
-import ./contents { Prefixes }
+import ./contents { Mode, Prefixes }
 import ./history {
   History, State, is_healthy, is_still_damaged, last_survivor, needs_no_more, survives,
 }
 import ./manifest { Burst, Entry, Manifest, Origin }
 import ./moves { BlindSpots, Sources }
+import ./paths { folders_above }
 import ./scan { Scan }
 import ./store { Store }
 
@@ -136,10 +137,12 @@ pub fn next_manifest(
     }
   }
 
+  files = next_files(previous, scan, sources, prefixes)
   var next = Manifest {
     number: previous.number + 1,
     taken: now,
-    files: next_files(previous, scan, sources, prefixes),
+    lost_folders: lost_folders(previous, scan, files),
+    files,
     folders: scan.folders,
     skipped: scan.skipped,
   }
@@ -156,6 +159,20 @@ pub fn next_manifest(
   }
 
   next
+}
+
+// Carries on the modes of the folders that a restore may have to make again.
+fn lost_folders(previous: Manifest, scan: Scan, files: Map<Text, Entry>) -> Map<Text, Mode> {
+  var modes = Map<Text, Mode>()
+  for path, _ in files {
+    if scan.files.has(path) { continue }
+    for folder in folders_above(path) {
+      if scan.folders.has(folder) { continue }
+      modes[folder] = previous.mode_of_folder(folder) else continue
+    }
+  }
+
+  modes
 }
 
 // Judges each file by itself, as if there were no burst.

@@ -24,6 +24,7 @@ pub data Manifest {
   folders: Map<Text, Mode> = Map(),
   skipped: Map<Text, SkipReason> = Map(),
   burst: Burst? = none,
+  lost_folders: Map<Text, Mode> = Map(),  // those that some of `files` were in, but weren't found
 }
 
 pub Manifest is Bytes { is_saved = true }
@@ -31,6 +32,11 @@ pub Manifest is Bytes { is_saved = true }
 // Whether this backup read a file at `path`.
 pub fn Manifest.is_present(self, path: Str) -> Bool {
   @files.get(path) is some(entry) and entry.history.latest().state is :stored(_)
+}
+
+// The mode that a folder had when it was last found.
+pub fn Manifest.mode_of_folder(self, path: Str) -> Mode? {
+  @folders.get(path) else @lost_folders.get(path)
 }
 
 pub fn Manifest.has_trouble(self) -> Bool {

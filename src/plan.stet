@@ -63,8 +63,8 @@ fn choose_all(backup: Manifest, picks: Map<Text, Choice>) -> Map<Text, Choice> {
 // `target` is where the file goes. That's its `path`, unless something else has that place now.
 pub data PlannedFile { path: Text, target: Text, choice: Choice }
 
-// A folder comes after the one that holds it. One that no longer existed has no mode.
-pub data Plan { folders: Map<Text, Mode?>, files: List<PlannedFile> }
+// A folder comes after the one that holds it.
+pub data Plan { folders: Map<Text, Mode>, files: List<PlannedFile> }
 
 spec fn are_apart(files: [PlannedFile]) -> Bool {
   every at, file in files {
@@ -117,7 +117,7 @@ pub fn propose(backup: Manifest, picks: Map<Text, Choice>) -> Plan {
       layout.files.has(kept) or not backup.is_present(kept)
     }
 
-    target = if backup.is_present(path) { copy path } else { layout.make_room(path) }
+    target = if backup.is_present(path) { copy path } else { layout.make_room(path, backup) }
     files.push(PlannedFile { path, target, choice })
   }
 
@@ -126,7 +126,7 @@ pub fn propose(backup: Manifest, picks: Map<Text, Choice>) -> Plan {
 }
 
 // The names that are taken in the restored folder.
-type Layout { folders: Map<Text, Mode?> = Map(), files: Set<Text> = Set() }
+type Layout { folders: Map<Text, Mode> = Map(), files: Set<Text> = Set() }
 
 fn Layout.of(backup: Manifest) -> Layout {
   claim every path: Text { result.files.has(path) == backup.is_present(path) }
@@ -144,9 +144,12 @@ fn Layout.of(backup: Manifest) -> Layout {
   layout
 }
 
+// For a folder whose own mode has been forgotten.
+const private_mode = 0o700
+
 // Finds a place for a file that was lost. A folder may have its name by now, or a file may have
 // the name of one of its folders.
-fn Layout.make_room(edit self, path: Str) -> Text {
+fn Layout.make_room(edit self, path: Str, backup: Manifest) -> Text {
   claim not (old @files).has(result) and not @folders.has(result) and @files.has(result)
   claim every taken in old @files {
     @files.has(taken) and @folders.has(taken) == (old @folders).has(taken)
@@ -155,7 +158,10 @@ fn Layout.make_room(edit self, path: Str) -> Text {
   var prefix = ""
   for above in folders_above(path) {
     folder = free_place(prefix, name_of(above), place => @files.has(place))
-    if not @folders.has(folder) { @folders[folder] = none }
+    if not @folders.has(folder) {
+      @folders[folder] = backup.mode_of_folder(above) else private_mode
+    }
+
     prefix = "{folder}/"
   }
 

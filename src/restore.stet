@@ -8,7 +8,7 @@ import ./store { ContentsReader, Store }
 // Returns the files that were left out because the store's copy is damaged.
 pub fn write(store: Store, plan: Plan, to: Path) -> List<Text> {
   // The top folder can't be given an exact mode. It's private unless everyone could read it.
-  is_public = plan.folders.get("") is some(some(mode)) and mode & 0o055 == 0o055
+  is_public = plan.folders.get("") is some(mode) and mode & 0o055 == 0o055
   options = TreeOptions {
     max_total_bytes: Size.largest(),
     max_entries: Size.largest(),
@@ -38,7 +38,7 @@ type Writer {
 
 fn Writer.step(edit self, store: Store, plan: Plan, edit out: List<u8>) -> UnpackStep {
   if @folders.pop() is some(folder) {
-    return :folder(folder, EntryMetadata { mode: plan.folders.get(folder) else none })
+    return :folder(folder, EntryMetadata { mode: plan.folders[folder] })
   }
 
   if edit @reader is some(reader) {

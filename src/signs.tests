@@ -33,6 +33,11 @@ test "damage to an unknown format leaves a sign" {
   expect signs_of(records, overwritten(records, 512, noise(512))) == [:noise_in_place]
 }
 
+test "a file that was mostly blank is still flagged when it's zeroed" {
+  database = letter("rent", 20) + zeros(9000) + "end".bytes
+  expect signs_of(database, zeros(database.size)) == [:blanked]
+}
+
 test "ordinary work leaves no sign" {
   expect signs_of(letter("rent"), letter("rent", 900)) == []
   expect signs_of(letter("rent"), letter("café", 40)) == []

@@ -38,6 +38,16 @@ test "a file that was mostly blank is still flagged when it's zeroed" {
   expect signs_of(database, zeros(database.size)) == [:blanked]
 }
 
+test "any file that had something in it is flagged when it's all blank, at any size" (
+  blank_before: u16,
+  blank_after: u16,
+  size_now: u16,
+) {
+  before = zeros(blank_before) + "data".bytes + zeros(blank_after)
+  size = each(before.size, Int(size_now) + 1)
+  expect signs_of(before, List.filled(size, each(u8(0), 0xff))) == [:blanked]
+}
+
 test "ordinary work leaves no sign" {
   expect signs_of(letter("rent"), letter("rent", 900)) == []
   expect signs_of(letter("rent"), letter("café", 40)) == []

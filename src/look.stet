@@ -137,14 +137,14 @@ fn is_noisy(sector: [u8]) -> Bool {
 pub fn Meter.finish(self) -> Look {
   format = Format.all.filter(known => @look.head.starts_with(known.signature)).first()
 
-  // A few zeros after the last whole sector are normal, unless they're all that the file has.
-  is_short_and_blank = @look.size < sector_size and is_blank(@sector)
+  // A few zeros after the last whole sector are normal, unless the file has nothing else.
+  is_all_blank = @look.blank_bytes + @sector.size == @look.size and is_blank(@sector)
   Look {
     ..@look,
     entropy: entropy(@counts, @look.size),
     control_bytes: control_bytes(@counts),
     malformed_bytes: @look.malformed_bytes + if @bytes_owed > 0 { 1 } else { 0 },
-    blank_bytes: if is_short_and_blank { @look.size } else { @look.blank_bytes },
+    blank_bytes: if is_all_blank { @look.size } else { @look.blank_bytes },
     format,
     has_ending: has_ending(format, @tail),
   }

@@ -151,6 +151,16 @@ test "a rewrite under a tenth of the size is watched, until that's normal for th
   expect history.save(rows(201, 201)) == :flagged
 }
 
+test "a sign that's normal for a file doesn't excuse losing nine tenths of it" {
+  var history = ledger()
+  for _ in 0..2 {
+    expect history.save(rows(1, 100) + [0xe9, '\n']) == :watched
+    expect history.save(rows(1, 100)) == :sound
+  }
+
+  expect history.save(rows(201, 201) + [0xe9, '\n']) == :watched
+}
+
 test "a log that's often emptied is flagged, then watched, and then left alone" {
   var history = rent(), verdicts = List<Verdict>()
   for round in 0..3 {

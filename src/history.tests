@@ -161,6 +161,17 @@ test "a sign that's normal for a file doesn't excuse losing nine tenths of it" {
   expect history.save(rows(201, 201) + [0xe9, '\n']) == :watched
 }
 
+test "whatever else is normal for a file, any remnant under a tenth of it is in doubt" (
+  remnant: List<u8>,
+  ends_its_line: Bool,
+) {
+  var history = ledger()
+  habits = Sign.all.filter(sign => sign is not :shrank | :emptied)
+  history.harmless = habits + habits
+  _ = history.save(remnant.first_items(128) + if ends_its_line { "\n".bytes } else { "".bytes })
+  expect history.latest().is_in_doubt()
+}
+
 test "a log that's often emptied is flagged, then watched, and then left alone" {
   var history = rent(), verdicts = List<Verdict>()
   for round in 0..3 {

@@ -52,8 +52,9 @@ files, or if `list`, `verify` or `restore` went on past damage in the store. Oth
   format's header, couldn't be read, or changed while its modification time stood still.
 - **A weak sign is watched** for five backups, or until the next healthy save, and flagged only in a
   burst. The file shrank, went missing or gained odd bytes, for example. src/signs.stet lists them
-  all. A version with no other sign that's under a tenth of the size of the last good one has the
-  weak sign "lost over half of its size", whatever its format and however it begins or ends.
+  all. A version that's under a tenth of the size of the last good one, and isn't otherwise in
+  doubt, has the weak sign "lost over half of its size", whatever its format and however it begins
+  or ends.
 - **A burst** is three plainly damaged files within five backups, or five with any sign but going
   missing, if they're a quarter of the files that changed. So is most of the folder going missing.
 

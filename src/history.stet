@@ -274,9 +274,10 @@ fn is_unchanged(before: State, after: State) -> Bool {
 fn History.judge(self, backup: Int, state: State, prefixes: Prefixes) -> Version {
   version = @judge_by_looks(backup, state)
 
-  // Bytes that come back may have a sign that was let off, and mustn't clear a flag by that.
+  // A sign that's let off mustn't clear a flag. Nor does it excuse shrinking, unless it's emptying.
   clears_flag = @latest().is_flagged() and not version.is_flagged()
-  if (version.signs.is_empty() or clears_flag)
+  looks_healthy = not version.is_in_doubt() and not version.signs.has(:emptied)
+  if (looks_healthy or clears_flag)
       and state is :stored(contents)
       and @sign_of_wreck(contents, prefixes) is some(sign) {
     return Version { backup, state, signs: [sign], verdict: @verdict_on([sign]) }

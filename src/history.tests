@@ -137,6 +137,15 @@ test "a file that often shrinks is no longer watched for it" {
   expect history.save("") == :flagged
 }
 
+test "one shrinking isn't counted twice because the file was unreadable for a night" {
+  var history = rent()
+  expect history.save(letter("rent", 10)) == :watched
+  history.note(3, :unreadable)
+  expect history.save(letter("rent", 10)) == :watched
+  expect history.save(letter("rent", 70)) == :sound
+  expect history.save(letter("rent", 11)) == :watched
+}
+
 test "a rewrite under a tenth of the size is watched, until that's normal for the file" {
   var history = ledger(), verdicts = List<Verdict>()
   for size in [130, 129, 129, 129] {

@@ -1,3 +1,4 @@
+import ./burst
 import ./samples { contents_of, letter, noise, overwritten, rows }
 
 // Records a state that begins with none of the file's earlier versions.
@@ -144,6 +145,31 @@ test "one shrinking isn't counted twice because the file was unreadable for a ni
   expect history.save(letter("rent", 10)) == :watched
   expect history.save(letter("rent", 70)) == :sound
   expect history.save(letter("rent", 11)) == :watched
+}
+
+type Night = as_it_was | unreadable | missing
+
+test "a sign counts once, however often its bytes go out of reach and come back" (
+  nights: List<Night>,
+  is_accepted: Bool,
+) {
+  var history = rent()
+  shrunken: State = :stored(contents_of(letter("rent", 10), 2))
+  for at, night in [Night.as_it_was] + nights + [Night.as_it_was] {
+    history.note(at + 2, match night {
+      :as_it_was => shrunken
+      :unreadable => :unreadable
+      :missing => :missing
+    })
+
+    history.settle(at + 2 - burst.window)
+  }
+
+  if is_accepted { _ = history.accept() }
+  for (lines, verdict) in [(11, Verdict.watched), (12, Verdict.sound)] {
+    expect history.save(letter("rent", 70)) == :sound
+    expect history.save(letter("rent", lines)) == verdict
+  }
 }
 
 test "a rewrite under a tenth of the size is watched, until that's normal for the file" {

@@ -332,9 +332,15 @@ fn is_habit(harmless: [Sign], sign: Sign) -> Bool {
   harmless.count(other => other == sign) >= habit_count
 }
 
+// Notes the signs of the version `at`, unless it only brought back a good version and its signs.
 // Going missing never becomes normal, or a file would be forgotten before a burst could flag it.
-fn note_harmless(edit harmless: List<Sign>, found: [Sign]) {
-  for sign in found {
+fn note_harmless(edit harmless: List<Sign>, versions: [Version], at: Int) {
+  version = versions[at]
+  if versions[..at].any(earlier => earlier.is_good() and earlier.digest() == version.digest()) {
+    return
+  }
+
+  for sign in version.signs {
     if sign is not :missing and not is_habit(harmless, sign) { harmless.push(sign) }
   }
 }
@@ -354,10 +360,10 @@ pub fn History.settle(edit self, through: Int) {
     }
   }
 
-  for edit version in @versions {
-    if version.verdict is :watched and version.backup <= through {
-      version.verdict = :sound
-      note_harmless(edit @harmless, version.signs)
+  for at in 0..@versions.size {
+    if @versions[at].verdict is :watched and @versions[at].backup <= through {
+      @versions[at].verdict = :sound
+      note_harmless(edit @harmless, @versions, at)
     }
   }
 
@@ -394,7 +400,7 @@ pub fn History.accept(edit self) -> Bool {
   if not latest.is_in_doubt() or latest.state is :unreadable { return false }
 
   latest.verdict = :accepted
-  note_harmless(edit @harmless, latest.signs)
+  note_harmless(edit @harmless, @versions, @versions.size - 1)
   @settle(@latest().backup)
   true
 }

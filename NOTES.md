@@ -1,8 +1,10 @@
 # Notes
 
 ## Open questions about the spec
-- **Should adding to a watched file end the watch?** It does, for any weak sign, since a watched version counts as good. So if a ledger is emptied and given two rows in one day, and gains a third before there's a burst, it's never flagged, and `prune` can remove the full copy.
-- **Which file keeps the flag when an editor saves by renaming?** The renamed one does. If a flagged ledger.csv becomes ledger.csv~, and a new ledger.csv has the damage and one more row, the new one counts as a healthy new file, as a fresh log would. The good copy comes back as ledger.csv~. Rule 8 could be read as wanting both flagged.
+- **Should more damage or an added row end a watch?** It does if it shows no sign against the watched version, which counts as good. So a ledger that's emptied and given two rows in one day, and gains a third before there's a burst, is never flagged. Nor is one that's cut in the middle of a line on two nights running. `prune` then removes the full copy. The alternative is to go on comparing with the version before the watch, and a burst would then also roll back healthy work on a file that was shortened on purpose.
+- **Which file keeps the history when an editor saves by renaming?** The renamed one does, and the new ledger.csv counts as a healthy new file, as a fresh log would. If ledger.csv was flagged, its good copy comes back as ledger.csv~, though rule 8 could be read as wanting both flagged. If it was healthy and the new one is empty, nothing is flagged, and deleting ledger.csv~ lets the good copy be pruned. The alternative is to give both the history, which would flag each rotated log until it's accepted.
+- **Should a restore be refused inside the folder that's backed up?** It's allowed, though rule 5 could be read as forbidding it. The next backup then takes the restored copies of lost files for the files themselves, moved. To refuse, the store would have to record where the folder is.
+- **Should `prune` keep a second manifest?** After `--keep 1`, one damaged manifest leaves nothing to restore from. Once it's moved out, `verify` reports no backups and "all intact", and `prune` removes every stored copy.
 
 ## Rules that must always hold
 1. A file is rolled back only when its latest version is flagged or I ask. Healthy later work is kept.
@@ -17,8 +19,8 @@
 ## Other rules
 - A missing file is a deletion, and stays out of a restore, unless it went during a burst, was already flagged, or went with most of the other files.
 - A sign counts toward a burst for five backups, unless a healthy save or `accept` ends the doubt first. It still counts if the file is written to, damaged again or lost. A burst reaches back to the earliest such sign, other than going missing. A burst of missing files alone doesn't reach back.
-- Sealing means checksums. The store is private to its user, and isn't encrypted.
-- Links, pipes, devices and the hidden leftovers of an unfinished save or restore are skipped, and each is named. Owners aren't saved. Hard links come back as separate files.
+- Sealing means checksums. The store is private to its user, and isn't encrypted. If its folder was already there and is open to others, `init` warns and leaves it so.
+- Links, pipes, devices and the hidden leftovers of an unfinished save or restore are skipped, and each is named. Owners aren't saved, and nor are the set-ID and sticky bits. Hard links come back as separate files.
 - A restore keeps empty folders, permissions, and files' modification times to the second. That includes the permissions of a lost file's folders, which are made private if the backup no longer knows them. The owner can always use a restored folder, and the top one is private unless the original was open to all.
 - A file that can't be read, or keeps changing, is tried three times. Then it's flagged, and can't be accepted.
 - Bytes that a file had recently get their old verdict when they come back. But unless they're the last good version, README.md's rules on size and on adding to damage come first.
@@ -26,10 +28,12 @@
 - A strong sign that was accepted once in a file is only watched the next time. A sign that has twice come to nothing is normal for that file, except for going missing.
 - A copy of a file takes its history, so a copy of a damaged file is flagged too.
 - A file that's moved and changed between two backups is followed by its name or its inode. With just one of those, it has to be plainly damaged, or plainly an edit of an unflagged file. Otherwise it counts as a new file and a missing one. So does a flagged file whose change would clear its flag, unless it has its last good bytes again.
-- A file that goes missing is flagged as unreadable if it may have moved to something that can't be read: a file with its inode, a new path with its name or a folder's above it, or any new folder. It comes back under its old path.
+- A file that goes missing is flagged as unreadable if it may have moved to something that can't be read: a file with its inode, a new path with its name or a folder's above it, or any new folder. It comes back under its old path. A file that moves into a known folder that can't be read counts as deleted.
 - A file that's renamed over another counts as a change to that one.
 - If something else has taken a lost file's place, `.recovered` is added to its name, or to its folder's. A name is cut short if it would then be over 255 bytes.
 - Before a file first appears, `history` and `--pick` go on with whatever had its path.
+- A picked version has the last permissions and time that its bytes were seen with.
+- `history` and `--pick` give up if they have to go back through a damaged manifest.
 - `accept` changes the newest backup's verdicts. `--as-of` uses the verdicts that the older backup had.
 - `prune` removes nothing if a manifest that it would keep is damaged. If it's interrupted, it may have removed only some of the old backups.
 - The store and the folder can't be inside one another, and a restore can't go inside the store.

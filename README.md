@@ -49,12 +49,13 @@ files, or if `list`, `verify` or `restore` went on past damage in the store. Oth
 ## What gets flagged
 
 - **A strong sign flags a file at once.** It was emptied, zeroed, garbled or cut off, lost its
-  format's header, couldn't be read, or changed while its modification time stood still.
+  format's header, couldn't be read, or changed without growing while its modification time stood
+  still.
 - **A weak sign is watched** for five backups, or until the next healthy save, and flagged only in a
   burst. The file shrank, went missing or gained odd bytes, for example. src/signs.stet lists them
-  all. A version that's under a tenth of the size of the last good one, and isn't otherwise in
-  doubt, has the weak sign "lost over half of its size", whatever its format and however it begins
-  or ends.
+  all. A version that's under a tenth of the size of the last good one, and isn't empty or otherwise
+  in doubt, has the weak sign "lost over half of its size", whatever its format and however it
+  begins or ends.
 - **A burst** is three plainly damaged files within five backups, or five with any sign but going
   missing, if they're a quarter of the files that changed. So is most of the folder going missing.
 
@@ -109,7 +110,7 @@ Proved of each backup, given what it read from the folder and from the store:
 - Even in a burst, it doesn't flag a new file, an unchanged one that wasn't in doubt, or any other
   new version with no sign, unless those same bytes were recently watched or flagged. No version is
   put in doubt without a sign.
-- A file that was missing stays missing, unless something is found at its own path.
+- A file that was already missing isn't taken for unreadable, unless something is at its own path.
 - Recording that the good bytes were put back clears a flag.
 - No file comes to rely on older bytes that its history in the backup before had let go of.
 
@@ -134,9 +135,11 @@ Only tested:
 - Comparing the bytes of a grown file, which changes show a sign, which signs flag a file or only
   have it watched, and what makes a burst.
 - Which file a moved or copied one is taken for. The proofs hold for a wrong guess too, but then
-  the flag and the last good version go with the wrong name.
+  the flag and the last good version go with the wrong name. That such a guess doesn't clear a flag
+  is only tested, and so is noticing that a missing file may have moved to where it can't be read.
+- Which files `accept` covers, and when a sign becomes normal for a file.
 - Finding the version that you pick, printing the reasons, and writing a plan's files and folders,
-  including that no file's place is inside another file's.
+  including their permissions and that no file's place is inside another file's.
 - Crashes, power cuts, disk errors and two commands at once, on a simulated disk.
 - Many backups and prunes in a row, since each proof is about one command. Generated weeks of work
   and damage, and of work on top of damage, are compared with models.

@@ -416,6 +416,29 @@ test "nothing is pruned if a kept manifest is damaged, or if no backup would be 
   })
 }
 
+test "a store that has lost its only manifest isn't called intact, or emptied" with scenarios {
+  with_office(() => {
+    _ = back_up()
+    scenarios.remove_file("store/manifests/000001")
+    before = files_in("store")
+    expect run_command(each("verify store", "prune store --keep 1"))
+      == refusal("the store has stored copies but no backups; a manifest may be missing")
+    expect files_in("store") == before
+
+    expect back_up() == CommandResult { stdout: "backup 1: 2 files, 2 added\n" }
+    expect restored_after_prune() == files_in("office")
+  })
+}
+
+test "a new store can be verified and pruned" with scenarios {
+  with_office(() => {
+    expect run_command("verify store")
+      == CommandResult { stdout: "checked 0 backups and 0 stored copies: all intact\n" }
+    expect run_command("prune store --keep 1")
+      == CommandResult { stdout: "removed 0 backups and 0 stored copies\n" }
+  })
+}
+
 test "verify finds damage in the store, and a backup can repair a copy" with scenarios {
   with_office(() => {
     for _ in 0..2 { _ = back_up() }

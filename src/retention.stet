@@ -30,6 +30,11 @@ pub fn prune(store: Store, keep: KeepCount) -> Removed {
       and every at in expired.size..numbers.size { Store.load(_, numbers[at]) returned _ }
   }
 
+  // A stored copy only goes if there's a backup to say what's needed.
+  claim before Store.remove_contents(_, unneeded) {
+    unneeded.is_empty() or Store.load(_, _) returned _
+  }
+
   numbers = store.numbers()
   first_kept = max(numbers.size - keep, 0)
   var unneeded = store.digests().keys()

@@ -96,6 +96,11 @@ for each backup, sealed by a SHA-256 too, at about 230 bytes for each file. A ma
 other. If the newest is damaged, restore with `--as-of`, and move that manifest out of the store to
 let backups go on.
 
+**After `prune --keep 1`, everything rests on one manifest.** If that's damaged or lost, there's
+nothing to restore from, so keep more if you can. When a store has stored copies but no backups,
+`verify` and `prune` say so, exit with 2 and remove nothing. Backing up still works, but it starts
+every history afresh, and the next `prune` removes the copies that the new backup doesn't need.
+
 ## What's proved and what's tested
 
 Proved of each backup, given what it read from the folder and from the store:
@@ -124,6 +129,7 @@ Proved of each plan:
 Proved of pruning:
 - It never chooses the newest backup for removal. In a backup that it keeps, it never chooses a
   file's latest version, its last good one, or one that a later burst could send it back to.
+- It removes no stored copy from a store that has no backup.
 
 Checked at run time:
 - Every restored file is compared with its SHA-256. One whose stored copy is damaged is left out and

@@ -35,7 +35,10 @@ pub fn prune(store: Store, keep: KeepCount) -> Removed {
     unneeded.is_empty() or Store.load(_, _) returned _
   }
 
+  store.check_for_lost_manifests()
   numbers = store.numbers()
+  if numbers.is_empty() { return Removed { backups: 0, contents: 0 } }
+
   first_kept = max(numbers.size - keep, 0)
   var unneeded = store.digests().keys()
   for at in first_kept..numbers.size {

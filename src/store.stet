@@ -75,6 +75,13 @@ pub fn Store.digests(self) -> Set<Digest> {
   Set.of(names_in("{@root}/contents").filter_map(name => parse_digest(name)))
 }
 
+// Stored copies with no manifest at all may be all that's left of a backup.
+pub fn Store.check_for_lost_manifests(self) {
+  if @numbers().is_empty() and not @digests().is_empty() {
+    fail error.other("the store has stored copies but no backups; a manifest may be missing")
+  }
+}
+
 fn parse_digest(name: Str) -> Digest? {
   bytes = try codec.from_hex(name)
   var digest: Digest = [0; 32]

@@ -16,6 +16,7 @@ pub fn Findings.has_damage(self) -> Bool {
 }
 
 pub fn examine(store: Store) -> Findings {
+  store.check_for_lost_manifests()
   var findings = Findings {}
   for number in store.numbers() {
     findings.backups += 1

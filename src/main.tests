@@ -191,6 +191,17 @@ test "a restore only makes a new folder" with scenarios {
   })
 }
 
+const inside_refusal = "a restore can't go inside the folder that's backed up"
+
+test "a restore can't go inside the folder that's backed up" with scenarios {
+  with_office(() => {
+    _ = back_up()
+    before = files_in("office")
+    expect run_command("restore store --to office/sub") == refusal(inside_refusal)
+    expect files_in("office") == before
+  })
+}
+
 test "a damaged copy is left out and reported, and the rest is restored" with scenarios {
   with_office(() => {
     _ = back_up()

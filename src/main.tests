@@ -202,6 +202,89 @@ test "a restore can't go inside the folder that's backed up" with scenarios {
   })
 }
 
+fn make_link(target: Path, at: Path) {
+  main_host().run_function(() => {
+    file_details.make_symlink(target, at) catch e { panic("couldn't make a link: {e}") }
+  })
+}
+
+// Ways to name a folder. The working folder is /here.
+table Spelling | path: Str           | is_in_office: Bool {
+  plain        | "office"            | true
+  absolute     | "/here/office"      | true
+  below        | "./office/work"     | true
+  roundabout   | "office2/../office" | true
+  linked       | "door"              | true
+  above_link   | "hatch/.."          | true
+  beside       | "."                 | false
+  alike        | "office2"           | false
+  back_out     | "office/.."         | false
+  linked_out   | "office/exit"       | false
+}
+
+test "however the two are named, a restore is refused just if it would be in the office"
+    with scenarios {
+  set_time_limit(120s)
+  with_office(() => {
+    scenarios.write_file("office2/other.txt", "other")
+    make_link("office", "door")
+    make_link("office/work", "hatch")
+    make_link("../office2", "office/exit")
+    folder = each("office", "/here/office/", "door", "hatch/..")
+    expect run_command("backup store {folder}").exit_code == 0
+
+    before = files_in("office")
+    parent = each(Spelling.all)
+    restored = run_command("restore store --to {parent.path}/{each("new", "new/")}")
+    expect if parent.is_in_office {
+      restored == refusal(inside_refusal)
+    } else {
+      restored.exit_code == 0
+    }
+
+    expect files_in("office") == before
+  })
+}
+
+test "the newest readable backup says where the folder is, whichever is restored" with scenarios {
+  with_office(() => {
+    _ = back_up()
+    for path, bytes in files_in("office") { scenarios.write_file("moved/{path}", bytes) }
+    _ = run_command("backup store moved")
+    _ = run_command("accept store .")
+    is_damaged = each(false, true)
+    if is_damaged { scenarios.write_file("store/manifests/000002", "junk") }
+
+    (refused, allowed) = if is_damaged { ("office", "moved") } else { ("moved", "office") }
+    expect run_command("restore store --as-of 1 --to {refused}/new") == refusal(inside_refusal)
+    expect run_command("restore store --as-of 1 --to {allowed}/new").exit_code == 0
+  })
+}
+
+test "a folder that's gone can be restored to its own path, but not below it" with scenarios {
+  with_office(() => {
+    _ = back_up()
+    main_host().run_function(() => {
+      io.remove_tree("office") catch e { panic("couldn't remove: {e}") }
+    })
+
+    below = each("office/sub", "./office/a/b", "../here/office/sub", "/here/office/sub")
+    expect run_command("restore store --to {below}") == refusal(inside_refusal)
+    expect run_command("restore store --to other/office/sub").stderr.contains("no such file")
+    expect run_command("restore store --to office").exit_code == 0
+    expect back_up() == CommandResult { stdout: "backup 2: 2 files\n" }
+  })
+}
+
+test "a folder that can't be read doesn't stop a restore elsewhere" with scenarios {
+  with_office(() => {
+    _ = back_up()
+    main_host().edit_disk(disk => disk.denied = ["office"])
+    expect run_command("restore store --to new").exit_code == 0
+    expect files_in("new") == files_in("office")
+  })
+}
+
 test "a damaged copy is left out and reported, and the rest is restored" with scenarios {
   with_office(() => {
     _ = back_up()
@@ -1049,13 +1132,27 @@ test "a damaged file that's renamed and added to at once comes back under its ol
 // Backup 2 of a ledger that was cut off at 4,096 bytes, as the first release wrote it.
 const first_layout: [u8] = embed "golden/first_layout.manifest"
 
-test "a store from the first release opens, and its flags outlast an added row" with scenarios {
+fn with_first_release_store(scene: fn()) {
   with_office(() => {
     scenarios.write_file("store/manifests/000002", first_layout)
     for bytes in [good_ledger[..], good_ledger[..4096]] {
       scenarios.write_file(stored_path(bytes), bytes)
     }
 
+    scene()
+  })
+}
+
+test "a store from the first release learns where the folder is at its next backup" with scenarios {
+  with_first_release_store(() => {
+    expect run_command("restore store --to office/before").exit_code == 0
+    _ = back_up()
+    expect run_command("restore store --to office/after --as-of 2") == refusal(inside_refusal)
+  })
+}
+
+test "a store from the first release opens, and its flags outlast an added row" with scenarios {
+  with_first_release_store(() => {
     save("ledger.csv", good_ledger[..4096] + rows(1, 1))
     expect flags_of_next_backup() == ["ledger.csv: it only adds to a damaged version"]
     expect restored_after_prune()["ledger.csv"] == good_ledger

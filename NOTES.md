@@ -3,7 +3,6 @@
 ## Open questions about the spec
 - **Should more damage or an added row end a watch?** It does if it shows no sign against the watched version, which counts as good. So a ledger that's emptied and given two rows in one day, and gains a third before there's a burst, is never flagged. Nor is one that's cut in the middle of a line on two nights running. `prune` then removes the full copy. The alternative is to go on comparing with the version before the watch, and a burst would then also roll back healthy work on a file that was shortened on purpose.
 - **Which file keeps the history when an editor saves by renaming?** The renamed one does, and the new ledger.csv counts as a healthy new file, as a fresh log would. If ledger.csv was flagged, its good copy comes back as ledger.csv~, though rule 8 could be read as wanting both flagged. If it was healthy and the new one is empty, nothing is flagged, and deleting ledger.csv~ lets the good copy be pruned. The alternative is to give both the history, which would flag each rotated log until it's accepted.
-- **Should a restore be refused inside the folder that's backed up?** It's allowed, though rule 5 could be read as forbidding it. The next backup then takes the restored copies of lost files for the files themselves, moved. To refuse, the store would have to record where the folder is.
 
 ## Rules that must always hold
 1. A file is rolled back only when its latest version is flagged or I ask. Healthy later work is kept.

@@ -43,6 +43,10 @@ Build it with `stet build`, and put tmp/main on your PATH as `lastgood`.
 `plan` and `restore` take `--pick FILE BACKUP` for any version of a file, and `--as-of BACKUP` to
 leave out all later backups. A FILE is its latest path inside the folder, such as `clients/ann.txt`.
 
+A restore can't go inside the folder that's backed up, wherever the newest readable backup found it.
+If that folder is gone, you can restore to its very path. Backups by earlier releases don't say
+where the folder is, so an older store gets this check with its next backup.
+
 The exit code is 2 if a command couldn't do its work. It's 1 if a backup has flagged or unreadable
 files, or if `list`, `verify` or `restore` went on past damage in the store. Otherwise it's 0.
 
@@ -146,6 +150,7 @@ Only tested:
 - Which files `accept` covers, and when a sign becomes normal for a file.
 - Finding the version that you pick, printing the reasons, and writing a plan's files and folders,
   including their permissions and that no file's place is inside another file's.
+- That a restore inside the backed-up folder is refused.
 - Crashes, power cuts, disk errors and two commands at once, on a simulated disk.
 - Many backups and prunes in a row, since each proof is about one command. Generated weeks of work
   and damage, and of work on top of damage, are compared with models.

@@ -55,7 +55,7 @@ pub fn backup(root: Path, folder: Path, repairs: Bool) -> Outcome {
   }
 
   opened.begin()
-  found = scan.read_into(opened, source, held)
+  found = scan.read_into(opened, source, io.real_path(folder), held)
   guesses = moves.follow(previous, found)
   prefixes = compare.find_prefixes(opened, previous, found, guesses)
   sources = moves.confirm(guesses, previous, found, prefixes)
@@ -118,6 +118,17 @@ pub fn propose(root: Path, as_of: Int?, picks: [Pick]) -> Outcome {
   Outcome { output: report.proposal(base, make_plan(opened, base, picks)) }
 }
 
+// Where the newest backup that can be read found the folder. `base` has been read already.
+fn folder_location(opened: Store, base: Manifest) -> Text? {
+  for number in reverse opened.numbers() {
+    if number <= base.number { break }
+    newer = opened.load(number) catch _ { continue }
+    return newer.location
+  }
+
+  base.location
+}
+
 pub fn restore_to(root: Path, to: Path, as_of: Int?, picks: [Pick]) -> Outcome {
   // What's written is what was proposed.
   claim before restore.write(_, written, _) {
@@ -132,6 +143,10 @@ pub fn restore_to(root: Path, to: Path, as_of: Int?, picks: [Pick]) -> Outcome {
   if io.is_within(to, root) { fail error.other("a restore can't go inside the store") }
 
   base = load(opened, as_of)
+  if folder_location(opened, base) is some(folder) and restore.would_be_inside(to, folder) {
+    fail error.other("a restore can't go inside the folder that's backed up")
+  }
+
   proposed = make_plan(opened, base, picks)
   left_out = restore.write(opened, proposed, to)
   Outcome {

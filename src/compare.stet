@@ -145,6 +145,7 @@ pub fn next_manifest(
     files,
     folders: scan.folders,
     skipped: scan.skipped,
+    location: scan.location,
   }
 
   next.burst = burst.recognize(next)

@@ -25,6 +25,7 @@ pub data Manifest {
   skipped: Map<Text, SkipReason> = Map(),
   burst: Burst? = none,
   lost_folders: Map<Text, Mode> = Map(),  // those that some of `files` were in, but weren't found
+  location: Text? = none,                 // the folder's absolute path, with links resolved
 }
 
 pub Manifest is Bytes { is_saved = true }

@@ -1,9 +1,42 @@
 // Writes a plan's files to a new folder, which appears whole or not at all.
 import error
 import file_trees
+import io
 import system { EntryMetadata, TreeOptions, UnpackStep }
+import unix
+import ./paths { folders_above, is_under }
 import ./plan { Plan }
 import ./store { ContentsReader, Store }
+
+// Whether a new folder at `to` would be below `folder`, which is absolute and has no links in it.
+// `io.is_within` would look at `folder`, which may be failing and which a restore may not read.
+pub fn would_be_inside(to: Path, folder: Str) -> Bool {
+  parent = real_parent(to) catch io.Error { reason: :missing | :unsupported, .. } {
+    return is_written_inside(to.display(), folder)
+  }
+
+  is_under(parent, folder)
+}
+
+// The absolute path of the folder that holds `path`, with links resolved. Unlike `io.real_path`,
+// this needs the limits to allow only `path` itself.
+fn real_parent(path: Path) -> Text {
+  parent = match FileInfo.open_parent(path, :read) {
+    :ok(opened) => opened
+    :failed(reason) => fail io.error(path, reason)
+  }
+
+  match FileInfo.real_path_of(parent) {
+    :ok(real) => real
+    :failed(reason) => fail io.error(path, reason)
+  }
+}
+
+// A path that can't be resolved goes by its names: those that it begins with end `folder`.
+fn is_written_inside(path: Str, folder: Str) -> Bool {
+  names = path.split('/').filter(name => name is not "" | "." | "..").join("/")
+  folders_above(names).any(above => folder.ends_with("/{above}"))
+}
 
 // Returns the files that were left out because the store's copy is damaged.
 pub fn write(store: Store, plan: Plan, to: Path) -> List<Text> {

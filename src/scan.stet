@@ -17,6 +17,7 @@ pub data Scan {
   folders: Map<Text, Mode> = Map(),
   skipped: Map<Text, SkipReason> = Map(),
   unread_inodes: Set<Int> = Set(),  // of the files that were looked up, but couldn't be read
+  location: Text? = none,
 }
 
 // Whether a file may still be at `path`, though the scan couldn't get at it.
@@ -39,8 +40,8 @@ fn unsteady() -> Unreadable { Unreadable { why: "it kept changing as it was read
 
 // Reads every file in full, since damage needn't change a size or a time. Contents that aren't
 // among those `held` go into the backup that the store has begun.
-pub fn read_into(store: Store, source: io.Folder, take held: Set<Digest>) -> Scan {
-  var scan = Scan {}, pending = source.list_names().reversed()
+pub fn read_into(store: Store, source: io.Folder, location: Str, take held: Set<Digest>) -> Scan {
+  var scan = Scan { location }, pending = source.list_names().reversed()
   scan.folders[""] = file_details.metadata_of(source).mode & 0o777
   while pending.pop() is some(path) {
     inside = scan.visit(store, source, path, edit held) catch Unreadable(failure) {

@@ -57,6 +57,12 @@ expect_line 'burst of damage: 4 files since backup 2'
 
 expect_exit 0 prune store --keep 1
 expect_exit 0 verify store
+ln -s office/books door
+for inside in office/sub door/sub "$PWD/office/sub" office/no/such; do
+  expect_exit 2 restore store --to "$inside"
+  expect_line "lastgood: a restore can't go inside the folder that's backed up"
+done
+(cd office/books && ! "$PROGRAM" restore ../../store --to sub 2> /dev/null)
 expect_exit 0 restore store --to restored
 expect_line 'books/ledger.csv comes from backup 1: backup 2 found that it was emptied'
 diff -r healthy restored

@@ -688,7 +688,7 @@ fn rename(from: Str, to: Str) {
   main_host().run_function(() => {
     {
       office = io.Folder.open_to_edit("office")
-      office.make_folders(to.cut_last('/').0)
+      if to.has('/') { office.make_folders(to.cut_last('/').0) }
       office.rename(from, to)
     } catch e {
       panic("couldn't rename: {e}")
@@ -1246,5 +1246,48 @@ test "four nights of damage, added rows and a repair are reported exactly" with 
 
         """,
     }
+  })
+}
+
+// Saves a file as some editors do, by renaming the old one and writing a new one.
+fn save_by_renaming(path: Str, suffix: Str, bytes: [u8]) {
+  rename(path, path + suffix)
+  save(path, bytes)
+}
+
+test "a ledger that an editor's save leaves empty is flagged and rolled back" with scenarios {
+  with_office(() => {
+    save("ledger.csv", good_ledger)
+    healthy = files_in("office")
+    _ = back_up()
+    save_by_renaming("ledger.csv", "~", "")
+    expect back_up().stdout == """
+      backup 2: 4 files, 1 copied, 1 changed, 1 flagged
+      flagged ledger.csv: it was emptied
+
+      """
+    scenarios.remove_file("office/ledger.csv~")
+    for _ in 0..7 { _ = back_up() }
+    expect restored_after_prune() == healthy
+  })
+}
+
+test "an editor's save of one more row doesn't clear a flagged ledger" with scenarios {
+  with_cut_ledger(() => {
+    save_by_renaming("ledger.csv", "~", good_ledger[..4096] + rows(1, 1))
+    expect flags_of_next_backup() == [
+      "ledger.csv: it only adds to a damaged version",
+      "ledger.csv~: it was cut off before its end",
+    ]
+    expect restored_after_prune()["ledger.csv"] == good_ledger
+  })
+}
+
+test "rotating a log flags nothing" with scenarios {
+  with_office(() => {
+    save("app.log", letter("log"))
+    _ = back_up()
+    save_by_renaming("app.log", each(".1", ".old", "~~", ".bak.1"), "")
+    expect back_up() == CommandResult { stdout: "backup 2: 4 files, 1 added, 1 moved\n" }
   })
 }

@@ -1291,3 +1291,43 @@ test "rotating a log flags nothing" with scenarios {
     expect back_up() == CommandResult { stdout: "backup 2: 4 files, 1 added, 1 moved\n" }
   })
 }
+
+type Edit = work(Work) | comes_out_empty | comes_out_cut
+data EditorDay { renames: Bool, change: Edit, is_tidied: Bool }
+type EditorDays = List<EditorDay> where it.size <= 5
+
+// Returns what `history` says of the ledger after those days, and what a restore has for it.
+fn ledger_after(days: [EditorDay], suffix: Str) -> (Text, List<u8>) {
+  var history = "", restored = List<u8>()
+  with_office(() => {
+    var on_disk = copy good_ledger
+    save("work/ledger.csv", on_disk)
+    _ = back_up()
+    for at, day in days {
+      on_disk = match day.change {
+        :work(work) => work.done_on(on_disk, at)
+        :comes_out_empty => []
+        :comes_out_cut => on_disk.first_items(4096)
+      }
+
+      if day.renames { rename("work/ledger.csv", "work/ledger.csv{suffix}") }
+      save("work/ledger.csv", on_disk)
+      _ = back_up()
+      if day.renames and day.is_tidied { scenarios.remove_file("office/work/ledger.csv{suffix}") }
+    }
+
+    history = run_command("history store work/ledger.csv").stdout
+    restored = restored_after_prune()["work/ledger.csv"]
+  })
+
+  (history, restored)
+}
+
+test "however an editor saves a file, it's judged and restored as if it were saved in place" (
+  days: EditorDays,
+  uses_tilde: Bool,
+) with scenarios {
+  set_time_limit(300s)
+  in_place = days.map(day => EditorDay { ..day, renames: false })
+  expect ledger_after(days, if uses_tilde { "~" } else { ".bak" }) == ledger_after(in_place, "")
+}

@@ -2,7 +2,6 @@
 
 ## Open questions about the spec
 - **Should more damage or an added row end a watch?** It does if it shows no sign against the watched version, which counts as good. So a ledger that's emptied and given two rows in one day, and gains a third before there's a burst, is never flagged. Nor is one that's cut in the middle of a line on two nights running. `prune` then removes the full copy. The alternative is to go on comparing with the version before the watch, and a burst would then also roll back healthy work on a file that was shortened on purpose.
-- **Which file keeps the history when an editor saves by renaming?** The renamed one does, and the new ledger.csv counts as a healthy new file, as a fresh log would. If ledger.csv was flagged, its good copy comes back as ledger.csv~, though rule 8 could be read as wanting both flagged. If it was healthy and the new one is empty, nothing is flagged, and deleting ledger.csv~ lets the good copy be pruned. The alternative is to give both the history, which would flag each rotated log until it's accepted.
 
 ## Rules that must always hold
 1. A file is rolled back only when its latest version is flagged or I ask. Healthy later work is kept.
@@ -28,7 +27,7 @@
 - A copy of a file takes its history, so a copy of a damaged file is flagged too.
 - A file that's moved and changed between two backups is followed by its name or its inode. With just one of those, it has to be plainly damaged, or plainly an edit of an unflagged file. Otherwise it counts as a new file and a missing one. So does a flagged file whose change would clear its flag, unless it has its last good bytes again.
 - A file that goes missing is flagged as unreadable if it may have moved to something that can't be read: a file with its inode, a new path with its name or a folder's above it, or any new folder. It comes back under its old path. A file that moves into a known folder that can't be read counts as deleted.
-- A file that's renamed over another counts as a change to that one.
+- A file that's renamed over another counts as a change to that one. But what an editor sets aside over an older `~` or `.bak` file is a copy, unless that file is flagged and so needs its own history.
 - If something else has taken a lost file's place, `.recovered` is added to its name, or to its folder's. A name is cut short if it would then be over 255 bytes.
 - Before a file first appears, `history` and `--pick` go on with whatever had its path.
 - A picked version has the last permissions and time that its bytes were seen with.

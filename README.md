@@ -63,6 +63,11 @@ files, or if `list`, `verify` or `restore` went on past damage in the store. Oth
 - **A burst** is three plainly damaged files within five backups, or five with any sign but going
   missing, if they're a quarter of the files that changed. So is most of the folder going missing.
 
+Some editors save by renaming a file to its own path plus `~` or `.bak`, and writing a new one. If one
+backup finds both, the new file is the next version, and the renamed one is a copy. **Only those two
+endings count.** After any other rename, such as app.log to app.log.1, the history goes with the
+renamed file, and a new one at the old path isn't flagged even if it's empty.
+
 These are guesses from simple measures. They can't see damage that a file had when it was first
 backed up, or damage that looks like an edit, so read the plan before you trust a restore.
 
@@ -144,9 +149,10 @@ Only tested:
 - Reading the folder, even while a file is being saved, and putting its bytes in the store.
 - Comparing the bytes of a grown file, which changes show a sign, which signs flag a file or only
   have it watched, and what makes a burst.
-- Which file a moved or copied one is taken for. The proofs hold for a wrong guess too, but then
-  the flag and the last good version go with the wrong name. That such a guess doesn't clear a flag
-  is only tested, and so is noticing that a missing file may have moved to where it can't be read.
+- Which file a moved or copied one is taken for, as after an editor's save. The proofs hold for a
+  wrong guess too, but then the flag and the last good version go with the wrong name. That such a
+  guess doesn't clear a flag is only tested, and so is noticing that a missing file may have moved
+  to where it can't be read.
 - Which files `accept` covers, and when a sign becomes normal for a file.
 - Finding the version that you pick, printing the reasons, and writing a plan's files and folders,
   including their permissions and that no file's place is inside another file's.

@@ -217,8 +217,7 @@ fn next_files(
       }
     }
 
-    if followed.has(path) and not scan.is_unread(path) { continue }
-    prove not scan.files.has(path)
+    if scan.files.has(path) or (followed.has(path) and not scan.is_unread(path)) { continue }
     state = state_of_absent(path, known, scan, blind_spots)
     history = continued(known.history, number, state, prefixes)
 

@@ -14,11 +14,21 @@ pub spec fn is_followed(sources: Sources, known: Str) -> Bool {
   any _, source in sources { source == known }
 }
 
-// Whether `sources` pairs only found files with known ones, and takes no known file for missing
-// while something is at its path. That holds however badly the clues mislead.
+// The file that an editor would set aside as `path` when it saves.
+fn original_of(path: Str) -> Str? { path.strip_suffix("~") else path.strip_suffix(".bak") }
+
+// Whether an editor's save may replace a known file, history and all.
+fn is_replaceable(path: Str, known: Entry) -> Bool {
+  original_of(path) is not none and not known.history.latest().is_flagged()
+}
+
+// Whether `sources` pairs only found files with known ones, and loses no known file while something
+// is at its path, other than an editor's leftover. That holds however badly the clues mislead.
 pub spec fn fits(sources: Sources, known: Map<Text, Entry>, found: Map<Text, Found>) -> Bool {
   every path, source in sources { found.has(path) and known.has(source) }
-    and every path, _ in known { not found.has(path) or is_followed(sources, path) }
+    and every path, entry in known {
+      not found.has(path) or is_followed(sources, path) or is_replaceable(path, entry)
+    }
 }
 
 pub fn follow(previous: Manifest, scan: Scan) -> Sources {
@@ -28,7 +38,7 @@ pub fn follow(previous: Manifest, scan: Scan) -> Sources {
   claimed = Set.of(sources.values())
   var search = Search {
     departed: previous.files.keys()
-      .filter(path => not claimed.has(path) and not scan.is_unread(path)),
+      .filter(path => not (claimed.has(path) or scan.files.has(path) or scan.is_unread(path))),
     arrived: scan.files.keys().filter(path => not sources.has(path)),
   }
 
@@ -100,6 +110,15 @@ fn follow_in_place(known: Map<Text, Entry>, found: Map<Text, Found>) -> Sources 
     }
   }
 
+  // When an editor sets a file aside, what has its path is its next version, and the other a copy.
+  var set_aside = Set<Text>()
+  for to, from in copy sources {
+    if original_of(to) == from and found.has(from) {
+      sources[from] = from
+      _ = set_aside.add(to)
+    }
+  }
+
   // A known file that went nowhere else is whatever has its path now, even if that was renamed
   // over it. That may in turn leave the renamed file unclaimed.
   var claims = Map<Text, Int>(), pending = known.keys()
@@ -114,11 +133,15 @@ fn follow_in_place(known: Map<Text, Entry>, found: Map<Text, Found>) -> Sources 
     invariant every to, from in sources { found.has(to) and known.has(from) }
     invariant every from in pending { known.has(from) }
     invariant every from: Text { (claims.get(from) else 0) == sources.values().count_of(from) }
-    invariant every from, _ in known {
-      not found.has(from) or pending.has(from) or (claims.get(from) else 0) > 0
+    invariant every from, entry in known {
+      not found.has(from)
+        or pending.has(from)
+        or (claims.get(from) else 0) > 0
+        or is_replaceable(from, entry)
     }
 
     if not found.has(path) or claims.get_or_insert(path, 0) > 0 { continue }
+    if set_aside.has(path) and is_replaceable(path, known[path]) { continue }
     if sources.get(path) is some(displaced) {
       claims.get_or_insert(displaced, 0) -= 1
       pending.push(displaced)

@@ -28,6 +28,28 @@ test "a file that's renamed over another is a change to that one" {
   expect followed(before, [saved("final", rent, 1, "draft")]) == "final>final"
 }
 
+test "what an editor sets aside is a copy, whatever had its name or takes its place" {
+  aside = each("a~", "a.bak")
+  (original, renamed) = (saved("a", rent, 1), saved(aside, rent, 1, "a"))
+  expect followed([original], [renamed]) == "a>{aside}"
+  for other in [aside, "draft"] {
+    before = [original, saved(other, tax, 1)]
+    expect followed(before, [saved("a", "", 2, "fresh"), renamed]) == "a>a a>{aside}"
+  }
+
+  expect followed([original, saved("draft", tax, 1)], [saved("a", tax, 1, "draft"), renamed])
+    == "a>a a>{aside}"
+}
+
+test "a flagged file keeps its history, though an editor sets another aside over it" {
+  previous = backups([
+    [saved("a", rent, 1), saved("a.bak", tax, 1)],
+    [saved("a", rent, 1), saved("a.bak", "", 2)],
+  ])
+  scan = scan_of([saved("a", letter("rent", 70), 3, "fresh"), saved("a.bak", rent, 1, "a")])
+  expect follow(previous, scan).all((to, from) => to == from)
+}
+
 test "a file that's moved and damaged or edited on the same day is followed" {
   bytes = each(zeros(0), noise(900), letter("rent", 70))
   expect followed([saved("a.txt", rent, 1)], [saved("b.txt", bytes, 2, "a.txt")]) == "a.txt>b.txt"

@@ -1331,3 +1331,65 @@ test "however an editor saves a file, it's judged and restored as if it were sav
   in_place = days.map(day => EditorDay { ..day, renames: false })
   expect ledger_after(days, if uses_tilde { "~" } else { ".bak" }) == ledger_after(in_place, "")
 }
+
+test "ledgers that are added to or cut again while they're watched come back whole" with scenarios {
+  scenarios.run(main, autostart: false, () => {
+    stock = "item,count\n".bytes + rows(1, 30)
+    save("a.txt", "rent is due on Monday\n")
+    save("b.txt", "order more paper\n")
+    save("c.txt", "send the tax form\n")
+    save(
+      "ledger.csv",
+      "date,amount\n".bytes + numbered_lines(1, 30, day => "2027-01-{day.zero_pad(2)},{100 + day}"),
+    )
+    save("notes.txt", numbered_lines(1, 15, client => "call client {client} about the order"))
+    save("stock.csv", stock)
+    var expected = files_in("office")
+    expect run_command("init store") == CommandResult {}
+    scenarios.write_file(stored_path(expected["a.txt"]), expected["a.txt"])
+    expect run_command("prune store --keep 1").exit_code == 2
+    expect back_up() == CommandResult { stdout: "backup 1: 6 files, 6 added\n" }
+
+    save("ledger.csv", "2027-02-01,7\n2027-02-02,8\n")
+    save("notes.txt", "all calls made\n")
+    save("stock.csv", stock[..345])
+    expect back_up() == CommandResult { stdout: "backup 2: 6 files, 3 changed\n" }
+
+    for name in ["a.txt", "b.txt", "c.txt"] { save(name, "") }
+    add_to("ledger.csv", "2027-02-03,9\n")
+    save("notes.txt", "one call is left\n")
+    save("stock.csv", stock[..280])
+    expect back_up() == CommandResult {
+      exit_code: 1,
+      stdout: """
+        backup 3: 6 files, 6 changed, 5 flagged
+        burst of damage: 5 files since backup 2
+        flagged a.txt: it was emptied
+        flagged b.txt: it was emptied
+        flagged c.txt: it was emptied
+        flagged ledger.csv: it lost over half of its size
+        flagged stock.csv: it now stops in the middle of a line
+
+        """,
+    }
+
+    expect run_command("prune store --keep 1")
+      == CommandResult { stdout: "removed 2 backups and 4 stored copies\n" }
+    expect run_command("restore store --to office/sub") == refusal(inside_refusal)
+    expect run_command("restore store --to office2") == CommandResult {
+      stdout: """
+        restore as of backup 3: 1 up to date, 5 rolled back
+        a.txt comes from backup 1: backup 3 found that it was emptied
+        b.txt comes from backup 1: backup 3 found that it was emptied
+        c.txt comes from backup 1: backup 3 found that it was emptied
+        ledger.csv comes from backup 1: backup 3 found that it lost over half of its size
+        stock.csv comes from backup 1: backup 3 found that it now stops in the middle of a line
+        wrote 6 files to office2
+
+        """,
+    }
+
+    expected["notes.txt"] = "one call is left\n".bytes
+    expect files_in("office2") == expected
+  })
+}

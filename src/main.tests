@@ -1393,3 +1393,77 @@ test "ledgers that are added to or cut again while they're watched come back who
     expect files_in("office2") == expected
   })
 }
+
+table Remnant | bytes: List<u8> {
+  begun_again | rows(901, 902)
+  cut_in_line | good_ledger[..4000]
+  first_rows  | good_ledger[..1300]
+}
+
+const bystanders: List<Text> = ["a", "b", "c", "d"]
+
+// Backup 2 has begun to watch the ledger.
+fn with_watched_ledger(remnant: Remnant, scene: fn()) {
+  with_office(() => {
+    for name in bystanders { save(name, letter(name, 5)) }
+    for bytes in [good_ledger, remnant.bytes] {
+      save("ledger.csv", bytes)
+      expect flags_of_next_backup() == []
+    }
+
+    scene()
+  })
+}
+
+type Sequel =
+  | adds_rows(count: u8)
+  | adds_odd_byte
+  | cuts(bytes: u8)
+  | halves
+  | undoes
+  | unreadable
+  | missing
+
+type Sequels = List<Sequel> where 1 <= it.size <= 4
+
+fn Sequel.done_on(self, bytes: [u8], remnant: Remnant) -> List<u8> {
+  match self {
+    :adds_rows(count) => bytes + rows(1001, 1000 + Int(count))
+    :adds_odd_byte => bytes + [0xe9, '\n']
+    :cuts(count) => bytes[..max(bytes.size - count, 0)]
+    :halves => bytes[..bytes.size * 2 / 5]
+    :undoes => bytes.first_items(remnant.bytes.size)
+    :unreadable | :missing => bytes
+  }
+}
+
+test "however a watched ledger is added to or cut, any burst within its watch brings it back whole" (
+  remnant: Remnant,
+  sequels: Sequels,
+  is_mass_loss: Bool,
+) with scenarios {
+  set_time_limit(300s)
+  with_watched_ledger(remnant, () => {
+    var on_disk = copy remnant.bytes
+    for at, sequel in sequels {
+      expect run_command("prune store --keep 1").exit_code == 0
+      on_disk = sequel.done_on(on_disk, remnant)
+      save("ledger.csv", on_disk)
+      if sequel is :missing { scenarios.remove_file("office/ledger.csv") }
+      if sequel is :unreadable {
+        main_host().edit_disk(disk => disk.denied = ["office/ledger.csv"])
+      }
+
+      if at == sequels.size - 1 {
+        for name in bystanders {
+          if is_mass_loss { scenarios.remove_file("office/{name}") } else { save(name, "") }
+        }
+      }
+
+      _ = back_up()
+      main_host().edit_disk(disk => disk.denied = [])
+    }
+
+    expect restored_after_prune().get("ledger.csv") == good_ledger
+  })
+}

@@ -1,7 +1,8 @@
 # Notes
 
 ## Open questions about the spec
-- **Should more damage or an added row end a watch?** It does if it shows no sign against the watched version, which counts as good. So a ledger that's emptied and given two rows in one day, and gains a third before there's a burst, is never flagged. Nor is one that's cut in the middle of a line on two nights running. `prune` then removes the full copy. The alternative is to go on comparing with the version before the watch, and a burst would then also roll back healthy work on a file that was shortened on purpose.
+- **Should a burst of missing files roll back a file that's watched for a cut?** It does, because rule 10 says "a burst", though otherwise that kind doesn't reach back. So a file that was shortened on purpose in the five backups before most of the folder went is flagged until it's accepted.
+- **Should rule 10 outlast the flag that the burst gives?** Once flagged, the file is cleared like any other. So a later cut that ends on a whole line and leaves at least half the good size clears it, and `prune` can then remove the full copy. The alternative is that cutting never clears a flag, and tidying away half a row would then need `accept`.
 
 ## Rules that must always hold
 1. A file is rolled back only when its latest version is flagged or I ask. Healthy later work is kept.
@@ -13,16 +14,19 @@
 7. A flagged file that's still under half its good size comes back whole after any number of backups and prunes, until I accept it.
 8. Only adding to the end of a damaged file that isn't empty never clears its flag, unless that makes its last good version whole again.
 9. A store with no backup never loses a stored copy to `prune`.
+10. A file that's watched because it lost over half of its size or stops in the middle of a line, and has since only been added to or cut further, comes back whole if a burst comes within its watch, whatever I've pruned.
 
 ## Other rules
 - A missing file is a deletion, and stays out of a restore, unless it went during a burst, was already flagged, or went with most of the other files.
-- A sign counts toward a burst for five backups, unless a healthy save or `accept` ends the doubt first. It still counts if the file is written to, damaged again or lost. A burst reaches back to the earliest such sign, other than going missing. A burst of missing files alone doesn't reach back.
+- A sign counts toward a burst for five backups, unless a healthy save or `accept` ends the doubt first. It still counts if the file is written to, damaged again or lost. A burst reaches back to the earliest such sign, other than going missing. A burst of missing files alone doesn't reach back, except in the files of rule 10.
 - Sealing means checksums. The store is private to its user, and isn't encrypted. If its folder was already there and is open to others, `init` warns and leaves it so.
 - Links, pipes, devices and the hidden leftovers of an unfinished save or restore are skipped, and each is named. Owners aren't saved, and nor are the set-ID and sticky bits. Hard links come back as separate files.
 - A restore keeps empty folders, permissions, and files' modification times to the second. That includes the permissions of a lost file's folders, which are made private if the backup no longer knows them. The owner can always use a restored folder, and the top one is private unless the original was open to all.
 - A file that can't be read, or keeps changing, is tried three times. Then it's flagged, and can't be accepted.
 - Bytes that a file had recently get their old verdict when they come back. But unless they're the last good version, README.md's rules on size and on adding to damage come first.
-- If a flagged file grows into bytes whose copy in the store is damaged, they can't be compared, so it's taken as only added to. Its last good bytes still clear it.
+- If a flagged file grows into bytes whose copy in the store is damaged, they can't be compared, so it's taken as only added to. Its last good bytes still clear it. Likewise, a watch is carried on if the copy to compare is damaged or gone.
+- A further cut with a sign of its own begins a second watch beside the first, which goes back to the version before that cut. A sign that's normal for the file counts as none, and carries the first watch on.
+- Anything that's written to an empty file counts as adding to it, and so carries on a watch.
 - A strong sign that was accepted once in a file is only watched the next time. A sign that has twice come to nothing is normal for that file, except for going missing.
 - A copy of a file takes its history, so a copy of a damaged file is flagged too.
 - A file that's moved and changed between two backups is followed by its name or its inode. With just one of those, it has to be plainly damaged, or plainly an edit of an unflagged file. Otherwise it counts as a new file and a missing one. So does a flagged file whose change would clear its flag, unless it has its last good bytes again.

@@ -60,6 +60,11 @@ files, or if `list`, `verify` or `restore` went on past damage in the store. Oth
   all. A version that's under a tenth of the size of the last good one, and isn't empty or otherwise
   in doubt, has the weak sign "lost over half of its size", whatever its format and however it
   begins or ends.
+- **A watch for a cut is carried on.** While a file is watched because it "lost over half of its
+  size" or "now stops in the middle of a line", a version with no sign of its own that only adds to
+  the end, or only cuts more off, is watched with the same signs. A burst flags them all. The watch
+  still ends five backups after it began, and counts as one sign. It ends sooner with `accept`, a
+  version that begins with the whole of the one before the watch, or any other healthy save.
 - **A burst** is three plainly damaged files within five backups, or five with any sign but going
   missing, if they're a quarter of the files that changed. So is most of the folder going missing.
 
@@ -120,10 +125,12 @@ Proved of each backup, given what it read from the folder and from the store:
   that it begins with those or doesn't begin with the damaged ones. So does one that has other
   bytes than the good version, with its time and at most its size.
 - A file that ends up flagged has the last good version that it had before. If a burst flags that
-  one too, it has the newest that the burst leaves.
+  one too, it has the newest from before the burst, or from before a cut that was being watched.
+- Recording a version that only adds to a watched cut, or cuts more off, leaves the file in doubt
+  and forgets no version, unless it begins with the whole of the one before the watch.
 - Even in a burst, it doesn't flag a new file, an unchanged one that wasn't in doubt, or any other
-  new version with no sign, unless those same bytes were recently watched or flagged. No version is
-  put in doubt without a sign.
+  new version with no sign, unless those same bytes were recently watched or flagged, or it carries
+  on a watch. No version is put in doubt without a sign.
 - A file that was already missing isn't taken for unreadable, unless something is at its own path.
 - Recording that the good bytes were put back clears a flag.
 - No file comes to rely on older bytes that its history in the backup before had let go of.
@@ -147,8 +154,9 @@ Checked at run time:
 
 Only tested:
 - Reading the folder, even while a file is being saved, and putting its bytes in the store.
-- Comparing the bytes of a grown file, which changes show a sign, which signs flag a file or only
-  have it watched, and what makes a burst.
+- Comparing the bytes of a grown or cut file, which changes show a sign, which signs flag a file or
+  only have it watched, and what makes a burst.
+- How long a watch lasts, and that any burst within it brings a cut file back whole.
 - Which file a moved or copied one is taken for, as after an editor's save. The proofs hold for a
   wrong guess too, but then the flag and the last good version go with the wrong name. That such a
   guess doesn't clear a flag is only tested, and so is noticing that a missing file may have moved

@@ -13,7 +13,7 @@ const least_troubled = 5
 
 pub fn recognize(backup: Manifest) -> Burst? {
   // Versions from before the window have been settled, and what came before them may be pruned.
-  claim if result is some(burst) { burst.since > backup.number - window }
+  claim if result is some(burst) { backup.number - window < burst.since <= backup.number }
 
   var troubled = 0, damaged = 0, since = backup.number
   for _, entry in backup.files {
@@ -30,10 +30,14 @@ pub fn recognize(backup: Manifest) -> Burst? {
 }
 
 // These include the versions that others have followed, or writing to a damaged file would hide it.
+// One that only carries on a doubt is left out, since the version that raised it counts.
 // People delete whole folders, so missing files are a burst only if they're most of the office.
 fn recent_troubles(history: History, number: Int) -> List<Version> {
   history.versions.filter(version => {
-    version.backup > number - window and version.is_in_doubt() and version.state is not :missing
+    version.backup > number - window
+      and version.is_in_doubt()
+      and version.carried_from is none
+      and version.state is not :missing
   })
 }
 

@@ -80,6 +80,11 @@ test "losing most of the office is a burst" {
   expect flagged_after("h -") == "0"
 }
 
+test "losing most of the office reaches back to a cut that's still watched, but not to a deletion" {
+  expect flagged_after("hhhhhhh hhhhs-h ----s-h") == "01234"
+  expect flagged_after("hhhhhhh{" hhhhs-h".repeat(5)} ----s-h") == "0123"
+}
+
 test "new files hide neither kind of burst" {
   expect flagged_after("hhhhh sssss{"h".repeat(16)}") == "01234"
   expect flagged_after("hhhh ---hhhhh") == "012"

@@ -1,8 +1,9 @@
 // Works out a backup's manifest from the one before and a scan.
 import ./burst
-import ./contents { Mode, Prefixes }
+import ./contents { Mode, Prefixes, begins_with }
 import ./history {
-  History, State, is_healthy, is_still_damaged, last_survivor, needs_no_more, survives,
+  History, State, has_no_other_cuts, is_healthy, is_still_damaged, last_survivor, needs_no_more,
+  survives,
 }
 import ./manifest { Burst, Entry, Manifest, Origin }
 import ./moves { BlindSpots, Sources }
@@ -10,7 +11,7 @@ import ./paths { folders_above }
 import ./scan { Scan }
 import ./store { Store }
 
-// Reads the flagged files that have grown, to see what they begin with.
+// Reads the files in doubt that have changed, to see if they were only added to or cut.
 pub fn find_prefixes(store: Store, previous: Manifest, scan: Scan, sources: Sources) -> Prefixes {
   // Every answer is the store's.
   claim if succeeds {
@@ -23,11 +24,10 @@ pub fn find_prefixes(store: Store, previous: Manifest, scan: Scan, sources: Sour
 
   var prefixes: Prefixes = Map()
   for path, source in sources {
-    whole = scan.files[path].contents
-    for start in previous.files[source].history.possible_prefixes(whole) {
+    for (whole, start) in previous.files[source].history.comparisons(scan.files[path].contents) {
+      if begins_with(whole, start, prefixes) is not none { continue }
       answer = store.begins_with(whole, start) else continue
       prefixes[(whole.digest, start.digest)] = answer
-      if answer { break }
     }
   }
 
@@ -85,13 +85,17 @@ spec fn brings_nothing_back(files: Map<Text, Entry>, previous: Manifest, scan: S
 
 // A file stays flagged while it's damaged, and isn't flagged if it's healthy. A flagged file has
 // the last good version that it had before or, if the burst has flagged that, the last that it
-// leaves.
+// leaves. A burst may reach back to a watched cut.
 spec fn carries_on(before: History, after: History, prefixes: Prefixes, found: Burst?) -> Bool {
   state = after.latest().state
   if not after.latest().is_flagged() { return not is_still_damaged(before, state, prefixes) }
   if is_healthy(before, state, prefixes) { return false }
   if found?.since is some(since) {
-    return after.last_good().state == last_survivor(before, since)
+    return after.last_good().state == last_survivor(before, since) or any cut in before.versions {
+      cut.is_watched_cut()
+        and cut.backup < since
+        and after.last_good().state == last_survivor(before, cut.backup)
+    }
   }
 
   after.last_good().state == before.last_good().state
@@ -102,6 +106,10 @@ spec fn will_carry_on(before: History, after: History, prefixes: Prefixes, numbe
   carries_on(before, after, prefixes, none)
     and needs_no_more(before, after)
     and not (is_healthy(before, after.latest().state, prefixes) and after.latest().is_in_doubt())
+    and every cut in after.versions {
+      not cut.is_watched_cut() or cut.backup > number - burst.window
+    }
+    and has_no_other_cuts(before, after, number)
     and every since: Int {
       if since > number - burst.window and not survives(after.latest(), since) {
         last_survivor(after, since) == last_survivor(before, since)
@@ -151,7 +159,7 @@ pub fn next_manifest(
   next.burst = burst.recognize(next)
   if next.burst?.since is some(since) {
     for path, edit entry in next.files {
-      entry.history.flag_watched(since)
+      entry.history.flag_watched(entry.history.reach_of_burst(since))
       prove if history_before(path, entry.origin, previous) is some(before) {
         carries_on(before, entry.history, prefixes, next.burst)
           and needs_no_more(before, entry.history)

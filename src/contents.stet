@@ -12,3 +12,10 @@ pub data Contents { digest: Digest, look: Look, modified: FileTime, mode: Mode }
 // Whether the contents with the first digest begin with all the bytes of those with the second. A
 // pair that wasn't compared, or couldn't be, is left out.
 pub type Prefixes = Map<(Digest, Digest), Bool>
+
+// Whether `whole` begins with all the bytes of `start`, if their sizes or `prefixes` tell.
+pub fn begins_with(whole: Contents, start: Contents, prefixes: Prefixes) -> Bool? {
+  if start.look.size == 0 { return true }
+  if start.look.size >= whole.look.size { return start.digest == whole.digest }
+  prefixes.get((whole.digest, start.digest))
+}

@@ -1,6 +1,6 @@
 // One file's recent versions, and the verdict on each.
 import bytes { Bytes }
-import ./contents { Contents, Digest, Prefixes }
+import ./contents { Contents, Digest, Prefixes, begins_with }
 import ./signs { Sign }
 
 // What a backup found where the file should be.
@@ -17,7 +17,10 @@ pub data Version {
   state: State,
   signs: List<Sign> = [],
   verdict: Verdict = :sound,
+  carried_from: Int? = none,  // if it only carries on an earlier version's doubt, that one's backup
 }
+
+fn Version.doubted_since(self) -> Int { @carried_from else @backup }
 
 pub fn Version.contents(self) -> Contents? {
   if @state is :stored(contents) { contents } else { none }
@@ -35,6 +38,13 @@ pub fn Version.is_in_doubt(self) -> Bool { @verdict is :flagged | :watched }
 pub fn Version.is_good(self) -> Bool { @state is :stored(_) and @verdict is not :flagged }
 
 fn Version.is_trusted(self) -> Bool { @state is :stored(_) and not @is_in_doubt() }
+
+// Whether this version began a watch for losing part of the file, which later ones can carry on.
+pub fn Version.is_watched_cut(self) -> Bool {
+  @verdict is :watched
+    and @carried_from is none
+    and (@signs.has(:shrank) or @signs.has(:ends_mid_line))
+}
 
 // A sign that has proved harmless in a file this many times is normal for that file.
 const habit_count = 2
@@ -88,7 +98,7 @@ pub fn History.last_good(self) -> read Version {
 
 // Whether a version is still good after a burst that began with the backup `since`.
 pub spec fn survives(version: Version, since: Int) -> Bool {
-  version.is_good() and (version.verdict is not :watched or version.backup < since)
+  version.is_good() and (version.verdict is not :watched or version.doubted_since() < since)
 }
 
 pub spec fn last_survivor(history: History, since: Int) -> State? {
@@ -98,6 +108,11 @@ pub spec fn last_survivor(history: History, since: Int) -> State? {
 
 fn History.good_contents(self) -> Contents {
   @last_good().contents() else panic("a good version is stored")
+}
+
+fn History.good_contents_before(self, at: Int) -> Contents {
+  @versions[..at].last_where(version => version.is_good())?.contents()
+    else panic("the first is good")
 }
 
 // The file's bytes when they were last read, damaged or not.
@@ -142,10 +157,24 @@ pub fn History.needs(self) -> List<Digest> {
   @held().filter_map(version => version.digest())
 }
 
-// What `contents` have to be compared with before they're recorded. Once they're found to begin
-// with one of these, the rest don't matter.
-pub fn History.possible_prefixes(self, contents: Contents) -> List<Contents> {
-  if @has_damage_grown(contents) { [@good_contents(), @last_read()] } else { [] }
+// The pairs to compare before `contents` are recorded, to see if the first begins with the second.
+pub fn History.comparisons(self, contents: Contents) -> List<(Contents, Contents)> {
+  if @latest().digest() == contents.digest { return [] }
+
+  var pairs = List<(Contents, Contents)>()
+  if @has_damage_grown(contents) {
+    pairs.push((contents, @good_contents()))
+    pairs.push((contents, @last_read()))
+  }
+
+  for at, version in @versions {
+    if not version.is_watched_cut() { continue }
+    pairs.push((contents, @good_contents_before(at)))
+    pairs.push((contents, @last_read()))
+    pairs.push((@last_read(), contents))
+  }
+
+  pairs
 }
 
 fn History.has_damage_grown(self, contents: Contents) -> Bool {
@@ -160,6 +189,50 @@ fn History.is_damage_extended_by(self, contents: Contents, prefixes: Prefixes) -
   @has_damage_grown(contents)
     and prefixes.get((contents.digest, @good_contents().digest)) != true
     and prefixes.get((contents.digest, @last_read().digest)) != false
+}
+
+// The newest watched cut that `contents` don't mend, if they only add to the bytes last read or cut
+// more off. A comparison that's missing mustn't end a watch.
+fn History.cut_carried_on_by(self, contents: Contents, prefixes: Prefixes) -> Version? {
+  claim (result is not none) == is_still_cut(self, :stored(contents), prefixes)
+  claim if result is some(cut) { cut.is_watched_cut() }
+
+  was = @last_read()
+  if begins_with(contents, was, prefixes) == false
+      and begins_with(was, contents, prefixes) == false {
+    return none
+  }
+
+  var cut: Version? = none
+  for at, version in @versions {
+    invariant (cut is none) == every done in 0..at { not @versions[done].is_watched_cut() }
+    invariant cut is none or is_still_cut(self, :stored(contents), prefixes)
+
+    if not version.is_watched_cut() { continue }
+    if begins_with(contents, @good_contents_before(at), prefixes) == true { break }
+    cut = version
+  }
+
+  cut
+}
+
+// Whether a file is watched for a cut, and nothing shows that `state` is more than added to or cut
+// further, or that it begins with all that the file had before.
+spec fn is_still_cut(history: History, state: State, prefixes: Prefixes) -> Bool {
+  :stored(now) = state else return false
+  first = history.versions.find_where(version => version.is_watched_cut()) else return false
+  was = history.last_read()
+  (begins_with(now, was, prefixes) != false or begins_with(was, now, prefixes) != false)
+    and begins_with(now, history.good_contents_before(first), prefixes) != true
+}
+
+// Whether each watched cut in `after` was in `before`, unless the backup `number` found it.
+pub spec fn has_no_other_cuts(before: History, after: History, number: Int) -> Bool {
+  every cut in after.versions {
+    if cut.is_watched_cut() and cut.backup != number {
+      any known in before.versions { known.is_watched_cut() and known.backup == cut.backup }
+    }
+  }
 }
 
 spec fn size_of(state: State) -> Int {
@@ -207,6 +280,7 @@ pub spec fn is_healthy(history: History, state: State, prefixes: Prefixes) -> Bo
   if is_unchanged(history.latest().state, state) { return not history.latest().is_in_doubt() }
   shows_no_sign(history, state)
     and not is_still_damaged(history, state, prefixes)
+    and not is_still_cut(history, state, prefixes)
     and not had_verdict(history, state, :watched)
     and not had_verdict(history, state, :flagged)
 }
@@ -214,6 +288,7 @@ pub spec fn is_healthy(history: History, state: State, prefixes: Prefixes) -> Bo
 // Notes what a backup found. That's a new version unless only the time or the mode differs.
 pub fn History.record(edit self, backup: Int, state: State, prefixes: Prefixes) {
   claim @latest().state == state
+  claim has_no_other_cuts(old self, self, backup)
 
   // More damage never costs a file the version that it would be rolled back to.
   claim if @latest().is_flagged() {
@@ -233,8 +308,14 @@ pub fn History.record(edit self, backup: Int, state: State, prefixes: Prefixes) 
   spec is_damaged = is_still_damaged(old self, state, prefixes)
   claim if is_damaged { @latest().is_flagged() }
 
+  // A file that's watched for a cut stays in doubt while it's still cut, and forgets no version.
+  spec is_cut = is_still_cut(old self, state, prefixes)
+  claim if is_cut and not is_unchanged((old self).latest().state, state) {
+    @latest().is_in_doubt() and identical(@versions[..@versions.size - 1], (old @versions)[..])
+  }
+
   // Any other version with no sign is beyond doubt, unless its bytes have had that verdict before.
-  claim if not is_damaged and shows_no_sign(old self, state) {
+  claim if not is_damaged and not is_cut and shows_no_sign(old self, state) {
     not @latest().is_in_doubt() or had_verdict(old self, state, @latest().verdict)
   }
 
@@ -272,6 +353,18 @@ fn is_unchanged(before: State, after: State) -> Bool {
 }
 
 fn History.judge(self, backup: Int, state: State, prefixes: Prefixes) -> Version {
+  version = @judge_by_own_signs(backup, state, prefixes)
+  :stored(contents) = state else return version
+  if version.is_flagged() { return version }
+  cut = @cut_carried_on_by(contents, prefixes) else return version
+
+  // Bytes that come back may be watched only for the signs that they once had.
+  has_own_sign = not @signs_in(state).is_empty() or @sign_of_wreck(contents, prefixes) is not none
+  if version.is_in_doubt() and has_own_sign { return version }
+  Version { backup, state, signs: cut.signs, verdict: :watched, carried_from: cut.backup }
+}
+
+fn History.judge_by_own_signs(self, backup: Int, state: State, prefixes: Prefixes) -> Version {
   version = @judge_by_looks(backup, state)
 
   // A sign that's let off mustn't clear a flag. Nor does it excuse shrinking, unless it's emptying.
@@ -301,7 +394,7 @@ fn History.judge_by_looks(self, backup: Int, state: State) -> Version {
   if is_unchanged(@last_good().state, state) { return Version { ..@last_good(), backup, state } }
   if state is :stored(contents)
       and @versions.last_where(version => version.digest() == contents.digest) is some(earlier) {
-    return Version { ..earlier, backup, state }
+    return Version { ..earlier, backup, state, carried_from: none }
   }
 
   found = @signs_in(state)
@@ -332,24 +425,34 @@ fn is_habit(harmless: [Sign], sign: Sign) -> Bool {
   harmless.count(other => other == sign) >= habit_count
 }
 
-// Notes the signs of the version `at`, unless it only brought back a good version and its signs.
+// Notes the signs of the version `at`, unless it only brought back or carried on a good version's.
 // Going missing never becomes normal, or a file would be forgotten before a burst could flag it.
 fn note_harmless(edit harmless: List<Sign>, versions: [Version], at: Int) {
   version = versions[at]
-  if versions[..at].any(earlier => earlier.is_good() and earlier.digest() == version.digest()) {
-    return
-  }
+  is_repeat = versions[..at].any(earlier => {
+    earlier.is_good()
+      and (earlier.digest() == version.digest() or earlier.backup == version.carried_from)
+  })
+
+  if is_repeat { return }
 
   for sign in version.signs {
     if sign is not :missing and not is_habit(harmless, sign) { harmless.push(sign) }
   }
 }
 
-// Trusts the watched versions from backups up to `through`, and forgets what came before them.
+// Trusts the versions whose watch began by the backup `through`, and forgets what came before them.
 pub fn History.settle(edit self, through: Int) {
   // Time never ends suspicion, or raises a doubt.
   claim @latest().is_flagged() == (old self).latest().is_flagged()
   claim (old self).latest().is_in_doubt() or not @latest().is_in_doubt()
+
+  // What's still watched is as it was, and its time isn't up.
+  claim every version in @versions {
+    if version.verdict is :watched {
+      version.doubted_since() > through and (old @versions).has(version)
+    }
+  }
 
   // What's forgotten is never the last good version, or the one that a later burst would leave.
   claim @last_good().state == (old self).last_good().state
@@ -361,18 +464,29 @@ pub fn History.settle(edit self, through: Int) {
   }
 
   for at in 0..@versions.size {
-    if @versions[at].verdict is :watched and @versions[at].backup <= through {
+    if @versions[at].verdict is :watched and @versions[at].doubted_since() <= through {
       @versions[at].verdict = :sound
       note_harmless(edit @harmless, @versions, at)
     }
   }
 
-  if @versions.find_last_where(version => version.is_trusted()) is some(at) {
-    @versions.remove_range(0, at)
+  if @versions.find_last_where(version => version.is_trusted()) is some(trusted) {
+    // A version that carried on a watch may have followed others, whose own watches end with it.
+    for at in 0..trusted {
+      if @versions[at].verdict is :watched { note_harmless(edit @harmless, @versions, at) }
+    }
+
+    @versions.remove_range(0, trusted)
   }
 }
 
-// Flags the watched versions from the backup `since` on, which a burst has made suspicious.
+// The backup that a burst reaches back to in this file. Even one that began later takes in a cut.
+pub fn History.reach_of_burst(self, since: Int) -> Int {
+  cut = @versions.first_where(version => version.is_watched_cut()) else return since
+  min(since, cut.backup)
+}
+
+// Flags the versions watched from the backup `since` on, which a burst has made suspicious.
 pub fn History.flag_watched(edit self, since: Int) {
   // A burst never drags in a version that showed no sign.
   claim if not (old self).latest().is_in_doubt() { not @latest().is_in_doubt() }
@@ -386,7 +500,9 @@ pub fn History.flag_watched(edit self, since: Int) {
   claim @last_good().state == last_survivor(old self, since)
 
   for edit version in @versions {
-    if version.verdict is :watched and version.backup >= since { version.verdict = :flagged }
+    if version.verdict is :watched and version.doubted_since() >= since {
+      version.verdict = :flagged
+    }
   }
 }
 

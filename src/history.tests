@@ -4,8 +4,8 @@ import ./samples { contents_of, letter, noise, overwritten, rows }
 // Records a state that begins with none of the file's earlier versions.
 fn History.note(edit self, backup: Int, state: State) {
   var prefixes: Prefixes = Map()
-  if state is :stored(whole) {
-    for start in @possible_prefixes(whole) { prefixes[(whole.digest, start.digest)] = false }
+  if state is :stored(contents) {
+    for (whole, start) in @comparisons(contents) { prefixes[(whole.digest, start.digest)] = false }
   }
 
   @record(backup, state, prefixes)

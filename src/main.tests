@@ -1467,3 +1467,86 @@ test "however a watched ledger is added to or cut, any burst within its watch br
     expect restored_after_prune().get("ledger.csv") == good_ledger
   })
 }
+
+fn is_ledger_watched() -> Bool {
+  run_command("plan store").stdout.contains("ledger.csv stays as it is")
+}
+
+// Returns what a restore has for the ledger, if the next backup finds a burst.
+fn ledger_after_burst() -> List<u8> {
+  for name in bystanders { save(name, "") }
+  expect back_up().stdout.contains("burst of damage")
+  restored_after_prune()["ledger.csv"]
+}
+
+test "a watch that's carried on ends five backups after it began" with scenarios {
+  with_watched_ledger(each(Remnant.all), () => {
+    burst_night = each(6, 7)
+    for night in 3..=burst_night {
+      add_to("ledger.csv", rows(night, night))
+      if night < burst_night { expect back_up().exit_code == 0 and is_ledger_watched() }
+    }
+
+    expect ledger_after_burst()
+      == if burst_night == 6 { good_ledger } else { files_in("office")["ledger.csv"] }
+  })
+}
+
+test "a second cut with a sign of its own has its own watch, unless it's mended" with scenarios {
+  with_watched_ledger(:first_rows, () => {
+    is_mended = each(false, true)
+    for last in [20, if is_mended { 101 } else { 21 }] {
+      save("ledger.csv", rows(1, last))
+      for _ in 0..2 { expect back_up().exit_code == 0 and is_ledger_watched() }
+    }
+
+    expect ledger_after_burst() == rows(1, if is_mended { 101 } else { 100 })
+  })
+}
+
+type WatchEnd = runs_out | accepted | put_back | repaired | retyped
+
+test "however a watch that's carried on ends, later work is kept, and it's harmless just once"
+    with scenarios {
+  set_time_limit(120s)
+  with_watched_ledger(:first_rows, () => {
+    end = each(WatchEnd.all)
+    for last in 101..=if end is :runs_out { 105 } else { 102 } {
+      save("ledger.csv", rows(1, last))
+      _ = back_up()
+    }
+
+    match end {
+      :runs_out => {}
+      :accepted => expect run_command("accept store ledger.csv").stdout == "accepted ledger.csv\n"
+      :put_back | :repaired => save("ledger.csv", good_ledger)
+      :retyped => save("ledger.csv", rows(201, 300))
+    }
+
+    if end is not :put_back { add_to("ledger.csv", rows(1, 1)) }
+    expect back_up().exit_code == 0 and not is_ledger_watched()
+    if each(false, true) {
+      expect ledger_after_burst() == files_in("office")["ledger.csv"]
+      return
+    }
+
+    // It takes a second watch to make shrinking normal.
+    for last in [50, 51] {
+      for bytes in [good_ledger, rows(1, last)] {
+        save("ledger.csv", bytes)
+        _ = back_up()
+      }
+
+      expect is_ledger_watched() == (last == 50)
+    }
+  })
+}
+
+test "a bad copy of a watched file neither stops a backup nor ends the watch" with scenarios {
+  with_watched_ledger(:cut_in_line, () => {
+    path = stored_path(Remnant.cut_in_line.bytes)
+    if each(false, true) { scenarios.remove_file(path) } else { scenarios.write_file(path, "junk") }
+    save("ledger.csv", good_ledger[..3000])
+    expect ledger_after_burst() == good_ledger
+  })
+}

@@ -4,7 +4,7 @@ import random
 import sha256
 import system { FileTime }
 import ./compare
-import ./contents { Contents }
+import ./contents { Contents, Prefixes }
 import ./look { Look, Meter }
 import ./manifest { Manifest }
 import ./moves
@@ -77,11 +77,21 @@ pub fn scan_of(files: [(Text, Found)]) -> Scan {
   scan
 }
 
-// There's no store here to compare bytes in, so adding to a flagged file is tested in main.tests.
+// There's no store here to compare bytes in, so a flagged file's go uncompared, and a watched one's
+// are taken as rewritten. Adding to either is tested in main.tests.
 pub fn next_backup(previous: Manifest, files: [(Text, Found)]) -> Manifest {
   scan = scan_of(files)
   sources = moves.confirm(moves.follow(previous, scan), previous, scan, Map())
-  compare.next_manifest(previous, scan, sources, Map(), Moment.epoch())
+  var prefixes: Prefixes = Map()
+  for path, source in sources {
+    history = previous.files[source].history
+    if history.latest().is_flagged() { continue }
+    for (whole, start) in history.comparisons(scan.files[path].contents) {
+      prefixes[(whole.digest, start.digest)] = false
+    }
+  }
+
+  compare.next_manifest(previous, scan, sources, prefixes, Moment.epoch())
 }
 
 // Backs up each night's files, and returns the last manifest.

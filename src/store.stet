@@ -155,19 +155,28 @@ pub fn Store.add_contents<E>(
   io.save_with(@incoming_path(digest), durable: false, fill)
 }
 
-// Whether `whole`, a file of the backup that was begun, begins with all the bytes of `start`. Those
-// may have been pruned, so it goes by their digest. Returns none if the copy of `whole` is damaged.
+// Whether `whole`, which is stored or incoming, begins with all the bytes of `start`. Those may
+// have been pruned, so it goes by their digest. Returns none if the copy of `whole` is damaged or
+// gone.
 pub fn Store.begins_with(self, whole: Contents, start: Contents) -> Bool? {
   if start.look.size >= whole.look.size { return start.digest == whole.digest }
 
   incoming = @incoming_path(whole.digest)
-  path = if io.exists(incoming) { incoming } else { @contents_path(whole.digest) }
-  var reader = ContentsReader(path, whole.digest), hash = Sha256.new()
-  loop {
-    next = reader.next() catch io.Error { reason: :changed, .. } { return none }
-    piece = next else return hash.digest() == start.digest
-    hash.add(piece.first_items(start.look.size - hash.size()))
+  is_incoming = io.exists(incoming)
+  path = if is_incoming { incoming } else { @contents_path(whole.digest) }
+  found = digest_of_start(ContentsReader(path, whole.digest), start.look.size) catch failure {
+    if failure.reason is :changed or not (is_incoming or @is_intact(whole.digest)) { return none }
+    fail failure
   }
+
+  found == start.digest
+}
+
+// Reads on past the first `size` bytes, so that the reader checks them.
+fn digest_of_start(take reader: ContentsReader, size: Size) -> Digest {
+  var hash = Sha256.new()
+  while reader.next() is some(piece) { hash.add(piece.first_items(size - hash.size())) }
+  hash.digest()
 }
 
 // Finishes the backup. Contents are synced before they get their names, so that a power cut can't

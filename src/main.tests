@@ -1091,6 +1091,31 @@ test "adding to damage counts as a weak sign in a burst" with scenarios {
   })
 }
 
+test "a burst ends though its ledgers gain a row each night, and a later deletion stands"
+    with scenarios {
+  with_office(() => {
+    count = each(3, 5)
+    for at in 0..count { save("ledger{at}", rows(at, at + 399)) }
+    _ = back_up()
+    for at in 0..count {
+      whole = rows(at, at + 399)
+      save(
+        "ledger{at}",
+        if count == 3 { overwritten(whole, 512, noise(512)) } else { copy whole[..4096] },
+      )
+    }
+
+    for _ in 0..9 {
+      _ = back_up()
+      for at in 0..count { add_to("ledger{at}", rows(1, 1)) }
+    }
+
+    scenarios.remove_file("office/rent.txt")
+    expect flags_of_next_backup().size == count
+    expect not restored_after_prune().has("rent.txt")
+  })
+}
+
 test "a damaged copy in the store neither stops a backup nor clears a flag" with scenarios {
   with_cut_ledger(() => {
     longer = good_ledger[..4096] + rows(1, 1)

@@ -1116,6 +1116,60 @@ test "a burst ends though its ledgers gain a row each night, and a later deletio
   })
 }
 
+table Wreck     | bytes: List<u8> {
+  cut           | good_ledger[..4096]
+  altered       | overwritten(good_ledger, 1309, "999")
+  garbled       | overwritten(good_ledger, 512, noise(512))
+  garbage_after | good_ledger + noise(512)
+  zeroed        | zeros(5200)
+  stump         | good_ledger[..26]
+}
+
+table Addition | bytes: List<u8> {
+  nothing      | []
+  one_row      | rows(901, 901)
+  many_rows    | rows(901, 1500)
+  garbage      | noise(600)
+  blanks       | zeros(2048)
+}
+
+test "a burst lasts five backups and its flags stay, whatever is added to its files" (
+  files: [(Wreck, [Addition; 6]); 5],
+) with scenarios {
+  set_time_limit(300s)
+  with_office(() => {
+    for at in 0..files.size { save("ledger{at}", good_ledger) }
+    _ = back_up()
+    for at, (wreck, _) in files { alter_silently("ledger{at}", wreck.bytes) }
+    _ = back_up()
+    for night in 3..=8 {
+      for at, (_, additions) in files { add_to("ledger{at}", additions[night - 3].bytes) }
+      lines = back_up().stdout.lines().map(line => "{line}")
+      expect lines[0].ends_with("5 flagged")
+      expect lines[1].strip_prefix("burst of damage: ")
+        == if night <= 6 { some("5 files since backup 2") } else { none }
+    }
+  })
+}
+
+test "damage counts toward a burst if it's added to a file that was empty or only unreadable"
+    with scenarios {
+  with_office(() => {
+    for name in bystanders { save("box/{name}", letter(name)) }
+    _ = back_up()
+    if each(false, true) {
+      for name in bystanders { save("box/{name}", "") }
+    } else {
+      main_host().edit_disk(disk => disk.denied = ["office/box"])
+    }
+
+    for _ in 2..=7 { _ = back_up() }
+    main_host().edit_disk(disk => disk.denied = [])
+    for name in bystanders { add_to("box/{name}", noise(600)) }
+    expect back_up().stdout.contains("burst of damage: 4 files since backup 8")
+  })
+}
+
 test "a damaged copy in the store neither stops a backup nor clears a flag" with scenarios {
   with_cut_ledger(() => {
     longer = good_ledger[..4096] + rows(1, 1)

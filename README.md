@@ -67,6 +67,8 @@ files, or if `list`, `verify` or `restore` went on past damage in the store. Oth
   version that begins with the whole of the one before the watch, or any other healthy save.
 - **A burst** is three plainly damaged files within five backups, or five with any sign but going
   missing, if they're a quarter of the files that changed. So is most of the folder going missing.
+  A version that only adds to the end of a flagged file that wasn't empty doesn't count, whatever
+  its signs.
 
 Some editors save by renaming a file to its own path plus `~` or `.bak`, and writing a new one. If one
 backup finds both, the new file is the next version, and the renamed one is a copy. **Only those two
@@ -83,8 +85,8 @@ any sign at all is flagged too, and so is one with no sign that:
 
 - **lost over half of its size:** it's under half the size of the last good version.
 - **only adds to a damaged version:** it begins with all the bytes last read. This goes on night
-  after night, however large the file grows, and counts as a weak sign in recognizing a burst. It
-  doesn't apply if the file was empty when last read, or now begins with the whole last good version.
+  after night, however large the file grows. It doesn't apply if the file was empty when last read,
+  or now begins with the whole last good version.
 - **changed though its modification time didn't:** it has the last good version's time, and is no
   larger, but has other bytes.
 
@@ -156,7 +158,7 @@ Only tested:
 - Reading the folder, even while a file is being saved, and putting its bytes in the store.
 - Comparing the bytes of a grown or cut file, which changes show a sign, which signs flag a file or
   only have it watched, and what makes a burst.
-- How long a watch lasts, and that any burst within it brings a cut file back whole.
+- How long a watch or a burst lasts, and that any burst within a watch brings a cut file back whole.
 - Which file a moved or copied one is taken for, as after an editor's save. The proofs hold for a
   wrong guess too, but then the flag and the last good version go with the wrong name. That such a
   guess doesn't clear a flag is only tested, and so is noticing that a missing file may have moved

@@ -191,6 +191,14 @@ fn History.is_damage_extended_by(self, contents: Contents, prefixes: Prefixes) -
     and prefixes.get((contents.digest, @last_read().digest)) != false
 }
 
+// The flagged version that `contents` only add to, whatever signs they show.
+fn History.damage_carried_on_by(self, contents: Contents, prefixes: Prefixes) -> Version? {
+  damage = try @versions.last_where(version => version.state is :stored(_))
+  was = try damage.contents()
+  only_adds = was.look.size > 0 and begins_with(contents, was, prefixes) != false
+  if damage.is_flagged() and only_adds { damage } else { none }
+}
+
 // The newest watched cut that `contents` don't mend, if they only add to the bytes last read or cut
 // more off. A comparison that's missing mustn't end a watch.
 fn History.cut_carried_on_by(self, contents: Contents, prefixes: Prefixes) -> Version? {
@@ -355,7 +363,13 @@ fn is_unchanged(before: State, after: State) -> Bool {
 fn History.judge(self, backup: Int, state: State, prefixes: Prefixes) -> Version {
   version = @judge_by_own_signs(backup, state, prefixes)
   :stored(contents) = state else return version
-  if version.is_flagged() { return version }
+  if version.is_flagged() {
+    return Version {
+      ..version,
+      carried_from: @damage_carried_on_by(contents, prefixes)?.doubted_since(),
+    }
+  }
+
   cut = @cut_carried_on_by(contents, prefixes) else return version
 
   // Bytes that come back may be watched only for the signs that they once had.

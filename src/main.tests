@@ -1076,7 +1076,7 @@ test "rows on top of damage stay flagged at any size, and can be picked or accep
   })
 }
 
-test "adding to damage counts as a weak sign in a burst" with scenarios {
+test "adding to damage doesn't count toward a burst" with scenarios {
   with_office(() => {
     count = each(4, 5)
     for size in [5200, 4096] {
@@ -1087,7 +1087,7 @@ test "adding to damage counts as a weak sign in a burst" with scenarios {
     // The cuts are a burst of their own, until five backups have passed.
     for _ in 0..4 { expect back_up().stdout.contains("burst of damage") }
     for at in 0..count { add_to("ledger{at}", rows(1, 1)) }
-    expect back_up().stdout.contains("burst of damage") == (count == 5)
+    expect not back_up().stdout.contains("burst of damage")
   })
 }
 

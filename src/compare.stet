@@ -1,6 +1,6 @@
 // Works out a backup's manifest from the one before and a scan.
 import ./burst
-import ./contents { Mode, Prefixes, begins_with }
+import ./contents { Mode, Prefixes }
 import ./history {
   History, State, has_no_other_cuts, is_healthy, is_still_damaged, last_survivor, needs_no_more,
   survives,
@@ -25,7 +25,7 @@ pub fn find_prefixes(store: Store, previous: Manifest, scan: Scan, sources: Sour
   var prefixes: Prefixes = Map()
   for path, source in sources {
     for (whole, start) in previous.files[source].history.comparisons(scan.files[path].contents) {
-      if begins_with(whole, start, prefixes) is not none { continue }
+      if prefixes.has((whole.digest, start.digest)) { continue }
       answer = store.begins_with(whole, start) else continue
       prefixes[(whole.digest, start.digest)] = answer
     }

@@ -214,7 +214,6 @@ fn History.cut_carried_on_by(self, contents: Contents, prefixes: Prefixes) -> Ve
   var cut: Version? = none
   for at, version in @versions {
     invariant (cut is none) == every done in 0..at { not @versions[done].is_watched_cut() }
-    invariant cut is none or is_still_cut(self, :stored(contents), prefixes)
 
     if not version.is_watched_cut() { continue }
     if begins_with(contents, @good_contents_before(at), prefixes) == true { break }

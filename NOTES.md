@@ -23,7 +23,7 @@
 - Links, pipes, devices and the hidden leftovers of an unfinished save or restore are skipped, and each is named. Owners aren't saved, and nor are the set-ID and sticky bits. Hard links come back as separate files.
 - A restore keeps empty folders, permissions, and files' modification times to the second. That includes the permissions of a lost file's folders, which are made private if the backup no longer knows them. The owner can always use a restored folder, and the top one is private unless the original was open to all.
 - A file that can't be read, or keeps changing, is tried three times. Then it's flagged, and can't be accepted.
-- Bytes that a file had recently get their old verdict when they come back. But unless they're the last good version, README.md's rules on size and on adding to damage come first.
+- Bytes that a file had recently get their old verdict when they come back. But unless they're the last good version, README.md's rules on size and on adding to damage come first. So does carrying on a watch, unless they were flagged.
 - If a flagged file grows into bytes whose copy in the store is damaged, they can't be compared, so it's taken as only added to. Its last good bytes still clear it. Likewise, a watch is carried on if the copy to compare is damaged or gone.
 - A further cut with a sign of its own begins a second watch beside the first, which goes back to the version before that cut. A sign that's normal for the file counts as none, and carries the first watch on.
 - Anything that's written to an empty file counts as adding to it, and so carries on a watch.
@@ -39,4 +39,5 @@
 - `accept` changes the newest backup's verdicts. `--as-of` uses the verdicts that the older backup had.
 - `prune` removes nothing if a manifest that it would keep is damaged. If it's interrupted, it may have removed only some of the old backups.
 - The store and the folder can't be inside one another, and a restore can't go inside the store.
+- If the place for a restore can't be resolved, because its parent is missing or the system has no /proc, only its names decide whether it's inside the folder that's backed up.
 - A command waits while another is changing the store.

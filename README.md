@@ -70,9 +70,9 @@ files, or if `list`, `verify` or `restore` went on past damage in the store. Oth
   A version that only adds to the end of a flagged file that wasn't empty doesn't count, whatever
   its signs.
 
-Some editors save by renaming a file to its own path plus `~` or `.bak`, and writing a new one. If one
-backup finds both, the new file is the next version, and the renamed one is a copy. **Only those two
-endings count.** After any other rename, such as app.log to app.log.1, the history goes with the
+Some editors save by renaming a file to its own path plus `~` or `.bak`, and writing a new one. If
+one backup finds both, the new file is the next version, and the renamed one is a copy. **Only those
+two endings count.** After any other rename, such as app.log to app.log.1, the history goes with the
 renamed file, and a new one at the old path isn't flagged even if it's empty.
 
 These are guesses from simple measures. They can't see damage that a file had when it was first
@@ -158,7 +158,8 @@ Only tested:
 - Reading the folder, even while a file is being saved, and putting its bytes in the store.
 - Comparing the bytes of a grown or cut file, which changes show a sign, which signs flag a file or
   only have it watched, and what makes a burst.
-- How long a watch or a burst lasts, and that any burst within a watch brings a cut file back whole.
+- How long a watch or a burst lasts, which watches are for a cut and what came before them, and that
+  any burst within such a watch brings a cut file back whole.
 - Which file a moved or copied one is taken for, as after an editor's save. The proofs hold for a
   wrong guess too, but then the flag and the last good version go with the wrong name. That such a
   guess doesn't clear a flag is only tested, and so is noticing that a missing file may have moved

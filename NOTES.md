@@ -1,8 +1,8 @@
 # Notes
 
 ## Open questions about the spec
-- **Should a burst of missing files roll back a file that's watched for a cut?** It does, because rule 10 says "a burst", though otherwise that kind doesn't reach back. So a file that was shortened on purpose in the five backups before most of the folder went is flagged until it's accepted.
-- **Should rule 10 outlast the flag that the burst gives?** Once flagged, the file is cleared like any other. So a later cut that ends on a whole line and leaves at least half the good size clears it, and `prune` can then remove the full copy. The alternative is that cutting never clears a flag, and tidying away half a row would then need `accept`.
+- **Should an unrelated file at a gone file's path cost the gone one?** It does, since it's "its next version" however late. If it shows no sign, the old file is no longer gone, and `prune` can remove it.
+- **Should a gone file be followed by its inode, size and time?** It isn't, since "only its exact bytes" can show a move, though a missing file used to be. So one that turns up elsewhere with garbled bytes is a new, unflagged file, and the good one stays gone.
 
 ## Rules that must always hold
 1. A file is rolled back only when its latest version is flagged or I ask. Healthy later work is kept.
@@ -14,29 +14,36 @@
 7. A flagged file that's still under half its good size comes back whole after any number of backups and prunes, until I accept it.
 8. Only adding to the end of a damaged file that isn't empty never clears its flag, unless that makes its last good version whole again.
 9. A store with no backup never loses a stored copy to `prune`.
-10. A file that's watched because it lost over half of its size or stops in the middle of a line, and has since only been added to or cut further, comes back whole if a burst comes within its watch, whatever I've pruned.
+10. A file that's watched because it lost over half of its size or stops in the middle of a line, and has since only been added to or cut further, comes back whole if a burst comes within its watch, whatever I've pruned. A burst of missing files counts.
+11. Only cutting more off a flagged file never clears its flag, unless what's left begins with its whole last good version.
+12. A gone file can be undeleted byte for byte, after any number of backups and prunes.
+13. `forget`, `--undelete` and `--only` never change which version any other file gets.
 
 ## Other rules
-- A missing file is a deletion, and stays out of a restore, unless it went during a burst, was already flagged, or went with most of the other files.
-- A sign counts toward a burst for five backups, unless a healthy save or `accept` ends the doubt first. It still counts if the file is written to, damaged again or lost. Flagged bytes don't count anew when they come back from being out of reach. A burst reaches back to the earliest such sign, other than going missing. A burst of missing files alone doesn't reach back, except in the files of rule 10.
+- A missing file is gone, and not flagged, unless it went during a burst, was already flagged, or went with most of the other files.
+- A sign counts toward a burst for five backups, unless a healthy save or `accept` ends the doubt first. It still counts if the file is written to, damaged again, lost or forgotten. Flagged bytes don't count anew when they come back from being out of reach. A burst reaches back to the earliest such sign, other than going missing. A burst of missing files alone doesn't reach back, except in the files of rule 10.
 - Sealing means checksums. The store is private to its user, and isn't encrypted. If its folder was already there and is open to others, `init` warns and leaves it so.
 - Links, pipes, devices and the hidden leftovers of an unfinished save or restore are skipped, and each is named. Owners aren't saved, and nor are the set-ID and sticky bits. Hard links come back as separate files.
 - A restore keeps empty folders, permissions, and files' modification times to the second. That includes the permissions of a lost file's folders, which are made private if the backup no longer knows them. The owner can always use a restored folder, and the top one is private unless the original was open to all.
 - A file that can't be read, or keeps changing, is tried three times. Then it's flagged, and can't be accepted.
 - Bytes that a file had recently get their old verdict when they come back. But unless they're the last good version, README.md's rules on size and on adding to damage come first. So does carrying on a watch, unless they were flagged.
 - If a flagged file grows into bytes whose copy in the store is damaged, they can't be compared, so it's taken as only added to. Its last good bytes still clear it. Likewise, a watch is carried on if the copy to compare is damaged or gone.
+- A version that "only cuts more off a damaged version" doesn't count toward a burst.
+- If a flagged file shrinks, and the copy of its bytes last read is damaged or has been pruned, it's compared with the last good version, if that begins with them. Otherwise it's taken as only cut, unless its first 32 bytes differ.
 - A further cut with a sign of its own begins a second watch beside the first, which goes back to the version before that cut. A sign that's normal for the file counts as none, and carries the first watch on.
 - Anything that's written to an empty file counts as adding to it, and so carries on a watch.
 - A strong sign that was accepted once in a file is only watched the next time. A sign that has twice come to nothing is normal for that file, except for going missing.
 - A copy of a file takes its history, so a copy of a damaged file is flagged too.
 - A file that's moved and changed between two backups is followed by its name or its inode. With just one of those, it has to be plainly damaged, or plainly an edit of an unflagged file. Otherwise it counts as a new file and a missing one. So does a flagged file whose change would clear its flag, unless it has its last good bytes again.
-- A file that goes missing is flagged as unreadable if it may have moved to something that can't be read: a file with its inode, a new path with its name or a folder's above it, or any new folder. It comes back under its old path. A file that moves into a known folder that can't be read counts as deleted.
+- A file that goes missing is flagged as unreadable if it may have moved to something that can't be read: a file with its inode, a new path with its name or a folder's above it, or any new folder. It comes back under its old path. A file that moves into a known folder that can't be read counts as gone.
 - A file that's renamed over another counts as a change to that one. But what an editor sets aside over an older `~` or `.bak` file is a copy, unless that file is flagged and so needs its own history.
-- If something else has taken a lost file's place, `.recovered` is added to its name, or to its folder's. A name is cut short if it would then be over 255 bytes.
+- If something else has taken a lost file's place, `.recovered` is added to its name, or to its folder's. A name is cut short if it would then be over 255 bytes. Undeleted files get their places last.
+- `--only` goes by a file's path without `.recovered`. It may drop what `--undelete` added.
 - Before a file first appears, `history` and `--pick` go on with whatever had its path.
 - A picked version has the last permissions and time that its bytes were seen with.
 - `history` and `--pick` give up if they have to go back through a damaged manifest.
 - `accept` changes the newest backup's verdicts. `--as-of` uses the verdicts that the older backup had.
+- The newest backup stops needing a forgotten file's bytes at once, and a file that then takes its path is new. A gone file that's accepted is held until the next backup.
 - `prune` removes nothing if a manifest that it would keep is damaged. If it's interrupted, it may have removed only some of the old backups.
 - The store and the folder can't be inside one another, and a restore can't go inside the store.
 - If the place for a restore can't be resolved, because its parent is missing or the system has no /proc, only its names decide whether it's inside the folder that's backed up.

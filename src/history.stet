@@ -167,6 +167,13 @@ pub fn History.comparisons(self, contents: Contents) -> List<(Contents, Contents
     pairs.push((contents, @last_read()))
   }
 
+  if @has_damage_shrunk(contents) {
+    pairs.push((contents, @good_contents()))
+    pairs.push((@last_read(), contents))
+    pairs.push((@good_contents(), @last_read()))
+    pairs.push((@good_contents(), contents))
+  }
+
   for at, version in @versions {
     if not version.is_watched_cut() { continue }
     pairs.push((contents, @good_contents_before(at)))
@@ -189,6 +196,29 @@ fn History.is_damage_extended_by(self, contents: Contents, prefixes: Prefixes) -
   @has_damage_grown(contents)
     and prefixes.get((contents.digest, @good_contents().digest)) != true
     and prefixes.get((contents.digest, @last_read().digest)) != false
+}
+
+// This leaves out what's under half the good size, which stays flagged whatever its bytes.
+fn History.has_damage_shrunk(self, contents: Contents) -> Bool {
+  @latest().is_flagged()
+    and contents.look.size < @last_read().look.size
+    and contents.look.size * 2 >= @good_contents().look.size
+    and contents.digest != @good_contents().digest
+}
+
+// Whether `contents` only cut more off a flagged file, and don't leave its good version whole.
+fn History.is_damage_cut_to(self, contents: Contents, prefixes: Prefixes) -> Bool {
+  @has_damage_shrunk(contents)
+    and begins_with(contents, @good_contents(), prefixes) != true
+    and may_be_cut_from(@last_read(), contents, @good_contents(), prefixes)
+}
+
+// Damaged bytes can be pruned while their file is out of reach. The good ones stand in for them if
+// they begin with them, and otherwise there are only their first few to go by.
+fn may_be_cut_from(was: Contents, now: Contents, good: Contents, prefixes: Prefixes) -> Bool {
+  if begins_with(was, now, prefixes) is some(answer) { return answer }
+  if begins_with(good, was, prefixes) == true { return begins_with(good, now, prefixes) != false }
+  was.look.begins_like(now.look)
 }
 
 // The flagged version that `contents` only add to, whatever signs they show.
@@ -247,8 +277,8 @@ spec fn size_of(state: State) -> Int {
 }
 
 // Whether a file is flagged and `state` is no repair: the file is out of reach, is as it was, is
-// under half its good size, has grown with nothing to show that it was more than added to, or has
-// other bytes than the good ones though it's no larger and hasn't been saved since.
+// under half its good size, has grown or shrunk with nothing to show that it was more than added to
+// or cut, or has other bytes than the good ones though it's no larger and hasn't been saved since.
 pub spec fn is_still_damaged(history: History, state: State, prefixes: Prefixes) -> Bool {
   if history.latest().verdict is not :flagged { return false }
   :stored(now) = state else return true
@@ -258,11 +288,16 @@ pub spec fn is_still_damaged(history: History, state: State, prefixes: Prefixes)
     and now.digest != good.digest
     and prefixes.get((now.digest, was.digest)) is none | some(true)
     and prefixes.get((now.digest, good.digest)) is none | some(false)
+  only_cuts = now.look.size < was.look.size
+    and now.digest != good.digest
+    and begins_with(now, good, prefixes) != true
+    and may_be_cut_from(was, now, good, prefixes)
   is_unsaved =
     now.modified == good.modified and now.digest != good.digest and now.look.size <= good.look.size
   history.latest().digest() == now.digest
     or now.look.size * 2 < good.look.size
     or only_adds
+    or only_cuts
     or is_unsaved
 }
 
@@ -363,10 +398,13 @@ fn History.judge(self, backup: Int, state: State, prefixes: Prefixes) -> Version
   version = @judge_by_own_signs(backup, state, prefixes)
   :stored(contents) = state else return version
   if version.is_flagged() {
-    return Version {
-      ..version,
-      carried_from: @damage_carried_on_by(contents, prefixes)?.doubted_since(),
+    carried_from = if version.signs.has(:cuts_more) {
+      some(@latest().doubted_since())
+    } else {
+      @damage_carried_on_by(contents, prefixes)?.doubted_since()
     }
+
+    return Version { ..version, carried_from }
   }
 
   cut = @cut_carried_on_by(contents, prefixes) else return version
@@ -399,7 +437,8 @@ fn History.sign_of_wreck(self, contents: Contents, prefixes: Prefixes) -> Sign? 
   if contents.look.size * shrink_limit < @good_contents().look.size { return :shrank }
   if @is_damage_extended_by(contents, prefixes) { return :adds_to_damage }
   is_unsaved = @latest().is_flagged() and signs.is_silent_change(@good_contents(), contents)
-  if is_unsaved { :silent_change } else { none }
+  if is_unsaved { return :silent_change }
+  if @is_damage_cut_to(contents, prefixes) { :cuts_more } else { none }
 }
 
 fn History.judge_by_looks(self, backup: Int, state: State) -> Version {

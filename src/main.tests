@@ -950,7 +950,16 @@ test "a ledger that reads as empty one night, and with a wrong number the next, 
 }
 
 type Damage = emptied | cut | altered
-type Work = idle | one_row | many_rows | fills_in | retypes_little | retypes_all | repairs
+
+type Work =
+  | idle
+  | one_row
+  | many_rows
+  | fills_in
+  | cuts_a_row
+  | retypes_little
+  | retypes_all
+  | repairs
 
 // What befalls the ledger before a day's work. If it's out of reach, a backup finds it so.
 type Mishap = nothing | moved | unreadable | missing
@@ -968,6 +977,7 @@ fn Work.done_on(self, bytes: [u8], day: Int) -> List<u8> {
     :one_row => bytes + rows(first, first)
     :many_rows => bytes + rows(first, first + 150)
     :fills_in => bytes + good_ledger[min(bytes.size, good_ledger.size)..]
+    :cuts_a_row => bytes[..max(bytes.size - 1, 0) / 13 * 13]
     :retypes_little => rows(first, first + 20)
     :retypes_all => rows(first, first + 300)
     :repairs => good_ledger + rows(first, first)
@@ -976,7 +986,8 @@ fn Work.done_on(self, bytes: [u8], day: Int) -> List<u8> {
 
 fn stays_flagged(last_read: [u8], now: [u8]) -> Bool {
   if now.size * 2 < good_ledger.size { return true }
-  not last_read.is_empty() and now.starts_with(last_read) and not now.starts_with(good_ledger)
+  if now.starts_with(good_ledger) { return false }
+  last_read.starts_with(now) or (not last_read.is_empty() and now.starts_with(last_read))
 }
 
 // Returns the ledger's path afterwards.
@@ -1627,5 +1638,60 @@ test "a bad copy of a watched file neither stops a backup nor ends the watch" wi
     if each(false, true) { scenarios.remove_file(path) } else { scenarios.write_file(path, "junk") }
     save("ledger.csv", good_ledger[..3000])
     expect ledger_after_burst() == good_ledger
+  })
+}
+
+const cuts_more = "ledger.csv: it only cuts more off a damaged version"
+
+test "cutting a flagged ledger back to a whole row doesn't clear its flag" with scenarios {
+  with_cut_ledger(() => {
+    for last in [315, 314, 200] {
+      save("ledger.csv", rows(1, last))
+      expect flags_of_next_backup() == [cuts_more]
+    }
+
+    save("ledger.csv", rows(1, 199))
+    expect flags_of_next_backup() == ["ledger.csv: it lost over half of its size"]
+    expect restored_after_prune()["ledger.csv"] == good_ledger
+  })
+}
+
+test "cutting garbage off a ledger clears its flag just if the good version is left whole"
+    with scenarios {
+  with_office(() => {
+    for bytes in [good_ledger, rows(1, 401) + noise(512)] {
+      save("ledger.csv", bytes)
+      _ = back_up()
+    }
+
+    last = each(399, 400, 401)
+    save("ledger.csv", rows(1, last))
+    expect flags_of_next_backup() == if last < 400 { [cuts_more] } else { [] }
+  })
+}
+
+test "a further cut is told from an edit, even if the damaged copy has been pruned" with scenarios {
+  with_cut_ledger(() => {
+    _ = each(Mishap.nothing, Mishap.unreadable, Mishap.missing).befall("ledger.csv", 0)
+    _ = run_command("prune store --keep 1")
+    is_edited = each(false, true)
+    save("ledger.csv", overwritten(rows(1, 300), 1309, if is_edited { "999" } else { "" }))
+    expect flags_of_next_backup() == if is_edited { [] } else { [cuts_more] }
+  })
+}
+
+test "cutting more off damage doesn't count toward a burst" with scenarios {
+  with_office(() => {
+    for size in [5200, 4096] {
+      for at in 0..5 { save("ledger{at}", rows(at, at + 399)[..size]) }
+      _ = back_up()
+    }
+
+    for night in 3..=7 {
+      for at in 0..5 { save("ledger{at}", rows(at, at + 300 - night)) }
+      printed = back_up().stdout
+      expect printed.starts_with("backup {night}: 7 files, 5 changed, 5 flagged\n")
+      expect printed.contains("burst of damage") == (night < 7)
+    }
   })
 }

@@ -78,7 +78,7 @@ pub fn scan_of(files: [(Text, Found)]) -> Scan {
 }
 
 // There's no store here to compare bytes in, so a flagged file's go uncompared, and a watched one's
-// are taken as rewritten. Adding to either is tested in main.tests.
+// are taken as rewritten. Adding to or cutting either is tested in main.tests.
 pub fn next_backup(previous: Manifest, files: [(Text, Found)]) -> Manifest {
   scan = scan_of(files)
   sources = moves.confirm(moves.follow(previous, scan), previous, scan, Map())

@@ -22,6 +22,7 @@ pub table Sign   | is_strong: Bool | description: Str {
   noise_in_place | false           | "kept its size but has new random-looking bytes"
   changed_format | false           | "changed its format"
   adds_to_damage | false           | "only adds to a damaged version"
+  cuts_more      | false           | "only cuts more off a damaged version"
 }
 
 pub fn describe(signs: [Sign]) -> Text { signs.map(sign => sign.description).join(" and ") }

@@ -85,6 +85,13 @@ test "losing most of the office reaches back to a cut that's still watched, but 
   expect flagged_after("hhhhhhh{" hhhhs-h".repeat(5)} ----s-h") == "0123"
 }
 
+test "files that have long been gone neither make a burst, nor hide one, nor are flagged by one" {
+  expect flagged_after("hhhhhh{" hhh---".repeat(6)} hh----") == ""
+  expect flagged_after("hhhhhh{" hhh---".repeat(6)} 000---") == "012"
+  expect flagged_after("{"h".repeat(40)}{" {"h".repeat(20)}".repeat(6)} sssss{"h".repeat(15)}")
+    == "01234"
+}
+
 test "new files hide neither kind of burst" {
   expect flagged_after("hhhhh sssss{"h".repeat(16)}") == "01234"
   expect flagged_after("hhhh ---hhhhh") == "012"

@@ -229,7 +229,7 @@ fn next_files(
     state = state_of_absent(path, known, scan, blind_spots)
     history = continued(known.history, number, state, prefixes)
 
-    // A file is forgotten once its deletion is beyond doubt.
+    // A file is dropped once its deletion has been accepted.
     if history.latest().is_in_doubt() {
       files[path] = Entry { origin: :same_path, inode: known.inode, history }
     }

@@ -11,12 +11,12 @@ test "a file that can't be read keeps its place, though a copy of it turns up" {
   expect next.files["b"].origin == :copied("a")
 }
 
-test "a deleted file's bytes are held for five backups, and then let go" {
+test "a gone file's bytes are held however many backups pass" {
   others = [saved("b", "b", 1), saved("c", "c", 1)]
   var backup = backups([[saved("a", letter("rent"), 1)] + others])
-  for night in 1..=6 {
+  for _ in 1..=20 {
     backup = next_backup(backup, others)
-    expect backup.files.has("a") == (night <= 5)
+    expect backup.files["a"].history.latest().is_gone()
     expect backup.needs().size == backup.files.size
   }
 }

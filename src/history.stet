@@ -34,6 +34,9 @@ pub fn Version.is_flagged(self) -> Bool { @verdict is :flagged }
 
 pub fn Version.is_in_doubt(self) -> Bool { @verdict is :flagged | :watched }
 
+// Whether the file went missing, and that's neither flagged nor accepted.
+pub fn Version.is_gone(self) -> Bool { @state is :missing and @verdict is :watched }
+
 // Whether a file can be rolled back to this version.
 pub fn Version.is_good(self) -> Bool { @state is :stored(_) and @verdict is not :flagged }
 
@@ -494,15 +497,16 @@ fn note_harmless(edit harmless: List<Sign>, versions: [Version], at: Int) {
 }
 
 // Trusts the versions whose watch began by the backup `through`, and forgets what came before them.
+// A gone file stays gone, though no burst will reach back to it any more.
 pub fn History.settle(edit self, through: Int) {
   // Time never ends suspicion, or raises a doubt.
   claim @latest().is_flagged() == (old self).latest().is_flagged()
   claim (old self).latest().is_in_doubt() or not @latest().is_in_doubt()
 
-  // What's still watched is as it was, and its time isn't up.
+  // What's still watched is as it was, and its time isn't up unless the file is gone.
   claim every version in @versions {
     if version.verdict is :watched {
-      version.doubted_since() > through and (old @versions).has(version)
+      (version.doubted_since() > through or version.is_gone()) and (old @versions).has(version)
     }
   }
 
@@ -515,7 +519,8 @@ pub fn History.settle(edit self, through: Int) {
     }
   }
 
-  for at in 0..@versions.size {
+  end = if @latest().is_gone() { @versions.size - 1 } else { @versions.size }
+  for at in 0..end {
     if @versions[at].verdict is :watched and @versions[at].doubted_since() <= through {
       @versions[at].verdict = :sound
       note_harmless(edit @harmless, @versions, at)

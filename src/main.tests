@@ -1695,3 +1695,25 @@ test "cutting more off damage doesn't count toward a burst" with scenarios {
     }
   })
 }
+
+// Backup 2 has missed the report and its folder, and the store has only the newest backup.
+fn with_gone_report(newest: Int, scene: fn()) {
+  with_office(() => {
+    _ = back_up()
+    remove_folder("work")
+    for _ in 2..=newest {
+      expect back_up().exit_code == 0
+      expect run_command("prune store --keep 1").exit_code == 0
+    }
+
+    scene()
+  })
+}
+
+test "a file at a gone file's path is its next version, however late" with scenarios {
+  with_gone_report(each(2, 9), () => {
+    save("work/report.docx", "")
+    expect flags_of_next_backup() == ["work/report.docx: it was emptied"]
+    expect restored_after_prune()["work/report.docx"] == document(1500)
+  })
+}

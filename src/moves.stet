@@ -98,16 +98,22 @@ fn follow_in_place(known: Map<Text, Entry>, found: Map<Text, Found>) -> Sources 
   claim fits(result, known, found)
 
   by_identity = Map.of_pairs(known.map((path, entry) => {
-    (identity(entry.inode, entry.history.last_read()), copy path)
+    // A gone file has to have its exact bytes as well.
+    was = entry.history.last_read()
+    digest = if entry.history.latest().is_gone() { some(was.digest) } else { none }
+    ((identity(entry.inode, was), digest), copy path)
   }))
 
   var sources = Map<Text, Text>()
   for path, file in found {
     if known.get(path)?.history.last_read().digest == file.contents.digest {
       sources[path] = path
-    } else if by_identity.get(identity(file.inode, file.contents)) is some(source) {
-      sources[path] = source
+      continue
     }
+
+    key = identity(file.inode, file.contents)
+    renamed = by_identity.get((key, none)) else by_identity.get((key, some(file.contents.digest)))
+    if renamed is some(source) { sources[path] = source }
   }
 
   // When an editor sets a file aside, what has its path is its next version, and the other a copy.

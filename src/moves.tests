@@ -97,3 +97,11 @@ test "a file that can't be read isn't taken to have moved" {
   scan.skipped["x"] = :unreadable("it's busy")
   expect follow(backups([[saved("x/notes", rent, 1)]]), scan).is_empty()
 }
+
+test "only its exact bytes show that a gone file has moved, however late" {
+  other = saved("other", tax, 1)
+  previous = backups([[saved("x/a", rent, 1), other]] + List.filled(each(1, 9), [other]))
+  bytes = each(rent, noise(rent.size), letter("rent", 70), zeros(0))
+  arrived = saved("y/a", bytes, each(1, 2), each("x/a", "y/a"))
+  expect follow(previous, scan_of([other, arrived])).has("y/a") == (bytes == rent)
+}

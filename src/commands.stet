@@ -96,6 +96,10 @@ pub fn history(root: Path, path: Str) -> Outcome {
   Outcome { output: report.event_table(events) }
 }
 
+pub fn gone(root: Path, as_of: Int?) -> Outcome {
+  Outcome { output: report.gone(load(store.open(root, :reading), as_of)) }
+}
+
 // A file's path, and the backup that the user wants it from.
 pub type Pick = (Text, Int)
 

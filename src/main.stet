@@ -1,5 +1,5 @@
 // The command line. It exits with 0 if all is well, with 1 if the command did its work and found
-// damage, and with 2 if it couldn't do its work.
+// damage or loss, and with 2 if it couldn't do its work.
 import cli
 import io
 import system
@@ -13,6 +13,7 @@ type Command =
   | list(store: cli.File)  // list the backups
   | show(store: cli.File, backup: Int?)  // list a backup's changes
   | history(store: cli.File, file: Text)  // list a file's versions and moves
+  | gone(store: cli.File, GoneOptions)  // list the files that have vanished
   | plan(store: cli.File, Selection)  // propose a restore, with reasons
   | restore(store: cli.File, Destination, Selection)  // write that restore to a new folder
   | accept(store: cli.File, files: Places)  // vouch for flagged files, or folders of them
@@ -23,6 +24,10 @@ type Places = List<Text> where it.size > 0
 
 data BackupOptions {
   repair: Bool,  // also replace damaged copies in the store, from the folder
+}
+
+data GoneOptions {
+  as_of: Int?,  // leave out all that came after this backup
 }
 
 data Destination {
@@ -40,6 +45,7 @@ data Retention {
 
 Command is cli.Cli
 Retention is cli.Cli { keep as "--keep COUNT" }
+GoneOptions is cli.Cli { as_of as "--as-of BACKUP" }
 Destination is cli.Cli { to as "--to FOLDER" }
 Selection is cli.Cli { as_of as "--as-of BACKUP", pick as "--pick FILE BACKUP" }
 
@@ -50,6 +56,7 @@ fn run(command: Command) -> Outcome {
     :list(store) => commands.list(store.path())
     :show(store, backup) => commands.show(store.path(), backup)
     :history(store, file) => commands.history(store.path(), file)
+    :gone(store, options) => commands.gone(store.path(), options.as_of)
     :plan(store, Selection { as_of, pick }) => commands.propose(store.path(), as_of, pick)
     :restore(store, destination, Selection { as_of, pick }) =>
       commands.restore_to(store.path(), destination.to.path(), as_of, pick)

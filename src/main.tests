@@ -1717,3 +1717,77 @@ test "a file at a gone file's path is its next version, however late" with scena
     expect restored_after_prune()["work/report.docx"] == document(1500)
   })
 }
+
+test "a backup ends by saying that five or more files have gone, on that night alone"
+    with scenarios {
+  with_office(() => {
+    count = each(4, 5, 6)
+    for at in 0..count {
+      for folder in ["kept", "lost"] { save("{folder}/{at}", "{folder} {at}") }
+    }
+
+    _ = back_up()
+    scenarios.remove_file("office/rent.txt")
+    _ = back_up()
+    remove_folder("lost")
+    make_link("kept", "office/link")
+    alarm = if count < 5 { "" } else { "{count} files have gone since backup 2\n" }
+    expect back_up() == CommandResult {
+      exit_code: if count < 5 { 0 } else { 1 },
+      stdout: """
+        backup 3: {count + 1} files, {count} missing
+        skipped link: it isn't an ordinary file or folder
+        {alarm}
+        """,
+    }
+
+    expect back_up().exit_code == 0
+  })
+}
+
+fn gone_list() -> Text { run_command("gone store").stdout }
+
+test "gone files are listed in order of path, as of any backup" with scenarios {
+  with_gone_report(9, () => {
+    for name in ["z", "a"] { save(name, name) }
+    _ = back_up()
+    for name in ["z", "a"] { scenarios.remove_file("office/{name}") }
+    _ = back_up()
+    expect run_command("gone store") == CommandResult {
+      stdout: """
+        a: 1 byte, gone since backup 11
+        work/report.docx: 1,500 bytes, gone since backup 2
+        z: 1 byte, gone since backup 11
+
+        """,
+    }
+
+    expect run_command("gone store --as-of 10").stdout
+      == "work/report.docx: 1,500 bytes, gone since backup 2\n"
+  })
+}
+
+test "a missing file that's flagged isn't gone" with scenarios {
+  with_office(() => {
+    for at in 0..5 { save("lost/{at}", "lost {at}") }
+    _ = back_up()
+    remove_folder("lost")
+    expect back_up().stdout.ends_with("flagged lost/4: it went missing\n")
+    expect run_command("gone store") == CommandResult { stdout: "nothing is gone\n" }
+  })
+}
+
+test "a file is gone until it's accepted or its bytes turn up, however late" with scenarios {
+  with_gone_report(each(2, 9), () => {
+    if each(false, true) {
+      expect run_command("accept store .").stdout == "accepted work/report.docx\n"
+      expect gone_list() == "nothing is gone\n"
+    } else {
+      save(each("work/report.docx", "found.docx"), document(1500))
+    }
+
+    expect back_up().exit_code == 0 and gone_list() == "nothing is gone\n"
+    expect restored_after_prune() == files_in("office")
+    expect files_in("store/contents").size == files_in("office").size
+  })
+}

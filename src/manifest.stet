@@ -35,6 +35,20 @@ pub fn Manifest.is_present(self, path: Str) -> Bool {
   @files.get(path) is some(entry) and entry.history.latest().state is :stored(_)
 }
 
+// Returns the paths of the files that are gone.
+pub fn Manifest.gone(self) -> List<Text> {
+  @files.keys().filter(path => @files[path].history.latest().is_gone())
+}
+
+// The user is told when this many files become gone in one backup.
+const least_gone_to_tell = 5
+
+// How many files became gone in this backup, if they're enough to need attention.
+pub fn Manifest.many_gone(self) -> Size? {
+  count = @gone().count(path => @files[path].history.latest().backup == @number)
+  if count >= least_gone_to_tell { count } else { none }
+}
+
 // The mode that a folder had when it was last found.
 pub fn Manifest.mode_of_folder(self, path: Str) -> Mode? {
   @folders.get(path) else @lost_folders.get(path)
@@ -43,6 +57,7 @@ pub fn Manifest.mode_of_folder(self, path: Str) -> Mode? {
 pub fn Manifest.has_trouble(self) -> Bool {
   @files.any((_, entry) => entry.history.latest().is_flagged())
     or @skipped.any((_, reason) => reason is :unreadable(_))
+    or @many_gone() is not none
 }
 
 // Whether `digest` is the latest version of one of a backup's files, or one that it may go back to.

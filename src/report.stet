@@ -67,7 +67,23 @@ pub fn summary(backup: Manifest) -> Text {
     }
   }
 
-  printable(lines + backup.skipped.map(skipped_line))
+  lines += backup.skipped.map(skipped_line)
+  if backup.many_gone() is some(count) {
+    lines.push("{count.with_commas()} files have gone since backup {backup.number - 1}")
+  }
+
+  printable(lines)
+}
+
+pub fn gone(backup: Manifest) -> Text {
+  paths = backup.gone().sorted()
+  if paths.is_empty() { return "nothing is gone\n" }
+
+  printable(paths.map(path => {
+    history = backup.files[path].history
+    size = history.last_read().look.size
+    "{path}: {size.with_noun("byte")}, gone since backup {history.latest().backup}"
+  }))
 }
 
 pub fn list_line(backup: Manifest) -> Text {

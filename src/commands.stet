@@ -1,4 +1,5 @@
 // What each command does.
+import cli
 import error
 import io
 import ./compare
@@ -103,23 +104,43 @@ pub fn gone(root: Path, as_of: Int?) -> Outcome {
 // A file's path, and the backup that the user wants it from.
 pub type Pick = (Text, Int)
 
-fn make_plan(opened: Store, base: Manifest, picks: [Pick]) -> Plan {
-  // The files that are picked are those that the user named.
-  claim before plan.propose(from, chosen) {
-    identical(from, base) and every path: Text {
-      chosen.has(path) == any pick in picks { pick.0 == path }
+pub data Selection {
+  as_of: Int?,           // leave out all that came after this backup
+  pick: List<Pick>,      // take this file from that backup, flagged or not
+  undelete: List<Text>,  // add the gone files at this file or folder
+}
+
+pub Selection is cli.Cli {
+  as_of as "--as-of BACKUP", pick as "--pick FILE BACKUP", undelete as "--undelete PLACE"
+}
+
+fn check_for_gone_files(base: Manifest, places: [Text]) {
+  gone_paths = base.gone()
+  for place in places {
+    if not gone_paths.any(path => is_under(path, place)) {
+      fail error.other("backup {base.number} has no gone file at {place}")
+    }
+  }
+}
+
+fn make_plan(opened: Store, base: Manifest, selection: Selection) -> Plan {
+  // The files that are picked or undeleted are those that the user named.
+  claim before plan.propose(from, chosen, wanted) {
+    identical(from, base) and wanted == selection.undelete and every path: Text {
+      chosen.has(path) == any pick in selection.pick { pick.0 == path }
     }
   }
 
+  check_for_gone_files(base, selection.undelete)
   var choices = Map<Text, plan.Choice>()
-  for (path, number) in picks { choices[path] = timeline.pick(opened, base, path, number) }
-  plan.propose(base, choices)
+  for (path, number) in selection.pick { choices[path] = timeline.pick(opened, base, path, number) }
+  plan.propose(base, choices, selection.undelete)
 }
 
-pub fn propose(root: Path, as_of: Int?, picks: [Pick]) -> Outcome {
+pub fn propose(root: Path, selection: Selection) -> Outcome {
   opened = store.open(root, :reading)
-  base = load(opened, as_of)
-  Outcome { output: report.proposal(base, make_plan(opened, base, picks)) }
+  base = load(opened, selection.as_of)
+  Outcome { output: report.proposal(base, make_plan(opened, base, selection)) }
 }
 
 // Where the newest backup that can be read found the folder. `base` has been read already.
@@ -133,7 +154,7 @@ fn folder_location(opened: Store, base: Manifest) -> Text? {
   base.location
 }
 
-pub fn restore_to(root: Path, to: Path, as_of: Int?, picks: [Pick]) -> Outcome {
+pub fn restore_to(root: Path, to: Path, selection: Selection) -> Outcome {
   // What's written is what was proposed.
   claim before restore.write(_, written, _) {
     last plan.propose returned planned and identical(written, planned)
@@ -146,12 +167,12 @@ pub fn restore_to(root: Path, to: Path, as_of: Int?, picks: [Pick]) -> Outcome {
 
   if io.is_within(to, root) { fail error.other("a restore can't go inside the store") }
 
-  base = load(opened, as_of)
+  base = load(opened, selection.as_of)
   if folder_location(opened, base) is some(folder) and restore.would_be_inside(to, folder) {
     fail error.other("a restore can't go inside the folder that's backed up")
   }
 
-  proposed = make_plan(opened, base, picks)
+  proposed = make_plan(opened, base, selection)
   left_out = restore.write(opened, proposed, to)
   Outcome {
     output: report.proposal(base, proposed) + report.restored(proposed, left_out, to),

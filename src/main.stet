@@ -3,7 +3,7 @@
 import cli
 import io
 import system
-import ./commands { Outcome }
+import ./commands { Outcome, Selection }
 import ./retention { KeepCount }
 
 // Backs up a folder, notices damaged files, and restores the last good version of each.
@@ -34,11 +34,6 @@ data Destination {
   to: cli.File,  // the folder to make
 }
 
-data Selection {
-  as_of: Int?,                // leave out all that came after this backup
-  pick: List<commands.Pick>,  // take this file from that backup, flagged or not
-}
-
 data Retention {
   keep: KeepCount,  // how many of the newest backups to keep
 }
@@ -47,7 +42,6 @@ Command is cli.Cli
 Retention is cli.Cli { keep as "--keep COUNT" }
 GoneOptions is cli.Cli { as_of as "--as-of BACKUP" }
 Destination is cli.Cli { to as "--to FOLDER" }
-Selection is cli.Cli { as_of as "--as-of BACKUP", pick as "--pick FILE BACKUP" }
 
 fn run(command: Command) -> Outcome {
   match command {
@@ -57,9 +51,9 @@ fn run(command: Command) -> Outcome {
     :show(store, backup) => commands.show(store.path(), backup)
     :history(store, file) => commands.history(store.path(), file)
     :gone(store, options) => commands.gone(store.path(), options.as_of)
-    :plan(store, Selection { as_of, pick }) => commands.propose(store.path(), as_of, pick)
-    :restore(store, destination, Selection { as_of, pick }) =>
-      commands.restore_to(store.path(), destination.to.path(), as_of, pick)
+    :plan(store, selection) => commands.propose(store.path(), selection)
+    :restore(store, destination, selection) =>
+      commands.restore_to(store.path(), destination.to.path(), selection)
     :accept(store, files) => commands.accept(store.path(), files)
     :prune(store, retention) => commands.prune(store.path(), retention.keep)
     :verify(store) => commands.verify_store(store.path())

@@ -356,7 +356,7 @@ test "the user may pick any version of a file, across its moves" with scenarios 
   })
 }
 
-test "a deleted file comes back only if it's picked" with scenarios {
+test "a gone file is left out of a restore, but can be picked" with scenarios {
   with_office(() => {
     _ = back_up()
     scenarios.remove_file("office/rent.txt")
@@ -1789,5 +1789,71 @@ test "a file is gone until it's accepted or its bytes turn up, however late" wit
     expect back_up().exit_code == 0 and gone_list() == "nothing is gone\n"
     expect restored_after_prune() == files_in("office")
     expect files_in("store/contents").size == files_in("office").size
+  })
+}
+
+fn time_of(path: Str) -> Int? {
+  main_host().run_function(() => {
+    details = file_details.metadata_in(io.Folder.open_to_read("."), path) catch e {
+      panic("couldn't look up a time: {e}")
+    }
+
+    details?.modified.seconds
+  })
+}
+
+test "an undeleted file is as it was last read, with its time and all its permissions"
+    with scenarios {
+  with_office(() => {
+    for lines in [20, 5, 5] {
+      save("staff/pay/ann.txt", letter("pay", lines))
+      set_mode("staff", 0o750)
+      set_mode("staff/pay", 0o710)
+      set_mode("staff/pay/ann.txt", 0o640)
+      _ = back_up()
+    }
+
+    (before, time) = (files_in("office"), time_of("office/staff/pay/ann.txt"))
+    remove_folder("staff")
+    for _ in 0..each(1, 9) {
+      _ = back_up()
+      _ = run_command("prune store --keep 1")
+    }
+
+    expect run_command("restore store --to new --undelete staff/").stdout.ends_with("""
+      : 2 up to date, 0 rolled back, 1 undeleted
+      staff/pay/ann.txt comes from backup 2: it has been gone since backup 4
+      wrote 3 files to new
+
+      """)
+    expect files_in("new") == before and time_of("new/staff/pay/ann.txt") == time
+    expect mode_of("new/staff") == 0o750 and mode_of("new/staff/pay") == 0o710
+    expect mode_of("new/staff/pay/ann.txt") == 0o640
+  })
+}
+
+test "a plan says that it leaves a gone file out, unless that's picked, which wins" with scenarios {
+  with_gone_report(9, () => {
+    heading = "restore as of backup 9: 1 up to date, 0 rolled back"
+    expect run_command("restore store --to new")
+      == CommandResult { stdout: "{heading}\nleaving out 1 gone file\nwrote 1 file to new\n" }
+    expect run_command("plan store --pick work/report.docx 1{each("", " --undelete .")}").stdout
+      == "{heading}, 1 picked\nwork/report.docx comes from backup 1: you asked for it\n"
+  })
+}
+
+test "places to undelete may overlap, but each needs a gone file as of that backup" with scenarios {
+  with_gone_report(2, () => {
+    save("work/report.docx", document(1600, 2))
+    _ = back_up()
+    expect run_command("plan store --undelete .") == refusal("backup 3 has no gone file at .")
+
+    command = "restore store --to new --as-of 2 --undelete ."
+    place = each("rent.txt", "wor", "work/report")
+    expect run_command("{command} --undelete {place}")
+      == refusal("backup 2 has no gone file at {place}")
+    expect run_command("{command} --undelete work --pick rent.txt 2").stdout.lines()[0]
+      == "restore as of backup 2: 0 up to date, 0 rolled back, 1 picked, 1 undeleted"
+    expect files_in("new")["work/report.docx"] == document(1500)
   })
 }

@@ -14,6 +14,10 @@ pub fn is_under(path: Str, named: Str) -> Bool {
   place == "." or path == place or path.starts_with("{place}/")
 }
 
+pub fn is_under_any(path: Str, places: [Text]) -> Bool {
+  places.any(place => is_under(path, place))
+}
+
 // Returns the folders that a path goes through, outermost first.
 pub fn folders_above(path: Str) -> List<Text> {
   var folders = List<Text>()

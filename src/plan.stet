@@ -2,9 +2,9 @@
 import ./contents { Contents, Mode }
 import ./history { History, Version }
 import ./manifest { Manifest }
-import ./paths { folders_above, name_of }
+import ./paths { folders_above, is_under_any, name_of }
 
-pub type Reason = latest | rolled_back(flagged: Version) | asked
+pub type Reason = latest | rolled_back(flagged: Version) | asked | undeleted(gone_since: Int)
 
 pub data Choice { backup: Int, contents: Contents, reason: Reason }
 
@@ -20,8 +20,22 @@ fn choose(history: History) -> Choice? {
   Choice { backup: good.backup, contents, reason: :rolled_back(latest) }
 }
 
-spec fn is_right_choice(history: History, choice: Choice?) -> Bool {
+fn undelete(history: History) -> Choice {
+  good = history.last_good()
+  contents = good.contents() else panic("a good version is stored")
+  Choice { backup: good.backup, contents, reason: :undeleted(history.latest().backup) }
+}
+
+// `is_wanted` says whether the user asked for the file, should it be gone.
+spec fn is_right_choice(history: History, is_wanted: Bool, choice: Choice?) -> Bool {
   latest = history.versions[history.versions.size - 1]
+  if latest.is_gone() and is_wanted {
+    return choice is some(chosen)
+      and history.last_good().state == :stored(chosen.contents)
+      and chosen.backup == history.last_good().backup
+      and chosen.reason == :undeleted(latest.backup)
+  }
+
   if latest.verdict is :flagged {
     return choice is some(chosen)
       and history.last_good().state == :stored(chosen.contents)
@@ -36,11 +50,11 @@ spec fn is_right_choice(history: History, choice: Choice?) -> Bool {
   }
 }
 
-// `picks` are the versions that the user asked for.
-fn choose_all(backup: Manifest, picks: Map<Text, Choice>) -> Map<Text, Choice> {
+// `picks` are the versions that the user asked for, and `wanted` the places to undelete.
+fn choose_all(backup: Manifest, picks: Map<Text, Choice>, wanted: [Text]) -> Map<Text, Choice> {
   // A file goes back only if its latest version is flagged, and then to its last good one.
   claim every path, entry in backup.files {
-    picks.has(path) or is_right_choice(entry.history, result.get(path))
+    picks.has(path) or is_right_choice(entry.history, is_under_any(path, wanted), result.get(path))
   }
 
   // The user gets what they ask for, and no file comes from nowhere.
@@ -57,14 +71,21 @@ fn choose_all(backup: Manifest, picks: Map<Text, Choice>) -> Map<Text, Choice> {
     if not picks.has(path) and choose(entry.history) is some(choice) { choices[path] = choice }
   }
 
+  // These come last, so that they take no other file's place.
+  for path, entry in backup.files {
+    if not picks.has(path) and entry.history.latest().is_gone() and is_under_any(path, wanted) {
+      choices[path] = undelete(entry.history)
+    }
+  }
+
   choices
 }
 
 // `target` is where the file goes. That's its `path`, unless something else has that place now.
 pub data PlannedFile { path: Text, target: Text, choice: Choice }
 
-// A folder comes after the one that holds it.
-pub data Plan { folders: Map<Text, Mode>, files: List<PlannedFile> }
+// A folder comes after the one that holds it. `gone` has the gone files that are left out.
+pub data Plan { folders: Map<Text, Mode>, files: List<PlannedFile>, gone: List<Text> }
 
 spec fn are_apart(files: [PlannedFile]) -> Bool {
   every at, file in files {
@@ -74,11 +95,18 @@ spec fn are_apart(files: [PlannedFile]) -> Bool {
   }
 }
 
-pub fn propose(backup: Manifest, picks: Map<Text, Choice>) -> Plan {
+pub fn propose(backup: Manifest, picks: Map<Text, Choice>, wanted: [Text] = []) -> Plan {
   // Every pick is planned, and so is every file that's in the office or is flagged.
   claim every path, _ in picks { result.files.any(file => file.path == path) }
   claim every path, entry in backup.files {
     if entry.history.latest().state is :stored(_) or entry.history.latest().is_flagged() {
+      result.files.any(file => file.path == path)
+    }
+  }
+
+  // So is every gone file in the places that are wanted.
+  claim every path, entry in backup.files {
+    if entry.history.latest().is_gone() and is_under_any(path, wanted) {
       result.files.any(file => file.path == path)
     }
   }
@@ -88,7 +116,8 @@ pub fn propose(backup: Manifest, picks: Map<Text, Choice>) -> Plan {
     if picks.get(file.path) is some(pick) {
       file.choice == pick
     } else {
-      backup.files.get(file.path) is some(entry) and is_right_choice(entry.history, file.choice)
+      backup.files.get(file.path) is some(entry)
+        and is_right_choice(entry.history, is_under_any(file.path, wanted), file.choice)
     }
   }
 
@@ -105,7 +134,7 @@ pub fn propose(backup: Manifest, picks: Map<Text, Choice>) -> Plan {
   }
 
   var layout = Layout.of(backup), files = List<PlannedFile>()
-  choices = choose_all(backup, picks)
+  choices = choose_all(backup, picks, wanted)
   for path, choice in choices {
     invariant are_apart(files)
     invariant every file in files { layout.files.has(file.target) and not _rest.has(file.path) }
@@ -122,7 +151,7 @@ pub fn propose(backup: Manifest, picks: Map<Text, Choice>) -> Plan {
   }
 
   files.sort_by(file => file.path[..])
-  Plan { folders: layout.folders, files }
+  Plan { folders: layout.folders, files, gone: backup.gone().filter(path => not choices.has(path)) }
 }
 
 // The names that are taken in the restored folder.

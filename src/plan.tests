@@ -29,6 +29,18 @@ test "a lost file gives way to what has its name now" {
   expect propose(backup, Map()).folders.keys() == ["a", "b.recovered"]
 }
 
+test "an undeleted file gives way to every other, even a lost one" {
+  kept = [saved("x", "x", 1), saved("y", "y", 1)]
+  backup = backups([
+    kept + [saved("a", letter("a"), 1), saved("b", letter("b"), 1)],
+    kept + [saved("a", "", 2), saved("b/new", "new", 2)],
+    kept + [saved("a/c", letter("c"), 3), saved("b/new", "new", 2)],
+    kept + [saved("b/new", "new", 2)],
+  ])
+  expect propose(backup, Map(), ["."]).files.map(file => file.target)
+    == ["a", "a.recovered/c", "b.recovered", "b/new", "x", "y"]
+}
+
 test "a damaged file that's moved or copied goes back under its new name" {
   backup = backups([
     [saved("a", letter("a"), 1)],

@@ -99,13 +99,20 @@ pub fn proposal(backup: Manifest, plan: Plan) -> Text {
   latest = plan.files.count(file => file.choice.reason is :latest)
   rolled_back = plan.files.count(file => file.choice.reason is :rolled_back(_))
   asked = plan.files.count(file => file.choice.reason is :asked)
+  undeleted = plan.files.count(file => file.choice.reason is :undeleted(_))
   var heading = "restore as of backup {backup.number}: {latest.with_commas()} up to date"
   heading += ", {rolled_back.with_commas()} rolled back"
   if asked > 0 { heading += ", {asked.with_commas()} picked" }
+  if undeleted > 0 { heading += ", {undeleted.with_commas()} undeleted" }
 
   reasons = plan.files.filter_map(reason_line)
   doubts = plan.files.filter_map(file => doubt_line(backup, file))
-  printable([heading] + reasons + doubts + backup.skipped.map(skipped_line))
+  var lines = [heading] + reasons + doubts + backup.skipped.map(skipped_line)
+  if not plan.gone.is_empty() {
+    lines.push("leaving out {plan.gone.size.with_noun("gone file")}")
+  }
+
+  printable(lines)
 }
 
 // A weak sign doesn't roll a file back, but the user may know better.
@@ -126,6 +133,7 @@ fn reason_line(file: PlannedFile) -> Text? {
     :latest => return none
     :rolled_back(flagged) => finding(flagged)
     :asked => "you asked for it"
+    :undeleted(gone_since) => "it has been gone since backup {gone_since}"
   }
 
   renamed = if file.target == file.path { "" } else { " (as {file.target})" }

@@ -5,7 +5,7 @@ import io
 import ./compare
 import ./manifest { Manifest }
 import ./moves
-import ./paths { is_under }
+import ./paths { is_under, is_under_any }
 import ./plan { Plan }
 import ./report
 import ./restore
@@ -108,10 +108,14 @@ pub data Selection {
   as_of: Int?,           // leave out all that came after this backup
   pick: List<Pick>,      // take this file from that backup, flagged or not
   undelete: List<Text>,  // add the gone files at this file or folder
+  only: List<Text>,      // keep just this file or folder
 }
 
 pub Selection is cli.Cli {
-  as_of as "--as-of BACKUP", pick as "--pick FILE BACKUP", undelete as "--undelete PLACE"
+  as_of as "--as-of BACKUP",
+  pick as "--pick FILE BACKUP",
+  undelete as "--undelete PLACE",
+  only as "--only PLACE"
 }
 
 fn check_for_gone_files(base: Manifest, places: [Text]) {
@@ -134,7 +138,25 @@ fn make_plan(opened: Store, base: Manifest, selection: Selection) -> Plan {
   check_for_gone_files(base, selection.undelete)
   var choices = Map<Text, plan.Choice>()
   for (path, number) in selection.pick { choices[path] = timeline.pick(opened, base, path, number) }
-  plan.propose(base, choices, selection.undelete)
+  whole = plan.propose(base, choices, selection.undelete)
+  if selection.only.is_empty() { return whole }
+
+  check_only(whole, base, selection)
+  whole.only(base, selection.only)
+}
+
+fn check_only(whole: Plan, base: Manifest, selection: Selection) {
+  for place in selection.only {
+    if not whole.has_anything_at(base, place) {
+      fail error.other("the plan has no file or folder at {place}")
+    }
+  }
+
+  for (path, _) in selection.pick {
+    if not is_under_any(path, selection.only) {
+      fail error.other("--only {selection.only.join(", ")} would drop the pick of {path}")
+    }
+  }
 }
 
 pub fn propose(root: Path, selection: Selection) -> Outcome {
@@ -155,9 +177,17 @@ fn folder_location(opened: Store, base: Manifest) -> Text? {
 }
 
 pub fn restore_to(root: Path, to: Path, selection: Selection) -> Outcome {
-  // What's written is what was proposed.
+  // What's written is what was proposed, or the part of it that the user named.
   claim before restore.write(_, written, _) {
-    last plan.propose returned planned and identical(written, planned)
+    last plan.propose returned planned
+      and if selection.only.is_empty() {
+        identical(written, planned)
+      } else {
+        last Plan.only(whole, _, places) returned part
+          and identical(whole, planned)
+          and places == selection.only
+          and identical(written, part)
+      }
   }
 
   opened = store.open(root, :reading)

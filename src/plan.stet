@@ -1,8 +1,8 @@
 // Chooses a version of each file for a restore.
 import ./contents { Contents, Mode }
 import ./history { History, Version }
-import ./manifest { Manifest }
-import ./paths { folders_above, is_under_any, name_of }
+import ./manifest { Manifest, SkipReason }
+import ./paths { folders_above, is_under, is_under_any, name_of }
 
 pub type Reason = latest | rolled_back(flagged: Version) | asked | undeleted(gone_since: Int)
 
@@ -84,8 +84,13 @@ fn choose_all(backup: Manifest, picks: Map<Text, Choice>, wanted: [Text]) -> Map
 // `target` is where the file goes. That's its `path`, unless something else has that place now.
 pub data PlannedFile { path: Text, target: Text, choice: Choice }
 
-// A folder comes after the one that holds it. `gone` has the gone files that are left out.
-pub data Plan { folders: Map<Text, Mode>, files: List<PlannedFile>, gone: List<Text> }
+// A folder comes after the one that holds it.
+pub data Plan {
+  folders: Map<Text, Mode>,
+  files: List<PlannedFile>,
+  gone: List<Text>,                // the gone files that it leaves out
+  skipped: Map<Text, SkipReason>,  // what its backup didn't save
+}
 
 spec fn are_apart(files: [PlannedFile]) -> Bool {
   every at, file in files {
@@ -151,7 +156,31 @@ pub fn propose(backup: Manifest, picks: Map<Text, Choice>, wanted: [Text] = []) 
   }
 
   files.sort_by(file => file.path[..])
-  Plan { folders: layout.folders, files, gone: backup.gone().filter(path => not choices.has(path)) }
+  gone = backup.gone().filter(path => not choices.has(path))
+  Plan { folders: layout.folders, files, gone, skipped: backup.skipped }
+}
+
+// This goes by the backup's folders, since one that's made for a lost file may have another name.
+pub fn Plan.has_anything_at(self, backup: Manifest, place: Str) -> Bool {
+  @files.any(file => is_under(file.path, place))
+    or backup.folders.any((path, _) => is_under(if path == "" { "." } else { path[..] }, place))
+}
+
+// Keeps just the files and folders whose latest path is in `places`, and the folders above them.
+pub fn Plan.only(take self, backup: Manifest, places: [Text]) -> Plan {
+  // Each file that's kept has the version and the place that it had.
+  claim identical(result.files, (old @files).filter(file => is_under_any(file.path, places)))
+
+  @files.retain(file => is_under_any(file.path, places))
+  @gone.retain(path => is_under_any(path, places))
+  @skipped.retain((path, _) => is_under_any(path, places))
+
+  folders = backup.folders.keys().filter(path => path == "" or is_under_any(path, places))
+  var needed = Set.of(folders)
+  for folder in folders { needed.extend(folders_above(folder)) }
+  for file in @files { needed.extend(folders_above(file.target)) }
+  @folders.retain((path, _) => needed.has(path))
+  self
 }
 
 // The names that are taken in the restored folder.

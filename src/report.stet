@@ -107,7 +107,7 @@ pub fn proposal(backup: Manifest, plan: Plan) -> Text {
 
   reasons = plan.files.filter_map(reason_line)
   doubts = plan.files.filter_map(file => doubt_line(backup, file))
-  var lines = [heading] + reasons + doubts + backup.skipped.map(skipped_line)
+  var lines = [heading] + reasons + doubts + plan.skipped.map(skipped_line)
   if not plan.gone.is_empty() {
     lines.push("leaving out {plan.gone.size.with_noun("gone file")}")
   }

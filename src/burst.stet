@@ -16,8 +16,9 @@ pub fn recognize(backup: Manifest) -> Burst? {
   claim if result is some(burst) { backup.number - window < burst.since <= backup.number }
 
   var troubled = 0, damaged = 0, since = backup.number
-  for _, entry in backup.files {
-    troubles = recent_troubles(entry.history, backup.number)
+  by_file = backup.files.map((_, entry) => recent_troubles(entry.history, backup.number))
+    + backup.forgotten.map(file => recent_troubles(file.history, backup.number))
+  for troubles in by_file {
     if not troubles.is_empty() { troubled += 1 }
     if troubles.any(is_plainly_damaged) { damaged += 1 }
     for version in troubles { since = min(since, version.backup) }
@@ -47,11 +48,13 @@ fn is_plainly_damaged(version: Version) -> Bool {
 
 // Returns the latest version of each file that has changed within the window.
 fn recent_changes(backup: Manifest) -> List<Version> {
-  backup.files.filter_map((_, entry) => {
-    latest = entry.history.latest()
-    is_recent = latest.backup > max(entry.history.first_backup, backup.number - window)
-    if is_recent { some(copy latest) } else { none }
-  })
+  backup.files.filter_map((_, entry) => recent_change(entry.history, backup.number))
+    + backup.forgotten.filter_map(file => recent_change(file.history, backup.number))
+}
+
+fn recent_change(history: History, number: Int) -> Version? {
+  latest = history.latest()
+  if latest.backup > max(history.first_backup, number - window) { latest } else { none }
 }
 
 fn mass_loss(backup: Manifest, changes: [Version]) -> Burst? {

@@ -1,5 +1,5 @@
 import ./look { Format }
-import ./samples { backups, letter, rows, saved }
+import ./samples { backups, letter, next_backup, rows, saved }
 import ./scan { Found }
 
 // Each letter is a file: it's healthy (h), edited (e), shortened (s), emptied (0) or gone (-).
@@ -152,4 +152,47 @@ test "a file of any kind that loses nine tenths is in doubt, and a burst rolls i
 
   in_burst = backups([first, office("000") + [remnant]]).files["file"].history
   expect in_burst.latest().is_flagged() and in_burst.last_good().backup == 1
+}
+
+// Checks that forgetting the gone files before each backup changes no burst and no other file.
+fn check_forgetting(nights: Str) {
+  var plain = Manifest {}, forgetful = Manifest {}
+  for files in nights.words() {
+    forgetful.forget(["."])
+    plain = next_backup(plain, office(files))
+    forgetful = next_backup(forgetful, office(files))
+    expect forgetful.burst == plain.burst
+    expect forgetful.files.all((path, entry) => entry == plain.files[path])
+    expect forgetful.forgotten.all(file => file.history.latest().backup > plain.number - 5)
+  }
+}
+
+test "forgetting a file neither hides a burst nor makes one" {
+  check_forgetting("hhhhhh sssshh -ssshh -ssssh")
+  check_forgetting("{"h".repeat(40)} {"h".repeat(20)} sssss{"h".repeat(15)}")
+}
+
+table Fate  | letter: Str {
+  healthy   | "h"
+  edited    | "e"
+  shortened | "s"
+  emptied   | "0"
+}
+
+test "whenever files go and are forgotten, the others fare the same" (
+  files: [([Fate; 9], Night?); 8],
+) {
+  var nights = "hhhhhhhh"
+  for night in 2..=10 {
+    nights += " "
+    for (fates, gone_on) in files {
+      nights += if gone_on is some(first) and night >= first {
+        "-"
+      } else {
+        fates[night - 2].letter
+      }
+    }
+  }
+
+  check_forgetting(nights)
 }

@@ -228,6 +228,16 @@ pub fn accept(root: Path, places: [Text]) -> Outcome {
   Outcome { output: report.accepted(accepted) }
 }
 
+pub fn forget(root: Path, places: [Text]) -> Outcome {
+  opened = store.open(root, :changing)
+  var newest = load(opened, none)
+  check_for_gone_files(newest, places)
+  forgotten = newest.gone().filter(path => is_under_any(path, places))
+  newest.forget(places)
+  opened.save(newest)
+  Outcome { output: report.forgot(forgotten) }
+}
+
 pub fn prune(root: Path, keep: retention.KeepCount) -> Outcome {
   Outcome { output: report.pruned(retention.prune(store.open(root, :changing), keep)) }
 }

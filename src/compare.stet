@@ -5,7 +5,7 @@ import ./history {
   History, State, has_no_other_cuts, is_healthy, is_still_damaged, last_survivor, needs_no_more,
   survives,
 }
-import ./manifest { Burst, Entry, Manifest, Origin }
+import ./manifest { Burst, Entry, Forgotten, Manifest, Origin }
 import ./moves { BlindSpots, Sources }
 import ./paths { folders_above }
 import ./scan { Scan }
@@ -154,10 +154,15 @@ pub fn next_manifest(
     folders: scan.folders,
     skipped: scan.skipped,
     location: scan.location,
+    forgotten: recently_forgotten(previous),
   }
 
   next.burst = burst.recognize(next)
   if next.burst?.since is some(since) {
+    for edit file in next.forgotten {
+      file.history.flag_watched(file.history.reach_of_burst(since))
+    }
+
     for path, edit entry in next.files {
       entry.history.flag_watched(entry.history.reach_of_burst(since))
       prove if history_before(path, entry.origin, previous) is some(before) {
@@ -168,6 +173,14 @@ pub fn next_manifest(
   }
 
   next
+}
+
+// Carries on the forgotten files that can still count toward a burst.
+fn recently_forgotten(previous: Manifest) -> List<Forgotten> {
+  through = previous.number + 1 - burst.window
+  var recent = previous.forgotten.filter(file => file.history.latest().backup > through)
+  for edit file in recent { file.history.settle(through) }
+  recent
 }
 
 // Carries on the modes of the folders that a restore may have to make again.

@@ -17,6 +17,7 @@ type Command =
   | plan(store: cli.File, Selection)  // propose a restore, with reasons
   | restore(store: cli.File, Destination, Selection)  // write that restore to a new folder
   | accept(store: cli.File, files: Places)  // vouch for flagged files, or folders of them
+  | forget(store: cli.File, places: Places)  // say that gone files were deleted on purpose
   | prune(store: cli.File, Retention)  // remove old backups, but no last good version
   | verify(store: cli.File)  // check every byte in the store
 
@@ -55,6 +56,7 @@ fn run(command: Command) -> Outcome {
     :restore(store, destination, selection) =>
       commands.restore_to(store.path(), destination.to.path(), selection)
     :accept(store, files) => commands.accept(store.path(), files)
+    :forget(store, places) => commands.forget(store.path(), places)
     :prune(store, retention) => commands.prune(store.path(), retention.keep)
     :verify(store) => commands.verify_store(store.path())
   }

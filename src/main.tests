@@ -1930,3 +1930,59 @@ test "--only goes by a file's latest path, and leaves it the place that it had" 
     expect files_in("new").keys() == ["work.recovered/report.docx"]
   })
 }
+
+test "forget names each gone file once, and touches nothing else" with scenarios {
+  with_office(() => {
+    names: List<Text> = ["old/z", "old/a", "lost", "cut"]
+    for name in names { save(name, letter(name, 20)) }
+    _ = back_up()
+    scenarios.remove_file("office/old/z")
+    save("lost", "")
+    _ = back_up()
+    for name in ["old/a", "lost"] { scenarios.remove_file("office/{name}") }
+    save("rent.txt", "")
+    save("cut", letter("cut", 5))
+    _ = back_up()
+
+    before = files_in("store")
+    for place in ["lost", "rent.txt", "typo"] {
+      expect run_command("forget store old {place}")
+        == refusal("backup 3 has no gone file at {place}")
+    }
+
+    expect files_in("store") == before
+    (planned, listed) = (run_command("plan store").stdout, run_command("list store"))
+    expect run_command("forget store old/z . old")
+      == CommandResult { stdout: "forgot old/a\nforgot old/z\n" }
+    expect run_command("plan store").stdout + "leaving out 2 gone files\n" == planned
+    expect run_command("list store") == listed
+    for command in ["show store", "history store old/a"] {
+      expect run_command(command).stdout.ends_with("accepted: went missing\n")
+    }
+  })
+}
+
+test "a forgotten file's bytes are freed once no kept backup needs them" with scenarios {
+  with_gone_report(each(2, 9), () => {
+    _ = back_up()
+    _ = run_command("forget store work")
+    expect gone_list() == "nothing is gone\n"
+    expect run_command("prune store --keep 2").stdout == "removed 0 backups and 0 stored copies\n"
+    expect run_command("prune store --keep 1").stdout == "removed 1 backup and 1 stored copy\n"
+
+    // Nothing goes back to those bytes, even in a burst.
+    save("work/report.docx", "")
+    scenarios.remove_file("office/rent.txt")
+    expect flags_of_next_backup() == ["rent.txt: it went missing"]
+    expect run_command("verify store").exit_code == 0
+  })
+}
+
+test "forgetting happens whole or not at all, and takes turns with a backup or a prune"
+    with scenarios {
+  set_time_limit(300s)
+  with_gone_report(2, () => match each(none, some(Action.backup), some(Action.prune)) {
+    none => check_all_or_nothing("forget store work", reads: state_of_store)
+    some(other) => check_concurrent("forget store work", other.arguments, reads: state_of_store)
+  })
+}

@@ -3,12 +3,17 @@
 import bytes { Bytes }
 import sha256
 import ./contents { Digest, Mode }
-import ./history { History, can_restore }
+import ./history { History, Version, can_restore }
+import ./paths { is_under_any }
 
 // Where a file was in the backup before.
 pub type Origin = same_path | added | moved(from: Text) | copied(from: Text)
 
 pub data Entry { origin: Origin, inode: Int, history: History }
+
+// A gone file that was deleted on purpose. Its bytes aren't held, but it counts toward a burst as
+// it did before, or forgetting it could change what other files get.
+pub data Forgotten { path: Text, history: History }
 
 // Why a backup didn't save something.
 pub type SkipReason = unreadable(why: Text) | special
@@ -26,6 +31,7 @@ pub data Manifest {
   burst: Burst? = none,
   lost_folders: Map<Text, Mode> = Map(),  // those that some of `files` were in, but weren't found
   location: Text? = none,                 // the folder's absolute path, with links resolved
+  forgotten: List<Forgotten> = [],
 }
 
 pub Manifest is Bytes { is_saved = true }
@@ -38,6 +44,45 @@ pub fn Manifest.is_present(self, path: Str) -> Bool {
 // Returns the paths of the files that are gone.
 pub fn Manifest.gone(self) -> List<Text> {
   @files.keys().filter(path => @files[path].history.latest().is_gone())
+}
+
+pub fn Manifest.forget(edit self, places: [Text]) {
+  // The gone files in those places are dropped, and every other file is left exactly as it was.
+  claim every path, entry in old @files {
+    if entry.history.latest().is_gone() and is_under_any(path, places) {
+      not @files.has(path)
+    } else {
+      @files.get(path) is some(kept) and identical(kept, entry)
+    }
+  }
+
+  claim every path, _ in @files { (old @files).has(path) }
+  claim identical(self, Manifest { ..old self, files: @files, forgotten: @forgotten })
+
+  for path, entry in @files {
+    if is_gone_from(places, path, entry) {
+      @forgotten.push(Forgotten { path, history: entry.history })
+    }
+  }
+
+  @files.retain((path, entry) => not is_gone_from(places, path, entry))
+}
+
+fn is_gone_from(places: [Text], path: Str, entry: Entry) -> Bool {
+  entry.history.latest().is_gone() and is_under_any(path, places)
+}
+
+// What this backup found of the files that it was the first to miss, and that were then forgotten.
+pub fn Manifest.forgotten_changes(self) -> Map<Text, Version> {
+  var changes = Map<Text, Version>()
+  for file in @forgotten {
+    missed = file.history.latest()
+    if missed.backup == @number {
+      changes[file.path] = Version { ..missed, verdict: :accepted }
+    }
+  }
+
+  changes
 }
 
 // The user is told when this many files become gone in one backup.

@@ -36,7 +36,8 @@ fn totals(backup: Manifest) -> Text {
   present = backup.files.count((path, _) => backup.is_present(path))
   var parts: List<Text> = [present.with_noun("file", "files")]
   for change in Change.all {
-    count = backup.files.count((_, entry) => change_in(backup, entry) == change)
+    var count = backup.files.count((_, entry) => change_in(backup, entry) == change)
+    if change is :missing { count += backup.forgotten_changes().size }
     if count > 0 { parts.push("{count.with_commas()} {change.name}") }
   }
 
@@ -156,6 +157,10 @@ pub fn changes(backup: Manifest) -> Text {
     events.push(Event { backup: backup.number, path, origin: entry.origin, version })
   }
 
+  for path, version in backup.forgotten_changes() {
+    events.push(Event { backup: backup.number, path, origin: :same_path, version })
+  }
+
   list_line(backup) + event_table(events) + printable(backup.skipped.map(skipped_line))
 }
 
@@ -206,6 +211,8 @@ pub fn accepted(paths: [Text]) -> Text {
   if paths.is_empty() { return "nothing to accept\n" }
   printable(paths.map(path => "accepted {path}"))
 }
+
+pub fn forgot(paths: [Text]) -> Text { printable(paths.sorted().map(path => "forgot {path}")) }
 
 pub fn pruned(removed: Removed) -> Text {
   "removed {store_totals(removed.backups, removed.contents)}\n"

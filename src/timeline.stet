@@ -29,7 +29,14 @@ type Walk {
 }
 
 fn Walk.visit(edit self, backup: Manifest) {
-  entry = backup.files.get(@path) else return
+  entry = backup.files.get(@path) else {
+    if backup.forgotten_changes().get(@path) is some(version) {
+      @events.push(Event { backup: backup.number, path: @path, origin: :same_path, version })
+    }
+
+    return
+  }
+
   for version in entry.history.versions {
     if not @versions.has(version.backup) { @versions[version.backup] = version }
   }

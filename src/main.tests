@@ -1986,3 +1986,116 @@ test "forgetting happens whole or not at all, and takes turns with a backup or a
     some(other) => check_concurrent("forget store work", other.arguments, reads: state_of_store)
   })
 }
+
+test "a lost clients folder is reported, brought back alone and forgotten" with scenarios {
+  scenarios.run(main, autostart: false, () => {
+    save("clients/ledger.csv", "date,what,amount\n2027-01-04,rent,900\n2027-01-05,paper,12\n")
+    save("clients/a.txt", "the first contract\n")
+    save("clients/b.txt", "the second contract\n")
+    save("clients/c.txt", "the third contract\n")
+    clients = files_in("office")
+    for at in 1..=5 { save("n{at}.txt", "note {at}\n") }
+    save("old/a.txt", "an old draft\n")
+    save("old/b.txt", "an older draft\n")
+    expect run_command("init store") == CommandResult {}
+    expect back_up() == CommandResult { stdout: "backup 1: 11 files, 11 added\n" }
+
+    remove_folder("old")
+    for name in ["a", "b", "c"] { scenarios.remove_file("office/clients/{name}.txt") }
+    expect back_up() == CommandResult {
+      exit_code: 1,
+      stdout: "backup 2: 6 files, 5 missing\n5 files have gone since backup 1\n",
+    }
+
+    save("clients/ledger.csv", "")
+    expect back_up() == CommandResult {
+      exit_code: 1,
+      stdout: "backup 3: 6 files, 1 changed, 1 flagged\nflagged clients/ledger.csv: it was emptied\n",
+    }
+
+    expect run_command("restore store --to out --undelete . --only clients") == CommandResult {
+      stdout: """
+        restore as of backup 3: 0 up to date, 1 rolled back, 3 undeleted
+        clients/a.txt comes from backup 1: it has been gone since backup 2
+        clients/b.txt comes from backup 1: it has been gone since backup 2
+        clients/c.txt comes from backup 1: it has been gone since backup 2
+        clients/ledger.csv comes from backup 1: backup 3 found that it was emptied
+        wrote 4 files to out
+
+        """,
+    }
+
+    expect files_in("out") == clients
+    expect run_command("forget store clients") == CommandResult {
+      stdout: "forgot clients/a.txt\nforgot clients/b.txt\nforgot clients/c.txt\n",
+    }
+
+    expect run_command("gone store") == CommandResult {
+      stdout: """
+        old/a.txt: 13 bytes, gone since backup 2
+        old/b.txt: 15 bytes, gone since backup 2
+
+        """,
+    }
+
+    expect run_command("plan store") == CommandResult {
+      stdout: """
+        restore as of backup 3: 5 up to date, 1 rolled back
+        clients/ledger.csv comes from backup 1: backup 3 found that it was emptied
+        leaving out 2 gone files
+
+        """,
+    }
+  })
+}
+
+table Paper | path: Str {
+  ann       | "clients/ann"
+  bob       | "clients/old/bob"
+  list      | "clients.txt"
+}
+
+type Chore = writes(Paper) | shortens(Paper) | loses(Paper) | forgets(Paper) | waits_a_week
+type Chores = List<(Chore, Bool)> where it.size <= 10
+
+test "after any losses, backups and prunes, each gone file is undeleted as it was last read" (
+  chores: Chores,
+) with scenarios {
+  set_time_limit(300s)
+  with_office(() => {
+    for paper in Paper.all { save(paper.path, letter(paper.name)) }
+    var last_read = files_in("office")
+    _ = back_up()
+    save("rent.txt", "")
+    for at, (chore, is_pruned) in chores {
+      present = files_in("office")
+      match chore {
+        :writes(paper) | :shortens(paper) => {
+          last_read[paper.path] =
+            letter(paper.name, if chore is :writes(_) { 61 + at } else { 20 - at })
+          save(paper.path, last_read[paper.path])
+        }
+        :loses(paper) => if present.has(paper.path) { scenarios.remove_file("office/{paper.path}") }
+        :forgets(paper) => {
+          is_gone = last_read.has(paper.path) and not present.has(paper.path)
+          expect run_command("forget store {paper.path}").exit_code == if is_gone { 0 } else { 2 }
+          if is_gone { _ = last_read.swap_remove(paper.path) }
+        }
+        :waits_a_week => for _ in 0..6 { _ = back_up() }
+      }
+
+      expect flags_of_next_backup() == ["rent.txt: it was emptied"]
+      if is_pruned { expect run_command("prune store --keep 1").exit_code == 0 }
+    }
+
+    for options in ["plain", "all --undelete .", "part --undelete . --only clients"] {
+      var expected = copy last_read
+      office = files_in("office")
+      if options == "plain" { expected.retain((path, _) => office.has(path)) }
+      if options.contains("--only") { expected.retain((path, _) => path.starts_with("clients/")) }
+      if options.contains("--undelete") and office.size == last_read.size { expected = Map() }
+      _ = run_command("restore store --to {options}")
+      expect files_in(options.cut(' ').0) == expected
+    }
+  })
+}

@@ -1,5 +1,5 @@
 #!/usr/bin/env python3
-"""Runs every command on an office of many files and one big one, after a move and a burst."""
+"""Runs every command on many files and one big one, after a move, a burst and a loss."""
 import os
 import subprocess
 import sys
@@ -47,3 +47,19 @@ assert run(0, "plan", "store").count("was emptied") == FILES // 10
 run(0, "restore", "store", "--to", "restored")
 subprocess.run(["diff", "-rq", "healthy", "restored"], check=True)
 assert run(0, "accept", "store", ".").count("accepted") == FILES // 10
+
+# Two fifths of the clients vanish.
+GONE = FILES // 125 * 50
+os.mkdir("lost")
+for client in range(GONE // 50):
+    os.rename(f"office/archive/client{client}", f"lost/client{client}")
+
+assert run(1, "backup", "store", "office").endswith(f"{GONE:,} files have gone since backup 2\n")
+run(0, "backup", "store", "office")
+run(0, "prune", "store", "--keep", "1")
+assert run(0, "gone", "store").count("gone since backup 3") == GONE
+only = [f"--only=archive/{client}" for client in os.listdir("lost")]
+run(0, "restore", "store", "--to", "undeleted", "--undelete", ".", *only)
+subprocess.run(["diff", "-rq", "lost", "undeleted/archive"], check=True)
+paths = [f"archive/{name_of(number)}" for number in range(GONE)]
+assert run(0, "forget", "store", *paths).count("forgot") == GONE

@@ -11,7 +11,7 @@ pub fn last_names(path: Str, count: Int) -> Text {
 // Whether `path` is what the user named, or is inside it. "." names the whole folder.
 pub fn is_under(path: Str, named: Str) -> Bool {
   place = named.trim_suffix("/")
-  place == "." or path == place or path.starts_with("{place}/")
+  place == "." or path == place or (path.starts_with(place) and path.get(place.size) == '/')
 }
 
 pub fn is_under_any(path: Str, places: [Text]) -> Bool {

@@ -45,6 +45,7 @@ fn Version.is_trusted(self) -> Bool { @state is :stored(_) and not @is_in_doubt(
 // Whether this version began a watch for losing part of the file, which later ones can carry on.
 pub fn Version.is_watched_cut(self) -> Bool {
   @verdict is :watched
+    and @state is :stored(_)
     and @carried_from is none
     and (@signs.has(:shrank) or @signs.has(:ends_mid_line))
 }

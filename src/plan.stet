@@ -68,11 +68,29 @@ fn choose_all(backup: Manifest, picks: Map<Text, Choice>, wanted: [Text]) -> Map
 
   var choices = copy picks
   for path, entry in backup.files {
+    invariant every done, known in backup.files {
+      picks.has(done)
+        or if _rest.has(done) {
+          not choices.has(done)
+        } else {
+          is_right_choice(known.history, false, choices.get(done))
+        }
+    }
+
     if not picks.has(path) and choose(entry.history) is some(choice) { choices[path] = choice }
   }
 
   // These come last, so that they take no other file's place.
   for path, entry in backup.files {
+    invariant every done, known in backup.files {
+      picks.has(done)
+        or is_right_choice(
+          known.history,
+          is_under_any(done, wanted) and not _rest.has(done),
+          choices.get(done),
+        )
+    }
+
     if not picks.has(path) and entry.history.latest().is_gone() and is_under_any(path, wanted) {
       choices[path] = undelete(entry.history)
     }

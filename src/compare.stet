@@ -2,8 +2,8 @@
 import ./burst
 import ./contents { Mode, Prefixes }
 import ./history {
-  History, State, has_no_other_cuts, is_healthy, is_still_damaged, last_survivor, needs_no_more,
-  survives,
+  History, State, has_no_other_cuts, is_deleted, is_healthy, is_still_damaged, last_survivor,
+  needs_no_more, survives, trusted_survives,
 }
 import ./manifest { Burst, Entry, Forgotten, Manifest, Origin }
 import ./moves { BlindSpots, Sources }
@@ -69,6 +69,40 @@ spec fn has_all_that_was_flagged(files: Map<Text, Entry>, previous: Manifest) ->
       any path, entry in files { source_of(path, entry.origin) == source }
     }
   }
+}
+
+// A file that has left its path, and wasn't followed to another, stays on as gone or flagged unless
+// its deletion was accepted.
+spec fn has_all_that_went(
+  files: Map<Text, Entry>,
+  previous: Manifest,
+  scan: Scan,
+  sources: Sources,
+  is_burst: Bool,
+) -> Bool {
+  every path, known in previous.files {
+    if has_left(path, known, scan, sources) {
+      files.get(path) is some(entry)
+        and entry.origin is :same_path
+        and is_held_back(known.history, entry.history, is_burst)
+    }
+  }
+}
+
+spec fn has_left(path: Text, known: Entry, scan: Scan, sources: Sources) -> Bool {
+  latest = known.history.latest()
+  (latest.state is :stored(_) or latest.is_gone())
+    and not scan.files.has(path)
+    and not moves.is_followed(sources, path)
+}
+
+// A gone file has the good version that it had before. `carries_on` says what a flagged one has.
+// A burst that flags a watched version flags the later loss too, but that rests on their order,
+// which no claim states.
+spec fn is_held_back(before: History, after: History, is_burst: Bool) -> Bool {
+  good = before.last_good()
+  has_it = after.last_good().state == good.state or (is_burst and good.verdict is :watched)
+  after.latest().is_flagged() or (after.latest().is_gone() and has_it)
 }
 
 // A file that was missing still is, unless the scan came upon something at its very path.
@@ -137,6 +171,7 @@ pub fn next_manifest(
   claim result.number == previous.number + 1
   claim has_what_was_read(result.files, scan, sources)
   claim has_all_that_was_flagged(result.files, previous)
+  claim has_all_that_went(result.files, previous, scan, sources, result.burst is not none)
   claim brings_nothing_back(result.files, previous, scan)
   claim every path, entry in result.files {
     if history_before(path, entry.origin, previous) is some(before) {
@@ -164,10 +199,17 @@ pub fn next_manifest(
     }
 
     for path, edit entry in next.files {
-      entry.history.flag_watched(entry.history.reach_of_burst(since))
+      reach = entry.history.reach_of_burst(since)
+      entry.history.flag_watched(reach)
       prove if history_before(path, entry.origin, previous) is some(before) {
         carries_on(before, entry.history, prefixes, next.burst)
           and needs_no_more(before, entry.history)
+      }
+
+      prove if previous.files.get(path) is some(known) and has_left(path, known, scan, sources) {
+        is_held_back(known.history, entry.history, true)
+      } by {
+        trusted_survives(previous.files[path].history, reach)
       }
     }
   }
@@ -208,6 +250,7 @@ fn next_files(
 
   claim has_what_was_read(result, scan, sources)
   claim has_all_that_was_flagged(result, previous)
+  claim has_all_that_went(result, previous, scan, sources, false)
   claim brings_nothing_back(result, previous, scan)
   claim all_will_carry_on(result, previous, prefixes)
 
@@ -276,6 +319,10 @@ fn origin(path: Str, source: Str, has_source_stayed: Bool) -> Origin {
 fn continued(take history: History, number: Int, state: State, prefixes: Prefixes) -> History {
   claim result.latest().state == state
   claim will_carry_on(old history, result, prefixes, number)
+  claim if state is not :stored(_)
+      and ((old history).latest().state is :stored(_) or (old history).latest().is_gone()) {
+    is_held_back(old history, result, false)
+  }
 
   history.record(number, state, prefixes)
   history.settle(number - burst.window)

@@ -110,6 +110,12 @@ pub spec fn last_survivor(history: History, since: Int) -> State? {
   history.versions[at].state
 }
 
+// No burst gets past a last good version that isn't watched.
+pub proof fn trusted_survives(history: History, since: Int) {
+  claim history.last_good().verdict is :watched
+    or last_survivor(history, since) == history.last_good().state
+}
+
 fn History.good_contents(self) -> Contents {
   @last_good().contents() else panic("a good version is stored")
 }
@@ -276,6 +282,11 @@ pub spec fn has_no_other_cuts(before: History, after: History, number: Int) -> B
   }
 }
 
+// Whether a file isn't there, and that's beyond doubt.
+pub spec fn is_deleted(history: History) -> Bool {
+  history.latest().state is not :stored(_) and not history.latest().is_in_doubt()
+}
+
 spec fn size_of(state: State) -> Int {
   if state is :stored(contents) { contents.look.size } else { 0 }
 }
@@ -348,6 +359,11 @@ pub fn History.record(edit self, backup: Int, state: State, prefixes: Prefixes) 
   claim if @latest().is_flagged() { @last_good().state == good }
   claim every since: Int {
     survives(@latest(), since) or last_survivor(self, since) == last_survivor(old self, since)
+  }
+
+  // A file that's out of reach keeps its last good version, and is in doubt unless it was accepted.
+  claim if state is not :stored(_) {
+    @last_good().state == good and (@latest().is_in_doubt() or is_deleted(old self))
   }
 
   // A flagged file stays flagged for as long as it's still damaged.
@@ -477,12 +493,12 @@ fn History.verdict_on(self, found: [Sign]) -> Verdict {
   if found.all(sign => is_habit(@harmless, sign)) { :sound } else { :watched }
 }
 
+// Going missing never becomes normal, or a gone file would be dropped.
 fn is_habit(harmless: [Sign], sign: Sign) -> Bool {
-  harmless.count(other => other == sign) >= habit_count
+  sign is not :missing and harmless.count(other => other == sign) >= habit_count
 }
 
 // Notes the signs of the version `at`, unless it only brought back or carried on a good version's.
-// Going missing never becomes normal, or a file would be forgotten before a burst could flag it.
 fn note_harmless(edit harmless: List<Sign>, versions: [Version], at: Int) {
   version = versions[at]
   is_repeat = versions[..at].any(earlier => {
@@ -503,6 +519,7 @@ pub fn History.settle(edit self, through: Int) {
   // Time never ends suspicion, or raises a doubt.
   claim @latest().is_flagged() == (old self).latest().is_flagged()
   claim (old self).latest().is_in_doubt() or not @latest().is_in_doubt()
+  claim @latest().is_gone() == (old self).latest().is_gone()
 
   // What's still watched is as it was, and its time isn't up unless the file is gone.
   claim every version in @versions {
@@ -551,6 +568,9 @@ pub fn History.flag_watched(edit self, since: Int) {
 
   // Nor does it clear a flag.
   claim if (old self).latest().is_flagged() { @latest().is_flagged() }
+
+  // A gone file that it doesn't flag stays gone.
+  claim if (old self).latest().is_gone() { @latest().is_gone() or @latest().is_flagged() }
 
   // The file goes back only if it must, and no further.
   claim @latest().state == (old self).latest().state

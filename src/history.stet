@@ -306,7 +306,12 @@ pub spec fn is_still_damaged(history: History, state: State, prefixes: Prefixes)
   only_cuts = now.look.size < was.look.size
     and now.digest != good.digest
     and begins_with(now, good, prefixes) != true
-    and may_be_cut_from(was, now, good, prefixes)
+    and match begins_with(was, now, prefixes) {
+      some(is_start) => is_start
+      none if begins_with(good, was, prefixes) == true => begins_with(good, now, prefixes) != false
+      none => was.look.begins_like(now.look)
+    }
+
   is_unsaved =
     now.modified == good.modified and now.digest != good.digest and now.look.size <= good.look.size
   history.latest().digest() == now.digest

@@ -3,7 +3,7 @@
 `lastgood` is an incremental backup store for a drive that may be failing. Each backup compares
 every file with its own history, follows it through moves, and flags changes that look like damage.
 A restore takes each flagged file's last good version and every other file's latest, and writes
-them to a new folder.
+them to a new folder. Files that vanish are kept until you say that they were deleted on purpose.
 
 Build it with `stet build`, and put tmp/main on your PATH as `lastgood`.
 
@@ -34,21 +34,47 @@ Build it with `stet build`, and put tmp/main on your PATH as `lastgood`.
 | `list STORE` | Lists the backups, with their times in UTC. |
 | `show STORE [BACKUP]` | Lists a backup's changes, with renames, sizes, measures and verdicts. |
 | `history STORE FILE` | Lists one file's versions and moves. |
+| `gone STORE` | Lists the gone files, with the backup that first missed each. It takes `--as-of BACKUP`. |
 | `plan STORE` | Proposes a restore, with a reason for each older version. |
 | `restore STORE --to NEW` | Writes that restore to a folder that doesn't exist yet. |
-| `accept STORE FILE...` | Says that suspicious changes were meant. A folder covers its files, and `.` covers all. |
+| `accept STORE FILE...` | Says that suspicious changes and deletions were meant. A folder covers its files, and `.` covers all. |
+| `forget STORE PLACE...` | Says that the gone files there were deleted on purpose, and vouches for nothing else. |
 | `prune STORE --keep COUNT` | Removes all but the newest backups, and the contents that those don't need. |
 | `verify STORE` | Checks every manifest, and every byte that a backup needs. |
 
 `plan` and `restore` take `--pick FILE BACKUP` for any version of a file, and `--as-of BACKUP` to
 leave out all later backups. A FILE is its latest path inside the folder, such as `clients/ann.txt`.
+They also take these two, which can be repeated. A PLACE is a file, a folder or `.`.
+
+- `--undelete PLACE` adds the gone files there. A `--pick` of the same file wins.
+- `--only PLACE` is applied last. It keeps just the files and folders there, at their full paths,
+  and every count and line is then about those places alone.
+
+A PLACE is refused if it has no gone file to undelete or forget, or nothing for `--only` to keep. So
+is a pick that `--only` would drop.
 
 A restore can't go inside the folder that's backed up, wherever the newest readable backup found it.
 If that folder is gone, you can restore to its very path. Backups by earlier releases don't say
 where the folder is, so an older store gets this check with its next backup.
 
 The exit code is 2 if a command couldn't do its work. It's 1 if a backup has flagged or unreadable
-files, or if `list`, `verify` or `restore` went on past damage in the store. Otherwise it's 0.
+files, if five or more became gone in it, or if `list`, `verify` or `restore` went on past damage in
+the store. Otherwise it's 0.
+
+## Gone files
+
+A file that went missing, and is neither flagged nor accepted, is *gone*. The store keeps the
+version last read, however many backups and prunes pass. A plan leaves gone files out, and ends by
+saying how many. To bring back one folder and nothing else:
+
+    $ lastgood restore store --to found --undelete clients --only clients
+
+A file stops being gone when you `forget` or `accept` it, when a burst flags it, when its exact
+bytes turn up at a new path, or when **any file takes its path.** That one is its next version,
+however late, so undelete a file before you reuse its name.
+
+Whatever you delete takes up room until you `forget` it, and `prune` has removed the older backups
+that still have it.
 
 ## What gets flagged
 
@@ -68,7 +94,7 @@ files, or if `list`, `verify` or `restore` went on past damage in the store. Oth
 - **A burst** is three plainly damaged files within five backups, or five with any sign but going
   missing, if they're a quarter of the files that changed. So is most of the folder going missing.
   A version that only adds to the end of a flagged file that wasn't empty doesn't count, whatever
-  its signs.
+  its signs. Nor does one with no sign that only cuts more off a flagged file.
 
 Some editors save by renaming a file to its own path plus `~` or `.bak`, and writing a new one. If
 one backup finds both, the new file is the next version, and the renamed one is a copy. **Only those
@@ -89,13 +115,15 @@ any sign at all is flagged too, and so is one with no sign that:
   or now begins with the whole last good version.
 - **changed though its modification time didn't:** it has the last good version's time, and is no
   larger, but has other bytes.
+- **only cuts more off a damaged version:** the bytes last read begin with it. It doesn't apply if
+  what's left begins with the whole last good version. So tidying away half a row needs `accept`.
 
 Time never clears a flag. Putting back the good bytes does, and so does `accept`, after which added
 rows are healthy work. So does any save at the same path that shows no sign, has at least half the
 good size, and:
 
 - begins with the whole of the last good version, which is a repair, or
-- changes or drops any of the bytes last read, or
+- changes any of the bytes last read, other than by only cutting off their end, or
 - follows a version that was empty.
 
 **The last two may still be wrecks,** and `prune` can then remove the good copy. Correcting one old
@@ -122,10 +150,14 @@ every history afresh, and the next `prune` removes the copies that the new backu
 Proved of each backup, given what it read from the folder and from the store:
 - It goes on from the newest manifest. The one that it saves has every file that was read, with what
   was read as its latest version, and forgets no flagged file, whether that stayed, moved or went.
+- A file that was present or gone, isn't at its path and wasn't followed to another, is now gone or
+  flagged. If it's gone, it has the same good version as before. That's only tested if there's a
+  burst while that version is watched.
 - A flagged file stays flagged if it's unchanged, missing, unreadable or under half its good size.
   So does one that wasn't empty and has grown, unless it has the good bytes again, or the store found
   that it begins with those or doesn't begin with the damaged ones. So does one that has other
-  bytes than the good version, with its time and at most its size.
+  bytes than the good version, with its time and at most its size. So does one that the store found
+  to be only cut further, unless it has the good bytes or was found to begin with them.
 - A file that ends up flagged has the last good version that it had before. If a burst flags that
   one too, it has the newest from before the burst, or from before a cut that was being watched.
 - Recording a version that only adds to a watched cut, or cuts more off, leaves the file in doubt
@@ -138,11 +170,17 @@ Proved of each backup, given what it read from the folder and from the store:
 - No file comes to rely on older bytes that its history in the backup before had let go of.
 
 Proved of each plan:
-- It has every file that's present, flagged or picked, exactly once, and no others.
+- It has every file that's present, flagged, picked or undeleted, exactly once, and no others.
 - A file that you didn't pick gets its latest version unless that's flagged. A flagged file gets its
-  last unflagged one, with the flagged one as the reason. A picked file gets the pick.
+  last unflagged one, with the flagged one as the reason. A picked file gets the pick, and an
+  undeleted one its last good version. Undeleting changes no other file's version.
 - No two files get the same place. A file that's still present keeps its own, and a lost one never
-  gets a folder's. `restore` hands that same plan to the code that writes it.
+  gets a folder's.
+- `--only` then keeps just the files in its places, each with the version and place that it had.
+  `restore` hands that same plan to the code that writes it.
+
+Proved of forgetting:
+- It drops just the gone files in its places from a manifest, and leaves every other as it was.
 
 Proved of pruning:
 - It never chooses the newest backup for removal. In a backup that it keeps, it never chooses a
@@ -164,10 +202,12 @@ Only tested:
   wrong guess too, but then the flag and the last good version go with the wrong name. That such a
   guess doesn't clear a flag is only tested, and so is noticing that a missing file may have moved
   to where it can't be read.
-- Which files `accept` covers, and when a sign becomes normal for a file.
+- Which files a PLACE or `accept` covers, and when a sign becomes normal for a file.
+- Telling you of gone files, refusing a PLACE, and which folders and lines `--only` keeps.
+- That `forget` saves that manifest, and changes no later burst.
 - Finding the version that you pick, printing the reasons, and writing a plan's files and folders,
   including their permissions and that no file's place is inside another file's.
 - That a restore inside the backed-up folder is refused.
 - Crashes, power cuts, disk errors and two commands at once, on a simulated disk.
 - Many backups and prunes in a row, since each proof is about one command. Generated weeks of work
-  and damage, and of work on top of damage, are compared with models.
+  and damage, of work on top of damage, and of losing and forgetting files, are compared with models.

@@ -1,8 +1,8 @@
 # Notes
 
 ## Open questions about the spec
-- **Should an unrelated file at a gone file's path cost the gone one?** It does, since it's "its next version" however late. If it shows no sign, the old file is no longer gone, and `prune` can remove it.
-- **Should a gone file be followed by its inode, size and time?** It isn't, since "only its exact bytes" can show a move, though a missing file used to be. So one that turns up elsewhere with garbled bytes is a new, unflagged file, and the good one stays gone.
+- **Should `--skip` also drop junk that's already flagged, gone or watched for a cut?** It doesn't, since a pattern that's too wide would then break rules 4, 7, 10 and 12. A flagged file stays flagged, and is rolled back, until you `accept` it. A gone one stays gone until you `forget` it. A watched cut leaves the plan at once, but is held until its watch ends, and a burst in that time flags it.
+- **Is a file lost if it's renamed to a skipped name, or moved into a skipped folder?** It's taken to be, so it goes missing, and whatever takes its path is its next version. What's skipped isn't read, and a wrong guess would cost a real file.
 
 ## Rules that must always hold
 1. A file is rolled back only when its latest version is flagged or I ask. Healthy later work is kept.
@@ -18,14 +18,21 @@
 11. Only cutting more off a flagged file never clears its flag, unless what's left begins with its whole last good version.
 12. A gone file can be undeleted byte for byte, after any number of backups and prunes.
 13. `forget`, `--undelete` and `--only` never change which version any other file gets.
+14. A backup never opens what it skips by name.
+15. Skipping a healthy file never makes it flagged or gone.
 
 ## Other rules
 - A missing file is gone, and not flagged, unless it went during a burst, was already flagged, or went with most of the other files.
-- A sign counts toward a burst for five backups, unless a healthy save or `accept` ends the doubt first. It still counts if the file is written to, damaged again, lost or forgotten. Flagged bytes don't count anew when they come back from being out of reach. A burst reaches back to the earliest such sign, other than going missing. A burst of missing files alone doesn't reach back, except in the files of rule 10.
+- A sign counts toward a burst for five backups, unless a healthy save or `accept` ends the doubt first. It still counts if the file is written to, damaged again, lost, forgotten or skipped. Flagged bytes don't count anew when they come back from being out of reach. A burst reaches back to the earliest such sign, other than going missing. A burst of missing files alone doesn't reach back, except in the files of rule 10.
+- A known file is skipped if a pattern matches any name in its path, even if it has been deleted since. So yesterday's temporary file doesn't go missing.
+- In judging a burst, a skipped file's earlier change still counts for its five backups. A known file counts as still there if it wasn't missing, and its name or its skipped folder's is listed. After it has dropped out, it no longer does.
+- A file with a skipped file's bytes is a copy of it while that may still be there, unless it has its inode too. One that's moved out of a skipped folder and changed is new.
+- A skipped file that's still held goes on with its history if a later backup reads it. Until then, `--pick` gives it as it was last read. Once it's accepted, it's out of the plan, and is held until the next backup.
+- A version under a tenth of a gone file's size is flagged even if shrinking or emptying is normal for that file, or it has had those bytes before. Unless it has a sign that flags it anyway, "lost over half of its size" is its only sign.
 - Sealing means checksums. The store is private to its user, and isn't encrypted. If its folder was already there and is open to others, `init` warns and leaves it so.
 - Links, pipes, devices and the hidden leftovers of an unfinished save or restore are skipped, and each is named. Owners aren't saved, and nor are the set-ID and sticky bits. Hard links come back as separate files.
 - A restore keeps empty folders, permissions, and files' modification times to the second. That includes the permissions of a lost file's folders, which are made private if the backup no longer knows them. The owner can always use a restored folder, and the top one is private unless the original was open to all.
-- A file that can't be read, or keeps changing, is tried three times. Then it's flagged, and can't be accepted.
+- A file that can't be read, or keeps changing, is tried three times. Then it's flagged, and can't be accepted unless the newest backup skipped it by name.
 - Bytes that a file had recently get their old verdict when they come back. But unless they're the last good version, README.md's rules on size and on adding to damage come first. So does carrying on a watch, unless they were flagged.
 - If a flagged file grows into bytes whose copy in the store is damaged, they can't be compared, so it's taken as only added to. Its last good bytes still clear it. Likewise, a watch is carried on if the copy to compare is damaged or gone.
 - A version that "only cuts more off a damaged version" doesn't count toward a burst.

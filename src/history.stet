@@ -442,6 +442,9 @@ fn History.judge(self, backup: Int, state: State, prefixes: Prefixes) -> Version
 
 fn History.judge_by_own_signs(self, backup: Int, state: State, prefixes: Prefixes) -> Version {
   version = @judge_by_looks(backup, state)
+  if not version.is_flagged() and @is_begun_again(state) {
+    return Version { backup, state, signs: [:shrank], verdict: :flagged }
+  }
 
   // A sign that's let off mustn't clear a flag. Nor does it excuse shrinking, unless it's emptying.
   clears_flag = @latest().is_flagged() and not version.is_flagged()
@@ -453,6 +456,11 @@ fn History.judge_by_own_signs(self, backup: Int, state: State, prefixes: Prefixe
   }
 
   version
+}
+
+// Whether a gone file has come back with under a tenth of its size.
+fn History.is_begun_again(self, state: State) -> Bool {
+  @latest().is_gone() and state is :stored(now) and now.look.size * 10 < @good_contents().look.size
 }
 
 // People go on writing to a damaged file, and a drive may give other bytes each time that it's

@@ -234,3 +234,16 @@ test "a version that was never read can't be accepted" {
   expect not history.accept()
   expect history.latest().is_flagged()
 }
+
+test "a gone file that's begun again is flagged, however often that has been accepted" {
+  small = each(rows(1, 1), rows(1, 0))
+  var history = ledger()
+  for round in 0..4 {
+    history.note(history.latest().backup + 1, :missing)
+    expect history.save(small) == :flagged
+    expect history.latest().signs
+      == if small.is_empty() and round == 0 { [Sign.emptied] } else { [Sign.shrank] }
+    expect history.accept()
+    expect history.save(rows(1, 100)) == :sound
+  }
+}

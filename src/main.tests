@@ -1718,6 +1718,40 @@ test "a file at a gone file's path is its next version, however late" with scena
   })
 }
 
+// The ledger has been gone for that many backups.
+fn with_gone_ledger(nights: Int, scene: fn()) {
+  with_office(() => {
+    save("ledger.csv", good_ledger)
+    _ = back_up()
+    scenarios.remove_file("office/ledger.csv")
+    for _ in 0..nights { expect flags_of_next_backup() == [] }
+    scene()
+  })
+}
+
+const shrank = "ledger.csv: it lost over half of its size"
+
+test "a gone ledger that's begun again is flagged, and outlasts any pruning" with scenarios {
+  with_gone_ledger(each(1, 8), () => {
+    for last in 901..=907 {
+      save("ledger.csv", rows(901, last))
+      expect flags_of_next_backup() == [shrank]
+      _ = run_command("prune store --keep 1")
+    }
+
+    expect restored_after_prune()["ledger.csv"] == good_ledger
+  })
+}
+
+test "a gone file's next version is flagged for its size just if that's under a tenth"
+    with scenarios {
+  with_gone_ledger(1, () => {
+    size = each(1, 519, 520, 521)
+    save("ledger.csv", good_ledger[..size])
+    expect flags_of_next_backup() == if size < 520 { [shrank] } else { [] }
+  })
+}
+
 test "a backup ends by saying that five or more files have gone, on that night alone"
     with scenarios {
   with_office(() => {

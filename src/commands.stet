@@ -6,6 +6,7 @@ import ./compare
 import ./manifest { Manifest }
 import ./moves
 import ./paths { is_under, is_under_any }
+import ./patterns { Patterns }
 import ./plan { Plan }
 import ./report
 import ./restore
@@ -23,7 +24,14 @@ pub fn init(root: Path) -> Outcome {
   Outcome {}
 }
 
-pub fn backup(root: Path, folder: Path, repairs: Bool) -> Outcome {
+pub data BackupOptions {
+  repair: Bool,      // also replace damaged copies in the store, from the folder
+  skip: List<Text>,  // leave out files and folders with this name, where * is any characters
+}
+
+pub BackupOptions is cli.Cli { skip as "--skip PATTERN" }
+
+pub fn backup(root: Path, folder: Path, options: BackupOptions) -> Outcome {
   // A backup goes on from the newest one, with what was read and compared in this run.
   claim before compare.next_manifest(from, scanned, _, compared, _) {
     last Store.newest returned newest
@@ -41,6 +49,7 @@ pub fn backup(root: Path, folder: Path, repairs: Bool) -> Outcome {
 
   claim if succeeds { Store.save returned _ }
 
+  patterns = Patterns.parse(options.skip)
   opened = store.open(root, :changing)
   if io.is_within(root, folder) or io.is_within(folder, root) {
     fail error.other("the store and the folder can't be inside one another")
@@ -49,14 +58,14 @@ pub fn backup(root: Path, folder: Path, repairs: Bool) -> Outcome {
   source = io.Folder.open_to_read(folder)
   previous = opened.newest() else Manifest {}
   var held = previous.needs().intersection(opened.digests())
-  if repairs {
+  if options.repair {
     for digest in held.keys() {
       if not opened.is_intact(digest) { _ = held.swap_remove(digest) }
     }
   }
 
   opened.begin()
-  found = scan.read_into(opened, source, io.real_path(folder), held)
+  found = scan.read_into(opened, source, io.real_path(folder), patterns, held)
   guesses = moves.follow(previous, found)
   prefixes = compare.find_prefixes(opened, previous, found, guesses)
   sources = moves.confirm(guesses, previous, found, prefixes)

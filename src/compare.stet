@@ -188,6 +188,7 @@ pub fn next_manifest(
     files,
     folders: scan.folders,
     skipped: scan.skipped,
+    skipped_by_name: scan.skipped_by_name.size,
     location: scan.location,
     forgotten: recently_forgotten(previous),
   }

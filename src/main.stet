@@ -3,7 +3,7 @@
 import cli
 import io
 import system
-import ./commands { Outcome, Selection }
+import ./commands { BackupOptions, Outcome, Selection }
 import ./retention { KeepCount }
 
 // Backs up a folder, notices damaged files, and restores the last good version of each.
@@ -22,10 +22,6 @@ type Command =
   | verify(store: cli.File)  // check every byte in the store
 
 type Places = List<Text> where it.size > 0
-
-data BackupOptions {
-  repair: Bool,  // also replace damaged copies in the store, from the folder
-}
 
 data GoneOptions {
   as_of: Int?,  // leave out all that came after this backup
@@ -47,7 +43,7 @@ Destination is cli.Cli { to as "--to FOLDER" }
 fn run(command: Command) -> Outcome {
   match command {
     :init(store) => commands.init(store.path())
-    :backup(store, folder, options) => commands.backup(store.path(), folder.path(), options.repair)
+    :backup(store, folder, options) => commands.backup(store.path(), folder.path(), options)
     :list(store) => commands.list(store.path())
     :show(store, backup) => commands.show(store.path(), backup)
     :history(store, file) => commands.history(store.path(), file)

@@ -2133,3 +2133,36 @@ test "after any losses, backups and prunes, each gone file is undeleted as it wa
     }
   })
 }
+
+test "what's skipped by name is only counted, and for that backup alone" with scenarios {
+  with_office(() => {
+    wanted = files_in("office")
+    for path in ["a.tmp", "work/cache/1.tmp", "work/cache/deep/2"] { save(path, path) }
+    make_link("rent.txt", "office/link.tmp")
+
+    // Touching these would be reported.
+    main_host().edit_disk(disk => disk.denied = ["office/a.tmp", "office/work/cache"])
+    totals = ": 2 files, 2 added, 3 skipped by name"
+    expect run_command("backup store office --skip '*.tmp' --skip cache --skip 'a.*'")
+      == CommandResult { stdout: "backup 1{totals}\n" }
+    for command in ["list store", "show store"] {
+      expect run_command(command).stdout.lines()[0].ends_with(totals)
+    }
+
+    expect files_in("store/contents").size == 2
+    expect restored_after_prune() == wanted and mode_of("new/work/cache") is none
+
+    main_host().edit_disk(disk => disk.denied = [])
+    expect back_up().stdout.lines()[0] == "backup 2: 5 files, 3 added"
+  })
+}
+
+test "a pattern that's empty or has a slash is quoted, and makes no backup" with scenarios {
+  with_office(() => {
+    before = files_in("store")
+    pattern = each("", "/", "work/", "my work/*.docx")
+    expect run_command("backup store office --skip fine --skip '{pattern}'")
+      == refusal("can't skip \"{pattern}\": a pattern can't be empty or have a /")
+    expect files_in("store") == before
+  })
+}

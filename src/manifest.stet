@@ -32,6 +32,7 @@ pub data Manifest {
   lost_folders: Map<Text, Mode> = Map(),  // those that some of `files` were in, but weren't found
   location: Text? = none,                 // the folder's absolute path, with links resolved
   forgotten: List<Forgotten> = [],
+  skipped_by_name: Size = 0,
 }
 
 pub Manifest is Bytes { is_saved = true }

@@ -43,6 +43,10 @@ fn totals(backup: Manifest) -> Text {
 
   flagged = backup.files.count((_, entry) => entry.history.latest().is_flagged())
   if flagged > 0 { parts.push("{flagged.with_commas()} flagged") }
+  if backup.skipped_by_name > 0 {
+    parts.push("{backup.skipped_by_name.with_commas()} skipped by name")
+  }
+
   parts.join(", ")
 }
 

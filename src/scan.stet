@@ -8,6 +8,7 @@ import ./contents { Contents, Digest, Mode }
 import ./look { Meter }
 import ./manifest { SkipReason }
 import ./paths { folders_above, name_of }
+import ./patterns { Patterns }
 import ./store { Store }
 
 pub data Found { inode: Int, contents: Contents }
@@ -18,6 +19,8 @@ pub data Scan {
   skipped: Map<Text, SkipReason> = Map(),
   unread_inodes: Set<Int> = Set(),  // of the files that were looked up, but couldn't be read
   location: Text? = none,
+  patterns: Patterns = Patterns(),
+  skipped_by_name: Set<Text> = Set(),  // the paths that were listed, and that those matched
 }
 
 // Whether a file may still be at `path`, though the scan couldn't get at it.
@@ -38,12 +41,23 @@ fn unreadable(failure: io.Error) -> Unreadable { Unreadable { why: "{failure.rea
 
 fn unsteady() -> Unreadable { Unreadable { why: "it kept changing as it was read" } }
 
-// Reads every file in full, since damage needn't change a size or a time. Contents that aren't
-// among those `held` go into the backup that the store has begun.
-pub fn read_into(store: Store, source: io.Folder, location: Str, take held: Set<Digest>) -> Scan {
-  var scan = Scan { location }, pending = source.list_names().reversed()
+// Reads every file that `patterns` don't cover in full, since damage needn't change a size or a
+// time. Contents that aren't among those `held` go into the backup that the store has begun.
+pub fn read_into(
+  store: Store,
+  source: io.Folder,
+  location: Str,
+  patterns: Patterns,
+  take held: Set<Digest>,
+) -> Scan {
+  var scan = Scan { location, patterns }, pending = source.list_names().reversed()
   scan.folders[""] = file_details.metadata_of(source).mode & 0o777
   while pending.pop() is some(path) {
+    if patterns.cover(path) {
+      _ = scan.skipped_by_name.add(path)
+      continue
+    }
+
     inside = scan.visit(store, source, path, edit held) catch Unreadable(failure) {
       scan.skipped[path] = :unreadable(failure.why)
       continue

@@ -286,9 +286,10 @@ fn next_files(
     state = state_of_absent(path, known, scan, blind_spots)
     history = continued(known.history, number, state, prefixes)
 
-    // A file is dropped once its deletion has been accepted.
-    if history.latest().is_in_doubt() {
-      files[path] = Entry { origin: :same_path, inode: known.inode, history }
+    // A file is dropped once its deletion has been accepted, or as soon as it can be if skipped.
+    is_skipped = scan.patterns.cover(path)
+    if history.latest().is_in_doubt() and (not is_skipped or history.must_be_held()) {
+      files[path] = Entry { origin: :same_path, inode: known.inode, history, is_skipped }
     }
   }
 
@@ -296,8 +297,10 @@ fn next_files(
 }
 
 // What to record of a known file that the scan didn't read. One that had already gone isn't brought
-// back by trouble with its folder.
+// back by trouble with its folder, and there's no news of one that's skipped by name.
 fn state_of_absent(path: Str, known: Entry, scan: Scan, blind_spots: BlindSpots) -> State {
+  if scan.patterns.cover(path) { return known.history.latest().state }
+
   may_be_there = if known.history.latest().state is :missing {
     scan.skipped.get(path) is some(:unreadable(_))
   } else {

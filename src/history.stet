@@ -167,6 +167,14 @@ pub fn History.needs(self) -> List<Digest> {
   @held().filter_map(version => version.digest())
 }
 
+// Whether letting go of the file would break a promise to bring it back: it's flagged or gone, or a
+// burst could still undo its cut.
+pub fn History.must_be_held(self) -> Bool {
+  @latest().is_flagged()
+    or @latest().is_gone()
+    or @versions.any(version => version.is_watched_cut())
+}
+
 // The pairs to compare before `contents` are recorded, to see if the first begins with the second.
 pub fn History.comparisons(self, contents: Contents) -> List<(Contents, Contents)> {
   if @latest().digest() == contents.digest { return [] }

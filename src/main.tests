@@ -2166,3 +2166,99 @@ test "a pattern that's empty or has a slash is quoted, and makes no backup" with
     expect files_in("store") == before
   })
 }
+
+fn back_up_skipping(pattern: Str) -> CommandResult {
+  run_command("backup store office --skip '{pattern}'")
+}
+
+type JunkFate = stays | emptied | deleted | shut | folder_shut
+
+test "known junk drops out whatever became of it, is freed, and can be added anew" with scenarios {
+  with_office(() => {
+    wanted = files_in("office")
+    for ending in [List<u8>(), each(List<u8>(), [0xe9, '\n'])] {
+      save("box/a.tmp", letter("junk") + ending)
+      _ = back_up()
+    }
+
+    _ = run_command("prune store --keep 1")
+    fate = each(JunkFate.all)
+    match fate {
+      :stays => {}
+      :emptied => save("box/a.tmp", "")
+      :deleted => scenarios.remove_file("office/box/a.tmp")
+      :shut => main_host().edit_disk(disk => disk.denied = ["office/box/a.tmp"])
+      :folder_shut => main_host().edit_disk(disk => disk.denied = ["office/box"])
+    }
+
+    expect back_up_skipping("*.tmp").stdout
+      == "backup 3: 2 files" + match fate {
+        :deleted => "\n"
+        :folder_shut => "\ncouldn't read box: access is denied\n"
+        else => ", 1 skipped by name\n"
+      }
+
+    expect gone_list() == "nothing is gone\n"
+    expect run_command("prune store --keep 2").stdout == "removed 0 backups and 0 stored copies\n"
+    expect run_command("plan store --pick box/a.tmp 2").exit_code == 0
+    expect restored_after_prune() == wanted and files_in("store/contents").size == 2
+
+    main_host().edit_disk(disk => disk.denied = [])
+    save("box/a.tmp", "")
+    expect back_up() == CommandResult { stdout: "backup 4: 3 files, 1 added\n" }
+  })
+}
+
+test "a flagged file that's skipped stays flagged, and comes back whole" with scenarios {
+  with_office(() => {
+    set_mode("work", 0o750)
+    healthy = files_in("office")
+    _ = back_up()
+    save("work/report.docx", "")
+    _ = back_up()
+    for night in 3..=9 {
+      expect back_up_skipping("work") == CommandResult {
+        exit_code: 1,
+        stdout: """
+          backup {night}: 1 file, 1 flagged, 1 skipped by name
+          flagged work/report.docx: it was emptied
+
+          """,
+      }
+    }
+
+    expect restored_after_prune() == healthy and mode_of("new/work") == 0o750
+    expect flags_of_next_backup() == ["work/report.docx: it was emptied"]
+  })
+}
+
+test "a gone file that a pattern matches can still be undeleted" with scenarios {
+  with_gone_report(2, () => {
+    if each(false, true) { save("work/report.docx", "") }
+    for _ in 0..7 { expect back_up_skipping("*.docx").exit_code == 0 }
+    expect not restored_after_prune().has("work/report.docx")
+    _ = run_command("restore store --to all --undelete work")
+    expect files_in("all")["work/report.docx"] == document(1500)
+    expect run_command("forget store .").stdout == "forgot work/report.docx\n"
+  })
+}
+
+test "a watched cut that's skipped leaves the plan, but a burst within its watch brings it back"
+    with scenarios {
+  with_watched_ledger(each(Remnant.all), () => {
+    burst_night = each(3, 6, 7)
+    for night in 3..burst_night {
+      expect back_up_skipping("*.csv")
+        == CommandResult { stdout: "backup {night}: 6 files, 1 skipped by name\n" }
+      expect run_command("plan store").stdout
+        == "restore as of backup {night}: 6 up to date, 0 rolled back\n"
+      _ = run_command("prune store --keep 1")
+    }
+
+    for name in bystanders { save(name, "") }
+    expect back_up_skipping("*.csv").stdout.contains("burst of damage")
+    expected = if burst_night < 7 { some(good_ledger) } else { none }
+    expect restored_after_prune().get("ledger.csv") == expected
+    expect scenarios.read_file_bytes(stored_path(good_ledger)) == expected
+  })
+}

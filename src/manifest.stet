@@ -9,7 +9,12 @@ import ./paths { is_under_any }
 // Where a file was in the backup before.
 pub type Origin = same_path | added | moved(from: Text) | copied(from: Text)
 
-pub data Entry { origin: Origin, inode: Int, history: History }
+pub data Entry {
+  origin: Origin,
+  inode: Int,
+  history: History,
+  is_skipped: Bool = false,  // by name, so it's here only because its history has to be held
+}
 
 // A gone file that was deleted on purpose. Its bytes aren't held, but it counts toward a burst as
 // it did before, or forgetting it could change what other files get.
@@ -39,7 +44,9 @@ pub Manifest is Bytes { is_saved = true }
 
 // Whether this backup read a file at `path`.
 pub fn Manifest.is_present(self, path: Str) -> Bool {
-  @files.get(path) is some(entry) and entry.history.latest().state is :stored(_)
+  @files.get(path) is some(entry)
+    and entry.history.latest().state is :stored(_)
+    and not entry.is_skipped
 }
 
 // Returns the paths of the files that are gone.

@@ -1,17 +1,19 @@
 // Chooses a version of each file for a restore.
 import ./contents { Contents, Mode }
 import ./history { History, Version }
-import ./manifest { Manifest, SkipReason }
+import ./manifest { Entry, Manifest, SkipReason }
 import ./paths { folders_above, is_under, is_under_any, name_of }
 
 pub type Reason = latest | rolled_back(flagged: Version) | asked | undeleted(gone_since: Int)
 
 pub data Choice { backup: Int, contents: Contents, reason: Reason }
 
-// Returns none for a file that was deleted.
-fn choose(history: History) -> Choice? {
+// Returns none for a file that was deleted or skipped, and isn't flagged.
+fn choose(entry: Entry) -> Choice? {
+  history = entry.history
   latest = history.latest()
   if not latest.is_flagged() {
+    if entry.is_skipped { return none }
     return Choice { backup: latest.backup, contents: try latest.contents(), reason: :latest }
   }
 
@@ -27,7 +29,8 @@ fn undelete(history: History) -> Choice {
 }
 
 // `is_wanted` says whether the user asked for the file, should it be gone.
-spec fn is_right_choice(history: History, is_wanted: Bool, choice: Choice?) -> Bool {
+spec fn is_right_choice(entry: Entry, is_wanted: Bool, choice: Choice?) -> Bool {
+  history = entry.history
   latest = history.versions[history.versions.size - 1]
   if latest.is_gone() and is_wanted {
     return choice is some(chosen)
@@ -44,9 +47,9 @@ spec fn is_right_choice(history: History, is_wanted: Bool, choice: Choice?) -> B
   }
 
   if choice is some(chosen) {
-    latest.state == :stored(chosen.contents) and chosen.reason is :latest
+    latest.state == :stored(chosen.contents) and chosen.reason is :latest and not entry.is_skipped
   } else {
-    latest.state is not :stored(_)
+    latest.state is not :stored(_) or entry.is_skipped
   }
 }
 
@@ -54,16 +57,16 @@ spec fn is_right_choice(history: History, is_wanted: Bool, choice: Choice?) -> B
 fn choose_all(backup: Manifest, picks: Map<Text, Choice>, wanted: [Text]) -> Map<Text, Choice> {
   // A file goes back only if its latest version is flagged, and then to its last good one.
   claim every path, entry in backup.files {
-    picks.has(path) or is_right_choice(entry.history, is_under_any(path, wanted), result.get(path))
+    picks.has(path) or is_right_choice(entry, is_under_any(path, wanted), result.get(path))
   }
 
   // The user gets what they ask for, and no file comes from nowhere.
   claim every path, pick in picks { result.get(path) == pick }
   claim every path, _ in result { picks.has(path) or backup.files.has(path) }
 
-  // No file that's still in the office is left out.
+  // No file that's still in the office is left out, unless it was skipped by name.
   claim every path, entry in backup.files {
-    if entry.history.latest().state is :stored(_) { result.has(path) }
+    if entry.history.latest().state is :stored(_) and not entry.is_skipped { result.has(path) }
   }
 
   var choices = copy picks
@@ -73,11 +76,11 @@ fn choose_all(backup: Manifest, picks: Map<Text, Choice>, wanted: [Text]) -> Map
         or if _rest.has(done) {
           not choices.has(done)
         } else {
-          is_right_choice(known.history, false, choices.get(done))
+          is_right_choice(known, false, choices.get(done))
         }
     }
 
-    if not picks.has(path) and choose(entry.history) is some(choice) { choices[path] = choice }
+    if not picks.has(path) and choose(entry) is some(choice) { choices[path] = choice }
   }
 
   // These come last, so that they take no other file's place.
@@ -85,7 +88,7 @@ fn choose_all(backup: Manifest, picks: Map<Text, Choice>, wanted: [Text]) -> Map
     invariant every done, known in backup.files {
       picks.has(done)
         or is_right_choice(
-          known.history,
+          known,
           is_under_any(done, wanted) and not _rest.has(done),
           choices.get(done),
         )
@@ -119,10 +122,11 @@ spec fn are_apart(files: [PlannedFile]) -> Bool {
 }
 
 pub fn propose(backup: Manifest, picks: Map<Text, Choice>, wanted: [Text] = []) -> Plan {
-  // Every pick is planned, and so is every file that's in the office or is flagged.
+  // Every pick is planned, and so is every file that the backup read or that's flagged.
   claim every path, _ in picks { result.files.any(file => file.path == path) }
   claim every path, entry in backup.files {
-    if entry.history.latest().state is :stored(_) or entry.history.latest().is_flagged() {
+    if (entry.history.latest().state is :stored(_) and not entry.is_skipped)
+        or entry.history.latest().is_flagged() {
       result.files.any(file => file.path == path)
     }
   }
@@ -140,7 +144,7 @@ pub fn propose(backup: Manifest, picks: Map<Text, Choice>, wanted: [Text] = []) 
       file.choice == pick
     } else {
       backup.files.get(file.path) is some(entry)
-        and is_right_choice(entry.history, is_under_any(file.path, wanted), file.choice)
+        and is_right_choice(entry, is_under_any(file.path, wanted), file.choice)
     }
   }
 

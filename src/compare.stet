@@ -256,20 +256,23 @@ fn next_files(
   claim all_will_carry_on(result, previous, prefixes)
 
   number = previous.number + 1
-  var files = Map<Text, Entry>()
+  var files = Map<Text, Entry>(), vacated = Set<Text>()
   for path, found in scan.files {
     invariant every done, entry in files { is_as_read(done, entry, scan, sources) }
 
     files[path] = if sources.get(path) is some(source) {
-      history = continued(previous.files[source].history, number, :stored(found.contents), prefixes)
-      has_stayed = sources.get(source) == source or scan.is_unread(source)
+      known = previous.files[source]
+      history = continued(known.history, number, :stored(found.contents), prefixes)
+      has_stayed = sources.get(source) == source
+        or scan.is_unread(source)
+        or (scan.passed_over(source, known) and found.inode != known.inode)
+      if not has_stayed { _ = vacated.add(source) }
       Entry { origin: origin(path, source, has_stayed), inode: found.inode, history }
     } else {
       Entry { origin: :added, inode: found.inode, history: History(number, found.contents) }
     }
   }
 
-  followed = Set.of(sources.values())
   blind_spots = BlindSpots.of(previous, scan)
   for path, known in previous.files {
     invariant every to, from in sources {
@@ -277,12 +280,15 @@ fn next_files(
     }
 
     invariant every done, was in previous.files {
-      if was.history.latest().is_flagged() and not _rest.has(done) and not followed.has(done) {
+      if was.history.latest().is_flagged()
+          and not _rest.has(done)
+          and not vacated.has(done)
+          and not scan.files.has(done) {
         files.get(done) is some(entry) and entry.origin is :same_path
       }
     }
 
-    if scan.files.has(path) or (followed.has(path) and not scan.is_unread(path)) { continue }
+    if scan.files.has(path) or vacated.has(path) { continue }
     state = state_of_absent(path, known, scan, blind_spots)
     history = continued(known.history, number, state, prefixes)
 

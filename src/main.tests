@@ -2262,3 +2262,38 @@ test "a watched cut that's skipped leaves the plan, but a burst within its watch
     expect scenarios.read_file_bytes(stored_path(good_ledger)) == expected
   })
 }
+
+test "a file that's skipped isn't taken to have moved to one that only resembles it"
+    with scenarios {
+  with_office(() => {
+    _ = back_up()
+    save("report.docx", "")
+    expect back_up_skipping("work")
+      == CommandResult { stdout: "backup 2: 2 files, 1 added, 1 skipped by name\n" }
+  })
+}
+
+test "a flag follows a file out of a skipped folder, and stays there too if it's only copied"
+    with scenarios {
+  with_office(() => {
+    for bytes in [good_ledger, Wreck.cut.bytes] {
+      save("box/ledger.csv", bytes)
+      _ = back_up()
+    }
+
+    is_copied = each(false, true)
+    if is_copied {
+      save("ledger.csv", Wreck.cut.bytes)
+    } else {
+      rename("box/ledger.csv", "ledger.csv")
+    }
+
+    changes = if is_copied { "1 copied, 2 flagged" } else { "1 moved, 1 flagged" }
+    expect back_up_skipping("box").stdout.lines()[0]
+      == "backup 3: 3 files, {changes}, 1 skipped by name"
+
+    restored = restored_after_prune()
+    expect restored["ledger.csv"] == good_ledger
+    expect restored.get("box/ledger.csv") == if is_copied { some(good_ledger) } else { none }
+  })
+}

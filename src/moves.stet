@@ -38,7 +38,8 @@ pub fn follow(previous: Manifest, scan: Scan) -> Sources {
   claimed = Set.of(sources.values())
   var search = Search {
     departed: previous.files.keys()
-      .filter(path => not (claimed.has(path) or scan.files.has(path) or scan.is_unread(path))),
+      .filter(path => not (claimed.has(path) or scan.files.has(path) or scan.is_unread(path)))
+      .filter(path => not scan.passed_over(path, previous.files[path])),
     arrived: scan.files.keys().filter(path => not sources.has(path)),
   }
 

@@ -6,7 +6,7 @@ import io
 import sha256 { Sha256 }
 import ./contents { Contents, Digest, Mode }
 import ./look { Meter }
-import ./manifest { SkipReason }
+import ./manifest { Entry, SkipReason }
 import ./paths { folders_above, name_of }
 import ./patterns { Patterns }
 import ./store { Store }
@@ -30,6 +30,14 @@ pub fn Scan.is_unread(self, path: Str) -> Bool {
   if @files.has(path) { return false }
   @skipped.get(path) is some(:unreadable(_))
     or folders_above(path).any(folder => @skipped.get(folder) is some(:unreadable(_)))
+}
+
+// Whether a known file seems still to be at `path`, where the scan was asked not to look.
+pub fn Scan.passed_over(self, path: Str, known: Entry) -> Bool {
+  @patterns.cover(path)
+    and known.history.latest().state is not :missing
+    and (@skipped_by_name.has(path)
+      or folders_above(path).any(folder => @skipped_by_name.has(folder)))
 }
 
 // The source's failures have their own type, so that a failing store isn't taken for one.

@@ -11,7 +11,8 @@ const least_damaged = 3
 // So are this many files with any sign, if they're a quarter of the files that changed.
 const least_troubled = 5
 
-pub fn recognize(backup: Manifest) -> Burst? {
+// `passed_over` counts the known files that were skipped by name, and so aren't lost.
+pub fn recognize(backup: Manifest, passed_over: Size) -> Burst? {
   // Versions from before the window have been settled, and what came before them may be pruned.
   claim if result is some(burst) { backup.number - window < burst.since <= backup.number }
 
@@ -26,7 +27,10 @@ pub fn recognize(backup: Manifest) -> Burst? {
 
   changes = recent_changes(backup)
   is_widespread = troubled >= least_troubled and troubled * 4 >= changes.size
-  if damaged < least_damaged and not is_widespread { return mass_loss(backup, changes) }
+  if damaged < least_damaged and not is_widespread {
+    return mass_loss(backup, changes, passed_over)
+  }
+
   Burst { since, files: troubled }
 }
 
@@ -57,9 +61,10 @@ fn recent_change(history: History, number: Int) -> Version? {
   if latest.backup > max(history.first_backup, number - window) { latest } else { none }
 }
 
-fn mass_loss(backup: Manifest, changes: [Version]) -> Burst? {
+fn mass_loss(backup: Manifest, changes: [Version], passed_over: Size) -> Burst? {
   lost = changes.count(change => change.state is :missing and change.backup == backup.number)
-  left = backup.files.count((path, entry) => backup.is_present(path) and entry.origin is not :added)
+  left = passed_over
+    + backup.files.count((path, entry) => backup.is_present(path) and entry.origin is not :added)
   if lost <= left or (lost < least_damaged and left > 0) { return none }
   Burst { since: backup.number, files: lost }
 }

@@ -1,4 +1,5 @@
 import ./look { Format }
+import ./patterns { Patterns }
 import ./samples { backups, letter, next_backup, rows, saved }
 import ./scan { Found }
 
@@ -195,4 +196,60 @@ test "whenever files go and are forgotten, the others fare the same" (
   }
 
   check_forgetting(nights)
+}
+
+// Checks that skipping the first `count` files from the night `first` on changes no burst and no
+// other file. Those files mustn't change from then on, since only one of the two runs would see it.
+fn check_skipping(nights: Str, count: Size, first: Int) {
+  patterns = Patterns.parse(List.filled_by(count, at => "{at}"))
+  var plain = Manifest {}, skipping = Manifest {}
+  for files in nights.words() {
+    plain = next_backup(plain, office(files))
+    skipping = if plain.number < first {
+      plain
+    } else {
+      next_backup(skipping, office(files), patterns)
+    }
+
+    expect skipping.burst == plain.burst
+    expect skipping.files.all((path, entry) => entry.history == plain.files[path].history)
+    for path, entry in plain.files {
+      if entry.history.latest().is_flagged() or not patterns.cover(path) {
+        expect skipping.files.has(path)
+      }
+    }
+  }
+}
+
+test "skipping most or all of the files isn't a mass loss, and doesn't make one of a few deletions" {
+  check_skipping("hhhh hhhh", each(3, 4), 2)
+  check_skipping("hh h-", 1, 2)
+  check_skipping("hhhhhh hhh---", 2, 2)
+  check_skipping("hhhhhhh hhh----", 2, 2)
+}
+
+test "junk that vanished with everything else doesn't hide that loss" {
+  backup = next_backup(after_nights("hhhh"), [], Patterns.parse(["0", "1", "2"]))
+  expect backup.burst == Burst { since: 2, files: 1 } and backup.files.keys() == ["3"]
+}
+
+test "a few signs in a busy office don't become a burst when the busy files are skipped" {
+  busy = " {"e".repeat(16)}sssss"
+  check_skipping("h".repeat(21) + busy.repeat(7), 16, 3)
+}
+
+test "whenever idle files come to be skipped, the others fare the same" (
+  files: [[Fate; 9]; 8],
+  first: Night,
+) {
+  var nights = "hhhhhhhh", letters = List.filled(8, "h")
+  for night in 2..=10 {
+    for at, fates in files {
+      if at >= 4 or night < first { letters[at] = fates[night - 2].letter }
+    }
+
+    nights += " " + letters.join("")
+  }
+
+  check_skipping(nights, 4, first)
 }

@@ -185,15 +185,16 @@ pub fn next_manifest(
     number: previous.number + 1,
     taken: now,
     lost_folders: lost_folders(previous, scan, files),
+    forgotten: recently_forgotten(previous, dropped_out(previous, scan, files)),
     files,
     folders: scan.folders,
     skipped: scan.skipped,
     skipped_by_name: scan.skipped_by_name.size,
     location: scan.location,
-    forgotten: recently_forgotten(previous),
   }
 
-  next.burst = burst.recognize(next)
+  passed_over = previous.files.count((path, known) => scan.passed_over(path, known))
+  next.burst = burst.recognize(next, passed_over)
   if next.burst?.since is some(since) {
     for edit file in next.forgotten {
       file.history.flag_watched(file.history.reach_of_burst(since))
@@ -218,10 +219,27 @@ pub fn next_manifest(
   next
 }
 
+// The known files that `files` leave out only because they were skipped by name.
+fn dropped_out(previous: Manifest, scan: Scan, files: Map<Text, Entry>) -> List<Forgotten> {
+  var dropped = Map<Text, History>()
+  for path, known in previous.files {
+    if scan.patterns.cover(path) and not files.has(path) and known.history.latest().is_good() {
+      dropped[path] = known.history
+    }
+  }
+
+  for _, entry in files {
+    if entry.origin is :moved(from) { _ = dropped.swap_remove(from) }
+  }
+
+  dropped.map((path, history) => Forgotten { path, history })
+}
+
 // Carries on the forgotten files that can still count toward a burst.
-fn recently_forgotten(previous: Manifest) -> List<Forgotten> {
+fn recently_forgotten(previous: Manifest, take dropped: List<Forgotten>) -> List<Forgotten> {
   through = previous.number + 1 - burst.window
-  var recent = previous.forgotten.filter(file => file.history.latest().backup > through)
+  var recent = previous.forgotten + dropped
+  recent.retain(file => file.history.latest().backup > through)
   for edit file in recent { file.history.settle(through) }
   recent
 }

@@ -16,8 +16,9 @@ pub data Entry {
   is_skipped: Bool = false,  // by name, so it's here only because its history has to be held
 }
 
-// A gone file that was deleted on purpose. Its bytes aren't held, but it counts toward a burst as
-// it did before, or forgetting it could change what other files get.
+// A gone file that was deleted on purpose, or a skipped one that dropped out. Its bytes aren't
+// held, but it counts toward a burst as it did before, or forgetting it could change what other
+// files get.
 pub data Forgotten { path: Text, history: History }
 
 // Why a backup didn't save something.

@@ -9,6 +9,7 @@ import ./look { Look, Meter }
 import ./manifest { Manifest }
 import ./moves
 import ./paths { folders_above }
+import ./patterns { Patterns }
 import ./scan { Found, Scan }
 
 pub fn look_of(bytes: [u8]) -> Look {
@@ -79,8 +80,19 @@ pub fn scan_of(files: [(Text, Found)]) -> Scan {
 
 // There's no store here to compare bytes in, so a flagged file's go uncompared, and a watched one's
 // are taken as rewritten. Adding to or cutting either is tested in main.tests.
-pub fn next_backup(previous: Manifest, files: [(Text, Found)]) -> Manifest {
-  scan = scan_of(files)
+pub fn next_backup(
+  previous: Manifest,
+  files: [(Text, Found)],
+  patterns: Patterns = Patterns(),
+) -> Manifest {
+  scan = Scan {
+    ..scan_of(files.filter(((path, _)) => not patterns.cover(path))),
+    patterns,
+    skipped_by_name: Set.of(
+      files.map(((path, _)) => copy path).filter(path => patterns.cover(path))
+    ),
+  }
+
   sources = moves.confirm(moves.follow(previous, scan), previous, scan, Map())
   var prefixes: Prefixes = Map()
   for path, source in sources {

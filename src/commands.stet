@@ -229,7 +229,7 @@ pub fn accept(root: Path, places: [Text]) -> Outcome {
     }
 
     for path, edit entry in newest.files {
-      if is_under(path, place) and entry.history.accept() { accepted.push(path) }
+      if is_under(path, place) and entry.history.accept(entry.is_skipped) { accepted.push(path) }
     }
   }
 

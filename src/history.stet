@@ -606,13 +606,13 @@ pub fn History.flag_watched(edit self, since: Int) {
 }
 
 // Takes the user's word that the latest version is as they meant it. Returns false if there's
-// nothing to vouch for: it wasn't in doubt, or it was never read.
-pub fn History.accept(edit self) -> Bool {
+// nothing to vouch for: it wasn't in doubt, or it's yet to be read. A skipped file never will be.
+pub fn History.accept(edit self, is_skipped: Bool = false) -> Bool {
   claim @latest().state == (old self).latest().state
   claim if result { not @latest().is_in_doubt() }
 
   edit latest = @versions[@versions.size - 1]
-  if not latest.is_in_doubt() or latest.state is :unreadable { return false }
+  if not latest.is_in_doubt() or (latest.state is :unreadable and not is_skipped) { return false }
 
   latest.verdict = :accepted
   note_harmless(edit @harmless, @versions, @versions.size - 1)

@@ -2297,3 +2297,19 @@ test "a flag follows a file out of a skipped folder, and stays there too if it's
     expect restored.get("box/ledger.csv") == if is_copied { some(good_ledger) } else { none }
   })
 }
+
+test "flagged junk drops out once it's accepted, even if it couldn't be read" with scenarios {
+  with_office(() => {
+    wanted = files_in("office")
+    save("a.tmp", letter("junk"))
+    _ = back_up()
+    if each(false, true) { save("a.tmp", "") } else { set_mode("a.tmp", 0) }
+    _ = back_up()
+    expect back_up_skipping("*.tmp").exit_code == 1
+    expect run_command("accept store a.tmp").stdout == "accepted a.tmp\n"
+    expect restored_after_prune() == wanted
+    expect back_up_skipping("*.tmp")
+      == CommandResult { stdout: "backup 4: 2 files, 1 skipped by name\n" }
+    expect run_command("prune store --keep 1").stdout == "removed 1 backup and 1 stored copy\n"
+  })
+}

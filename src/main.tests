@@ -2313,3 +2313,44 @@ test "flagged junk drops out once it's accepted, even if it couldn't be read" wi
     expect run_command("prune store --keep 1").stdout == "removed 1 backup and 1 stored copy\n"
   })
 }
+
+test "junk is skipped and pruned, and a ledger that vanishes and is begun again is flagged"
+    with scenarios {
+  scenarios.run(main, autostart: false, () => {
+    for day in ["mon", "tue"] {
+      scenarios.write_file("{day}/notes.txt", "call the bank\n")
+      scenarios.write_file("{day}/docs/b.TMP", "capital letters\n")
+      scenarios.write_file("{day}/docs/a.tmp.txt", "a real note\n")
+      scenarios.write_file("{day}/a.tmp", "scratch\n")
+    }
+
+    rents = numbered_lines(1, 28, day => "2027-01-{day.zero_pad(2)},rent,{100 + day}.00")
+    scenarios.write_file("mon/ledger.csv", "date,what,amount\n".bytes + rents)
+    scenarios.write_file("mon/docs/~$letter.docx", "lock\n")
+    for at, name in ["1.tmp", "2.txt", "3.txt", "4.txt", "5.txt"] {
+      scenarios.write_file("mon/docs/cache/{name}", "cached page {at + 1}\n")
+    }
+
+    expect run_command("init store") == CommandResult {}
+    expect run_command("backup store mon")
+      == CommandResult { stdout: "backup 1: 11 files, 11 added\n" }
+    skips = "--skip '*.tmp' --skip '~$*' --skip 'cache*' --skip 'note?.txt' --skip mon"
+    expect run_command("backup store mon {skips}")
+      == CommandResult { stdout: "backup 2: 4 files, 3 skipped by name\n" }
+    expect run_command("plan store")
+      == CommandResult { stdout: "restore as of backup 2: 4 up to date, 0 rolled back\n" }
+    expect run_command("prune store --keep 1")
+      == CommandResult { stdout: "removed 1 backup and 7 stored copies\n" }
+    expect run_command("backup store mon --skip docs/cache")
+      == refusal(`can't skip "docs/cache": a pattern can't be empty or have a /`)
+    expect run_command("backup store tue --skip Thumbs.db")
+      == CommandResult { stdout: "backup 3: 4 files, 1 added, 1 missing\n" }
+
+    scenarios.wait(1m)
+    scenarios.write_file("tue/ledger.csv", "date,what,amount\n2027-02-01,tax,9.00\n")
+    expect run_command("backup store tue") == CommandResult {
+      exit_code: 1,
+      stdout: "backup 4: 5 files, 1 changed, 1 flagged\nflagged {shrank}\n",
+    }
+  })
+}

@@ -1,5 +1,5 @@
 #!/usr/bin/env python3
-"""Runs every command on many files and one big one, after a move, a burst and a loss."""
+"""Runs every command on many files and one big one, after a move, a burst, a loss and a skip."""
 import os
 import subprocess
 import sys
@@ -63,3 +63,12 @@ run(0, "restore", "store", "--to", "undeleted", "--undelete", ".", *only)
 subprocess.run(["diff", "-rq", "lost", "undeleted/archive"], check=True)
 paths = [f"archive/{name_of(number)}" for number in range(GONE)]
 assert run(0, "forget", "store", *paths).count("forgot") == GONE
+
+# All but one of each client's letters turn out to be junk, and so does the video.
+CLIENTS = (FILES - GONE) // 50
+skips = [f"--skip=letter{digit}*.txt" for digit in range(1, 10)]
+skipped = run(0, "backup", "--skip", "*.bin", "store", "office", *skips)
+assert skipped == f"backup 5: {CLIENTS:,} files, {CLIENTS * 49 + 1:,} skipped by name\n", skipped
+run(0, "prune", "store", "--keep", "1")
+assert run(0, "plan", "store") == f"restore as of backup 5: {CLIENTS:,} up to date, 0 rolled back\n"
+assert len(os.listdir("store/contents")) == 1  # The letters that are left were all emptied.

@@ -42,6 +42,13 @@ pub fn backup(root: Path, folder: Path, options: BackupOptions) -> Outcome {
       and identical(compared, answers)
   }
 
+  // It skips by the patterns that the user gave.
+  claim before scan.read_into(_, _, _, skipping, _) {
+    last Patterns.parse(given) returned parsed
+      and given == options.skip
+      and identical(skipping, parsed)
+  }
+
   // It saves the manifest that it worked out, and doesn't succeed unless it has.
   claim before Store.save(_, saved) {
     last compare.next_manifest returned made and identical(saved, made)

@@ -2,8 +2,8 @@
 import ./burst
 import ./contents { Mode, Prefixes }
 import ./history {
-  History, State, has_no_other_cuts, is_deleted, is_healthy, is_still_damaged, last_survivor,
-  needs_no_more, survives, trusted_survives,
+  History, State, has_no_other_cuts, is_deleted, is_healthy, is_remnant_of_gone, is_still_damaged,
+  last_survivor, needs_no_more, survives, trusted_survives,
 }
 import ./manifest { Burst, Entry, Forgotten, Manifest, Origin }
 import ./moves { BlindSpots, Sources }
@@ -51,8 +51,11 @@ spec fn history_before(path: Text, origin: Origin, previous: Manifest) -> Histor
 // it was followed from. A new file is beyond doubt.
 spec fn is_as_read(path: Text, entry: Entry, scan: Scan, sources: Sources) -> Bool {
   latest = entry.history.latest()
-  found = scan.files.get(path) else return latest.state is not :stored(_)
+  found = scan.files.get(path)
+    else return latest.state is not :stored(_) or (entry.is_skipped and scan.patterns.cover(path))
+
   latest.state == :stored(found.contents)
+    and not entry.is_skipped
     and source_of(path, entry.origin) == sources.get(path)
     and (sources.has(path) or not latest.is_in_doubt())
 }
@@ -72,7 +75,7 @@ spec fn has_all_that_was_flagged(files: Map<Text, Entry>, previous: Manifest) ->
 }
 
 // A file that has left its path, and wasn't followed to another, stays on as gone or flagged unless
-// its deletion was accepted.
+// its deletion was accepted. Skipping by name lets off only a file that wasn't gone already.
 spec fn has_all_that_went(
   files: Map<Text, Entry>,
   previous: Manifest,
@@ -91,7 +94,7 @@ spec fn has_all_that_went(
 
 spec fn has_left(path: Text, known: Entry, scan: Scan, sources: Sources) -> Bool {
   latest = known.history.latest()
-  (latest.state is :stored(_) or latest.is_gone())
+  ((latest.state is :stored(_) and not scan.patterns.cover(path)) or latest.is_gone())
     and not scan.files.has(path)
     and not moves.is_followed(sources, path)
 }
@@ -103,6 +106,19 @@ spec fn is_held_back(before: History, after: History, is_burst: Bool) -> Bool {
   good = before.last_good()
   has_it = after.last_good().state == good.state or (is_burst and good.verdict is :watched)
   after.latest().is_flagged() or (after.latest().is_gone() and has_it)
+}
+
+// A file that's skipped by name is held only if it was in doubt already, and then as it last was.
+// So a healthy one can't be flagged or gone, and none becomes missing.
+spec fn blames_nothing_skipped(files: Map<Text, Entry>, previous: Manifest, scan: Scan) -> Bool {
+  every path, entry in files {
+    if scan.patterns.cover(path) and not scan.files.has(path) {
+      entry.is_skipped
+        and previous.files.get(path) is some(known)
+        and known.history.latest().is_in_doubt()
+        and entry.history.latest().state == known.history.latest().state
+    }
+  }
 }
 
 // A file that was missing still is, unless the scan came upon something at its very path.
@@ -117,12 +133,15 @@ spec fn brings_nothing_back(files: Map<Text, Entry>, previous: Manifest, scan: S
   }
 }
 
-// A file stays flagged while it's damaged, and isn't flagged if it's healthy. A flagged file has
-// the last good version that it had before or, if the burst has flagged that, the last that it
-// leaves. A burst may reach back to a watched cut.
+// A file is flagged while it's damaged or if it's a gone one's remnant, and not if it's healthy. A
+// flagged file has the last good version that it had before or, if the burst has flagged that, the
+// last that it leaves. A burst may reach back to a watched cut.
 spec fn carries_on(before: History, after: History, prefixes: Prefixes, found: Burst?) -> Bool {
   state = after.latest().state
-  if not after.latest().is_flagged() { return not is_still_damaged(before, state, prefixes) }
+  if not after.latest().is_flagged() {
+    return not is_still_damaged(before, state, prefixes) and not is_remnant_of_gone(before, state)
+  }
+
   if is_healthy(before, state, prefixes) { return false }
   if found?.since is some(since) {
     return after.last_good().state == last_survivor(before, since) or any cut in before.versions {
@@ -173,6 +192,7 @@ pub fn next_manifest(
   claim has_all_that_was_flagged(result.files, previous)
   claim has_all_that_went(result.files, previous, scan, sources, result.burst is not none)
   claim brings_nothing_back(result.files, previous, scan)
+  claim blames_nothing_skipped(result.files, previous, scan)
   claim every path, entry in result.files {
     if history_before(path, entry.origin, previous) is some(before) {
       carries_on(before, entry.history, prefixes, result.burst)
@@ -271,12 +291,16 @@ fn next_files(
   claim has_all_that_was_flagged(result, previous)
   claim has_all_that_went(result, previous, scan, sources, false)
   claim brings_nothing_back(result, previous, scan)
+  claim blames_nothing_skipped(result, previous, scan)
   claim all_will_carry_on(result, previous, prefixes)
 
   number = previous.number + 1
   var files = Map<Text, Entry>(), vacated = Set<Text>()
   for path, found in scan.files {
     invariant every done, entry in files { is_as_read(done, entry, scan, sources) }
+    invariant every done, _ in scan.files { _rest.has(done) or files.has(done) }
+    invariant every done, _ in files { scan.files.has(done) }
+    invariant every from in vacated { moves.is_followed(sources, from) }
 
     files[path] = if sources.get(path) is some(source) {
       known = previous.files[source]
@@ -303,6 +327,14 @@ fn next_files(
           and not vacated.has(done)
           and not scan.files.has(done) {
         files.get(done) is some(entry) and entry.origin is :same_path
+      }
+    }
+
+    invariant every done, was in previous.files {
+      if has_left(done, was, scan, sources) and not _rest.has(done) {
+        files.get(done) is some(entry)
+          and entry.origin is :same_path
+          and is_held_back(was.history, entry.history, false)
       }
     }
 

@@ -329,6 +329,13 @@ pub spec fn is_still_damaged(history: History, state: State, prefixes: Prefixes)
     or is_unsaved
 }
 
+// Whether a file is gone, and `state` has under a tenth of what undeleting it would give.
+pub spec fn is_remnant_of_gone(history: History, state: State) -> Bool {
+  history.latest().is_gone()
+    and state is :stored(_)
+    and size_of(state) * 10 < size_of(history.last_good().state)
+}
+
 // Whether `state` has no sign against the last good version, and is at least a tenth of its size.
 spec fn shows_no_sign(history: History, state: State) -> Bool {
   state is :stored(now)
@@ -382,6 +389,9 @@ pub fn History.record(edit self, backup: Int, state: State, prefixes: Prefixes) 
   // A flagged file stays flagged for as long as it's still damaged.
   spec is_damaged = is_still_damaged(old self, state, prefixes)
   claim if is_damaged { @latest().is_flagged() }
+
+  // A gone file is flagged if it comes back with under a tenth of its size.
+  claim if is_remnant_of_gone(old self, state) { @latest().is_flagged() }
 
   // A file that's watched for a cut stays in doubt while it's still cut, and forgets no version.
   spec is_cut = is_still_cut(old self, state, prefixes)

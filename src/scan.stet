@@ -58,6 +58,15 @@ pub fn read_into(
   patterns: Patterns,
   take held: Set<Digest>,
 ) -> Scan {
+  // What's skipped by name is never opened, listed or even looked up.
+  claim before io.Folder.open(_, path) { not patterns.cover(path) }
+  claim before io.Folder.list_names(_, path) { path == "" or not patterns.cover(path) }
+  claim before file_details.metadata_in(_, path) { not patterns.cover(path) }
+  claim if succeeds {
+    identical(result.patterns, patterns)
+      and every path, _ in result.files { not patterns.cover(path) }
+  }
+
   var scan = Scan { location, patterns }, pending = source.list_names().reversed()
   scan.folders[""] = file_details.metadata_of(source).mode & 0o777
   while pending.pop() is some(path) {

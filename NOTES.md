@@ -25,7 +25,7 @@
 - A missing file is gone, and not flagged, unless it went during a burst, was already flagged, or went with most of the other files.
 - A sign counts toward a burst for five backups, unless a healthy save or `accept` ends the doubt first. It still counts if the file is written to, damaged again, lost, forgotten or skipped. Flagged bytes don't count anew when they come back from being out of reach. A burst reaches back to the earliest such sign, other than going missing. A burst of missing files alone doesn't reach back, except in the files of rule 10.
 - A known file is skipped if a pattern matches any name in its path, even if it has been deleted since. So yesterday's temporary file doesn't go missing.
-- In judging a burst, a skipped file's earlier change still counts for its five backups. A known file counts as still there if it wasn't missing, and its name or its skipped folder's is listed. After it has dropped out, it no longer does.
+- In judging a burst, a skipped file's earlier change still counts for its five backups. A known file counts as still there if it wasn't missing, and its name or its skipped folder's is listed. After it has dropped out, it no longer does. Changes to skipped files aren't seen, so they don't count among the files that changed.
 - A file with a skipped file's bytes is a copy of it while that may still be there, unless it has its inode too. One that's moved out of a skipped folder and changed is new.
 - A skipped file that's still held goes on with its history if a later backup reads it. Until then, `--pick` gives it as it was last read. Once it's accepted, it's out of the plan, and is held until the next backup.
 - A version under a tenth of a gone file's size is flagged even if shrinking or emptying is normal for that file, or it has had those bytes before. Unless it has a sign that flags it anyway, "lost over half of its size" is its only sign.

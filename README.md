@@ -30,7 +30,7 @@ Build it with `stet build`, and put tmp/main on your PATH as `lastgood`.
 | Command | What it does |
 |-|-|
 | `init STORE` | Makes an empty store, for one folder's backups. |
-| `backup STORE FOLDER` | Reads every file, stores new contents and flags damage. `--repair` also replaces the store's damaged copies of files that the folder still has. |
+| `backup STORE FOLDER` | Reads every file, stores new contents and flags damage. `--repair` also replaces the store's damaged copies of files that the folder still has. `--skip PATTERN` leaves out temporary files. |
 | `list STORE` | Lists the backups, with their times in UTC. |
 | `show STORE [BACKUP]` | Lists a backup's changes, with renames, sizes, measures and verdicts. |
 | `history STORE FILE` | Lists one file's versions and moves. |
@@ -61,6 +61,29 @@ The exit code is 2 if a command couldn't do its work. It's 1 if a backup has fla
 files, if five or more became gone in it, or if `list`, `verify` or `restore` went on past damage in
 the store. Otherwise it's 0.
 
+## Skipping temporary files
+
+    $ lastgood backup store office --skip '*.tmp' --skip '~$*' --skip cache
+    backup 3: 4 files, 3 skipped by name
+
+`--skip` can be repeated, and holds for that backup alone. A pattern is matched against the whole
+name of each file and folder inside the one that's backed up, at any depth. `*` stands for any run
+of characters, even none. Every other character is itself, and case counts. A pattern can't be empty
+or have a `/`. Write one that begins with a dash as `--skip=-old`.
+
+What matches isn't opened, and nor is anything inside it. The totals count it, and a folder counts
+once. If earlier backups had it, it drops out of the plan without going missing, and `prune` frees
+its bytes once no kept backup needs them. **So take care that a pattern matches no real work.** A
+later backup that doesn't skip it adds it anew.
+
+Skipping never lets go of a file that the store has promised to bring back:
+
+- A **flagged** file stays flagged, and is rolled back, until you `accept` it. That works even if it
+  was flagged because it couldn't be read.
+- A **gone** file stays gone until you `forget` it.
+- One that's **watched for a cut** leaves the plan, but is held until its watch ends. A burst in
+  that time flags it.
+
 ## Gone files
 
 A file that went missing, and is neither flagged nor accepted, is *gone*. The store keeps the
@@ -71,7 +94,9 @@ saying how many. To bring back one folder and nothing else:
 
 A file stops being gone when you `forget` or `accept` it, when a burst flags it, when its exact
 bytes turn up at a new path, or when **any file takes its path.** That one is its next version,
-however late, so undelete a file before you reuse its name.
+however late. If it's under a tenth of the gone one's size, it's flagged: unless it has a stronger
+sign, it "lost over half of its size". A larger one may pass for healthy, so undelete a file before
+you reuse its name.
 
 Whatever you delete takes up room until you `forget` it, and `prune` has removed the older backups
 that still have it.
@@ -86,6 +111,7 @@ that still have it.
   all. A version that's under a tenth of the size of the last good one, and isn't empty or otherwise
   in doubt, has the weak sign "lost over half of its size", whatever its format and however it
   begins or ends.
+- **A gone file that's begun again** is flagged at once, if it's under a tenth of its old size.
 - **A watch for a cut is carried on.** While a file is watched because it "lost over half of its
   size" or "now stops in the middle of a line", a version with no sign of its own that only adds to
   the end, or only cuts more off, is watched with the same signs. A burst flags them all. The watch
@@ -152,10 +178,16 @@ Proved of each backup, given what it read from the folder and from the store:
   was read as its latest version, and forgets no flagged file, whether that stayed, moved or went.
 - A file that was present or gone, isn't at its path and wasn't followed to another, is now gone or
   flagged. If it's gone, it has the same good version as before. That's only tested if there's a
-  burst while that version is watched.
+  burst while that version is watched. It doesn't apply to a present file that's now skipped by
+  name.
+- A file that's skipped by name stays in the manifest only if it was flagged, watched or gone, and
+  its latest version is then what it was. So skipping makes no file missing, and no healthy one
+  flagged or gone.
+- A gone file's next version is flagged if it's under a tenth of the size that undeleting would
+  give.
 - A flagged file stays flagged if it's unchanged, missing, unreadable or under half its good size.
-  So does one that wasn't empty and has grown, unless it has the good bytes again, or the store found
-  that it begins with those or doesn't begin with the damaged ones. So does one that has other
+  So does one that wasn't empty and has grown, unless it has the good bytes again, or the store
+  found that it begins with those or doesn't begin with the damaged ones. So does one that has other
   bytes than the good version, with its time and at most its size. So does one that the store found
   to be only cut further, unless it has the good bytes or was found to begin with them.
 - A file that ends up flagged has the last good version that it had before. If a burst flags that
@@ -169,8 +201,12 @@ Proved of each backup, given what it read from the folder and from the store:
 - Recording that the good bytes were put back clears a flag.
 - No file comes to rely on older bytes that its history in the backup before had let go of.
 
+Proved of reading the folder:
+- It goes by the patterns that you gave, and never opens, lists or looks up a path that they cover.
+
 Proved of each plan:
-- It has every file that's present, flagged, picked or undeleted, exactly once, and no others.
+- It has every file that's present, flagged, picked or undeleted, exactly once, and no others. A
+  file that was skipped by name isn't present.
 - A file that you didn't pick gets its latest version unless that's flagged. A flagged file gets its
   last unflagged one, with the flagged one as the reason. A picked file gets the pick, and an
   undeleted one its last good version. Undeleting changes no other file's version.
@@ -202,6 +238,9 @@ Only tested:
   wrong guess too, but then the flag and the last good version go with the wrong name. That such a
   guess doesn't clear a flag is only tested, and so is noticing that a missing file may have moved
   to where it can't be read.
+- Which paths a pattern covers, refusing a pattern, and counting what's skipped. That skipping
+  starts no burst, holds a watched cut for the rest of its watch, and lets go of other watched
+  files.
 - Which files a PLACE or `accept` covers, and when a sign becomes normal for a file.
 - Telling you of gone files, refusing a PLACE, and which folders and lines `--only` keeps.
 - That `forget` saves that manifest, and changes no later burst.
@@ -210,4 +249,5 @@ Only tested:
 - That a restore inside the backed-up folder is refused.
 - Crashes, power cuts, disk errors and two commands at once, on a simulated disk.
 - Many backups and prunes in a row, since each proof is about one command. Generated weeks of work
-  and damage, of work on top of damage, and of losing and forgetting files, are compared with models.
+  and damage, of work on top of damage, and of losing and forgetting files, are compared with
+  models.

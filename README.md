@@ -173,30 +173,36 @@ every history afresh, and the next `prune` removes the copies that the new backu
 
 ## What's proved and what's tested
 
-Proved of each backup, given what it read from the folder and from the store:
+A backup first guesses which known file, if any, each file is, was moved from or was copied from.
+**That guess is only tested, and the proofs take it as right.** If it's wrong, a vanished file can
+pass for moved and be pruned without warning, or a new file can be flagged and restored with
+another's bytes. REVIEWS.md has cases of both.
+
+Proved of each backup, given that guess and what it read from the folder and from the store:
 - It goes on from the newest manifest. The one that it saves has every file that was read, with what
   was read as its latest version, and forgets no flagged file, whether that stayed, moved or went.
-- A file that was present or gone, isn't at its path and wasn't followed to another, is now gone or
-  flagged. If it's gone, it has the same good version as before. That's only tested if there's a
-  burst while that version is watched. It doesn't apply to a present file that's now skipped by
-  name.
-- A file that's skipped by name stays in the manifest only if it was flagged, watched or gone, and
-  its latest version is then what it was. So skipping makes no file missing, and no healthy one
-  flagged or gone.
+- A file that was present or gone is now gone or flagged, if no file was read at its path and it
+  wasn't followed to another. That leaves out a present file that's now skipped by name.
+- A gone file keeps the good version that it had. If a burst comes while that version is watched,
+  this is only tested.
+- A file whose known path is skipped by name never becomes missing. Unless it was flagged, watched
+  or gone already, it just drops out. Skipping can still get *another* file flagged, and a file
+  that's renamed to a skipped name does go missing.
 - A gone file's next version is flagged if it's under a tenth of the size that undeleting would
-  give.
-- A flagged file stays flagged if it's unchanged, missing, unreadable or under half its good size.
-  So does one that wasn't empty and has grown, unless it has the good bytes again, or the store
-  found that it begins with those or doesn't begin with the damaged ones. So does one that has other
-  bytes than the good version, with its time and at most its size. So does one that the store found
-  to be only cut further, unless it has the good bytes or was found to begin with them.
+  give. That a file at its path is taken for its next version is only tested, and isn't so when an
+  editor's save replaces a gone `~` or `.bak` file.
+- A flagged file stays flagged if it:
+  - is unchanged, missing, unreadable or under half its good size
+  - has the good version's time and at most its size, but other bytes
+  - was only cut further, or wasn't empty and was only added to, unless it now begins with the whole
+    good version.
 - A file that ends up flagged has the last good version that it had before. If a burst flags that
   one too, it has the newest from before the burst, or from before a cut that was being watched.
 - Recording a version that only adds to a watched cut, or cuts more off, leaves the file in doubt
   and forgets no version, unless it begins with the whole of the one before the watch.
-- Even in a burst, it doesn't flag a new file, an unchanged one that wasn't in doubt, or any other
-  new version with no sign, unless those same bytes were recently watched or flagged, or it carries
-  on a watch. No version is put in doubt without a sign.
+- Even in a burst, it doesn't flag a file that it takes for new, or an unchanged one that wasn't
+  watched or flagged. Apart from the cases above, a new version with no sign is flagged only if
+  those same bytes were recently watched or flagged. Every watch and flag has a sign as its reason.
 - A file that was already missing isn't taken for unreadable, unless something is at its own path.
 - Recording that the good bytes were put back clears a flag.
 - No file comes to rely on older bytes that its history in the backup before had let go of.
@@ -234,13 +240,11 @@ Only tested:
   only have it watched, and what makes a burst.
 - How long a watch or a burst lasts, which watches are for a cut and what came before them, and that
   any burst within such a watch brings a cut file back whole.
-- Which file a moved or copied one is taken for, as after an editor's save. The proofs hold for a
-  wrong guess too, but then the flag and the last good version go with the wrong name. That such a
-  guess doesn't clear a flag is only tested, and so is noticing that a missing file may have moved
+- That a wrongly guessed move doesn't clear a flag, and noticing that a missing file may have moved
   to where it can't be read.
-- Which paths a pattern covers, refusing a pattern, and counting what's skipped. That skipping
-  starts no burst, holds a watched cut for the rest of its watch, and lets go of other watched
-  files.
+- Which paths a pattern covers, refusing a pattern, and counting what's skipped. That skipping holds
+  a watched cut for the rest of its watch, and lets go of other watched files.
+- That skipping starts no burst. REVIEWS.md has a case where it does.
 - Which files a PLACE or `accept` covers, and when a sign becomes normal for a file.
 - Telling you of gone files, refusing a PLACE, and which folders and lines `--only` keeps.
 - That `forget` saves that manifest, and changes no later burst.

@@ -2354,3 +2354,26 @@ test "junk is skipped and pruned, and a ledger that vanishes and is begun again 
     }
   })
 }
+
+fn invoice(line: Str) -> List<u8> { "%PDF-1.4\n1 0 obj\n({line})\nendobj\n%%EOF\n".bytes }
+
+test "a vanished file doesn't pass for another with its name, or its letterhead and inode"
+    with scenarios {
+  with_office(() => {
+    letterhead = "Oak Street Office, 12 Oak Street, Leeds\n".bytes
+    (from, was, to, now) = each(
+      ("ann/invoice.pdf", invoice("Ann owes 120.00"), "bob/invoice.pdf", invoice("Bob owes 75.00")),
+      ("ann.txt", letterhead + letter("Ann", 3), "bob.txt", letterhead + letter("Bob", 4)),
+    )
+    save(from, was)
+    _ = back_up()
+
+    // On this disk, it takes a rename to give a new file an old one's inode.
+    if to == "bob.txt" { rename(from, to) } else { scenarios.remove_file("office/{from}") }
+    save(to, now)
+    expect back_up() == CommandResult { stdout: "backup 2: 3 files, 1 added, 1 missing\n" }
+    expect restored_after_prune() == files_in("office")
+    _ = run_command("restore store --to all --undelete .")
+    expect files_in("all")[from] == was
+  })
+}

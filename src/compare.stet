@@ -1,6 +1,6 @@
 // Works out a backup's manifest from the one before and a scan.
 import ./burst
-import ./contents { Mode, Prefixes }
+import ./contents { Contents, Mode, Prefixes, begins_with }
 import ./history {
   History, State, has_no_other_cuts, is_deleted, is_healthy, is_remnant_of_gone, is_still_damaged,
   last_survivor, needs_no_more, survives, trusted_survives,
@@ -108,6 +108,50 @@ spec fn is_held_back(before: History, after: History, is_burst: Bool) -> Bool {
   after.latest().is_flagged() or (after.latest().is_gone() and has_it)
 }
 
+// Whether `now` begins with all the bytes that a file last had, or is its last good version.
+spec fn has_bytes_of(known: History, now: Contents, prefixes: Prefixes) -> Bool {
+  now.digest == known.last_read().digest
+    or begins_with(now, known.last_read(), prefixes) == true
+    or known.last_good().digest() == now.digest
+}
+
+// However the moves were guessed, a vanished file is never taken for a different, sound one.
+spec fn takes_in_no_stranger(
+  files: Map<Text, Entry>,
+  previous: Manifest,
+  scan: Scan,
+  sources: Sources,
+  prefixes: Prefixes,
+) -> Bool {
+  every to, entry in files {
+    if sources.get(to) is some(from) and not scan.files.has(from) {
+      entry.history.latest().is_in_doubt()
+        or has_bytes_of(previous.files[from].history, scan.files[to].contents, prefixes)
+    }
+  }
+}
+
+// The same, of the moves before they're recorded.
+spec fn has_no_stranger(
+  sources: Sources,
+  previous: Manifest,
+  scan: Scan,
+  prefixes: Prefixes,
+) -> Bool {
+  every to, from in sources {
+    if previous.files.get(from) is some(known) and scan.files.get(to) is some(found) {
+      scan.files.has(from)
+        or has_bytes_of(known.history, found.contents, prefixes)
+        or would_be_in_doubt(known.history, previous.number, found.contents, prefixes)
+    }
+  }
+}
+
+// Whether the backup that follows `last` would watch or flag `now`, as a file's next version.
+fn would_be_in_doubt(known: History, last: Int, now: Contents, prefixes: Prefixes) -> Bool {
+  continued(known, last + 1, :stored(now), prefixes).latest().is_in_doubt()
+}
+
 // A file that's skipped by name is held only if it was in doubt already, and then as it last was.
 // So a healthy one can't be flagged or gone, and none becomes missing.
 spec fn blames_nothing_skipped(files: Map<Text, Entry>, previous: Manifest, scan: Scan) -> Bool {
@@ -186,11 +230,13 @@ pub fn next_manifest(
   now: Moment,
 ) -> Manifest {
   proved require moves.fits(sources, previous.files, scan.files)
+  proved require has_no_stranger(sources, previous, scan, prefixes)
 
   claim result.number == previous.number + 1
   claim has_what_was_read(result.files, scan, sources)
   claim has_all_that_was_flagged(result.files, previous)
   claim has_all_that_went(result.files, previous, scan, sources, result.burst is not none)
+  claim takes_in_no_stranger(result.files, previous, scan, sources, prefixes)
   claim brings_nothing_back(result.files, previous, scan)
   claim blames_nothing_skipped(result.files, previous, scan)
   claim every path, entry in result.files {
@@ -286,10 +332,12 @@ fn next_files(
   prefixes: Prefixes,
 ) -> Map<Text, Entry> {
   proved require moves.fits(sources, previous.files, scan.files)
+  proved require has_no_stranger(sources, previous, scan, prefixes)
 
   claim has_what_was_read(result, scan, sources)
   claim has_all_that_was_flagged(result, previous)
   claim has_all_that_went(result, previous, scan, sources, false)
+  claim takes_in_no_stranger(result, previous, scan, sources, prefixes)
   claim brings_nothing_back(result, previous, scan)
   claim blames_nothing_skipped(result, previous, scan)
   claim all_will_carry_on(result, previous, prefixes)

@@ -594,8 +594,8 @@ pub fn History.reach_of_burst(self, since: Int) -> Int {
 
 // Flags the versions watched from the backup `since` on, which a burst has made suspicious.
 pub fn History.flag_watched(edit self, since: Int) {
-  // A burst never drags in a version that showed no sign.
-  claim if not (old self).latest().is_in_doubt() { not @latest().is_in_doubt() }
+  // A burst never drags in a version that showed no sign, or ends a doubt.
+  claim @latest().is_in_doubt() == (old self).latest().is_in_doubt()
 
   // Nor does it clear a flag.
   claim if (old self).latest().is_flagged() { @latest().is_flagged() }

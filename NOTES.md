@@ -20,6 +20,7 @@
 13. `forget`, `--undelete` and `--only` never change which version any other file gets.
 14. A backup never opens what it skips by name.
 15. Skipping a healthy file never makes it flagged or gone.
+16. A vanished file is never lost because a different, sound file turned up at another path.
 
 ## Other rules
 - A missing file is gone, and not flagged, unless it went during a burst, was already flagged, or went with most of the other files.
@@ -41,7 +42,7 @@
 - Anything that's written to an empty file counts as adding to it, and so carries on a watch.
 - A strong sign that was accepted once in a file is only watched the next time. A sign that has twice come to nothing is normal for that file, except for going missing.
 - A copy of a file takes its history, so a copy of a damaged file is flagged too.
-- A file that's moved and changed between two backups is followed by its name or its inode. With just one of those, it has to be plainly damaged, or plainly an edit of an unflagged file. Otherwise it counts as a new file and a missing one. So does a flagged file whose change would clear its flag, unless it has its last good bytes again.
+- A file that's moved and changed between two backups is followed by its name or its inode. With just one of those, it has to be plainly damaged, or plainly an edit of an unflagged file. Otherwise it counts as a new file and a missing one. So does one that would be sound, unless it begins with all the bytes last read, and a flagged file whose change would clear its flag, unless it has its last good bytes again.
 - A file that goes missing is flagged as unreadable if it may have moved to something that can't be read: a file with its inode, a new path with its name or a folder's above it, or any new folder. It comes back under its old path. A file that moves into a known folder that can't be read counts as gone.
 - A file that's renamed over another counts as a change to that one. But what an editor sets aside over an older `~` or `.bak` file is a copy, unless that file is flagged and so needs its own history.
 - If something else has taken a lost file's place, `.recovered` is added to its name, or to its folder's. A name is cut short if it would then be over 255 bytes. Undeleted files get their places last.

@@ -75,7 +75,7 @@ pub fn backup(root: Path, folder: Path, options: BackupOptions) -> Outcome {
   found = scan.read_into(opened, source, io.real_path(folder), patterns, held)
   guesses = moves.follow(previous, found)
   prefixes = compare.find_prefixes(opened, previous, found, guesses)
-  sources = moves.confirm(guesses, previous, found, prefixes)
+  sources = compare.confirm_moves(guesses, previous, found, prefixes)
   next = compare.next_manifest(previous, found, sources, prefixes, Clock.now())
   opened.commit(next)
   Outcome { output: report.summary(next), needs_attention: next.has_trouble() }

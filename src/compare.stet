@@ -11,7 +11,8 @@ import ./paths { folders_above }
 import ./scan { Scan }
 import ./store { Store }
 
-// Reads the files in doubt that have changed, to see if they were only added to or cut.
+// Reads the changed files that have moved or are in doubt, to see if they were only added to or
+// cut.
 pub fn find_prefixes(store: Store, previous: Manifest, scan: Scan, sources: Sources) -> Prefixes {
   // Every answer is the store's.
   claim if succeeds {
@@ -24,7 +25,13 @@ pub fn find_prefixes(store: Store, previous: Manifest, scan: Scan, sources: Sour
 
   var prefixes: Prefixes = Map()
   for path, source in sources {
-    for (whole, start) in previous.files[source].history.comparisons(scan.files[path].contents) {
+    (known, now) = (previous.files[source].history, scan.files[path].contents)
+    var pairs = known.comparisons(now)
+    if path != source and now.look.size > known.last_read().look.size {
+      pairs.push((now, known.last_read()))
+    }
+
+    for (whole, start) in pairs {
       if prefixes.has((whole.digest, start.digest)) { continue }
       answer = store.begins_with(whole, start) else continue
       prefixes[(whole.digest, start.digest)] = answer
@@ -32,6 +39,44 @@ pub fn find_prefixes(store: Store, previous: Manifest, scan: Scan, sources: Sour
   }
 
   prefixes
+}
+
+// Undoes each guessed move that could cost a file its good version. A new file can have both the
+// name and the inode of a deleted one.
+pub fn confirm_moves(
+  take guesses: Sources,
+  previous: Manifest,
+  scan: Scan,
+  prefixes: Prefixes,
+) -> Sources {
+  proved require moves.fits(guesses, previous.files, scan.files)
+  claim moves.fits(result, previous.files, scan.files)
+  claim has_no_stranger(result, previous, scan, prefixes)
+
+  guesses.retain((to, from) => {
+    scan.files.has(from)
+      or can_follow(
+        previous.files[from].history,
+        previous.number,
+        scan.files[to].contents,
+        prefixes,
+      )
+  })
+
+  guesses
+}
+
+// Other bytes are followed only if they add to the old ones or are in doubt, and clear no flag.
+fn can_follow(known: History, last: Int, now: Contents, prefixes: Prefixes) -> Bool {
+  if known.is_cleared_by_other_bytes(now, prefixes) { return false }
+  begins_with(now, known.last_read(), prefixes) == true
+    or known.last_good().digest() == now.digest
+    or would_be_in_doubt(known, last, now, prefixes)
+}
+
+// Whether the backup that follows `last` would watch or flag `now`, as a file's next version.
+fn would_be_in_doubt(known: History, last: Int, now: Contents, prefixes: Prefixes) -> Bool {
+  continued(known, last + 1, :stored(now), prefixes).latest().is_in_doubt()
 }
 
 // Where the file at `path` was in the backup before.
@@ -110,9 +155,7 @@ spec fn is_held_back(before: History, after: History, is_burst: Bool) -> Bool {
 
 // Whether `now` begins with all the bytes that a file last had, or is its last good version.
 spec fn has_bytes_of(known: History, now: Contents, prefixes: Prefixes) -> Bool {
-  now.digest == known.last_read().digest
-    or begins_with(now, known.last_read(), prefixes) == true
-    or known.last_good().digest() == now.digest
+  begins_with(now, known.last_read(), prefixes) == true or known.last_good().digest() == now.digest
 }
 
 // However the moves were guessed, a vanished file is never taken for a different, sound one.
@@ -145,11 +188,6 @@ spec fn has_no_stranger(
         or would_be_in_doubt(known.history, previous.number, found.contents, prefixes)
     }
   }
-}
-
-// Whether the backup that follows `last` would watch or flag `now`, as a file's next version.
-fn would_be_in_doubt(known: History, last: Int, now: Contents, prefixes: Prefixes) -> Bool {
-  continued(known, last + 1, :stored(now), prefixes).latest().is_in_doubt()
 }
 
 // A file that's skipped by name is held only if it was in doubt already, and then as it last was.

@@ -663,6 +663,20 @@ fn ModelFile.is_retyped_elsewhere(self, events: FileDay) -> Bool {
   @is_damaged() and events.fate is :edited and events.move is not :stays
 }
 
+// Nor does anything if a healthy file is saved elsewhere, and doesn't begin with all that it had.
+fn ModelFile.is_replaced_elsewhere(self, events: FileDay, next: [u8]) -> Bool {
+  not @is_damaged()
+    and events.fate is :edited
+    and events.move is not :stays
+    and not next.starts_with(@healthy)
+}
+
+// The backup that a burst reaches back to, if one was reported.
+fn burst_since(printed: Str) -> Int? {
+  line = try printed.lines().first_where(line => line.starts_with("burst of damage"))
+  (try line.cut_last(' ').1).to_int()
+}
+
 fn healthy_bytes(index: Int, day: Int) -> List<u8> {
   if index == 0 { document(1500 + day, u64(day)) } else { letter("topic {index}", 20 + day) }
 }
@@ -769,6 +783,7 @@ test "after any days of work, damage, moves and pruning, a restore is the health
   set_time_limit(300s)
   with_office(() => {
     var expected = files_in("office"), abandoned = List<ModelFile>()
+    var gone = List<(ModelFile, Int)>()
     var files = List.filled_by(3, index => {
       ModelFile {
         path: "file{index}",
@@ -783,11 +798,24 @@ test "after any days of work, damage, moves and pruning, a restore is the health
       for index, edit file in files {
         events = day.files[index]
         if file.is_retyped_elsewhere(events) { abandoned.push(file) }
+        if file.is_replaced_elsewhere(events, healthy_bytes(index, at + 1)) {
+          gone.push((ModelFile { ..file, on_disk: [] }, at + 2))
+        }
+
         file.live(index, at + 1, events)
       }
 
+      done = back_up()
+      if burst_since(done.stdout) is some(since) {
+        for (file, missed) in gone {
+          if missed >= since { abandoned.push(file) }
+        }
+
+        gone.retain(((_, missed)) => missed < since)
+      }
+
       has_damage = (files + abandoned).any(file => file.is_damaged())
-      expect back_up().exit_code == if has_damage { 1 } else { 0 }
+      expect done.exit_code == if has_damage { 1 } else { 0 }
       if day.is_pruned { expect run_command("prune store --keep 1").exit_code == 0 }
     }
 
@@ -798,6 +826,14 @@ test "after any days of work, damage, moves and pruning, a restore is the health
     }
 
     expect files_in("new") == expected
+    if gone.is_empty() {
+      expect gone_list() == "nothing is gone\n"
+      return
+    }
+
+    for (file, _) in gone { expected[file.path] = file.healthy }
+    _ = run_command("restore store --to all --undelete .")
+    expect files_in("all") == expected
   })
 }
 
@@ -2375,5 +2411,37 @@ test "a vanished file doesn't pass for another with its name, or its letterhead 
     expect restored_after_prune() == files_in("office")
     _ = run_command("restore store --to all --undelete .")
     expect files_in("all")[from] == was
+  })
+}
+
+table Arrival | bytes: List<u8>                        | changes: Str {
+  same        | good_ledger                            | "1 moved"
+  added_to    | rows(1, 401)                           | "1 moved"
+  edited      | overwritten(rows(1, 401), 1309, "999") | "1 added, 1 missing"
+  shortened   | rows(1, 399)                           | "1 added, 1 missing"
+  watched     | rows(1, 100)                           | "1 moved"
+  emptied     | []                                     | "1 moved, 1 flagged"
+}
+
+test "a file that's renamed and changed is followed just if it's only added to or is in doubt"
+    with scenarios {
+  with_office(() => {
+    save("ledger.csv", good_ledger)
+    _ = back_up()
+    arrival = each(Arrival.all)
+    rename("ledger.csv", "old/ledger.csv")
+    save("old/ledger.csv", arrival.bytes)
+    expect back_up().stdout.lines()[0] == "backup 2: 3 files, {arrival.changes}"
+  })
+}
+
+test "a further cut elsewhere isn't followed on the night that its watch ends" with scenarios {
+  with_watched_ledger(:first_rows, () => {
+    night = each(6, 7)
+    for _ in 3..night { _ = back_up() }
+    rename("ledger.csv", "old/ledger.csv")
+    save("old/ledger.csv", rows(1, 99))
+    changes = if night == 6 { "1 moved" } else { "1 added, 1 missing" }
+    expect back_up().stdout == "backup {night}: 7 files, {changes}\n"
   })
 }

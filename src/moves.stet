@@ -1,6 +1,6 @@
 // Works out which known file each scanned file is, from the best evidence to the weakest.
 import codec
-import ./contents { Contents, Digest, Prefixes }
+import ./contents { Contents, Digest }
 import ./history { History }
 import ./manifest { Entry, Manifest }
 import ./paths { extension_of, last_names, name_of }
@@ -65,28 +65,6 @@ pub fn follow(previous: Manifest, scan: Scan) -> Sources {
   search.find_copies(previous, scan)
   for to, from in search.sources { _ = sources.get_or_insert(to, from) }
   sources
-}
-
-// Undoes each move that would clear a flag by other bytes than the good ones. A new file can have
-// both the name and the inode of a deleted one, and would cost that its last good version.
-pub fn confirm(
-  take guesses: Sources,
-  previous: Manifest,
-  scan: Scan,
-  prefixes: Prefixes,
-) -> Sources {
-  proved require fits(guesses, previous.files, scan.files)
-  claim fits(result, previous.files, scan.files)
-
-  guesses.retain((to, from) => {
-    scan.files.has(from)
-      or not previous.files[from].history.is_cleared_by_other_bytes(
-        scan.files[to].contents,
-        prefixes,
-      )
-  })
-
-  guesses
 }
 
 // A rename keeps all of this, even if the drive garbles the bytes.

@@ -93,7 +93,7 @@ pub fn next_backup(
     ),
   }
 
-  sources = moves.confirm(moves.follow(previous, scan), previous, scan, Map())
+  sources = compare.confirm_moves(moves.follow(previous, scan), previous, scan, Map())
   var prefixes: Prefixes = Map()
   for path, source in sources {
     history = previous.files[source].history

@@ -2445,3 +2445,19 @@ test "a further cut elsewhere isn't followed on the night that its watch ends" w
     expect back_up().stdout == "backup {night}: 7 files, {changes}\n"
   })
 }
+
+test "a ledger that's replaced by 20 short rows, and gains one in a burst, comes back whole"
+    with scenarios {
+  with_office(() => {
+    whole = numbered_lines(1, 2000, row => "2026-01-01,Rent for the Oak Street office,{row}.00")
+    for name in bystanders { save(name, letter(name, 5)) }
+    for bytes in [whole, numbered_lines(1, 20, row => "2027-01-02,tax,{row}.00")] {
+      save("ledger.csv", bytes)
+      _ = back_up()
+    }
+
+    add_to("ledger.csv", "2027-01-02,tax,21.00\n")
+    expect ledger_after_burst().size == whole.size
+    expect files_in("new")["ledger.csv"] == whole
+  })
+}

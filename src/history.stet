@@ -399,6 +399,13 @@ pub fn History.record(edit self, backup: Int, state: State, prefixes: Prefixes) 
     @latest().is_in_doubt() and identical(@versions[..@versions.size - 1], (old @versions)[..])
   }
 
+  // Whatever else is odd about it, a watched remnant is first of all watched for its cut.
+  claim if not is_unchanged((old self).latest().state, state)
+      and @latest().verdict is :watched
+      and 0 < size_of(state) * 10 < size_of(good) {
+    @latest().signs.first() == Sign.shrank
+  }
+
   // Any other version with no sign is beyond doubt, unless its bytes have had that verdict before.
   claim if not is_damaged and not is_cut and shows_no_sign(old self, state) {
     not @latest().is_in_doubt() or had_verdict(old self, state, @latest().verdict)

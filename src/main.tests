@@ -1524,6 +1524,9 @@ table Remnant | bytes: List<u8> {
   begun_again | rows(901, 902)
   cut_in_line | good_ledger[..4000]
   first_rows  | good_ledger[..1300]
+  other_mix   | "x\n".repeat(200).into_bytes()
+  odd_byte    | rows(901, 902) + [0xe9, '\n']
+  converted   | invoice("Ann owes 120.00")
 }
 
 const bystanders: List<Text> = ["a", "b", "c", "d"]

@@ -108,9 +108,9 @@ that still have it.
   still.
 - **A weak sign is watched** for five backups, or until the next healthy save, and flagged only in a
   burst. The file shrank, went missing or gained odd bytes, for example. src/signs.stet lists them
-  all. A version that's under a tenth of the size of the last good one, and isn't empty or otherwise
-  in doubt, has the weak sign "lost over half of its size", whatever its format and however it
-  begins or ends.
+  all. A version that's under a tenth of the size of the last good one, and isn't empty or flagged,
+  has the weak sign "lost over half of its size", whatever its format and however it begins or
+  ends. That's named before any other sign.
 - **A gone file that's begun again** is flagged at once, if it's under a tenth of its old size.
 - **A watch for a cut is carried on.** While a file is watched because it "lost over half of its
   size" or "now stops in the middle of a line", a version with no sign of its own that only adds to

@@ -427,7 +427,11 @@ pub fn History.record(edit self, backup: Int, state: State, prefixes: Prefixes) 
     return
   }
 
-  version = @judge(backup, state, prefixes)
+  var version = @judge(backup, state, prefixes)
+  if version.verdict is :watched and @is_remnant(state) and version.contents()?.look.size != 0 {
+    version.signs = [Sign.shrank] + version.signs.filter(sign => sign is not :shrank)
+  }
+
   @versions.push(version)
   if version.is_trusted() { @settle(backup) }
 }
@@ -467,7 +471,8 @@ fn History.judge(self, backup: Int, state: State, prefixes: Prefixes) -> Version
 
 fn History.judge_by_own_signs(self, backup: Int, state: State, prefixes: Prefixes) -> Version {
   version = @judge_by_looks(backup, state)
-  if not version.is_flagged() and @is_begun_again(state) {
+  is_begun_again = @latest().is_gone() and @is_remnant(state)
+  if not version.is_flagged() and is_begun_again {
     return Version { backup, state, signs: [:shrank], verdict: :flagged }
   }
 
@@ -483,9 +488,9 @@ fn History.judge_by_own_signs(self, backup: Int, state: State, prefixes: Prefixe
   version
 }
 
-// Whether a gone file has come back with under a tenth of its size.
-fn History.is_begun_again(self, state: State) -> Bool {
-  @latest().is_gone() and state is :stored(now) and now.look.size * 10 < @good_contents().look.size
+// Whether `state` has under a tenth of the last good size.
+fn History.is_remnant(self, state: State) -> Bool {
+  state is :stored(now) and now.look.size * 10 < @good_contents().look.size
 }
 
 // People go on writing to a damaged file, and a drive may give other bytes each time that it's

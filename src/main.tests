@@ -2464,3 +2464,16 @@ test "a ledger that's replaced by 20 short rows, and gains one in a burst, comes
     expect files_in("new")["ledger.csv"] == whole
   })
 }
+
+test "five texts that are cut in mid-line are a burst, though 16 others vanish that night"
+    with scenarios {
+  with_office(() => {
+    for at in 0..42 { save("text{at}", letter("topic {at}", 6)) }
+    healthy = files_in("office")
+    _ = back_up()
+    for at in 0..5 { save("text{at}", healthy["text{at}"][..200]) }
+    for at in 5..21 { scenarios.remove_file("office/text{at}") }
+    expect back_up().stdout.lines()[1] == "burst of damage: 5 files since backup 2"
+    expect restored_after_prune() == healthy
+  })
+}

@@ -253,3 +253,39 @@ test "whenever idle files come to be skipped, the others fare the same" (
 
   check_skipping(nights, 4, first)
 }
+
+// The 16 files that come and go are too few to be most of the office.
+test "five signs are a burst just if they're a quarter of the changes, whatever else goes missing" (
+  absences: [[Bool; 16]; 6],
+) {
+  edits = each(15, 16)
+  var nights = "h".repeat(5 + edits + 16)
+  for at, night in absences {
+    nights += if at == absences.size - 1 {
+      " sssss{"e".repeat(edits)}"
+    } else {
+      " hhhhh{"h".repeat(edits)}"
+    }
+
+    for is_absent in night {
+      nights += if is_absent { "-" } else { "h" }
+    }
+  }
+
+  expect after_nights(nights).burst
+    == if edits == 15 { some(Burst { since: 7, files: 5 }) } else { none }
+}
+
+test "an edit counts among the changes for five backups, except while its file is missing" {
+  idle = " {"h".repeat(20)}e"
+  away = " {"h".repeat(20)}-"
+  for (before, last, is_burst) in [
+    (idle + away + idle + away, "e", false),
+    (idle + away + idle + away + away, "e", true),
+    (away, "e", false),
+    (idle, "-", true),
+  ] {
+    nights = "{"h".repeat(21)}{before} sssss{"e".repeat(15)}{last}"
+    expect (after_nights(nights).burst is not none) == is_burst
+  }
+}

@@ -21,10 +21,12 @@
 14. A backup never opens what it skips by name.
 15. Skipping a healthy file never makes it flagged or gone.
 16. A vanished file is never lost because a different, sound file turned up at another path.
+17. Files going missing never prevent a burst.
 
 ## Other rules
 - A missing file is gone, and not flagged, unless it went during a burst, was already flagged, or went with most of the other files.
 - A sign counts toward a burst for five backups, unless a healthy save or `accept` ends the doubt first. It still counts if the file is written to, damaged again, lost, forgotten or skipped. Flagged bytes don't count anew when they come back from being out of reach. A burst reaches back to the earliest such sign, other than going missing. A burst of missing files alone doesn't reach back, except in the files of rule 10.
+- A missing file that comes back with the same bytes is listed as changed, but that doesn't count among the files that changed in judging a burst, or it would break rule 17.
 - A known file is skipped if a pattern matches any name in its path, even if it has been deleted since. So yesterday's temporary file doesn't go missing.
 - In judging a burst, a skipped file's earlier change still counts for its five backups. A known file counts as still there if it wasn't missing, and its name or its skipped folder's is listed. After it has dropped out, it no longer does. Changes to skipped files aren't seen, so they don't count among the files that changed.
 - A file with a skipped file's bytes is a copy of it while that may still be there, unless it has its inode too. One that's moved out of a skipped folder and changed is new.

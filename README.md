@@ -118,9 +118,10 @@ that still have it.
   still ends five backups after it began, and counts as one sign. It ends sooner with `accept`, a
   version that begins with the whole of the one before the watch, or any other healthy save.
 - **A burst** is three plainly damaged files within five backups, or five with any sign but going
-  missing, if they're a quarter of the files that changed. So is most of the folder going missing.
-  A version that only adds to the end of a flagged file that wasn't empty doesn't count, whatever
-  its signs. Nor does one with no sign that only cuts more off a flagged file.
+  missing, if they're at least a quarter of the files that changed and aren't missing. So is most of
+  the folder going missing. A version that only adds to the end of a flagged file that wasn't empty
+  doesn't count, whatever its signs. Nor does one with no sign that only cuts more off a flagged
+  file.
 
 Some editors save by renaming a file to its own path plus `~` or `.bak`, and writing a new one. If
 one backup finds both, the new file is the next version, and the renamed one is a copy. **Only those

@@ -8,7 +8,8 @@ pub const window = 5
 // This many plainly damaged files are a burst, however busy the office is.
 const least_damaged = 3
 
-// So are this many files with any sign, if they're a quarter of the files that changed.
+// So are this many files with any sign, if they're a quarter of the files that changed and aren't
+// missing.
 const least_troubled = 5
 
 // `passed_over` counts the known files that were skipped by name, and so aren't lost.
@@ -26,7 +27,8 @@ pub fn recognize(backup: Manifest, passed_over: Size) -> Burst? {
   }
 
   changes = recent_changes(backup)
-  is_widespread = troubled >= least_troubled and troubled * 4 >= changes.size
+  changed = changes.count(change => change.state is not :missing)
+  is_widespread = troubled >= least_troubled and troubled * 4 >= changed
   if damaged < least_damaged and not is_widespread {
     return mass_loss(backup, changes, passed_over)
   }
@@ -58,7 +60,7 @@ fn recent_changes(backup: Manifest) -> List<Version> {
 
 fn recent_change(history: History, number: Int) -> Version? {
   latest = history.latest()
-  if latest.backup > max(history.first_backup, number - window) { latest } else { none }
+  if latest.changed_in() > max(history.first_backup, number - window) { latest } else { none }
 }
 
 fn mass_loss(backup: Manifest, changes: [Version], passed_over: Size) -> Burst? {

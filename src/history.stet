@@ -18,7 +18,11 @@ pub data Version {
   signs: List<Sign> = [],
   verdict: Verdict = :sound,
   carried_from: Int? = none,  // if it only carries on an earlier version's doubt, that one's backup
+  found_before: Int? = none,  // if it only brings back bytes that went missing, their first backup
 }
+
+// The backup that found a change. Coming back as it was isn't one.
+pub fn Version.changed_in(self) -> Int { @found_before else @backup }
 
 fn Version.doubted_since(self) -> Int { @carried_from else @backup }
 
@@ -427,13 +431,20 @@ pub fn History.record(edit self, backup: Int, state: State, prefixes: Prefixes) 
     return
   }
 
-  var version = @judge(backup, state, prefixes)
+  var version = Version { ..@judge(backup, state, prefixes), found_before: @found_before(state) }
   if version.verdict is :watched and @is_remnant(state) and version.contents()?.look.size != 0 {
     version.signs = [Sign.shrank] + version.signs.filter(sign => sign is not :shrank)
   }
 
   @versions.push(version)
   if version.is_trusted() { @settle(backup) }
+}
+
+// The backup that first found `state`, if the file is missing and that's how it was last read.
+fn History.found_before(self, state: State) -> Int? {
+  if @latest().state is not :missing { return none }
+  was = try @versions.last_where(version => version.state is :stored(_))
+  if is_unchanged(was.state, state) { was.changed_in() } else { none }
 }
 
 // Whether recording `contents` would clear a flag, though they aren't the last good bytes.
@@ -466,7 +477,7 @@ fn History.judge(self, backup: Int, state: State, prefixes: Prefixes) -> Version
   // Bytes that come back may be watched only for the signs that they once had.
   has_own_sign = not @signs_in(state).is_empty() or @sign_of_wreck(contents, prefixes) is not none
   if version.is_in_doubt() and has_own_sign { return version }
-  Version { backup, state, signs: cut.signs, verdict: :watched, carried_from: cut.backup }
+  Version { ..cut, backup, state, carried_from: cut.backup }
 }
 
 fn History.judge_by_own_signs(self, backup: Int, state: State, prefixes: Prefixes) -> Version {

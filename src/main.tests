@@ -2477,3 +2477,16 @@ test "five texts that are cut in mid-line are a burst, though 16 others vanish t
     expect restored_after_prune() == healthy
   })
 }
+
+test "a ledger that's cut one night and emptied the next comes back whole" with scenarios {
+  with_office(() => {
+    for size in [26_000, 1001, 0] {
+      save("ledger.csv", rows(1, 2000)[..size])
+      _ = back_up()
+    }
+
+    expect run_command("plan store").stdout.lines()[1]
+      == "ledger.csv comes from backup 1: backup 3 found that it was emptied"
+    expect restored_after_prune()["ledger.csv"] == rows(1, 2000)
+  })
+}

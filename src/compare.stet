@@ -236,9 +236,17 @@ spec fn carries_on(before: History, after: History, prefixes: Prefixes, found: B
   after.last_good().state == before.last_good().state
 }
 
+// A damaged file has no cut that's still only watched, so it's never rolled back to one.
+spec fn trusts_no_cut(history: History) -> Bool {
+  not history.latest().is_flagged()
+    or history.latest().state is not :stored(_)
+    or every version in history.versions { not version.is_watched_cut() }
+}
+
 // The same will hold whatever burst the backup `number` goes on to recognize.
 spec fn will_carry_on(before: History, after: History, prefixes: Prefixes, number: Int) -> Bool {
   carries_on(before, after, prefixes, none)
+    and trusts_no_cut(after)
     and needs_no_more(before, after)
     and not (is_healthy(before, after.latest().state, prefixes) and after.latest().is_in_doubt())
     and every cut in after.versions {
@@ -280,6 +288,7 @@ pub fn next_manifest(
   claim every path, entry in result.files {
     if history_before(path, entry.origin, previous) is some(before) {
       carries_on(before, entry.history, prefixes, result.burst)
+        and trusts_no_cut(entry.history)
         and needs_no_more(before, entry.history)
     }
   }
@@ -309,6 +318,7 @@ pub fn next_manifest(
       entry.history.flag_watched(reach)
       prove if history_before(path, entry.origin, previous) is some(before) {
         carries_on(before, entry.history, prefixes, next.burst)
+          and trusts_no_cut(entry.history)
           and needs_no_more(before, entry.history)
       }
 

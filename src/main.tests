@@ -1566,10 +1566,23 @@ fn Sequel.done_on(self, bytes: [u8], remnant: Remnant) -> List<u8> {
   }
 }
 
-test "however a watched ledger is added to or cut, any burst within its watch brings it back whole" (
+type Blow = burst | mass_loss | emptied | zeroed
+
+fn Blow.fall(self) {
+  match self {
+    :burst => for name in bystanders { save(name, "") }
+    :mass_loss => for name in bystanders { scenarios.remove_file("office/{name}") }
+    :emptied | :zeroed => {
+      main_host().edit_disk(disk => disk.denied = [])
+      save("ledger.csv", zeros(if self is :emptied { 0 } else { 5200 }))
+    }
+  }
+}
+
+test "however a watched ledger is added to or cut, a burst or damage brings it back whole" (
   remnant: Remnant,
   sequels: Sequels,
-  is_mass_loss: Bool,
+  blow: Blow,
 ) with scenarios {
   set_time_limit(300s)
   with_watched_ledger(remnant, () => {
@@ -1583,11 +1596,7 @@ test "however a watched ledger is added to or cut, any burst within its watch br
         main_host().edit_disk(disk => disk.denied = ["office/ledger.csv"])
       }
 
-      if at == sequels.size - 1 {
-        for name in bystanders {
-          if is_mass_loss { scenarios.remove_file("office/{name}") } else { save(name, "") }
-        }
-      }
+      if at == sequels.size - 1 { blow.fall() }
 
       _ = back_up()
       main_host().edit_disk(disk => disk.denied = [])

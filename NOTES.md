@@ -14,7 +14,7 @@
 7. A flagged file that's still under half its good size comes back whole after any number of backups and prunes, until I accept it.
 8. Only adding to the end of a damaged file that isn't empty never clears its flag, unless that makes its last good version whole again.
 9. A store with no backup never loses a stored copy to `prune`.
-10. A file that's watched because it lost over half of its size or stops in the middle of a line, and has since only been added to or cut further, comes back whole if a burst comes within its watch, whatever I've pruned. A burst of missing files counts.
+10. A file that's watched because it lost over half of its size or stops in the middle of a line, and has since only been added to or cut further, comes back whole if a burst comes or its new bytes are flagged within its watch, whatever I've pruned. A burst of missing files counts.
 11. Only cutting more off a flagged file never clears its flag, unless what's left begins with its whole last good version.
 12. A gone file can be undeleted byte for byte, after any number of backups and prunes.
 13. `forget`, `--undelete` and `--only` never change which version any other file gets.
@@ -41,6 +41,7 @@
 - A version that "only cuts more off a damaged version" doesn't count toward a burst.
 - If a flagged file shrinks, and the copy of its bytes last read is damaged or has been pruned, it's compared with the last good version, if that begins with them. Otherwise it's taken as only cut, unless its first 32 bytes differ.
 - A further cut with a sign of its own begins a second watch beside the first, which goes back to the version before that cut. A sign that's normal for the file counts as none, and carries the first watch on.
+- New bytes that are flagged during a watch for a cut take in the watched versions from that cut on. One from before the cut, with only other signs, still counts as good.
 - Anything that's written to an empty file counts as adding to it, and so carries on a watch.
 - A strong sign that was accepted once in a file is only watched the next time. A sign that has twice come to nothing is normal for that file, except for going missing.
 - A copy of a file takes its history, so a copy of a damaged file is flagged too.

@@ -106,7 +106,7 @@ that still have it.
 - **A strong sign flags a file at once.** It was emptied, zeroed, garbled or cut off, lost its
   format's header, couldn't be read, or changed without growing while its modification time stood
   still.
-- **A weak sign is watched** for five backups, or until the next healthy save, and flagged only in a
+- **A weak sign is watched** for five backups, or until the next healthy save, and flagged in a
   burst. The file shrank, went missing or gained odd bytes, for example. src/signs.stet lists them
   all. A version that's under a tenth of the size of the last good one, and isn't empty or flagged,
   has the weak sign "lost over half of its size", whatever its format and however it begins or
@@ -117,6 +117,9 @@ that still have it.
   the end, or only cuts more off, is watched with the same signs. A burst flags them all. The watch
   still ends five backups after it began, and counts as one sign. It ends sooner with `accept`, a
   version that begins with the whole of the one before the watch, or any other healthy save.
+- **Damage takes in a watched cut.** If a file's new bytes are flagged during that watch, the watched
+  versions are too, so it goes back to before the cut. The reason given is the latest version's.
+  Being unreadable for a night doesn't do this.
 - **A burst** is three plainly damaged files within five backups, or five with any sign but going
   missing, if they're at least a quarter of the files that changed and aren't missing. So is most of
   the folder going missing. A version that only adds to the end of a flagged file that wasn't empty

@@ -217,7 +217,7 @@ spec fn brings_nothing_back(files: Map<Text, Entry>, previous: Manifest, scan: S
 
 // A file is flagged while it's damaged or if it's a gone one's remnant, and not if it's healthy. A
 // flagged file has the last good version that it had before or, if the burst has flagged that, the
-// last that it leaves. A burst may reach back to a watched cut.
+// last that it leaves. A burst may reach back to a watched cut, and so may the file's own damage.
 spec fn carries_on(before: History, after: History, prefixes: Prefixes, found: Burst?) -> Bool {
   state = after.latest().state
   if not after.latest().is_flagged() {
@@ -225,15 +225,19 @@ spec fn carries_on(before: History, after: History, prefixes: Prefixes, found: B
   }
 
   if is_healthy(before, state, prefixes) { return false }
-  if found?.since is some(since) {
-    return after.last_good().state == last_survivor(before, since) or any cut in before.versions {
-      cut.is_watched_cut()
-        and cut.backup < since
-        and after.last_good().state == last_survivor(before, cut.backup)
-    }
-  }
+  good = after.last_good().state
+  if found?.since is some(since) { return is_left_by_burst(before, since, good) }
 
-  after.last_good().state == before.last_good().state
+  good == before.last_good().state
+    or (state is :stored(_) and any cut in before.versions {
+      cut.is_watched_cut() and good == last_survivor(before, cut.backup)
+    })
+}
+
+spec fn is_left_by_burst(before: History, since: Int, good: State?) -> Bool {
+  good == last_survivor(before, since) or any cut in before.versions {
+    cut.is_watched_cut() and cut.backup < since and good == last_survivor(before, cut.backup)
+  }
 }
 
 // A damaged file has no cut that's still only watched, so it's never rolled back to one.
@@ -255,7 +259,7 @@ spec fn will_carry_on(before: History, after: History, prefixes: Prefixes, numbe
     and has_no_other_cuts(before, after, number)
     and every since: Int {
       if since > number - burst.window and not survives(after.latest(), since) {
-        last_survivor(after, since) == last_survivor(before, since)
+        is_left_by_burst(before, since, last_survivor(after, since))
       }
     }
 }
@@ -482,5 +486,21 @@ fn continued(take history: History, number: Int, state: State, prefixes: Prefixe
 
   history.record(number, state, prefixes)
   history.settle(number - burst.window)
+  prove needs_no_more(old history, history)
+  prove has_no_other_cuts(old history, history, number)
+  prove every since: Int {
+    if since > number - burst.window and not survives(history.latest(), since) {
+      last_survivor(history, since) == last_survivor(old history, since)
+    }
+  }
+
+  // Damage makes a watched cut suspicious, as a burst does. Being out of reach doesn't.
+  if state is :stored(_) and history.latest().is_flagged() and history.first_cut() is some(cut) {
+    prove cut > number - burst.window
+    prove any known in (old history).versions { known.is_watched_cut() and known.backup == cut }
+    history.flag_watched(cut)
+    prove needs_no_more(old history, history)
+  }
+
   history
 }

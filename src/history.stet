@@ -285,10 +285,11 @@ spec fn is_still_cut(history: History, state: State, prefixes: Prefixes) -> Bool
     and begins_with(now, history.good_contents_before(first), prefixes) != true
 }
 
-// Whether each watched cut in `after` was in `before`, unless the backup `number` found it.
+// Whether each watched cut in `after` was in `before`, unless the backup `number` found it and so
+// didn't flag the file.
 pub spec fn has_no_other_cuts(before: History, after: History, number: Int) -> Bool {
   every cut in after.versions {
-    if cut.is_watched_cut() and cut.backup != number {
+    if cut.is_watched_cut() and (cut.backup != number or after.latest().is_flagged()) {
       any known in before.versions { known.is_watched_cut() and known.backup == cut.backup }
     }
   }
@@ -609,13 +610,24 @@ pub fn History.settle(edit self, through: Int) {
   }
 }
 
-// The backup that a burst reaches back to in this file. Even one that began later takes in a cut.
-pub fn History.reach_of_burst(self, since: Int) -> Int {
-  cut = @versions.first_where(version => version.is_watched_cut()) else return since
-  min(since, cut.backup)
+// The backup that found the earliest cut that's still watched.
+pub fn History.first_cut(self) -> Int? {
+  claim every cut in @versions {
+    if cut.is_watched_cut() { result is some(first) and first <= cut.backup }
+  }
+
+  claim if result is some(first) {
+    any cut in @versions { cut.is_watched_cut() and cut.backup == first }
+  }
+
+  @versions.filter(version => version.is_watched_cut()).min_by(cut => cut.backup)?.backup
 }
 
-// Flags the versions watched from the backup `since` on, which a burst has made suspicious.
+// The backup that a burst reaches back to in this file. Even one that began later takes in a cut.
+pub fn History.reach_of_burst(self, since: Int) -> Int { min(since, @first_cut() else since) }
+
+// Flags the versions watched from the backup `since` on, which a burst or damage has made
+// suspicious.
 pub fn History.flag_watched(edit self, since: Int) {
   // A burst never drags in a version that showed no sign, or ends a doubt.
   claim @latest().is_in_doubt() == (old self).latest().is_in_doubt()
@@ -630,6 +642,16 @@ pub fn History.flag_watched(edit self, since: Int) {
   claim @latest().state == (old self).latest().state
   claim if survives((old self).latest(), since) { not @latest().is_flagged() }
   claim @last_good().state == last_survivor(old self, since)
+  claim every other: Int {
+    last_survivor(self, other) == last_survivor(old self, min(since, other))
+  }
+
+  // What's still watched is as it was, and from before then.
+  claim every version in @versions {
+    if version.verdict is :watched {
+      version.doubted_since() < since and (old @versions).has(version)
+    }
+  }
 
   for edit version in @versions {
     if version.verdict is :watched and version.doubted_since() >= since {

@@ -2499,3 +2499,27 @@ test "a ledger that's cut one night and emptied the next comes back whole" with 
     expect restored_after_prune()["ledger.csv"] == rows(1, 2000)
   })
 }
+
+test "damage flags a cut just while it's watched, and is the reason given" with scenarios {
+  with_watched_ledger(each(Remnant.all), () => {
+    remnant = files_in("office")["ledger.csv"]
+    night = each(6, 7)
+    for _ in 3..night { _ = back_up() }
+    save("ledger.csv", "")
+    for _ in 0..7 {
+      expect flags_of_next_backup() == ["ledger.csv: it was emptied"]
+    }
+
+    expect restored_after_prune()["ledger.csv"] == if night == 6 { good_ledger } else { remnant }
+  })
+}
+
+test "a night when it can't be read doesn't flag a watched cut" with scenarios {
+  with_watched_ledger(:first_rows, () => {
+    _ = Mishap.unreadable.befall("ledger.csv", 0)
+    expect run_command("plan store").stdout.contains("ledger.csv comes from backup 2")
+    add_to("ledger.csv", rows(1, each(0, 1)))
+    expect flags_of_next_backup() == [] and is_ledger_watched()
+    expect restored_after_prune() == files_in("office")
+  })
+}

@@ -2523,3 +2523,28 @@ test "a night when it can't be read doesn't flag a watched cut" with scenarios {
     expect restored_after_prune() == files_in("office")
   })
 }
+
+const december = numbered_lines(1, 500, row => "december,{row}")
+const january = numbered_lines(1, 300, row => "january,{row}")
+
+test "a report that's moved and emptied is followed, though a new one takes its path"
+    with scenarios {
+  with_office(() => {
+    save("report.csv", december)
+    _ = back_up()
+    rename("report.csv", "archive/report.csv")
+    save("archive/report.csv", "")
+    save("report.csv", january)
+    expect back_up() == CommandResult {
+      exit_code: 1,
+      stdout: """
+        backup 2: 4 files, 1 added, 1 moved, 1 flagged
+        flagged archive/report.csv: it was emptied
+
+        """,
+    }
+
+    restored = restored_after_prune()
+    expect restored["archive/report.csv"] == december and restored["report.csv"] == january
+  })
+}

@@ -2548,3 +2548,46 @@ test "a report that's moved and emptied is followed, though a new one takes its 
     expect restored["archive/report.csv"] == december and restored["report.csv"] == january
   })
 }
+
+// Moves the ledger, which keeps its name and inode, and returns the first line of the next backup,
+// the history of the new path and the restore. `newcomer` takes the old path.
+fn after_archiving(
+  was: Arrival,
+  now: Arrival,
+  has_spare: Bool,
+  newcomer: Arrival?,
+) -> (Text, Text, Map<Text, List<u8>>) {
+  var totals = "", history = "", restored = Map<Text, List<u8>>()
+  with_office(() => {
+    for bytes in [good_ledger, was.bytes] {
+      save("ledger.csv", bytes)
+      _ = back_up()
+    }
+
+    rename("ledger.csv", "old/ledger.csv")
+    save("old/ledger.csv", now.bytes)
+    if has_spare { save("spare.csv", was.bytes) }
+    if newcomer is some(file) { save("ledger.csv", file.bytes) }
+    totals = back_up().stdout.lines()[0]
+    history = run_command("history store old/ledger.csv").stdout
+    restored = restored_after_prune()
+  })
+
+  (totals, history, restored)
+}
+
+test "a file with a known one's name and inode is followed as if nothing had taken the old path" (
+  was: Arrival,
+  now: Arrival,
+  has_spare: Bool,
+  newcomer: Arrival,
+) with scenarios {
+  set_time_limit(300s)
+  (_, expected_history, expected) = after_archiving(was, now, has_spare, none)
+  (totals, history, restored) = after_archiving(was, now, has_spare, newcomer)
+  expect history == expected_history
+  expect restored["old/ledger.csv"] == expected["old/ledger.csv"]
+  if history.contains("(moved from ledger.csv)") {
+    expect totals.contains(" added") and restored["ledger.csv"] == newcomer.bytes
+  }
+}

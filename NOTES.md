@@ -46,6 +46,7 @@
 - A strong sign that was accepted once in a file is only watched the next time. A sign that has twice come to nothing is normal for that file, except for going missing.
 - A copy of a file takes its history, so a copy of a damaged file is flagged too.
 - A file that's moved and changed between two backups is followed by its name or its inode. With just one of those, it has to be plainly damaged, or plainly an edit of an unflagged file. Otherwise it counts as a new file and a missing one. So does one that would be sound, unless it begins with all the bytes last read, and a flagged file whose change would clear its flag, unless it has its last good bytes again.
+- If a file with a known one's name and inode is followed, what took the old path is added even if it's a copy. If it isn't followed, what took the old path is the next version.
 - A file that goes missing is flagged as unreadable if it may have moved to something that can't be read: a file with its inode, a new path with its name or a folder's above it, or any new folder. It comes back under its old path. A file that moves into a known folder that can't be read counts as gone.
 - A file that's renamed over another counts as a change to that one. But what an editor sets aside over an older `~` or `.bak` file is a copy, unless that file is flagged and so needs its own history.
 - If something else has taken a lost file's place, `.recovered` is added to its name, or to its folder's. A name is cut short if it would then be over 255 bytes. Undeleted files get their places last.

@@ -44,7 +44,7 @@ pub fn find_prefixes(store: Store, previous: Manifest, scan: Scan, sources: Sour
 // Undoes each guessed move that could cost a file its good version. A new file can have both the
 // name and the inode of a deleted one.
 pub fn confirm_moves(
-  take guesses: Sources,
+  guesses: Sources,
   previous: Manifest,
   scan: Scan,
   prefixes: Prefixes,
@@ -53,17 +53,19 @@ pub fn confirm_moves(
   claim moves.fits(result, previous.files, scan.files)
   claim has_no_stranger(result, previous, scan, prefixes)
 
-  guesses.retain((to, from) => {
-    scan.files.has(from)
-      or can_follow(
-        previous.files[from].history,
-        previous.number,
-        scan.files[to].contents,
-        prefixes,
-      )
+  var sources = copy guesses
+  sources.retain((to, from) => {
+    // Only a file that has left its path, or still has that to fall back on, can be given up.
+    can_undo = not scan.files.has(from) or (to != from and guesses.get(from) == from)
+    known = previous.files[from].history
+    not can_undo or can_follow(known, previous.number, scan.files[to].contents, prefixes)
   })
 
-  guesses
+  prove every to, from in guesses {
+    if scan.files.has(from) { sources.get(to) == from or sources.get(from) == from }
+  }
+
+  moves.without_newcomers(sources, previous, scan)
 }
 
 // Other bytes are followed only if they add to the old ones or are in doubt, and clear no flag.

@@ -2591,3 +2591,19 @@ test "a file with a known one's name and inode is followed as if nothing had tak
     expect totals.contains(" added") and restored["ledger.csv"] == newcomer.bytes
   }
 }
+
+test "a file that's moved and soundly edited leaves its history to what takes its path"
+    with scenarios {
+  with_office(() => {
+    save("report.csv", december)
+    _ = back_up()
+    rename("report.csv", "archive/report.csv")
+    save("archive/report.csv", overwritten(december, 0, "D"))
+    save("report.csv", "")
+    expect back_up().stdout == """
+      backup 2: 4 files, 1 added, 1 changed, 1 flagged
+      flagged report.csv: it was emptied
+
+      """
+  })
+}

@@ -43,6 +43,9 @@ pub fn follow(previous: Manifest, scan: Scan) -> Sources {
     arrived: scan.files.keys().filter(path => not sources.has(path)),
   }
 
+  // These keep their old paths as well, until their moves are confirmed.
+  search.departed += displaced(previous, scan, sources, search.arrived)
+
   depth = search.departed.map(path => path.count("/") + 1).max() else 0
   for names in 1..=depth {
     invariant search.has_only_paths_of(previous, scan)
@@ -55,6 +58,7 @@ pub fn follow(previous: Manifest, scan: Scan) -> Sources {
   // Only its bytes can identify a file that was already missing.
   search.departed.retain(path => previous.files[path].history.latest().state is not :missing)
   search.pair_by(:inode_and_name, previous, scan)
+  search.departed.retain(path => not scan.files.has(path))
   for names in 1..=depth {
     invariant search.has_only_paths_of(previous, scan)
 
@@ -64,6 +68,44 @@ pub fn follow(previous: Manifest, scan: Scan) -> Sources {
   search.pair_by(:inode, previous, scan)
   search.find_copies(previous, scan)
   for to, from in search.sources { _ = sources.get_or_insert(to, from) }
+  sources
+}
+
+// The known files whose paths others have taken, and whose names and inodes are among `arrived`.
+fn displaced(previous: Manifest, scan: Scan, sources: Sources, arrived: [Text]) -> List<Text> {
+  claim every path in result { previous.files.has(path) }
+
+  marks = Set.of(arrived.map(path => (scan.files[path].inode, copy name_of(path))))
+  renamed = Set.of(sources.filter_map((to, from) => if to == from { none } else { copy from }))
+  previous.files.keys().filter(path => {
+    inode = previous.files[path].inode
+    scan.files.get(path) is some(found)
+      and found.inode != inode
+      and marks.has((inode, copy name_of(path)))
+      and not renamed.has(path)
+  })
+}
+
+// Once a file has been followed by its name and inode, whatever took its old path is new.
+pub fn without_newcomers(take sources: Sources, previous: Manifest, scan: Scan) -> Sources {
+  proved require fits(sources, previous.files, scan.files)
+  claim fits(result, previous.files, scan.files)
+  claim every to, from in result { (old sources).get(to) == from }
+
+  var left = Set<Text>()
+  for to, from in sources {
+    invariant every path in left {
+      any other, source in sources { source == path and other != path }
+    }
+
+    inode = previous.files[from].inode
+    newcomer = scan.files.get(from) else continue
+    if newcomer.inode != inode and scan.files[to].inode == inode and name_of(to) == name_of(from) {
+      _ = left.add(from)
+    }
+  }
+
+  sources.retain((to, from) => to != from or not left.has(from))
   sources
 }
 

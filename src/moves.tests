@@ -105,3 +105,15 @@ test "only its exact bytes show that a gone file has moved, however late" {
   arrived = saved("y/a", bytes, each(1, 2), each("x/a", "y/a"))
   expect follow(previous, scan_of([other, arrived])).has("y/a") == (bytes == rent)
 }
+
+test "it takes both its name and its inode to follow a file whose path another has taken" {
+  before = [saved("x/a.txt", rent, 1)]
+  newcomer = saved("x/a.txt", tax, 2, "fresh")
+  for other in [saved("y/a.txt", "", 2), saved("y/b.txt", "", 2, "x/a.txt")] {
+    expect followed(before, [newcomer, other]) == "x/a.txt>x/a.txt"
+  }
+
+  // A hard link has both, but the file is still where it was.
+  links = [saved("x/a.txt", "", 2), saved("y/a.txt", "", 2, "x/a.txt")]
+  expect followed(before, links) == "x/a.txt>x/a.txt"
+}

@@ -2607,3 +2607,11 @@ test "a file that's moved and soundly edited leaves its history to what takes it
       """
   })
 }
+
+test "a leading ./ doesn't hide a gone folder or a file's history" with scenarios {
+  with_gone_report(2, () => {
+    expect run_command("plan store --undelete ./work").stdout.lines().first()
+      == "restore as of backup 2: 1 up to date, 0 rolled back, 1 undeleted"
+    expect run_command("history store ./rent.txt").exit_code == 0
+  })
+}

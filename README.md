@@ -50,6 +50,8 @@ They also take these two, which can be repeated. A PLACE is a file, a folder or 
 - `--only PLACE` is applied last. It keeps just the files and folders there, at their full paths,
   and every count and line is then about those places alone.
 
+Wherever a FILE or a PLACE is given, a leading `./` is ignored, and `./` alone means `.`.
+
 A PLACE is refused if it has no gone file to undelete or forget, or nothing for `--only` to keep. So
 is a pick that `--only` would drop.
 

@@ -4,6 +4,7 @@ import cli
 import io
 import system
 import ./commands { BackupOptions, Outcome, Selection }
+import ./paths
 import ./retention { KeepCount }
 
 // Backs up a folder, notices damaged files, and restores the last good version of each.
@@ -46,13 +47,13 @@ fn run(command: Command) -> Outcome {
     :backup(store, folder, options) => commands.backup(store.path(), folder.path(), options)
     :list(store) => commands.list(store.path())
     :show(store, backup) => commands.show(store.path(), backup)
-    :history(store, file) => commands.history(store.path(), file)
+    :history(store, file) => commands.history(store.path(), paths.plain(file))
     :gone(store, options) => commands.gone(store.path(), options.as_of)
-    :plan(store, selection) => commands.propose(store.path(), selection)
+    :plan(store, selection) => commands.propose(store.path(), selection.plain())
     :restore(store, destination, selection) =>
-      commands.restore_to(store.path(), destination.to.path(), selection)
-    :accept(store, files) => commands.accept(store.path(), files)
-    :forget(store, places) => commands.forget(store.path(), places)
+      commands.restore_to(store.path(), destination.to.path(), selection.plain())
+    :accept(store, files) => commands.accept(store.path(), files.map(paths.plain))
+    :forget(store, places) => commands.forget(store.path(), places.map(paths.plain))
     :prune(store, retention) => commands.prune(store.path(), retention.keep)
     :verify(store) => commands.verify_store(store.path())
   }

@@ -8,6 +8,16 @@ pub fn last_names(path: Str, count: Int) -> Text {
   path.split('/').list().last_items(count).join("/")
 }
 
+// A FILE or a PLACE as the user typed it, without any leading "./". That alone means ".".
+pub fn plain(typed: Str) -> Text {
+  var rest = typed
+  while rest.strip_prefix("./") is some(shorter) {
+    rest = if shorter == "" { "." } else { shorter }
+  }
+
+  rest
+}
+
 // Whether `path` is what the user named, or is inside it. "." names the whole folder.
 pub fn is_under(path: Str, named: Str) -> Bool {
   place = named.trim_suffix("/")
@@ -33,3 +43,6 @@ expect folders_above("a/b/c.txt") == ["a", "a/b"] and folders_above("c.txt").is_
 expect extension_of("a/b.tar.gz") == "gz" and extension_of("a.d/b") is none
 expect last_names("a/b/c", 2) == "b/c" and last_names("c", 2) == "c"
 expect is_under("a/b", "a/") and is_under("a/b", ".") and not is_under("ab", "a")
+
+expect ["././a", "./", "./.a", "../a", ""].map(typed => plain(typed))
+  == ["a", ".", ".a", "../a", ""]

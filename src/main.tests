@@ -3,6 +3,7 @@ import codec
 import file_details
 import sha256
 import sim
+import system { FileTime }
 import server/scenarios {
   CommandResult, check_all_or_nothing, check_concurrent, main_host, run_command,
 }
@@ -2647,4 +2648,28 @@ test "wherever a FILE or a PLACE is given, a leading ./ changes nothing" with sc
     ("./", "."),
   )
   expect results_of(command.replace("NAME", dotted)) == results_of(command.replace("NAME", plain))
+}
+
+// Backs up the report with that modification time, and returns the one that a restore gives it.
+fn restored_time(seconds: Int) -> Int? {
+  var time: Int? = none
+  with_office(() => {
+    main_host().run_function(() => {
+      office = io.Folder.open_to_edit("office") catch e { panic("couldn't open: {e}") }
+      modified = FileTime.from_seconds(seconds)
+      file_details.set_metadata(office, "work/report.docx", modified: modified) catch e {
+        panic("couldn't set a time: {e}")
+      }
+    })
+
+    _ = back_up()
+    expect restored_after_prune() == files_in("office")
+    time = time_of("new/work/report.docx")
+  })
+
+  time
+}
+
+test "a file that's dated 2413 is restored with that date" with scenarios {
+  expect restored_time(13_980_000_000) == 13_980_000_000
 }

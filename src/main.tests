@@ -2673,3 +2673,9 @@ fn restored_time(seconds: Int) -> Int? {
 test "a file that's dated 2413 is restored with that date" with scenarios {
   expect restored_time(13_980_000_000) == 13_980_000_000
 }
+
+test "whatever a file's modification time, it's restored to the second" (decades: i8, seconds: u32)
+    with scenarios {
+  time = Int(decades) * 315_576_000 + seconds
+  expect restored_time(time) == time
+}

@@ -34,7 +34,7 @@
 - A version under a tenth of a gone file's size is flagged even if shrinking or emptying is normal for that file, or it has had those bytes before. Unless it has a sign that flags it anyway, "lost over half of its size" is its only sign.
 - Sealing means checksums. The store is private to its user, and isn't encrypted. If its folder was already there and is open to others, `init` warns and leaves it so.
 - Links, pipes, devices and the hidden leftovers of an unfinished save or restore are skipped, and each is named. Owners aren't saved, and nor are the set-ID and sticky bits. Hard links come back as separate files.
-- A restore keeps empty folders, permissions, and files' modification times to the second. That includes the permissions of a lost file's folders, which are made private if the backup no longer knows them. The owner can always use a restored folder, and the top one is private unless the original was open to all.
+- A restore keeps empty folders, permissions, and files' modification times to the second. That includes the permissions of a lost file's folders, which are made private if the backup no longer knows them. A time that the disk can't hold becomes the nearest that it can, or the time of the restore. One from about 2255 on, or before about 1685, is set just after the folder appears, so a crash then can lose it. The owner can always use a restored folder, and the top one is private unless the original was open to all.
 - A file that can't be read, or keeps changing, is tried three times. Then it's flagged, and can't be accepted unless the newest backup skipped it by name.
 - Bytes that a file had recently get their old verdict when they come back. But unless they're the last good version, README.md's rules on size and on adding to damage come first. So does carrying on a watch, unless they were flagged.
 - If a flagged file grows into bytes whose copy in the store is damaged, they can't be compared, so it's taken as only added to. Its last good bytes still clear it. Likewise, a watch is carried on if the copy to compare is damaged or gone.

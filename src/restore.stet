@@ -1,8 +1,9 @@
 // Writes a plan's files to a new folder, which appears whole or not at all.
 import error
+import file_details
 import file_trees
 import io
-import system { EntryMetadata, TreeOptions, UnpackStep }
+import system { EntryMetadata, FileTime, TreeOptions, UnpackStep }
 import unix
 import ./paths { folders_above, is_under }
 import ./plan { Plan }
@@ -53,13 +54,29 @@ pub fn write(store: Store, plan: Plan, to: Path) -> List<Text> {
 
   var writer = Writer { folders: plan.folders.keys().filter(path => path != "").reversed() }
   keep = file_trees.Preserve { times: true, modes: true }
-  _ = file_trees.save_tree_preserving(to, options, keep, none, (_, edit out) => {
+  untimed = file_trees.save_tree_preserving(to, options, keep, none, (_, edit out) => {
     writer.step(store, plan, edit out)
   }) catch error.Error(failure) {
     fail error.other("couldn't restore to {to}: {failure.detail()}")
   }
 
+  set_times(plan, Set.of(untimed), to)
   writer.left_out
+}
+
+// The tree is saved without the times that are centuries away, so those are set afterwards.
+fn set_times(plan: Plan, untimed: Set<Text>, to: Path) {
+  for file in plan.files {
+    if not untimed.has(file.target) { continue }
+    modified = FileTime.from_seconds(file.choice.contents.modified.seconds)
+
+    // The restore is whole by now, and a disk that takes no times mustn't fail it.
+    file_details.set_metadata(
+      io.Folder.open_to_edit(to),
+      file.target,
+      modified: modified,
+    ) catch _ {}
+  }
 }
 
 type Writer {

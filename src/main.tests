@@ -2679,3 +2679,93 @@ test "whatever a file's modification time, it's restored to the second" (decades
   time = Int(decades) * 315_576_000 + seconds
   expect restored_time(time) == time
 }
+
+test "four nights of a lookalike, a wreck, a cut and a burst are reported exactly" with scenarios {
+  scenarios.run(main, autostart: false, () => {
+    texts: List<Text> = ["a.txt", "b.txt", "c.txt"]
+    notes = List.filled_by(15, at => "notes/{(at + 1).zero_pad(2)}.txt")
+    stock = "item,count\n".bytes + rows(1, 30)
+    save("ann/invoice.pdf", invoice("Ann owes 120.00 for the desk"))
+    save(
+      "ledger.csv",
+      numbered_lines(1, 70, row => "2026-01-01,Rent for the Oak Street office by BACS,{row}.00"),
+    )
+    save("stock.csv", stock)
+    for path in texts {
+      save(path, numbered_lines(1, 6, at => "{path[..1]}: call client {at} about the order"))
+    }
+
+    for at, path in notes { save(path, "note {at + 1}\n") }
+    save("old/x.txt", "an old draft\n")
+    save("old/y.txt", "an older draft\n")
+    var expected = files_in("office")
+    expect run_command("init store") == CommandResult {}
+    expect back_up() == CommandResult { stdout: "backup 1: 23 files, 23 added\n" }
+
+    remove_folder("ann")
+    save("bob/invoice.pdf", invoice("Bob owes 75.00 for the chairs"))
+    save("ledger.csv", numbered_lines(1, 14, row => "2027-01-02,tax,{row}.00"))
+    save("stock.csv", stock[..150])
+    expect back_up()
+      == CommandResult { stdout: "backup 2: 23 files, 1 added, 2 changed, 1 missing\n" }
+
+    add_to("ledger.csv", "2027-01-02,tax,15.00\n")
+    save("stock.csv", "")
+    expect back_up() == CommandResult {
+      exit_code: 1,
+      stdout: "backup 3: 23 files, 2 changed, 1 flagged\nflagged stock.csv: it was emptied\n",
+    }
+
+    wrecked = "it lost over half of its size and has a very different mix of bytes"
+    expect run_command("plan store --undelete ./ann") == CommandResult {
+      stdout: """
+        restore as of backup 3: 22 up to date, 1 rolled back, 1 undeleted
+        ann/invoice.pdf comes from backup 1: it has been gone since backup 2
+        stock.csv comes from backup 1: backup 3 found that it was emptied
+        ledger.csv stays as it is, though backup 3 found that {wrecked}
+
+        """,
+    }
+
+    for path in texts { save(path, expected[path][..139]) }
+    for path in notes { add_to(path, "done\n") }
+    remove_folder("old")
+    expect back_up() == CommandResult {
+      exit_code: 1,
+      stdout: """
+        backup 4: 21 files, 18 changed, 2 missing, 8 flagged
+        burst of damage: 5 files since backup 2
+        flagged a.txt: it now stops in the middle of a line
+        flagged b.txt: it now stops in the middle of a line
+        flagged c.txt: it now stops in the middle of a line
+        flagged ledger.csv: {wrecked}
+        flagged stock.csv: it was emptied
+        flagged old/x.txt: it went missing
+        flagged old/y.txt: it went missing
+        flagged ann/invoice.pdf: it went missing
+
+        """,
+    }
+
+    expect run_command("prune store --keep 1")
+      == CommandResult { stdout: "removed 3 backups and 17 stored copies\n" }
+    expect run_command("restore store --to out") == CommandResult {
+      stdout: """
+        restore as of backup 4: 16 up to date, 8 rolled back
+        a.txt comes from backup 1: backup 4 found that it now stops in the middle of a line
+        ann/invoice.pdf comes from backup 1: backup 2 found that it went missing
+        b.txt comes from backup 1: backup 4 found that it now stops in the middle of a line
+        c.txt comes from backup 1: backup 4 found that it now stops in the middle of a line
+        ledger.csv comes from backup 1: backup 3 found that {wrecked}
+        old/x.txt comes from backup 1: backup 4 found that it went missing
+        old/y.txt comes from backup 1: backup 4 found that it went missing
+        stock.csv comes from backup 1: backup 3 found that it was emptied
+        wrote 24 files to out
+
+        """,
+    }
+
+    for path in notes + ["bob/invoice.pdf"] { expected[path] = files_in("office")[path] }
+    expect files_in("out") == expected
+  })
+}

@@ -72,3 +72,39 @@ assert skipped == f"backup 5: {CLIENTS:,} files, {CLIENTS * 49 + 1:,} skipped by
 run(0, "prune", "store", "--keep", "1")
 assert run(0, "plan", "store") == f"restore as of backup 5: {CLIENTS:,} up to date, 0 rolled back\n"
 assert len(os.listdir("store/contents")) == 1  # The letters that are left were all emptied.
+
+# A year ends. Each ledger is archived and emptied or added to, and a new one takes its path.
+LEDGERS = FILES // 2
+
+
+def write_ledgers(year):
+    for number in range(LEDGERS):
+        path = f"books/current/{name_of(number)}"
+        os.makedirs(os.path.dirname(path), exist_ok=True)
+        with open(path, "w") as ledger:
+            ledger.write(f"{year},account {number},paid\n" * 40)
+
+
+write_ledgers(2026)
+FAR_OFF = 13_980_000_000  # in 2413, unless this disk can't hold that
+os.utime(f"books/current/{name_of(0)}", (FAR_OFF, FAR_OFF))
+dated = os.stat(f"books/current/{name_of(0)}").st_mtime
+run(0, "init", "store2")
+run(0, "backup", "store2", "books")
+os.rename("books/current", "books/2026")
+write_ledgers(2027)
+subprocess.run(["cp", "-a", "books", "healthy_books"], check=True)
+for number in range(LEDGERS):
+    if number % 2 == 0:
+        os.truncate(f"books/2026/{name_of(number)}", 0)
+        continue
+    for top in ["books", "healthy_books"]:
+        with open(f"{top}/2026/{name_of(number)}", "a") as ledger:
+            ledger.write("closed\n")
+
+totals = f"{LEDGERS:,} added, {LEDGERS:,} moved, {LEDGERS // 2:,} flagged\n"
+assert totals in run(1, "backup", "store2", "books")
+run(0, "prune", "store2", "--keep", "1")
+run(0, "restore", "store2", "--to", "restored_books", "--only", "./")
+subprocess.run(["diff", "-rq", "healthy_books", "restored_books"], check=True)
+assert os.stat(f"restored_books/2026/{name_of(0)}").st_mtime == dated

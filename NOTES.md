@@ -1,8 +1,7 @@
 # Notes
 
 ## Open questions about the spec
-- **Should `--skip` also drop junk that's already flagged, gone or watched for a cut?** It doesn't, since a pattern that's too wide would then break rules 4, 7, 10 and 12. A flagged file stays flagged, and is rolled back, until you `accept` it. A gone one stays gone until you `forget` it. A watched cut leaves the plan at once, but is held until its watch ends, and a burst in that time flags it.
-- **Is a file lost if it's renamed to a skipped name, or moved into a skipped folder?** It's taken to be, so it goes missing, and whatever takes its path is its next version. What's skipped isn't read, and a wrong guess would cost a real file.
+- **Should a vanished file be held when it's followed to one that's only watched?** It isn't, since rule 16 is taken to mean the verdict `sound`. So a different file with its name, and under a tenth of its size, still passes for it, and `prune` can remove the old one once the watch ends. Not following such a file would call a cut ledger new.
 
 ## Rules that must always hold
 1. A file is rolled back only when its latest version is flagged or I ask. Healthy later work is kept.
@@ -19,7 +18,7 @@
 12. A gone file can be undeleted byte for byte, after any number of backups and prunes.
 13. `forget`, `--undelete` and `--only` never change which version any other file gets.
 14. A backup never opens what it skips by name.
-15. Skipping a healthy file never makes it flagged or gone.
+15. Skipping a healthy file never makes it flagged or gone. But one that's renamed to a skipped name, or moved into a skipped folder, does go missing.
 16. A vanished file is never lost because a different, sound file turned up at another path.
 17. Files going missing never prevent a burst.
 
@@ -28,6 +27,7 @@
 - A sign counts toward a burst for five backups, unless a healthy save or `accept` ends the doubt first. It still counts if the file is written to, damaged again, lost, forgotten or skipped. Flagged bytes don't count anew when they come back from being out of reach. A burst reaches back to the earliest such sign, other than going missing. A burst of missing files alone doesn't reach back, except in the files of rule 10.
 - A missing file that comes back with the same bytes is listed as changed, but that doesn't count among the files that changed in judging a burst, or it would break rule 17.
 - A known file is skipped if a pattern matches any name in its path, even if it has been deleted since. So yesterday's temporary file doesn't go missing.
+- If a file is renamed to a skipped name, whatever takes its path is its next version.
 - In judging a burst, a skipped file's earlier change still counts for its five backups. A known file counts as still there if it wasn't missing, and its name or its skipped folder's is listed. After it has dropped out, it no longer does. Changes to skipped files aren't seen, so they don't count among the files that changed.
 - A file with a skipped file's bytes is a copy of it while that may still be there, unless it has its inode too. One that's moved out of a skipped folder and changed is new.
 - A skipped file that's still held goes on with its history if a later backup reads it. Until then, `--pick` gives it as it was last read. Once it's accepted, it's out of the plan, and is held until the next backup.

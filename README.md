@@ -55,6 +55,8 @@ Wherever a FILE or a PLACE is given, a leading `./` is ignored, and `./` alone m
 A PLACE is refused if it has no gone file to undelete or forget, or nothing for `--only` to keep. So
 is a pick that `--only` would drop.
 
+A restored file keeps its modification time, if the disk can hold it. ext4's end in 2446.
+
 A restore can't go inside the folder that's backed up, wherever the newest readable backup found it.
 If that folder is gone, you can restore to its very path. Backups by earlier releases don't say
 where the folder is, so an older store gets this check with its next backup.
@@ -119,9 +121,9 @@ that still have it.
   the end, or only cuts more off, is watched with the same signs. A burst flags them all. The watch
   still ends five backups after it began, and counts as one sign. It ends sooner with `accept`, a
   version that begins with the whole of the one before the watch, or any other healthy save.
-- **Damage takes in a watched cut.** If a file's new bytes are flagged during that watch, the watched
-  versions are too, so it goes back to before the cut. The reason given is the latest version's.
-  Being unreadable for a night doesn't do this.
+- **Damage takes in a watched cut.** If a file's new bytes are flagged during that watch, the
+  watched versions are too, so it goes back to before the cut. The reason given is the latest
+  version's. Being unreadable for a night doesn't do this.
 - **A burst** is three plainly damaged files within five backups, or five with any sign but going
   missing, if they're at least a quarter of the files that changed and aren't missing. So is most of
   the folder going missing. A version that only adds to the end of a flagged file that wasn't empty
@@ -131,10 +133,34 @@ that still have it.
 Some editors save by renaming a file to its own path plus `~` or `.bak`, and writing a new one. If
 one backup finds both, the new file is the next version, and the renamed one is a copy. **Only those
 two endings count.** After any other rename, such as app.log to app.log.1, the history goes with the
-renamed file, and a new one at the old path isn't flagged even if it's empty.
+renamed file, and a new one at the old path isn't flagged even if it's empty. That needs the renamed
+file to be unchanged, and to have replaced no other.
 
 These are guesses from simple measures. They can't see damage that a file had when it was first
 backed up, or damage that looks like an edit, so read the plan before you trust a restore.
+
+## Following a move
+
+A file that's only moved is known by its bytes. One that's moved and changed between two backups is
+guessed from its name or its inode, and is followed only if it's then watched or flagged, begins
+with all of its old bytes, or has its last good ones again. Otherwise it's added, and the old one
+goes missing. So moving a document and saving it again leaves a gone file for you to `forget`.
+
+A file with both the name and the inode of a known one is followed even if another has taken the old
+path. That other one is then added.
+
+**These moves can still be mistaken:**
+
+| What happened | What it's taken for | What that costs |
+|-|-|-|
+| A file vanishes, and a different one with its name or inode shows a strong sign against it, such as being empty. | The old file, moved and damaged. | The new file is flagged, and restored with the old one's bytes. After `accept` or a healthy save, `prune` can remove those. |
+| The same, but with a weak sign, such as being under a tenth of the size. | The old file, moved and watched. | **Nothing is gone, and only `plan` mentions it.** Once the watch ends, `prune` can remove the old file. Until then, a burst rolls the new one back to it. |
+| The same, but it begins with all the old bytes. | The old file, moved and added to. | The old file can't be undeleted, though its bytes begin the new one. |
+| A save gives a file a new inode, and a new file of the same name gets the old one, in any of those three ways. | A move, and a new file at the old path. | The history goes to the wrong file, so damage in that save isn't flagged. |
+| A file is moved and damaged, and isn't recognized. | A new file and a missing one. | The damaged file is restored as it is. The good one is gone, so you have to undelete it. |
+| A file is moved and changed, isn't followed, and another takes its path. | A new file, and a change at the old path. | **If the newcomer is sound, `prune` can remove the old version without warning.** If not, it can be rolled back to the old file's bytes. |
+
+To be safe, back up between moving a file and changing it or reusing its path.
 
 ## What clears a flag
 
@@ -180,11 +206,14 @@ every history afresh, and the next `prune` removes the copies that the new backu
 ## What's proved and what's tested
 
 A backup first guesses which known file, if any, each file is, was moved from or was copied from.
-**That guess is only tested, and the proofs take it as right.** If it's wrong, a vanished file can
-pass for moved and be pruned without warning, or a new file can be flagged and restored with
-another's bytes. REVIEWS.md has cases of both.
+**That guess is only tested.** "Following a move" says what a wrong one costs, and REVIEWS.md has
+cases of copies that are mistaken too.
 
-Proved of each backup, given that guess and what it read from the folder and from the store:
+Proved of each backup, whatever it guessed, given what it read from the folder and from the store:
+- If no file was read at a known one's path, that's followed only to a file that's watched or
+  flagged, begins with all the bytes last read, or is its last good version.
+
+Proved of each backup, taking the guess as right:
 - It goes on from the newest manifest. The one that it saves has every file that was read, with what
   was read as its latest version, and forgets no flagged file, whether that stayed, moved or went.
 - A file that was present or gone is now gone or flagged, if no file was read at its path and it
@@ -202,8 +231,12 @@ Proved of each backup, given that guess and what it read from the folder and fro
   - has the good version's time and at most its size, but other bytes
   - was only cut further, or wasn't empty and was only added to, unless it now begins with the whole
     good version.
-- A file that ends up flagged has the last good version that it had before. If a burst flags that
-  one too, it has the newest from before the burst, or from before a cut that was being watched.
+- A file that ends up flagged has the last good version that it had before, or the newest from
+  before a burst or from before a cut that was being watched. Outside a burst, one that's missing or
+  unreadable keeps the one that it had.
+- A file whose latest bytes are flagged has no cut that's still only watched.
+- Recording a watched version that isn't empty, and is under a tenth of the last good size, gives it
+  "lost over half of its size" as its first sign.
 - Recording a version that only adds to a watched cut, or cuts more off, leaves the file in doubt
   and forgets no version, unless it begins with the whole of the one before the watch.
 - Even in a burst, it doesn't flag a file that it takes for new, or an unchanged one that wasn't
@@ -243,11 +276,12 @@ Checked at run time:
 Only tested:
 - Reading the folder, even while a file is being saved, and putting its bytes in the store.
 - Comparing the bytes of a grown or cut file, which changes show a sign, which signs flag a file or
-  only have it watched, and what makes a burst.
+  only have it watched, and what makes a burst. That includes that missing files never prevent one.
 - How long a watch or a burst lasts, which watches are for a cut and what came before them, and that
-  any burst within such a watch brings a cut file back whole.
-- That a wrongly guessed move doesn't clear a flag, and noticing that a missing file may have moved
-  to where it can't be read.
+  any burst or damage within such a watch brings a cut file back whole.
+- That real moves are followed, even if another file has taken the old path. That a wrongly guessed
+  move doesn't clear a flag, and noticing that a missing file may have moved to where it can't be
+  read.
 - Which paths a pattern covers, refusing a pattern, and counting what's skipped. That skipping holds
   a watched cut for the rest of its watch, and lets go of other watched files.
 - That skipping starts no burst. REVIEWS.md has a case where it does.
@@ -255,7 +289,7 @@ Only tested:
 - Telling you of gone files, refusing a PLACE, and which folders and lines `--only` keeps.
 - That `forget` saves that manifest, and changes no later burst.
 - Finding the version that you pick, printing the reasons, and writing a plan's files and folders,
-  including their permissions and that no file's place is inside another file's.
+  including their permissions and times, and that no file's place is inside another file's.
 - That a restore inside the backed-up folder is refused.
 - Crashes, power cuts, disk errors and two commands at once, on a simulated disk.
 - Many backups and prunes in a row, since each proof is about one command. Generated weeks of work

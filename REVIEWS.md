@@ -1,5 +1,8 @@
 # Reviews
 
+Bugs 1, 6 and 7 have since been mended. So have two of the second review's questions: missing files
+no longer make a burst less likely, and a flag takes in a watched cut.
+
 ## 2027-01-08, at 29bb2e5
 
 I ran the built program on a real ext4 disk, and found five bugs.

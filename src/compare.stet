@@ -321,6 +321,7 @@ pub fn next_manifest(
 
     for path, edit entry in next.files {
       reach = entry.history.reach_of_burst(since)
+      spec judged = entry.history
       entry.history.flag_watched(reach)
       prove if history_before(path, entry.origin, previous) is some(before) {
         carries_on(before, entry.history, prefixes, next.burst)
@@ -331,7 +332,10 @@ pub fn next_manifest(
       prove if previous.files.get(path) is some(known) and has_left(path, known, scan, sources) {
         is_held_back(known.history, entry.history, true)
       } by {
-        trusted_survives(previous.files[path].history, reach)
+        known = previous.files[path]
+        trusted_survives(known.history, reach)
+        prove is_held_back(known.history, judged, false)
+        prove will_carry_on(known.history, judged, prefixes, next.number)
       }
     }
   }

@@ -2769,3 +2769,77 @@ test "four nights of a lookalike, a wreck, a cut and a burst are reported exactl
     expect files_in("out") == expected
   })
 }
+
+test "two days of moves, copies and damage, and then a damaged store, are reported exactly"
+    with scenarios {
+  scenarios.run(main, autostart: false, () => {
+    rent = "The rent is due on the first of the month.\n"
+    plans = "open a second office\n"
+    expect run_command("init store") == CommandResult {}
+    scenarios.write_file("mon/rent.txt", rent)
+    scenarios.write_file("mon/notes.txt", "call the bank\n")
+    scenarios.write_file("mon/plans", plans)
+    scenarios.write_file("mon/todo.txt", "order paper\n")
+    expect run_command("backup store mon")
+      == CommandResult { stdout: "backup 1: 4 files, 4 added\n" }
+
+    scenarios.wait(1m)
+    scenarios.write_file("tue/lease.txt", rent)
+    scenarios.write_file("tue/notes.txt", "call the bank\n")
+    scenarios.write_file("tue/spare.txt", "call the bank\n")
+    scenarios.write_file("tue/plans/spring.txt", "find a building\n")
+    scenarios.write_file("tue/todo.txt", "")
+    expect run_command("backup store tue") == CommandResult {
+      exit_code: 1,
+      stdout: """
+        backup 2: 5 files, 1 added, 1 copied, 1 moved, 1 changed, 1 missing, 1 flagged
+        flagged todo.txt: it was emptied
+
+        """,
+    }
+
+    expect run_command("history store lease.txt") == CommandResult {
+      stdout: """
+        BACKUP  FILE                             BYTES  ENTROPY  BLANK  KIND  VERDICT
+             1  rent.txt                            43     3.63     0%  text  sound
+             2  lease.txt (moved from rent.txt)     43     3.63     0%  text  sound
+
+        """,
+    }
+
+    expect run_command("plan store --undelete . --pick todo.txt 2") == CommandResult {
+      stdout: """
+        restore as of backup 2: 4 up to date, 0 rolled back, 1 picked, 1 undeleted
+        plans (as plans.recovered) comes from backup 1: it has been gone since backup 2
+        todo.txt comes from backup 2: you asked for it
+
+        """,
+    }
+
+    expect run_command("accept store todo.txt") == CommandResult { stdout: "accepted todo.txt\n" }
+
+    scenarios.write_file(stored_path(plans), "junk\n")
+    expect run_command("verify store") == CommandResult {
+      exit_code: 1,
+      stdout: """
+        the store's copy of plans from backup 1 is damaged
+        checked 2 backups and 6 stored copies: the store is damaged
+
+        """,
+    }
+
+    expect run_command("restore store --to out --as-of 1") == CommandResult {
+      exit_code: 1,
+      stdout: """
+        restore as of backup 1: 4 up to date, 0 rolled back
+        left out plans: the store's copy is damaged
+        wrote 3 files to out
+
+        """,
+    }
+
+    var expected = files_in("mon")
+    _ = expected.swap_remove("plans")
+    expect files_in("out") == expected
+  })
+}

@@ -120,7 +120,7 @@ pub proof fn trusted_survives(history: History, since: Int) {
     or last_survivor(history, since) == history.last_good().state
 }
 
-fn History.good_contents(self) -> Contents {
+pub fn History.good_contents(self) -> Contents {
   @last_good().contents() else panic("a good version is stored")
 }
 
@@ -129,7 +129,14 @@ fn History.good_contents_before(self, at: Int) -> Contents {
     else panic("the first is good")
 }
 
-// The file's bytes when they were last read, damaged or not.
+// The version that was last read, damaged or not.
+fn History.last_stored(self) -> read Version {
+  at = @versions.find_last_where(version => version.state is :stored(_))
+    else panic("the first version is stored")
+  @versions[at]
+}
+
+// The file's bytes when they were last read.
 pub fn History.last_read(self) -> Contents {
   claim every at, version in @versions {
     if version.state is :stored(contents)
@@ -138,8 +145,7 @@ pub fn History.last_read(self) -> Contents {
     }
   }
 
-  @versions.last_where(version => version.state is :stored(_))?.contents()
-    else panic("the first version is stored")
+  @last_stored().contents() else panic("it's stored")
 }
 
 // Whether a restore could take these bytes, now or after a burst.
@@ -245,8 +251,8 @@ fn may_be_cut_from(was: Contents, now: Contents, good: Contents, prefixes: Prefi
 
 // The flagged version that `contents` only add to, whatever signs they show.
 fn History.damage_carried_on_by(self, contents: Contents, prefixes: Prefixes) -> Version? {
-  damage = try @versions.last_where(version => version.state is :stored(_))
-  was = try damage.contents()
+  damage = @last_stored()
+  was = @last_read()
   only_adds = was.look.size > 0 and begins_with(contents, was, prefixes) != false
   if damage.is_flagged() and only_adds { damage } else { none }
 }
@@ -444,7 +450,7 @@ pub fn History.record(edit self, backup: Int, state: State, prefixes: Prefixes) 
 // The backup that first found `state`, if the file is missing and that's how it was last read.
 fn History.found_before(self, state: State) -> Int? {
   if @latest().state is not :missing { return none }
-  was = try @versions.last_where(version => version.state is :stored(_))
+  was = @last_stored()
   if is_unchanged(was.state, state) { was.changed_in() } else { none }
 }
 

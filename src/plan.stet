@@ -10,22 +10,14 @@ pub data Choice { backup: Int, contents: Contents, reason: Reason }
 
 // Returns none for a file that was deleted or skipped, and isn't flagged.
 fn choose(entry: Entry) -> Choice? {
-  history = entry.history
-  latest = history.latest()
-  if not latest.is_flagged() {
-    if entry.is_skipped { return none }
-    return Choice { backup: latest.backup, contents: try latest.contents(), reason: :latest }
-  }
-
-  good = history.last_good()
-  contents = good.contents() else panic("a good version is stored")
-  Choice { backup: good.backup, contents, reason: :rolled_back(latest) }
+  latest = entry.history.latest()
+  if latest.is_flagged() { return choose_last_good(entry.history, :rolled_back(latest)) }
+  if entry.is_skipped { return none }
+  Choice { backup: latest.backup, contents: try latest.contents(), reason: :latest }
 }
 
-fn undelete(history: History) -> Choice {
-  good = history.last_good()
-  contents = good.contents() else panic("a good version is stored")
-  Choice { backup: good.backup, contents, reason: :undeleted(history.latest().backup) }
+fn choose_last_good(history: History, reason: Reason) -> Choice {
+  Choice { backup: history.last_good().backup, contents: history.good_contents(), reason }
 }
 
 // `is_wanted` says whether the user asked for the file, should it be gone.
@@ -95,7 +87,7 @@ fn choose_all(backup: Manifest, picks: Map<Text, Choice>, wanted: [Text]) -> Map
     }
 
     if not picks.has(path) and entry.history.latest().is_gone() and is_under_any(path, wanted) {
-      choices[path] = undelete(entry.history)
+      choices[path] = choose_last_good(entry.history, :undeleted(entry.history.latest().backup))
     }
   }
 

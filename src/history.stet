@@ -3,6 +3,8 @@ import bytes { Bytes }
 import ./contents { Contents, Digest, Prefixes, begins_with }
 import ./signs { Sign }
 
+part history/specs
+
 // What a backup found where the file should be.
 pub type State = stored(Contents) | unreadable | missing
 
@@ -75,10 +77,6 @@ pub type History {
     if has_reasons(old self) { has_reasons(self) }
   }
 
-spec fn has_reasons(history: History) -> Bool {
-  every version in history.versions { not version.is_in_doubt() or not version.signs.is_empty() }
-}
-
 pub History is Bytes
 
 // A first version has nothing to be compared with, so it's taken as sound.
@@ -88,12 +86,6 @@ pub fn History.new(backup: Int, contents: Contents) -> History {
 
 pub fn History.latest(self) -> read Version { @versions[@versions.size - 1] }
 
-pub spec fn is_last_good(versions: [Version], at: Int) -> Bool {
-  0 <= at < versions.size
-    and versions[at].is_good()
-    and every later in at + 1..versions.size { not versions[later].is_good() }
-}
-
 pub fn History.last_good(self) -> read Version {
   claim result.is_good() and @versions.has(result)
   claim every at, version in @versions {
@@ -102,22 +94,6 @@ pub fn History.last_good(self) -> read Version {
 
   at = @versions.find_last_where(version => version.is_good()) else panic("the first is good")
   @versions[at]
-}
-
-// Whether a version is still good after a burst that began with the backup `since`.
-pub spec fn survives(version: Version, since: Int) -> Bool {
-  version.is_good() and (version.verdict is not :watched or version.doubted_since() < since)
-}
-
-pub spec fn last_survivor(history: History, since: Int) -> State? {
-  at = try history.versions.find_last_where(version => survives(version, since))
-  history.versions[at].state
-}
-
-// No burst gets past a last good version that isn't watched.
-pub proof fn trusted_survives(history: History, since: Int) {
-  claim history.last_good().verdict is :watched
-    or last_survivor(history, since) == history.last_good().state
 }
 
 pub fn History.good_contents(self) -> Contents {
@@ -146,21 +122,6 @@ pub fn History.last_read(self) -> Contents {
   }
 
   @last_stored().contents() else panic("it's stored")
-}
-
-// Whether a restore could take these bytes, now or after a burst.
-pub spec fn can_restore(history: History, digest: Digest) -> Bool {
-  history.latest().digest() == digest
-    or any version in history.versions { version.is_good() and version.digest() == digest }
-}
-
-// Whether `after` relies on no older bytes than `before` did. Any others may have been pruned.
-pub spec fn needs_no_more(before: History, after: History) -> Bool {
-  every version in after.versions {
-    if version.is_good() and version.digest() is some(digest) {
-      after.latest().digest() == digest or can_restore(before, digest)
-    }
-  }
 }
 
 // The versions whose contents have to be kept: the latest, and any that it may be rolled back to.
@@ -279,98 +240,6 @@ fn History.cut_carried_on_by(self, contents: Contents, prefixes: Prefixes) -> Ve
   }
 
   cut
-}
-
-// Whether a file is watched for a cut, and nothing shows that `state` is more than added to or cut
-// further, or that it begins with all that the file had before.
-spec fn is_still_cut(history: History, state: State, prefixes: Prefixes) -> Bool {
-  :stored(now) = state else return false
-  first = history.versions.find_where(version => version.is_watched_cut()) else return false
-  was = history.last_read()
-  (begins_with(now, was, prefixes) != false or begins_with(was, now, prefixes) != false)
-    and begins_with(now, history.good_contents_before(first), prefixes) != true
-}
-
-// Whether each watched cut in `after` was in `before`, unless the backup `number` found it and so
-// didn't flag the file.
-pub spec fn has_no_other_cuts(before: History, after: History, number: Int) -> Bool {
-  every cut in after.versions {
-    if cut.is_watched_cut() and (cut.backup != number or after.latest().is_flagged()) {
-      any known in before.versions { known.is_watched_cut() and known.backup == cut.backup }
-    }
-  }
-}
-
-// Whether a file isn't there, and that's beyond doubt.
-pub spec fn is_deleted(history: History) -> Bool {
-  history.latest().state is not :stored(_) and not history.latest().is_in_doubt()
-}
-
-spec fn size_of(state: State) -> Int {
-  if state is :stored(contents) { contents.look.size } else { 0 }
-}
-
-// Whether a file is flagged and `state` is no repair: the file is out of reach, is as it was, is
-// under half its good size, has grown or shrunk with nothing to show that it was more than added to
-// or cut, or has other bytes than the good ones though it's no larger and hasn't been saved since.
-pub spec fn is_still_damaged(history: History, state: State, prefixes: Prefixes) -> Bool {
-  if history.latest().verdict is not :flagged { return false }
-  :stored(now) = state else return true
-  :stored(good) = history.last_good().state else return true
-  was = history.last_read()
-  only_adds = 0 < was.look.size < now.look.size
-    and now.digest != good.digest
-    and prefixes.get((now.digest, was.digest)) is none | some(true)
-    and prefixes.get((now.digest, good.digest)) is none | some(false)
-  only_cuts = now.look.size < was.look.size
-    and now.digest != good.digest
-    and begins_with(now, good, prefixes) != true
-    and match begins_with(was, now, prefixes) {
-      some(is_start) => is_start
-      none if begins_with(good, was, prefixes) == true => begins_with(good, now, prefixes) != false
-      none => was.look.begins_like(now.look)
-    }
-
-  is_unsaved =
-    now.modified == good.modified and now.digest != good.digest and now.look.size <= good.look.size
-  history.latest().digest() == now.digest
-    or now.look.size * 2 < good.look.size
-    or only_adds
-    or only_cuts
-    or is_unsaved
-}
-
-// Whether a file is gone, and `state` has under a tenth of what undeleting it would give.
-pub spec fn is_remnant_of_gone(history: History, state: State) -> Bool {
-  history.latest().is_gone()
-    and state is :stored(_)
-    and size_of(state) * 10 < size_of(history.last_good().state)
-}
-
-// Whether `state` has no sign against the last good version, and is at least a tenth of its size.
-spec fn shows_no_sign(history: History, state: State) -> Bool {
-  state is :stored(now)
-    and history.last_good().state is :stored(good)
-    and signs.between(good.look, now.look).is_empty()
-    and not signs.is_silent_change(history.last_read(), now)
-    and now.look.size * 10 >= good.look.size
-}
-
-spec fn had_verdict(history: History, state: State, verdict: Verdict) -> Bool {
-  state is :stored(now) and any version in history.versions {
-    version.digest() == now.digest and version.verdict == verdict
-  }
-}
-
-// Whether nothing counts against `state`: it's a file beyond doubt that hasn't changed, or a
-// version with no sign whose bytes have never been in doubt.
-pub spec fn is_healthy(history: History, state: State, prefixes: Prefixes) -> Bool {
-  if is_unchanged(history.latest().state, state) { return not history.latest().is_in_doubt() }
-  shows_no_sign(history, state)
-    and not is_still_damaged(history, state, prefixes)
-    and not is_still_cut(history, state, prefixes)
-    and not had_verdict(history, state, :watched)
-    and not had_verdict(history, state, :flagged)
 }
 
 // Notes what a backup found. That's a new version unless only the time or the mode differs.

@@ -1,6 +1,6 @@
 // Works out a backup's manifest from the one before and a scan.
 import ./burst
-import ./contents { Contents, Mode, Prefixes, begins_with }
+import ./contents { Comparison, Contents, Mode, Prefixes, begins_with, surely_begins_with }
 import ./history {
   History, State, has_no_other_cuts, is_deleted, is_healthy, is_remnant_of_gone, is_still_damaged,
   last_survivor, needs_no_more, survives, trusted_survives,
@@ -26,12 +26,8 @@ pub fn find_prefixes(store: Store, previous: Manifest, scan: Scan, sources: Sour
   var prefixes: Prefixes = Map()
   for path, source in sources {
     (known, now) = (previous.files[source].history, scan.files[path].contents)
-    var pairs = known.comparisons(now)
-    if path != source and now.look.size > known.last_read().look.size {
-      pairs.push((now, known.last_read()))
-    }
-
-    for (whole, start) in pairs {
+    needed = known.comparisons_to_judge(now) + comparisons_to_confirm(source, known, path, now)
+    for Comparison { whole, start } in needed {
       if prefixes.has((whole.digest, start.digest)) { continue }
       answer = store.begins_with(whole, start) else continue
       prefixes[(whole.digest, start.digest)] = answer
@@ -68,10 +64,16 @@ pub fn confirm_moves(
   moves.without_newcomers(sources, previous, scan)
 }
 
+// For `can_follow`. The sizes answer it unless the file has grown.
+fn comparisons_to_confirm(from: Str, known: History, to: Str, now: Contents) -> List<Comparison> {
+  if from == to or now.look.size <= known.last_read().look.size { return [] }
+  [Comparison { whole: now, start: known.last_read() }]
+}
+
 // Other bytes are followed only if they add to the old ones or are in doubt, and clear no flag.
 fn can_follow(known: History, last: Int, now: Contents, prefixes: Prefixes) -> Bool {
   if known.is_cleared_by_other_bytes(now, prefixes) { return false }
-  begins_with(now, known.last_read(), prefixes) == true
+  surely_begins_with(now, known.last_read(), prefixes)
     or known.last_good().digest() == now.digest
     or would_be_in_doubt(known, last, now, prefixes)
 }

@@ -1,9 +1,11 @@
 // One file's recent versions, and the verdict on each.
 import bytes { Bytes }
-import ./contents { Contents, Digest, Prefixes, begins_with }
+import ./contents {
+  Comparison, Contents, Digest, Prefixes, begins_with, may_begin_with, surely_begins_with,
+}
 import ./signs { Sign }
 
-part history/specs
+part history/comparisons, history/specs
 
 // What a backup found where the file should be.
 pub type State = stored(Contents) | unreadable | missing
@@ -144,102 +146,6 @@ pub fn History.must_be_held(self) -> Bool {
   @latest().is_flagged()
     or @latest().is_gone()
     or @versions.any(version => version.is_watched_cut())
-}
-
-// The pairs to compare before `contents` are recorded, to see if the first begins with the second.
-pub fn History.comparisons(self, contents: Contents) -> List<(Contents, Contents)> {
-  if @latest().digest() == contents.digest { return [] }
-
-  var pairs = List<(Contents, Contents)>()
-  if @has_damage_grown(contents) {
-    pairs.push((contents, @good_contents()))
-    pairs.push((contents, @last_read()))
-  }
-
-  if @has_damage_shrunk(contents) {
-    pairs.push((contents, @good_contents()))
-    pairs.push((@last_read(), contents))
-    pairs.push((@good_contents(), @last_read()))
-    pairs.push((@good_contents(), contents))
-  }
-
-  for at, version in @versions {
-    if not version.is_watched_cut() { continue }
-    pairs.push((contents, @good_contents_before(at)))
-    pairs.push((contents, @last_read()))
-    pairs.push((@last_read(), contents))
-  }
-
-  pairs
-}
-
-fn History.has_damage_grown(self, contents: Contents) -> Bool {
-  @latest().is_flagged()
-    and 0 < @last_read().look.size < contents.look.size
-    and contents.digest != @good_contents().digest
-}
-
-// Whether `contents` only add to the end of a flagged file, without repairing it. A comparison
-// that's missing mustn't clear a flag.
-fn History.is_damage_extended_by(self, contents: Contents, prefixes: Prefixes) -> Bool {
-  @has_damage_grown(contents)
-    and prefixes.get((contents.digest, @good_contents().digest)) != true
-    and prefixes.get((contents.digest, @last_read().digest)) != false
-}
-
-// This leaves out what's under half the good size, which stays flagged whatever its bytes.
-fn History.has_damage_shrunk(self, contents: Contents) -> Bool {
-  @latest().is_flagged()
-    and contents.look.size < @last_read().look.size
-    and contents.look.size * 2 >= @good_contents().look.size
-    and contents.digest != @good_contents().digest
-}
-
-// Whether `contents` only cut more off a flagged file, and don't leave its good version whole.
-fn History.is_damage_cut_to(self, contents: Contents, prefixes: Prefixes) -> Bool {
-  @has_damage_shrunk(contents)
-    and begins_with(contents, @good_contents(), prefixes) != true
-    and may_be_cut_from(@last_read(), contents, @good_contents(), prefixes)
-}
-
-// Damaged bytes can be pruned while their file is out of reach. The good ones stand in for them if
-// they begin with them, and otherwise there are only their first few to go by.
-fn may_be_cut_from(was: Contents, now: Contents, good: Contents, prefixes: Prefixes) -> Bool {
-  if begins_with(was, now, prefixes) is some(answer) { return answer }
-  if begins_with(good, was, prefixes) == true { return begins_with(good, now, prefixes) != false }
-  was.look.begins_like(now.look)
-}
-
-// The flagged version that `contents` only add to, whatever signs they show.
-fn History.damage_carried_on_by(self, contents: Contents, prefixes: Prefixes) -> Version? {
-  damage = @last_stored()
-  was = @last_read()
-  only_adds = was.look.size > 0 and begins_with(contents, was, prefixes) != false
-  if damage.is_flagged() and only_adds { damage } else { none }
-}
-
-// The newest watched cut that `contents` don't mend, if they only add to the bytes last read or cut
-// more off. A comparison that's missing mustn't end a watch.
-fn History.cut_carried_on_by(self, contents: Contents, prefixes: Prefixes) -> Version? {
-  claim (result is not none) == is_still_cut(self, :stored(contents), prefixes)
-  claim if result is some(cut) { cut.is_watched_cut() }
-
-  was = @last_read()
-  if begins_with(contents, was, prefixes) == false
-      and begins_with(was, contents, prefixes) == false {
-    return none
-  }
-
-  var cut: Version? = none
-  for at, version in @versions {
-    invariant (cut is none) == every done in 0..at { not @versions[done].is_watched_cut() }
-
-    if not version.is_watched_cut() { continue }
-    if begins_with(contents, @good_contents_before(at), prefixes) == true { break }
-    cut = version
-  }
-
-  cut
 }
 
 // Notes what a backup found. That's a new version unless only the time or the mode differs.

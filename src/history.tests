@@ -5,7 +5,9 @@ import ./samples { contents_of, letter, noise, overwritten, rows }
 fn History.note(edit self, backup: Int, state: State) {
   var prefixes: Prefixes = Map()
   if state is :stored(contents) {
-    for (whole, start) in @comparisons(contents) { prefixes[(whole.digest, start.digest)] = false }
+    for Comparison { whole, start } in @comparisons_to_judge(contents) {
+      prefixes[(whole.digest, start.digest)] = false
+    }
   }
 
   @record(backup, state, prefixes)

@@ -4,7 +4,7 @@ import random
 import sha256
 import system { FileTime }
 import ./compare
-import ./contents { Contents, Prefixes }
+import ./contents { Comparison, Contents, Prefixes }
 import ./look { Look, Meter }
 import ./manifest { Manifest }
 import ./moves
@@ -98,7 +98,7 @@ pub fn next_backup(
   for path, source in sources {
     history = previous.files[source].history
     if history.latest().is_flagged() { continue }
-    for (whole, start) in history.comparisons(scan.files[path].contents) {
+    for Comparison { whole, start } in history.comparisons_to_judge(scan.files[path].contents) {
       prefixes[(whole.digest, start.digest)] = false
     }
   }

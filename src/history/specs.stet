@@ -1,5 +1,6 @@
 // The terms that the claims about a history use. They restate the rules with their own numbers and
-// comparisons, so that one slip can't change both a rule and its check.
+// comparisons, so that one slip can't change both a rule and its check. A comparison may be
+// unknown, so `!= true` means no or unknown, and `!= false` means yes or unknown.
 part of history
 
 spec fn has_reasons(history: History) -> Bool {

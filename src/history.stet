@@ -5,7 +5,7 @@ import ./contents {
 }
 import ./signs { Sign }
 
-part history/comparisons, history/specs
+part history/comparisons, history/specs, history/verdict
 
 // What a backup found where the file should be.
 pub type State = stored(Contents) | unreadable | missing
@@ -213,9 +213,14 @@ pub fn History.record(edit self, backup: Int, state: State, prefixes: Prefixes) 
     return
   }
 
-  var version = Version { ..@judge(backup, state, prefixes), found_before: @found_before(state) }
-  if version.verdict is :watched and @is_remnant(state) and version.contents()?.look.size != 0 {
-    version.signs = [Sign.shrank] + version.signs.filter(sign => sign is not :shrank)
+  judged = @judge(state, prefixes)
+  version = Version {
+    backup,
+    state,
+    signs: judged.signs,
+    verdict: judged.verdict,
+    carried_from: judged.carried_from,
+    found_before: @found_before(state),
   }
 
   @versions.push(version)
@@ -229,104 +234,9 @@ fn History.found_before(self, state: State) -> Int? {
   if is_unchanged(was.state, state) { was.changed_in() } else { none }
 }
 
-// Whether recording `contents` would clear a flag, though they aren't the last good bytes.
-pub fn History.is_cleared_by_other_bytes(self, contents: Contents, prefixes: Prefixes) -> Bool {
-  @latest().is_flagged()
-    and contents.digest != @good_contents().digest
-    and not @judge(@latest().backup + 1, :stored(contents), prefixes).is_flagged()
-}
-
 fn is_unchanged(before: State, after: State) -> Bool {
   if before is :stored(was) and after is :stored(now) { return was.digest == now.digest }
   before == after
-}
-
-fn History.judge(self, backup: Int, state: State, prefixes: Prefixes) -> Version {
-  version = @judge_by_own_signs(backup, state, prefixes)
-  :stored(contents) = state else return version
-  if version.is_flagged() {
-    carried_from = if version.signs.has(:cuts_more) {
-      some(@latest().doubted_since())
-    } else {
-      @damage_carried_on_by(contents, prefixes)?.doubted_since()
-    }
-
-    return Version { ..version, carried_from }
-  }
-
-  cut = @cut_carried_on_by(contents, prefixes) else return version
-
-  // Bytes that come back may be watched only for the signs that they once had.
-  has_own_sign = not @signs_in(state).is_empty() or @sign_of_wreck(contents, prefixes) is not none
-  if version.is_in_doubt() and has_own_sign { return version }
-  Version { ..cut, backup, state, carried_from: cut.backup }
-}
-
-fn History.judge_by_own_signs(self, backup: Int, state: State, prefixes: Prefixes) -> Version {
-  version = @judge_by_looks(backup, state)
-  is_begun_again = @latest().is_gone() and @is_remnant(state)
-  if not version.is_flagged() and is_begun_again {
-    return Version { backup, state, signs: [:shrank], verdict: :flagged }
-  }
-
-  // A sign that's let off mustn't clear a flag. Nor does it excuse shrinking, unless it's emptying.
-  clears_flag = @latest().is_flagged() and not version.is_flagged()
-  looks_healthy = not version.is_in_doubt() and not version.signs.has(:emptied)
-  if (looks_healthy or clears_flag)
-      and state is :stored(contents)
-      and @sign_of_wreck(contents, prefixes) is some(sign) {
-    return Version { backup, state, signs: [sign], verdict: @verdict_on([sign]) }
-  }
-
-  version
-}
-
-// Whether `state` has under a tenth of the last good size.
-fn History.is_remnant(self, state: State) -> Bool {
-  state is :stored(now) and now.look.size * 10 < @good_contents().look.size
-}
-
-// People go on writing to a damaged file, and a drive may give other bytes each time that it's
-// read. Either can look healthy.
-fn History.sign_of_wreck(self, contents: Contents, prefixes: Prefixes) -> Sign? {
-  shrink_limit = if @latest().is_flagged() { 2 } else { 10 }
-  if contents.look.size * shrink_limit < @good_contents().look.size { return :shrank }
-  if @is_damage_extended_by(contents, prefixes) { return :adds_to_damage }
-  is_unsaved = @latest().is_flagged() and signs.is_silent_change(@good_contents(), contents)
-  if is_unsaved { return :silent_change }
-  if @is_damage_cut_to(contents, prefixes) { :cuts_more } else { none }
-}
-
-fn History.judge_by_looks(self, backup: Int, state: State) -> Version {
-  // Bytes that come back get the verdict that they had, as the last good version if they're that.
-  if is_unchanged(@last_good().state, state) { return Version { ..@last_good(), backup, state } }
-  if state is :stored(contents)
-      and @versions.last_where(version => version.digest() == contents.digest) is some(earlier) {
-    return Version { ..earlier, backup, state, carried_from: none }
-  }
-
-  found = @signs_in(state)
-  Version { backup, state, signs: found, verdict: @verdict_on(found) }
-}
-
-// Compares with the last good version, so that damage never becomes the measure of what's normal.
-pub fn History.signs_in(self, state: State) -> List<Sign> {
-  match state {
-    :unreadable => [:unreadable]
-    :missing => [:missing]
-    :stored(contents) => {
-      var found = signs.between(@good_contents().look, contents.look)
-      if signs.is_silent_change(@last_read(), contents) { found.push(:silent_change) }
-      found
-    }
-  }
-}
-
-fn History.verdict_on(self, found: [Sign]) -> Verdict {
-  if found.is_empty() { return :sound }
-  if @latest().is_flagged() or found.has(:unreadable) { return :flagged }
-  if found.any(sign => sign.is_strong and not @harmless.has(sign)) { return :flagged }
-  if found.all(sign => is_habit(@harmless, sign)) { :sound } else { :watched }
 }
 
 // Going missing never becomes normal, or a gone file would be dropped.

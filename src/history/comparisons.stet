@@ -50,7 +50,7 @@ fn History.damage_carried_on_by(self, now: Contents, prefixes: Prefixes) -> Vers
 fn History.has_damage_shrunk(self, now: Contents) -> Bool {
   @latest().is_flagged()
     and now.look.size < @last_read().look.size
-    and now.look.size * 2 >= @good_contents().look.size
+    and not @is_too_small_for_repair(now)
     and now.digest != @good_contents().digest
 }
 

@@ -1,9 +1,9 @@
 // Recognizes a burst: too many suspicious changes, close together, to be ordinary work.
-import ./history { History, Version }
+import ./history { History, Version, watch_length }
 import ./manifest { Burst, Manifest }
 
-// A burst is looked for in this many of the latest backups.
-pub const window = 5
+// A burst is looked for in this many of the latest backups, whose signs are still watched.
+pub const window = watch_length
 
 // This many plainly damaged files are a burst, however busy the office is.
 const least_damaged = 3

@@ -2,10 +2,10 @@
 import ./burst
 import ./contents { Comparison, Contents, Mode, Prefixes, begins_with, surely_begins_with }
 import ./history {
-  History, State, has_no_other_cuts, is_deleted, is_healthy, is_remnant_of_gone, is_still_damaged,
-  last_survivor, needs_no_more, survives, trusted_survives,
+  History, State, carries_on, is_held_back, needs_no_more, trusted_survives, trusts_no_cut,
+  will_carry_on,
 }
-import ./manifest { Burst, Entry, Forgotten, Manifest, Origin }
+import ./manifest { Entry, Forgotten, Manifest, Origin }
 import ./moves { BlindSpots, Sources }
 import ./paths { folders_above }
 import ./scan { Scan }
@@ -80,7 +80,7 @@ fn can_follow(known: History, last: Int, now: Contents, prefixes: Prefixes) -> B
 
 // Whether the backup that follows `last` would watch or flag `now`, as a file's next version.
 fn would_be_in_doubt(known: History, last: Int, now: Contents, prefixes: Prefixes) -> Bool {
-  continued(known, last + 1, :stored(now), prefixes).latest().is_in_doubt()
+  known.after_backup(last + 1, :stored(now), prefixes).latest().is_in_doubt()
 }
 
 // Where the file at `path` was in the backup before.
@@ -148,15 +148,6 @@ spec fn has_left(path: Text, known: Entry, scan: Scan, sources: Sources) -> Bool
     and not moves.is_followed(sources, path)
 }
 
-// A gone file has the good version that it had before. `carries_on` says what a flagged one has.
-// A burst that flags a watched version flags the later loss too, but that rests on their order,
-// which no claim states.
-spec fn is_held_back(before: History, after: History, is_burst: Bool) -> Bool {
-  good = before.last_good()
-  has_it = after.last_good().state == good.state or (is_burst and good.verdict is :watched)
-  after.latest().is_flagged() or (after.latest().is_gone() and has_it)
-}
-
 // Whether `now` begins with all the bytes that a file last had, or is its last good version.
 spec fn has_bytes_of(known: History, now: Contents, prefixes: Prefixes) -> Bool {
   begins_with(now, known.last_read(), prefixes) == true or known.last_good().digest() == now.digest
@@ -219,55 +210,6 @@ spec fn brings_nothing_back(files: Map<Text, Entry>, previous: Manifest, scan: S
   }
 }
 
-// A file is flagged while it's damaged or if it's a gone one's remnant, and not if it's healthy. A
-// flagged file has the last good version that it had before or, if the burst has flagged that, the
-// last that it leaves. A burst may reach back to a watched cut, and so may the file's own damage.
-spec fn carries_on(before: History, after: History, prefixes: Prefixes, found: Burst?) -> Bool {
-  state = after.latest().state
-  if not after.latest().is_flagged() {
-    return not is_still_damaged(before, state, prefixes) and not is_remnant_of_gone(before, state)
-  }
-
-  if is_healthy(before, state, prefixes) { return false }
-  good = after.last_good().state
-  if found?.since is some(since) { return is_left_by_burst(before, since, good) }
-
-  good == before.last_good().state
-    or (state is :stored(_) and any cut in before.versions {
-      cut.is_watched_cut() and good == last_survivor(before, cut.backup)
-    })
-}
-
-spec fn is_left_by_burst(before: History, since: Int, good: State?) -> Bool {
-  good == last_survivor(before, since) or any cut in before.versions {
-    cut.is_watched_cut() and cut.backup < since and good == last_survivor(before, cut.backup)
-  }
-}
-
-// A damaged file has no cut that's still only watched, so it's never rolled back to one.
-spec fn trusts_no_cut(history: History) -> Bool {
-  not history.latest().is_flagged()
-    or history.latest().state is not :stored(_)
-    or every version in history.versions { not version.is_watched_cut() }
-}
-
-// The same will hold whatever burst the backup `number` goes on to recognize.
-spec fn will_carry_on(before: History, after: History, prefixes: Prefixes, number: Int) -> Bool {
-  carries_on(before, after, prefixes, none)
-    and trusts_no_cut(after)
-    and needs_no_more(before, after)
-    and not (is_healthy(before, after.latest().state, prefixes) and after.latest().is_in_doubt())
-    and every cut in after.versions {
-      not cut.is_watched_cut() or cut.backup > number - burst.window
-    }
-    and has_no_other_cuts(before, after, number)
-    and every since: Int {
-      if since > number - burst.window and not survives(after.latest(), since) {
-        is_left_by_burst(before, since, last_survivor(after, since))
-      }
-    }
-}
-
 spec fn all_will_carry_on(files: Map<Text, Entry>, previous: Manifest, prefixes: Prefixes) -> Bool {
   every path, entry in files {
     if history_before(path, entry.origin, previous) is some(before) {
@@ -295,7 +237,7 @@ pub fn next_manifest(
   claim blames_nothing_skipped(result.files, previous, scan)
   claim every path, entry in result.files {
     if history_before(path, entry.origin, previous) is some(before) {
-      carries_on(before, entry.history, prefixes, result.burst)
+      carries_on(before, entry.history, prefixes, result.burst?.since)
         and trusts_no_cut(entry.history)
         and needs_no_more(before, entry.history)
     }
@@ -326,7 +268,7 @@ pub fn next_manifest(
       spec judged = entry.history
       entry.history.flag_watched(reach)
       prove if history_before(path, entry.origin, previous) is some(before) {
-        carries_on(before, entry.history, prefixes, next.burst)
+        carries_on(before, entry.history, prefixes, since)
           and trusts_no_cut(entry.history)
           and needs_no_more(before, entry.history)
       }
@@ -412,7 +354,7 @@ fn next_files(
 
     files[path] = if sources.get(path) is some(source) {
       known = previous.files[source]
-      history = continued(known.history, number, :stored(found.contents), prefixes)
+      history = known.history.after_backup(number, :stored(found.contents), prefixes)
       has_stayed = sources.get(source) == source
         or scan.is_unread(source)
         or (scan.passed_over(source, known) and found.inode != known.inode)
@@ -448,7 +390,7 @@ fn next_files(
 
     if scan.files.has(path) or vacated.has(path) { continue }
     state = state_of_absent(path, known, scan, blind_spots)
-    history = continued(known.history, number, state, prefixes)
+    history = known.history.after_backup(number, state, prefixes)
 
     // A file is dropped once its deletion has been accepted, or as soon as it can be if skipped.
     is_skipped = scan.patterns.cover(path)
@@ -482,33 +424,4 @@ fn origin(path: Str, source: Str, has_source_stayed: Bool) -> Origin {
   } else {
     :moved(source)
   }
-}
-
-fn continued(take history: History, number: Int, state: State, prefixes: Prefixes) -> History {
-  claim result.latest().state == state
-  claim will_carry_on(old history, result, prefixes, number)
-  claim if state is not :stored(_)
-      and ((old history).latest().state is :stored(_) or (old history).latest().is_gone()) {
-    is_held_back(old history, result, false)
-  }
-
-  history.record(number, state, prefixes)
-  history.settle(number - burst.window)
-  prove needs_no_more(old history, history)
-  prove has_no_other_cuts(old history, history, number)
-  prove every since: Int {
-    if since > number - burst.window and not survives(history.latest(), since) {
-      last_survivor(history, since) == last_survivor(old history, since)
-    }
-  }
-
-  // Damage makes a watched cut suspicious, as a burst does. Being out of reach doesn't.
-  if state is :stored(_) and history.latest().is_flagged() and history.first_cut() is some(cut) {
-    prove cut > number - burst.window
-    prove any known in (old history).versions { known.is_watched_cut() and known.backup == cut }
-    history.flag_watched(cut)
-    prove needs_no_more(old history, history)
-  }
-
-  history
 }

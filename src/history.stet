@@ -1,4 +1,5 @@
-// One file's recent versions, and the verdict on each.
+// One file's recent versions, and the verdict on each. `after_backup` is all that a backup does to
+// them, apart from a burst. history/verdict.stet has the rules for a new version's verdict.
 import bytes { Bytes }
 import ./contents {
   Comparison, Contents, Digest, Prefixes, begins_with, may_begin_with, surely_begins_with,
@@ -57,6 +58,9 @@ pub fn Version.is_watched_cut(self) -> Bool {
     and @carried_from is none
     and (@signs.has(:shrank) or @signs.has(:ends_mid_line))
 }
+
+// A weak sign is watched for this many backups.
+pub const watch_length = 5
 
 // A sign that has proved harmless in a file this many times is normal for that file.
 const habit_count = 2
@@ -148,8 +152,39 @@ pub fn History.must_be_held(self) -> Bool {
     or @versions.any(version => version.is_watched_cut())
 }
 
+// The history once the backup `number` has found `state`. The new version is judged, the watches
+// whose time is up end, and then damage flags any cut that's still watched.
+pub fn History.after_backup(take self, number: Int, state: State, prefixes: Prefixes) -> History {
+  claim result.latest().state == state
+  claim will_carry_on(old self, result, prefixes, number)
+  claim if state is not :stored(_)
+      and ((old self).latest().state is :stored(_) or (old self).latest().is_gone()) {
+    is_held_back(old self, result, false)
+  }
+
+  @record(number, state, prefixes)
+  @settle(number - watch_length)
+  prove needs_no_more(old self, self)
+  prove has_no_other_cuts(old self, self, number)
+  prove every since: Int {
+    if since > number - watch_length and not survives(@latest(), since) {
+      last_survivor(self, since) == last_survivor(old self, since)
+    }
+  }
+
+  // Damage makes a watched cut suspicious, as a burst does. Being out of reach doesn't.
+  if state is :stored(_) and @latest().is_flagged() and @first_cut() is some(cut) {
+    prove cut > number - watch_length
+    prove any known in old @versions { known.is_watched_cut() and known.backup == cut }
+    @flag_watched(cut)
+    prove needs_no_more(old self, self)
+  }
+
+  self
+}
+
 // Notes what a backup found. That's a new version unless only the time or the mode differs.
-pub fn History.record(edit self, backup: Int, state: State, prefixes: Prefixes) {
+fn History.record(edit self, backup: Int, state: State, prefixes: Prefixes) {
   claim @latest().state == state
   claim has_no_other_cuts(old self, self, backup)
 
@@ -302,7 +337,7 @@ pub fn History.settle(edit self, through: Int) {
 }
 
 // The backup that found the earliest cut that's still watched.
-pub fn History.first_cut(self) -> Int? {
+fn History.first_cut(self) -> Int? {
   claim every cut in @versions {
     if cut.is_watched_cut() { result is some(first) and first <= cut.backup }
   }

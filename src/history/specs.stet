@@ -135,3 +135,71 @@ pub spec fn is_healthy(history: History, state: State, prefixes: Prefixes) -> Bo
     and not had_verdict(history, state, :watched)
     and not had_verdict(history, state, :flagged)
 }
+
+// A gone file has the good version that it had before. `carries_on` says what a flagged one has.
+// A burst that flags a watched version flags the later loss too, but that rests on their order,
+// which no claim states.
+pub spec fn is_held_back(before: History, after: History, is_burst: Bool) -> Bool {
+  good = before.last_good()
+  has_it = after.last_good().state == good.state or (is_burst and good.verdict is :watched)
+  after.latest().is_flagged() or (after.latest().is_gone() and has_it)
+}
+
+// A file is flagged while it's damaged or if it's a gone one's remnant, and not if it's healthy. A
+// flagged file has the last good version that it had before or, if the burst has flagged that, the
+// last that it leaves. A burst may reach back to a watched cut, and so may the file's own damage.
+pub spec fn carries_on(
+  before: History,
+  after: History,
+  prefixes: Prefixes,
+  burst_since: Int?,
+) -> Bool {
+  state = after.latest().state
+  if not after.latest().is_flagged() {
+    return not is_still_damaged(before, state, prefixes) and not is_remnant_of_gone(before, state)
+  }
+
+  if is_healthy(before, state, prefixes) { return false }
+  good = after.last_good().state
+  if burst_since is some(since) { return is_left_by_burst(before, since, good) }
+
+  good == before.last_good().state
+    or (state is :stored(_) and any cut in before.versions {
+      cut.is_watched_cut() and good == last_survivor(before, cut.backup)
+    })
+}
+
+spec fn is_left_by_burst(before: History, since: Int, good: State?) -> Bool {
+  good == last_survivor(before, since) or any cut in before.versions {
+    cut.is_watched_cut() and cut.backup < since and good == last_survivor(before, cut.backup)
+  }
+}
+
+// A damaged file has no cut that's still only watched, so it's never rolled back to one.
+pub spec fn trusts_no_cut(history: History) -> Bool {
+  not history.latest().is_flagged()
+    or history.latest().state is not :stored(_)
+    or every version in history.versions { not version.is_watched_cut() }
+}
+
+// The same will hold whatever burst the backup `number` goes on to recognize.
+pub spec fn will_carry_on(
+  before: History,
+  after: History,
+  prefixes: Prefixes,
+  number: Int,
+) -> Bool {
+  carries_on(before, after, prefixes, none)
+    and trusts_no_cut(after)
+    and needs_no_more(before, after)
+    and not (is_healthy(before, after.latest().state, prefixes) and after.latest().is_in_doubt())
+    and every cut in after.versions {
+      not cut.is_watched_cut() or cut.backup > number - watch_length
+    }
+    and has_no_other_cuts(before, after, number)
+    and every since: Int {
+      if since > number - watch_length and not survives(after.latest(), since) {
+        is_left_by_burst(before, since, last_survivor(after, since))
+      }
+    }
+}

@@ -2,8 +2,8 @@
 import ./burst
 import ./contents { Comparison, Contents, Mode, Prefixes, begins_with, surely_begins_with }
 import ./history {
-  History, State, carries_on, is_held_back, needs_no_more, trusted_survives, trusts_no_cut,
-  will_carry_on,
+  History, State, is_rightly_judged, is_held_back, needs_no_more, trusted_survives, trusts_no_cut,
+  is_ready_for_any_burst,
 }
 import ./manifest { Entry, Forgotten, Manifest, Origin }
 import ./moves { BlindSpots, Sources }
@@ -47,7 +47,7 @@ pub fn confirm_moves(
 ) -> Sources {
   proved require moves.fits(guesses, previous.files, scan.files)
   claim moves.fits(result, previous.files, scan.files)
-  claim has_no_stranger(result, previous, scan, prefixes)
+  claim are_confirmed(result, previous, scan, prefixes)
 
   var sources = copy guesses
   sources.retain((to, from) => {
@@ -154,7 +154,7 @@ spec fn has_bytes_of(known: History, now: Contents, prefixes: Prefixes) -> Bool 
 }
 
 // However the moves were guessed, a vanished file is never taken for a different, sound one.
-spec fn takes_in_no_stranger(
+spec fn loses_nothing_to_a_sound_file(
   files: Map<Text, Entry>,
   previous: Manifest,
   scan: Scan,
@@ -170,7 +170,7 @@ spec fn takes_in_no_stranger(
 }
 
 // The same, of the moves before they're recorded.
-spec fn has_no_stranger(
+spec fn are_confirmed(
   sources: Sources,
   previous: Manifest,
   scan: Scan,
@@ -210,10 +210,14 @@ spec fn brings_nothing_back(files: Map<Text, Entry>, previous: Manifest, scan: S
   }
 }
 
-spec fn all_will_carry_on(files: Map<Text, Entry>, previous: Manifest, prefixes: Prefixes) -> Bool {
+spec fn all_are_ready_for_any_burst(
+  files: Map<Text, Entry>,
+  previous: Manifest,
+  prefixes: Prefixes,
+) -> Bool {
   every path, entry in files {
     if history_before(path, entry.origin, previous) is some(before) {
-      will_carry_on(before, entry.history, prefixes, previous.number + 1)
+      is_ready_for_any_burst(before, entry.history, prefixes, previous.number + 1)
     }
   }
 }
@@ -226,18 +230,18 @@ pub fn next_manifest(
   now: Moment,
 ) -> Manifest {
   proved require moves.fits(sources, previous.files, scan.files)
-  proved require has_no_stranger(sources, previous, scan, prefixes)
+  proved require are_confirmed(sources, previous, scan, prefixes)
 
   claim result.number == previous.number + 1
   claim has_what_was_read(result.files, scan, sources)
   claim has_all_that_was_flagged(result.files, previous)
   claim has_all_that_went(result.files, previous, scan, sources, result.burst is not none)
-  claim takes_in_no_stranger(result.files, previous, scan, sources, prefixes)
+  claim loses_nothing_to_a_sound_file(result.files, previous, scan, sources, prefixes)
   claim brings_nothing_back(result.files, previous, scan)
   claim blames_nothing_skipped(result.files, previous, scan)
   claim every path, entry in result.files {
     if history_before(path, entry.origin, previous) is some(before) {
-      carries_on(before, entry.history, prefixes, result.burst?.since)
+      is_rightly_judged(before, entry.history, prefixes, result.burst?.since)
         and trusts_no_cut(entry.history)
         and needs_no_more(before, entry.history)
     }
@@ -268,7 +272,7 @@ pub fn next_manifest(
       spec judged = entry.history
       entry.history.flag_watched(reach)
       prove if history_before(path, entry.origin, previous) is some(before) {
-        carries_on(before, entry.history, prefixes, since)
+        is_rightly_judged(before, entry.history, prefixes, since)
           and trusts_no_cut(entry.history)
           and needs_no_more(before, entry.history)
       }
@@ -279,7 +283,7 @@ pub fn next_manifest(
         known = previous.files[path]
         trusted_survives(known.history, reach)
         prove is_held_back(known.history, judged, false)
-        prove will_carry_on(known.history, judged, prefixes, next.number)
+        prove is_ready_for_any_burst(known.history, judged, prefixes, next.number)
       }
     }
   }
@@ -334,15 +338,15 @@ fn next_files(
   prefixes: Prefixes,
 ) -> Map<Text, Entry> {
   proved require moves.fits(sources, previous.files, scan.files)
-  proved require has_no_stranger(sources, previous, scan, prefixes)
+  proved require are_confirmed(sources, previous, scan, prefixes)
 
   claim has_what_was_read(result, scan, sources)
   claim has_all_that_was_flagged(result, previous)
   claim has_all_that_went(result, previous, scan, sources, false)
-  claim takes_in_no_stranger(result, previous, scan, sources, prefixes)
+  claim loses_nothing_to_a_sound_file(result, previous, scan, sources, prefixes)
   claim brings_nothing_back(result, previous, scan)
   claim blames_nothing_skipped(result, previous, scan)
-  claim all_will_carry_on(result, previous, prefixes)
+  claim all_are_ready_for_any_burst(result, previous, prefixes)
 
   number = previous.number + 1
   var files = Map<Text, Entry>(), vacated = Set<Text>()

@@ -156,7 +156,7 @@ pub fn History.must_be_held(self) -> Bool {
 // whose time is up end, and then damage flags any cut that's still watched.
 pub fn History.after_backup(take self, number: Int, state: State, prefixes: Prefixes) -> History {
   claim result.latest().state == state
-  claim will_carry_on(old self, result, prefixes, number)
+  claim is_ready_for_any_burst(old self, result, prefixes, number)
   claim if state is not :stored(_)
       and ((old self).latest().state is :stored(_) or (old self).latest().is_gone()) {
     is_held_back(old self, result, false)

@@ -136,9 +136,9 @@ pub spec fn is_healthy(history: History, state: State, prefixes: Prefixes) -> Bo
     and not had_verdict(history, state, :flagged)
 }
 
-// A gone file has the good version that it had before. `carries_on` says what a flagged one has.
-// A burst that flags a watched version flags the later loss too, but that rests on their order,
-// which no claim states.
+// A gone file has the good version that it had before. `is_rightly_judged` says what a flagged one
+// has. A burst that flags a watched version flags the later loss too, but that rests on their
+// order, which no claim states.
 pub spec fn is_held_back(before: History, after: History, is_burst: Bool) -> Bool {
   good = before.last_good()
   has_it = after.last_good().state == good.state or (is_burst and good.verdict is :watched)
@@ -148,7 +148,7 @@ pub spec fn is_held_back(before: History, after: History, is_burst: Bool) -> Boo
 // A file is flagged while it's damaged or if it's a gone one's remnant, and not if it's healthy. A
 // flagged file has the last good version that it had before or, if the burst has flagged that, the
 // last that it leaves. A burst may reach back to a watched cut, and so may the file's own damage.
-pub spec fn carries_on(
+pub spec fn is_rightly_judged(
   before: History,
   after: History,
   prefixes: Prefixes,
@@ -182,14 +182,15 @@ pub spec fn trusts_no_cut(history: History) -> Bool {
     or every version in history.versions { not version.is_watched_cut() }
 }
 
-// The same will hold whatever burst the backup `number` goes on to recognize.
-pub spec fn will_carry_on(
+// A file is rightly judged, trusts no cut and needs no older bytes. That will still be so after any
+// burst that the backup `number` goes on to recognize.
+pub spec fn is_ready_for_any_burst(
   before: History,
   after: History,
   prefixes: Prefixes,
   number: Int,
 ) -> Bool {
-  carries_on(before, after, prefixes, none)
+  is_rightly_judged(before, after, prefixes, none)
     and trusts_no_cut(after)
     and needs_no_more(before, after)
     and not (is_healthy(before, after.latest().state, prefixes) and after.latest().is_in_doubt())

@@ -73,9 +73,9 @@ pub fn backup(root: Path, folder: Path, options: BackupOptions) -> Outcome {
 
   opened.begin()
   found = scan.read_into(opened, source, io.real_path(folder), patterns, held)
-  guesses = moves.follow(previous, found)
+  guesses = moves.guess(previous, found)
   prefixes = compare.find_prefixes(opened, previous, found, guesses)
-  sources = compare.confirm_moves(guesses, previous, found, prefixes)
+  sources = moves.confirm(guesses, previous, found, prefixes)
   next = compare.next_manifest(previous, found, sources, prefixes, Clock.now())
   opened.commit(next)
   Outcome { output: report.summary(next), needs_attention: next.has_trouble() }

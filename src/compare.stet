@@ -1,19 +1,19 @@
 // Works out a backup's manifest from the one before and a scan.
 import ./burst
-import ./contents { Comparison, Contents, Mode, Prefixes, begins_with, surely_begins_with }
+import ./contents { Comparison, Mode, Prefixes }
 import ./history {
   History, State, is_rightly_judged, is_held_back, needs_no_more, trusted_survives, trusts_no_cut,
   is_ready_for_any_burst,
 }
 import ./manifest { Entry, Forgotten, Manifest, Origin }
-import ./moves { BlindSpots, Sources }
+import ./moves { BlindSpots, Guesses, Sources }
 import ./paths { folders_above }
 import ./scan { Scan }
 import ./store { Store }
 
 // Reads the changed files that have moved or are in doubt, to see if they were only added to or
 // cut.
-pub fn find_prefixes(store: Store, previous: Manifest, scan: Scan, sources: Sources) -> Prefixes {
+pub fn find_prefixes(store: Store, previous: Manifest, scan: Scan, guesses: Guesses) -> Prefixes {
   // Every answer is the store's.
   claim if succeeds {
     every pair, answer in result {
@@ -24,9 +24,10 @@ pub fn find_prefixes(store: Store, previous: Manifest, scan: Scan, sources: Sour
   }
 
   var prefixes: Prefixes = Map()
-  for path, source in sources {
+  for path, source in guesses.pairs {
     (known, now) = (previous.files[source].history, scan.files[path].contents)
-    needed = known.comparisons_to_judge(now) + comparisons_to_confirm(source, known, path, now)
+    needed =
+      known.comparisons_to_judge(now) + moves.comparisons_to_confirm(source, known, path, now)
     for Comparison { whole, start } in needed {
       if prefixes.has((whole.digest, start.digest)) { continue }
       answer = store.begins_with(whole, start) else continue
@@ -35,52 +36,6 @@ pub fn find_prefixes(store: Store, previous: Manifest, scan: Scan, sources: Sour
   }
 
   prefixes
-}
-
-// Undoes each guessed move that could cost a file its good version. A new file can have both the
-// name and the inode of a deleted one.
-pub fn confirm_moves(
-  guesses: Sources,
-  previous: Manifest,
-  scan: Scan,
-  prefixes: Prefixes,
-) -> Sources {
-  proved require moves.fits(guesses, previous.files, scan.files)
-  claim moves.fits(result, previous.files, scan.files)
-  claim are_confirmed(result, previous, scan, prefixes)
-
-  var sources = copy guesses
-  sources.retain((to, from) => {
-    // Only a file that has left its path, or still has that to fall back on, can be given up.
-    can_undo = not scan.files.has(from) or (to != from and guesses.get(from) == from)
-    known = previous.files[from].history
-    not can_undo or can_follow(known, previous.number, scan.files[to].contents, prefixes)
-  })
-
-  prove every to, from in guesses {
-    if scan.files.has(from) { sources.get(to) == from or sources.get(from) == from }
-  }
-
-  moves.without_newcomers(sources, previous, scan)
-}
-
-// For `can_follow`. The sizes answer it unless the file has grown.
-fn comparisons_to_confirm(from: Str, known: History, to: Str, now: Contents) -> List<Comparison> {
-  if from == to or now.look.size <= known.last_read().look.size { return [] }
-  [Comparison { whole: now, start: known.last_read() }]
-}
-
-// Other bytes are followed only if they add to the old ones or are in doubt, and clear no flag.
-fn can_follow(known: History, last: Int, now: Contents, prefixes: Prefixes) -> Bool {
-  if known.is_cleared_by_other_bytes(now, prefixes) { return false }
-  surely_begins_with(now, known.last_read(), prefixes)
-    or known.last_good().digest() == now.digest
-    or would_be_in_doubt(known, last, now, prefixes)
-}
-
-// Whether the backup that follows `last` would watch or flag `now`, as a file's next version.
-fn would_be_in_doubt(known: History, last: Int, now: Contents, prefixes: Prefixes) -> Bool {
-  known.after_backup(last + 1, :stored(now), prefixes).latest().is_in_doubt()
 }
 
 // Where the file at `path` was in the backup before.
@@ -148,11 +103,6 @@ spec fn has_left(path: Text, known: Entry, scan: Scan, sources: Sources) -> Bool
     and not moves.is_followed(sources, path)
 }
 
-// Whether `now` begins with all the bytes that a file last had, or is its last good version.
-spec fn has_bytes_of(known: History, now: Contents, prefixes: Prefixes) -> Bool {
-  begins_with(now, known.last_read(), prefixes) == true or known.last_good().digest() == now.digest
-}
-
 // However the moves were guessed, a vanished file is never taken for a different, sound one.
 spec fn loses_nothing_to_a_sound_file(
   files: Map<Text, Entry>,
@@ -164,23 +114,7 @@ spec fn loses_nothing_to_a_sound_file(
   every to, entry in files {
     if sources.get(to) is some(from) and not scan.files.has(from) {
       entry.history.latest().is_in_doubt()
-        or has_bytes_of(previous.files[from].history, scan.files[to].contents, prefixes)
-    }
-  }
-}
-
-// The same, of the moves before they're recorded.
-spec fn are_confirmed(
-  sources: Sources,
-  previous: Manifest,
-  scan: Scan,
-  prefixes: Prefixes,
-) -> Bool {
-  every to, from in sources {
-    if previous.files.get(from) is some(known) and scan.files.get(to) is some(found) {
-      scan.files.has(from)
-        or has_bytes_of(known.history, found.contents, prefixes)
-        or would_be_in_doubt(known.history, previous.number, found.contents, prefixes)
+        or moves.has_bytes_of(previous.files[from].history, scan.files[to].contents, prefixes)
     }
   }
 }
@@ -230,7 +164,7 @@ pub fn next_manifest(
   now: Moment,
 ) -> Manifest {
   proved require moves.fits(sources, previous.files, scan.files)
-  proved require are_confirmed(sources, previous, scan, prefixes)
+  proved require moves.are_confirmed(sources, previous, scan, prefixes)
 
   claim result.number == previous.number + 1
   claim has_what_was_read(result.files, scan, sources)
@@ -338,7 +272,7 @@ fn next_files(
   prefixes: Prefixes,
 ) -> Map<Text, Entry> {
   proved require moves.fits(sources, previous.files, scan.files)
-  proved require are_confirmed(sources, previous, scan, prefixes)
+  proved require moves.are_confirmed(sources, previous, scan, prefixes)
 
   claim has_what_was_read(result, scan, sources)
   claim has_all_that_was_flagged(result, previous)

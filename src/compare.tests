@@ -1,12 +1,12 @@
 import ./paths
 import ./plan
-import ./samples { backups, contents_of, letter, next_backup, noise, saved, scan_of }
+import ./samples { backups, contents_of, letter, next_backup, noise, saved, scan_of, sources_of }
 
 test "a file that can't be read keeps its place, though a copy of it turns up" {
   previous = backups([[saved("a", letter("rent"), 1)]])
   var scan = scan_of([saved("b", letter("rent"), 2)])
   scan.skipped["a"] = :unreadable("it's busy")
-  next = next_manifest(previous, scan, moves.follow(previous, scan), Map(), Moment.epoch())
+  next = next_manifest(previous, scan, sources_of(previous, scan), Map(), Moment.epoch())
   expect next.files["a"].history.latest().is_flagged()
   expect next.files["b"].origin == :copied("a")
 }
@@ -32,7 +32,7 @@ test "a deletion isn't blamed on what can't be read elsewhere" {
   scan.folders["shut"] = 0o700
   scan.files.retain((path, _) => not paths.is_under(path, blocked))
   scan.skipped[blocked] = :unreadable("access is denied")
-  next = next_manifest(previous, scan, moves.follow(previous, scan), Map(), Moment.epoch())
+  next = next_manifest(previous, scan, sources_of(previous, scan), Map(), Moment.epoch())
   expect next.files["a"].history.latest().verdict == :watched
 }
 

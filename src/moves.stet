@@ -1,50 +1,39 @@
-// Works out which known file each scanned file is, from the best evidence to the weakest.
+// Works out which known file each scanned file is. `guess` goes by names, inodes and digests. Once
+// the store has compared the bytes that those guesses call for, `confirm` gives up the unsafe ones.
 import codec
-import ./contents { Contents, Digest }
+import ./contents { Comparison, Contents, Digest, Prefixes, begins_with, surely_begins_with }
 import ./history { History }
 import ./manifest { Entry, Manifest }
 import ./paths { extension_of, last_names, name_of }
 import ./scan { Found, Scan }
 
+part moves/specs
+
 // Maps a file's path now to its path in the backup before. New files are left out. A file and its
 // copies all map to the same path.
-pub type Sources = Map<Text, Text>
+pub type Pairs = Map<Text, Text>
 
-pub spec fn is_followed(sources: Sources, known: Str) -> Bool {
-  any _, source in sources { source == known }
-}
+// The pairs that the clues suggest, some of which may be wrong.
+pub type Guesses { pub readonly pairs: Pairs }
 
-// The file that an editor would set aside as `path` when it saves.
-fn original_of(path: Str) -> Str? { path.strip_suffix("~") else path.strip_suffix(".bak") }
+// The pairs that have been confirmed, and that a backup records.
+pub type Sources = Pairs
 
-// Whether an editor's save may replace a known file, history and all.
-fn is_replaceable(path: Str, known: Entry) -> Bool {
-  original_of(path) is not none and not known.history.latest().is_flagged()
-}
+// Goes from the best evidence to the weakest.
+pub fn guess(previous: Manifest, scan: Scan) -> Guesses {
+  claim fits(result.pairs, previous.files, scan.files)
 
-// Whether `sources` pairs only found files with known ones, and loses no known file while something
-// is at its path, other than an editor's leftover. That holds however badly the clues mislead.
-pub spec fn fits(sources: Sources, known: Map<Text, Entry>, found: Map<Text, Found>) -> Bool {
-  every path, source in sources { found.has(path) and known.has(source) }
-    and every path, entry in known {
-      not found.has(path) or is_followed(sources, path) or is_replaceable(path, entry)
-    }
-}
-
-pub fn follow(previous: Manifest, scan: Scan) -> Sources {
-  claim fits(result, previous.files, scan.files)
-
-  var sources = follow_in_place(previous.files, scan.files)
-  claimed = Set.of(sources.values())
+  var pairs = follow_in_place(previous.files, scan.files)
+  claimed = Set.of(pairs.values())
   var search = Search {
     departed: previous.files.keys()
       .filter(path => not (claimed.has(path) or scan.files.has(path) or scan.is_unread(path)))
       .filter(path => not scan.passed_over(path, previous.files[path])),
-    arrived: scan.files.keys().filter(path => not sources.has(path)),
+    arrived: scan.files.keys().filter(path => not pairs.has(path)),
   }
 
   // These keep their old paths as well, until their moves are confirmed.
-  search.departed += displaced(previous, scan, sources, search.arrived)
+  search.departed += displaced(previous, scan, pairs, search.arrived)
 
   depth = search.departed.map(path => path.count("/") + 1).max() else 0
   for names in 1..=depth {
@@ -67,16 +56,16 @@ pub fn follow(previous: Manifest, scan: Scan) -> Sources {
 
   search.pair_by(:inode, previous, scan)
   search.find_copies(previous, scan)
-  for to, from in search.sources { _ = sources.get_or_insert(to, from) }
-  sources
+  for to, from in search.pairs { _ = pairs.get_or_insert(to, from) }
+  Guesses { pairs }
 }
 
 // The known files whose paths others have taken, and whose names and inodes are among `arrived`.
-fn displaced(previous: Manifest, scan: Scan, sources: Sources, arrived: [Text]) -> List<Text> {
+fn displaced(previous: Manifest, scan: Scan, pairs: Pairs, arrived: [Text]) -> List<Text> {
   claim every path in result { previous.files.has(path) }
 
   marks = Set.of(arrived.map(path => (scan.files[path].inode, copy name_of(path))))
-  renamed = Set.of(sources.filter_map((to, from) => if to == from { none } else { copy from }))
+  renamed = Set.of(pairs.filter_map((to, from) => if to == from { none } else { copy from }))
   previous.files.keys().filter(path => {
     inode = previous.files[path].inode
     scan.files.get(path) is some(found)
@@ -86,16 +75,62 @@ fn displaced(previous: Manifest, scan: Scan, sources: Sources, arrived: [Text]) 
   })
 }
 
-// Once a file has been followed by its name and inode, whatever took its old path is new.
-pub fn without_newcomers(take sources: Sources, previous: Manifest, scan: Scan) -> Sources {
-  proved require fits(sources, previous.files, scan.files)
+// Undoes each guessed move that could cost a file its good version. A new file can have both the
+// name and the inode of a deleted one.
+pub fn confirm(guesses: Guesses, previous: Manifest, scan: Scan, prefixes: Prefixes) -> Sources {
+  proved require fits(guesses.pairs, previous.files, scan.files)
   claim fits(result, previous.files, scan.files)
-  claim every to, from in result { (old sources).get(to) == from }
+  claim are_confirmed(result, previous, scan, prefixes)
+
+  var pairs = copy guesses.pairs
+  pairs.retain((to, from) => {
+    // Only a file that has left its path, or still has that to fall back on, can be given up.
+    can_undo = not scan.files.has(from) or (to != from and guesses.pairs.get(from) == from)
+    known = previous.files[from].history
+    not can_undo or can_follow(known, previous.number, scan.files[to].contents, prefixes)
+  })
+
+  prove every to, from in guesses.pairs {
+    if scan.files.has(from) { pairs.get(to) == from or pairs.get(from) == from }
+  }
+
+  without_newcomers(pairs, previous, scan)
+}
+
+// For `can_follow`. The sizes answer it unless the file has grown.
+pub fn comparisons_to_confirm(
+  from: Str,
+  known: History,
+  to: Str,
+  now: Contents,
+) -> List<Comparison> {
+  if from == to or now.look.size <= known.last_read().look.size { return [] }
+  [Comparison { whole: now, start: known.last_read() }]
+}
+
+// Other bytes are followed only if they add to the old ones or are in doubt, and clear no flag.
+fn can_follow(known: History, last: Int, now: Contents, prefixes: Prefixes) -> Bool {
+  if known.is_cleared_by_other_bytes(now, prefixes) { return false }
+  surely_begins_with(now, known.last_read(), prefixes)
+    or known.last_good().digest() == now.digest
+    or would_be_in_doubt(known, last, now, prefixes)
+}
+
+// Whether the backup that follows `last` would watch or flag `now`, as a file's next version.
+fn would_be_in_doubt(known: History, last: Int, now: Contents, prefixes: Prefixes) -> Bool {
+  known.after_backup(last + 1, :stored(now), prefixes).latest().is_in_doubt()
+}
+
+// Once a file has been followed by its name and inode, whatever took its old path is new.
+fn without_newcomers(take pairs: Pairs, previous: Manifest, scan: Scan) -> Pairs {
+  proved require fits(pairs, previous.files, scan.files)
+  claim fits(result, previous.files, scan.files)
+  claim every to, from in result { (old pairs).get(to) == from }
 
   var left = Set<Text>()
-  for to, from in sources {
+  for to, from in pairs {
     invariant every path in left {
-      any other, source in sources { source == path and other != path }
+      any other, source in pairs { source == path and other != path }
     }
 
     inode = previous.files[from].inode
@@ -105,8 +140,8 @@ pub fn without_newcomers(take sources: Sources, previous: Manifest, scan: Scan) 
     }
   }
 
-  sources.retain((to, from) => to != from or not left.has(from))
-  sources
+  pairs.retain((to, from) => to != from or not left.has(from))
+  pairs
 }
 
 // A rename keeps all of this, even if the drive garbles the bytes.
@@ -115,7 +150,7 @@ fn identity(inode: Int, contents: Contents) -> (Int, Int, Int, Int) {
 }
 
 // Finds the files that have stayed where they were, or were certainly renamed.
-fn follow_in_place(known: Map<Text, Entry>, found: Map<Text, Found>) -> Sources {
+fn follow_in_place(known: Map<Text, Entry>, found: Map<Text, Found>) -> Pairs {
   claim fits(result, known, found)
 
   by_identity = Map.of_pairs(known.map((path, entry) => {
@@ -125,23 +160,23 @@ fn follow_in_place(known: Map<Text, Entry>, found: Map<Text, Found>) -> Sources 
     ((identity(entry.inode, was), digest), copy path)
   }))
 
-  var sources = Map<Text, Text>()
+  var pairs = Map<Text, Text>()
   for path, file in found {
     if known.get(path)?.history.last_read().digest == file.contents.digest {
-      sources[path] = path
+      pairs[path] = path
       continue
     }
 
     key = identity(file.inode, file.contents)
     renamed = by_identity.get((key, none)) else by_identity.get((key, some(file.contents.digest)))
-    if renamed is some(source) { sources[path] = source }
+    if renamed is some(source) { pairs[path] = source }
   }
 
   // When an editor sets a file aside, what has its path is its next version, and the other a copy.
   var set_aside = Set<Text>()
-  for to, from in copy sources {
+  for to, from in copy pairs {
     if original_of(to) == from and found.has(from) {
-      sources[from] = from
+      pairs[from] = from
       _ = set_aside.add(to)
     }
   }
@@ -149,7 +184,7 @@ fn follow_in_place(known: Map<Text, Entry>, found: Map<Text, Found>) -> Sources 
   // A known file that went nowhere else is whatever has its path now, even if that was renamed
   // over it. That may in turn leave the renamed file unclaimed.
   var claims = Map<Text, Int>(), pending = known.keys()
-  claimed = sources.values()
+  claimed = pairs.values()
   for at, source in claimed {
     invariant every from: Text { (claims.get(from) else 0) == claimed[..at].count_of(from) }
 
@@ -157,9 +192,9 @@ fn follow_in_place(known: Map<Text, Entry>, found: Map<Text, Found>) -> Sources 
   }
 
   while pending.pop() is some(path) {
-    invariant every to, from in sources { found.has(to) and known.has(from) }
+    invariant every to, from in pairs { found.has(to) and known.has(from) }
     invariant every from in pending { known.has(from) }
-    invariant every from: Text { (claims.get(from) else 0) == sources.values().count_of(from) }
+    invariant every from: Text { (claims.get(from) else 0) == pairs.values().count_of(from) }
     invariant every from, entry in known {
       not found.has(from)
         or pending.has(from)
@@ -169,16 +204,24 @@ fn follow_in_place(known: Map<Text, Entry>, found: Map<Text, Found>) -> Sources 
 
     if not found.has(path) or claims.get_or_insert(path, 0) > 0 { continue }
     if set_aside.has(path) and is_replaceable(path, known[path]) { continue }
-    if sources.get(path) is some(displaced) {
+    if pairs.get(path) is some(displaced) {
       claims.get_or_insert(displaced, 0) -= 1
       pending.push(displaced)
     }
 
-    sources[path] = path
+    pairs[path] = path
     claims.increment(path)
   }
 
-  sources
+  pairs
+}
+
+// The file that an editor would set aside as `path` when it saves.
+fn original_of(path: Str) -> Str? { path.strip_suffix("~") else path.strip_suffix(".bak") }
+
+// Whether an editor's save may replace a known file, history and all.
+fn is_replaceable(path: Str, known: Entry) -> Bool {
+  original_of(path) is not none and not known.history.latest().is_flagged()
 }
 
 // What a file that has left one path may share with one that has come to another. A path is
@@ -203,7 +246,8 @@ fn Clue.convinces(self, from: Str, known: History, to: Str, found: Contents) -> 
   signs = known.signs_in(:stored(found)).filter(sign => sign is not :silent_change)
   is_damaged = signs.any(sign => sign.is_strong)
 
-  // Saving a compressed document can change all of its bytes, so there the format has to do.
+  // A document's format is enough for a guess, so that a remnant of it stays watched. If it was
+  // soundly saved again, `confirm` gives the guess up, since it may be a different document.
   is_same_format = was.look.format is not none and was.look.format == found.look.format
   is_alike = is_same_format or was.look.begins_like(found.look)
 
@@ -226,13 +270,7 @@ fn Clue.convinces(self, from: Str, known: History, to: Str, found: Contents) -> 
 fn is_distinctive(contents: Contents) -> Bool { contents.look.entropy > 0 }
 
 // `departed` and `arrived` are the old and new paths that aren't paired yet.
-type Search { sources: Sources = Map(), departed: List<Text>, arrived: List<Text> }
-
-spec fn Search.has_only_paths_of(self, previous: Manifest, scan: Scan) -> Bool {
-  every to, from in @sources { scan.files.has(to) and previous.files.has(from) }
-    and every to in @arrived { scan.files.has(to) }
-    and every from in @departed { previous.files.has(from) }
-}
+type Search { pairs: Pairs = Map(), departed: List<Text>, arrived: List<Text> }
 
 // Groups the departed paths by a clue, each group with the arrived paths that share it.
 fn Search.groups_by(
@@ -276,14 +314,14 @@ fn Search.pair_by(edit self, clue: Clue, previous: Manifest, scan: Scan) {
     for at, to in new_paths.first_items(old_paths.size) {
       from = old_paths[at]
       if clue.convinces(from, previous.files[from].history, to, scan.files[to].contents) {
-        @sources[to] = from
+        @pairs[to] = from
         _ = paired.add(from)
       }
     }
   }
 
   @departed.retain(path => not paired.has(path))
-  @arrived.retain(path => not @sources.has(path))
+  @arrived.retain(path => not @pairs.has(path))
 }
 
 // A copy takes the original's history, so that copying a damaged file doesn't clear it.
@@ -298,7 +336,7 @@ fn Search.find_copies(edit self, previous: Manifest, scan: Scan) {
   for path in @arrived {
     contents = scan.files[path].contents
     if is_distinctive(contents) and originals.get(contents.digest) is some(original) {
-      @sources[path] = original
+      @pairs[path] = original
     }
   }
 }

@@ -7,7 +7,7 @@ import ./compare
 import ./contents { Comparison, Contents, Prefixes }
 import ./look { Look, Meter }
 import ./manifest { Manifest }
-import ./moves
+import ./moves { Sources }
 import ./paths { folders_above }
 import ./patterns { Patterns }
 import ./scan { Found, Scan }
@@ -78,6 +78,11 @@ pub fn scan_of(files: [(Text, Found)]) -> Scan {
   scan
 }
 
+// The moves that a backup follows if no bytes have been compared.
+pub fn sources_of(previous: Manifest, scan: Scan) -> Sources {
+  moves.confirm(moves.guess(previous, scan), previous, scan, Map())
+}
+
 // There's no store here to compare bytes in, so a flagged file's go uncompared, and a watched one's
 // are taken as rewritten. Adding to or cutting either is tested in main.tests.
 pub fn next_backup(
@@ -93,7 +98,7 @@ pub fn next_backup(
     ),
   }
 
-  sources = compare.confirm_moves(moves.follow(previous, scan), previous, scan, Map())
+  sources = sources_of(previous, scan)
   var prefixes: Prefixes = Map()
   for path, source in sources {
     history = previous.files[source].history

@@ -23,7 +23,7 @@ pub type Sources = Pairs
 pub fn guess(previous: Manifest, scan: Scan) -> Guesses {
   claim fits(result.pairs, previous.files, scan.files)
 
-  var pairs = follow_in_place(previous.files, scan.files)
+  var pairs = pair_in_place(previous.files, scan.files)
   claimed = Set.of(pairs.values())
   var search = Search {
     departed: previous.files.keys()
@@ -144,15 +144,22 @@ fn without_newcomers(take pairs: Pairs, previous: Manifest, scan: Scan) -> Pairs
   pairs
 }
 
+// Finds the files that have stayed where they were, or were certainly renamed.
+fn pair_in_place(known: Map<Text, Entry>, found: Map<Text, Found>) -> Pairs {
+  claim fits(result, known, found)
+
+  var pairs = pair_unchanged_and_renamed(known, found)
+  set_aside = pair_editors_saves(edit pairs, found)
+  pair_unclaimed(edit pairs, known, found, set_aside)
+  pairs
+}
+
 // A rename keeps all of this, even if the drive garbles the bytes.
 fn identity(inode: Int, contents: Contents) -> (Int, Int, Int, Int) {
   (inode, contents.look.size, contents.modified.seconds, contents.modified.subsecond_nanos)
 }
 
-// Finds the files that have stayed where they were, or were certainly renamed.
-fn follow_in_place(known: Map<Text, Entry>, found: Map<Text, Found>) -> Pairs {
-  claim fits(result, known, found)
-
+fn pair_unchanged_and_renamed(known: Map<Text, Entry>, found: Map<Text, Found>) -> Pairs {
   by_identity = Map.of_pairs(known.map((path, entry) => {
     // A gone file has to have its exact bytes as well.
     was = entry.history.last_read()
@@ -172,7 +179,20 @@ fn follow_in_place(known: Map<Text, Entry>, found: Map<Text, Found>) -> Pairs {
     if renamed is some(source) { pairs[path] = source }
   }
 
-  // When an editor sets a file aside, what has its path is its next version, and the other a copy.
+  pairs
+}
+
+// The file that an editor would set aside as `path` when it saves.
+fn original_of(path: Str) -> Str? { path.strip_suffix("~") else path.strip_suffix(".bak") }
+
+// Whether an editor's save may replace a known file, history and all.
+fn is_replaceable(path: Str, known: Entry) -> Bool {
+  original_of(path) is not none and not known.history.latest().is_flagged()
+}
+
+// When an editor sets a file aside, what has its path is its next version, and the other a copy.
+// Returns the paths of those copies.
+fn pair_editors_saves(edit pairs: Pairs, found: Map<Text, Found>) -> Set<Text> {
   var set_aside = Set<Text>()
   for to, from in copy pairs {
     if original_of(to) == from and found.has(from) {
@@ -181,8 +201,20 @@ fn follow_in_place(known: Map<Text, Entry>, found: Map<Text, Found>) -> Pairs {
     }
   }
 
-  // A known file that went nowhere else is whatever has its path now, even if that was renamed
-  // over it. That may in turn leave the renamed file unclaimed.
+  set_aside
+}
+
+// A known file that went nowhere else is whatever has its path now, even if that was renamed over
+// it. That may in turn leave the renamed file unclaimed.
+fn pair_unclaimed(
+  edit pairs: Pairs,
+  known: Map<Text, Entry>,
+  found: Map<Text, Found>,
+  set_aside: Set<Text>,
+) {
+  proved require every to, from in pairs { found.has(to) and known.has(from) }
+  claim fits(pairs, known, found)
+
   var claims = Map<Text, Int>(), pending = known.keys()
   claimed = pairs.values()
   for at, source in claimed {
@@ -204,24 +236,14 @@ fn follow_in_place(known: Map<Text, Entry>, found: Map<Text, Found>) -> Pairs {
 
     if not found.has(path) or claims.get_or_insert(path, 0) > 0 { continue }
     if set_aside.has(path) and is_replaceable(path, known[path]) { continue }
-    if pairs.get(path) is some(displaced) {
-      claims.get_or_insert(displaced, 0) -= 1
-      pending.push(displaced)
+    if pairs.get(path) is some(renamed) {
+      claims.get_or_insert(renamed, 0) -= 1
+      pending.push(renamed)
     }
 
     pairs[path] = path
     claims.increment(path)
   }
-
-  pairs
-}
-
-// The file that an editor would set aside as `path` when it saves.
-fn original_of(path: Str) -> Str? { path.strip_suffix("~") else path.strip_suffix(".bak") }
-
-// Whether an editor's save may replace a known file, history and all.
-fn is_replaceable(path: Str, known: Entry) -> Bool {
-  original_of(path) is not none and not known.history.latest().is_flagged()
 }
 
 // What a file that has left one path may share with one that has come to another. A path is

@@ -166,8 +166,38 @@ fn next_files(
   claim blames_nothing_skipped(result, previous, scan)
   claim all_are_ready_for_any_burst(result, previous, prefixes)
 
+  var files = Map<Text, Entry>()
+  vacated = add_read_files(edit files, previous, scan, sources, prefixes)
+  add_absent_files(edit files, previous, scan, vacated, prefixes)
+
+  // A flagged file that was followed lives on at its new path.
+  prove every to, from in sources {
+    files.get(to) is some(entry) and source_of(to, entry.origin) == from
+  }
+
+  files
+}
+
+// Adds the files that the scan read, and returns the known paths that they have moved away from.
+fn add_read_files(
+  edit files: Map<Text, Entry>,
+  previous: Manifest,
+  scan: Scan,
+  sources: Sources,
+  prefixes: Prefixes,
+) -> Set<Text> {
+  proved require files.is_empty()
+  proved require moves.fits(sources, previous.files, scan.files)
+  proved require moves.are_confirmed(sources, previous, scan, prefixes)
+
+  claim has_what_was_read(files, scan, sources)
+  claim every path, _ in files { scan.files.has(path) }
+  claim loses_nothing_to_a_sound_file(files, previous, scan, sources, prefixes)
+  claim all_are_ready_for_any_burst(files, previous, prefixes)
+  claim every from in result { moves.is_followed(sources, from) }
+
   number = previous.number + 1
-  var files = Map<Text, Entry>(), vacated = Set<Text>()
+  var vacated = Set<Text>()
   for path, found in scan.files {
     invariant every done, entry in files { is_as_read(done, entry, scan, sources) }
     invariant every done, _ in scan.files { _rest.has(done) or files.has(done) }
@@ -187,32 +217,36 @@ fn next_files(
     }
   }
 
+  vacated
+}
+
+// Adds the known files that weren't read or moved, and that still have to be held.
+fn add_absent_files(
+  edit files: Map<Text, Entry>,
+  previous: Manifest,
+  scan: Scan,
+  vacated: Set<Text>,
+  prefixes: Prefixes,
+) {
+  proved require every path, _ in files { scan.files.has(path) }
+
+  claim only_adds_absent_files(old files, files, previous, scan, prefixes)
+  claim every path, known in previous.files {
+    vacated.has(path) or is_kept_if_absent(path, known, files, scan)
+  }
+
+  claim brings_nothing_back(files, previous, scan)
+  claim blames_nothing_skipped(files, previous, scan)
+
   blind_spots = BlindSpots.of(previous, scan)
   for path, known in previous.files {
-    invariant every to, from in sources {
-      files.get(to) is some(entry) and source_of(to, entry.origin) == from
-    }
-
     invariant every done, was in previous.files {
-      if was.history.latest().is_flagged()
-          and not _rest.has(done)
-          and not vacated.has(done)
-          and not scan.files.has(done) {
-        files.get(done) is some(entry) and entry.origin is :same_path
-      }
-    }
-
-    invariant every done, was in previous.files {
-      if has_left(done, was, scan, sources) and not _rest.has(done) {
-        files.get(done) is some(entry)
-          and entry.origin is :same_path
-          and is_held_back(was.history, entry.history, false)
-      }
+      _rest.has(done) or vacated.has(done) or is_kept_if_absent(done, was, files, scan)
     }
 
     if scan.files.has(path) or vacated.has(path) { continue }
     state = state_of_absent(path, known, scan, blind_spots)
-    history = known.history.after_backup(number, state, prefixes)
+    history = known.history.after_backup(previous.number + 1, state, prefixes)
 
     // A file is dropped once its deletion has been accepted, or as soon as it can be if skipped.
     is_skipped = scan.patterns.cover(path)
@@ -220,8 +254,6 @@ fn next_files(
       files[path] = Entry { origin: :same_path, inode: known.inode, history, is_skipped }
     }
   }
-
-  files
 }
 
 // What to record of a known file that the scan didn't read. One that had already gone isn't brought

@@ -60,10 +60,13 @@ spec fn has_all_that_went(
 }
 
 spec fn has_left(path: Text, known: Entry, scan: Scan, sources: Sources) -> Bool {
+  is_off_its_path(path, known, scan) and not moves.is_followed(sources, path)
+}
+
+spec fn is_off_its_path(path: Text, known: Entry, scan: Scan) -> Bool {
   latest = known.history.latest()
   ((latest.state is :stored(_) and not scan.patterns.cover(path)) or latest.is_gone())
     and not scan.files.has(path)
-    and not moves.is_followed(sources, path)
 }
 
 // However the moves were guessed, a vanished file is never taken for a different, sound one.
@@ -117,4 +120,33 @@ spec fn all_are_ready_for_any_burst(
       is_ready_for_any_burst(before, entry.history, prefixes, previous.number + 1)
     }
   }
+}
+
+// Whether `after` has the entries of `before` as they were, and adds only files that weren't read.
+spec fn only_adds_absent_files(
+  before: Map<Text, Entry>,
+  after: Map<Text, Entry>,
+  previous: Manifest,
+  scan: Scan,
+  prefixes: Prefixes,
+) -> Bool {
+  every path, _ in before { after.has(path) } and every path, entry in after {
+    if scan.files.has(path) {
+      before.get(path) is some(was) and identical(entry, was)
+    } else {
+      entry.origin is :same_path
+        and (entry.history.latest().state is not :stored(_) or scan.patterns.cover(path))
+        and previous.files.get(path) is some(known)
+        and is_ready_for_any_burst(known.history, entry.history, prefixes, previous.number + 1)
+    }
+  }
+}
+
+// A known file that wasn't read keeps its entry if it was flagged, and is held back if it has left.
+spec fn is_kept_if_absent(path: Text, known: Entry, files: Map<Text, Entry>, scan: Scan) -> Bool {
+  if is_off_its_path(path, known, scan) {
+    return files.get(path) is some(entry) and is_held_back(known.history, entry.history, false)
+  }
+
+  files.has(path) or scan.files.has(path) or not known.history.latest().is_flagged()
 }

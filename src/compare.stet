@@ -2,8 +2,8 @@
 import ./burst
 import ./contents { Comparison, Mode, Prefixes }
 import ./history {
-  History, State, is_rightly_judged, is_held_back, needs_no_more, trusted_survives, trusts_no_cut,
-  is_ready_for_any_burst,
+  History, State, burst_keeps_judgment, is_flagged_by_burst, is_held_back, is_ready_for_any_burst,
+  is_rightly_judged, needs_no_more, trusts_no_cut,
 }
 import ./manifest { Entry, Forgotten, Manifest, Origin }
 import ./moves { BlindSpots, Guesses, Sources }
@@ -65,8 +65,26 @@ pub fn next_manifest(
     }
   }
 
-  files = next_files(previous, scan, sources, prefixes)
-  var next = Manifest {
+  var next = before_burst(previous, scan, next_files(previous, scan, sources, prefixes), now)
+  passed_over = previous.files.count((path, known) => scan.passed_over(path, known))
+  next.burst = burst.recognize(next, passed_over)
+  if next.burst?.since is some(since) {
+    spec judged = next.files
+    apply_burst(edit next, since)
+    proof burst_keeps_promises(previous, judged, next.files, prefixes, since)
+  }
+
+  next
+}
+
+// The next manifest, as it is if there's no burst.
+fn before_burst(
+  previous: Manifest,
+  scan: Scan,
+  take files: Map<Text, Entry>,
+  now: Moment,
+) -> Manifest {
+  Manifest {
     number: previous.number + 1,
     taken: now,
     lost_folders: lost_folders(previous, scan, files),
@@ -77,36 +95,14 @@ pub fn next_manifest(
     skipped_by_name: scan.skipped_by_name.size,
     location: scan.location,
   }
+}
 
-  passed_over = previous.files.count((path, known) => scan.passed_over(path, known))
-  next.burst = burst.recognize(next, passed_over)
-  if next.burst?.since is some(since) {
-    for edit file in next.forgotten {
-      file.history.flag_watched(file.history.reach_of_burst(since))
-    }
+// Flags what's watched, as far back as a burst that began with the backup `since` reaches.
+fn apply_burst(edit next: Manifest, since: Int) {
+  claim are_flagged_by_burst(old next.files, next.files, since)
 
-    for path, edit entry in next.files {
-      reach = entry.history.reach_of_burst(since)
-      spec judged = entry.history
-      entry.history.flag_watched(reach)
-      prove if history_before(path, entry.origin, previous) is some(before) {
-        is_rightly_judged(before, entry.history, prefixes, since)
-          and trusts_no_cut(entry.history)
-          and needs_no_more(before, entry.history)
-      }
-
-      prove if previous.files.get(path) is some(known) and has_left(path, known, scan, sources) {
-        is_held_back(known.history, entry.history, true)
-      } by {
-        known = previous.files[path]
-        trusted_survives(known.history, reach)
-        prove is_held_back(known.history, judged, false)
-        prove is_ready_for_any_burst(known.history, judged, prefixes, next.number)
-      }
-    }
-  }
-
-  next
+  for edit file in next.forgotten { file.history.flag_in_burst(since) }
+  for _, edit entry in next.files { entry.history.flag_in_burst(since) }
 }
 
 // The known files that `files` leave out only because they were skipped by name.

@@ -350,11 +350,18 @@ fn History.first_cut(self) -> Int? {
 }
 
 // The backup that a burst reaches back to in this file. Even one that began later takes in a cut.
-pub fn History.reach_of_burst(self, since: Int) -> Int { min(since, @first_cut() else since) }
+fn History.reach_of_burst(self, since: Int) -> Int { min(since, @first_cut() else since) }
+
+// Flags what's watched within reach of a burst that began with the backup `since`.
+pub fn History.flag_in_burst(edit self, since: Int) {
+  claim is_flagged_by_burst(old self, self, since)
+
+  @flag_watched(@reach_of_burst(since))
+}
 
 // Flags the versions watched from the backup `since` on, which a burst or damage has made
 // suspicious.
-pub fn History.flag_watched(edit self, since: Int) {
+fn History.flag_watched(edit self, since: Int) {
   // A burst never drags in a version that showed no sign, or ends a doubt.
   claim @latest().is_in_doubt() == (old self).latest().is_in_doubt()
 

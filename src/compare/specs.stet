@@ -150,3 +150,51 @@ spec fn is_kept_if_absent(path: Text, known: Entry, files: Map<Text, Entry>, sca
 
   files.has(path) or scan.files.has(path) or not known.history.latest().is_flagged()
 }
+
+// Whether `after` is `judged` with a burst's flags, and no other change.
+spec fn are_flagged_by_burst(
+  judged: Map<Text, Entry>,
+  after: Map<Text, Entry>,
+  since: Int,
+) -> Bool {
+  every path, _ in judged { after.has(path) } and every path, entry in after {
+    judged.get(path) is some(was)
+      and entry.origin == was.origin
+      and entry.is_skipped == was.is_skipped
+      and is_flagged_by_burst(was.history, entry.history, since)
+  }
+}
+
+// What was promised of each file before a burst still holds after it.
+proof fn burst_keeps_promises(
+  previous: Manifest,
+  judged: Map<Text, Entry>,
+  after: Map<Text, Entry>,
+  prefixes: Prefixes,
+  since: Int,
+) {
+  require all_are_ready_for_any_burst(judged, previous, prefixes)
+  require are_flagged_by_burst(judged, after, since)
+  require previous.number + 1 - burst.window < since <= previous.number + 1
+
+  claim every path, entry in after {
+    if history_before(path, entry.origin, previous) is some(before) {
+      is_rightly_judged(before, entry.history, prefixes, since)
+        and trusts_no_cut(entry.history)
+        and needs_no_more(before, entry.history)
+        and (is_held_back(before, entry.history, true)
+          or not is_held_back(before, judged[path].history, false))
+    }
+  } by {
+    if history_before(path, entry.origin, previous) is some(known) {
+      burst_keeps_judgment(
+        known,
+        judged[path].history,
+        entry.history,
+        prefixes,
+        previous.number + 1,
+        since,
+      )
+    }
+  }
+}

@@ -24,7 +24,7 @@ pub spec fn last_survivor(history: History, since: Int) -> State? {
 }
 
 // No burst gets past a last good version that isn't watched.
-pub proof fn trusted_survives(history: History, since: Int) {
+proof fn trusted_survives(history: History, since: Int) {
   claim history.last_good().verdict is :watched
     or last_survivor(history, since) == history.last_good().state
 }
@@ -203,4 +203,43 @@ pub spec fn is_ready_for_any_burst(
         is_left_by_burst(before, since, last_survivor(after, since))
       }
     }
+}
+
+// Whether `after` is `judged` with the flags of a burst that began with the backup `since`.
+pub spec fn is_flagged_by_burst(judged: History, after: History, since: Int) -> Bool {
+  opaque
+  reach = judged.reach_of_burst(since)
+  (was, now) = (judged.latest(), after.latest())
+  now.state == was.state
+    and now.is_in_doubt() == was.is_in_doubt()
+    and (now.is_flagged() or not was.is_flagged())
+    and (now.is_gone() or now.is_flagged() or not was.is_gone())
+    and not (survives(was, reach) and now.is_flagged())
+    and after.last_good().state == last_survivor(judged, reach)
+    and needs_no_more(judged, after)
+    and every version in after.versions {
+      if version.verdict is :watched {
+        version.doubted_since() < reach and judged.versions.has(version)
+      }
+    }
+}
+
+// A file that was ready for a burst is still rightly judged, and still held back, after it.
+pub proof fn burst_keeps_judgment(
+  before: History,
+  judged: History,
+  after: History,
+  prefixes: Prefixes,
+  number: Int,
+  since: Int,
+) {
+  require is_ready_for_any_burst(before, judged, prefixes, number)
+  require is_flagged_by_burst(judged, after, since)
+  require number - watch_length < since <= number
+
+  claim is_rightly_judged(before, after, prefixes, since)
+  claim trusts_no_cut(after) and needs_no_more(before, after)
+  claim if is_held_back(before, judged, false) { is_held_back(before, after, true) }
+
+  trusted_survives(before, judged.reach_of_burst(since))
 }

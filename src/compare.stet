@@ -225,8 +225,11 @@ fn add_absent_files(
   prefixes: Prefixes,
 ) {
   proved require every path, _ in files { scan.files.has(path) }
+  proved require all_are_ready_for_any_burst(files, previous, prefixes)
 
-  claim only_adds_absent_files(old files, files, previous, scan, prefixes)
+  claim only_adds_absent_files(old files, files, scan)
+  claim every path, entry in files { scan.files.has(path) or is_absent(path, entry, scan) }
+  claim all_are_ready_for_any_burst(files, previous, prefixes)
   claim every path, known in previous.files {
     vacated.has(path) or is_kept_if_absent(path, known, files, scan)
   }

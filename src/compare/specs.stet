@@ -14,13 +14,16 @@ spec fn history_before(path: Text, origin: Origin, previous: Manifest) -> Histor
   previous.files.get(try source_of(path, origin))?.history
 }
 
+// Whether an entry says that its file wasn't read: it's missing, unreadable or skipped by name.
+spec fn is_absent(path: Text, entry: Entry, scan: Scan) -> Bool {
+  entry.history.latest().state is not :stored(_) or (entry.is_skipped and scan.patterns.cover(path))
+}
+
 // Whether an entry has what was read at `path` as its latest version, and comes from the file that
 // it was followed from. A new file is beyond doubt.
 spec fn is_as_read(path: Text, entry: Entry, scan: Scan, sources: Sources) -> Bool {
   latest = entry.history.latest()
-  found = scan.files.get(path)
-    else return latest.state is not :stored(_) or (entry.is_skipped and scan.patterns.cover(path))
-
+  found = scan.files.get(path) else return is_absent(path, entry, scan)
   latest.state == :stored(found.contents)
     and not entry.is_skipped
     and source_of(path, entry.origin) == sources.get(path)
@@ -126,18 +129,13 @@ spec fn all_are_ready_for_any_burst(
 spec fn only_adds_absent_files(
   before: Map<Text, Entry>,
   after: Map<Text, Entry>,
-  previous: Manifest,
   scan: Scan,
-  prefixes: Prefixes,
 ) -> Bool {
   every path, _ in before { after.has(path) } and every path, entry in after {
     if scan.files.has(path) {
       before.get(path) is some(was) and identical(entry, was)
     } else {
       entry.origin is :same_path
-        and (entry.history.latest().state is not :stored(_) or scan.patterns.cover(path))
-        and previous.files.get(path) is some(known)
-        and is_ready_for_any_burst(known.history, entry.history, prefixes, previous.number + 1)
     }
   }
 }

@@ -91,7 +91,7 @@ fn before_burst(
     forgotten: recently_forgotten(previous, dropped_out(previous, scan, files)),
     files,
     folders: scan.folders,
-    skipped: scan.skipped,
+    unstorable: scan.unstorable,
     skipped_by_name: scan.skipped_by_name.size,
     location: scan.location,
   }
@@ -261,7 +261,7 @@ fn state_of_absent(path: Str, known: Entry, scan: Scan, blind_spots: BlindSpots)
   if scan.patterns.cover(path) { return known.history.latest().state }
 
   may_be_there = if known.history.latest().state is :missing {
-    scan.skipped.get(path) is some(:unreadable(_))
+    scan.unstorable.get(path) is some(:unreadable(_))
   } else {
     scan.is_unread(path) or blind_spots.may_hide(path, known.inode)
   }

@@ -5,7 +5,7 @@ import ./samples { backups, contents_of, letter, next_backup, noise, saved, scan
 test "a file that can't be read keeps its place, though a copy of it turns up" {
   previous = backups([[saved("a", letter("rent"), 1)]])
   var scan = scan_of([saved("b", letter("rent"), 2)])
-  scan.skipped["a"] = :unreadable("it's busy")
+  scan.unstorable["a"] = :unreadable("it's busy")
   next = next_manifest(previous, scan, sources_of(previous, scan), Map(), Moment.epoch())
   expect next.files["a"].history.latest().is_flagged()
   expect next.files["b"].origin == :copied("a")
@@ -24,14 +24,14 @@ test "a gone file's bytes are held however many backups pass" {
 test "a deletion isn't blamed on what can't be read elsewhere" {
   others = [saved("b", "b", 1), saved("work/c", "c", 1), saved("work/a", "d", 1)]
   var previous = backups([[saved("a", letter("rent"), 1)] + others])
-  previous.skipped["shut"] = :unreadable("access is denied")
+  previous.unstorable["shut"] = :unreadable("access is denied")
 
   // It's a new file, a known file of the same name, a known folder or one that was shut before.
   blocked = each("new", "work/a", "work", "shut")
   var scan = scan_of(others)
   scan.folders["shut"] = 0o700
   scan.files.retain((path, _) => not paths.is_under(path, blocked))
-  scan.skipped[blocked] = :unreadable("access is denied")
+  scan.unstorable[blocked] = :unreadable("access is denied")
   next = next_manifest(previous, scan, sources_of(previous, scan), Map(), Moment.epoch())
   expect next.files["a"].history.latest().verdict == :watched
 }

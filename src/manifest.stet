@@ -21,8 +21,8 @@ pub data Entry {
 // files get.
 pub data Forgotten { path: Text, history: History }
 
-// Why a backup didn't save something.
-pub type SkipReason = unreadable(why: Text) | special
+// Why a backup couldn't store something that it came upon. Links, pipes and devices are special.
+pub type WhyUnstorable = unreadable(why: Text) | special
 
 // `files` have shown signs of damage, beginning with the backup `since`.
 pub data Burst { since: Int, files: Int }
@@ -33,7 +33,7 @@ pub data Manifest {
   taken: Moment = Moment.epoch(),
   files: Map<Text, Entry> = Map(),
   folders: Map<Text, Mode> = Map(),
-  skipped: Map<Text, SkipReason> = Map(),
+  unstorable: Map<Text, WhyUnstorable> = Map(),
   burst: Burst? = none,
   lost_folders: Map<Text, Mode> = Map(),  // those that some of `files` were in, but weren't found
   location: Text? = none,                 // the folder's absolute path, with links resolved
@@ -41,7 +41,10 @@ pub data Manifest {
   skipped_by_name: Size = 0,
 }
 
-pub Manifest is Bytes { is_saved = true }
+pub Manifest is Bytes {
+  is_saved = true
+  unstorable as "skipped"
+}
 
 // Whether this backup read a file at `path`.
 pub fn Manifest.is_present(self, path: Str) -> Bool {
@@ -110,7 +113,7 @@ pub fn Manifest.mode_of_folder(self, path: Str) -> Mode? {
 
 pub fn Manifest.has_trouble(self) -> Bool {
   @files.any((_, entry) => entry.history.latest().is_flagged())
-    or @skipped.any((_, reason) => reason is :unreadable(_))
+    or @unstorable.any((_, reason) => reason is :unreadable(_))
     or @many_gone() is not none
 }
 

@@ -369,9 +369,9 @@ pub type BlindSpots { inodes: Set<Int>, names: Set<Text> = Set(), has_folder: Bo
 // Only a new path counts, or a folder that's always shut would make every deletion suspicious.
 pub fn BlindSpots.of(previous: Manifest, scan: Scan) -> BlindSpots {
   var spots = BlindSpots { inodes: scan.unread_inodes }
-  for path, reason in scan.skipped {
+  for path, reason in scan.unstorable {
     is_new =
-      not (previous.is_present(path) or previous.folders.has(path) or previous.skipped.has(path))
+      not (previous.is_present(path) or previous.folders.has(path) or previous.unstorable.has(path))
     if is_new and reason is :unreadable(_) {
       _ = spots.names.add(name_of(path))
       if scan.folders.has(path) { spots.has_folder = true }

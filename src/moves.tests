@@ -97,7 +97,7 @@ test "a healthy file that only resembles a flagged one isn't taken for it" {
 
 test "a file that can't be read isn't taken to have moved" {
   var scan = scan_of([saved("y/notes", "", 2)])
-  scan.skipped["x"] = :unreadable("it's busy")
+  scan.unstorable["x"] = :unreadable("it's busy")
   expect guess(backups([[saved("x/notes", rent, 1)]]), scan).pairs.is_empty()
 }
 

@@ -1,7 +1,7 @@
 // Chooses a version of each file for a restore.
 import ./contents { Contents, Mode }
 import ./history { History, Version }
-import ./manifest { Entry, Manifest, SkipReason }
+import ./manifest { Entry, Manifest, WhyUnstorable }
 import ./paths { folders_above, is_under, is_under_any, name_of }
 
 pub type Reason = latest | rolled_back(flagged: Version) | asked | undeleted(gone_since: Int)
@@ -101,8 +101,8 @@ pub data PlannedFile { path: Text, target: Text, choice: Choice }
 pub data Plan {
   folders: Map<Text, Mode>,
   files: List<PlannedFile>,
-  gone: List<Text>,                // the gone files that it leaves out
-  skipped: Map<Text, SkipReason>,  // what its backup didn't save
+  gone: List<Text>,                      // the gone files that it leaves out
+  unstorable: Map<Text, WhyUnstorable>,  // what its backup couldn't store
 }
 
 spec fn are_apart(files: [PlannedFile]) -> Bool {
@@ -171,7 +171,7 @@ pub fn propose(backup: Manifest, picks: Map<Text, Choice>, wanted: [Text] = []) 
 
   files.sort_by(file => file.path[..])
   gone = backup.gone().filter(path => not choices.has(path))
-  Plan { folders: layout.folders, files, gone, skipped: backup.skipped }
+  Plan { folders: layout.folders, files, gone, unstorable: backup.unstorable }
 }
 
 // This goes by the backup's folders, since one that's made for a lost file may have another name.
@@ -187,7 +187,7 @@ pub fn Plan.only(take self, backup: Manifest, places: [Text]) -> Plan {
 
   @files.retain(file => is_under_any(file.path, places))
   @gone.retain(path => is_under_any(path, places))
-  @skipped.retain((path, _) => is_under_any(path, places))
+  @unstorable.retain((path, _) => is_under_any(path, places))
 
   folders = backup.folders.keys().filter(path => path == "" or is_under_any(path, places))
   var needed = Set.of(folders)

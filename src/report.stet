@@ -3,7 +3,7 @@ import printf
 import unicode
 import ./history { Version }
 import ./look { Look }
-import ./manifest { Entry, Manifest, SkipReason }
+import ./manifest { Entry, Manifest, WhyUnstorable }
 import ./plan { Plan, PlannedFile }
 import ./retention { Removed }
 import ./signs
@@ -50,7 +50,7 @@ fn totals(backup: Manifest) -> Text {
   parts.join(", ")
 }
 
-fn skipped_line(path: Text, reason: SkipReason) -> Text {
+fn unstorable_line(path: Text, reason: WhyUnstorable) -> Text {
   match reason {
     :unreadable(why) => "couldn't read {path}: {why}"
     :special => "skipped {path}: it isn't an ordinary file or folder"
@@ -72,7 +72,7 @@ pub fn summary(backup: Manifest) -> Text {
     }
   }
 
-  lines += backup.skipped.map(skipped_line)
+  lines += backup.unstorable.map(unstorable_line)
   if backup.many_gone() is some(count) {
     lines.push("{count.with_commas()} files have gone since backup {backup.number - 1}")
   }
@@ -112,7 +112,7 @@ pub fn proposal(backup: Manifest, plan: Plan) -> Text {
 
   reasons = plan.files.filter_map(reason_line)
   doubts = plan.files.filter_map(file => doubt_line(backup, file))
-  var lines = [heading] + reasons + doubts + plan.skipped.map(skipped_line)
+  var lines = [heading] + reasons + doubts + plan.unstorable.map(unstorable_line)
   if not plan.gone.is_empty() {
     lines.push("leaving out {plan.gone.size.with_noun("gone file")}")
   }
@@ -165,7 +165,7 @@ pub fn changes(backup: Manifest) -> Text {
     events.push(Event { backup: backup.number, path, origin: :same_path, version })
   }
 
-  list_line(backup) + event_table(events) + printable(backup.skipped.map(skipped_line))
+  list_line(backup) + event_table(events) + printable(backup.unstorable.map(unstorable_line))
 }
 
 pub fn event_table(events: [Event]) -> Text {

@@ -6,7 +6,7 @@ import io
 import sha256 { Sha256 }
 import ./contents { Contents, Digest, Mode }
 import ./look { Meter }
-import ./manifest { Entry, SkipReason }
+import ./manifest { Entry, WhyUnstorable }
 import ./paths { folders_above, name_of }
 import ./patterns { Patterns }
 import ./store { Store }
@@ -16,7 +16,7 @@ pub data Found { inode: Int, contents: Contents }
 pub data Scan {
   files: Map<Text, Found> = Map(),
   folders: Map<Text, Mode> = Map(),
-  skipped: Map<Text, SkipReason> = Map(),
+  unstorable: Map<Text, WhyUnstorable> = Map(),
   unread_inodes: Set<Int> = Set(),  // of the files that were looked up, but couldn't be read
   location: Text? = none,
   patterns: Patterns = Patterns(),
@@ -28,8 +28,8 @@ pub fn Scan.is_unread(self, path: Str) -> Bool {
   claim not (result and @files.has(path))
 
   if @files.has(path) { return false }
-  @skipped.get(path) is some(:unreadable(_))
-    or folders_above(path).any(folder => @skipped.get(folder) is some(:unreadable(_)))
+  @unstorable.get(path) is some(:unreadable(_))
+    or folders_above(path).any(folder => @unstorable.get(folder) is some(:unreadable(_)))
 }
 
 // Whether a known file seems still to be at `path`, where the scan was asked not to look.
@@ -76,7 +76,7 @@ pub fn read_into(
     }
 
     inside = scan.visit(store, source, path, edit held) catch Unreadable(failure) {
-      scan.skipped[path] = :unreadable(failure.why)
+      scan.unstorable[path] = :unreadable(failure.why)
       continue
     }
 
@@ -97,7 +97,7 @@ fn Scan.visit(
   looked_up = file_details.metadata_in(source, path) catch e { fail unreadable(e) }
   details = looked_up else fail Unreadable { why: "it's listed but isn't there" }
   if details.kind is not :file | :folder or file_trees.is_unfinished(name_of(path)) {
-    @skipped[path] = :special
+    @unstorable[path] = :special
     return []
   }
 

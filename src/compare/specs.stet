@@ -105,7 +105,7 @@ spec fn blames_nothing_skipped(files: Map<Text, Entry>, previous: Manifest, scan
 spec fn brings_nothing_back(files: Map<Text, Entry>, previous: Manifest, scan: Scan) -> Bool {
   every path, entry in files {
     if not scan.files.has(path)
-        and not scan.skipped.has(path)
+        and not scan.unstorable.has(path)
         and previous.files.get(path) is some(known)
         and known.history.latest().state is :missing {
       entry.history.latest().state is :missing

@@ -19,7 +19,7 @@ pub fn recognize(backup: Manifest, passed_over: Size) -> Burst? {
 
   var troubled = 0, damaged = 0, since = backup.number
   by_file = backup.files.map((_, entry) => recent_troubles(entry.history, backup.number))
-    + backup.forgotten.map(file => recent_troubles(file.history, backup.number))
+    + backup.dropped.map(file => recent_troubles(file.history, backup.number))
   for troubles in by_file {
     if not troubles.is_empty() { troubled += 1 }
     if troubles.any(is_plainly_damaged) { damaged += 1 }
@@ -55,7 +55,7 @@ fn is_plainly_damaged(version: Version) -> Bool {
 // Returns the latest version of each file that has changed within the window.
 fn recent_changes(backup: Manifest) -> List<Version> {
   backup.files.filter_map((_, entry) => recent_change(entry.history, backup.number))
-    + backup.forgotten.filter_map(file => recent_change(file.history, backup.number))
+    + backup.dropped.filter_map(file => recent_change(file.history, backup.number))
 }
 
 fn recent_change(history: History, number: Int) -> Version? {

@@ -164,7 +164,7 @@ fn check_forgetting(nights: Str) {
     forgetful = next_backup(forgetful, office(files))
     expect forgetful.burst == plain.burst
     expect forgetful.files.all((path, entry) => entry == plain.files[path])
-    expect forgetful.forgotten.all(file => file.history.latest().backup > plain.number - 5)
+    expect forgetful.dropped.all(file => file.history.latest().backup > plain.number - 5)
   }
 }
 

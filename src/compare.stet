@@ -5,7 +5,7 @@ import ./history {
   History, State, burst_keeps_judgment, is_flagged_by_burst, is_held_back, is_ready_for_any_burst,
   is_rightly_judged, needs_no_more, trusts_no_cut,
 }
-import ./manifest { Entry, Forgotten, Manifest, Origin }
+import ./manifest { Entry, Dropped, Manifest, Origin }
 import ./moves { BlindSpots, Guesses, Sources }
 import ./paths { folders_above }
 import ./scan { Scan }
@@ -88,7 +88,7 @@ fn before_burst(
     number: previous.number + 1,
     taken: now,
     lost_folders: lost_folders(previous, scan, files),
-    forgotten: recently_forgotten(previous, dropped_out(previous, scan, files)),
+    dropped: recently_dropped(previous, dropped_by_skipping(previous, scan, files)),
     files,
     folders: scan.folders,
     unstorable: scan.unstorable,
@@ -101,12 +101,12 @@ fn before_burst(
 fn apply_burst(edit next: Manifest, since: Int) {
   claim are_flagged_by_burst(old next.files, next.files, since)
 
-  for edit file in next.forgotten { file.history.flag_in_burst(since) }
+  for edit file in next.dropped { file.history.flag_in_burst(since) }
   for _, edit entry in next.files { entry.history.flag_in_burst(since) }
 }
 
 // The known files that `files` leave out only because they were skipped by name.
-fn dropped_out(previous: Manifest, scan: Scan, files: Map<Text, Entry>) -> List<Forgotten> {
+fn dropped_by_skipping(previous: Manifest, scan: Scan, files: Map<Text, Entry>) -> List<Dropped> {
   var dropped = Map<Text, History>()
   for path, known in previous.files {
     if scan.patterns.cover(path) and not files.has(path) and known.history.latest().is_good() {
@@ -118,19 +118,19 @@ fn dropped_out(previous: Manifest, scan: Scan, files: Map<Text, Entry>) -> List<
     if entry.origin is :moved(from) { _ = dropped.swap_remove(from) }
   }
 
-  dropped.map((path, history) => Forgotten { path, history })
+  dropped.map((path, history) => Dropped { path, history })
 }
 
-// Carries on the forgotten files that can still count toward a burst.
-fn recently_forgotten(previous: Manifest, take dropped: List<Forgotten>) -> List<Forgotten> {
+// Keeps the dropped files that can still count toward a burst.
+fn recently_dropped(previous: Manifest, take dropped: List<Dropped>) -> List<Dropped> {
   through = previous.number + 1 - burst.window
-  var recent = previous.forgotten + dropped
+  var recent = previous.dropped + dropped
   recent.retain(file => file.history.latest().backup > through)
   for edit file in recent { file.history.settle(through) }
   recent
 }
 
-// Carries on the modes of the folders that a restore may have to make again.
+// Keeps the modes of the folders that a restore may have to make again.
 fn lost_folders(previous: Manifest, scan: Scan, files: Map<Text, Entry>) -> Map<Text, Mode> {
   var modes = Map<Text, Mode>()
   for path, _ in files {

@@ -16,10 +16,10 @@ pub data Entry {
   is_skipped: Bool = false,  // by name, so it's here only because its history has to be held
 }
 
-// A gone file that was deleted on purpose, or a skipped one that dropped out. Its bytes aren't
-// held, but it counts toward a burst as it did before, or forgetting it could change what other
-// files get.
-pub data Forgotten { path: Text, history: History }
+// A file that the store has let go of, because the user forgot it or a pattern skipped it. Its
+// bytes aren't held, but it counts toward a burst as it did before, or dropping it could change
+// what other files get.
+pub data Dropped { path: Text, history: History }
 
 // Why a backup couldn't store something that it came upon. Links, pipes and devices are special.
 pub type WhyUnstorable = unreadable(why: Text) | special
@@ -37,13 +37,14 @@ pub data Manifest {
   burst: Burst? = none,
   lost_folders: Map<Text, Mode> = Map(),  // those that some of `files` were in, but weren't found
   location: Text? = none,                 // the folder's absolute path, with links resolved
-  forgotten: List<Forgotten> = [],
+  dropped: List<Dropped> = [],
   skipped_by_name: Size = 0,
 }
 
 pub Manifest is Bytes {
   is_saved = true
   unstorable as "skipped"
+  dropped as "forgotten"
 }
 
 // Whether this backup read a file at `path`.
@@ -69,12 +70,10 @@ pub fn Manifest.forget(edit self, places: [Text]) {
   }
 
   claim every path, _ in @files { (old @files).has(path) }
-  claim identical(self, Manifest { ..old self, files: @files, forgotten: @forgotten })
+  claim identical(self, Manifest { ..old self, files: @files, dropped: @dropped })
 
   for path, entry in @files {
-    if is_gone_from(places, path, entry) {
-      @forgotten.push(Forgotten { path, history: entry.history })
-    }
+    if is_gone_from(places, path, entry) { @dropped.push(Dropped { path, history: entry.history }) }
   }
 
   @files.retain((path, entry) => not is_gone_from(places, path, entry))
@@ -85,9 +84,10 @@ fn is_gone_from(places: [Text], path: Str, entry: Entry) -> Bool {
 }
 
 // What this backup found of the files that it was the first to miss, and that were then forgotten.
+// A file that it dropped by skipping isn't among them, since that has no version from this backup.
 pub fn Manifest.forgotten_changes(self) -> Map<Text, Version> {
   var changes = Map<Text, Version>()
-  for file in @forgotten {
+  for file in @dropped {
     missed = file.history.latest()
     if missed.backup == @number {
       changes[file.path] = Version { ..missed, verdict: :accepted }

@@ -159,7 +159,7 @@ test "a file of any kind that loses nine tenths is in doubt, and a burst rolls i
 fn check_forgetting(nights: Str) {
   var plain = Manifest {}, forgetful = Manifest {}
   for files in nights.words() {
-    forgetful.forget(["."])
+    _ = forgetful.forget(["."])
     plain = next_backup(plain, office(files))
     forgetful = next_backup(forgetful, office(files))
     expect forgetful.burst == plain.burst

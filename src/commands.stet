@@ -235,20 +235,20 @@ pub fn restore_to(root: Path, to: Path, selection: Selection) -> Outcome {
   }
 }
 
+fn check_for_files(base: Manifest, places: [Text]) {
+  for place in places {
+    if not base.files.any((path, _) => is_under(path, place)) {
+      fail error.other("backup {base.number} has no file at {place}")
+    }
+  }
+}
+
 // Each of `places` is a file, or a folder whose files are all meant.
 pub fn accept(root: Path, places: [Text]) -> Outcome {
   opened = store.open(root, :changing)
-  var newest = load(opened, none), accepted = List<Text>()
-  for place in places {
-    if not newest.files.any((path, _) => is_under(path, place)) {
-      fail error.other("backup {newest.number} has no file at {place}")
-    }
-
-    for path, edit entry in newest.files {
-      if is_under(path, place) and entry.history.accept(entry.is_skipped) { accepted.push(path) }
-    }
-  }
-
+  var newest = load(opened, none)
+  check_for_files(newest, places)
+  accepted = newest.accept(places)
   opened.save(newest)
   Outcome { output: report.accepted(accepted) }
 }
@@ -257,8 +257,7 @@ pub fn forget(root: Path, places: [Text]) -> Outcome {
   opened = store.open(root, :changing)
   var newest = load(opened, none)
   check_for_gone_files(newest, places)
-  forgotten = newest.gone().filter(path => is_under_any(path, places))
-  newest.forget(places)
+  forgotten = newest.forget(places)
   opened.save(newest)
   Outcome { output: report.forgot(forgotten) }
 }

@@ -4,7 +4,7 @@ import bytes { Bytes }
 import sha256
 import ./contents { Digest, Mode }
 import ./history { History, Version, can_restore }
-import ./paths { is_under_any }
+import ./paths { is_under, is_under_any }
 
 // Where a file was in the backup before.
 pub type Origin = same_path | added | moved(from: Text) | copied(from: Text)
@@ -59,7 +59,20 @@ pub fn Manifest.gone(self) -> List<Text> {
   @files.keys().filter(path => @files[path].history.latest().is_gone())
 }
 
-pub fn Manifest.forget(edit self, places: [Text]) {
+// Vouches for the files in doubt in `places`, and returns their paths.
+pub fn Manifest.accept(edit self, places: [Text]) -> List<Text> {
+  var accepted = List<Text>()
+  for place in places {
+    for path, edit entry in @files {
+      if is_under(path, place) and entry.history.accept(entry.is_skipped) { accepted.push(path) }
+    }
+  }
+
+  accepted
+}
+
+// Returns the paths of the files that it forgot.
+pub fn Manifest.forget(edit self, places: [Text]) -> List<Text> {
   // The gone files in those places are dropped, and every other file is left exactly as it was.
   claim every path, entry in old @files {
     if entry.history.latest().is_gone() and is_under_any(path, places) {
@@ -72,11 +85,16 @@ pub fn Manifest.forget(edit self, places: [Text]) {
   claim every path, _ in @files { (old @files).has(path) }
   claim identical(self, Manifest { ..old self, files: @files, dropped: @dropped })
 
+  var forgotten = List<Text>()
   for path, entry in @files {
-    if is_gone_from(places, path, entry) { @dropped.push(Dropped { path, history: entry.history }) }
+    if is_gone_from(places, path, entry) {
+      forgotten.push(path)
+      @dropped.push(Dropped { path, history: entry.history })
+    }
   }
 
   @files.retain((path, entry) => not is_gone_from(places, path, entry))
+  forgotten
 }
 
 fn is_gone_from(places: [Text], path: Str, entry: Entry) -> Bool {

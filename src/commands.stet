@@ -134,15 +134,6 @@ pub Selection is cli.Cli {
   only as "--only PLACE"
 }
 
-pub fn Selection.plain(self) -> Selection {
-  Selection {
-    ..self,
-    pick: @pick.map(((path, number)) => (paths.plain(path), number)),
-    undelete: @undelete.map(paths.plain),
-    only: @only.map(paths.plain),
-  }
-}
-
 fn check_for_gone_files(base: Manifest, places: [Text]) {
   gone_paths = base.gone()
   for place in places {

@@ -4,7 +4,7 @@ import cli
 import io
 import system
 import ./commands { BackupOptions, Outcome, Selection }
-import ./paths
+import ./paths { without_dot_slash }
 import ./retention { KeepCount }
 
 // Backs up a folder, notices damaged files, and restores the last good version of each.
@@ -41,19 +41,34 @@ Retention is cli.Cli { keep as "--keep COUNT" }
 GoneOptions is cli.Cli { as_of as "--as-of BACKUP" }
 Destination is cli.Cli { to as "--to FOLDER" }
 
+// A manifest's paths have no leading "./", so this takes it off each FILE and PLACE.
+fn Command.strip_dot_slashes(edit self) {
+  match edit self {
+    :history(_, file) => file = without_dot_slash(file)
+    :accept(_, places) | :forget(_, places) => places = places.map(without_dot_slash)
+    :plan(_, selection) | :restore(_, _, selection) => {
+      selection.pick = selection.pick.map(((file, backup)) => (without_dot_slash(file), backup))
+      selection.undelete = selection.undelete.map(without_dot_slash)
+      selection.only = selection.only.map(without_dot_slash)
+    }
+    :init(_) | :backup(_, _, _) | :list(_) | :show(_, _) => {}
+    :gone(_, _) | :prune(_, _) | :verify(_) => {}
+  }
+}
+
 fn run(command: Command) -> Outcome {
   match command {
     :init(store) => commands.init(store.path())
     :backup(store, folder, options) => commands.backup(store.path(), folder.path(), options)
     :list(store) => commands.list(store.path())
     :show(store, backup) => commands.show(store.path(), backup)
-    :history(store, file) => commands.history(store.path(), paths.plain(file))
+    :history(store, file) => commands.history(store.path(), file)
     :gone(store, options) => commands.gone(store.path(), options.as_of)
-    :plan(store, selection) => commands.propose(store.path(), selection.plain())
+    :plan(store, selection) => commands.propose(store.path(), selection)
     :restore(store, destination, selection) =>
-      commands.restore_to(store.path(), destination.to.path(), selection.plain())
-    :accept(store, files) => commands.accept(store.path(), files.map(paths.plain))
-    :forget(store, places) => commands.forget(store.path(), places.map(paths.plain))
+      commands.restore_to(store.path(), destination.to.path(), selection)
+    :accept(store, files) => commands.accept(store.path(), files)
+    :forget(store, places) => commands.forget(store.path(), places)
     :prune(store, retention) => commands.prune(store.path(), retention.keep)
     :verify(store) => commands.verify_store(store.path())
   }
@@ -62,7 +77,8 @@ fn run(command: Command) -> Outcome {
 fn give_up(message: Str) -> u8 { io.report(2, "lastgood: {system.unquoted_line(message)}") }
 
 fn main() -> u8 {
-  command = cli.read<Command>("lastgood") catch e { return cli.report(e) }
+  var command = cli.read<Command>("lastgood") catch e { return cli.report(e) }
+  command.strip_dot_slashes()
   outcome = run(command) catch e { return give_up("{e}") }
   io.with_stdout(add => add(outcome.output)) catch e { return give_up("output was lost: {e}") }
   if outcome.needs_attention { 1 } else { 0 }

@@ -9,7 +9,7 @@ pub fn last_names(path: Str, count: Int) -> Text {
 }
 
 // A FILE or a PLACE as the user typed it, without any leading "./". That alone means ".".
-pub fn plain(typed: Str) -> Text {
+pub fn without_dot_slash(typed: Str) -> Text {
   var rest = typed
   while rest.strip_prefix("./") is some(shorter) {
     rest = if shorter == "" { "." } else { shorter }
@@ -44,5 +44,5 @@ expect extension_of("a/b.tar.gz") == "gz" and extension_of("a.d/b") is none
 expect last_names("a/b/c", 2) == "b/c" and last_names("c", 2) == "c"
 expect is_under("a/b", "a/") and is_under("a/b", ".") and not is_under("ab", "a")
 
-expect ["././a", "./", "./.a", "../a", ""].map(typed => plain(typed))
+expect ["././a", "./", "./.a", "../a", ""].map(typed => without_dot_slash(typed))
   == ["a", ".", ".a", "../a", ""]

@@ -9,12 +9,18 @@ import server/scenarios {
 }
 import ./samples { document, letter, noise, overwritten, rows, zeros }
 
+fn with_empty_store(scene: fn()) {
+  scenarios.run(main, autostart: false, () => {
+    expect run_command("init store") == CommandResult {}
+    scene()
+  })
+}
+
 // The machine has an empty store, and an office with a letter and a report in it.
 fn with_office(scene: fn()) {
-  scenarios.run(main, autostart: false, () => {
+  with_empty_store(() => {
     save("rent.txt", letter("rent", 20))
     save("work/report.docx", document(1500))
-    expect run_command("init store") == CommandResult {}
     scene()
   })
 }
@@ -24,6 +30,18 @@ fn save(path: Str, bytes: [u8]) {
   scenarios.wait(1m)
   scenarios.write_file("office/{path}", bytes)
 }
+
+fn remove(path: Str) { scenarios.remove_file("office/{path}") }
+
+// Makes just these paths in the office unreadable. "" is the office itself.
+fn deny_access(paths: [Str]) {
+  denied = paths.map(path => copy "office/{path}".trim_suffix("/"))
+  main_host().edit_disk(disk => disk.denied = denied)
+}
+
+fn allow_access() { deny_access([]) }
+
+fn prune_to_newest() { expect run_command("prune store --keep 1").exit_code == 0 }
 
 fn back_up() -> CommandResult { run_command("backup store office") }
 
@@ -75,7 +93,7 @@ test "what can't be read is flagged, and the rest is saved" with scenarios {
   with_office(() => {
     _ = back_up()
     blocked = each("work", "work/report.docx")
-    main_host().edit_disk(disk => disk.denied = ["office/{blocked}"])
+    deny_access(["{blocked}"])
     save("rent.txt", letter("rent", 21))
     expect back_up().stdout == """
       backup 2: 1 file, 1 changed, 1 unreadable, 1 flagged
@@ -83,7 +101,7 @@ test "what can't be read is flagged, and the rest is saved" with scenarios {
       couldn't read {blocked}: access is denied
 
       """
-    main_host().edit_disk(disk => disk.denied = [])
+    allow_access()
     expect back_up().exit_code == 0
   })
 }
@@ -91,7 +109,7 @@ test "what can't be read is flagged, and the rest is saved" with scenarios {
 test "a new file that can't be read needs attention, though it has no version to flag"
     with scenarios {
   with_office(() => {
-    main_host().edit_disk(disk => disk.denied = ["office/rent.txt"])
+    deny_access(["rent.txt"])
     expect back_up() == CommandResult {
       exit_code: 1,
       stdout: "backup 1: 1 file, 1 added\ncouldn't read rent.txt: access is denied\n",
@@ -280,7 +298,7 @@ test "a folder that's gone can be restored to its own path, but not below it" wi
 test "a folder that can't be read doesn't stop a restore elsewhere" with scenarios {
   with_office(() => {
     _ = back_up()
-    main_host().edit_disk(disk => disk.denied = ["office"])
+    deny_access([""])
     expect run_command("restore store --to new").exit_code == 0
     expect files_in("new") == files_in("office")
   })
@@ -317,7 +335,7 @@ fn edit_move_and_empty() {
   _ = back_up()
   save("rent.txt", letter("rent", 21))
   _ = back_up()
-  scenarios.remove_file("office/rent.txt")
+  remove("rent.txt")
   save("lease.txt", letter("rent", 21))
   _ = back_up()
   save("lease.txt", "")
@@ -360,7 +378,7 @@ test "the user may pick any version of a file, across its moves" with scenarios 
 test "a gone file is left out of a restore, but can be picked" with scenarios {
   with_office(() => {
     _ = back_up()
-    scenarios.remove_file("office/rent.txt")
+    remove("rent.txt")
     for _ in 0..each(1, 7) { expect back_up().exit_code == 0 }
     _ = run_command("restore store --to without")
     expect not files_in("without").has("rent.txt")
@@ -373,11 +391,11 @@ test "a gone file is left out of a restore, but can be picked" with scenarios {
 test "a deleted file stays deleted, though its folder can't be read one night" with scenarios {
   with_office(() => {
     _ = back_up()
-    scenarios.remove_file("office/work/report.docx")
+    remove("work/report.docx")
     _ = back_up()
-    main_host().edit_disk(disk => disk.denied = ["office/work"])
+    deny_access(["work"])
     _ = back_up()
-    main_host().edit_disk(disk => disk.denied = [])
+    allow_access()
     expect flags_of_next_backup() == []
     expect restored_after_prune() == files_in("office")
   })
@@ -396,7 +414,7 @@ test "a lost file whose name a folder has taken is restored beside it, however l
       _ = back_up()
     }
 
-    scenarios.remove_file("office/{name}")
+    remove("{name}")
     save("{name}/new.txt", "new")
     _ = back_up()
     expect run_command("restore store --to new").stdout
@@ -441,9 +459,7 @@ test "whatever becomes of a file's folders, they come back with the modes that t
 
     if fate is :lost | :replaced_by_file { remove_folder("staff") }
     if fate is :replaced_by_file { save("staff", "a list") }
-    if fate is :shut {
-      main_host().edit_disk(disk => disk.denied = ["office/staff"])
-    }
+    if fate is :shut { deny_access(["staff"]) }
 
     _ = back_up()
     if is_later { _ = back_up() }
@@ -696,7 +712,7 @@ fn ModelFile.live(edit self, index: Int, day: Int, events: FileDay) {
   if events.move is not :stays { @path = "day{day}/file{index}" }
   if events.move is :renamed { rename(old_path, @path) }
   if events.move is :copied_and_deleted or events.fate is not :untouched { save(@path, @on_disk) }
-  if events.move is :copied_and_deleted { scenarios.remove_file("office/{old_path}") }
+  if events.move is :copied_and_deleted { remove("{old_path}") }
 }
 
 fn rename(from: Str, to: Str) {
@@ -716,7 +732,7 @@ test "a file that can't be read after its folder is renamed isn't taken for dele
   with_office(() => {
     _ = back_up()
     rename("work", "old/work")
-    main_host().edit_disk(disk => disk.denied = ["office/old/work/report.docx"])
+    deny_access(["old/work/report.docx"])
     for _ in 0..7 { expect back_up().exit_code == 1 }
     expect restored_after_prune().get("work/report.docx") == document(1500)
   })
@@ -817,7 +833,7 @@ test "after any days of work, damage, moves and pruning, a restore is the health
 
       has_damage = (files + abandoned).any(file => file.is_damaged())
       expect done.exit_code == if has_damage { 1 } else { 0 }
-      if day.is_pruned { expect run_command("prune store --keep 1").exit_code == 0 }
+      if day.is_pruned { prune_to_newest() }
     }
 
     restored = run_command("restore store --to new")
@@ -905,7 +921,7 @@ fn flags_of_next_backup() -> List<Text> {
 }
 
 fn restored_after_prune() -> Map<Text, List<u8>> {
-  expect run_command("prune store --keep 1").exit_code == 0
+  prune_to_newest()
   expect run_command("restore store --to new").exit_code == 0
   files_in("new")
 }
@@ -918,7 +934,7 @@ test "pruning keeps what a later burst would go back to, and no longer than that
     nights = each(1, 4, 6)
     for _ in 0..nights {
       expect flags_of_next_backup() == []
-      expect run_command("prune store --keep 1").exit_code == 0
+      prune_to_newest()
     }
 
     is_watched = nights < 6
@@ -1036,12 +1052,12 @@ fn Mishap.befall(self, path: Str, day: Int) -> Text {
       return "day{day}/ledger.csv"
     }
     :unreadable => {
-      main_host().edit_disk(disk => disk.denied = ["office/{path}"])
+      deny_access(["{path}"])
       expect flags_of_next_backup() == ["{path}: it couldn't be read"]
-      main_host().edit_disk(disk => disk.denied = [])
+      allow_access()
     }
     :missing => {
-      scenarios.remove_file("office/{path}")
+      remove("{path}")
       expect flags_of_next_backup() == ["{path}: it went missing"]
     }
   }
@@ -1068,7 +1084,7 @@ test "whatever is done to a damaged ledger, it comes back whole until it's repai
     expect back_up().exit_code == 1
     for at, day in days {
       old_path = replace(edit path, day.mishap.befall(path, at))
-      if day.is_pruned { expect run_command("prune store --keep 1").exit_code == 0 }
+      if day.is_pruned { prune_to_newest() }
 
       last_read = replace(edit on_disk, day.work.done_on(on_disk, at))
       save(path, on_disk)
@@ -1158,7 +1174,7 @@ test "a burst ends though its ledgers gain a row each night, and a later deletio
       for at in 0..count { add_to("ledger{at}", rows(1, 1)) }
     }
 
-    scenarios.remove_file("office/rent.txt")
+    remove("rent.txt")
     expect flags_of_next_backup().size == count
     expect not restored_after_prune().has("rent.txt")
   })
@@ -1208,11 +1224,11 @@ test "damage counts toward a burst if it's added to a file that was empty or onl
     if each(false, true) {
       for name in bystanders { save("box/{name}", "") }
     } else {
-      main_host().edit_disk(disk => disk.denied = ["office/box"])
+      deny_access(["box"])
     }
 
     for _ in 2..=7 { _ = back_up() }
-    main_host().edit_disk(disk => disk.denied = [])
+    allow_access()
     for name in bystanders { add_to("box/{name}", noise(600)) }
     expect back_up().stdout.contains("burst of damage: 4 files since backup 8")
   })
@@ -1305,7 +1321,7 @@ fn numbered_lines(first: Int, last: Int, line: fn(Int) -> Text) -> List<u8> {
 }
 
 test "four nights of damage, added rows and a repair are reported exactly" with scenarios {
-  scenarios.run(main, autostart: false, () => {
+  with_empty_store(() => {
     ledger =
       "date,amount\n".bytes + numbered_lines(1, 10, day => "2027-01-{day.zero_pad(2)},{100 + day}")
     stock = "item,count\n".bytes + rows(1, 400)
@@ -1316,7 +1332,6 @@ test "four nights of damage, added rows and a repair are reported exactly" with 
       "name,hours\n".bytes + numbered_lines(1, 20, desk => "desk{desk.zero_pad(2)},{30 + desk}"),
     )
     save("todo.txt", "order paper\n")
-    expect run_command("init store") == CommandResult {}
     expect back_up() == CommandResult { stdout: "backup 1: 4 files, 4 added\n" }
 
     save("ledger.csv", "")
@@ -1393,7 +1408,7 @@ test "a ledger that an editor's save leaves empty is flagged and rolled back" wi
       flagged ledger.csv: it was emptied
 
       """
-    scenarios.remove_file("office/ledger.csv~")
+    remove("ledger.csv~")
     for _ in 0..7 { _ = back_up() }
     expect restored_after_prune() == healthy
   })
@@ -1440,7 +1455,7 @@ fn ledger_after(days: [EditorDay], suffix: Str) -> (Text, List<u8>) {
       if day.renames { rename("work/ledger.csv", "work/ledger.csv{suffix}") }
       save("work/ledger.csv", on_disk)
       _ = back_up()
-      if day.renames and day.is_tidied { scenarios.remove_file("office/work/ledger.csv{suffix}") }
+      if day.renames and day.is_tidied { remove("work/ledger.csv{suffix}") }
     }
 
     history = run_command("history store work/ledger.csv").stdout
@@ -1460,7 +1475,7 @@ test "however an editor saves a file, it's judged and restored as if it were sav
 }
 
 test "ledgers that are added to or cut again while they're watched come back whole" with scenarios {
-  scenarios.run(main, autostart: false, () => {
+  with_empty_store(() => {
     stock = "item,count\n".bytes + rows(1, 30)
     save("a.txt", "rent is due on Monday\n")
     save("b.txt", "order more paper\n")
@@ -1472,7 +1487,6 @@ test "ledgers that are added to or cut again while they're watched come back who
     save("notes.txt", numbered_lines(1, 15, client => "call client {client} about the order"))
     save("stock.csv", stock)
     var expected = files_in("office")
-    expect run_command("init store") == CommandResult {}
     scenarios.write_file(stored_path(expected["a.txt"]), expected["a.txt"])
     expect run_command("prune store --keep 1").exit_code == 2
     expect back_up() == CommandResult { stdout: "backup 1: 6 files, 6 added\n" }
@@ -1572,9 +1586,9 @@ type Blow = burst | mass_loss | emptied | zeroed
 fn Blow.fall(self) {
   match self {
     :burst => for name in bystanders { save(name, "") }
-    :mass_loss => for name in bystanders { scenarios.remove_file("office/{name}") }
+    :mass_loss => for name in bystanders { remove("{name}") }
     :emptied | :zeroed => {
-      main_host().edit_disk(disk => disk.denied = [])
+      allow_access()
       save("ledger.csv", zeros(if self is :emptied { 0 } else { 5200 }))
     }
   }
@@ -1589,18 +1603,16 @@ test "however a watched ledger is added to or cut, a burst or damage brings it b
   with_watched_ledger(remnant, () => {
     var on_disk = copy remnant.bytes
     for at, sequel in sequels {
-      expect run_command("prune store --keep 1").exit_code == 0
+      prune_to_newest()
       on_disk = sequel.done_on(on_disk, remnant)
       save("ledger.csv", on_disk)
-      if sequel is :missing { scenarios.remove_file("office/ledger.csv") }
-      if sequel is :unreadable {
-        main_host().edit_disk(disk => disk.denied = ["office/ledger.csv"])
-      }
+      if sequel is :missing { remove("ledger.csv") }
+      if sequel is :unreadable { deny_access(["ledger.csv"]) }
 
       if at == sequels.size - 1 { blow.fall() }
 
       _ = back_up()
-      main_host().edit_disk(disk => disk.denied = [])
+      allow_access()
     }
 
     expect restored_after_prune().get("ledger.csv") == good_ledger
@@ -1722,7 +1734,7 @@ test "cutting garbage off a ledger clears its flag just if the good version is l
 test "a further cut is told from an edit, even if the damaged copy has been pruned" with scenarios {
   with_cut_ledger(() => {
     _ = each(Mishap.nothing, Mishap.unreadable, Mishap.missing).befall("ledger.csv", 0)
-    _ = run_command("prune store --keep 1")
+    prune_to_newest()
     is_edited = each(false, true)
     save("ledger.csv", overwritten(rows(1, 300), 1309, if is_edited { "999" } else { "" }))
     expect flags_of_next_backup() == if is_edited { [] } else { [cuts_more] }
@@ -1752,7 +1764,7 @@ fn with_gone_report(newest: Int, scene: fn()) {
     remove_folder("work")
     for _ in 2..=newest {
       expect back_up().exit_code == 0
-      expect run_command("prune store --keep 1").exit_code == 0
+      prune_to_newest()
     }
 
     scene()
@@ -1772,7 +1784,7 @@ fn with_gone_ledger(nights: Int, scene: fn()) {
   with_office(() => {
     save("ledger.csv", good_ledger)
     _ = back_up()
-    scenarios.remove_file("office/ledger.csv")
+    remove("ledger.csv")
     for _ in 0..nights { expect flags_of_next_backup() == [] }
     scene()
   })
@@ -1785,7 +1797,7 @@ test "a gone ledger that's begun again is flagged, and outlasts any pruning" wit
     for last in 901..=907 {
       save("ledger.csv", rows(901, last))
       expect flags_of_next_backup() == [shrank]
-      _ = run_command("prune store --keep 1")
+      prune_to_newest()
     }
 
     expect restored_after_prune()["ledger.csv"] == good_ledger
@@ -1810,7 +1822,7 @@ test "a backup ends by saying that five or more files have gone, on that night a
     }
 
     _ = back_up()
-    scenarios.remove_file("office/rent.txt")
+    remove("rent.txt")
     _ = back_up()
     remove_folder("lost")
     make_link("kept", "office/link")
@@ -1834,7 +1846,7 @@ test "gone files are listed in order of path, as of any backup" with scenarios {
   with_gone_report(9, () => {
     for name in ["z", "a"] { save(name, name) }
     _ = back_up()
-    for name in ["z", "a"] { scenarios.remove_file("office/{name}") }
+    for name in ["z", "a"] { remove("{name}") }
     _ = back_up()
     expect run_command("gone store") == CommandResult {
       stdout: """
@@ -1900,7 +1912,7 @@ test "an undeleted file is as it was last read, with its time and all its permis
     remove_folder("staff")
     for _ in 0..each(1, 9) {
       _ = back_up()
-      _ = run_command("prune store --keep 1")
+      prune_to_newest()
     }
 
     expect run_command("restore store --to new --undelete staff/").stdout.ends_with("""
@@ -1958,7 +1970,7 @@ test "--only keeps just its places and the folders above them, and speaks of not
     for top in tops {
       save("{top}/cut", letter("{top} cut", 5))
       save("{top}/emptied", "")
-      scenarios.remove_file("office/{top}/old/gone")
+      remove("{top}/old/gone")
     }
 
     _ = back_up()
@@ -2019,10 +2031,10 @@ test "forget names each gone file once, and touches nothing else" with scenarios
     names: List<Text> = ["old/z", "old/a", "lost", "cut"]
     for name in names { save(name, letter(name, 20)) }
     _ = back_up()
-    scenarios.remove_file("office/old/z")
+    remove("old/z")
     save("lost", "")
     _ = back_up()
-    for name in ["old/a", "lost"] { scenarios.remove_file("office/{name}") }
+    for name in ["old/a", "lost"] { remove("{name}") }
     save("rent.txt", "")
     save("cut", letter("cut", 5))
     _ = back_up()
@@ -2055,7 +2067,7 @@ test "a forgotten file's bytes are freed once no kept backup needs them" with sc
 
     // Nothing goes back to those bytes, even in a burst.
     save("work/report.docx", "")
-    scenarios.remove_file("office/rent.txt")
+    remove("rent.txt")
     expect flags_of_next_backup() == ["rent.txt: it went missing"]
     expect run_command("verify store").exit_code == 0
   })
@@ -2071,7 +2083,7 @@ test "forgetting happens whole or not at all, and takes turns with a backup or a
 }
 
 test "a lost clients folder is reported, brought back alone and forgotten" with scenarios {
-  scenarios.run(main, autostart: false, () => {
+  with_empty_store(() => {
     save("clients/ledger.csv", "date,what,amount\n2027-01-04,rent,900\n2027-01-05,paper,12\n")
     save("clients/a.txt", "the first contract\n")
     save("clients/b.txt", "the second contract\n")
@@ -2080,11 +2092,10 @@ test "a lost clients folder is reported, brought back alone and forgotten" with 
     for at in 1..=5 { save("n{at}.txt", "note {at}\n") }
     save("old/a.txt", "an old draft\n")
     save("old/b.txt", "an older draft\n")
-    expect run_command("init store") == CommandResult {}
     expect back_up() == CommandResult { stdout: "backup 1: 11 files, 11 added\n" }
 
     remove_folder("old")
-    for name in ["a", "b", "c"] { scenarios.remove_file("office/clients/{name}.txt") }
+    for name in ["a", "b", "c"] { remove("clients/{name}.txt") }
     expect back_up() == CommandResult {
       exit_code: 1,
       stdout: "backup 2: 6 files, 5 missing\n5 files have gone since backup 1\n",
@@ -2158,7 +2169,7 @@ test "after any losses, backups and prunes, each gone file is undeleted as it wa
             letter(paper.name, if chore is :writes(_) { 61 + at } else { 20 - at })
           save(paper.path, last_read[paper.path])
         }
-        :loses(paper) => if present.has(paper.path) { scenarios.remove_file("office/{paper.path}") }
+        :loses(paper) => if present.has(paper.path) { remove("{paper.path}") }
         :forgets(paper) => {
           is_gone = last_read.has(paper.path) and not present.has(paper.path)
           expect run_command("forget store {paper.path}").exit_code == if is_gone { 0 } else { 2 }
@@ -2168,7 +2179,7 @@ test "after any losses, backups and prunes, each gone file is undeleted as it wa
       }
 
       expect flags_of_next_backup() == ["rent.txt: it was emptied"]
-      if is_pruned { expect run_command("prune store --keep 1").exit_code == 0 }
+      if is_pruned { prune_to_newest() }
     }
 
     for options in ["plain", "all --undelete .", "part --undelete . --only clients"] {
@@ -2190,7 +2201,7 @@ test "what's skipped by name is only counted, and for that backup alone" with sc
     make_link("rent.txt", "office/link.tmp")
 
     // Touching these would be reported.
-    main_host().edit_disk(disk => disk.denied = ["office/a.tmp", "office/work/cache"])
+    deny_access(["a.tmp", "work/cache"])
     totals = ": 2 files, 2 added, 3 skipped by name"
     expect run_command("backup store office --skip '*.tmp' --skip cache --skip 'a.*'")
       == CommandResult { stdout: "backup 1{totals}\n" }
@@ -2201,7 +2212,7 @@ test "what's skipped by name is only counted, and for that backup alone" with sc
     expect files_in("store/contents").size == 2
     expect restored_after_prune() == wanted and mode_of("new/work/cache") is none
 
-    main_host().edit_disk(disk => disk.denied = [])
+    allow_access()
     expect back_up().stdout.lines()[0] == "backup 2: 5 files, 3 added"
   })
 }
@@ -2230,14 +2241,14 @@ test "known junk drops out whatever became of it, is freed, and can be added ane
       _ = back_up()
     }
 
-    _ = run_command("prune store --keep 1")
+    prune_to_newest()
     fate = each(JunkFate.all)
     match fate {
       :stays => {}
       :emptied => save("box/a.tmp", "")
-      :deleted => scenarios.remove_file("office/box/a.tmp")
-      :shut => main_host().edit_disk(disk => disk.denied = ["office/box/a.tmp"])
-      :folder_shut => main_host().edit_disk(disk => disk.denied = ["office/box"])
+      :deleted => remove("box/a.tmp")
+      :shut => deny_access(["box/a.tmp"])
+      :folder_shut => deny_access(["box"])
     }
 
     expect back_up_skipping("*.tmp").stdout
@@ -2252,7 +2263,7 @@ test "known junk drops out whatever became of it, is freed, and can be added ane
     expect run_command("plan store --pick box/a.tmp 2").exit_code == 0
     expect restored_after_prune() == wanted and files_in("store/contents").size == 2
 
-    main_host().edit_disk(disk => disk.denied = [])
+    allow_access()
     save("box/a.tmp", "")
     expect back_up() == CommandResult { stdout: "backup 4: 3 files, 1 added\n" }
   })
@@ -2301,7 +2312,7 @@ test "a watched cut that's skipped leaves the plan, but a burst within its watch
         == CommandResult { stdout: "backup {night}: 6 files, 1 skipped by name\n" }
       expect run_command("plan store").stdout
         == "restore as of backup {night}: 6 up to date, 0 rolled back\n"
-      _ = run_command("prune store --keep 1")
+      prune_to_newest()
     }
 
     for name in bystanders { save(name, "") }
@@ -2365,7 +2376,7 @@ test "flagged junk drops out once it's accepted, even if it couldn't be read" wi
 
 test "junk is skipped and pruned, and a ledger that vanishes and is begun again is flagged"
     with scenarios {
-  scenarios.run(main, autostart: false, () => {
+  with_empty_store(() => {
     for day in ["mon", "tue"] {
       scenarios.write_file("{day}/notes.txt", "call the bank\n")
       scenarios.write_file("{day}/docs/b.TMP", "capital letters\n")
@@ -2380,7 +2391,6 @@ test "junk is skipped and pruned, and a ledger that vanishes and is begun again 
       scenarios.write_file("mon/docs/cache/{name}", "cached page {at + 1}\n")
     }
 
-    expect run_command("init store") == CommandResult {}
     expect run_command("backup store mon")
       == CommandResult { stdout: "backup 1: 11 files, 11 added\n" }
     skips = "--skip '*.tmp' --skip '~$*' --skip 'cache*' --skip 'note?.txt' --skip mon"
@@ -2418,7 +2428,7 @@ test "a vanished file doesn't pass for another with its name, or its letterhead 
     _ = back_up()
 
     // On this disk, it takes a rename to give a new file an old one's inode.
-    if to == "bob.txt" { rename(from, to) } else { scenarios.remove_file("office/{from}") }
+    if to == "bob.txt" { rename(from, to) } else { remove("{from}") }
     save(to, now)
     expect back_up() == CommandResult { stdout: "backup 2: 3 files, 1 added, 1 missing\n" }
     expect restored_after_prune() == files_in("office")
@@ -2482,7 +2492,7 @@ test "five texts that are cut in mid-line are a burst, though 16 others vanish t
     healthy = files_in("office")
     _ = back_up()
     for at in 0..5 { save("text{at}", healthy["text{at}"][..200]) }
-    for at in 5..21 { scenarios.remove_file("office/text{at}") }
+    for at in 5..21 { remove("text{at}") }
     expect back_up().stdout.lines()[1] == "burst of damage: 5 files since backup 2"
     expect restored_after_prune() == healthy
   })
@@ -2681,7 +2691,7 @@ test "whatever a file's modification time, it's restored to the second" (decades
 }
 
 test "four nights of a lookalike, a wreck, a cut and a burst are reported exactly" with scenarios {
-  scenarios.run(main, autostart: false, () => {
+  with_empty_store(() => {
     texts: List<Text> = ["a.txt", "b.txt", "c.txt"]
     notes = List.filled_by(15, at => "notes/{(at + 1).zero_pad(2)}.txt")
     stock = "item,count\n".bytes + rows(1, 30)
@@ -2699,7 +2709,6 @@ test "four nights of a lookalike, a wreck, a cut and a burst are reported exactl
     save("old/x.txt", "an old draft\n")
     save("old/y.txt", "an older draft\n")
     var expected = files_in("office")
-    expect run_command("init store") == CommandResult {}
     expect back_up() == CommandResult { stdout: "backup 1: 23 files, 23 added\n" }
 
     remove_folder("ann")
@@ -2772,10 +2781,9 @@ test "four nights of a lookalike, a wreck, a cut and a burst are reported exactl
 
 test "two days of moves, copies and damage, and then a damaged store, are reported exactly"
     with scenarios {
-  scenarios.run(main, autostart: false, () => {
+  with_empty_store(() => {
     rent = "The rent is due on the first of the month.\n"
     plans = "open a second office\n"
-    expect run_command("init store") == CommandResult {}
     scenarios.write_file("mon/rent.txt", rent)
     scenarios.write_file("mon/notes.txt", "call the bank\n")
     scenarios.write_file("mon/plans", plans)

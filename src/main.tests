@@ -4,6 +4,7 @@ import file_details
 import sha256
 import sim
 import system { FileTime }
+import unix
 import server/scenarios {
   CommandResult, check_all_or_nothing, check_concurrent, main_host, run_command,
 }
@@ -715,15 +716,16 @@ fn ModelFile.live(edit self, index: Int, day: Int, events: FileDay) {
   if events.move is :copied_and_deleted { remove("{old_path}") }
 }
 
-fn rename(from: Str, to: Str) {
+fn edit_office(change: fn(io.Folder) fails io.Error) {
   main_host().run_function(() => {
-    {
-      office = io.Folder.open_to_edit("office")
-      if to.has('/') { office.make_folders(to.cut_last('/').0) }
-      office.rename(from, to)
-    } catch e {
-      panic("couldn't rename: {e}")
-    }
+    change(io.Folder.open_to_edit("office")) catch e { panic("couldn't edit the office: {e}") }
+  })
+}
+
+fn rename(from: Str, to: Str) {
+  edit_office(office => {
+    if to.has('/') { office.make_folders(to.cut_last('/').0) }
+    office.rename(from, to)
   })
 }
 
@@ -748,28 +750,28 @@ table Route      | from: Str          | to: Str           | path: Str {
 type Obstacle = file_wont_open | folder_wont_open
 
 fn set_mode(path: Str, mode: Int) {
+  edit_office(office => file_details.set_metadata(office, path, mode: mode))
+}
+
+fn set_time(path: Str, seconds: Int) {
+  modified = FileTime.from_seconds(seconds)
+  edit_office(office => file_details.set_metadata(office, path, modified: modified))
+}
+
+// `path` may be anywhere in the working folder.
+fn details_of(path: Str) -> unix.Metadata? {
   main_host().run_function(() => {
-    file_details.set_metadata(io.Folder.open_to_edit("office"), path, mode: mode) catch e {
-      panic("couldn't set a mode: {e}")
+    file_details.metadata_in(io.Folder.open_to_read("."), path) catch e {
+      panic("couldn't look up a file: {e}")
     }
   })
 }
 
-fn mode_of(path: Str) -> Int? {
-  main_host().run_function(() => {
-    details = file_details.metadata_in(io.Folder.open_to_read("."), path) catch e {
-      panic("couldn't look up a mode: {e}")
-    }
+fn mode_of(path: Str) -> Int? { details_of(path)?.mode }
 
-    details?.mode
-  })
-}
+fn time_of(path: Str) -> Int? { details_of(path)?.modified.seconds }
 
-fn remove_folder(path: Str) {
-  main_host().run_function(() => {
-    io.Folder.open_to_edit("office").remove_tree(path) catch e { panic("couldn't remove: {e}") }
-  })
-}
+fn remove_folder(path: Str) { edit_office(office => office.remove_tree(path)) }
 
 test "wherever a file has moved, it comes back while it can't be read, and is known once it can"
     with scenarios {
@@ -893,7 +895,7 @@ test "a pick gives the bytes that its backup found, unless that backup was prune
 
 test "a plan points out a weak sign, and rolls it back once there's a burst" with scenarios {
   with_office(() => {
-    for name in ["a", "b", "c"] { save(name, letter(name, 5)) }
+    add_bystanders(3)
     _ = back_up()
     save("rent.txt", letter("rent", 5))
     expect back_up().exit_code == 0
@@ -903,7 +905,7 @@ test "a plan points out a weak sign, and rolls it back once there's a burst" wit
 
       """
 
-    for name in ["a", "b", "c"] { save(name, "") }
+    empty_bystanders(3)
     expect back_up().stdout.lines()[1] == "burst of damage: 4 files since backup 2"
     expect run_command("plan store").stdout.lines()[4]
       == "rent.txt comes from backup 1: backup 2 found that it lost over half of its size"
@@ -928,7 +930,7 @@ fn restored_after_prune() -> Map<Text, List<u8>> {
 
 test "pruning keeps what a later burst would go back to, and no longer than that" with scenarios {
   with_office(() => {
-    for name in ["a", "b", "c"] { save(name, letter(name, 5)) }
+    add_bystanders(3)
     _ = back_up()
     save("rent.txt", letter("rent", 5))
     nights = each(1, 4, 6)
@@ -939,7 +941,7 @@ test "pruning keeps what a later burst would go back to, and no longer than that
 
     is_watched = nights < 6
     expect (scenarios.read_file_bytes(stored_path(letter("rent", 20))) is not none) == is_watched
-    for name in ["a", "b", "c"] { save(name, "") }
+    empty_bystanders(3)
     if each(false, true) { save("rent.txt", "") }
     _ = back_up()
     expect restored_after_prune()["rent.txt"] == letter("rent", if is_watched { 20 } else { 5 })
@@ -996,13 +998,14 @@ test "a ledger that reads as empty one night, and with a wrong number the next, 
     _ = back_up()
     alter_silently("ledger.csv", "")
     _ = back_up()
-    alter_silently("ledger.csv", overwritten(good_ledger, 1309, "999"))
+    alter_silently("ledger.csv", Wreck.altered.bytes)
     expect flags_of_next_backup() == ["ledger.csv: it changed though its modification time didn't"]
     expect restored_after_prune()["ledger.csv"] == good_ledger
   })
 }
 
-type Damage = emptied | cut | altered
+// These leave nothing but rows, so that work on top of them looks healthy.
+type WreckOfRows = Wreck where it is :emptied | :cut | :altered
 
 type Work =
   | idle
@@ -1066,7 +1069,7 @@ fn Mishap.befall(self, path: Str, day: Int) -> Text {
 }
 
 test "whatever is done to a damaged ledger, it comes back whole until it's repaired or retyped" (
-  damage: Damage,
+  wreck: WreckOfRows,
   days: LedgerDays,
 ) with scenarios {
   set_time_limit(300s)
@@ -1074,12 +1077,7 @@ test "whatever is done to a damaged ledger, it comes back whole until it's repai
     var path = "ledger.csv"
     save(path, good_ledger)
     _ = back_up()
-    var on_disk: List<u8> = match damage {
-      :emptied => []
-      :cut => good_ledger[..4096]
-      :altered => overwritten(good_ledger, 1309, "999")
-    }
-
+    var on_disk = copy wreck.bytes
     alter_silently(path, on_disk)
     expect back_up().exit_code == 1
     for at, day in days {
@@ -1111,8 +1109,8 @@ test "whatever is done to a damaged ledger, it comes back whole until it's repai
 // Backup 2 has flagged the ledger, which was cut off.
 fn with_cut_ledger(scene: fn()) {
   with_office(() => {
-    for size in [good_ledger.size, 4096] {
-      save("ledger.csv", good_ledger[..size])
+    for bytes in [good_ledger, Wreck.cut.bytes] {
+      save("ledger.csv", bytes)
       _ = back_up()
     }
 
@@ -1180,7 +1178,9 @@ test "a burst ends though its ledgers gain a row each night, and a later deletio
   })
 }
 
+// What a failing drive may leave of the good ledger.
 table Wreck     | bytes: List<u8> {
+  emptied       | []
   cut           | good_ledger[..4096]
   altered       | overwritten(good_ledger, 1309, "999")
   garbled       | overwritten(good_ledger, 512, noise(512))
@@ -1188,6 +1188,9 @@ table Wreck     | bytes: List<u8> {
   zeroed        | zeros(5200)
   stump         | good_ledger[..26]
 }
+
+// What's added to an empty file can clear its flag, or count as new damage.
+type WreckWithBytes = Wreck where it is not :emptied
 
 table Addition | bytes: List<u8> {
   nothing      | []
@@ -1198,7 +1201,7 @@ table Addition | bytes: List<u8> {
 }
 
 test "a burst lasts five backups and its flags stay, whatever is added to its files" (
-  files: [(Wreck, [Addition; 6]); 5],
+  files: [(WreckWithBytes, [Addition; 6]); 5],
 ) with scenarios {
   set_time_limit(300s)
   with_office(() => {
@@ -1236,7 +1239,7 @@ test "damage counts toward a burst if it's added to a file that was empty or onl
 
 test "a damaged copy in the store neither stops a backup nor clears a flag" with scenarios {
   with_cut_ledger(() => {
-    longer = good_ledger[..4096] + rows(1, 1)
+    longer = Wreck.cut.bytes + rows(1, 1)
     save("spare.csv", longer)
     _ = back_up()
     for bytes in [longer, good_ledger] { scenarios.write_file(stored_path(bytes), "junk") }
@@ -1250,7 +1253,7 @@ test "a damaged copy in the store neither stops a backup nor clears a flag" with
 test "a copy of a damaged file is flagged, and stays so after the original is repaired"
     with scenarios {
   with_cut_ledger(() => {
-    save("spare.csv", good_ledger[..4096])
+    save("spare.csv", Wreck.cut.bytes)
     expect back_up().stdout.lines()[0] == "backup 3: 4 files, 1 copied, 2 flagged"
     save("ledger.csv", good_ledger + rows(1, 1))
     add_to("spare.csv", rows(1, 1))
@@ -1278,9 +1281,7 @@ const first_layout: [u8] = embed "golden/first_layout.manifest"
 fn with_first_release_store(scene: fn()) {
   with_office(() => {
     scenarios.write_file("store/manifests/000002", first_layout)
-    for bytes in [good_ledger[..], good_ledger[..4096]] {
-      scenarios.write_file(stored_path(bytes), bytes)
-    }
+    for bytes in [good_ledger, Wreck.cut.bytes] { scenarios.write_file(stored_path(bytes), bytes) }
 
     scene()
   })
@@ -1296,7 +1297,7 @@ test "a store from the first release learns where the folder is at its next back
 
 test "a store from the first release opens, and its flags outlast an added row" with scenarios {
   with_first_release_store(() => {
-    save("ledger.csv", good_ledger[..4096] + rows(1, 1))
+    save("ledger.csv", Wreck.cut.bytes + rows(1, 1))
     expect flags_of_next_backup() == ["ledger.csv: it only adds to a damaged version"]
     expect restored_after_prune()["ledger.csv"] == good_ledger
   })
@@ -1305,11 +1306,11 @@ test "a store from the first release opens, and its flags outlast an added row" 
 test "a ledger that's emptied and given two rows in one day is flagged with a burst"
     with scenarios {
   with_office(() => {
-    for name in ["a", "b", "c", "d"] { save(name, letter(name, 5)) }
+    add_bystanders()
     save("ledger.csv", rows(1, 2000))
     healthy = files_in("office")
     _ = back_up()
-    for name in ["a", "b", "c", "d"] { save(name, "") }
+    empty_bystanders()
     save("ledger.csv", rows(2001, 2002))
     expect flags_of_next_backup()[4..] == ["ledger.csv: it lost over half of its size"]
     expect restored_after_prune() == healthy
@@ -1416,7 +1417,7 @@ test "a ledger that an editor's save leaves empty is flagged and rolled back" wi
 
 test "an editor's save of one more row doesn't clear a flagged ledger" with scenarios {
   with_cut_ledger(() => {
-    save_by_renaming("ledger.csv", "~", good_ledger[..4096] + rows(1, 1))
+    save_by_renaming("ledger.csv", "~", Wreck.cut.bytes + rows(1, 1))
     expect flags_of_next_backup() == [
       "ledger.csv: it only adds to a damaged version",
       "ledger.csv~: it was cut off before its end",
@@ -1544,12 +1545,21 @@ table Remnant | bytes: List<u8> {
   converted   | invoice("Ann owes 120.00")
 }
 
+// Files that are only there to make a burst. Emptying three of them is just enough.
 const bystanders: List<Text> = ["a", "b", "c", "d"]
+
+fn add_bystanders(count: Size = bystanders.size) {
+  for name in bystanders[..count] { save(name, letter(name, 5)) }
+}
+
+fn empty_bystanders(count: Size = bystanders.size) {
+  for name in bystanders[..count] { save(name, "") }
+}
 
 // Backup 2 has begun to watch the ledger.
 fn with_watched_ledger(remnant: Remnant, scene: fn()) {
   with_office(() => {
-    for name in bystanders { save(name, letter(name, 5)) }
+    add_bystanders()
     for bytes in [good_ledger, remnant.bytes] {
       save("ledger.csv", bytes)
       expect flags_of_next_backup() == []
@@ -1585,7 +1595,7 @@ type Blow = burst | mass_loss | emptied | zeroed
 
 fn Blow.fall(self) {
   match self {
-    :burst => for name in bystanders { save(name, "") }
+    :burst => empty_bystanders()
     :mass_loss => for name in bystanders { remove("{name}") }
     :emptied | :zeroed => {
       allow_access()
@@ -1625,7 +1635,7 @@ fn is_ledger_watched() -> Bool {
 
 // Returns what a restore has for the ledger, if the next backup finds a burst.
 fn ledger_after_burst() -> List<u8> {
-  for name in bystanders { save(name, "") }
+  empty_bystanders()
   expect back_up().stdout.contains("burst of damage")
   restored_after_prune()["ledger.csv"]
 }
@@ -1884,16 +1894,6 @@ test "a file is gone until it's accepted or its bytes turn up, however late" wit
     expect back_up().exit_code == 0 and gone_list() == "nothing is gone\n"
     expect restored_after_prune() == files_in("office")
     expect files_in("store/contents").size == files_in("office").size
-  })
-}
-
-fn time_of(path: Str) -> Int? {
-  main_host().run_function(() => {
-    details = file_details.metadata_in(io.Folder.open_to_read("."), path) catch e {
-      panic("couldn't look up a time: {e}")
-    }
-
-    details?.modified.seconds
   })
 }
 
@@ -2315,7 +2315,7 @@ test "a watched cut that's skipped leaves the plan, but a burst within its watch
       prune_to_newest()
     }
 
-    for name in bystanders { save(name, "") }
+    empty_bystanders()
     expect back_up_skipping("*.csv").stdout.contains("burst of damage")
     expected = if burst_night < 7 { some(good_ledger) } else { none }
     expect restored_after_prune().get("ledger.csv") == expected
@@ -2473,7 +2473,7 @@ test "a ledger that's replaced by 20 short rows, and gains one in a burst, comes
     with scenarios {
   with_office(() => {
     whole = numbered_lines(1, 2000, row => "2026-01-01,Rent for the Oak Street office,{row}.00")
-    for name in bystanders { save(name, letter(name, 5)) }
+    add_bystanders()
     for bytes in [whole, numbered_lines(1, 20, row => "2027-01-02,tax,{row}.00")] {
       save("ledger.csv", bytes)
       _ = back_up()
@@ -2664,14 +2664,7 @@ test "wherever a FILE or a PLACE is given, a leading ./ changes nothing" with sc
 fn restored_time(seconds: Int) -> Int? {
   var time: Int? = none
   with_office(() => {
-    main_host().run_function(() => {
-      office = io.Folder.open_to_edit("office") catch e { panic("couldn't open: {e}") }
-      modified = FileTime.from_seconds(seconds)
-      file_details.set_metadata(office, "work/report.docx", modified: modified) catch e {
-        panic("couldn't set a time: {e}")
-      }
-    })
-
+    set_time("work/report.docx", seconds)
     _ = back_up()
     expect restored_after_prune() == files_in("office")
     time = time_of("new/work/report.docx")

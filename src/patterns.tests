@@ -8,7 +8,7 @@ test "a pattern matches a whole name at any depth, and case counts" {
 expect not covers("a*b", "a/b") and not covers("cache", "my cache")
 expect not Patterns().cover("a")
 
-// Goes by the ticket's words, one character at a time.
+// A slow model: a star is any run of characters, even none, and every other character is itself.
 fn matches_slowly(pattern: [Char], name: [Char]) -> Bool {
   first = pattern.first() else return name.is_empty()
   if first != '*' {

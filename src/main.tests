@@ -1,62 +1,20 @@
 // These tests run the real main on a simulated machine.
-import codec
-import file_details
-import sha256
 import sim
-import system { FileTime }
-import unix
 import server/scenarios {
   CommandResult, check_all_or_nothing, check_concurrent, main_host, run_command,
 }
 import ./samples { document, letter, noise, overwritten, rows, zeros }
+import ./scenes/office {
+  add_to, allow_access, alter_silently, back_up, deny_access, files_in, flags_of_next_backup,
+  gone_list, inside_refusal, make_link, mode_of, prune_to_newest, refusal, remove, remove_folder,
+  rename, restored_after_prune, save, set_mode, set_time, stored_path, time_of, with_office,
+}
 
-fn with_empty_store(scene: fn()) {
+pub fn with_empty_store(scene: fn()) {
   scenarios.run(main, autostart: false, () => {
     expect run_command("init store") == CommandResult {}
     scene()
   })
-}
-
-// The machine has an empty store, and an office with a letter and a report in it.
-fn with_office(scene: fn()) {
-  with_empty_store(() => {
-    save("rent.txt", letter("rent", 20))
-    save("work/report.docx", document(1500))
-    scene()
-  })
-}
-
-// Saves a file in the office, at a later time than any before it.
-fn save(path: Str, bytes: [u8]) {
-  scenarios.wait(1m)
-  scenarios.write_file("office/{path}", bytes)
-}
-
-fn remove(path: Str) { scenarios.remove_file("office/{path}") }
-
-// Makes just these paths in the office unreadable. "" is the office itself.
-fn deny_access(paths: [Str]) {
-  denied = paths.map(path => copy "office/{path}".trim_suffix("/"))
-  main_host().edit_disk(disk => disk.denied = denied)
-}
-
-fn allow_access() { deny_access([]) }
-
-fn prune_to_newest() { expect run_command("prune store --keep 1").exit_code == 0 }
-
-fn back_up() -> CommandResult { run_command("backup store office") }
-
-fn files_in(folder: Str) -> Map<Text, List<u8>> {
-  var files = Map<Text, List<u8>>()
-  for path, bytes in main_host().edit_disk(disk => copy disk.files) {
-    if path.strip_prefix("{folder}/") is some(name) { files[name] = bytes }
-  }
-
-  files
-}
-
-fn refusal(message: Str) -> CommandResult {
-  CommandResult { exit_code: 2, stderr: "lastgood: {message}\n" }
 }
 
 test "a backup stores only new contents" with scenarios {
@@ -156,8 +114,6 @@ test "a plan gives a reason for each older version" with scenarios {
   })
 }
 
-fn stored_path(bytes: [u8]) -> Text { "store/contents/{codec.hex(sha256.sha256(bytes))}" }
-
 test "any bytes are restored exactly" (bytes: List<u8>) with scenarios {
   with_office(() => {
     save("any", bytes)
@@ -211,20 +167,12 @@ test "a restore only makes a new folder" with scenarios {
   })
 }
 
-const inside_refusal = "a restore can't go inside the folder that's backed up"
-
 test "a restore can't go inside the folder that's backed up" with scenarios {
   with_office(() => {
     _ = back_up()
     before = files_in("office")
     expect run_command("restore store --to office/sub") == refusal(inside_refusal)
     expect files_in("office") == before
-  })
-}
-
-fn make_link(target: Path, at: Path) {
-  main_host().run_function(() => {
-    file_details.make_symlink(target, at) catch e { panic("couldn't make a link: {e}") }
   })
 }
 
@@ -716,19 +664,6 @@ fn ModelFile.live(edit self, index: Int, day: Int, events: FileDay) {
   if events.move is :copied_and_deleted { remove("{old_path}") }
 }
 
-fn edit_office(change: fn(io.Folder) fails io.Error) {
-  main_host().run_function(() => {
-    change(io.Folder.open_to_edit("office")) catch e { panic("couldn't edit the office: {e}") }
-  })
-}
-
-fn rename(from: Str, to: Str) {
-  edit_office(office => {
-    if to.has('/') { office.make_folders(to.cut_last('/').0) }
-    office.rename(from, to)
-  })
-}
-
 test "a file that can't be read after its folder is renamed isn't taken for deleted"
     with scenarios {
   with_office(() => {
@@ -748,30 +683,6 @@ table Route      | from: Str          | to: Str           | path: Str {
 }
 
 type Obstacle = file_wont_open | folder_wont_open
-
-fn set_mode(path: Str, mode: Int) {
-  edit_office(office => file_details.set_metadata(office, path, mode: mode))
-}
-
-fn set_time(path: Str, seconds: Int) {
-  modified = FileTime.from_seconds(seconds)
-  edit_office(office => file_details.set_metadata(office, path, modified: modified))
-}
-
-// `path` may be anywhere in the working folder.
-fn details_of(path: Str) -> unix.Metadata? {
-  main_host().run_function(() => {
-    file_details.metadata_in(io.Folder.open_to_read("."), path) catch e {
-      panic("couldn't look up a file: {e}")
-    }
-  })
-}
-
-fn mode_of(path: Str) -> Int? { details_of(path)?.mode }
-
-fn time_of(path: Str) -> Int? { details_of(path)?.modified.seconds }
-
-fn remove_folder(path: Str) { edit_office(office => office.remove_tree(path)) }
 
 test "wherever a file has moved, it comes back while it can't be read, and is known once it can"
     with scenarios {
@@ -914,20 +825,6 @@ test "a plan points out a weak sign, and rolls it back once there's a burst" wit
   })
 }
 
-fn flags_of_next_backup() -> List<Text> {
-  done = back_up()
-  flags =
-    done.stdout.lines().filter_map(line => line.strip_prefix("flagged ").map(flag => "{flag}"))
-  expect done.exit_code == if flags.is_empty() { 0 } else { 1 }
-  flags
-}
-
-fn restored_after_prune() -> Map<Text, List<u8>> {
-  prune_to_newest()
-  expect run_command("restore store --to new").exit_code == 0
-  files_in("new")
-}
-
 test "pruning keeps what a later burst would go back to, and no longer than that" with scenarios {
   with_office(() => {
     add_bystanders(3)
@@ -964,11 +861,6 @@ test "a small save over an emptied file doesn't clear its flag" with scenarios {
     ]
     expect restored_after_prune() == healthy
   })
-}
-
-// Changes a file as the drive would, leaving its time as it was.
-fn alter_silently(path: Str, bytes: [u8]) {
-  main_host().edit_disk(disk => disk.files["office/{path}"] = bytes)
 }
 
 test "a row that's added to a cut or altered ledger doesn't clear its flag" with scenarios {
@@ -1117,8 +1009,6 @@ fn with_cut_ledger(scene: fn()) {
     scene()
   })
 }
-
-fn add_to(path: Str, bytes: [u8]) { save(path, files_in("office")[path] + bytes) }
 
 test "rows on top of damage stay flagged at any size, and can be picked or accepted"
     with scenarios {
@@ -1849,8 +1739,6 @@ test "a backup ends by saying that five or more files have gone, on that night a
     expect back_up().exit_code == 0
   })
 }
-
-fn gone_list() -> Text { run_command("gone store").stdout }
 
 test "gone files are listed in order of path, as of any backup" with scenarios {
   with_gone_report(9, () => {

@@ -9,6 +9,11 @@ import ./scenes/office {
   gone_list, inside_refusal, make_link, mode_of, prune_to_newest, refusal, remove, remove_folder,
   rename, restored_after_prune, save, set_mode, set_time, stored_path, time_of, with_office,
 }
+import ./scenes/setups {
+  Mishap, Remnant, Work, Wreck, add_bystanders, bystanders, edit_move_and_empty, empty_bystanders,
+  good_ledger, invoice, numbered_lines, shrank, with_cut_ledger, with_gone_report,
+  with_watched_ledger,
+}
 
 pub fn with_empty_store(scene: fn()) {
   scenarios.run(main, autostart: false, () => {
@@ -277,18 +282,6 @@ test "a copy that's gone from the store is saved again by the next backup" with 
     _ = back_up()
     expect restored_after_prune() == files_in("office")
   })
-}
-
-// The letter is edited for backup 2, moved for backup 3 and emptied for backup 4.
-fn edit_move_and_empty() {
-  _ = back_up()
-  save("rent.txt", letter("rent", 21))
-  _ = back_up()
-  remove("rent.txt")
-  save("lease.txt", letter("rent", 21))
-  _ = back_up()
-  save("lease.txt", "")
-  _ = back_up()
 }
 
 test "history and show list renames, sizes and measures" with scenarios {
@@ -899,65 +892,13 @@ test "a ledger that reads as empty one night, and with a wrong number the next, 
 // These leave nothing but rows, so that work on top of them looks healthy.
 type WreckOfRows = Wreck where it is :emptied | :cut | :altered
 
-type Work =
-  | idle
-  | one_row
-  | many_rows
-  | fills_in
-  | cuts_a_row
-  | retypes_little
-  | retypes_all
-  | repairs
-
-// What befalls the ledger before a day's work. If it's out of reach, a backup finds it so.
-type Mishap = nothing | moved | unreadable | missing
-
 data LedgerDay { mishap: Mishap, work: Work, is_pruned: Bool }
 type LedgerDays = List<LedgerDay> where it.size <= 6
-
-const good_ledger = rows(1, 400)
-
-// None of this leaves a sign by its looks, since the rows are all alike.
-fn Work.done_on(self, bytes: [u8], day: Int) -> List<u8> {
-  first = 1000 * (day + 1)
-  match self {
-    :idle => bytes
-    :one_row => bytes + rows(first, first)
-    :many_rows => bytes + rows(first, first + 150)
-    :fills_in => bytes + good_ledger[min(bytes.size, good_ledger.size)..]
-    :cuts_a_row => bytes[..max(bytes.size - 1, 0) / 13 * 13]
-    :retypes_little => rows(first, first + 20)
-    :retypes_all => rows(first, first + 300)
-    :repairs => good_ledger + rows(first, first)
-  }
-}
 
 fn stays_flagged(last_read: [u8], now: [u8]) -> Bool {
   if now.size * 2 < good_ledger.size { return true }
   if now.starts_with(good_ledger) { return false }
   last_read.starts_with(now) or (not last_read.is_empty() and now.starts_with(last_read))
-}
-
-// Returns the ledger's path afterwards.
-fn Mishap.befall(self, path: Str, day: Int) -> Text {
-  match self {
-    :nothing => {}
-    :moved => {
-      rename(path, "day{day}/ledger.csv")
-      return "day{day}/ledger.csv"
-    }
-    :unreadable => {
-      deny_access(["{path}"])
-      expect flags_of_next_backup() == ["{path}: it couldn't be read"]
-      allow_access()
-    }
-    :missing => {
-      remove("{path}")
-      expect flags_of_next_backup() == ["{path}: it went missing"]
-    }
-  }
-
-  path
 }
 
 test "whatever is done to a damaged ledger, it comes back whole until it's repaired or retyped" (
@@ -995,18 +936,6 @@ test "whatever is done to a damaged ledger, it comes back whole until it's repai
     }
 
     expect restored_after_prune()[path] == good_ledger
-  })
-}
-
-// Backup 2 has flagged the ledger, which was cut off.
-fn with_cut_ledger(scene: fn()) {
-  with_office(() => {
-    for bytes in [good_ledger, Wreck.cut.bytes] {
-      save("ledger.csv", bytes)
-      _ = back_up()
-    }
-
-    scene()
   })
 }
 
@@ -1066,17 +995,6 @@ test "a burst ends though its ledgers gain a row each night, and a later deletio
     expect flags_of_next_backup().size == count
     expect not restored_after_prune().has("rent.txt")
   })
-}
-
-// What a failing drive may leave of the good ledger.
-table Wreck     | bytes: List<u8> {
-  emptied       | []
-  cut           | good_ledger[..4096]
-  altered       | overwritten(good_ledger, 1309, "999")
-  garbled       | overwritten(good_ledger, 512, noise(512))
-  garbage_after | good_ledger + noise(512)
-  zeroed        | zeros(5200)
-  stump         | good_ledger[..26]
 }
 
 // What's added to an empty file can clear its flag, or count as new damage.
@@ -1205,10 +1123,6 @@ test "a ledger that's emptied and given two rows in one day is flagged with a bu
     expect flags_of_next_backup()[4..] == ["ledger.csv: it lost over half of its size"]
     expect restored_after_prune() == healthy
   })
-}
-
-fn numbered_lines(first: Int, last: Int, line: fn(Int) -> Text) -> List<u8> {
-  List.filled_by(last - first + 1, at => "{line(first + at)}\n").join("").into_bytes()
 }
 
 test "four nights of damage, added rows and a repair are reported exactly" with scenarios {
@@ -1426,39 +1340,6 @@ test "ledgers that are added to or cut again while they're watched come back who
   })
 }
 
-table Remnant | bytes: List<u8> {
-  begun_again | rows(901, 902)
-  cut_in_line | good_ledger[..4000]
-  first_rows  | good_ledger[..1300]
-  other_mix   | "x\n".repeat(200).into_bytes()
-  odd_byte    | rows(901, 902) + [0xe9, '\n']
-  converted   | invoice("Ann owes 120.00")
-}
-
-// Files that are only there to make a burst. Emptying three of them is just enough.
-const bystanders: List<Text> = ["a", "b", "c", "d"]
-
-fn add_bystanders(count: Size = bystanders.size) {
-  for name in bystanders[..count] { save(name, letter(name, 5)) }
-}
-
-fn empty_bystanders(count: Size = bystanders.size) {
-  for name in bystanders[..count] { save(name, "") }
-}
-
-// Backup 2 has begun to watch the ledger.
-fn with_watched_ledger(remnant: Remnant, scene: fn()) {
-  with_office(() => {
-    add_bystanders()
-    for bytes in [good_ledger, remnant.bytes] {
-      save("ledger.csv", bytes)
-      expect flags_of_next_backup() == []
-    }
-
-    scene()
-  })
-}
-
 type Sequel =
   | adds_rows(count: u8)
   | adds_odd_byte
@@ -1657,20 +1538,6 @@ test "cutting more off damage doesn't count toward a burst" with scenarios {
   })
 }
 
-// Backup 2 has missed the report and its folder, and the store has only the newest backup.
-fn with_gone_report(newest: Int, scene: fn()) {
-  with_office(() => {
-    _ = back_up()
-    remove_folder("work")
-    for _ in 2..=newest {
-      expect back_up().exit_code == 0
-      prune_to_newest()
-    }
-
-    scene()
-  })
-}
-
 test "a file at a gone file's path is its next version, however late" with scenarios {
   with_gone_report(each(2, 9), () => {
     save("work/report.docx", "")
@@ -1689,8 +1556,6 @@ fn with_gone_ledger(nights: Int, scene: fn()) {
     scene()
   })
 }
-
-const shrank = "ledger.csv: it lost over half of its size"
 
 test "a gone ledger that's begun again is flagged, and outlasts any pruning" with scenarios {
   with_gone_ledger(each(1, 8), () => {
@@ -2301,8 +2166,6 @@ test "junk is skipped and pruned, and a ledger that vanishes and is begun again 
     }
   })
 }
-
-fn invoice(line: Str) -> List<u8> { "%PDF-1.4\n1 0 obj\n({line})\nendobj\n%%EOF\n".bytes }
 
 test "a vanished file doesn't pass for another with its name, or its letterhead and inode"
     with scenarios {

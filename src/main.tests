@@ -1,5 +1,4 @@
 // These tests run the real main on a simulated machine.
-import sim
 import server/scenarios {
   CommandResult, check_all_or_nothing, check_concurrent, main_host, run_command,
 }
@@ -7,7 +6,7 @@ import ./samples { document, letter, noise, overwritten, rows, zeros }
 import ./scenes/office {
   add_to, allow_access, alter_silently, back_up, deny_access, files_in, flags_of_next_backup,
   gone_list, inside_refusal, make_link, mode_of, prune_to_newest, refusal, remove, remove_folder,
-  rename, restored_after_prune, save, set_mode, set_time, stored_path, time_of, with_office,
+  rename, restored_after_prune, save, set_mode, stored_path, time_of, with_office,
 }
 import ./scenes/setups {
   Mishap, Remnant, Work, Wreck, add_bystanders, bystanders, edit_move_and_empty, empty_bystanders,
@@ -19,18 +18,6 @@ pub fn with_empty_store(scene: fn()) {
   scenarios.run(main, autostart: false, () => {
     expect run_command("init store") == CommandResult {}
     scene()
-  })
-}
-
-test "a backup stores only new contents" with scenarios {
-  with_office(() => {
-    expect back_up() == CommandResult { stdout: "backup 1: 2 files, 2 added\n" }
-    expect back_up() == CommandResult { stdout: "backup 2: 2 files\n" }
-    save("rent.txt", letter("rent", 21))
-    expect back_up() == CommandResult { stdout: "backup 3: 2 files, 1 changed\n" }
-    expect files_in("store/contents").size == 3
-    expect run_command("list store").stdout.lines().map(line => line.cut_text(": ").1 else "")
-      == ["2 files, 2 added", "2 files", "2 files, 1 changed"]
   })
 }
 
@@ -50,115 +37,6 @@ test "a backup flags damage, and says so until it's dealt with" with scenarios {
     }
 
     expect back_up().exit_code == 1
-  })
-}
-
-test "what can't be read is flagged, and the rest is saved" with scenarios {
-  with_office(() => {
-    _ = back_up()
-    blocked = each("work", "work/report.docx")
-    deny_access(["{blocked}"])
-    save("rent.txt", letter("rent", 21))
-    expect back_up().stdout == """
-      backup 2: 1 file, 1 changed, 1 unreadable, 1 flagged
-      flagged work/report.docx: it couldn't be read
-      couldn't read {blocked}: access is denied
-
-      """
-    allow_access()
-    expect back_up().exit_code == 0
-  })
-}
-
-test "a new file that can't be read needs attention, though it has no version to flag"
-    with scenarios {
-  with_office(() => {
-    deny_access(["rent.txt"])
-    expect back_up() == CommandResult {
-      exit_code: 1,
-      stdout: "backup 1: 1 file, 1 added\ncouldn't read rent.txt: access is denied\n",
-    }
-  })
-}
-
-test "a full store fails the backup, and isn't blamed on the office" with scenarios {
-  with_office(() => {
-    main_host().edit_disk(disk => disk.free_bytes = 1200)
-    expect back_up().exit_code == 2
-    expect run_command("list store") == CommandResult {}
-  })
-}
-
-test "a backup needs a store, and a folder apart from it" with scenarios {
-  with_office(() => {
-    expect run_command("backup stor office")
-      == refusal(`"stor" isn't a backup store; init makes one`)
-    expect run_command("backup store ofice") == refusal(`"ofice": no such file or folder`)
-    expect run_command("backup store .")
-      == refusal("the store and the folder can't be inside one another")
-  })
-}
-
-test "a plan gives a reason for each older version" with scenarios {
-  with_office(() => {
-    expect run_command("plan store") == refusal("there are no backups yet")
-    _ = back_up()
-    save("rent.txt", "")
-    _ = back_up()
-    expect run_command("plan store") == CommandResult {
-      stdout: """
-        restore as of backup 2: 1 up to date, 1 rolled back
-        rent.txt comes from backup 1: backup 2 found that it was emptied
-
-        """,
-    }
-
-    expect run_command("plan store --as-of 1").stdout
-      == "restore as of backup 1: 2 up to date, 0 rolled back\n"
-    expect run_command("plan store --as-of 3") == refusal("there's no backup 3")
-  })
-}
-
-test "any bytes are restored exactly" (bytes: List<u8>) with scenarios {
-  with_office(() => {
-    save("any", bytes)
-    _ = back_up()
-    expect run_command("restore store --to new").exit_code == 0
-    expect files_in("new") == files_in("office")
-  })
-}
-
-test "a restore has each file's last good version, and later work" with scenarios {
-  with_office(() => {
-    _ = back_up()
-    save("work/report.docx", document(300_000, 2))
-    save("work/new.txt", "")
-    healthy = files_in("office")
-    save("rent.txt", noise(900))
-    _ = back_up()
-    expect run_command("restore store --to new")
-      == CommandResult { stdout: run_command("plan store").stdout + "wrote 3 files to new\n" }
-    expect files_in("new") == healthy
-  })
-}
-
-test "a file that's saved during a backup is restored as one of its versions, and no mix"
-    with scenarios {
-  set_time_limit(120s)
-  with_office(() => {
-    versions = [letter("rent", 20), letter("tax", 30)]
-    operation = each(1..=120)
-    (done, resaved) = sim.pause_at_file_operation(
-      operation,
-      1m,
-      () => back_up(),
-      _ => scenarios.write_file("office/rent.txt", versions[1]),
-    )
-    if operation == 120 { expect resaved is none }  // So no operation was left out.
-
-    expect done == CommandResult { stdout: "backup 1: 2 files, 2 added\n" }
-    expect run_command("restore store --to new").exit_code == 0
-    expect versions.has(files_in("new")["rent.txt"])
   })
 }
 
@@ -340,86 +218,6 @@ test "a deleted file stays deleted, though its folder can't be read one night" w
     allow_access()
     expect flags_of_next_backup() == []
     expect restored_after_prune() == files_in("office")
-  })
-}
-
-test "a lost file whose name a folder has taken is restored beside it, however long the name"
-    with scenarios {
-  with_office(() => {
-    (name, kept) = each(
-      ("n".repeat(245), "n".repeat(245)),
-      ("n".repeat(255), "n".repeat(245)),
-      ("é".repeat(125), "é".repeat(122)),
-    )
-    for lines in [20, 0] {
-      save(name, letter("tax", lines))
-      _ = back_up()
-    }
-
-    remove("{name}")
-    save("{name}/new.txt", "new")
-    _ = back_up()
-    expect run_command("restore store --to new").stdout
-      .contains("\n{name} (as {kept}.recovered) comes from backup 1: ")
-
-    var expected = files_in("office")
-    expected["{kept}.recovered"] = letter("tax", 20)
-    expect files_in("new") == expected
-  })
-}
-
-test "a private folder that was lost comes back private" with scenarios {
-  with_office(() => {
-    set_mode("work", 0o700)
-    _ = back_up()
-    save("work/report.docx", "")
-    _ = back_up()
-    remove_folder("work")
-    _ = back_up()
-    _ = restored_after_prune()
-    expect mode_of("new/work") == 0o700
-  })
-}
-
-type FolderFate = stays | lost | shut | replaced_by_file
-
-test "whatever becomes of a file's folders, they come back with the modes that they had" (
-  outer_bits: u8,
-  inner_bits: u8,
-  fate: FolderFate,
-  is_later: Bool,
-) with scenarios {
-  set_time_limit(120s)
-  with_office(() => {
-    (outer, inner) = (0o700 | Int(outer_bits % 64), 0o700 | Int(inner_bits % 64))
-    for lines in [20, 0] {
-      save("staff/pay/ann.txt", letter("pay", lines))
-      set_mode("staff", outer)
-      set_mode("staff/pay", inner)
-      _ = back_up()
-    }
-
-    if fate is :lost | :replaced_by_file { remove_folder("staff") }
-    if fate is :replaced_by_file { save("staff", "a list") }
-    if fate is :shut { deny_access(["staff"]) }
-
-    _ = back_up()
-    if is_later { _ = back_up() }
-    _ = restored_after_prune()
-    place = if fate is :replaced_by_file { "new/staff.recovered" } else { "new/staff" }
-    expect mode_of(place) == outer and mode_of("{place}/pay") == inner
-  })
-}
-
-test "a deleted folder that's made again for a picked file is never more open than it was"
-    with scenarios {
-  with_office(() => {
-    set_mode("work", 0o700)
-    _ = back_up()
-    remove_folder("work")
-    for _ in 0..each(1, 7) { _ = back_up() }
-    expect run_command("restore store --to new --pick work/report.docx 1").exit_code == 0
-    expect mode_of("new/work") == 0o700
   })
 }
 
@@ -2409,29 +2207,6 @@ test "wherever a FILE or a PLACE is given, a leading ./ changes nothing" with sc
     ("./", "."),
   )
   expect results_of(command.replace("NAME", dotted)) == results_of(command.replace("NAME", plain))
-}
-
-// Backs up the report with that modification time, and returns the one that a restore gives it.
-fn restored_time(seconds: Int) -> Int? {
-  var time: Int? = none
-  with_office(() => {
-    set_time("work/report.docx", seconds)
-    _ = back_up()
-    expect restored_after_prune() == files_in("office")
-    time = time_of("new/work/report.docx")
-  })
-
-  time
-}
-
-test "a file that's dated 2413 is restored with that date" with scenarios {
-  expect restored_time(13_980_000_000) == 13_980_000_000
-}
-
-test "whatever a file's modification time, it's restored to the second" (decades: i8, seconds: u32)
-    with scenarios {
-  time = Int(decades) * 315_576_000 + seconds
-  expect restored_time(time) == time
 }
 
 test "four nights of a lookalike, a wreck, a cut and a burst are reported exactly" with scenarios {

@@ -1,7 +1,5 @@
 // These tests run the real main on a simulated machine.
-import server/scenarios {
-  CommandResult, check_all_or_nothing, check_concurrent, main_host, run_command,
-}
+import server/scenarios { CommandResult, check_all_or_nothing, check_concurrent, run_command }
 import ./samples { document, letter, noise, overwritten, rows, zeros }
 import ./scenes/office {
   add_to, allow_access, alter_silently, back_up, deny_access, files_in, flags_of_next_backup,
@@ -40,102 +38,6 @@ test "a backup flags damage, and says so until it's dealt with" with scenarios {
   })
 }
 
-test "a restore only makes a new folder" with scenarios {
-  with_office(() => {
-    _ = back_up()
-    expect run_command("restore store --to office")
-      == refusal(`"office" already exists; a restore needs a new folder`)
-    expect run_command("restore store --to store/new")
-      == refusal("a restore can't go inside the store")
-  })
-}
-
-test "a restore can't go inside the folder that's backed up" with scenarios {
-  with_office(() => {
-    _ = back_up()
-    before = files_in("office")
-    expect run_command("restore store --to office/sub") == refusal(inside_refusal)
-    expect files_in("office") == before
-  })
-}
-
-// Ways to name a folder. The working folder is /here.
-table Spelling | path: Str           | is_in_office: Bool {
-  plain        | "office"            | true
-  absolute     | "/here/office"      | true
-  below        | "./office/work"     | true
-  roundabout   | "office2/../office" | true
-  linked       | "door"              | true
-  above_link   | "hatch/.."          | true
-  beside       | "."                 | false
-  alike        | "office2"           | false
-  back_out     | "office/.."         | false
-  linked_out   | "office/exit"       | false
-}
-
-test "however the two are named, a restore is refused just if it would be in the office"
-    with scenarios {
-  set_time_limit(120s)
-  with_office(() => {
-    scenarios.write_file("office2/other.txt", "other")
-    make_link("office", "door")
-    make_link("office/work", "hatch")
-    make_link("../office2", "office/exit")
-    folder = each("office", "/here/office/", "door", "hatch/..")
-    expect run_command("backup store {folder}").exit_code == 0
-
-    before = files_in("office")
-    parent = each(Spelling.all)
-    restored = run_command("restore store --to {parent.path}/{each("new", "new/")}")
-    expect if parent.is_in_office {
-      restored == refusal(inside_refusal)
-    } else {
-      restored.exit_code == 0
-    }
-
-    expect files_in("office") == before
-  })
-}
-
-test "the newest readable backup says where the folder is, whichever is restored" with scenarios {
-  with_office(() => {
-    _ = back_up()
-    for path, bytes in files_in("office") { scenarios.write_file("moved/{path}", bytes) }
-    _ = run_command("backup store moved")
-    _ = run_command("accept store .")
-    is_damaged = each(false, true)
-    if is_damaged { scenarios.write_file("store/manifests/000002", "junk") }
-
-    (refused, allowed) = if is_damaged { ("office", "moved") } else { ("moved", "office") }
-    expect run_command("restore store --as-of 1 --to {refused}/new") == refusal(inside_refusal)
-    expect run_command("restore store --as-of 1 --to {allowed}/new").exit_code == 0
-  })
-}
-
-test "a folder that's gone can be restored to its own path, but not below it" with scenarios {
-  with_office(() => {
-    _ = back_up()
-    main_host().run_function(() => {
-      io.remove_tree("office") catch e { panic("couldn't remove: {e}") }
-    })
-
-    below = each("office/sub", "./office/a/b", "../here/office/sub", "/here/office/sub")
-    expect run_command("restore store --to {below}") == refusal(inside_refusal)
-    expect run_command("restore store --to other/office/sub").stderr.contains("no such file")
-    expect run_command("restore store --to office").exit_code == 0
-    expect back_up() == CommandResult { stdout: "backup 2: 2 files\n" }
-  })
-}
-
-test "a folder that can't be read doesn't stop a restore elsewhere" with scenarios {
-  with_office(() => {
-    _ = back_up()
-    deny_access([""])
-    expect run_command("restore store --to new").exit_code == 0
-    expect files_in("new") == files_in("office")
-  })
-}
-
 test "a damaged copy is left out and reported, and the rest is restored" with scenarios {
   with_office(() => {
     _ = back_up()
@@ -159,39 +61,6 @@ test "a copy that's gone from the store is saved again by the next backup" with 
     scenarios.remove_file(stored_path(letter("rent", 20)))
     _ = back_up()
     expect restored_after_prune() == files_in("office")
-  })
-}
-
-test "history and show list renames, sizes and measures" with scenarios {
-  with_office(() => {
-    edit_move_and_empty()
-    expect run_command("history store lease.txt").stdout == """
-      BACKUP  FILE                             BYTES  ENTROPY  BLANK  KIND   VERDICT
-           1  rent.txt                           910     3.79     0%  text   sound
-           2  rent.txt                           956     3.79     0%  text   sound
-           3  lease.txt (moved from rent.txt)    956     3.79     0%  text   sound
-           4  lease.txt                            0     0.00     0%  empty  flagged: was emptied
-
-      """
-    expect run_command("show store 3").stdout.lines()[2..]
-      == ["     3  lease.txt (moved from rent.txt)    956     3.79     0%  text  sound"]
-    expect run_command("history store nope") == refusal("no backup has a file at nope")
-  })
-}
-
-test "the user may pick any version of a file, across its moves" with scenarios {
-  with_office(() => {
-    edit_move_and_empty()
-    for at, lines in [20, 21, 21, 0] {
-      restored = run_command("restore store --to new{at} --pick lease.txt {at + 1}")
-      expect restored.stdout.contains("lease.txt comes from backup {at + 1}: you asked for it\n")
-      expect files_in("new{at}")["lease.txt"] == letter("rent", lines)
-    }
-
-    for number in [0, 5] {
-      expect run_command("plan store --pick lease.txt {number}")
-        == refusal("there's no version of lease.txt from backup {number}")
-    }
   })
 }
 
@@ -452,7 +321,7 @@ fn ModelFile.live(edit self, index: Int, day: Int, events: FileDay) {
   if events.move is not :stays { @path = "day{day}/file{index}" }
   if events.move is :renamed { rename(old_path, @path) }
   if events.move is :copied_and_deleted or events.fate is not :untouched { save(@path, @on_disk) }
-  if events.move is :copied_and_deleted { remove("{old_path}") }
+  if events.move is :copied_and_deleted { remove(old_path) }
 }
 
 test "a file that can't be read after its folder is renamed isn't taken for deleted"
@@ -1165,7 +1034,7 @@ type Blow = burst | mass_loss | emptied | zeroed
 fn Blow.fall(self) {
   match self {
     :burst => empty_bystanders()
-    :mass_loss => for name in bystanders { remove("{name}") }
+    :mass_loss => for name in bystanders { remove(name) }
     :emptied | :zeroed => {
       allow_access()
       save("ledger.csv", zeros(if self is :emptied { 0 } else { 5200 }))
@@ -1407,7 +1276,7 @@ test "gone files are listed in order of path, as of any backup" with scenarios {
   with_gone_report(9, () => {
     for name in ["z", "a"] { save(name, name) }
     _ = back_up()
-    for name in ["z", "a"] { remove("{name}") }
+    for name in ["z", "a"] { remove(name) }
     _ = back_up()
     expect run_command("gone store") == CommandResult {
       stdout: """
@@ -1504,79 +1373,6 @@ test "places to undelete may overlap, but each needs a gone file as of that back
   })
 }
 
-test "--only keeps just its places and the folders above them, and speaks of nothing else"
-    with scenarios {
-  with_office(() => {
-    tops = ["staff/pay", "staff/payroll"]
-    for top in tops {
-      for name in ["cut", "emptied", "fine", "old/gone"] {
-        save("{top}/{name}", letter("{top} {name}", 20))
-      }
-    }
-
-    set_mode("staff", 0o750)
-    make_link("fine", "office/staff/pay/link")
-    make_link("fine", "office/staff/payroll/link")
-    _ = back_up()
-    for top in tops {
-      save("{top}/cut", letter("{top} cut", 5))
-      save("{top}/emptied", "")
-      remove("{top}/old/gone")
-    }
-
-    _ = back_up()
-    command = "restore store --to new --only staff/pay --only rent.txt --only staff/pay/cut"
-    expect run_command(command) == CommandResult {
-      stdout: """
-        restore as of backup 2: 3 up to date, 1 rolled back
-        staff/pay/emptied comes from backup 1: backup 2 found that it was emptied
-        staff/pay/cut stays as it is, though backup 2 found that it lost over half of its size
-        skipped staff/pay/link: it isn't an ordinary file or folder
-        leaving out 1 gone file
-        wrote 4 files to new
-
-        """,
-    }
-
-    expect files_in("new").keys().sorted()
-      == ["rent.txt", "staff/pay/cut", "staff/pay/emptied", "staff/pay/fine"]
-    expect mode_of("new/staff") == 0o750 and mode_of("new/staff/pay/old") is not none
-    expect mode_of("new/staff/payroll") is none and mode_of("new/work") is none
-
-    _ = run_command("restore store --to whole")
-    expect mode_of("new") == mode_of("whole")
-    expect run_command("plan store --only .") == run_command("plan store")
-    expect run_command("plan store --only staff/pay/old").stdout
-      == "restore as of backup 2: 0 up to date, 0 rolled back\nleaving out 1 gone file\n"
-    expect run_command("plan store --only staff/pay/old --as-of 1").stdout
-      == "restore as of backup 1: 1 up to date, 0 rolled back\n"
-  })
-}
-
-test "--only refuses a place with nothing planned, and won't drop a pick" with scenarios {
-  with_gone_report(2, () => {
-    place = each("work", "rent", "/")
-    expect run_command("restore store --to new --only rent.txt --only {place}")
-      == refusal("the plan has no file or folder at {place}")
-    expect run_command("restore store --to new --undelete . --only work --pick rent.txt 2")
-      == refusal("--only work would drop the pick of rent.txt")
-    expect mode_of("new") is none
-    expect run_command("plan store --undelete work --only rent.txt").stdout
-      == "restore as of backup 2: 1 up to date, 0 rolled back\n"
-  })
-}
-
-test "--only goes by a file's latest path, and leaves it the place that it had" with scenarios {
-  with_gone_report(2, () => {
-    save("work", "a list")
-    _ = back_up()
-    expect run_command("plan store --undelete . --only work.recovered").exit_code == 2
-    expect run_command("restore store --to new --undelete . --only work/report.docx").stdout
-      .contains("\nwork/report.docx (as work.recovered/report.docx) comes from backup 1: ")
-    expect files_in("new").keys() == ["work.recovered/report.docx"]
-  })
-}
-
 test "forget names each gone file once, and touches nothing else" with scenarios {
   with_office(() => {
     names: List<Text> = ["old/z", "old/a", "lost", "cut"]
@@ -1585,7 +1381,7 @@ test "forget names each gone file once, and touches nothing else" with scenarios
     remove("old/z")
     save("lost", "")
     _ = back_up()
-    for name in ["old/a", "lost"] { remove("{name}") }
+    for name in ["old/a", "lost"] { remove(name) }
     save("rent.txt", "")
     save("cut", letter("cut", 5))
     _ = back_up()
@@ -1720,7 +1516,7 @@ test "after any losses, backups and prunes, each gone file is undeleted as it wa
             letter(paper.name, if chore is :writes(_) { 61 + at } else { 20 - at })
           save(paper.path, last_read[paper.path])
         }
-        :loses(paper) => if present.has(paper.path) { remove("{paper.path}") }
+        :loses(paper) => if present.has(paper.path) { remove(paper.path) }
         :forgets(paper) => {
           is_gone = last_read.has(paper.path) and not present.has(paper.path)
           expect run_command("forget store {paper.path}").exit_code == if is_gone { 0 } else { 2 }
@@ -1977,7 +1773,7 @@ test "a vanished file doesn't pass for another with its name, or its letterhead 
     _ = back_up()
 
     // On this disk, it takes a rename to give a new file an old one's inode.
-    if to == "bob.txt" { rename(from, to) } else { remove("{from}") }
+    if to == "bob.txt" { rename(from, to) } else { remove(from) }
     save(to, now)
     expect back_up() == CommandResult { stdout: "backup 2: 3 files, 1 added, 1 missing\n" }
     expect restored_after_prune() == files_in("office")

@@ -38,7 +38,7 @@ test "what can't be read is flagged, and the rest is saved" with scenarios {
   with_office(() => {
     _ = back_up()
     blocked = each("work", "work/report.docx")
-    deny_access(["{blocked}"])
+    deny_access([blocked])
     save("rent.txt", letter("rent", 21))
     expect back_up().stdout == """
       backup 2: 1 file, 1 changed, 1 unreadable, 1 flagged

@@ -77,7 +77,7 @@ test "a lost file whose name a folder has taken is restored beside it, however l
       _ = back_up()
     }
 
-    remove("{name}")
+    remove(name)
     save("{name}/new.txt", "new")
     _ = back_up()
     expect run_command("restore store --to new").stdout

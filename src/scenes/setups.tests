@@ -24,6 +24,7 @@ pub table Wreck | bytes: List<u8> {
   stump         | good_ledger[..26]
 }
 
+// What may be left of the good ledger, and is only watched.
 pub table Remnant | bytes: List<u8> {
   begun_again     | rows(901, 902)
   cut_in_line     | good_ledger[..4000]
@@ -132,12 +133,12 @@ pub fn Mishap.befall(self, path: Str, day: Int) -> Text {
       return "day{day}/ledger.csv"
     }
     :unreadable => {
-      deny_access(["{path}"])
+      deny_access([path])
       expect flags_of_next_backup() == ["{path}: it couldn't be read"]
       allow_access()
     }
     :missing => {
-      remove("{path}")
+      remove(path)
       expect flags_of_next_backup() == ["{path}: it went missing"]
     }
   }

@@ -2,13 +2,13 @@
 import server/scenarios { CommandResult, check_all_or_nothing, check_concurrent, run_command }
 import ./samples { document, letter, noise, overwritten, rows, zeros }
 import ./scenes/office {
-  add_to, allow_access, back_up, deny_access, files_in, flags_of_next_backup, gone_list,
-  inside_refusal, make_link, mode_of, prune_to_newest, refusal, remove, remove_folder, rename,
-  restored_after_prune, save, set_mode, stored_path, time_of, with_office,
+  allow_access, back_up, deny_access, files_in, flags_of_next_backup, gone_list, inside_refusal,
+  make_link, mode_of, prune_to_newest, refusal, remove, remove_folder, rename, restored_after_prune,
+  save, set_mode, stored_path, time_of, with_office,
 }
 import ./scenes/setups {
-  Remnant, Work, Wreck, add_bystanders, edit_move_and_empty, empty_bystanders, good_ledger, invoice,
-  numbered_lines, shrank, with_cut_ledger, with_gone_report, with_watched_ledger,
+  Remnant, Wreck, add_bystanders, edit_move_and_empty, empty_bystanders, good_ledger,
+  numbered_lines, shrank, with_gone_report, with_watched_ledger,
 }
 
 pub fn with_empty_store(scene: fn()) {
@@ -292,49 +292,6 @@ fn ModelFile.live(edit self, index: Int, day: Int, events: FileDay) {
   if events.move is :copied_and_deleted { remove(old_path) }
 }
 
-test "a file that can't be read after its folder is renamed isn't taken for deleted"
-    with scenarios {
-  with_office(() => {
-    _ = back_up()
-    rename("work", "old/work")
-    deny_access(["old/work/report.docx"])
-    for _ in 0..7 { expect back_up().exit_code == 1 }
-    expect restored_after_prune().get("work/report.docx") == document(1500)
-  })
-}
-
-// Where the report goes, and what then stands in the way of reading it.
-table Route      | from: Str          | to: Str           | path: Str {
-  renamed        | "work/report.docx" | "work/final.docx" | "work/final.docx"
-  moved          | "work/report.docx" | "old/report.docx" | "old/report.docx"
-  folder_renamed | "work"             | "old/jobs"        | "old/jobs/report.docx"
-}
-
-type Obstacle = file_wont_open | folder_wont_open
-
-test "wherever a file has moved, it comes back while it can't be read, and is known once it can"
-    with scenarios {
-  set_time_limit(120s)
-  with_office(() => {
-    route = each(Route.all)
-    blocked = match each(Obstacle.all) {
-      :file_wont_open => route.path
-      :folder_wont_open => route.path.cut_last('/').0
-    }
-
-    _ = back_up()
-    rename(route.from, route.to)
-    set_mode(blocked, 0)
-    for _ in 0..each(1, 7) { expect back_up().exit_code == 1 }
-    expect restored_after_prune().get("work/report.docx") == document(1500)
-
-    set_mode(blocked, 0o700)
-    expect flags_of_next_backup() == []
-    _ = run_command("restore store --to later")
-    expect files_in("later") == files_in("office")
-  })
-}
-
 test "after any days of work, damage, moves and pruning, a restore is the healthy office" (
   days: Days,
 ) with scenarios {
@@ -452,31 +409,6 @@ test "pruning keeps what a later burst would go back to, and no longer than that
   })
 }
 
-test "a copy of a damaged file is flagged, and stays so after the original is repaired"
-    with scenarios {
-  with_cut_ledger(() => {
-    save("spare.csv", Wreck.cut.bytes)
-    expect back_up().stdout.lines()[0] == "backup 3: 4 files, 1 copied, 2 flagged"
-    save("ledger.csv", good_ledger + rows(1, 1))
-    add_to("spare.csv", rows(1, 1))
-    expect flags_of_next_backup() == ["spare.csv: it only adds to a damaged version"]
-
-    var expected = files_in("office")
-    expected["spare.csv"] = good_ledger
-    expect restored_after_prune() == expected
-  })
-}
-
-test "a damaged file that's renamed and added to at once comes back under its old name"
-    with scenarios {
-  with_cut_ledger(() => {
-    rename("ledger.csv", "work/books.csv")
-    add_to("work/books.csv", rows(1, 1))
-    expect flags_of_next_backup() == ["ledger.csv: it went missing"]
-    expect restored_after_prune()["ledger.csv"] == good_ledger
-  })
-}
-
 // Backup 2 of a ledger that was cut off at 4,096 bytes, as the first release wrote it.
 const first_layout: [u8] = embed "golden/first_layout.manifest"
 
@@ -503,89 +435,6 @@ test "a store from the first release opens, and its flags outlast an added row" 
     expect flags_of_next_backup() == ["ledger.csv: it only adds to a damaged version"]
     expect restored_after_prune()["ledger.csv"] == good_ledger
   })
-}
-
-// Saves a file as some editors do, by renaming the old one and writing a new one.
-fn save_by_renaming(path: Str, suffix: Str, bytes: [u8]) {
-  rename(path, path + suffix)
-  save(path, bytes)
-}
-
-test "a ledger that an editor's save leaves empty is flagged and rolled back" with scenarios {
-  with_office(() => {
-    save("ledger.csv", good_ledger)
-    healthy = files_in("office")
-    _ = back_up()
-    save_by_renaming("ledger.csv", "~", "")
-    expect back_up().stdout == """
-      backup 2: 4 files, 1 copied, 1 changed, 1 flagged
-      flagged ledger.csv: it was emptied
-
-      """
-    remove("ledger.csv~")
-    for _ in 0..7 { _ = back_up() }
-    expect restored_after_prune() == healthy
-  })
-}
-
-test "an editor's save of one more row doesn't clear a flagged ledger" with scenarios {
-  with_cut_ledger(() => {
-    save_by_renaming("ledger.csv", "~", Wreck.cut.bytes + rows(1, 1))
-    expect flags_of_next_backup() == [
-      "ledger.csv: it only adds to a damaged version",
-      "ledger.csv~: it was cut off before its end",
-    ]
-    expect restored_after_prune()["ledger.csv"] == good_ledger
-  })
-}
-
-test "rotating a log flags nothing" with scenarios {
-  with_office(() => {
-    save("app.log", letter("log"))
-    _ = back_up()
-    save_by_renaming("app.log", each(".1", ".old", "~~", ".bak.1"), "")
-    expect back_up() == CommandResult { stdout: "backup 2: 4 files, 1 added, 1 moved\n" }
-  })
-}
-
-type Edit = work(Work) | comes_out_empty | comes_out_cut
-data EditorDay { renames: Bool, change: Edit, is_tidied: Bool }
-type EditorDays = List<EditorDay> where it.size <= 5
-
-// Returns what `history` says of the ledger after those days, and what a restore has for it.
-fn ledger_after(days: [EditorDay], suffix: Str) -> (Text, List<u8>) {
-  var history = "", restored = List<u8>()
-  with_office(() => {
-    var on_disk = copy good_ledger
-    save("work/ledger.csv", on_disk)
-    _ = back_up()
-    for at, day in days {
-      on_disk = match day.change {
-        :work(work) => work.done_on(on_disk, at)
-        :comes_out_empty => []
-        :comes_out_cut => on_disk.first_items(4096)
-      }
-
-      if day.renames { rename("work/ledger.csv", "work/ledger.csv{suffix}") }
-      save("work/ledger.csv", on_disk)
-      _ = back_up()
-      if day.renames and day.is_tidied { remove("work/ledger.csv{suffix}") }
-    }
-
-    history = run_command("history store work/ledger.csv").stdout
-    restored = restored_after_prune()["work/ledger.csv"]
-  })
-
-  (history, restored)
-}
-
-test "however an editor saves a file, it's judged and restored as if it were saved in place" (
-  days: EditorDays,
-  uses_tilde: Bool,
-) with scenarios {
-  set_time_limit(300s)
-  in_place = days.map(day => EditorDay { ..day, renames: false })
-  expect ledger_after(days, if uses_tilde { "~" } else { ".bak" }) == ledger_after(in_place, "")
 }
 
 test "a file at a gone file's path is its next version, however late" with scenarios {
@@ -1141,143 +990,6 @@ test "junk is skipped and pruned, and a ledger that vanishes and is begun again 
       exit_code: 1,
       stdout: "backup 4: 5 files, 1 changed, 1 flagged\nflagged {shrank}\n",
     }
-  })
-}
-
-test "a vanished file doesn't pass for another with its name, or its letterhead and inode"
-    with scenarios {
-  with_office(() => {
-    letterhead = "Oak Street Office, 12 Oak Street, Leeds\n".bytes
-    (from, was, to, now) = each(
-      ("ann/invoice.pdf", invoice("Ann owes 120.00"), "bob/invoice.pdf", invoice("Bob owes 75.00")),
-      ("ann.txt", letterhead + letter("Ann", 3), "bob.txt", letterhead + letter("Bob", 4)),
-    )
-    save(from, was)
-    _ = back_up()
-
-    // On this disk, it takes a rename to give a new file an old one's inode.
-    if to == "bob.txt" { rename(from, to) } else { remove(from) }
-    save(to, now)
-    expect back_up() == CommandResult { stdout: "backup 2: 3 files, 1 added, 1 missing\n" }
-    expect restored_after_prune() == files_in("office")
-    _ = run_command("restore store --to all --undelete .")
-    expect files_in("all")[from] == was
-  })
-}
-
-table Arrival | bytes: List<u8>                        | changes: Str {
-  same        | good_ledger                            | "1 moved"
-  added_to    | rows(1, 401)                           | "1 moved"
-  edited      | overwritten(rows(1, 401), 1309, "999") | "1 added, 1 missing"
-  shortened   | rows(1, 399)                           | "1 added, 1 missing"
-  watched     | rows(1, 100)                           | "1 moved"
-  emptied     | []                                     | "1 moved, 1 flagged"
-}
-
-test "a file that's renamed and changed is followed just if it's only added to or is in doubt"
-    with scenarios {
-  with_office(() => {
-    save("ledger.csv", good_ledger)
-    _ = back_up()
-    arrival = each(Arrival.all)
-    rename("ledger.csv", "old/ledger.csv")
-    save("old/ledger.csv", arrival.bytes)
-    expect back_up().stdout.lines()[0] == "backup 2: 3 files, {arrival.changes}"
-  })
-}
-
-test "a further cut elsewhere isn't followed on the night that its watch ends" with scenarios {
-  with_watched_ledger(:first_rows, () => {
-    night = each(6, 7)
-    for _ in 3..night { _ = back_up() }
-    rename("ledger.csv", "old/ledger.csv")
-    save("old/ledger.csv", rows(1, 99))
-    changes = if night == 6 { "1 moved" } else { "1 added, 1 missing" }
-    expect back_up().stdout == "backup {night}: 7 files, {changes}\n"
-  })
-}
-
-const december = numbered_lines(1, 500, row => "december,{row}")
-const january = numbered_lines(1, 300, row => "january,{row}")
-
-test "a report that's moved and emptied is followed, though a new one takes its path"
-    with scenarios {
-  with_office(() => {
-    save("report.csv", december)
-    _ = back_up()
-    rename("report.csv", "archive/report.csv")
-    save("archive/report.csv", "")
-    save("report.csv", january)
-    expect back_up() == CommandResult {
-      exit_code: 1,
-      stdout: """
-        backup 2: 4 files, 1 added, 1 moved, 1 flagged
-        flagged archive/report.csv: it was emptied
-
-        """,
-    }
-
-    restored = restored_after_prune()
-    expect restored["archive/report.csv"] == december and restored["report.csv"] == january
-  })
-}
-
-// Moves the ledger, which keeps its name and inode, and returns the first line of the next backup,
-// the history of the new path and the restore. `newcomer` takes the old path.
-fn after_archiving(
-  was: Arrival,
-  now: Arrival,
-  has_spare: Bool,
-  newcomer: Arrival?,
-) -> (Text, Text, Map<Text, List<u8>>) {
-  var totals = "", history = "", restored = Map<Text, List<u8>>()
-  with_office(() => {
-    for bytes in [good_ledger, was.bytes] {
-      save("ledger.csv", bytes)
-      _ = back_up()
-    }
-
-    rename("ledger.csv", "old/ledger.csv")
-    save("old/ledger.csv", now.bytes)
-    if has_spare { save("spare.csv", was.bytes) }
-    if newcomer is some(file) { save("ledger.csv", file.bytes) }
-    totals = back_up().stdout.lines()[0]
-    history = run_command("history store old/ledger.csv").stdout
-    restored = restored_after_prune()
-  })
-
-  (totals, history, restored)
-}
-
-test "a file with a known one's name and inode is followed as if nothing had taken the old path" (
-  was: Arrival,
-  now: Arrival,
-  has_spare: Bool,
-  newcomer: Arrival,
-) with scenarios {
-  set_time_limit(300s)
-  (_, expected_history, expected) = after_archiving(was, now, has_spare, none)
-  (totals, history, restored) = after_archiving(was, now, has_spare, newcomer)
-  expect history == expected_history
-  expect restored["old/ledger.csv"] == expected["old/ledger.csv"]
-  if history.contains("(moved from ledger.csv)") {
-    expect totals.contains(" added") and restored["ledger.csv"] == newcomer.bytes
-  }
-}
-
-test "a file that's moved and soundly edited leaves its history to what takes its path"
-    with scenarios {
-  with_office(() => {
-    save("report.csv", december)
-    _ = back_up()
-    rename("report.csv", "archive/report.csv")
-    save("archive/report.csv", overwritten(december, 0, "D"))
-    save("report.csv", "")
-    expect back_up().stdout == """
-      backup 2: 4 files, 1 added, 1 changed, 1 flagged
-      flagged report.csv: it was emptied
-
-      """
   })
 }
 

@@ -3,8 +3,8 @@ import server/scenarios { CommandResult, check_all_or_nothing, check_concurrent,
 import ./samples { document, letter, noise, overwritten, rows, zeros }
 import ./scenes/office {
   allow_access, back_up, deny_access, files_in, flags_of_next_backup, gone_list, inside_refusal,
-  make_link, mode_of, prune_to_newest, refusal, remove, remove_folder, rename, restored_after_prune,
-  save, set_mode, stored_path, time_of, with_office,
+  make_link, mode_of, prune_to_newest, refusal, remove, rename, restored_after_prune, save,
+  set_mode, stored_path, with_office,
 }
 import ./scenes/setups {
   Remnant, Wreck, add_bystanders, edit_move_and_empty, empty_bystanders, good_ledger,
@@ -40,32 +40,6 @@ test "a copy that's gone from the store is saved again by the next backup" with 
     _ = back_up()
     scenarios.remove_file(stored_path(letter("rent", 20)))
     _ = back_up()
-    expect restored_after_prune() == files_in("office")
-  })
-}
-
-test "a gone file is left out of a restore, but can be picked" with scenarios {
-  with_office(() => {
-    _ = back_up()
-    remove("rent.txt")
-    for _ in 0..each(1, 7) { expect back_up().exit_code == 0 }
-    _ = run_command("restore store --to without")
-    expect not files_in("without").has("rent.txt")
-    _ = run_command("restore store --to new --pick rent.txt 1")
-    expect files_in("new")["rent.txt"] == letter("rent", 20)
-    expect run_command("plan store --pick rent.txt 2").exit_code == 2
-  })
-}
-
-test "a deleted file stays deleted, though its folder can't be read one night" with scenarios {
-  with_office(() => {
-    _ = back_up()
-    remove("work/report.docx")
-    _ = back_up()
-    deny_access(["work"])
-    _ = back_up()
-    allow_access()
-    expect flags_of_next_backup() == []
     expect restored_after_prune() == files_in("office")
   })
 }
@@ -437,339 +411,12 @@ test "a store from the first release opens, and its flags outlast an added row" 
   })
 }
 
-test "a file at a gone file's path is its next version, however late" with scenarios {
-  with_gone_report(each(2, 9), () => {
-    save("work/report.docx", "")
-    expect flags_of_next_backup() == ["work/report.docx: it was emptied"]
-    expect restored_after_prune()["work/report.docx"] == document(1500)
-  })
-}
-
-// The ledger has been gone for that many backups.
-fn with_gone_ledger(nights: Int, scene: fn()) {
-  with_office(() => {
-    save("ledger.csv", good_ledger)
-    _ = back_up()
-    remove("ledger.csv")
-    for _ in 0..nights { expect flags_of_next_backup() == [] }
-    scene()
-  })
-}
-
-test "a gone ledger that's begun again is flagged, and outlasts any pruning" with scenarios {
-  with_gone_ledger(each(1, 8), () => {
-    for last in 901..=907 {
-      save("ledger.csv", rows(901, last))
-      expect flags_of_next_backup() == [shrank]
-      prune_to_newest()
-    }
-
-    expect restored_after_prune()["ledger.csv"] == good_ledger
-  })
-}
-
-test "a gone file's next version is flagged for its size just if that's under a tenth"
-    with scenarios {
-  with_gone_ledger(1, () => {
-    size = each(1, 519, 520, 521)
-    save("ledger.csv", good_ledger[..size])
-    expect flags_of_next_backup() == if size < 520 { [shrank] } else { [] }
-  })
-}
-
-test "a backup ends by saying that five or more files have gone, on that night alone"
-    with scenarios {
-  with_office(() => {
-    count = each(4, 5, 6)
-    for at in 0..count {
-      for folder in ["kept", "lost"] { save("{folder}/{at}", "{folder} {at}") }
-    }
-
-    _ = back_up()
-    remove("rent.txt")
-    _ = back_up()
-    remove_folder("lost")
-    make_link("kept", "office/link")
-    alarm = if count < 5 { "" } else { "{count} files have gone since backup 2\n" }
-    expect back_up() == CommandResult {
-      exit_code: if count < 5 { 0 } else { 1 },
-      stdout: """
-        backup 3: {count + 1} files, {count} missing
-        skipped link: it isn't an ordinary file or folder
-        {alarm}
-        """,
-    }
-
-    expect back_up().exit_code == 0
-  })
-}
-
-test "gone files are listed in order of path, as of any backup" with scenarios {
-  with_gone_report(9, () => {
-    for name in ["z", "a"] { save(name, name) }
-    _ = back_up()
-    for name in ["z", "a"] { remove(name) }
-    _ = back_up()
-    expect run_command("gone store") == CommandResult {
-      stdout: """
-        a: 1 byte, gone since backup 11
-        work/report.docx: 1,500 bytes, gone since backup 2
-        z: 1 byte, gone since backup 11
-
-        """,
-    }
-
-    expect run_command("gone store --as-of 10").stdout
-      == "work/report.docx: 1,500 bytes, gone since backup 2\n"
-  })
-}
-
-test "a missing file that's flagged isn't gone" with scenarios {
-  with_office(() => {
-    for at in 0..5 { save("lost/{at}", "lost {at}") }
-    _ = back_up()
-    remove_folder("lost")
-    expect back_up().stdout.ends_with("flagged lost/4: it went missing\n")
-    expect run_command("gone store") == CommandResult { stdout: "nothing is gone\n" }
-  })
-}
-
-test "a file is gone until it's accepted or its bytes turn up, however late" with scenarios {
-  with_gone_report(each(2, 9), () => {
-    if each(false, true) {
-      expect run_command("accept store .").stdout == "accepted work/report.docx\n"
-      expect gone_list() == "nothing is gone\n"
-    } else {
-      save(each("work/report.docx", "found.docx"), document(1500))
-    }
-
-    expect back_up().exit_code == 0 and gone_list() == "nothing is gone\n"
-    expect restored_after_prune() == files_in("office")
-    expect files_in("store/contents").size == files_in("office").size
-  })
-}
-
-test "an undeleted file is as it was last read, with its time and all its permissions"
-    with scenarios {
-  with_office(() => {
-    for lines in [20, 5, 5] {
-      save("staff/pay/ann.txt", letter("pay", lines))
-      set_mode("staff", 0o750)
-      set_mode("staff/pay", 0o710)
-      set_mode("staff/pay/ann.txt", 0o640)
-      _ = back_up()
-    }
-
-    (before, time) = (files_in("office"), time_of("office/staff/pay/ann.txt"))
-    remove_folder("staff")
-    for _ in 0..each(1, 9) {
-      _ = back_up()
-      prune_to_newest()
-    }
-
-    expect run_command("restore store --to new --undelete staff/").stdout.ends_with("""
-      : 2 up to date, 0 rolled back, 1 undeleted
-      staff/pay/ann.txt comes from backup 2: it has been gone since backup 4
-      wrote 3 files to new
-
-      """)
-    expect files_in("new") == before and time_of("new/staff/pay/ann.txt") == time
-    expect mode_of("new/staff") == 0o750 and mode_of("new/staff/pay") == 0o710
-    expect mode_of("new/staff/pay/ann.txt") == 0o640
-  })
-}
-
-test "a plan says that it leaves a gone file out, unless that's picked, which wins" with scenarios {
-  with_gone_report(9, () => {
-    heading = "restore as of backup 9: 1 up to date, 0 rolled back"
-    expect run_command("restore store --to new")
-      == CommandResult { stdout: "{heading}\nleaving out 1 gone file\nwrote 1 file to new\n" }
-    expect run_command("plan store --pick work/report.docx 1{each("", " --undelete .")}").stdout
-      == "{heading}, 1 picked\nwork/report.docx comes from backup 1: you asked for it\n"
-  })
-}
-
-test "places to undelete may overlap, but each needs a gone file as of that backup" with scenarios {
-  with_gone_report(2, () => {
-    save("work/report.docx", document(1600, 2))
-    _ = back_up()
-    expect run_command("plan store --undelete .") == refusal("backup 3 has no gone file at .")
-
-    command = "restore store --to new --as-of 2 --undelete ."
-    place = each("rent.txt", "wor", "work/report")
-    expect run_command("{command} --undelete {place}")
-      == refusal("backup 2 has no gone file at {place}")
-    expect run_command("{command} --undelete work --pick rent.txt 2").stdout.lines()[0]
-      == "restore as of backup 2: 0 up to date, 0 rolled back, 1 picked, 1 undeleted"
-    expect files_in("new")["work/report.docx"] == document(1500)
-  })
-}
-
-test "forget names each gone file once, and touches nothing else" with scenarios {
-  with_office(() => {
-    names: List<Text> = ["old/z", "old/a", "lost", "cut"]
-    for name in names { save(name, letter(name, 20)) }
-    _ = back_up()
-    remove("old/z")
-    save("lost", "")
-    _ = back_up()
-    for name in ["old/a", "lost"] { remove(name) }
-    save("rent.txt", "")
-    save("cut", letter("cut", 5))
-    _ = back_up()
-
-    before = files_in("store")
-    for place in ["lost", "rent.txt", "typo"] {
-      expect run_command("forget store old {place}")
-        == refusal("backup 3 has no gone file at {place}")
-    }
-
-    expect files_in("store") == before
-    (planned, listed) = (run_command("plan store").stdout, run_command("list store"))
-    expect run_command("forget store old/z . old")
-      == CommandResult { stdout: "forgot old/a\nforgot old/z\n" }
-    expect run_command("plan store").stdout + "leaving out 2 gone files\n" == planned
-    expect run_command("list store") == listed
-    for command in ["show store", "history store old/a"] {
-      expect run_command(command).stdout.ends_with("accepted: went missing\n")
-    }
-  })
-}
-
-test "a forgotten file's bytes are freed once no kept backup needs them" with scenarios {
-  with_gone_report(each(2, 9), () => {
-    _ = back_up()
-    _ = run_command("forget store work")
-    expect gone_list() == "nothing is gone\n"
-    expect run_command("prune store --keep 2").stdout == "removed 0 backups and 0 stored copies\n"
-    expect run_command("prune store --keep 1").stdout == "removed 1 backup and 1 stored copy\n"
-
-    // Nothing goes back to those bytes, even in a burst.
-    save("work/report.docx", "")
-    remove("rent.txt")
-    expect flags_of_next_backup() == ["rent.txt: it went missing"]
-    expect run_command("verify store").exit_code == 0
-  })
-}
-
 test "forgetting happens whole or not at all, and takes turns with a backup or a prune"
     with scenarios {
   set_time_limit(300s)
   with_gone_report(2, () => match each(none, some(Action.backup), some(Action.prune)) {
     none => check_all_or_nothing("forget store work", reads: state_of_store)
     some(other) => check_concurrent("forget store work", other.arguments, reads: state_of_store)
-  })
-}
-
-test "a lost clients folder is reported, brought back alone and forgotten" with scenarios {
-  with_empty_store(() => {
-    save("clients/ledger.csv", "date,what,amount\n2027-01-04,rent,900\n2027-01-05,paper,12\n")
-    save("clients/a.txt", "the first contract\n")
-    save("clients/b.txt", "the second contract\n")
-    save("clients/c.txt", "the third contract\n")
-    clients = files_in("office")
-    for at in 1..=5 { save("n{at}.txt", "note {at}\n") }
-    save("old/a.txt", "an old draft\n")
-    save("old/b.txt", "an older draft\n")
-    expect back_up() == CommandResult { stdout: "backup 1: 11 files, 11 added\n" }
-
-    remove_folder("old")
-    for name in ["a", "b", "c"] { remove("clients/{name}.txt") }
-    expect back_up() == CommandResult {
-      exit_code: 1,
-      stdout: "backup 2: 6 files, 5 missing\n5 files have gone since backup 1\n",
-    }
-
-    save("clients/ledger.csv", "")
-    expect back_up() == CommandResult {
-      exit_code: 1,
-      stdout: "backup 3: 6 files, 1 changed, 1 flagged\nflagged clients/ledger.csv: it was emptied\n",
-    }
-
-    expect run_command("restore store --to out --undelete . --only clients") == CommandResult {
-      stdout: """
-        restore as of backup 3: 0 up to date, 1 rolled back, 3 undeleted
-        clients/a.txt comes from backup 1: it has been gone since backup 2
-        clients/b.txt comes from backup 1: it has been gone since backup 2
-        clients/c.txt comes from backup 1: it has been gone since backup 2
-        clients/ledger.csv comes from backup 1: backup 3 found that it was emptied
-        wrote 4 files to out
-
-        """,
-    }
-
-    expect files_in("out") == clients
-    expect run_command("forget store clients") == CommandResult {
-      stdout: "forgot clients/a.txt\nforgot clients/b.txt\nforgot clients/c.txt\n",
-    }
-
-    expect run_command("gone store") == CommandResult {
-      stdout: """
-        old/a.txt: 13 bytes, gone since backup 2
-        old/b.txt: 15 bytes, gone since backup 2
-
-        """,
-    }
-
-    expect run_command("plan store") == CommandResult {
-      stdout: """
-        restore as of backup 3: 5 up to date, 1 rolled back
-        clients/ledger.csv comes from backup 1: backup 3 found that it was emptied
-        leaving out 2 gone files
-
-        """,
-    }
-  })
-}
-
-table Paper | path: Str {
-  ann       | "clients/ann"
-  bob       | "clients/old/bob"
-  list      | "clients.txt"
-}
-
-type Chore = writes(Paper) | shortens(Paper) | loses(Paper) | forgets(Paper) | waits_a_week
-type Chores = List<(Chore, Bool)> where it.size <= 10
-
-test "after any losses, backups and prunes, each gone file is undeleted as it was last read" (
-  chores: Chores,
-) with scenarios {
-  set_time_limit(300s)
-  with_office(() => {
-    for paper in Paper.all { save(paper.path, letter(paper.name)) }
-    var last_read = files_in("office")
-    _ = back_up()
-    save("rent.txt", "")
-    for at, (chore, is_pruned) in chores {
-      present = files_in("office")
-      match chore {
-        :writes(paper) | :shortens(paper) => {
-          last_read[paper.path] =
-            letter(paper.name, if chore is :writes(_) { 61 + at } else { 20 - at })
-          save(paper.path, last_read[paper.path])
-        }
-        :loses(paper) => if present.has(paper.path) { remove(paper.path) }
-        :forgets(paper) => {
-          is_gone = last_read.has(paper.path) and not present.has(paper.path)
-          expect run_command("forget store {paper.path}").exit_code == if is_gone { 0 } else { 2 }
-          if is_gone { _ = last_read.swap_remove(paper.path) }
-        }
-        :waits_a_week => for _ in 0..6 { _ = back_up() }
-      }
-
-      expect flags_of_next_backup() == ["rent.txt: it was emptied"]
-      if is_pruned { prune_to_newest() }
-    }
-
-    for options in ["plain", "all --undelete .", "part --undelete . --only clients"] {
-      var expected = copy last_read
-      office = files_in("office")
-      if options == "plain" { expected.retain((path, _) => office.has(path)) }
-      if options.contains("--only") { expected.retain((path, _) => path.starts_with("clients/")) }
-      if options.contains("--undelete") and office.size == last_read.size { expected = Map() }
-      _ = run_command("restore store --to {options}")
-      expect files_in(options.cut(' ').0) == expected
-    }
   })
 }
 

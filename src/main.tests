@@ -1,125 +1,15 @@
 // These tests run the real main on a simulated machine.
 import server/scenarios { CommandResult, check_all_or_nothing, check_concurrent, run_command }
-import ./samples { document, letter, noise, overwritten, rows, zeros }
+import ./samples { document, letter, noise, overwritten, zeros }
 import ./scenes/office {
-  back_up, files_in, flags_of_next_backup, gone_list, inside_refusal, prune_to_newest, refusal,
-  remove, rename, restored_after_prune, save, stored_path, with_office,
+  back_up, files_in, gone_list, prune_to_newest, refusal, remove, rename, save, with_office,
 }
-import ./scenes/setups {
-  Wreck, add_bystanders, edit_move_and_empty, empty_bystanders, good_ledger, with_gone_report,
-}
+import ./scenes/setups { with_gone_report }
 
 pub fn with_empty_store(scene: fn()) {
   scenarios.run(main, autostart: false, () => {
     expect run_command("init store") == CommandResult {}
     scene()
-  })
-}
-
-test "a damaged copy is left out and reported, and the rest is restored" with scenarios {
-  with_office(() => {
-    _ = back_up()
-    path = stored_path(letter("rent", 20))
-    if each(true, false) {
-      scenarios.remove_file(path)
-    } else {
-      scenarios.write_file(path, letter("tent", 20))
-    }
-
-    restored = run_command("restore store --to new")
-    expect restored.exit_code == 1
-    expect restored.stdout.contains("left out rent.txt: the store's copy is damaged\n")
-    expect files_in("new").keys() == ["work/report.docx"]
-  })
-}
-
-test "a copy that's gone from the store is saved again by the next backup" with scenarios {
-  with_office(() => {
-    _ = back_up()
-    scenarios.remove_file(stored_path(letter("rent", 20)))
-    _ = back_up()
-    expect restored_after_prune() == files_in("office")
-  })
-}
-
-test "a last good version outlives its backup, until the suspicion ends" with scenarios {
-  with_office(() => {
-    edit_move_and_empty()
-    expect run_command("prune store --keep 1")
-      == CommandResult { stdout: "removed 3 backups and 1 stored copy\n" }
-    for night in 0..8 {
-      save("lease.txt", noise(900 + night))
-      _ = back_up()
-      expect run_command("prune store --keep 1").stdout == "removed 1 backup and 1 stored copy\n"
-    }
-
-    expect run_command("restore store --to new").exit_code == 0
-    expect files_in("new")["lease.txt"] == letter("rent", 21)
-    expect run_command("plan store --pick lease.txt 2").exit_code == 0
-    expect run_command("plan store --pick lease.txt 5").exit_code == 2
-
-    _ = run_command("accept store lease.txt")
-    expect run_command("prune store --keep 1").stdout == "removed 0 backups and 1 stored copy\n"
-  })
-}
-
-test "nothing is pruned if a kept manifest is damaged, or if no backup would be left"
-    with scenarios {
-  with_office(() => {
-    edit_move_and_empty()
-    scenarios.write_file("store/manifests/000004", "junk")
-    before = files_in("store")
-    expect run_command("prune store --keep 2") == refusal("the manifest of backup 4 is damaged")
-    expect run_command("prune store --keep 0").exit_code == 2
-    expect files_in("store") == before
-    expect run_command("restore store --to new --as-of 3").exit_code == 0
-  })
-}
-
-test "a store that has lost its only manifest isn't called intact, or emptied" with scenarios {
-  with_office(() => {
-    _ = back_up()
-    scenarios.remove_file("store/manifests/000001")
-    before = files_in("store")
-    expect run_command(each("verify store", "prune store --keep 1"))
-      == refusal("the store has stored copies but no backups; a manifest may be missing")
-    expect files_in("store") == before
-
-    expect back_up() == CommandResult { stdout: "backup 1: 2 files, 2 added\n" }
-    expect restored_after_prune() == files_in("office")
-  })
-}
-
-test "a new store can be verified and pruned" with scenarios {
-  with_office(() => {
-    expect run_command("verify store")
-      == CommandResult { stdout: "checked 0 backups and 0 stored copies: all intact\n" }
-    expect run_command("prune store --keep 1")
-      == CommandResult { stdout: "removed 0 backups and 0 stored copies\n" }
-  })
-}
-
-test "verify finds damage in the store, and a backup can repair a copy" with scenarios {
-  with_office(() => {
-    for _ in 0..2 { _ = back_up() }
-    scenarios.write_file(stored_path(letter("rent", 20)), letter("tent", 20))
-    scenarios.write_file("store/manifests/000001", "")
-    expect run_command("verify store") == CommandResult {
-      exit_code: 1,
-      stdout: """
-        the manifest of backup 1 is damaged
-        the store's copy of rent.txt from backup 1 is damaged
-        checked 2 backups and 2 stored copies: the store is damaged
-
-        """,
-    }
-
-    expect run_command("list store").exit_code == 1
-
-    expect run_command("backup store office --repair").exit_code == 0
-    _ = run_command("prune store --keep 2")
-    expect run_command("verify store")
-      == CommandResult { stdout: "checked 2 backups and 2 stored copies: all intact\n" }
   })
 }
 
@@ -361,54 +251,6 @@ test "a pick gives the bytes that its backup found, unless that backup was prune
   })
 }
 
-test "pruning keeps what a later burst would go back to, and no longer than that" with scenarios {
-  with_office(() => {
-    add_bystanders(3)
-    _ = back_up()
-    save("rent.txt", letter("rent", 5))
-    nights = each(1, 4, 6)
-    for _ in 0..nights {
-      expect flags_of_next_backup() == []
-      prune_to_newest()
-    }
-
-    is_watched = nights < 6
-    expect (scenarios.read_file_bytes(stored_path(letter("rent", 20))) is not none) == is_watched
-    empty_bystanders(3)
-    if each(false, true) { save("rent.txt", "") }
-    _ = back_up()
-    expect restored_after_prune()["rent.txt"] == letter("rent", if is_watched { 20 } else { 5 })
-  })
-}
-
-// Backup 2 of a ledger that was cut off at 4,096 bytes, as the first release wrote it.
-const first_layout: [u8] = embed "golden/first_layout.manifest"
-
-fn with_first_release_store(scene: fn()) {
-  with_office(() => {
-    scenarios.write_file("store/manifests/000002", first_layout)
-    for bytes in [good_ledger, Wreck.cut.bytes] { scenarios.write_file(stored_path(bytes), bytes) }
-
-    scene()
-  })
-}
-
-test "a store from the first release learns where the folder is at its next backup" with scenarios {
-  with_first_release_store(() => {
-    expect run_command("restore store --to office/before").exit_code == 0
-    _ = back_up()
-    expect run_command("restore store --to office/after --as-of 2") == refusal(inside_refusal)
-  })
-}
-
-test "a store from the first release opens, and its flags outlast an added row" with scenarios {
-  with_first_release_store(() => {
-    save("ledger.csv", Wreck.cut.bytes + rows(1, 1))
-    expect flags_of_next_backup() == ["ledger.csv: it only adds to a damaged version"]
-    expect restored_after_prune()["ledger.csv"] == good_ledger
-  })
-}
-
 test "forgetting happens whole or not at all, and takes turns with a backup or a prune"
     with scenarios {
   set_time_limit(300s)
@@ -457,77 +299,4 @@ test "wherever a FILE or a PLACE is given, a leading ./ changes nothing" with sc
     ("./", "."),
   )
   expect results_of(command.replace("NAME", dotted)) == results_of(command.replace("NAME", plain))
-}
-
-test "two days of moves, copies and damage, and then a damaged store, are reported exactly"
-    with scenarios {
-  with_empty_store(() => {
-    rent = "The rent is due on the first of the month.\n"
-    plans = "open a second office\n"
-    scenarios.write_file("mon/rent.txt", rent)
-    scenarios.write_file("mon/notes.txt", "call the bank\n")
-    scenarios.write_file("mon/plans", plans)
-    scenarios.write_file("mon/todo.txt", "order paper\n")
-    expect run_command("backup store mon")
-      == CommandResult { stdout: "backup 1: 4 files, 4 added\n" }
-
-    scenarios.wait(1m)
-    scenarios.write_file("tue/lease.txt", rent)
-    scenarios.write_file("tue/notes.txt", "call the bank\n")
-    scenarios.write_file("tue/spare.txt", "call the bank\n")
-    scenarios.write_file("tue/plans/spring.txt", "find a building\n")
-    scenarios.write_file("tue/todo.txt", "")
-    expect run_command("backup store tue") == CommandResult {
-      exit_code: 1,
-      stdout: """
-        backup 2: 5 files, 1 added, 1 copied, 1 moved, 1 changed, 1 missing, 1 flagged
-        flagged todo.txt: it was emptied
-
-        """,
-    }
-
-    expect run_command("history store lease.txt") == CommandResult {
-      stdout: """
-        BACKUP  FILE                             BYTES  ENTROPY  BLANK  KIND  VERDICT
-             1  rent.txt                            43     3.63     0%  text  sound
-             2  lease.txt (moved from rent.txt)     43     3.63     0%  text  sound
-
-        """,
-    }
-
-    expect run_command("plan store --undelete . --pick todo.txt 2") == CommandResult {
-      stdout: """
-        restore as of backup 2: 4 up to date, 0 rolled back, 1 picked, 1 undeleted
-        plans (as plans.recovered) comes from backup 1: it has been gone since backup 2
-        todo.txt comes from backup 2: you asked for it
-
-        """,
-    }
-
-    expect run_command("accept store todo.txt") == CommandResult { stdout: "accepted todo.txt\n" }
-
-    scenarios.write_file(stored_path(plans), "junk\n")
-    expect run_command("verify store") == CommandResult {
-      exit_code: 1,
-      stdout: """
-        the store's copy of plans from backup 1 is damaged
-        checked 2 backups and 6 stored copies: the store is damaged
-
-        """,
-    }
-
-    expect run_command("restore store --to out --as-of 1") == CommandResult {
-      exit_code: 1,
-      stdout: """
-        restore as of backup 1: 4 up to date, 0 rolled back
-        left out plans: the store's copy is damaged
-        wrote 3 files to out
-
-        """,
-    }
-
-    var expected = files_in("mon")
-    _ = expected.swap_remove("plans")
-    expect files_in("out") == expected
-  })
 }

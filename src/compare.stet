@@ -5,7 +5,7 @@ import ./history {
   History, State, burst_keeps_judgment, is_flagged_by_burst, is_held_back, is_ready_for_any_burst,
   is_rightly_judged, needs_no_more, trusts_no_cut,
 }
-import ./manifest { Entry, Dropped, Manifest, Origin }
+import ./manifest { Dropped, Entry, Manifest, Origin }
 import ./moves { BlindSpots, Guesses, Sources }
 import ./paths { folders_above }
 import ./scan { Scan }
@@ -40,6 +40,7 @@ pub fn find_prefixes(store: Store, previous: Manifest, scan: Scan, guesses: Gues
   prefixes
 }
 
+// Judges each file, builds the manifest around them, and then applies any burst.
 pub fn next_manifest(
   previous: Manifest,
   scan: Scan,
@@ -75,73 +76,6 @@ pub fn next_manifest(
   }
 
   next
-}
-
-// The next manifest, as it is if there's no burst.
-fn before_burst(
-  previous: Manifest,
-  scan: Scan,
-  take files: Map<Text, Entry>,
-  now: Moment,
-) -> Manifest {
-  Manifest {
-    number: previous.number + 1,
-    taken: now,
-    lost_folders: lost_folders(previous, scan, files),
-    dropped: recently_dropped(previous, dropped_by_skipping(previous, scan, files)),
-    files,
-    folders: scan.folders,
-    unstorable: scan.unstorable,
-    skipped_by_name: scan.skipped_by_name.size,
-    location: scan.location,
-  }
-}
-
-// Flags what's watched, as far back as a burst that began with the backup `since` reaches.
-fn apply_burst(edit next: Manifest, since: Int) {
-  claim are_flagged_by_burst(old next.files, next.files, since)
-
-  for edit file in next.dropped { file.history.flag_in_burst(since) }
-  for _, edit entry in next.files { entry.history.flag_in_burst(since) }
-}
-
-// The known files that `files` leave out only because they were skipped by name.
-fn dropped_by_skipping(previous: Manifest, scan: Scan, files: Map<Text, Entry>) -> List<Dropped> {
-  var dropped = Map<Text, History>()
-  for path, known in previous.files {
-    if scan.patterns.cover(path) and not files.has(path) and known.history.latest().is_good() {
-      dropped[path] = known.history
-    }
-  }
-
-  for _, entry in files {
-    if entry.origin is :moved(from) { _ = dropped.swap_remove(from) }
-  }
-
-  dropped.map((path, history) => Dropped { path, history })
-}
-
-// Keeps the dropped files that can still count toward a burst.
-fn recently_dropped(previous: Manifest, take dropped: List<Dropped>) -> List<Dropped> {
-  through = previous.number + 1 - burst.window
-  var recent = previous.dropped + dropped
-  recent.retain(file => file.history.latest().backup > through)
-  for edit file in recent { file.history.settle(through) }
-  recent
-}
-
-// Keeps the modes of the folders that a restore may have to make again.
-fn lost_folders(previous: Manifest, scan: Scan, files: Map<Text, Entry>) -> Map<Text, Mode> {
-  var modes = Map<Text, Mode>()
-  for path, _ in files {
-    if scan.files.has(path) { continue }
-    for folder in folders_above(path) {
-      if scan.folders.has(folder) { continue }
-      modes[folder] = previous.mode_of_folder(folder) else continue
-    }
-  }
-
-  modes
 }
 
 // Judges each file by itself, as if there were no burst.
@@ -247,7 +181,7 @@ fn add_absent_files(
     state = state_of_absent(path, known, scan, blind_spots)
     history = known.history.after_backup(previous.number + 1, state, prefixes)
 
-    // A file is dropped once its deletion has been accepted, or as soon as it can be if skipped.
+    // An entry ends once its deletion has been accepted, or as soon as it can be if skipped.
     is_skipped = scan.patterns.cover(path)
     if history.latest().is_in_doubt() and (not is_skipped or history.must_be_held()) {
       files[path] = Entry { origin: :same_path, inode: known.inode, history, is_skipped }
@@ -277,4 +211,71 @@ fn origin(path: Str, source: Str, has_source_stayed: Bool) -> Origin {
   } else {
     :moved(source)
   }
+}
+
+// The next manifest, as it is if there's no burst.
+fn before_burst(
+  previous: Manifest,
+  scan: Scan,
+  take files: Map<Text, Entry>,
+  now: Moment,
+) -> Manifest {
+  Manifest {
+    number: previous.number + 1,
+    taken: now,
+    lost_folders: lost_folders(previous, scan, files),
+    dropped: recently_dropped(previous, dropped_by_skipping(previous, scan, files)),
+    files,
+    folders: scan.folders,
+    unstorable: scan.unstorable,
+    skipped_by_name: scan.skipped_by_name.size,
+    location: scan.location,
+  }
+}
+
+// The known files that `files` leave out only because they were skipped by name.
+fn dropped_by_skipping(previous: Manifest, scan: Scan, files: Map<Text, Entry>) -> List<Dropped> {
+  var dropped = Map<Text, History>()
+  for path, known in previous.files {
+    if scan.patterns.cover(path) and not files.has(path) and known.history.latest().is_good() {
+      dropped[path] = known.history
+    }
+  }
+
+  for _, entry in files {
+    if entry.origin is :moved(from) { _ = dropped.swap_remove(from) }
+  }
+
+  dropped.map((path, history) => Dropped { path, history })
+}
+
+// Keeps the dropped files that can still count toward a burst.
+fn recently_dropped(previous: Manifest, take dropped: List<Dropped>) -> List<Dropped> {
+  through = previous.number + 1 - burst.window
+  var recent = previous.dropped + dropped
+  recent.retain(file => file.history.latest().backup > through)
+  for edit file in recent { file.history.settle(through) }
+  recent
+}
+
+// Keeps the modes of the folders that a restore may have to make again.
+fn lost_folders(previous: Manifest, scan: Scan, files: Map<Text, Entry>) -> Map<Text, Mode> {
+  var modes = Map<Text, Mode>()
+  for path, _ in files {
+    if scan.files.has(path) { continue }
+    for folder in folders_above(path) {
+      if scan.folders.has(folder) { continue }
+      modes[folder] = previous.mode_of_folder(folder) else continue
+    }
+  }
+
+  modes
+}
+
+// Flags what's watched, as far back as a burst that began with the backup `since` reaches.
+fn apply_burst(edit next: Manifest, since: Int) {
+  claim are_flagged_by_burst(old next.files, next.files, since)
+
+  for edit file in next.dropped { file.history.flag_in_burst(since) }
+  for _, edit entry in next.files { entry.history.flag_in_burst(since) }
 }

@@ -56,7 +56,7 @@ test "a file that's moved and damaged or added to on the same day is guessed to 
   expect guessed([saved("x/a", rent, 1)], [saved("y/a", bytes, 2)]) == "x/a>y/a"
 }
 
-test "a document that's moved and saved again is guessed by its name, but followed only as a remnant" {
+test "a document that's moved and saved again is guessed, but followed only as a remnant" {
   size = each(900, 9900)
   (before, after) = ([saved("x/a", document(size), 1)], [saved("y/a", document(950, 2), 2)])
   expect guessed(before, after) == "x/a>y/a"

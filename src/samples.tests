@@ -84,7 +84,7 @@ pub fn sources_of(previous: Manifest, scan: Scan) -> Sources {
 }
 
 // There's no store here to compare bytes in, so a flagged file's go uncompared, and a watched one's
-// are taken as rewritten. Adding to or cutting either is tested in main.tests.
+// are taken as rewritten. Adding to or cutting either is tested in scenes/.
 pub fn next_backup(
   previous: Manifest,
   files: [(Text, Found)],

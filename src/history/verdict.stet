@@ -29,7 +29,8 @@ fn History.judge(self, state: State, prefixes: Prefixes) -> Judgment {
     return @flagged_for([sign], now, prefixes)
   }
 
-  // 5. A weak sign is watched. One that these bytes once had, but don't show now, yields to rule 7.
+  // 5. Bytes with a weak sign are watched. If they've come back and no longer show the sign that
+  // they had, they're left to rules 7 and 8.
   if looks.verdict is :watched and (is_remnant or not @signs_in(state).is_empty()) {
     return @watched_for(looks.signs, now, looks.carried_from)
   }
